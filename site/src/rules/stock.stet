@@ -1,0 +1,141 @@
+// Every crate in the country, and the count of those that have gone. Other modules can only change
+// a Stock through these methods, so the rules here hold whatever they do.
+import ./bands { Band, full_freshness }
+import ./crate { Crate, Stripe }
+import ./matching { Offer, is_most_worn_first }
+import ./places { Place, Trip, Whereabouts }
+
+// How long a crate lasts if it's chilled all its life.
+pub const longest_life = 250
+
+pub type Stock {
+  pub readonly hour: Int = 0,
+  pub readonly crates: List<Crate> = [],
+  pub readonly picked: Int = 0,
+  pub readonly sold: Int = 0,
+  pub readonly spoiled: Int = 0,
+}
+  // Every crate that was picked is still here, or was sold, or was counted as spoiled.
+  claim @picked == @crates.size + @sold + @spoiled
+  // A crate that's here is unspoiled, and has a stripe for every hour since it was picked.
+  claim every crate in @crates {
+    crate.freshness > 0 and crate.stripes.size == @hour - crate.picked_at
+  }
+  // No crate stays here for ever.
+  claim every crate in @crates { @hour - crate.picked_at < longest_life }
+  claim is_most_worn_first(@crates)
+
+pub fn Stock.new() -> Stock { Stock {} }
+
+pub fn Stock.count_at(self, whereabouts: Whereabouts) -> Int {
+  @crates.count(crate => crate.whereabouts == whereabouts)
+}
+
+pub fn Stock.pick(edit self, farm: Place) {
+  claim @crates == old @crates + [Crate.new(old @picked, farm, @hour)]
+  claim @sold == old @sold and @spoiled == old @spoiled
+
+  @crates.push(Crate.new(@picked, farm, @hour))
+  @picked += 1
+}
+
+// Gives each crate the stripe for where it is, and returns those that this has spoiled.
+pub fn Stock.pass_hour(edit self, stripe_at: pure fn(Whereabouts) -> Stripe) -> List<Crate> {
+  claim @hour == old @hour + 1 and @sold == old @sold and @spoiled == old @spoiled + result.size
+  claim every crate in result { crate.freshness <= 0 }
+
+  // Each crate that was here is still here or has spoiled, and either way it's less fresh.
+  claim every before in old @crates {
+    any after in @crates + result { after.id == before.id and after.freshness < before.freshness }
+  }
+
+  (unspoiled, spoiled) = set_aside_spoiled(an_hour_older(replace(edit @crates, []), stripe_at))
+  @crates = unspoiled
+  @spoiled += spoiled.size
+  @hour += 1
+  spoiled
+}
+
+fn an_hour_older(
+  take crates: List<Crate>,
+  stripe_at: pure fn(Whereabouts) -> Stripe,
+) -> List<Crate> {
+  claim result.size == crates.size
+  claim every i, crate in result { is_an_hour_older(crate, crates[i]) }
+
+  var aged = crates
+  for edit crate in aged { crate.age(stripe_at(crate.whereabouts)) }
+  aged
+}
+
+// Returns the unspoiled crates, most worn first, and then the spoiled ones.
+fn set_aside_spoiled(take crates: List<Crate>) -> (List<Crate>, List<Crate>) {
+  claim result.0.size + result.1.size == crates.size and is_most_worn_first(result.0)
+  claim every crate in result.0 { crate.freshness > 0 and crates.has(crate) }
+  claim every crate in result.1 { crate.freshness <= 0 }
+  claim every crate in crates { result.0.has(crate) or result.1.has(crate) }
+
+  var unspoiled = List<Crate>(), spoiled = List<Crate>()
+  for crate in take crates {
+    if crate.is_spoiled() { spoiled.push(crate) } else { unspoiled.push(crate) }
+  }
+
+  unspoiled.sort_by(crate => crate.freshness)
+  (unspoiled, spoiled)
+}
+
+// Moves the most worn crate at `from`, and returns false if there's none there.
+pub fn Stock.move_one(edit self, from: Whereabouts, to: Whereabouts) -> Bool {
+  proved require to is not :delivery(_)
+  claim result == (old @crates).any(crate => crate.whereabouts == from)
+  claim @is_as_fresh_as(old self)
+
+  at = @crates.find_where(crate => crate.whereabouts == from) else return false
+  @crates[at].move_to(to)
+  true
+}
+
+// Loads the trucks that are leaving a depot, as matching.stet chooses.
+pub fn Stock.dispatch(edit self, offers: [Offer]) {
+  spec chosen = matching.match_crates(old @crates, offers)
+  claim @is_as_fresh_as(old self)
+  claim every i, before in old @crates {
+    if chosen[i] is some(k) {
+      @crates[i].whereabouts == :delivery(offers[k].trip)
+        and before.freshness > offers[k].forecast.sum(band => band.rate)
+    } else {
+      identical(@crates[i], before)
+    }
+  }
+
+  for i, choice in matching.match_crates(@crates, offers) {
+    if choice is some(k) { @crates[i].send(offers[k].trip, offers[k].forecast) }
+  }
+}
+
+// Sells the most worn crate on a shop's shelf, if it has any.
+pub fn Stock.sell(edit self, shop: Place) -> Crate? {
+  claim (result is none) == (old @crates).all(crate => crate.whereabouts != :shop(shop))
+  claim @sold == old @sold + (if result is none { 0 } else { 1 }) and @spoiled == old @spoiled
+
+  // Nobody is sold spoiled berries.
+  claim if result is some(crate) { crate.freshness > 0 and crate.whereabouts == :shop(shop) }
+
+  at = try @crates.find_where(crate => crate.whereabouts == :shop(shop))
+  @sold += 1
+  @crates.remove(at)
+}
+
+// It has the same crates, and none has gained or lost any freshness.
+spec fn Stock.is_as_fresh_as(self, other: Stock) -> Bool {
+  @crates.size == other.crates.size and every i, crate in @crates {
+    crate.id == other.crates[i].id and crate.freshness == other.crates[i].freshness
+  }
+}
+
+spec fn is_an_hour_older(after: Crate, before: Crate) -> Bool {
+  after.id == before.id
+    and after.picked_at == before.picked_at
+    and after.freshness < before.freshness
+    and after.stripes.size == before.stripes.size + 1
+}

@@ -1,0 +1,46 @@
+// All that decides a crate's temperature: the weather, and the cold rooms that keep it off.
+import shading { Vec2 }
+import ../rules/bands { Band }
+import ./land
+import ./weather { Weather }
+
+pub const most_cold_rooms = 8
+
+// A cold room chills all that's within this many kilometers.
+pub const reach: F32 = 42
+
+pub type Refusal = none_left | at_sea | already_chilled
+
+pub type Climate { pub weather: Weather = Weather.new(), pub readonly cold_rooms: List<Vec2> = [] }
+  claim @cold_rooms.size <= most_cold_rooms
+
+pub fn Climate.new() -> Climate { Climate {} }
+
+pub fn Climate.add_cold_room(edit self, at: Vec2) {
+  if @cold_rooms.size == most_cold_rooms { fail Refusal.none_left }
+  if land.is_at_sea(at) { fail Refusal.at_sea }
+  if @is_chilled(at) { fail Refusal.already_chilled }
+  @cold_rooms.push(at)
+}
+
+// Takes away the cold room that's nearest to this point, and returns false if none reaches it.
+pub fn Climate.remove_cold_room(edit self, at: Vec2) -> Bool {
+  nearest = @cold_rooms.min_by(room => (room - at).length()) else return false
+  if (nearest - at).length() > reach { return false }
+  @cold_rooms.retain(room => room != nearest)
+  true
+}
+
+pub fn Climate.is_chilled(self, at: Vec2) -> Bool {
+  @cold_rooms.any(room => (room - at).length() <= reach)
+}
+
+// The air's temperature in the middle of this hour, in whole degrees.
+pub fn Climate.air(self, at: Vec2, hour: Int) -> Int {
+  @weather.celsius(at, F64(hour) + 0.5).round().to_int_clamped()
+}
+
+// The band of a crate that stands at this point for this hour.
+pub fn Climate.band_at(self, at: Vec2, hour: Int) -> Band {
+  if @is_chilled(at) { :chilled } else { Band.at(@air(at, hour)) }
+}

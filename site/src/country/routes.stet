@@ -1,0 +1,100 @@
+// The routes that trucks follow. A route keeps the shape that it was drawn with, and that shape
+// decides how long it takes.
+import shading { Vec2, sin }
+import ../rules/places { Place }
+import ./land
+
+const kilometers_an_hour: F32 = 34
+pub const longest_hours = 36
+pub const waypoints_an_hour = 4
+
+pub type Refusal = wrong_kinds | too_long
+
+// The waypoints are evenly spaced in time, from `from` to `to`.
+pub type Route {
+  pub readonly from: Place,
+  pub readonly to: Place,
+  pub readonly hours: Int,
+  pub readonly waypoints: List<Vec2>,
+}
+
+// Berries go from farms to depots, and from depots to shops.
+pub fn supplies(from: Place, to: Place) -> Bool {
+  (from.kind, to.kind) is (:farm, :depot) | (:depot, :shop)
+}
+
+pub fn can_join(one: Place, other: Place) -> Bool { supplies(one, other) or supplies(other, one) }
+
+// A route along a line that was drawn between two places, starting from either end.
+pub fn Route.drawn(start: Place, line: [Vec2], end: Place) -> Route {
+  if not can_join(start, end) { fail Refusal.wrong_kinds }
+  if supplies(end, start) { return Route.drawn(end, line.reversed(), start) }
+
+  path = smoothed([land.point_of(start)] + line + [land.point_of(end)])
+  times = times_along(path)
+  hours = max(times[times.size - 1].ceil().to_int_clamped(), 1)
+  if hours > longest_hours { fail Refusal.too_long }
+  Route { from: start, to: end, hours, waypoints: spaced_evenly(path, times, hours) }
+}
+
+// A route that bows to one side by this many kilometers.
+pub fn Route.bowed(from: Place, to: Place, bow: F32) -> Route {
+  (start, end) = (land.point_of(from), land.point_of(to))
+  side = (end - start).normalize_or_zero().perpendicular()
+  line = List.filled_by(15, k => {
+    along = F32(k + 1) / 16
+    start.mix(end, along) + side * (sin(along * 3.14) * bow + sin(along * 6.28) * 9)
+  })
+
+  Route.drawn(from, line, to) catch _ { panic("the country starts with routes that are allowed") }
+}
+
+// Where a truck is, this many hours after it left.
+pub fn Route.point_after(self, hours: F32) -> Vec2 {
+  position = (hours * waypoints_an_hour).clamp(0, F32(@waypoints.size - 1))
+  before = position.floor().to_int_clamped(0, @waypoints.size - 2)
+  @waypoints[before].mix(@waypoints[before + 1], position - F32(before))
+}
+
+pub fn Route.distance_to(self, at: Vec2) -> F32 {
+  @waypoints.map(waypoint => (waypoint - at).length()).min() else panic("a route has two ends")
+}
+
+// Cuts the path into short steps, and irons out the shaking of the hand that drew it.
+fn smoothed(path: [Vec2]) -> List<Vec2> {
+  var steps: List<Vec2> = [path[0]]
+  for k in 1..path.size {
+    count = ((path[k] - path[k - 1]).length() / 8).to_int_clamped() + 1
+    for step in 1..=count { steps.push(path[k - 1].mix(path[k], F32(step) / F32(count))) }
+  }
+
+  for _ in 0..6 {
+    for k in 1..steps.size - 1 { steps[k] = (steps[k - 1] + steps[k] * 2 + steps[k + 1]) / 4 }
+  }
+
+  steps
+}
+
+// The hours that it takes to reach each point of the path.
+fn times_along(path: [Vec2]) -> List<F32> {
+  var times: List<F32> = [0]
+  for k in 1..path.size {
+    kilometers = (path[k] - path[k - 1]).length()
+    times.push(times[k - 1] + kilometers * land.slowness(path[k]) / kilometers_an_hour)
+  }
+
+  times
+}
+
+// A truck goes a little slower than it could, so that it arrives on the hour.
+fn spaced_evenly(path: [Vec2], times: [F32], hours: Int) -> List<Vec2> {
+  last = hours * waypoints_an_hour
+  List.filled_by(last + 1, k => {
+    time = times[times.size - 1] * F32(k) / F32(last)
+    next = times.partition_point(reached => reached < time).clamp(1, times.size - 1)
+    path[next - 1].mix(
+      path[next],
+      (time - times[next - 1]) / max(times[next] - times[next - 1], 1e-6),
+    )
+  })
+}

@@ -1,0 +1,57 @@
+// Trucks have no coolers. They take on ice at each cold room, and once that has melted, their
+// crates are as warm as the air.
+import ../rules/bands { Band }
+import ../rules/crate { Stripe }
+import ../rules/places { Trip }
+import ./climate { Climate }
+import ./routes { Route }
+
+// An hour melts as much ice as the air has degrees, so this lasts four hours at 20°.
+pub const full_ice = 80
+
+// A truck has its own copy of its route, so it finishes its trip even if the route is unpicked.
+pub type Truck {
+  pub readonly trip: Trip,
+  pub readonly route: Route,
+  pub readonly hours_driven: Int = 0,
+  pub readonly ice: Int = 0,
+}
+
+pub fn Truck.new(route: Route, hour: Int) -> Truck {
+  Truck { trip: Trip { from: route.from, to: route.to, left_at: hour }, route }
+}
+
+pub fn Truck.has_arrived(self) -> Bool { @hours_driven >= @route.hours }
+
+// Drives for an hour, and returns the stripe that this gives to the crates aboard.
+pub fn Truck.drive(edit self, climate: Climate) -> Stripe {
+  start = @route.point_after(F32(@hours_driven))
+  middle = @route.point_after(F32(@hours_driven) + 0.5)
+  air = climate.air(middle, @trip.left_at + @hours_driven)
+  @hours_driven += 1
+
+  if climate.is_chilled(start) or climate.is_chilled(middle) { @ice = full_ice }
+  band = band_aboard(climate.is_chilled(middle), @ice > 0, Band.at(air))
+  if not climate.is_chilled(middle) { @ice = max(@ice - max(air, 0), 0) }
+  Stripe {
+    band,
+    whereabouts: @trip.aboard(),
+    x: middle.x.round().to_int_clamped(),
+    y: middle.y.round().to_int_clamped(),
+  }
+}
+
+table band_aboard(is_at_cold_room: Bool, has_ice: Bool, air: Band) -> Band {
+  true  | _     | _        => :chilled
+  false | _     | :chilled => :chilled
+  false | true  | _        => :cool
+  false | false | _        => air
+}
+
+// The band of each hour that's still to come, found by driving a copy of the truck through the
+// coming weather. It's only wrong if someone changes the weather or the cold rooms meanwhile.
+pub fn Truck.forecast(self, climate: Climate) -> List<Band> {
+  var scout = copy self, hours = List<Band>()
+  while not scout.has_arrived() { hours.push(scout.drive(climate).band) }
+  hours
+}

@@ -1,0 +1,163 @@
+// The berry trade, an hour at a time: picking, hauling, dispatching and selling. This decides when
+// things happen. What may happen to a crate is settled in ../rules.
+import shading { Vec2, random }
+import ../rules/bands
+import ../rules/crate { Crate, Stripe }
+import ../rules/matching { Offer }
+import ../rules/places { Place, Trip, Whereabouts }
+import ../rules/stock { Stock }
+import ./climate { Climate }
+import ./land
+import ./routes { Route }
+import ./trucks { Truck }
+
+pub const truck_seats = 4
+pub const farm_room = 12
+pub const depot_room = 16
+const hours_between_hauls = 6
+const hours_between_dispatches = 8
+
+// What a depot decided for one of its trucks. `lives` has the freshness of each crate that it sent.
+pub data Decision { trip: Trip, hours: Int, cost: Int, lives: List<Int> }
+
+// `decisions` has each depot's latest.
+pub type Trade {
+  pub climate: Climate = Climate.new(),
+  pub readonly stock: Stock = Stock.new(),
+  pub readonly routes: List<Route> = [],
+  pub readonly trucks: List<Truck> = [],
+  pub readonly decisions: Map<Place, List<Decision>> = Map(),
+}
+
+pub fn Trade.new() -> Trade { Trade {} }
+
+// Opens a route, in place of any other between the same two places.
+pub fn Trade.open_route(edit self, take route: Route) {
+  @close_route(route.from, route.to)
+  @routes.push(route)
+}
+
+pub fn Trade.close_route(edit self, from: Place, to: Place) {
+  @routes.retain(route => (route.from, route.to) != (from, to))
+}
+
+pub fn Trade.is_connected(self, place: Place) -> Bool {
+  @routes.any(route => route.from == place or route.to == place)
+}
+
+// Lets an hour pass, and returns the crates that spoiled or were sold in it.
+pub fn Trade.pass_hour(edit self) -> List<Crate> {
+  var finished = @expose_crates()
+  for shop in Place.all {
+    if has_customer(shop, @stock.hour) and @stock.sell(shop) is some(sold) { finished.push(sold) }
+  }
+
+  @unload_arrivals()
+  for place in Place.all {
+    if place.kind == :farm { @work_farm(place) }
+    if place.kind == :depot and is_due(place, hours_between_dispatches, @stock.hour) {
+      @dispatch(place)
+    }
+  }
+
+  finished
+}
+
+// Drives the trucks and gives every crate its stripe. Returns those that this has spoiled.
+fn Trade.expose_crates(edit self) -> List<Crate> {
+  var stripes = Map<Whereabouts, Stripe>()
+  for edit truck in @trucks { stripes[truck.trip.aboard()] = truck.drive(@climate) }
+  for place in Place.all {
+    band = @climate.band_at(land.point_of(place), @stock.hour)
+    stripes[place.yard()] = Stripe { band, whereabouts: place.yard(), x: place.x, y: place.y }
+  }
+
+  @stock.pass_hour(at => stripes.get(at) else panic("every crate is at a place or on a truck"))
+}
+
+// Shops are open from eight to eight. Customers come at random, but the same way on every visit.
+fn has_customer(place: Place, hour: Int) -> Bool {
+  place.kind == :shop and 8 <= hour % 24 < 20 and random(hour * Place.all.size + Int(place)) < 0.62
+}
+
+// Each place keeps its own timetable, so that the trucks don't all leave at once.
+fn is_due(place: Place, every_hours: Int, hour: Int) -> Bool {
+  (hour + Int(place) * 5) % every_hours == 0
+}
+
+fn Trade.unload_arrivals(edit self) {
+  for truck in @trucks {
+    if not truck.has_arrived() { continue }
+    while @stock.move_one(truck.trip.aboard(), truck.trip.to.yard()) {}
+  }
+
+  @trucks.retain(truck => not truck.has_arrived())
+}
+
+// Crates are picked in pairs, by daylight, for as long as there's room in the yard.
+fn Trade.work_farm(edit self, farm: Place) {
+  is_picking = 6 <= @stock.hour % 24 < 18 and is_due(farm, 3, @stock.hour)
+  if is_picking and @stock.count_at(farm.yard()) + 2 <= farm_room {
+    @stock.pick(farm)
+    @stock.pick(farm)
+  }
+
+  if is_due(farm, hours_between_hauls, @stock.hour) { @haul(farm) }
+}
+
+// A farm deals its crates out in turn to the depots that have room.
+fn Trade.haul(edit self, farm: Place) {
+  waiting = @trucks_from(farm)
+  for _ in 0..truck_seats {
+    for truck in waiting {
+      if @expected_at(truck.trip.to) < depot_room {
+        _ = @stock.move_one(farm.yard(), :haul(truck.trip))
+      }
+    }
+  }
+
+  @set_off(waiting)
+}
+
+fn Trade.dispatch(edit self, depot: Place) {
+  waiting = @trucks_from(depot).sorted_by(truck => truck.route.hours)
+  offers = waiting.map(truck => Offer {
+    trip: truck.trip,
+    forecast: truck.forecast(@climate),
+    seats: @order(truck.route),
+  })
+
+  @stock.dispatch(offers)
+  @decisions[depot] = offers.map(offer => Decision {
+    trip: offer.trip,
+    hours: offer.hours(),
+    cost: bands.cost(offer.forecast),
+    lives: @stock.crates
+      .filter(crate => crate.whereabouts == :delivery(offer.trip))
+      .map(crate => crate.freshness),
+  })
+
+  @set_off(waiting)
+}
+
+// A shop orders enough to fill its shelf, and a far one allows for what it will sell meanwhile.
+fn Trade.order(self, route: Route) -> Size {
+  (3 + min(route.hours / 3, 5) - @expected_at(route.to)).clamp(0, truck_seats - 1)
+}
+
+// The crates that are at this place, or on their way to it.
+fn Trade.expected_at(self, place: Place) -> Int {
+  @stock.crates.count(crate => match crate.whereabouts {
+    :haul(trip) | :delivery(trip) => trip.to == place
+    else => crate.whereabouts == place.yard()
+  })
+}
+
+fn Trade.trucks_from(self, place: Place) -> List<Truck> {
+  @routes.filter(route => route.from == place).map(route => Truck.new(route, @stock.hour))
+}
+
+// A truck that has nothing to carry stays at home.
+fn Trade.set_off(edit self, waiting: [Truck]) {
+  @trucks.extend(waiting.filter(truck => @stock.count_at(truck.trip.aboard()) > 0))
+}

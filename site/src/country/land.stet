@@ -23,6 +23,11 @@ const lowlands: [Circle; _] = [
   Circle { x: 855, y: 480, radius: 72 },
   Circle { x: 840, y: 165, radius: 48 },
   Circle { x: 905, y: 92, radius: 58 },
+  Circle { x: 265, y: 215, radius: 85 },
+  Circle { x: 480, y: 215, radius: 85 },
+  Circle { x: 280, y: 385, radius: 70 },
+  Circle { x: 495, y: 345, radius: 62 },
+  Circle { x: 665, y: 230, radius: 60 },
 ]
 
 const peaks: [Circle; _] = [

@@ -1,0 +1,38 @@
+import shading { Vec2 }
+import test_tabs { BrowserTab, TestColor, css, open_blank_tab, wait }
+import ../country/land
+
+pub fn map_canvas() -> Text { css(".map canvas") }
+
+// Opens the page, and has it draw a frame. A test's GPU is slow, so it only draws when it's asked
+// to.
+pub fn open_world() -> BrowserTab {
+  tab = open_blank_tab()
+  tab.add_gpu()
+  tab.resize(1000, 660)
+  tab.set_frame_rate(10)
+  tab.visit("/")
+  tab.set_gpu_drawing(false)
+  wait(200ms)
+  draw_a_frame(tab)
+  tab
+}
+
+pub fn draw_a_frame(tab: BrowserTab) {
+  tab.set_gpu_drawing(true)
+  wait(100ms)
+  tab.set_gpu_drawing(false)
+}
+
+// Where a point of the country is on the map's canvas, while all of the country is in view.
+pub fn on_canvas(tab: BrowserTab, at: Vec2) -> (F64, F64) {
+  box = tab.bounding_box(map_canvas())
+  scale = min(box.width / F64(land.size.x), box.height / F64(land.size.y))
+  from_middle = (at - land.size / 2).to_f64() * scale
+  (box.width / 2.0 + from_middle.x, box.height / 2.0 + from_middle.y)
+}
+
+pub fn map_color(tab: BrowserTab, at: Vec2) -> TestColor {
+  (x, y) = on_canvas(tab, at)
+  tab.color_at(map_canvas(), x, y)
+}

@@ -2,6 +2,7 @@
 import browser
 import gpu
 import graphics
+import ./page/labels { PlaceNames }
 import ./page/viewport
 import ./picture/map { Backdrop }
 
@@ -41,6 +42,7 @@ view Page() {
         aria-label="A quilted map of the country"
         on.mount={@map_canvas = element}
       ></canvas>
+      if @has_gpu == true { <PlaceNames/> }
       if @has_gpu == false {
         <p class="alert warning">"This page needs a browser that has WebGPU."</p>
       }

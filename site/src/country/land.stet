@@ -26,7 +26,7 @@ const lowlands: [Circle; _] = [
   Circle { x: 265, y: 215, radius: 85 },
   Circle { x: 480, y: 215, radius: 85 },
   Circle { x: 280, y: 385, radius: 70 },
-  Circle { x: 495, y: 345, radius: 62 },
+  Circle { x: 485, y: 355, radius: 66 },
   Circle { x: 665, y: 230, radius: 60 },
 ]
 

@@ -12,6 +12,9 @@ pub fn resize(width: Int, height: Int) {
   if measured != @size { @size = measured }
 }
 
+// Where a point of the country is on the canvas, in the page's pixels.
+pub fn on_canvas(point: Vec2) -> Vec2 { (point - @camera.top_left) / @camera.size * @size }
+
 fn fitted(frame: Vec2) -> Camera2d {
   shown = frame * max(land.size.x / frame.x, land.size.y / frame.y)
   Camera2d { top_left: (land.size - shown) / 2, size: shown }

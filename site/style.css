@@ -1,19 +1,28 @@
 @import "stet/look";
 @palette { color: #b0244a; gray: warm }
 
-html, body, main { margin: 0; height: 100%; }
+:root { --font-size: 14px; --font-heading: Georgia, "Liberation Serif", serif; --linen: #f6eedb; }
+html, body { margin: 0; height: 100%; background: var(--linen); }
+main { display: grid; grid-template: auto minmax(0, 1fr) / minmax(0, 1fr); height: 100%; color: #372a35; background: var(--linen); }
 canvas { position: absolute; inset: 0; width: 100%; height: 100%; touch-action: none; }
 
-.map { position: relative; height: 100%; overflow: hidden; background: #213c5c; }
+.map { position: relative; overflow: hidden; background: #213c5c; }
 .map > .alert { position: absolute; inset: 40% 1rem auto; }
 
 .label { position: absolute; translate: -50% -100%; white-space: nowrap; pointer-events: none; }
 .name {
   padding: 1px 6px;
   border-radius: 3px;
-  font: italic 600 12px/1.25 Georgia, "Liberation Serif", serif;
+  font: italic 600 12px/1.25 var(--font-heading);
   color: #372a35;
   background: #f8f0dce6;
   box-shadow: 0 1px 2px #0005;
 }
 .name.depot { color: #f8f0dc; background: #372a35e6; }
+
+.masthead { display: flex; flex-wrap: wrap; align-items: center; gap: 2px 24px; padding: 6px 16px; }
+.masthead h1 { margin: 0; font: italic 700 22px/1.2 var(--font-heading); color: #a3183f; }
+.tally { margin: 0 auto 0 0; font-size: 13px; color: var(--muted-foreground); }
+.tally b { color: #372a35; font-variant-numeric: tabular-nums; }
+.tally .spoiled b { color: #a3183f; }
+.clock { display: flex; align-items: center; gap: 10px; font-weight: 600; font-variant-numeric: tabular-nums; }

@@ -1,8 +1,10 @@
-// The page: it finds a GPU, and draws the country on each frame.
+// The page: it finds a GPU, and then moves the world on and draws it on each frame.
 import browser
 import gpu
 import graphics
 import ./page/labels { PlaceNames }
+import ./page/masthead { Masthead }
+import ./page/session
 import ./page/viewport
 import ./picture/map { Backdrop }
 
@@ -26,16 +28,22 @@ task play {
   run while @has_gpu == true and @map_canvas is some(canvas)
 
   backdrop = Backdrop.new()
+  var last_frame = await Window.next_frame()
   loop {
     now = await Window.next_frame()
+
+    // A hidden tab gets no frames, so the gap is limited.
+    session.advance(F32(min(now - last_frame, 250.0) / 1000.0))
+    last_frame = now
     graphics.resize_to_display(canvas)
     viewport.resize(canvas.client_width, canvas.client_height)
-    map.draw(canvas, backdrop, viewport.camera, F32(now / 1000.0 % 3600.0))
+    map.draw(canvas, backdrop, session.world, viewport.camera, F32(now / 1000.0 % 3600.0))
   }
 }
 
 view Page() {
-  <main>
+  <main class="light">
+    <Masthead/>
     <div class="map">
       <canvas
         role="img"

@@ -1,7 +1,11 @@
 import shading { vec2 }
-import test_tabs { css, open_tab }
+import test_tabs { css, open_tab, wait }
 import ./country/land
-import ./page/helpers { map_canvas, map_color, on_canvas, open_world }
+import ./page/helpers {
+  band_of, difference, draw_a_frame, map_canvas, map_color, on_canvas, open_world, play,
+}
+import ./picture/vehicles
+import ./world { World }
 
 with test_tabs
 
@@ -31,6 +35,84 @@ test "farms, depots and shops stand in their places, under their names" {
   (name, canvas) = (tab.bounding_box(css(".name", text: "Oxbow")), tab.bounding_box(map_canvas()))
   expect (name.x + name.width / 2.0 - canvas.x - x).abs() < 2.0
   expect y - 60.0 < name.y - canvas.y < y
+}
+
+test "each crate in a yard shows its stripes, and berries that are bright or dull" {
+  set_time_limit(2m)
+  (tab, world) = (open_world(), World.new())
+  var seen = 0
+  for crate in world.trade.stock.crates {
+    // Stripes are too fine to pick out one by one, so this looks at crates that begin with a long
+    // run.
+    first = crate.stripes.first() else continue
+    run = crate.stripes.find_where(stripe => stripe.band != first.band) else crate.stripes.size
+    if crate.whereabouts.stage() is :haul | :delivery or run < 3 or run * 3 < crate.stripes.size {
+      continue
+    }
+
+    berth = world.stacking.berths.get(crate.id) else panic("every crate has a berth")
+    expect band_of(map_color(tab, berth.pose.at + vec2(-6.4, -1))) == first.band
+    berries = map_color(tab, berth.pose.at + vec2(3.3, -6.2))
+    if crate.freshness > 600 { expect berries.r > berries.g + 80 }
+    if crate.freshness < 200 { expect berries.r < berries.g + 60 }
+    seen += 1
+  }
+
+  expect seen >= 10
+}
+
+test "a cold room lies on frost, and a road's stitches show where the ice runs out" {
+  set_time_limit(2m)
+  (tab, world) = (open_world(), World.new())
+  expect band_of(map_color(tab, land.point_of(:millford) + vec2(-40, -13))) == :chilled
+  expect difference(map_color(tab, land.point_of(:millford) + vec2(27, -12)), 0xc4e6f7) < 40
+
+  road = world.trade.routes.first_where(route => route.from == :highcane) else panic("it's open")
+  expect band_of(map_color(tab, road.point_after(3.49))) == :cool
+  expect band_of(map_color(tab, road.point_after(6.16))) == :hot
+}
+
+test "trucks drive along their routes as the clock runs" {
+  set_time_limit(2m)
+  tab = open_world()
+  expect tab.texts(css("time")) == ["Day 8, 09:00"]
+  play(tab, 4.4)
+  expect tab.texts(css("time")) == ["Day 8, 13:00"]
+
+  var world = World.new()
+  world.step(4.4, 1)
+  on_open_road = world.trade.trucks.filter(truck => 0 < truck.hours_driven < truck.route.hours - 2)
+  expect not on_open_road.is_empty()
+  for truck in on_open_road {
+    cab = map_color(tab, vehicles.pose(truck, world.fraction).on_map(vec2(19, -10)))
+    expect difference(cab, if truck.trip.from.kind == :farm { 0x2b7f5c } else { 0xd8384f }) < 50
+  }
+
+  stock = world.trade.stock
+  expect tab.texts(css(".tally")) == [
+    "{stock.picked} picked = {stock.crates.size} on the way + {stock.sold} sold + {stock.spoiled} spoiled",
+  ]
+}
+
+test "night darkens the fields, but a lamp lights each yard" {
+  set_time_limit(2m)
+  tab = open_world()
+  (field, by_a_shop) = (vec2(775, 370), land.point_of(:far_point) + vec2(-26, -16))
+  (field_by_day, shop_by_day) = (map_color(tab, field), map_color(tab, by_a_shop))
+  play(tab, 16.0)
+  expect map_color(tab, field).r < field_by_day.r - 60
+  expect map_color(tab, by_a_shop).r > shop_by_day.r - 25
+}
+
+test "a heat wave comes by itself, and dyes the ground that it's over" {
+  set_time_limit(2m)
+  tab = open_world()
+  tab.click("Hurry")
+  wait(18s)
+  draw_a_frame(tab)
+  expect tab.texts(css("time")) == ["Day 11, 09:00"]
+  (under, ahead) = (map_color(tab, vec2(420, 370)), map_color(tab, vec2(775, 370)))
+  expect under.r > under.g + 50 and ahead.r < ahead.g + 15
 }
 
 test "without a GPU, the page says what it needs" {

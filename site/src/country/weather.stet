@@ -11,7 +11,7 @@ const gust_hours = 40.0
 const most_gusts = 120
 
 // A heat wave crosses the country by itself once in this many hours.
-const front_hours = 168.0
+const front_hours = 144.0
 
 // A round patch of heat. Patches that overlap add up.
 pub data Hotspot { at: Vec2, radius: F32, strength: F32 }
@@ -64,17 +64,17 @@ fn Gust.hotspot(self, time: F64) -> Hotspot? {
   }
 }
 
-// The heat wave that comes by itself. It rolls in from the west in the second half of each week.
+// The heat wave that comes by itself. It rolls in from the west every sixth day.
 fn front(time: F64) -> List<Hotspot> {
-  week = (time / front_hours).floor().to_int_clamped()
-  progress = F32(time % front_hours - 98.0) / 70
+  count = (time / front_hours).floor().to_int_clamped()
+  progress = F32(time % front_hours - 74.0) / 70
   if progress <= 0 { return [] }
 
-  middle = vec2(progress * 1500 - 250, 400 - random(week) * 180)
-  strength = smoothstep(0, 0.15, progress) * smoothstep(1, 0.85, progress) * 1.1
+  middle = vec2(progress * 1500 - 250, 400 - random(count) * 180)
+  strength = smoothstep(0, 0.15, progress) * smoothstep(1, 0.85, progress) * 0.85
   List.filled_by(5, k => {
     along = F32(k) - 2
     bulge = sin(along * 1.3 + progress * 9) * 26 - along * along * 16
-    Hotspot { at: middle + vec2(bulge, along * 66), radius: 150, strength }
+    Hotspot { at: middle + vec2(bulge, along * 66), radius: 190, strength }
   })
 }

@@ -24,10 +24,10 @@ test "however long someone blows, the heat and the work of finding it are limite
   expect weather.celsius(plains, 1.0) <= usual_celsius(plains, 1.0) + hottest_wave
 }
 
-test "a heat wave crosses the middle of the country every week" {
-  for week in 0..6 {
-    start = F64(week) * front_hours
-    extra = [50.0, 133.0].map(
+test "a heat wave crosses the middle of the country every six days" {
+  for count in 0..6 {
+    start = F64(count) * front_hours
+    extra = [50.0, 109.0].map(
       hour => Weather.new().celsius(land.size / 2, start + hour)
         - usual_celsius(land.size / 2, start + hour)
     )

@@ -1,11 +1,13 @@
 import shading { Vec2 }
 import test_tabs { BrowserTab, TestColor, css, open_blank_tab, wait }
 import ../country/land
+import ../picture/yarn
+import ../rules/bands { Band }
 
 pub fn map_canvas() -> Text { css(".map canvas") }
 
-// Opens the page, and has it draw a frame. A test's GPU is slow, so it only draws when it's asked
-// to.
+// Opens the page, paused at its first moment, and has it draw a frame. A test's GPU is slow, so it
+// only draws when it's asked to.
 pub fn open_world() -> BrowserTab {
   tab = open_blank_tab()
   tab.add_gpu()
@@ -13,6 +15,7 @@ pub fn open_world() -> BrowserTab {
   tab.set_frame_rate(10)
   tab.visit("/")
   tab.set_gpu_drawing(false)
+  tab.click("Pause")
   wait(200ms)
   draw_a_frame(tab)
   tab
@@ -35,4 +38,23 @@ pub fn on_canvas(tab: BrowserTab, at: Vec2) -> (F64, F64) {
 pub fn map_color(tab: BrowserTab, at: Vec2) -> TestColor {
   (x, y) = on_canvas(tab, at)
   tab.color_at(map_canvas(), x, y)
+}
+
+// Lets the country run for a number of hours, and pauses it again.
+pub fn play(tab: BrowserTab, hours: F64) {
+  tab.click("Play")
+  wait(Duration.from_ms((hours * 1250.0).to_int_clamped()))
+  tab.click("Pause")
+  draw_a_frame(tab)
+}
+
+// The band whose yarn has this color, allowing for the fuzz and shading of the cloth.
+pub fn band_of(color: TestColor) -> Band? {
+  nearest = try Band.all.min_by(band => difference(color, yarn.hex(band)))
+  if difference(color, yarn.hex(nearest)) < 70 { nearest } else { none }
+}
+
+pub fn difference(color: TestColor, hex: u32) -> Int {
+  (r, g, b) = (Int(hex >> 16), Int((hex >> 8) & 255), Int(hex & 255))
+  (Int(color.r) - r).abs() + (Int(color.g) - g).abs() + (Int(color.b) - b).abs()
 }

@@ -3,11 +3,12 @@ import browser
 import gpu
 import graphics { Frame, Texture }
 import shading { Camera2d, black }
-import ../rules/places { Place }
-import ./buildings
+import ../world { World }
+import ./air
 import ./felt { Piece, Sketch }
 import ./ground
 import ./scenery
+import ./traffic
 import ./lens { Lens }
 
 // The parts of the picture that never change. They live on the GPU, and go if that's lost.
@@ -19,19 +20,34 @@ pub fn Backdrop.new() -> Backdrop {
   Backdrop { terrain: ground.survey(), scenery: gpu.Buffer.of(sketch.pieces) }
 }
 
-pub fn draw(canvas: HTMLCanvasElement, backdrop: Backdrop, camera: Camera2d, seconds: F32) {
-  frame = Frame.new(canvas)
+pub fn draw(
+  canvas: HTMLCanvasElement,
+  backdrop: Backdrop,
+  world: World,
+  camera: Camera2d,
+  seconds: F32,
+) {
+  var frame = Frame.new(canvas)
   lens = Lens { camera, pixel: camera.size.y / F32(frame.height), seconds }
   var sketch = Sketch {}
-  for place in Place.all {
-    buildings.add_yard(edit sketch, place)
-    buildings.add_building(edit sketch, place)
-  }
+  traffic.add_works(edit sketch, world.trade)
+  traffic.add_cargo(edit sketch, world.trade, world.stacking, world.fraction)
 
+  measured = air.measure(edit frame, world, lens)
+  sun = air.sun_height(world.time())
   frame.render_to_screen(black, (edit pass) => {
     pass.camera = camera
-    pass.fill(pixel => ground.color_at(pixel.position_2d(), backdrop.terrain, lens))
+    pass.fill(
+      pixel => ground.color_at(air.shimmered(pixel, measured, lens), backdrop.terrain, lens)
+    )
     felt.draw(edit pass, backdrop.scenery, lens)
+
+    // Night falls only on the ground, so that a stripe is the same color at every hour.
+    pass.fill_with_alpha(:multiply, pixel => air.light_at(pixel, measured, sun).opaque())
+    pass.fill_with_alpha(
+      :premultiplied,
+      pixel => air.heat_wave_at(pixel.position_2d(), measured, lens),
+    )
     felt.draw(edit pass, gpu.Buffer.of(sketch.pieces), lens)
   })
 }

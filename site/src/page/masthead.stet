@@ -1,0 +1,45 @@
+// The top of the page: its title, the count of crates, and the clock.
+import icons { Icon }
+import ./session { Speed }
+import ./words
+
+pub view Masthead() {
+  <header class="masthead">
+    <h1>"Berries Remember the Heat"</h1>
+    <Tally/>
+    <div class="clock">
+      <time>{words.moment(session.hour)}</time>
+      <div class="segmented" role="group" aria-label="Speed">
+        for speed in Speed.all { <SpeedButton speed={speed}/> }
+      </div>
+    </div>
+  </header>
+}
+
+// It's written as a sum, since it always adds up.
+view Tally() {
+  <p class="tally">
+    <span><b>{session.world.trade.stock.picked.with_commas()}</b>" picked"</span>
+    " = "
+    <span><b>{session.world.trade.stock.crates.size}</b>" on the way"</span>
+    " + "
+    <span><b>{session.world.trade.stock.sold.with_commas()}</b>" sold"</span>
+    " + "
+    <span class="spoiled"><b>{session.world.trade.stock.spoiled.with_commas()}</b>" spoiled"</span>
+  </p>
+}
+
+view SpeedButton(speed: Speed) {
+  <button
+    class="icon"
+    aria-label={speed.label}
+    aria-pressed={session.speed == speed}
+    on.click={session.set_speed(speed)}
+  >
+    match speed {
+      :paused => <Icon name={icons.pause}/>
+      :normal => <Icon name={icons.play}/>
+      :fast => <Icon name={icons.fast_forward}/>
+    }
+  </button>
+}

@@ -1,0 +1,46 @@
+// A cold room is an ice house, on a doily of frost that shows how far it reaches.
+import math { tau }
+import shading { Rgb, Vec2, direction, srgb, vec2, white }
+import ../country/climate { reach }
+import ../country/land
+import ../rules/places { Place }
+import ./felt { Pose, Sketch }
+import ./yarn
+
+const frost = srgb(0xc4e6f7)
+const scallops = 26
+
+pub fn add_frost(edit sketch: Sketch, at: Vec2, opacity: F32 = 1) {
+  sketch.pose = Pose { at, opacity }
+  for k in 0..scallops {
+    sketch.disc(spoke(k) * (reach - 3), 5.4, white * 0.92, lift: 0.9)
+  }
+
+  sketch.disc(Vec2.zero(), reach - 3, frost)
+  for k in 0..scallops { sketch.disc(spoke(k) * (reach - 1), 1.1, yarn.color(:cool)) }
+}
+
+fn spoke(k: Int) -> Vec2 { direction(F32(k) * tau / scallops) }
+
+// At a farm, a depot or a shop, it stands beside the building.
+pub fn add_ice_house(edit sketch: Sketch, at: Vec2, opacity: F32 = 1) {
+  is_annex = Place.all.any(place => land.point_of(place) == at)
+  sketch.pose = if is_annex {
+    Pose { at: at + vec2(-33, 0), scale: 0.8, opacity }
+  } else {
+    Pose { at: at + vec2(0, -8), opacity }
+  }
+
+  sketch.box(vec2(0, -10), vec2(22, 20), yarn.color(:chilled), rounding: 2, lift: 1.8)
+  sketch.box(vec2(0, -22), vec2(27, 8), white, rounding: 2, taper: 0.5, lift: 1)
+  add_snowflake(edit sketch, vec2(0, -9), 6.4, white)
+}
+
+fn add_snowflake(edit sketch: Sketch, middle: Vec2, radius: F32, color: Rgb) {
+  for k in 0..6 {
+    arm = direction((F32(k) + 0.5) * tau / 6) * radius
+    barb = arm.perpendicular() * 0.2
+    sketch.stitch(middle, middle + arm, 1.2, color)
+    sketch.stitch(middle + arm * 0.68 - barb, middle + arm * 0.68 + barb, 1, color)
+  }
+}

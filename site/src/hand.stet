@@ -1,0 +1,107 @@
+// What the visitor's pointer does to the world, with each of the tools. Points are in kilometers.
+import shading { Vec2 }
+import ./country/land
+import ./country/routes { Route }
+import ./rules/places { Place }
+import ./world { World }
+
+const gust_spacing: F32 = 34
+const gust_speed: F32 = 5
+const seconds_between_gusts: F32 = 0.4
+const place_reach: F32 = 42
+const route_reach: F32 = 16
+
+pub type Tool = heat_wave | route | cold_room | unpick
+
+// A drag that's under way.
+pub type Stroke =
+  | sweep(last_gust: Vec2, seconds_since: F32)
+  | line(start: Place, points: List<Vec2>)
+
+// The reasons that a tool has for doing nothing, beside those of routes and cold rooms.
+pub type Miss = no_start | no_end | nothing_to_unpick
+
+// `at` is where the pointer is, if it's over the map.
+pub type Hand {
+  pub readonly tool: Tool = :heat_wave,
+  pub readonly at: Vec2? = none,
+  pub readonly stroke: Stroke? = none,
+}
+
+pub fn Hand.new() -> Hand { Hand {} }
+
+pub fn Hand.take_up(edit self, tool: Tool) { (@tool, @stroke) = (tool, none) }
+
+// The pointer has gone, or the browser has taken it for something else.
+pub fn Hand.withdraw(edit self) { (@at, @stroke) = (none, none) }
+
+pub fn Hand.press(edit self, edit world: World, at: Vec2) {
+  @at = at
+  match @tool {
+    :heat_wave => @blow(edit world, at, Vec2.zero())
+    :route => @stroke = :line(place_near(at) else fail Miss.no_start, [])
+    :cold_room => if not world.trade.climate.remove_cold_room(cold_room_site(at)) {
+      world.trade.climate.add_cold_room(cold_room_site(at))
+    }
+    :unpick => unpick(edit world, at)
+  }
+}
+
+pub fn Hand.move(edit self, edit world: World, to: Vec2) {
+  @at = to
+  if edit @stroke is some(:line(_, points)) {
+    if points.is_empty() or (points[points.size - 1] - to).length() > 6 { points.push(to) }
+  }
+
+  // However fast the pointer goes, it leaves an unbroken trail, which drifts on the way it went.
+  while @stroke is some(:sweep(last_gust, _)) and (to - last_gust).length() >= gust_spacing {
+    heading = (to - last_gust).normalize_or_zero()
+    @blow(edit world, last_gust + heading * gust_spacing, heading * gust_speed)
+  }
+}
+
+// Holding the heat still makes it hotter.
+pub fn Hand.hold(edit self, edit world: World, seconds: F32) {
+  some(:sweep(last_gust, seconds_since)) = @stroke else return
+  @stroke = :sweep(last_gust, seconds_since + seconds)
+  if seconds_since + seconds >= seconds_between_gusts { @blow(edit world, last_gust, Vec2.zero()) }
+}
+
+pub fn Hand.lift(edit self, edit world: World) {
+  some(:line(start, points)) = @stroke.take() else return
+  world.trade.open_route(route_along(start, points, @at))
+}
+
+fn Hand.blow(edit self, edit world: World, at: Vec2, drift: Vec2) {
+  time = world.time()
+  world.trade.climate.weather.blow(at, drift, time)
+  @stroke = :sweep(at, 0)
+}
+
+// The route that letting go at `end` would open. It runs straight in from the edge of each yard.
+pub fn route_along(start: Place, points: [Vec2], end: Vec2?) -> Route {
+  finish = place_near(end else fail Miss.no_end) else fail Miss.no_end
+  if finish == start { fail Miss.no_end }
+  between = points.filter(point => not is_near(start, point) and not is_near(finish, point))
+  Route.drawn(start, between, finish)
+}
+
+// A cold room that's put near a farm, a depot or a shop is built there.
+pub fn cold_room_site(at: Vec2) -> Vec2 { place_near(at).map(land.point_of) else at }
+
+pub fn place_near(at: Vec2) -> Place? { Place.all.first_where(place => is_near(place, at)) }
+
+fn is_near(place: Place, at: Vec2) -> Bool { (land.point_of(place) - at).length() < place_reach }
+
+// The route that unpicking here would close. A cold room goes before the road that it stands on.
+pub fn route_under(world: World, at: Vec2) -> Route? {
+  if world.trade.climate.is_chilled(at) { return none }
+  nearest = try world.trade.routes.min_by(route => route.distance_to(at))
+  if nearest.distance_to(at) < route_reach { nearest } else { none }
+}
+
+fn unpick(edit world: World, at: Vec2) {
+  if world.trade.climate.remove_cold_room(at) { return }
+  route = route_under(world, at) else fail Miss.nothing_to_unpick
+  world.trade.close_route(route.from, route.to)
+}

@@ -1,0 +1,71 @@
+import shading { vec2 }
+
+fn use(edit world: World, tool: Tool, path: [Vec2]) {
+  var hand = Hand.new()
+  hand.take_up(tool)
+  hand.press(edit world, path[0])
+  for point in path[1..] { hand.move(edit world, point) }
+  hand.lift(edit world)
+}
+
+fn air(world: World, at: Vec2) -> Int { world.trade.climate.air(at, world.trade.stock.hour) }
+
+test "one quick sweep heats its whole path, and nothing far from it" {
+  var world = World.new()
+  use(edit world, :heat_wave, [vec2(100, 450), vec2(700, 450)])
+  for x in 150..650 by 20 {
+    expect air(world, vec2(F32(x), 450)) > air(World.new(), vec2(F32(x), 450)) + 16
+  }
+
+  expect air(world, vec2(400, 100)) == air(World.new(), vec2(400, 100))
+}
+
+test "heat builds up while it's held, and stops when it's let go" {
+  var world = World.new(), hand = Hand.new()
+  hand.press(edit world, vec2(600, 400))
+  at_first = air(world, vec2(600, 400))
+  for _ in 0..10 { hand.hold(edit world, 0.1) }
+  held = air(world, vec2(600, 400))
+  expect held > at_first + 5
+
+  hand.lift(edit world)
+  for _ in 0..10 { hand.hold(edit world, 0.1) }
+  expect air(world, vec2(600, 400)) == held
+}
+
+test "a line between two places opens a route, and a second line replaces it" {
+  var world = World.new()
+  use(edit world, :route, [vec2(700, 340), vec2(900, 100)])
+  use(edit world, :route, [vec2(900, 100), vec2(800, 100), vec2(700, 340)])
+  opened = world.trade.routes.filter(route => route.to == :far_point)
+  expect opened.map(route => route.from) == [:eastgate]
+  expect opened[0].distance_to(vec2(800, 100)) < 12
+}
+
+test "a line that doesn't join two places opens nothing" {
+  var world = World.new()
+  expect use(edit world, :route, [vec2(500, 250), vec2(900, 100)]) fails Miss.no_start
+  expect use(edit world, :route, [vec2(700, 340), vec2(500, 250)]) fails Miss.no_end
+  expect use(edit world, :route, [vec2(700, 340)]) fails Miss.no_end
+  expect use(edit world, :route, [vec2(780, 225), vec2(900, 100)]) fails routes.Refusal.wrong_kinds
+  expect world.trade.routes == World.new().trade.routes
+}
+
+test "a cold room snaps to a place, and a second click takes it away" {
+  var world = World.new()
+  use(edit world, :cold_room, [vec2(710, 335)])
+  expect world.trade.climate.cold_rooms.has(land.point_of(:eastgate))
+  use(edit world, :cold_room, [vec2(680, 360)])
+  expect not world.trade.climate.is_chilled(land.point_of(:eastgate))
+}
+
+test "unpicking takes a cold room first, and then the road under it" {
+  var world = World.new()
+  middle = world.trade.routes[2].point_after(3.5)
+  use(edit world, :cold_room, [middle])
+  use(edit world, :unpick, [middle])
+  expect not world.trade.climate.is_chilled(middle) and world.trade.is_connected(:redrow)
+  use(edit world, :unpick, [middle])
+  expect not world.trade.is_connected(:redrow)
+  expect use(edit world, :unpick, [middle]) fails Miss.nothing_to_unpick
+}

@@ -2,14 +2,15 @@
 import browser
 import gpu
 import graphics
-import ./page/labels { PlaceNames }
-import ./page/masthead { Masthead }
+import widgets/toasts
+import ./page/map_pane { MapPane }
+import ./page/tools { Hint }
+import ./page/masthead { Masthead, Tally }
 import ./page/session
 import ./page/viewport
 import ./picture/map { Backdrop }
 
 var has_gpu: Bool? = none
-var map_canvas: HTMLCanvasElement? = none
 
 // A browser may take its GPU away, as after a long sleep, and then have none for a while.
 task find_gpu {
@@ -25,7 +26,7 @@ task find_gpu {
 }
 
 task play {
-  run while @has_gpu == true and @map_canvas is some(canvas)
+  run while @has_gpu == true and map_pane.canvas is some(canvas)
 
   backdrop = Backdrop.new()
   var last_frame = await Window.next_frame()
@@ -37,23 +38,26 @@ task play {
     last_frame = now
     graphics.resize_to_display(canvas)
     viewport.resize(canvas.client_width, canvas.client_height)
-    map.draw(canvas, backdrop, session.world, viewport.camera, F32(now / 1000.0 % 3600.0))
+    map.draw(
+      canvas,
+      backdrop,
+      session.world,
+      session.hand,
+      viewport.camera,
+      F32(now / 1000.0 % 3600.0),
+    )
   }
 }
 
 view Page() {
   <main class="light">
     <Masthead/>
-    <div class="map">
-      <canvas
-        role="img"
-        aria-label="A quilted map of the country"
-        on.mount={@map_canvas = element}
-      ></canvas>
-      if @has_gpu == true { <PlaceNames/> }
-      if @has_gpu == false {
-        <p class="alert warning">"This page needs a browser that has WebGPU."</p>
-      }
-    </div>
+    if @has_gpu == false {
+      <p class="alert warning">"This page needs a browser that has WebGPU."</p>
+    } else {
+      <MapPane/>
+      <div class="status-line"><Hint/><Tally/></div>
+    }
+    <toasts.ToastList/>
   </main>
 }

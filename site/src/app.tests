@@ -2,7 +2,8 @@ import shading { vec2 }
 import test_tabs { css, open_tab, wait }
 import ./country/land
 import ./page/helpers {
-  band_of, difference, draw_a_frame, map_canvas, map_color, on_canvas, open_world, play,
+  band_of, difference, drag_through, draw_a_frame, point_at, map_canvas, map_color, on_canvas,
+  open_world, play,
 }
 import ./picture/vehicles
 import ./world { World }
@@ -113,6 +114,55 @@ test "a heat wave comes by itself, and dyes the ground that it's over" {
   expect tab.texts(css("time")) == ["Day 11, 09:00"]
   (under, ahead) = (map_color(tab, vec2(420, 370)), map_color(tab, vec2(775, 370)))
   expect under.r > under.g + 50 and ahead.r < ahead.g + 15
+}
+
+test "the first drag sweeps a heat wave, and the roads under it are forecast to scorch" {
+  set_time_limit(2m)
+  (tab, world) = (open_world(), World.new())
+  drag_through(tab, [vec2(560, 450), vec2(760, 440)])
+  (under, away) = (map_color(tab, vec2(700, 450)), map_color(tab, vec2(700, 150)))
+  expect under.r > under.g + 50 and away.r < away.g + 15
+  expect band_of(map_color(tab, world.trade.routes[2].point_after(3.49))) == :scorching
+}
+
+test "a route is drawn to the stranded shop, and unpicked again" {
+  set_time_limit(2m)
+  tab = open_world()
+  (depot, bend, shop) = (land.point_of(:eastgate), vec2(850, 330), land.point_of(:far_point))
+  expect tab.is_visible("needs a route")
+  tab.click("Route")
+  point_at(tab, depot)
+  tab.pointer_down()
+  point_at(tab, bend)
+  point_at(tab, shop)
+  expect tab.is_visible("14 hours")  // It's 400 km, and a part of that is by ferry.
+  tab.pointer_up()
+  draw_a_frame(tab)
+  expect not tab.is_visible("needs a route")
+
+  // This is on the tape, beside the stitches.
+  on_road = depot.mix(bend, 0.6) + vec2(0, 2.8)
+  expect difference(map_color(tab, on_road), 0x5a4a4c) < 60
+  tab.click("Unpick")
+  drag_through(tab, [on_road])
+  expect tab.is_visible("needs a route")
+  expect map_color(tab, on_road).g > 130
+}
+
+test "a cold room is built where it's clicked, and a tool that can't work says why" {
+  set_time_limit(2m)
+  tab = open_world()
+  tab.click("Cold room")
+  expect tab.has_text(css(".hint"), "You have 5 left.")
+  drag_through(tab, [vec2(770, 340)])
+  expect difference(map_color(tab, vec2(790, 355)), 0xc4e6f7) < 40
+  expect tab.has_text(css(".hint"), "You have 4 left.")
+
+  drag_through(tab, [vec2(980, 330)])
+  expect tab.is_visible("A cold room needs dry land.")
+  tab.click("Route")
+  drag_through(tab, [land.point_of(:redrow), land.point_of(:millford)])
+  expect tab.is_visible("A route joins a farm to a depot, or a depot to a shop.")
 }
 
 test "without a GPU, the page says what it needs" {

@@ -8,6 +8,7 @@ import ./world { World }
 const gust_spacing: F32 = 34
 const gust_speed: F32 = 5
 const seconds_between_gusts: F32 = 0.4
+const point_spacing: F32 = 9
 const place_reach: F32 = 42
 const route_reach: F32 = 16
 
@@ -49,8 +50,12 @@ pub fn Hand.press(edit self, edit world: World, at: Vec2) {
 
 pub fn Hand.move(edit self, edit world: World, to: Vec2) {
   @at = to
-  if edit @stroke is some(:line(_, points)) {
-    if points.is_empty() or (points[points.size - 1] - to).length() > 6 { points.push(to) }
+  if edit @stroke is some(:line(start, points)) {
+    var last = points.last() else land.point_of(start)
+    while (to - last).length() >= point_spacing {
+      last += (to - last).normalize_or_zero() * point_spacing
+      points.push(last)
+    }
   }
 
   // However fast the pointer goes, it leaves an unbroken trail, which drifts on the way it went.

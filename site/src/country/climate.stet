@@ -23,17 +23,20 @@ pub fn Climate.add_cold_room(edit self, at: Vec2) {
   @cold_rooms.push(at)
 }
 
-// Takes away the cold room that's nearest to this point, and returns false if none reaches it.
+// Takes away the cold room that reaches this point, and returns false if none does.
 pub fn Climate.remove_cold_room(edit self, at: Vec2) -> Bool {
-  nearest = @cold_rooms.min_by(room => (room - at).length()) else return false
-  if (nearest - at).length() > reach { return false }
+  nearest = @cold_room_at(at) else return false
   @cold_rooms.retain(room => room != nearest)
   true
 }
 
-pub fn Climate.is_chilled(self, at: Vec2) -> Bool {
-  @cold_rooms.any(room => (room - at).length() <= reach)
+// The nearest cold room, if it reaches this point.
+pub fn Climate.cold_room_at(self, at: Vec2) -> Vec2? {
+  nearest = try @cold_rooms.min_by(room => (room - at).length())
+  if (nearest - at).length() <= reach { nearest } else { none }
 }
+
+pub fn Climate.is_chilled(self, at: Vec2) -> Bool { @cold_room_at(at) is not none }
 
 // The air's temperature in the middle of this hour, in whole degrees.
 pub fn Climate.air(self, at: Vec2, hour: Int) -> Int {

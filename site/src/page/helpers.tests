@@ -58,3 +58,17 @@ pub fn difference(color: TestColor, hex: u32) -> Int {
   (r, g, b) = (Int(hex >> 16), Int((hex >> 8) & 255), Int(hex & 255))
   (Int(color.r) - r).abs() + (Int(color.g) - g).abs() + (Int(color.b) - b).abs()
 }
+
+pub fn point_at(tab: BrowserTab, at: Vec2) {
+  (x, y) = on_canvas(tab, at)
+  tab.point_at(map_canvas(), x, y)
+}
+
+// Presses at the first of these points of the country, and lets go at the last.
+pub fn drag_through(tab: BrowserTab, path: [Vec2]) {
+  point_at(tab, path[0])
+  tab.pointer_down()
+  for point in path[1..] { point_at(tab, point) }
+  tab.pointer_up()
+  draw_a_frame(tab)
+}

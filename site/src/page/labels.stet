@@ -1,7 +1,9 @@
 // The words that lie over the map.
 import shading { Vec2, vec2 }
 import ../country/land
+import ../hand
 import ../rules/places { Place }
+import ./session
 import ./viewport
 
 pub view PlaceNames() {
@@ -10,6 +12,24 @@ pub view PlaceNames() {
       {place.title}
     </Label>
   }
+}
+
+// A place that nothing reaches asks for a route.
+pub view Wants() {
+  live stranded = Place.all.filter(place => not session.world.trade.is_connected(place))
+
+  for place in @stranded {
+    <Label at={land.point_of(place) + vec2(0, 22)} class="note">"needs a route"</Label>
+  }
+}
+
+// How long the route that's being drawn would take, once it has reached a place where it may end.
+pub view RouteTime() {
+  some(:line(start, points)) = session.hand.stroke else return
+  at = session.hand.at else return
+  route = hand.route_along(start, points, at) catch _ { return }
+
+  <Label at={at - vec2(0, 8)} class="note">{route.hours.with_noun("hour", "hours")}</Label>
 }
 
 // Words that stand on a point of the country.

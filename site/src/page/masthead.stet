@@ -1,12 +1,13 @@
-// The top of the page: its title, the count of crates, and the clock.
+// The top of the page: its title, the tools and the clock. The count of crates is here too.
 import icons { Icon }
 import ./session { Speed }
+import ./tools { Toolbar }
 import ./words
 
 pub view Masthead() {
   <header class="masthead">
     <h1>"Berries Remember the Heat"</h1>
-    <Tally/>
+    <Toolbar/>
     <div class="clock">
       <time>{words.moment(session.hour)}</time>
       <div class="segmented" role="group" aria-label="Speed">
@@ -17,7 +18,7 @@ pub view Masthead() {
 }
 
 // It's written as a sum, since it always adds up.
-view Tally() {
+pub view Tally() {
   <p class="tally">
     <span><b>{session.world.trade.stock.picked.with_commas()}</b>" picked"</span>
     " = "

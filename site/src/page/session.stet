@@ -1,4 +1,6 @@
-// The world that the page shows, and how fast it runs.
+// The world that the page shows, how fast it runs, and the hand that meddles with it.
+import shading { Vec2 }
+import ../hand { Hand, Tool }
 import ../world { World }
 
 pub table Speed | hours_a_second: F32 | label: Str {
@@ -8,10 +10,20 @@ pub table Speed | hours_a_second: F32 | label: Str {
 }
 
 pub var world = World.new()
+pub var hand = Hand.new()
 pub var speed = Speed.normal
 
 pub live hour = @world.trade.stock.hour
 
 pub fn set_speed(chosen: Speed) { @speed = chosen }
 
-pub fn advance(seconds: F32) { @world.step(seconds * @speed.hours_a_second, seconds) }
+pub fn advance(seconds: F32) {
+  if @hand.stroke is not none { @hand.hold(edit @world, seconds) }
+  @world.step(seconds * @speed.hours_a_second, seconds)
+}
+
+pub fn take_up(tool: Tool) { @hand.take_up(tool) }
+pub fn press(at: Vec2) { @hand.press(edit @world, at) }
+pub fn move(to: Vec2) { @hand.move(edit @world, to) }
+pub fn lift() { @hand.lift(edit @world) }
+pub fn withdraw() { @hand.withdraw() }

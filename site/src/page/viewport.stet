@@ -15,6 +15,11 @@ pub fn resize(width: Int, height: Int) {
 // Where a point of the country is on the canvas, in the page's pixels.
 pub fn on_canvas(point: Vec2) -> Vec2 { (point - @camera.top_left) / @camera.size * @size }
 
+// The point of the country that's at this place on the canvas.
+pub fn in_country(x: F64, y: F64) -> Vec2 {
+  @camera.top_left + vec2(F32(x), F32(y)) / @size * @camera.size
+}
+
 fn fitted(frame: Vec2) -> Camera2d {
   shown = frame * max(land.size.x / frame.x, land.size.y / frame.y)
   Camera2d { top_left: (land.size - shown) / 2, size: shown }

@@ -3,10 +3,12 @@ import browser
 import gpu
 import graphics { Frame, Texture }
 import shading { Camera2d, black }
+import ../hand { Hand }
 import ../world { World }
 import ./air
 import ./felt { Piece, Sketch }
 import ./ground
+import ./marks
 import ./scenery
 import ./traffic
 import ./lens { Lens }
@@ -24,6 +26,7 @@ pub fn draw(
   canvas: HTMLCanvasElement,
   backdrop: Backdrop,
   world: World,
+  hand: Hand,
   camera: Camera2d,
   seconds: F32,
 ) {
@@ -32,6 +35,7 @@ pub fn draw(
   var sketch = Sketch {}
   traffic.add_works(edit sketch, world.trade)
   traffic.add_cargo(edit sketch, world.trade, world.stacking, world.fraction)
+  marks.add_preview(edit sketch, hand, world, seconds)
 
   measured = air.measure(edit frame, world, lens)
   sun = air.sun_height(world.time())

@@ -9,7 +9,7 @@ pub table hex(band: Band) -> u32 {
   :warm      => 0xf7db6a
   :hot       => 0xf59e3a
   :baking    => 0xe8572c
-  :scorching => 0xb8123a
+  :scorching => 0xc9143c
 }
 
 const dyed = Band.all.map(band => srgb(hex(band)))

@@ -1,0 +1,69 @@
+// The map's canvas, which passes the pointer to the tool in hand.
+import browser
+import shading { Vec2 }
+import widgets/toasts
+import ../country/climate
+import ../country/routes
+import ../hand
+import ./labels { PlaceNames, RouteTime, Wants }
+import ./session
+import ./viewport
+
+pub var canvas: HTMLCanvasElement? = none
+
+pub view MapPane() {
+  <div class="map">
+    <canvas
+      role="img"
+      aria-label="A quilted map of the country, with trucks carrying striped crates of berries"
+      class="tool-{session.hand.tool.name}"
+      on.mount={@canvas = element}
+      on.pointerdown={if event.button == 0 { press(event) }}
+      on.pointermove={session.move(point_under(event))}
+      on.pointerup={lift(event)}
+      on.pointercancel={session.withdraw()}
+      on.pointerleave={session.withdraw()}
+    ></canvas>
+    <PlaceNames/>
+    <Wants/>
+    <RouteTime/>
+  </div>
+}
+
+fn point_under(event: PointerEvent) -> Vec2 { viewport.in_country(event.x, event.y) }
+
+fn press(event: PointerEvent) {
+  session.press(point_under(event)) catch refusal {
+    match refusal {
+      hand.Miss(miss) => toasts.show(words_for_miss(miss))
+      climate.Refusal(reason) => toasts.show(words_for_cold_room(reason))
+    }
+  }
+}
+
+fn lift(event: PointerEvent) {
+  session.move(point_under(event))
+  session.lift() catch refusal {
+    match refusal {
+      hand.Miss(miss) => toasts.show(words_for_miss(miss))
+      routes.Refusal(reason) => toasts.show(words_for_route(reason))
+    }
+  }
+}
+
+table words_for_miss(miss: hand.Miss) -> Str {
+  :no_start          => "Start a route at a farm, a depot or a shop."
+  :no_end            => "Drag all the way to one of the ringed places."
+  :nothing_to_unpick => "There's no route or cold room there."
+}
+
+table words_for_cold_room(refusal: climate.Refusal) -> Str {
+  :none_left       => "All your cold rooms are in use. Click one to take it back."
+  :at_sea          => "A cold room needs dry land."
+  :already_chilled => "A cold room already reaches that spot."
+}
+
+table words_for_route(refusal: routes.Refusal) -> Str {
+  :wrong_kinds => "A route joins a farm to a depot, or a depot to a shop."
+  :too_long    => "No driver will take so long a route."
+}

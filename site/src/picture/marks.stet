@@ -1,0 +1,76 @@
+// Tacking stitches, which show what the tool in hand would do.
+import math { tau }
+import shading { Rgb, Vec2, direction, vec2 }
+import ../country/climate { most_cold_rooms }
+import ../country/land
+import ../country/routes
+import ../hand { Hand }
+import ../rules/places { Place }
+import ../world { World }
+import ./cold_rooms
+import ./colors { berry, cream }
+import ./felt { Pose, Sketch }
+import ./roads
+
+pub fn add_preview(edit sketch: Sketch, held: Hand, world: World, seconds: F32) {
+  if held.stroke is some(:line(start, points)) {
+    add_line(edit sketch, start, points, seconds)
+    return
+  }
+
+  at = held.at else return
+  match held.tool {
+    :route => if hand.place_near(at) is some(place) { ring_place(edit sketch, place, seconds) }
+    :cold_room => add_cold_room(edit sketch, hand.cold_room_site(at), world, seconds)
+    :unpick => add_unpicking(edit sketch, at, world, seconds)
+    else => {}
+  }
+}
+
+// A route that's being drawn, and a ring round each place where it may end.
+fn add_line(edit sketch: Sketch, start: Place, points: [Vec2], seconds: F32) {
+  for place in Place.all {
+    if routes.can_join(start, place) { ring_place(edit sketch, place, seconds) }
+  }
+
+  line = [land.point_of(start)] + points
+  roads.add_tape(edit sketch, line)
+  for k in 1..line.size {
+    sketch.stitch(line[k - 1].mix(line[k], 0.5), line[k], 2.2, cream)
+  }
+}
+
+fn add_cold_room(edit sketch: Sketch, site: Vec2, world: World, seconds: F32) {
+  if world.trade.climate.is_chilled(site) {
+    add_unpicking(edit sketch, site, world, seconds)
+  } else if world.trade.climate.cold_rooms.size < most_cold_rooms and not land.is_at_sea(site) {
+    add_ring(edit sketch, site, climate.reach, cream, seconds)
+    cold_rooms.add_ice_house(edit sketch, site, opacity: 0.7)
+  }
+}
+
+fn add_unpicking(edit sketch: Sketch, at: Vec2, world: World, seconds: F32) {
+  if world.trade.climate.cold_room_at(at) is some(room) {
+    add_ring(edit sketch, room, climate.reach + 7, berry, seconds)
+  } else if hand.route_under(world, at) is some(route) {
+    for hours in 1..route.hours {
+      sketch.pose = Pose { at: route.point_after(F32(hours)) }
+      sketch.stitch(vec2(-5, -5), vec2(5, 5), 3, berry, lift: 1)
+      sketch.stitch(vec2(5, -5), vec2(-5, 5), 3, berry, lift: 1)
+    }
+  }
+}
+
+fn ring_place(edit sketch: Sketch, place: Place, seconds: F32) {
+  add_ring(edit sketch, land.point_of(place) - vec2(0, 6), 50, cream, seconds)
+}
+
+// A ring of stitches that slowly turns.
+pub fn add_ring(edit sketch: Sketch, at: Vec2, radius: F32, color: Rgb, seconds: F32) {
+  sketch.pose = Pose { at, angle: seconds * 14 / radius }
+  count = (radius / 2).to_int_clamped() + 1
+  for k in 0..count {
+    (from, to) = (F32(k) / F32(count), (F32(k) + 0.5) / F32(count))
+    sketch.stitch(direction(from * tau) * radius, direction(to * tau) * radius, 2.4, color, lift: 1)
+  }
+}

@@ -1,0 +1,69 @@
+// The blanket: a row for each crate that was lately sold or spoiled, and what they have to tell.
+import ./rules/bands { Band }
+import ./rules/crate { Crate, Stripe }
+import ./rules/knitting { Stitch }
+import ./rules/places { Trip, Whereabouts }
+
+const most_rows = 240
+
+// The verdict is on this many of the newest rows, which is about two days' trade.
+pub const judged_rows = 60
+
+pub data Row { crate: Crate, stitches: List<Stitch> }
+
+// The newest row is first. `knitted` also counts the rows that have been dropped from the far end.
+pub type Blanket { pub readonly rows: List<Row> = [], pub readonly knitted: Int = 0 }
+
+pub fn Blanket.new() -> Blanket { Blanket {} }
+
+pub fn Blanket.add(edit self, take crate: Crate) {
+  @rows.insert(0, Row { stitches: knitting.row(crate), crate })
+  @rows.truncate(most_rows)
+  @knitted += 1
+}
+
+// A place or a road where crates were warm. `waste` is the freshness that they lost there, beyond
+// what they'd have lost on ice, and `worst` is the warmest of those hours.
+pub data Break { waste: Int, worst: Stripe }
+
+// `life_at_sale` is the average freshness of the crates that were sold.
+pub data Verdict { crates: Int, spoiled: Int, life_at_sale: Int?, worst_break: Break? }
+
+pub fn Blanket.verdict(self) -> Verdict {
+  crates = @rows[..min(@rows.size, judged_rows)].map(row => row.crate)
+  sold = crates.filter(crate => not crate.is_spoiled())
+  Verdict {
+    crates: crates.size,
+    spoiled: crates.size - sold.size,
+    life_at_sale: if sold.is_empty() {
+      none
+    } else {
+      sold.sum(crate => crate.freshness) / sold.size
+    },
+    worst_break: worst_break(crates),
+  }
+}
+
+fn worst_break(crates: [Crate]) -> Break? {
+  var breaks = Map<Whereabouts, Break>()
+  for crate in crates {
+    for stripe in crate.stripes {
+      waste = stripe.band.rate - Band.cool.rate
+      if waste <= 0 { continue }
+      edit found =
+        breaks.get_or_insert(site_of(stripe.whereabouts), Break { waste: 0, worst: stripe })
+      found.waste += waste
+      if stripe.band.rate > found.worst.band.rate { found.worst = stripe }
+    }
+  }
+
+  breaks.values().max_by(found => found.waste)
+}
+
+// All the trips on one road count as the same site.
+fn site_of(whereabouts: Whereabouts) -> Whereabouts {
+  match whereabouts {
+    :haul(trip) | :delivery(trip) => Trip { ..trip, left_at: 0 }.aboard()
+    else => whereabouts
+  }
+}

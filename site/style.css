@@ -3,10 +3,10 @@
 
 :root { --font-size: 14px; --font-heading: Georgia, "Liberation Serif", serif; --linen: #f6eedb; }
 html, body { margin: 0; height: 100%; background: var(--linen); }
-main { display: grid; grid-template: auto minmax(0, 1fr) auto / minmax(0, 1fr); height: 100%; color: #372a35; background: var(--linen); }
+main { display: grid; grid-template: "masthead masthead" auto "map blanket" minmax(0, 1fr) "status blanket" auto / minmax(0, 1fr) clamp(280px, 25vw, 420px); height: 100%; color: #372a35; background: var(--linen); }
 canvas { position: absolute; inset: 0; width: 100%; height: 100%; touch-action: none; }
 
-.map { position: relative; overflow: hidden; background: #213c5c; }
+.map { grid-area: map; position: relative; overflow: hidden; background: #213c5c; }
 main > .alert { place-self: center; }
 canvas.tool-heat_wave, canvas.tool-route { cursor: crosshair; }
 canvas.tool-cold_room, canvas.tool-unpick { cursor: pointer; }
@@ -22,7 +22,7 @@ canvas.tool-cold_room, canvas.tool-unpick { cursor: pointer; }
 }
 .name.depot { color: #f8f0dc; background: #372a35e6; }
 
-.masthead { display: flex; flex-wrap: wrap; align-items: center; gap: 2px 24px; padding: 6px 16px; }
+.masthead { grid-area: masthead; display: flex; flex-wrap: wrap; align-items: center; gap: 2px 24px; padding: 6px 16px; }
 .masthead h1 { margin: 0; font: italic 700 22px/1.2 var(--font-heading); color: #a3183f; }
 .masthead .segmented { background: #e7dbc0; }
 .tools { margin-inline: auto; }
@@ -31,8 +31,22 @@ canvas.tool-cold_room, canvas.tool-unpick { cursor: pointer; }
 
 .note { padding: 0 7px; border-radius: 9px; font: 600 11px/18px var(--font-sans); color: white; background: #a3183f; }
 
-.status-line { display: flex; flex-wrap: wrap; justify-content: space-between; gap: 0 16px; padding: 4px 16px; font-size: 13px; color: #f8f0dc; background: #1a2f49; }
+.status-line { grid-area: status; display: flex; flex-wrap: wrap; justify-content: space-between; gap: 0 16px; padding: 4px 16px; font-size: 13px; color: #f8f0dc; background: #1a2f49; }
 .status-line p { margin: 0; }
 .tally { color: #b4c3d4; }
 .tally b { color: white; font-variant-numeric: tabular-nums; }
 .tally .spoiled b { color: #ffab8f; }
+
+.blanket { grid-area: blanket; display: grid; grid-template-rows: auto auto minmax(0, 1fr) auto; color: #f8f0dc; background: #2b2230; }
+.verdict { min-height: 92px; padding: 10px 12px 0; font-size: 12.5px; line-height: 1.35; color: #d9cdd0; }
+.verdict h2 { margin: 0 0 2px; font: italic 700 16px/1.3 var(--font-heading); color: #f8f0dc; }
+.verdict p { margin: 0; }
+.verdict strong { color: #ffc36b; }
+/* These columns match the stitches in loom.stet. */
+.stages { display: grid; grid-template-columns: repeat(6, 16%); padding-left: 3%; font: italic 12px var(--font-heading); text-align: center; white-space: nowrap; }
+.knitting { position: relative; }
+.key { padding: 6px 10px 8px; font-size: 10.5px; text-align: center; color: #d9cdd0; }
+.key p { margin: 0 0 2px; }
+.key ul { display: flex; gap: 2px; margin: 0; padding: 0; list-style: none; }
+.key li { display: grid; flex: 1; margin: 0; white-space: nowrap; }
+.key .swatch { height: 8px; border-radius: 4px; }

@@ -3,6 +3,8 @@ import browser
 import gpu
 import graphics
 import widgets/toasts
+import ./page/blanket_pane { BlanketPane }
+import ./picture/loom { Loom }
 import ./page/map_pane { MapPane }
 import ./page/tools { Hint }
 import ./page/masthead { Masthead, Tally }
@@ -26,9 +28,12 @@ task find_gpu {
 }
 
 task play {
-  run while @has_gpu == true and map_pane.canvas is some(canvas)
+  run while @has_gpu == true
+    and map_pane.canvas is some(canvas)
+    and blanket_pane.canvas is some(knitting)
 
   backdrop = Backdrop.new()
+  var rows = Loom.new(session.world.blanket)
   var last_frame = await Window.next_frame()
   loop {
     now = await Window.next_frame()
@@ -37,6 +42,7 @@ task play {
     session.advance(F32(min(now - last_frame, 250.0) / 1000.0))
     last_frame = now
     graphics.resize_to_display(canvas)
+    graphics.resize_to_display(knitting)
     viewport.resize(canvas.client_width, canvas.client_height)
     map.draw(
       canvas,
@@ -46,6 +52,7 @@ task play {
       viewport.camera,
       F32(now / 1000.0 % 3600.0),
     )
+    rows.draw(knitting, session.world.blanket, session.world.rows_behind)
   }
 }
 
@@ -57,6 +64,7 @@ view Page() {
     } else {
       <MapPane/>
       <div class="status-line"><Hint/><Tally/></div>
+      <BlanketPane/>
     }
     <toasts.ToastList/>
   </main>

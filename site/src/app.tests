@@ -38,6 +38,12 @@ test "farms, depots and shops stand in their places, under their names" {
   expect y - 60.0 < name.y - canvas.y < y
 }
 
+fn redness(tab: test_tabs.BrowserTab, world: World, id: Int) -> Int {
+  berth = world.stacking.berths.get(id) else panic("every crate has a berth")
+  berries = map_color(tab, berth.pose.at + vec2(3.3, -6.2))
+  Int(berries.r) - Int(berries.g)
+}
+
 test "each crate in a yard shows its stripes, and berries that are bright or dull" {
   set_time_limit(2m)
   (tab, world) = (open_world(), World.new())
@@ -53,13 +59,14 @@ test "each crate in a yard shows its stripes, and berries that are bright or dul
 
     berth = world.stacking.berths.get(crate.id) else panic("every crate has a berth")
     expect band_of(map_color(tab, berth.pose.at + vec2(-6.4, -1))) == first.band
-    berries = map_color(tab, berth.pose.at + vec2(3.3, -6.2))
-    if crate.freshness > 600 { expect berries.r > berries.g + 80 }
-    if crate.freshness < 200 { expect berries.r < berries.g + 60 }
     seen += 1
   }
 
   expect seen >= 10
+
+  waiting = world.trade.stock.crates.filter(crate => crate.whereabouts is :depot(_) | :shop(_))
+  (worn, fresh) = (waiting[0], waiting[waiting.size - 1])
+  expect redness(tab, world, fresh.id) > 80 and redness(tab, world, worn.id) < 60
 }
 
 test "a cold room lies on frost, and a road's stitches show where the ice runs out" {

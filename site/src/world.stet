@@ -1,4 +1,5 @@
 // The world as it's watched: the trade, which moves by whole hours, and the motion between them.
+import ./blanket { Blanket }
 import ./country/opening
 import ./country/trade { Trade }
 import ./picture/stacking { Stacking }
@@ -6,10 +7,13 @@ import ./picture/stacking { Stacking }
 // A visitor arrives on the morning of the eighth day, so that there's a past to look at.
 pub const opening_hour = 7 * 24 + 9
 
-// `fraction` is how much of the current hour has passed.
+// `fraction` is how much of the current hour has passed. The needle works at its own pace, and
+// `rows_behind` is how many of the blanket's newest rows it has still to show.
 pub type World {
   pub trade: Trade,
   pub readonly fraction: F32 = 0,
+  pub readonly blanket: Blanket = Blanket.new(),
+  pub readonly rows_behind: F32 = 0,
   pub readonly stacking: Stacking = Stacking.new(),
 }
 
@@ -27,9 +31,14 @@ pub fn World.step(edit self, hours: F32, seconds: F32) {
   @fraction += hours
   while @fraction >= 1 {
     @fraction -= 1
-    _ = @trade.pass_hour()
+    for crate in take @trade.pass_hour() {
+      @blanket.add(crate)
+      @rows_behind += 1
+    }
   }
 
-  // Crates slide faster when the clock is hurried, and still settle when it's paused.
-  @stacking.follow(@trade, @fraction, max(seconds, hours))
+  // Things move faster when the clock is hurried, and still settle when it's paused.
+  elapsed = max(seconds, hours)
+  @stacking.follow(@trade, @fraction, elapsed)
+  @rows_behind = max(@rows_behind - (1.2 + @rows_behind * 0.7) * elapsed, 0)
 }

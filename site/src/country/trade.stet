@@ -96,13 +96,12 @@ fn Trade.unload_arrivals(edit self) {
 
 // Crates are picked in pairs, by daylight, for as long as there's room in the yard.
 fn Trade.work_farm(edit self, farm: Place) {
+  if is_due(farm, hours_between_hauls, @stock.hour) { @haul(farm) }
   is_picking = 6 <= @stock.hour % 24 < 18 and is_due(farm, 3, @stock.hour)
   if is_picking and @stock.count_at(farm.yard()) + 2 <= farm_room {
     @stock.pick(farm)
     @stock.pick(farm)
   }
-
-  if is_due(farm, hours_between_hauls, @stock.hour) { @haul(farm) }
 }
 
 // A farm deals its crates out in turn to the depots that have room.

@@ -72,3 +72,22 @@ pub fn drag_through(tab: BrowserTab, path: [Vec2]) {
   tab.pointer_up()
   draw_a_frame(tab)
 }
+
+pub fn blanket_canvas() -> Text { css(".knitting canvas") }
+
+// A point on the blanket's canvas, in the left leg of a stitch. Column 0 is the first rib.
+pub fn on_blanket(tab: BrowserTab, column: Int, row: Int) -> (F64, F64) {
+  stitch = tab.bounding_box(blanket_canvas()).width / 50.0
+  ((F64(column) + 1.3) * stitch, (F64(row) * 0.86 + 1.83) * stitch)
+}
+
+pub fn blanket_color(tab: BrowserTab, column: Int, row: Int) -> TestColor {
+  (x, y) = on_blanket(tab, column, row)
+  tab.color_at(blanket_canvas(), x, y)
+}
+
+// Waits, with the clock paused, for crates to stop sliding and the needle to catch up.
+pub fn settle(tab: BrowserTab) {
+  wait(4s)
+  draw_a_frame(tab)
+}

@@ -14,6 +14,7 @@ pub var hand = Hand.new()
 pub var speed = Speed.normal
 
 pub live hour = @world.trade.stock.hour
+pub live verdict = @world.blanket.verdict()
 
 pub fn set_speed(chosen: Speed) { @speed = chosen }
 

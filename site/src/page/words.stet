@@ -1,5 +1,33 @@
 // How the page puts things into words.
+import ../blanket { Verdict }
+import ../rules/places { Whereabouts }
 
 pub fn time_of_day(hour: Int) -> Text { "{(hour % 24).zero_pad(2)}:00" }
 
 pub fn moment(hour: Int) -> Text { "Day {hour / 24 + 1}, {time_of_day(hour)}" }
+
+// Freshness is rounded up, so that only a spoiled crate reads as 0%.
+pub fn percent(freshness: Int) -> Text { "{max(freshness, 0).ceil_div(10)}%" }
+
+pub fn tenths_of_percent(freshness: Int) -> Text { "{freshness / 10}.{freshness % 10}%" }
+
+pub fn place(whereabouts: Whereabouts) -> Text {
+  match whereabouts {
+    :farm(at) | :depot(at) | :shop(at) => "at {at.title}"
+    :haul(trip) | :delivery(trip) => "between {trip.from.title} and {trip.to.title}"
+  }
+}
+
+pub fn outcome(verdict: Verdict) -> Text {
+  life = verdict.life_at_sale else return "Of the last {verdict.crates}, none was sold."
+  if verdict.spoiled == 0 {
+    return "The last {verdict.crates} all sold, with {percent(life)} of their life left."
+  }
+
+  "Of the last {verdict.crates}, {verdict.spoiled} spoiled. The rest sold with {percent(life)} of their life left."
+}
+
+pub fn worst_break(verdict: Verdict) -> Text {
+  found = verdict.worst_break else return "The chill was never broken."
+  "The chill broke most {place(found.worst.whereabouts)}."
+}

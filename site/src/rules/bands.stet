@@ -5,13 +5,13 @@
 pub const full_freshness = 1000
 
 pub table Band | rate: Int | range: Str {
-  chilled      | 4         | "under 5°"
+  chilled      | 4         | "< 5°"
   cool         | 7         | "5–11°"
   mild         | 12        | "12–17°"
   warm         | 19        | "18–23°"
   hot          | 30        | "24–29°"
   baking       | 48        | "30–35°"
-  scorching    | 75        | "36° and up"
+  scorching    | 75        | "36° +"
 }
 
 pub fn Band.at(celsius: Int) -> Band {

@@ -1,0 +1,46 @@
+// The blanket, with its headings, its verdict and the key to its colors.
+import browser
+import ../blanket { Verdict }
+import ../rules/bands { Band }
+import ./session
+import ./swatches { Swatch }
+import ./words
+
+const headings = ["farm", "truck", "depot", "truck", "shop", "life left"]
+
+pub var canvas: HTMLCanvasElement? = none
+
+pub view BlanketPane() {
+  <aside class="blanket dark" aria-label="The blanket">
+    <Summary verdict={session.verdict}/>
+    <div class="stages" aria-hidden="true">
+      for k, heading in headings key k { <span>{heading}</span> }
+    </div>
+    <div class="knitting">
+      <canvas
+        role="img"
+        aria-label="A knitted blanket, with a row of colored stitches for each crate"
+        on.mount={@canvas = element}
+      ></canvas>
+    </div>
+    <Key/>
+  </aside>
+}
+
+view Summary(verdict: Verdict) {
+  <div class="verdict">
+    <h2>"One row for every crate"</h2>
+    <p>{words.outcome(verdict)}" "<strong>{words.worst_break(verdict)}</strong></p>
+  </div>
+}
+
+view Key() {
+  <div class="key">
+    <p>"The share of a crate's life that one hour uses"</p>
+    <ul>
+      for band in Band.all {
+        <li><b>{words.tenths_of_percent(band.rate)}</b><Swatch band={band}/>{band.range}</li>
+      }
+    </ul>
+  </div>
+}

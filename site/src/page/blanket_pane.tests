@@ -1,0 +1,55 @@
+import test_tabs { BrowserTab, css }
+import ../world { World }
+import ./helpers {
+  band_of, blanket_canvas, blanket_color, difference, on_blanket, open_world, play,
+}
+
+with test_tabs
+
+// Looks at the first and the last stitch of each stage of a row, and at its fringe.
+fn check_row(tab: BrowserTab, world: World, row: Int) {
+  knitted = world.blanket.rows[row]
+  for stage in 0..5 {
+    for k in [0, 6] {
+      seen = blanket_color(tab, stage * 8 + 1 + k, row)
+      match knitted.stitches[stage * 7 + k] {
+        :hour(stripe) => expect band_of(seen) == stripe.band
+        :passed_through => expect difference(seen, 0xf8f0dc) < 70
+        :never_reached => expect difference(seen, 0x4a4148) < 40
+      }
+    }
+  }
+
+  if knitted.crate.freshness > 500 { expect blanket_color(tab, 42, row).r > 150 }
+  if knitted.crate.freshness < 100 { expect blanket_color(tab, 44, row).r < 150 }
+}
+
+test "the blanket has a row for each finished crate, newest first, and grows as they sell" {
+  set_time_limit(2m)
+  tab = open_world()
+  var world = World.new()
+  spoiled = world.blanket.rows.find_where(row => row.crate.is_spoiled()) else panic("some spoiled")
+  for row in [0, 1, 2, spoiled] { check_row(tab, world, row) }
+
+  knitted = world.blanket.knitted
+  play(tab, 3.5)
+  helpers.settle(tab)
+  world.step(3.5, 9)
+  expect world.blanket.knitted > knitted + 3
+  for row in [0, 1, 7] { check_row(tab, world, row) }
+}
+
+test "the blanket's headings, verdict and key say what it shows" {
+  set_time_limit(2m)
+  tab = open_world()
+  depot = tab.bounding_box(css(".stages span", text: "depot"))
+  above_stitch = depot.x + depot.width / 2.0 - tab.bounding_box(blanket_canvas()).x
+  expect (above_stitch - on_blanket(tab, 20, 0).0).abs() < 4.0
+
+  sold = World.new().blanket.rows[..60].map(row => row.crate.freshness).filter(life => life > 0)
+  expect sold.size == 51 and 480 < sold.sum() / 51 <= 490
+  expect tab.texts(css(".verdict p")) == [
+    "Of the last 60, 9 spoiled. The rest sold with 49% of their life left. The chill broke most at Redrow.",
+  ]
+  expect tab.texts(css(".key b")) == ["0.4%", "0.7%", "1.2%", "1.9%", "3.0%", "4.8%", "7.5%"]
+}

@@ -1,0 +1,15 @@
+import ../rules/places { Trip }
+
+expect [-30, 0, 1, 10, 11, 1000].map(percent) == ["0%", "0%", "1%", "1%", "2%", "100%"]
+expect moment(0) == "Day 1, 00:00" and moment(47) == "Day 2, 23:00"
+
+expect place(:haul(Trip { from: :redrow, to: :eastgate, left_at: 3 }))
+  == "between Redrow and Eastgate"
+
+test "the verdict makes sense when everything sells, and when nothing does" {
+  perfect = Verdict { crates: 60, spoiled: 0, life_at_sale: 800, worst_break: none }
+  expect outcome(perfect) == "The last 60 all sold, with 80% of their life left."
+  expect worst_break(perfect) == "The chill was never broken."
+  expect outcome(Verdict { ..perfect, spoiled: 60, life_at_sale: none })
+    == "Of the last 60, none was sold."
+}

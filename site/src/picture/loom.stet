@@ -1,0 +1,134 @@
+// Draws the blanket on its own canvas. Lengths here are in stitches, from the canvas's top left
+// corner.
+import browser
+import gpu
+import graphics { Frame }
+import shading { Camera2d, Quad, Rgb, Rgba, Vec2, abs, random, sin, smoothstep, srgb, vec2 }
+import ../blanket { Blanket, Row }
+import ../rules/bands { full_freshness }
+import ../rules/knitting { Stitch, stitches_a_stage }
+import ../rules/places { Stage }
+import ./colors { berry, cream, wood }
+import ./felt { Sketch }
+import ./lens { Lens }
+import ./yarn
+
+// Each stage has a cream rib on its left, the last has one on its right too, and then comes the
+// fringe.
+const panel = stitches_a_stage + 1
+const columns = Stage.all.size * panel + 1
+const longest_fringe: F32 = 7
+const left: F32 = 1
+const top: F32 = 1.4
+const row_height: F32 = 0.86
+pub const width: F32 = left + F32(columns) + longest_fringe + 1
+
+const backing = srgb(0x2b2230)
+const mourning = srgb(0x4a4148)
+
+// One V of yarn. `row` counts from the newest.
+data Loop { column: F32, row: F32, color: Rgb }
+
+// The blanket's loops, which stay on the GPU until there's another row.
+pub type Loom { knitted: Int = 0, loops: gpu.Buffer<Loop> }
+
+pub fn Loom.new(blanket: Blanket) -> Loom {
+  var loops = List<Loop>()
+  for row, knitted in reverse blanket.rows {
+    for column in 0..columns {
+      color = stitch_in(column).map(k => color_of(knitted.stitches[k])) else cream
+      unevenness = 0.9 + random(knitted.crate.id * columns + column) * 0.16
+      loops.push(Loop { column: F32(column), row: F32(row), color: color * unevenness })
+    }
+  }
+
+  Loom { knitted: blanket.knitted, loops: gpu.Buffer.of(loops) }
+}
+
+// Which of a row's stitches is in this column, unless it's a rib.
+fn stitch_in(column: Int) -> Int? {
+  if column % panel == 0 { none } else { column / panel * stitches_a_stage + column % panel - 1 }
+}
+
+fn color_of(stitch: Stitch) -> Rgb {
+  match stitch {
+    :hour(stripe) => yarn.color(stripe.band)
+    :passed_through => cream
+    :never_reached => mourning
+  }
+}
+
+// The middle of a stitch. `behind` is how many of the newest rows are still to be knitted.
+pub fn middle(column: F32, row: F32, behind: F32) -> Vec2 {
+  vec2(left + column + 0.5, top + (row - behind + 0.5) * row_height)
+}
+
+pub fn Loom.draw(edit self, canvas: HTMLCanvasElement, blanket: Blanket, behind: F32) {
+  if @knitted != blanket.knitted { self = Loom.new(blanket) }
+  frame = Frame.new(canvas)
+  pixel = width / F32(frame.width)
+  camera = Camera2d { top_left: Vec2.zero(), size: vec2(width, pixel * F32(frame.height)) }
+  lens = Lens { camera, pixel, seconds: 0 }
+
+  var fringes = Sketch {}, needle = Sketch {}
+  for row, knitted in blanket.rows {
+    if F32(row) >= behind {
+      add_fringe(edit fringes, knitted, middle(F32(columns) - 0.7, F32(row), behind))
+    }
+  }
+
+  add_needle(edit needle)
+  frame.render_to_screen(backing, (edit pass) => {
+    pass.camera = camera
+    felt.draw(edit pass, gpu.Buffer.of(fringes.pieces), lens)
+    pass.draw_quads(
+      @loops,
+      :alpha,
+      one => one.quad(behind),
+      (fragment, one) => one.color_at(
+        fragment.position_2d() - middle(one.column, one.row, behind),
+        lens,
+      ),
+    )
+    felt.draw(edit pass, gpu.Buffer.of(needle.pieces), lens)
+  })
+}
+
+// The newest row is knitted from left to right.
+fn Loop.quad(self, behind: F32) -> Quad {
+  is_knitted = @column < (@row + 1 - behind) * F32(columns)
+  Quad.square(middle(@column, @row, behind), if is_knitted { 1.1 } else { 0 })
+}
+
+// Each leg of the V is a plump, slanted oval, with the twist of the yarn running across it. Its top
+// is tucked under the row above.
+fn Loop.color_at(self, offset: Vec2, lens: Lens) -> Rgba {
+  leg = vec2(abs(offset.x) - 0.255, offset.y + 0.28).rotate(vec2(0.94, -0.34))
+  from_middle = (leg / vec2(0.29, 0.74)).length()
+  twist = sin(leg.y * 13 + leg.x * 16) * 0.05
+  plumpness = 1.1 - smoothstep(0.35, 1.1, from_middle) * 0.42 + twist
+  (@color * plumpness).with_alpha(lens.coverage((from_middle - 1) * 0.3))
+}
+
+// A sold crate's row ends in a thread, which is as long as the life that it had left.
+fn add_fringe(edit sketch: Sketch, row: Row, from: Vec2) {
+  if row.crate.is_spoiled() { return }
+  length = F32(row.crate.freshness) / full_freshness * longest_fringe
+  droop = (random(row.crate.id) - 0.3) * 0.07 * length
+  sketch.stitch(
+    from,
+    from + vec2(length + 0.2, droop),
+    0.52,
+    berry * (1.1 + random(row.crate.id + 1) * 0.5),
+  )
+}
+
+fn add_needle(edit sketch: Sketch) {
+  sketch.box(vec2(width / 2, 0), vec2(width, top * 2 - 0.6), backing, rounding: 0)
+  sketch.stitch(vec2(0.8, top - 0.4), vec2(width - 2, top - 0.4), 0.8, wood * 2.2, lift: 0.3)
+  sketch.disc(vec2(width - 1.6, top - 0.4), 0.8, berry, lift: 0.3)
+  for column in 0..columns {
+    x = middle(F32(column), 0, 0).x
+    sketch.stitch(vec2(x + 0.12, top - 0.8), vec2(x - 0.12, top + 0.1), 0.5, cream, lift: 0.15)
+  }
+}

@@ -3,13 +3,13 @@
 
 :root { --font-size: 14px; --font-heading: Georgia, "Liberation Serif", serif; --linen: #f6eedb; }
 html, body { margin: 0; height: 100%; background: var(--linen); }
-main { display: grid; grid-template: "masthead masthead" auto "map blanket" minmax(0, 1fr) "status blanket" auto / minmax(0, 1fr) clamp(280px, 25vw, 420px); height: 100%; color: #372a35; background: var(--linen); }
+main { display: grid; grid-template: "masthead masthead" auto "map blanket" minmax(0, 1fr) "status blanket" auto "desk blanket" auto / minmax(0, 1fr) clamp(280px, 25vw, 420px); height: 100%; color: #372a35; background: var(--linen); }
 canvas { position: absolute; inset: 0; width: 100%; height: 100%; touch-action: none; }
 
 .map { grid-area: map; position: relative; overflow: hidden; background: #213c5c; }
 main > .alert { place-self: center; }
 canvas.tool-heat_wave, canvas.tool-route { cursor: crosshair; }
-canvas.tool-cold_room, canvas.tool-unpick { cursor: pointer; }
+canvas.tool-cold_room, canvas.tool-unpick, canvas.tool-follow { cursor: pointer; }
 
 .label { position: absolute; translate: -50% -100%; white-space: nowrap; pointer-events: none; }
 .name {
@@ -50,3 +50,23 @@ canvas.tool-cold_room, canvas.tool-unpick { cursor: pointer; }
 .key ul { display: flex; gap: 2px; margin: 0; padding: 0; list-style: none; }
 .key li { display: grid; flex: 1; margin: 0; white-space: nowrap; }
 .key .swatch { height: 8px; border-radius: 4px; }
+
+.desk { grid-area: desk; display: flex; gap: 8px 24px; padding: 8px 16px 10px; font-size: 12.5px; }
+.desk h2 { margin: 0; font: italic 700 16px/1.5 var(--font-heading); }
+.desk h2 small { margin-left: 8px; font: 12.5px var(--font-sans); letter-spacing: 0; color: var(--muted-foreground); }
+
+.twins { flex: 1; min-width: 0; min-height: 126px; }
+.record { --pin: #7b2fd0; display: grid; grid-template-columns: minmax(0, 1fr) 46px; align-items: center; margin-top: 4px; }
+.record.twin { --pin: #1c1620; }
+.record p { grid-column: span 2; margin: 0; overflow: hidden; white-space: nowrap; text-overflow: ellipsis; }
+.record b { margin-right: 6px; }
+.record b::before { content: ""; display: inline-block; width: 10px; height: 10px; margin-right: 5px; border-radius: 50%; background: var(--pin); }
+.record strong { font-size: 16px; text-align: right; font-variant-numeric: tabular-nums; color: #a3183f; }
+.bar { display: flex; height: 26px; overflow: hidden; border: 2px solid #372a35; border-radius: 5px; }
+.bar .swatch { flex: none; box-shadow: inset -1px 0 #0003; }
+.bar .life {
+  flex: 1;
+  background:
+    radial-gradient(circle at 4px 4px, #ffb9c6 1px, #d81f52 1.6px 4.4px, #0000 5.4px) 0 0 / 11px 11px,
+    #6d1130;
+}

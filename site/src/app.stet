@@ -9,6 +9,7 @@ import ./page/map_pane { MapPane }
 import ./page/tools { Hint }
 import ./page/masthead { Masthead, Tally }
 import ./page/session
+import ./page/twins { Twins }
 import ./page/viewport
 import ./picture/map { Backdrop }
 
@@ -64,6 +65,7 @@ view Page() {
     } else {
       <MapPane/>
       <div class="status-line"><Hint/><Tally/></div>
+      <div class="desk"><Twins/></div>
       <BlanketPane/>
     }
     <toasts.ToastList/>

@@ -11,8 +11,9 @@ const seconds_between_gusts: F32 = 0.4
 const point_spacing: F32 = 9
 const place_reach: F32 = 42
 const route_reach: F32 = 16
+const crate_reach: F32 = 26
 
-pub type Tool = heat_wave | route | cold_room | unpick
+pub type Tool = heat_wave | route | cold_room | unpick | follow
 
 // A drag that's under way.
 pub type Stroke =
@@ -45,6 +46,7 @@ pub fn Hand.press(edit self, edit world: World, at: Vec2) {
       world.trade.climate.add_cold_room(cold_room_site(at))
     }
     :unpick => unpick(edit world, at)
+    :follow => if crate_under(world, at) is some(id) { world.follow(id) }
   }
 }
 
@@ -104,6 +106,8 @@ pub fn route_under(world: World, at: Vec2) -> Route? {
   nearest = try world.trade.routes.min_by(route => route.distance_to(at))
   if nearest.distance_to(at) < route_reach { nearest } else { none }
 }
+
+pub fn crate_under(world: World, at: Vec2) -> Int? { world.stacking.crate_near(at, crate_reach) }
 
 fn unpick(edit world: World, at: Vec2) {
   if world.trade.climate.remove_cold_room(at) { return }

@@ -2,6 +2,8 @@
 import ./blanket { Blanket }
 import ./country/opening
 import ./country/trade { Trade }
+import ./following { Following }
+import ./rules/crate { Crate }
 import ./picture/stacking { Stacking }
 
 // A visitor arrives on the morning of the eighth day, so that there's a past to look at.
@@ -14,12 +16,14 @@ pub type World {
   pub readonly fraction: F32 = 0,
   pub readonly blanket: Blanket = Blanket.new(),
   pub readonly rows_behind: F32 = 0,
+  pub readonly following: Following = Following { id: 0, since: 0 },
   pub readonly stacking: Stacking = Stacking.new(),
 }
 
 pub fn World.new() -> World {
   var world = World { trade: opening.trade() }
   world.step(opening_hour, 1)
+  if following.most_unlike_twin(world.trade.stock) is some(id) { world.follow(id) }
   world
 }
 
@@ -31,14 +35,29 @@ pub fn World.step(edit self, hours: F32, seconds: F32) {
   @fraction += hours
   while @fraction >= 1 {
     @fraction -= 1
-    for crate in take @trade.pass_hour() {
-      @blanket.add(crate)
-      @rows_behind += 1
-    }
+    @pass_hour()
   }
 
   // Things move faster when the clock is hurried, and still settle when it's paused.
   elapsed = max(seconds, hours)
   @stacking.follow(@trade, @fraction, elapsed)
   @rows_behind = max(@rows_behind - (1.2 + @rows_behind * 0.7) * elapsed, 0)
+}
+
+fn World.pass_hour(edit self) {
+  for crate in take @trade.pass_hour() {
+    @blanket.add(crate)
+    @rows_behind += 1
+  }
+
+  @following.keep_up(@trade.stock, @blanket)
+}
+
+pub fn World.follow(edit self, id: Int) { @following = Following { id, since: @trade.stock.hour } }
+
+// The followed crate, and then its twin.
+pub fn World.twins(self) -> List<Crate> { @following.pair(@trade.stock, @blanket) }
+
+pub fn World.is_sold(self, crate: Crate) -> Bool {
+  not crate.is_spoiled() and @trade.stock.crates.all(other => other.id != crate.id)
 }

@@ -9,6 +9,7 @@ pub table label(tool: Tool) -> Str {
   :route     => "Route"
   :cold_room => "Cold room"
   :unpick    => "Unpick"
+  :follow    => "Follow"
 }
 
 pub view Toolbar() {
@@ -20,6 +21,7 @@ pub view Toolbar() {
           :route => <Icon name={icons.route}/>
           :cold_room => <Icon name={icons.snowflake}/>
           :unpick => <Icon name={icons.scissors}/>
+          :follow => <Icon name={icons.pin}/>
         }
         {label(tool)}
       </button>
@@ -36,6 +38,7 @@ pub view Hint() {
       :route => "Draw from a farm to a depot, or a depot to a shop. Hills are slow but cool."
       :cold_room => "Put one at a place, or by a road to give trucks fresh ice. You have {@spare} left."
       :unpick => "Click a route or a cold room to take it away."
+      :follow => "Click a crate to follow it and its twin."
     }
   </p>
 }

@@ -1,5 +1,6 @@
 // How the page puts things into words.
 import ../blanket { Verdict }
+import ../rules/crate { Crate }
 import ../rules/places { Whereabouts }
 
 pub fn time_of_day(hour: Int) -> Text { "{(hour % 24).zero_pad(2)}:00" }
@@ -15,6 +16,19 @@ pub fn place(whereabouts: Whereabouts) -> Text {
   match whereabouts {
     :farm(at) | :depot(at) | :shop(at) => "at {at.title}"
     :haul(trip) | :delivery(trip) => "between {trip.from.title} and {trip.to.title}"
+  }
+}
+
+// What's happening to a crate, or how it ended.
+pub fn fate(crate: Crate, is_sold: Bool) -> Text {
+  age = crate.stripes.size.with_noun("hour", "hours")
+  if crate.is_spoiled() { return "spoiled {place(crate.whereabouts)} after {age}" }
+  if is_sold { return "sold {place(crate.whereabouts)} after {age}" }
+  match (crate.whereabouts, crate.promised) {
+    (:delivery(trip), some(promised)) =>
+      "forecast to reach {trip.to.title} with {percent(promised)}"
+    (:haul(trip), _) => "on the road to {trip.to.title}"
+    else => "waiting {place(crate.whereabouts)}"
   }
 }
 

@@ -1,3 +1,4 @@
+import ../rules/crate { Stripe }
 import ../rules/places { Trip }
 
 expect [-30, 0, 1, 10, 11, 1000].map(percent) == ["0%", "0%", "1%", "1%", "2%", "100%"]
@@ -12,4 +13,15 @@ test "the verdict makes sense when everything sells, and when nothing does" {
   expect worst_break(perfect) == "The chill was never broken."
   expect outcome(Verdict { ..perfect, spoiled: 60, life_at_sale: none })
     == "Of the last 60, none was sold."
+}
+
+test "a crate's fate is told from its trip to its end" {
+  var crate = Crate.new(0, :redrow, 0)
+  crate.send(Trip { from: :eastgate, to: :oxbow, left_at: 0 }, [:hot, :hot])
+  expect fate(crate, false) == "forecast to reach Oxbow with 94%"
+  crate.move_to(:shop(:oxbow))
+  crate.age(Stripe { band: :hot, whereabouts: :shop(:oxbow) })
+  expect fate(crate, true) == "sold at Oxbow after 1 hour"
+  for _ in 0..33 { crate.age(Stripe { band: :hot, whereabouts: :shop(:oxbow) }) }
+  expect fate(crate, false) == "spoiled at Oxbow after 34 hours"
 }

@@ -35,6 +35,7 @@ pub fn draw(
   var sketch = Sketch {}
   traffic.add_works(edit sketch, world.trade)
   traffic.add_cargo(edit sketch, world.trade, world.stacking, world.fraction)
+  marks.add_pins(edit sketch, world)
   marks.add_preview(edit sketch, hand, world, seconds)
 
   measured = air.measure(edit frame, world, lens)

@@ -1,9 +1,10 @@
-// Tacking stitches, which show what the tool in hand would do.
+// Pins, and the tacking stitches that show what the tool in hand would do.
 import math { tau }
-import shading { Rgb, Vec2, direction, vec2 }
+import shading { Rgb, Vec2, direction, srgb, vec2, white }
 import ../country/climate { most_cold_rooms }
 import ../country/land
 import ../country/routes
+import ../following
 import ../hand { Hand }
 import ../rules/places { Place }
 import ../world { World }
@@ -11,6 +12,8 @@ import ./cold_rooms
 import ./colors { berry, cream }
 import ./felt { Pose, Sketch }
 import ./roads
+
+const pin_heads = [srgb(0x7b2fd0), srgb(0x1c1620)]
 
 pub fn add_preview(edit sketch: Sketch, held: Hand, world: World, seconds: F32) {
   if held.stroke is some(:line(start, points)) {
@@ -23,7 +26,22 @@ pub fn add_preview(edit sketch: Sketch, held: Hand, world: World, seconds: F32) 
     :route => if hand.place_near(at) is some(place) { ring_place(edit sketch, place, seconds) }
     :cold_room => add_cold_room(edit sketch, hand.cold_room_site(at), world, seconds)
     :unpick => add_unpicking(edit sketch, at, world, seconds)
-    else => {}
+    :follow => if world.stacking.berths.get(hand.crate_under(world, at) else return)
+        is some(berth) {
+      add_ring(edit sketch, berth.pose.at - vec2(0, 2), 16, cream, seconds)
+    }
+    :heat_wave => {}
+  }
+}
+
+// A dressmaker's pin is stuck in each of the followed twins that's still on the map.
+pub fn add_pins(edit sketch: Sketch, world: World) {
+  for k, id in [world.following.id, following.twin_of(world.following.id)] {
+    berth = world.stacking.berths.get(id) else continue
+    sketch.pose = Pose { at: berth.pose.at }
+    sketch.stitch(vec2(2, -5), vec2(9, -22), 1.5, white, lift: 1.2)
+    sketch.disc(vec2(9, -22), 6.4, white, lift: 2)
+    sketch.disc(vec2(9, -22), 5, pin_heads[k])
   }
 }
 

@@ -1,0 +1,34 @@
+// The two crates that are being followed. Each stripe is as wide as the life that its hour used, so
+// the stripes and what's left always fill the bar between them.
+import ../rules/crate { Crate }
+import ./session
+import ./swatches { Swatch }
+import ./words
+
+pub view Twins() {
+  live twins = session.world.twins()
+
+  first = @twins.first() else return
+
+  <section class="twins">
+    <h2>
+      "Picked together"<small>"at {first.farm.title}, {words.moment(first.picked_at)}"</small>
+    </h2>
+    for k, crate in @twins key k {
+      <Record crate={crate} is_sold={session.world.is_sold(crate)} is_twin={k == 1}/>
+    }
+  </section>
+}
+
+view Record(crate: Crate, is_sold: Bool, is_twin: Bool) {
+  <div class="record" class.twin={is_twin}>
+    <p><b>"Crate {crate.id + 1}"</b><span>{words.fate(crate, is_sold)}</span></p>
+    <div class="bar" role="img" aria-label={crate.stripes.size.with_noun("stripe", "stripes")}>
+      for k, stripe in crate.stripes key k {
+        <Swatch band={stripe.band} style.width="{F64(stripe.band.rate) / 10.0}%"/>
+      }
+      <span class="life"></span>
+    </div>
+    <strong>{words.percent(crate.freshness)}</strong>
+  </div>
+}

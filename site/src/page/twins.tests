@@ -1,0 +1,35 @@
+import shading { vec2 }
+import test_tabs { css }
+import ../world { World }
+import ./helpers { difference, drag_through, map_color, open_world }
+
+with test_tabs
+
+test "the page opens on two twins, with a stripe for each hour and a bar for the life that's left" {
+  set_time_limit(2m)
+  (tab, twins) = (open_world(), World.new().twins())
+  expect tab.texts(css(".twins small")) == ["at Highcane, Day 6, 15:00"]
+  expect tab.texts(css(".record p span")) == ["waiting at Eastgate", "waiting at Eastgate"]
+  expect tab.texts(css(".record strong")) == twins.map(crate => words.percent(crate.freshness))
+
+  // They were picked 42 hours ago.
+  expect tab.count(css(".twin .swatch")) == 42
+  share =
+    tab.bounding_box(css(".twin .life")).width / (tab.bounding_box(css(".twin .bar")).width - 4.0)
+  expect (share * 1000.0 - F64(twins[1].freshness)).abs() < 5.0
+}
+
+test "clicking a crate follows it, and sticks a pin in it" {
+  set_time_limit(2m)
+  (tab, world) = (open_world(), World.new())
+  chosen = world.trade.stock.crates.first_where(crate => crate.whereabouts == :farm(:sunnybank))
+    else panic("one is waiting")
+  berth = world.stacking.berths.get(chosen.id) else panic("every crate has a berth")
+  expect difference(map_color(tab, berth.pose.at + vec2(9, -22)), 0x7b2fd0) > 100
+
+  tab.click("Follow")
+  drag_through(tab, [berth.pose.at])
+  expect tab.texts(css(".record b"))[0] == "Crate {chosen.id + 1}"
+  expect tab.texts(css(".record p span"))[0] == "waiting at Sunnybank"
+  expect difference(map_color(tab, berth.pose.at + vec2(9, -22)), 0x7b2fd0) < 40
+}

@@ -31,6 +31,10 @@ canvas.tool-cold_room, canvas.tool-unpick, canvas.tool-follow { cursor: pointer;
 
 .note { padding: 0 7px; border-radius: 9px; font: 600 11px/18px var(--font-sans); color: white; background: #a3183f; }
 
+.note.traced { color: #372a35; background: white; }
+.note.flag { color: #372a35; background: #ffc36b; box-shadow: 0 1px 2px #0006; }
+.note.over-name { margin-top: -19px; }
+
 .status-line { grid-area: status; display: flex; flex-wrap: wrap; justify-content: space-between; gap: 0 16px; padding: 4px 16px; font-size: 13px; color: #f8f0dc; background: #1a2f49; }
 .status-line p { margin: 0; }
 .tally { color: #b4c3d4; }
@@ -40,11 +44,12 @@ canvas.tool-cold_room, canvas.tool-unpick, canvas.tool-follow { cursor: pointer;
 .blanket { grid-area: blanket; display: grid; grid-template-rows: auto auto minmax(0, 1fr) auto; color: #f8f0dc; background: #2b2230; }
 .verdict { min-height: 92px; padding: 10px 12px 0; font-size: 12.5px; line-height: 1.35; color: #d9cdd0; }
 .verdict h2 { margin: 0 0 2px; font: italic 700 16px/1.3 var(--font-heading); color: #f8f0dc; }
+.verdict h2 small { margin-left: 8px; font: 11px var(--font-sans); letter-spacing: 0; color: #b5a6ad; }
 .verdict p { margin: 0; }
 .verdict strong { color: #ffc36b; }
 /* These columns match the stitches in loom.stet. */
 .stages { display: grid; grid-template-columns: repeat(6, 16%); padding-left: 3%; font: italic 12px var(--font-heading); text-align: center; white-space: nowrap; }
-.knitting { position: relative; }
+.knitting { position: relative; cursor: crosshair; }
 .key { padding: 6px 10px 8px; font-size: 10.5px; text-align: center; color: #d9cdd0; }
 .key p { margin: 0 0 2px; }
 .key ul { display: flex; gap: 2px; margin: 0; padding: 0; list-style: none; }

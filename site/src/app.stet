@@ -53,7 +53,7 @@ task play {
       viewport.camera,
       F32(now / 1000.0 % 3600.0),
     )
-    rows.draw(knitting, session.world.blanket, session.world.rows_behind)
+    rows.draw(knitting, session.world)
   }
 }
 

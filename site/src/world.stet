@@ -9,6 +9,11 @@ import ./picture/stacking { Stacking }
 // A visitor arrives on the morning of the eighth day, so that there's a past to look at.
 pub const opening_hour = 7 * 24 + 9
 
+const most_rows_behind: F32 = 80
+
+// The row of the blanket that's being pointed at, and the position of the stripe under the pointer.
+pub data Study { crate: Crate, row: Int, stripe: Int? }
+
 // `fraction` is how much of the current hour has passed. The needle works at its own pace, and
 // `rows_behind` is how many of the blanket's newest rows it has still to show.
 pub type World {
@@ -17,6 +22,7 @@ pub type World {
   pub readonly blanket: Blanket = Blanket.new(),
   pub readonly rows_behind: F32 = 0,
   pub readonly following: Following = Following { id: 0, since: 0 },
+  pub readonly study: Study? = none,
   pub readonly stacking: Stacking = Stacking.new(),
 }
 
@@ -41,16 +47,23 @@ pub fn World.step(edit self, hours: F32, seconds: F32) {
   // Things move faster when the clock is hurried, and still settle when it's paused.
   elapsed = max(seconds, hours)
   @stacking.follow(@trade, @fraction, elapsed)
-  @rows_behind = max(@rows_behind - (1.2 + @rows_behind * 0.7) * elapsed, 0)
+
+  // The needle rests while the blanket is pointed at, so that a row stays under the pointer.
+  if @study is none {
+    @rows_behind = max(@rows_behind - (1.2 + @rows_behind * 0.7) * elapsed, 0)
+  }
 }
 
 fn World.pass_hour(edit self) {
   for crate in take @trade.pass_hour() {
     @blanket.add(crate)
     @rows_behind += 1
+    if edit @study is some(study) { study.row += 1 }
   }
 
-  @following.keep_up(@trade.stock, @blanket)
+  // It can't rest for ever, since the blanket only keeps so many rows.
+  if @rows_behind > most_rows_behind { @study = none }
+  if @study is none { @following.keep_up(@trade.stock, @blanket) }
 }
 
 pub fn World.follow(edit self, id: Int) { @following = Following { id, since: @trade.stock.hour } }
@@ -61,3 +74,19 @@ pub fn World.twins(self) -> List<Crate> { @following.pair(@trade.stock, @blanket
 pub fn World.is_sold(self, crate: Crate) -> Bool {
   not crate.is_spoiled() and @trade.stock.crates.all(other => other.id != crate.id)
 }
+
+// Traces the crate that a row of the blanket was knitted from. `stitch` is none on a rib or the
+// fringe.
+pub fn World.point_at_blanket(edit self, row: Int, stitch: Int?) {
+  if not (0 <= row < @blanket.rows.size) { return @stop_pointing() }
+  crate = copy @blanket.rows[row].crate
+  stripe = stitch.map(k => @blanket.rows[row].stitches[k])
+  @follow(crate.id)
+  @study = Study {
+    row,
+    stripe: if stripe is some(:hour(shown)) { crate.stripes.find(shown) } else { none },
+    crate,
+  }
+}
+
+pub fn World.stop_pointing(edit self) { @study = none }

@@ -1,5 +1,6 @@
 // The blanket, with its headings, its verdict and the key to its colors.
 import browser
+import shading { vec2 }
 import ../blanket { Verdict }
 import ../rules/bands { Band }
 import ./session
@@ -21,15 +22,23 @@ pub view BlanketPane() {
         role="img"
         aria-label="A knitted blanket, with a row of colored stitches for each crate"
         on.mount={@canvas = element}
+        on.pointerdown={point(event)}
+        on.pointermove={point(event)}
+        on.pointerleave={session.stop_pointing()}
+        on.pointercancel={session.stop_pointing()}
       ></canvas>
     </div>
     <Key/>
   </aside>
 }
 
+fn point(event: PointerEvent) {
+  session.point_at_blanket(vec2(F32(event.x), F32(event.y)) / F32(max(event.width, 1.0)))
+}
+
 view Summary(verdict: Verdict) {
   <div class="verdict">
-    <h2>"One row for every crate"</h2>
+    <h2>"A row for every crate"<small>"Point at one to trace it"</small></h2>
     <p>{words.outcome(verdict)}" "<strong>{words.worst_break(verdict)}</strong></p>
   </div>
 }

@@ -1,4 +1,4 @@
-import test_tabs { BrowserTab, css }
+import test_tabs { BrowserTab, css, wait }
 import ../world { World }
 import ./helpers {
   band_of, blanket_canvas, blanket_color, difference, on_blanket, open_world, play,
@@ -52,4 +52,31 @@ test "the blanket's headings, verdict and key say what it shows" {
     "Of the last 60, 9 spoiled. The rest sold with 49% of their life left. The chill broke most at Redrow.",
   ]
   expect tab.texts(css(".key b")) == ["0.4%", "0.7%", "1.2%", "1.9%", "3.0%", "4.8%", "7.5%"]
+}
+
+test "pointing at a stitch traces its crate over the map, and names that hour" {
+  set_time_limit(2m)
+  (tab, world) = (open_world(), World.new())
+  expect tab.is_visible("chill broke here")
+
+  // The twelfth column is the fourth stitch of the trip from the farm.
+  crate = world.blanket.rows[5].crate
+  :hour(stripe) = world.blanket.rows[5].stitches[10] else panic("it was hauled")
+  (x, y) = on_blanket(tab, 12, 5)
+  tab.point_at(blanket_canvas(), x, y)
+  helpers.draw_a_frame(tab)
+  expect tab.texts(css(".record b"))[0] == "Crate {crate.id + 1}"
+  expect tab.texts(css(".traced")) == ["{stripe.band.name}, {words.place(stripe.whereabouts)}"]
+  expect band_of(helpers.map_color(tab, vec2(F32(stripe.x), F32(stripe.y)))) == stripe.band
+  expect blanket_color(tab, 8, 5).r > blanket_color(tab, 8, 7).r + 50
+
+  // The row stays under the pointer while more crates are sold.
+  tab.press_in("Play", "enter")
+  wait(5500ms)
+  tab.point_at(blanket_canvas(), x + 1.0, y)
+  expect tab.texts(css("time")) == ["Day 8, 13:00"]
+  expect tab.texts(css(".record b"))[0] == "Crate {crate.id + 1}"
+
+  tab.hover("Pause")
+  expect tab.count(css(".traced")) == 0
 }

@@ -2,9 +2,11 @@
 import shading { Vec2, vec2 }
 import ../country/land
 import ../hand
+import ../picture/beads
 import ../rules/places { Place }
 import ./session
 import ./viewport
+import ./words
 
 pub view PlaceNames() {
   for place in Place.all {
@@ -30,6 +32,27 @@ pub view RouteTime() {
   route = hand.route_along(start, points, at) catch _ { return }
 
   <Label at={at - vec2(0, 8)} class="note">{route.hours.with_noun("hour", "hours")}</Label>
+}
+
+// Says what the stitch that's pointed at stands for. Otherwise it flags the blanket's worst break.
+pub view Diagnosis() {
+  if session.world.study is some(study) {
+    k = study.stripe else return
+    stripe = study.crate.stripes[k]
+    <Label at={beads.strung(study.crate.stripes)[k] - vec2(0, 17)} class="note traced">
+      "{stripe.band.name}, {words.place(stripe.whereabouts)}"
+    </Label>
+  } else if session.verdict.worst_break is some(found) {
+    is_on_road = found.worst.whereabouts is :haul(_) | :delivery(_)
+    spot = vec2(F32(found.worst.x), F32(found.worst.y))
+    <Label
+      at={spot - vec2(0, if is_on_road { 6 } else { 37 })}
+      class="note flag"
+      class.over-name={not is_on_road}
+    >
+      "chill broke here"
+    </Label>
+  }
 }
 
 // Words that stand on a point of the country.

@@ -5,7 +5,7 @@ import widgets/toasts
 import ../country/climate
 import ../country/routes
 import ../hand
-import ./labels { PlaceNames, RouteTime, Wants }
+import ./labels { Diagnosis, PlaceNames, RouteTime, Wants }
 import ./session
 import ./viewport
 
@@ -26,6 +26,7 @@ pub view MapPane() {
     ></canvas>
     <PlaceNames/>
     <Wants/>
+    <Diagnosis/>
     <RouteTime/>
   </div>
 }

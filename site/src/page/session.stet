@@ -1,6 +1,7 @@
 // The world that the page shows, how fast it runs, and the hand that meddles with it.
 import shading { Vec2 }
 import ../hand { Hand, Tool }
+import ../picture/loom
 import ../world { World }
 
 pub table Speed | hours_a_second: F32 | label: Str {
@@ -22,6 +23,14 @@ pub fn advance(seconds: F32) {
   if @hand.stroke is not none { @hand.hold(edit @world, seconds) }
   @world.step(seconds * @speed.hours_a_second, seconds)
 }
+
+// `point` is measured in widths of the blanket's canvas.
+pub fn point_at_blanket(point: Vec2) {
+  (row, stitch) = loom.stitch_at(point, @world.rows_behind)
+  @world.point_at_blanket(row, stitch)
+}
+
+pub fn stop_pointing() { @world.stop_pointing() }
 
 pub fn take_up(tool: Tool) { @hand.take_up(tool) }
 pub fn press(at: Vec2) { @hand.press(edit @world, at) }

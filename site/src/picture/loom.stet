@@ -8,8 +8,9 @@ import ../blanket { Blanket, Row }
 import ../rules/bands { full_freshness }
 import ../rules/knitting { Stitch, stitches_a_stage }
 import ../rules/places { Stage }
+import ../world { World }
 import ./colors { berry, cream, wood }
-import ./felt { Sketch }
+import ./felt { Pose, Sketch }
 import ./lens { Lens }
 import ./yarn
 
@@ -21,7 +22,7 @@ const longest_fringe: F32 = 7
 const left: F32 = 1
 const top: F32 = 1.4
 const row_height: F32 = 0.86
-pub const width: F32 = left + F32(columns) + longest_fringe + 1
+const width: F32 = left + F32(columns) + longest_fringe + 1
 
 const backing = srgb(0x2b2230)
 const mourning = srgb(0x4a4148)
@@ -59,25 +60,39 @@ fn color_of(stitch: Stitch) -> Rgb {
 }
 
 // The middle of a stitch. `behind` is how many of the newest rows are still to be knitted.
-pub fn middle(column: F32, row: F32, behind: F32) -> Vec2 {
+fn middle(column: F32, row: F32, behind: F32) -> Vec2 {
   vec2(left + column + 0.5, top + (row - behind + 0.5) * row_height)
 }
 
-pub fn Loom.draw(edit self, canvas: HTMLCanvasElement, blanket: Blanket, behind: F32) {
+// The row and the stitch at a point, which is measured in widths of the canvas.
+pub fn stitch_at(point: Vec2, behind: F32) -> (Int, Int?) {
+  at = point * width
+  column = (at.x - left).floor().to_int_clamped()
+  row = (max(at.y - top, 0) / row_height + behind).floor().to_int_clamped()
+  (row, if 0 <= column < columns { stitch_in(column) } else { none })
+}
+
+pub fn Loom.draw(edit self, canvas: HTMLCanvasElement, world: World) {
+  blanket = world.blanket
+  behind = world.rows_behind
   if @knitted != blanket.knitted { self = Loom.new(blanket) }
   frame = Frame.new(canvas)
   pixel = width / F32(frame.width)
   camera = Camera2d { top_left: Vec2.zero(), size: vec2(width, pixel * F32(frame.height)) }
   lens = Lens { camera, pixel, seconds: 0 }
 
-  var fringes = Sketch {}, needle = Sketch {}
+  var fringes = Sketch {}, overlay = Sketch {}
   for row, knitted in blanket.rows {
     if F32(row) >= behind {
       add_fringe(edit fringes, knitted, middle(F32(columns) - 0.7, F32(row), behind))
     }
   }
 
-  add_needle(edit needle)
+  if world.study is some(study) {
+    add_row_marker(edit overlay, middle(0, F32(study.row), behind).y)
+  }
+
+  add_needle(edit overlay)
   frame.render_to_screen(backing, (edit pass) => {
     pass.camera = camera
     felt.draw(edit pass, gpu.Buffer.of(fringes.pieces), lens)
@@ -90,7 +105,7 @@ pub fn Loom.draw(edit self, canvas: HTMLCanvasElement, blanket: Blanket, behind:
         lens,
       ),
     )
-    felt.draw(edit pass, gpu.Buffer.of(needle.pieces), lens)
+    felt.draw(edit pass, gpu.Buffer.of(overlay.pieces), lens)
   })
 }
 
@@ -121,6 +136,16 @@ fn add_fringe(edit sketch: Sketch, row: Row, from: Vec2) {
     0.52,
     berry * (1.1 + random(row.crate.id + 1) * 0.5),
   )
+}
+
+// The row that's pointed at is picked out by shading the others.
+fn add_row_marker(edit sketch: Sketch, y: F32) {
+  sketch.pose = Pose { opacity: 0.62 }
+  for side in [-1, 1] {
+    sketch.box(vec2(width / 2, y + F32(side) * 200.5), vec2(width, 400), backing, rounding: 0)
+  }
+
+  sketch.pose = Pose {}
 }
 
 fn add_needle(edit sketch: Sketch) {

@@ -6,6 +6,7 @@ import shading { Camera2d, black }
 import ../hand { Hand }
 import ../world { World }
 import ./air
+import ./beads
 import ./felt { Piece, Sketch }
 import ./ground
 import ./marks
@@ -35,6 +36,10 @@ pub fn draw(
   var sketch = Sketch {}
   traffic.add_works(edit sketch, world.trade)
   traffic.add_cargo(edit sketch, world.trade, world.stacking, world.fraction)
+  if world.study is some(study) {
+    beads.add(edit sketch, study.crate.stripes, study.stripe, seconds)
+  }
+
   marks.add_pins(edit sketch, world)
   marks.add_preview(edit sketch, hand, world, seconds)
 

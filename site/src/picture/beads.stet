@@ -1,0 +1,53 @@
+// A crate's life, strung over the map with a bead for each hour. The hours that it spent waiting
+// are coiled round the place where it waited.
+import shading { Vec2, direction, vec2, white }
+import ../country/land
+import ../rules/crate { Stripe }
+import ./colors { ink }
+import ./felt { Pose, Sketch }
+import ./marks
+import ./yarn
+
+const bead_spacing: F32 = 11
+const coil_radius: F32 = 46
+
+// `chosen` is the position of a stripe to ring.
+pub fn add(edit sketch: Sketch, stripes: [Stripe], chosen: Int?, seconds: F32) {
+  // The map is shaded, so that the beads stand out.
+  sketch.pose = Pose { opacity: 0.6 }
+  sketch.box(land.size / 2, land.size * 9, ink * 0.4)
+
+  spots = strung(stripes)
+  sketch.pose = Pose {}
+  for k in 1..spots.size { sketch.stitch(spots[k - 1], spots[k], 1.6, white) }
+  for k, spot in spots {
+    sketch.disc(spot, 6, ink, lift: 1)
+    sketch.disc(spot, 4.8, yarn.color(stripes[k].band))
+  }
+
+  if chosen is some(k) { marks.add_ring(edit sketch, spots[k], 13, white, seconds) }
+}
+
+// Where each stripe's bead goes.
+pub fn strung(stripes: [Stripe]) -> List<Vec2> {
+  var spots = List<Vec2>(), angle: F32 = 0
+  for k, stripe in stripes {
+    spot = vec2(F32(stripe.x), F32(stripe.y))
+    if stripe.whereabouts is :haul(_) | :delivery(_) {
+      spots.push(spot)
+      continue
+    }
+
+    // A coil starts on the side that the crate came from, and widens by a bead at each turn.
+    waited = k - (stripes.find_where(other => other.whereabouts == stripe.whereabouts) else k)
+    radius = coil_radius + F32(waited) * 0.4
+    if waited == 0 and spots.last() is some(before) {
+      angle = (before.y - spot.y).atan2(before.x - spot.x)
+    }
+
+    angle += bead_spacing / radius
+    spots.push(spot + direction(angle) * radius)
+  }
+
+  spots
+}

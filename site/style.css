@@ -75,3 +75,11 @@ canvas.tool-cold_room, canvas.tool-unpick, canvas.tool-follow { cursor: pointer;
     radial-gradient(circle at 4px 4px, #ffb9c6 1px, #d81f52 1.6px 4.4px, #0000 5.4px) 0 0 / 11px 11px,
     #6d1130;
 }
+
+.dispatches { position: relative; flex: 0 1 360px; min-width: 0; height: 126px; }
+.dispatches [role="tablist"] { margin: 0; gap: 12px; }
+.dispatches [role="tab"] { min-height: 0; height: 26px; padding: 0; font: italic 700 15px var(--font-heading); }
+.dispatches [role="tabpanel"] { margin: 0; padding: 0; }
+.dispatches .when { position: absolute; top: 5px; right: 0; margin: 0; font-size: 11.5px; color: var(--muted-foreground); }
+.dispatches .trucks { --row-background: var(--linen); max-height: 100px; border: 0; border-radius: 0; background: none; }
+.dispatches :is(th, td) { height: 24px; padding: 0 6px; font-size: 12px; background: var(--linen); }

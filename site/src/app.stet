@@ -5,6 +5,7 @@ import graphics
 import widgets/toasts
 import ./page/blanket_pane { BlanketPane }
 import ./picture/loom { Loom }
+import ./page/dispatches { Dispatches }
 import ./page/map_pane { MapPane }
 import ./page/tools { Hint }
 import ./page/masthead { Masthead, Tally }
@@ -65,7 +66,7 @@ view Page() {
     } else {
       <MapPane/>
       <div class="status-line"><Hint/><Tally/></div>
-      <div class="desk"><Twins/></div>
+      <div class="desk"><Twins/><Dispatches/></div>
       <BlanketPane/>
     }
     <toasts.ToastList/>

@@ -18,15 +18,19 @@ const hours_between_hauls = 6
 const hours_between_dispatches = 8
 
 // What a depot decided for one of its trucks. `lives` has the freshness of each crate that it sent.
-pub data Decision { trip: Trip, hours: Int, cost: Int, lives: List<Int> }
+pub data Decision { trip: Trip, hours: Int, cost: Int, seats: Int, lives: List<Int> }
 
-// `decisions` has each depot's latest.
+// `too_worn` counts the crates that the depot kept back since they'd have survived none of its
+// trips.
+pub data Dispatch { hour: Int, decisions: List<Decision>, too_worn: Int }
+
+// `dispatches` has each depot's latest.
 pub type Trade {
   pub climate: Climate = Climate.new(),
   pub readonly stock: Stock = Stock.new(),
   pub readonly routes: List<Route> = [],
   pub readonly trucks: List<Truck> = [],
-  pub readonly decisions: Map<Place, List<Decision>> = Map(),
+  pub readonly dispatches: Map<Place, Dispatch> = Map(),
 }
 
 pub fn Trade.new() -> Trade { Trade {} }
@@ -127,16 +131,26 @@ fn Trade.dispatch(edit self, depot: Place) {
   })
 
   @stock.dispatch(offers)
-  @decisions[depot] = offers.map(offer => Decision {
-    trip: offer.trip,
-    hours: offer.hours(),
-    cost: bands.cost(offer.forecast),
-    lives: @stock.crates
-      .filter(crate => crate.whereabouts == :delivery(offer.trip))
-      .map(crate => crate.freshness),
+  @dispatches[depot] = @report(depot, offers)
+  @set_off(waiting)
+}
+
+fn Trade.report(self, depot: Place, offers: [Offer]) -> Dispatch {
+  decisions = offers.map(offer => {
+    aboard = @stock.crates.filter(crate => crate.whereabouts == :delivery(offer.trip))
+    Decision {
+      trip: offer.trip,
+      hours: offer.hours(),
+      cost: bands.cost(offer.forecast),
+      seats: offer.seats,
+      lives: aboard.map(crate => crate.freshness),
+    }
   })
 
-  @set_off(waiting)
+  stayed = @stock.crates.filter(crate => crate.whereabouts == depot.yard())
+  too_worn =
+    stayed.count(crate => not offers.is_empty() and not offers.any(offer => offer.suits(crate)))
+  Dispatch { hour: @stock.hour, decisions, too_worn }
 }
 
 // A shop orders enough to fill its shelf, and a far one allows for what it will sell meanwhile.

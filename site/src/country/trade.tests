@@ -101,3 +101,19 @@ test "whatever a visitor does, each crate is accounted for once, and nothing ove
   expect ids == List.filled_by(trade.stock.picked, id => id)
   expect gone.count(crate => crate.is_spoiled()) == trade.stock.spoiled
 }
+
+test "in settled weather the most worn go nearest, and in a heat wave some are too worn to go" {
+  var trade = opening.trade(), compared = 0, kept_back = 0
+  for _ in 0..24 * 12 {
+    _ = trade.pass_hour()
+    for _, dispatch in trade.dispatches {
+      kept_back += dispatch.too_worn
+      lives = dispatch.decisions.flat_map(decision => decision.lives)
+      if lives.any(life => dispatch.decisions.any(decision => life <= decision.cost)) { continue }
+      expect lives == lives.sorted()
+      if lives.min() != lives.max() { compared += 1 }
+    }
+  }
+
+  expect compared > 100 and kept_back > 0
+}

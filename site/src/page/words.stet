@@ -1,5 +1,6 @@
 // How the page puts things into words.
 import ../blanket { Verdict }
+import ../country/trade { Decision, Dispatch }
 import ../rules/crate { Crate }
 import ../rules/places { Whereabouts }
 
@@ -30,6 +31,17 @@ pub fn fate(crate: Crate, is_sold: Bool) -> Text {
     (:haul(trip), _) => "on the road to {trip.to.title}"
     else => "waiting {place(crate.whereabouts)}"
   }
+}
+
+pub fn dispatch(sent: Dispatch) -> Text {
+  left = "Sent at {time_of_day(sent.hour)}"
+  if sent.too_worn == 0 { left } else { "{left}, {sent.too_worn} too worn to go" }
+}
+
+pub fn load(decision: Decision) -> Text {
+  if decision.seats == 0 { return "it ordered none" }
+  if decision.lives.is_empty() { return "none to send" }
+  decision.lives.map(percent).join(", ")
 }
 
 pub fn outcome(verdict: Verdict) -> Text {

@@ -25,3 +25,6 @@ test "a crate's fate is told from its trip to its end" {
   for _ in 0..33 { crate.age(Stripe { band: :hot, whereabouts: :shop(:oxbow) }) }
   expect fate(crate, false) == "spoiled at Oxbow after 34 hours"
 }
+
+expect dispatch(Dispatch { hour: 28, decisions: [], too_worn: 3 })
+  == "Sent at 04:00, 3 too worn to go"

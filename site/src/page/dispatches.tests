@@ -1,0 +1,18 @@
+import test_tabs { css }
+import ./helpers { open_world }
+
+with test_tabs
+
+test "each depot lists its latest trucks, nearest shop first" {
+  set_time_limit(2m)
+  tab = open_world()
+  expect tab.texts(css(".when")) == ["Sent at 04:00"]
+  expect tab.texts(css(".trucks td")).chunks(4).map(cells => cells.join(" | ")) == [
+    "Millford | 5 h | 3% | it ordered none",
+    "Fellhead | 8 h | 6% | 72%",
+    "Larkhaven | 9 h | 9% | 72%, 76%",
+  ]
+
+  tab.click("Eastgate")
+  expect tab.texts(css(".trucks td:first-child")) == ["Oxbow", "Saltmarsh"]
+}

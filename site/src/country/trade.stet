@@ -81,7 +81,7 @@ fn Trade.expose_crates(edit self) -> List<Crate> {
 
 // Shops are open from eight to eight. Customers come at random, but the same way on every visit.
 fn has_customer(place: Place, hour: Int) -> Bool {
-  place.kind == :shop and 8 <= hour % 24 < 20 and random(hour * Place.all.size + Int(place)) < 0.62
+  place.kind == :shop and 8 <= hour % 24 < 20 and random(hour * Place.all.size + Int(place)) < 0.68
 }
 
 // Each place keeps its own timetable, so that the trucks don't all leave at once.
@@ -98,10 +98,10 @@ fn Trade.unload_arrivals(edit self) {
   @trucks.retain(truck => not truck.has_arrived())
 }
 
-// Crates are picked in pairs, by daylight, for as long as there's room in the yard.
+// Crates are picked in pairs, from before dawn until the afternoon, while there's room in the yard.
 fn Trade.work_farm(edit self, farm: Place) {
   if is_due(farm, hours_between_hauls, @stock.hour) { @haul(farm) }
-  is_picking = 6 <= @stock.hour % 24 < 18 and is_due(farm, 3, @stock.hour)
+  is_picking = 3 <= @stock.hour % 24 < 15 and is_due(farm, 3, @stock.hour)
   if is_picking and @stock.count_at(farm.yard()) + 2 <= farm_room {
     @stock.pick(farm)
     @stock.pick(farm)

@@ -47,9 +47,9 @@ test "the blanket's headings, verdict and key say what it shows" {
   expect (above_stitch - on_blanket(tab, 20, 0).0).abs() < 4.0
 
   sold = World.new().blanket.rows[..60].map(row => row.crate.freshness).filter(life => life > 0)
-  expect sold.size == 51 and 480 < sold.sum() / 51 <= 490
+  expect sold.size == 55 and 530 < sold.sum() / 55 <= 540
   expect tab.texts(css(".verdict p")) == [
-    "Of the last 60, 9 spoiled. The rest sold with 49% of their life left. The chill broke most at Redrow.",
+    "Of the last 60, 5 spoiled. The rest sold with 54% of their life left. The chill broke most at Redrow.",
   ]
   expect tab.texts(css(".key b")) == ["0.4%", "0.7%", "1.2%", "1.9%", "3.0%", "4.8%", "7.5%"]
 }

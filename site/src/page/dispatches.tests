@@ -8,9 +8,9 @@ test "each depot lists its latest trucks, nearest shop first" {
   tab = open_world()
   expect tab.texts(css(".when")) == ["Sent at 04:00"]
   expect tab.texts(css(".trucks td")).chunks(4).map(cells => cells.join(" | ")) == [
-    "Millford | 5 h | 3% | it ordered none",
-    "Fellhead | 8 h | 6% | 72%",
-    "Larkhaven | 9 h | 9% | 72%, 76%",
+    "Millford | 5 h | 3% | 72%",
+    "Fellhead | 8 h | 6% | 72%, 76%",
+    "Larkhaven | 9 h | 9% | 76%, 79%, 81%",
   ]
 
   tab.click("Eastgate")

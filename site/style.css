@@ -72,8 +72,9 @@ canvas.tool-cold_room, canvas.tool-unpick, canvas.tool-follow { cursor: pointer;
 .bar .life {
   flex: 1;
   background:
-    radial-gradient(circle at 4px 4px, #ffb9c6 1px, #d81f52 1.6px 4.4px, #0000 5.4px) 0 0 / 11px 11px,
-    #6d1130;
+    radial-gradient(circle at 4.3px 4.3px, #ffc9d2 0.8px, #0000 1.5px) 0 0 / 11px 11px,
+    radial-gradient(circle, #c81e4b 3.7px, #0000 4.4px) 0 0 / 11px 11px,
+    #fffaf0;
 }
 
 .dispatches { position: relative; flex: 0 1 360px; min-width: 0; height: 126px; }

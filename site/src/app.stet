@@ -12,7 +12,7 @@ import ./page/masthead { Masthead, Tally }
 import ./page/session
 import ./page/twins { Twins }
 import ./page/viewport
-import ./picture/map { Backdrop }
+import ./picture/map { Backdrop, Viewpoint }
 
 var has_gpu: Bool? = none
 
@@ -46,15 +46,18 @@ task play {
     graphics.resize_to_display(canvas)
     graphics.resize_to_display(knitting)
     viewport.resize(canvas.client_width, canvas.client_height)
-    map.draw(
-      canvas,
-      backdrop,
-      session.world,
-      session.hand,
-      viewport.camera,
-      F32(now / 1000.0 % 3600.0),
-    )
+    map.draw(canvas, backdrop, session.world, session.hand, viewpoint(canvas, knitting, now))
     rows.draw(knitting, session.world)
+  }
+}
+
+fn viewpoint(canvas: HTMLCanvasElement, knitting: HTMLCanvasElement, now: F64) -> Viewpoint {
+  (map_box, blanket_box) = (canvas.get_bounding_client_rect(), knitting.get_bounding_client_rect())
+  Viewpoint {
+    camera: viewport.camera,
+    needle: viewport.in_country(blanket_box.x - map_box.x + 20.0, blanket_box.y - map_box.y + 8.0),
+    // An F32 would soon get too coarse for smooth ripples, so their time starts again each hour.
+    seconds: F32(now / 1000.0 % 3600.0),
   }
 }
 

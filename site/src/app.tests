@@ -1,9 +1,9 @@
-import shading { vec2 }
+import shading { Vec2, vec2 }
 import test_tabs { css, open_tab, wait }
 import ./country/land
 import ./page/helpers {
-  band_of, difference, drag_through, draw_a_frame, point_at, map_canvas, map_color, on_canvas,
-  open_world, play,
+  band_of, blanket_canvas, difference, drag_through, draw_a_frame, point_at, map_canvas, map_color,
+  on_canvas, open_world, play,
 }
 import ./picture/vehicles
 import ./world { World }
@@ -100,6 +100,41 @@ test "trucks drive along their routes as the clock runs" {
   expect tab.texts(css(".tally")) == [
     "{stock.picked} picked = {stock.crates.size} on the way + {stock.sold} sold + {stock.spoiled} spoiled",
   ]
+}
+
+test "a sold crate unravels into a thread, which sets off toward the blanket" {
+  set_time_limit(2m)
+  tab = open_world()
+  var world = World.new()
+  tab.click("Play")
+  for _ in 0..25 { world.step(0.08, 0.1) }
+  wait(2400ms)
+  draw_a_frame(tab)
+
+  (x, y) = on_canvas(tab, Vec2.zero())
+  (map, blanket) = (tab.bounding_box(map_canvas()), tab.bounding_box(blanket_canvas()))
+  scale = (map.width - 2.0 * x) / 1000.0
+  needle = vec2(F32((blanket.x + 20.0 - x) / scale), F32((blanket.y + 8.0 - map.y - y) / scale))
+  leaving = world.farewells[0]
+  middle = leaving.thread_point(5, needle).mix(leaving.thread_point(6, needle), 0.5)
+  expect band_of(map_color(tab, middle)) is some(band)
+    and leaving.crate.stripes.any(stripe => stripe.band == band)
+  expect middle.x > leaving.from.x and (middle - leaving.from).length() > 30
+}
+
+test "crates that a heat wave spoils leave a cloud of mold" {
+  set_time_limit(2m)
+  tab = open_world()
+  (depot, over_yard) = (land.point_of(:eastgate), land.point_of(:eastgate) + vec2(-43, 3))
+  drag_through(tab, [depot - vec2(70, 0), depot + vec2(70, 0), depot - vec2(70, 0)])
+  expect map_color(tab, over_yard).r > 170
+
+  tab.click("Play")
+  expect test_tabs.becomes_true(20s, () => tab.texts(css(".spoiled b")) != ["28"])
+  wait(800ms)
+  draw_a_frame(tab)
+  mold = map_color(tab, over_yard)
+  expect mold.r < 160 and (Int(mold.r) - Int(mold.g)).abs() < 30
 }
 
 test "night darkens the fields, but a lamp lights each yard" {

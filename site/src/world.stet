@@ -4,6 +4,7 @@ import ./country/opening
 import ./country/trade { Trade }
 import ./following { Following }
 import ./rules/crate { Crate }
+import ./picture/farewells { Farewell }
 import ./picture/stacking { Stacking }
 
 // A visitor arrives on the morning of the eighth day, so that there's a past to look at.
@@ -24,6 +25,7 @@ pub type World {
   pub readonly following: Following = Following { id: 0, since: 0 },
   pub readonly study: Study? = none,
   pub readonly stacking: Stacking = Stacking.new(),
+  pub readonly farewells: List<Farewell> = [],
 }
 
 pub fn World.new() -> World {
@@ -47,15 +49,25 @@ pub fn World.step(edit self, hours: F32, seconds: F32) {
   // Things move faster when the clock is hurried, and still settle when it's paused.
   elapsed = max(seconds, hours)
   @stacking.follow(@trade, @fraction, elapsed)
+  for edit farewell in @farewells { farewell.progress += elapsed / farewells.seconds_taken }
+  @farewells.retain(farewell => farewell.progress < 1)
+  @knit(elapsed)
+}
 
-  // The needle rests while the blanket is pointed at, so that a row stays under the pointer.
-  if @study is none {
-    @rows_behind = max(@rows_behind - (1.2 + @rows_behind * 0.7) * elapsed, 0)
-  }
+// The needle waits for each thread to arrive, and hurries when it's far behind. It rests while the
+// blanket is pointed at, so that a row stays under the pointer.
+fn World.knit(edit self, seconds: F32) {
+  if @study is not none { return }
+  ready = max(@rows_behind - F32(@farewells.size), 0)
+  @rows_behind -= min((1.5 + ready) * seconds, ready)
 }
 
 fn World.pass_hour(edit self) {
   for crate in take @trade.pass_hour() {
+    if @stacking.berths.get(crate.id) is some(berth) {
+      @farewells.push(Farewell { crate, from: berth.pose.at })
+    }
+
     @blanket.add(crate)
     @rows_behind += 1
     if edit @study is some(study) { study.row += 1 }

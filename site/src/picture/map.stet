@@ -2,7 +2,7 @@
 import browser
 import gpu
 import graphics { Frame, Texture }
-import shading { Camera2d, black }
+import shading { Camera2d, Vec2, black }
 import ../hand { Hand }
 import ../world { World }
 import ./air
@@ -23,26 +23,19 @@ pub fn Backdrop.new() -> Backdrop {
   Backdrop { terrain: ground.survey(), scenery: gpu.Buffer.of(sketch.pieces) }
 }
 
+// How the country is being looked at. `needle` is where the top of the blanket lies, in kilometers.
+pub data Viewpoint { camera: Camera2d, needle: Vec2, seconds: F32 }
+
 pub fn draw(
   canvas: HTMLCanvasElement,
   backdrop: Backdrop,
   world: World,
   hand: Hand,
-  camera: Camera2d,
-  seconds: F32,
+  viewpoint: Viewpoint,
 ) {
   var frame = Frame.new(canvas)
-  lens = Lens { camera, pixel: camera.size.y / F32(frame.height), seconds }
-  var sketch = Sketch {}
-  traffic.add_works(edit sketch, world.trade)
-  traffic.add_cargo(edit sketch, world.trade, world.stacking, world.fraction)
-  if world.study is some(study) {
-    beads.add(edit sketch, study.crate.stripes, study.stripe, seconds)
-  }
-
-  marks.add_pins(edit sketch, world)
-  marks.add_preview(edit sketch, hand, world, seconds)
-
+  camera = viewpoint.camera
+  lens = Lens { camera, pixel: camera.size.y / F32(frame.height), seconds: viewpoint.seconds }
   measured = air.measure(edit frame, world, lens)
   sun = air.sun_height(world.time())
   frame.render_to_screen(black, (edit pass) => {
@@ -58,6 +51,20 @@ pub fn draw(
       :premultiplied,
       pixel => air.heat_wave_at(pixel.position_2d(), measured, lens),
     )
-    felt.draw(edit pass, gpu.Buffer.of(sketch.pieces), lens)
+    felt.draw(edit pass, gpu.Buffer.of(foreground(world, hand, viewpoint).pieces), lens)
   })
+}
+
+fn foreground(world: World, hand: Hand, viewpoint: Viewpoint) -> Sketch {
+  var sketch = Sketch {}
+  traffic.add_works(edit sketch, world.trade)
+  traffic.add_cargo(edit sketch, world.trade, world.stacking, world.fraction)
+  for farewell in world.farewells { farewell.add(edit sketch, viewpoint.needle) }
+  if world.study is some(study) {
+    beads.add(edit sketch, study.crate.stripes, study.stripe, viewpoint.seconds)
+  }
+
+  marks.add_pins(edit sketch, world)
+  marks.add_preview(edit sketch, hand, world, viewpoint.seconds)
+  sketch
 }

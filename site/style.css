@@ -6,7 +6,7 @@ html, body { margin: 0; height: 100%; background: var(--linen); }
 main { display: grid; grid-template: "masthead masthead" auto "map blanket" minmax(0, 1fr) "status blanket" auto "desk blanket" auto / minmax(0, 1fr) clamp(280px, 25vw, 420px); height: 100%; color: #372a35; background: var(--linen); }
 canvas { position: absolute; inset: 0; width: 100%; height: 100%; touch-action: none; }
 
-.map { grid-area: map; position: relative; overflow: hidden; background: #213c5c; }
+.map { grid-area: map; container-type: inline-size; position: relative; overflow: hidden; background: #213c5c; }
 main > .alert { place-self: center; }
 canvas.tool-heat_wave, canvas.tool-route { cursor: crosshair; }
 canvas.tool-cold_room, canvas.tool-unpick, canvas.tool-follow { cursor: pointer; }
@@ -84,3 +84,25 @@ canvas.tool-cold_room, canvas.tool-unpick, canvas.tool-follow { cursor: pointer;
 .dispatches .when { position: absolute; top: 5px; right: 0; margin: 0; font-size: 11.5px; color: var(--muted-foreground); }
 .dispatches .trucks { --row-background: var(--linen); max-height: 100px; border: 0; border-radius: 0; background: none; }
 .dispatches :is(th, td) { height: 24px; padding: 0 6px; font-size: 12px; background: var(--linen); }
+
+@container (width < 640px) {
+  .name { padding: 0 3px; font-size: 9px; }
+  .note { padding: 0 4px; font-size: 9px; line-height: 13px; }
+  .note.over-name { margin-top: -12px; }
+}
+
+/* In a narrow or a short window, the page scrolls. */
+@media (width < 900px), (height < 520px) {
+  main { height: auto; grid-template: "masthead" "map" "status" "blanket" "desk" / minmax(0, 1fr); }
+  .masthead { justify-content: space-between; gap: 6px 8px; padding: 8px 10px; }
+  .masthead h1 { font-size: 17px; }
+  .tools { order: 1; width: 100%; }
+  .tools button { flex: 1; gap: 3px; padding-inline: 2px; font-size: 12px; }
+  .clock { flex: 1; justify-content: end; gap: 6px; font-size: 11px; white-space: nowrap; }
+  .clock button { width: 28px; min-width: 0; }
+  .map { height: min(82vw, 85dvh); }
+  .desk { flex-wrap: wrap; }
+  .twins, .dispatches { flex: 1 1 320px; }
+  .knitting { height: 300px; }
+  .knitting canvas { touch-action: pan-y; }
+}

@@ -37,6 +37,11 @@ pub fn Hand.take_up(edit self, tool: Tool) { (@tool, @stroke) = (tool, none) }
 // The pointer has gone, or the browser has taken it for something else.
 pub fn Hand.withdraw(edit self) { (@at, @stroke) = (none, none) }
 
+// Whether pressing here would begin a drag, rather than being a click.
+pub fn Hand.would_drag(self, at: Vec2) -> Bool {
+  @tool == :heat_wave or (@tool == :route and place_near(at) is not none)
+}
+
 pub fn Hand.press(edit self, edit world: World, at: Vec2) {
   @at = at
   match @tool {

@@ -1,6 +1,9 @@
-// The map's canvas, which passes the pointer to the tool in hand.
+// The map's canvas, which passes the pointer to the tool in hand. A drag that the tool has no use
+// for moves the map, and so do two fingers and the wheel.
 import browser
 import shading { Vec2 }
+import extra/gestures
+import extra/zoomable/buttons
 import widgets/toasts
 import ../country/climate
 import ../country/routes
@@ -10,6 +13,7 @@ import ./session
 import ./viewport
 
 pub var canvas: HTMLCanvasElement? = none
+var pointers = gestures.Pointers.new()
 
 pub view MapPane() {
   <div class="map">
@@ -18,20 +22,49 @@ pub view MapPane() {
       aria-label="A quilted map of the country, with trucks carrying striped crates of berries"
       class="tool-{session.hand.tool.name}"
       on.mount={@canvas = element}
-      on.pointerdown={if event.button == 0 { press(event) }}
-      on.pointermove={session.move(point_under(event))}
-      on.pointerup={lift(event)}
-      on.pointercancel={session.withdraw()}
+      on.pointerdown={touch_down(event)}
+      on.pointermove={move(event)}
+      on.pointerup={touch_up(event)}
+      on.pointercancel={
+        @pointers.cancel(event)
+        session.withdraw()
+      }
+      on.wheel.prevent={viewport.follow(gestures.wheel(event, always_zooms: true))}
       on.pointerleave={session.withdraw()}
     ></canvas>
     <PlaceNames/>
     <Wants/>
     <Diagnosis/>
     <RouteTime/>
+    <buttons.Buttons
+      can_zoom_in={viewport.zoom.scale < viewport.closest}
+      can_zoom_out={viewport.zoom.scale > 1.0}
+      on.zoom={viewport.zoom_by(value)}
+    />
   </div>
 }
 
 fn point_under(event: PointerEvent) -> Vec2 { viewport.in_country(event.x, event.y) }
+
+fn touch_down(event: PointerEvent) {
+  @pointers.press(event)
+  if @pointers.count() > 1 { return session.withdraw() }
+  if event.button == 0 and session.hand.would_drag(point_under(event)) { press(event) }
+}
+
+fn move(event: PointerEvent) {
+  if @pointers.move(event) is some(motion) and session.hand.stroke is none {
+    viewport.follow(motion)
+  }
+
+  session.move(point_under(event))
+}
+
+fn touch_up(event: PointerEvent) {
+  is_click = @pointers.lift(event) and event.button == 0
+  if session.hand.stroke is not none { return lift(event) }
+  if is_click and not session.hand.would_drag(point_under(event)) { press(event) }
+}
 
 fn press(event: PointerEvent) {
   session.press(point_under(event)) catch refusal {

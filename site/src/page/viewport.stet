@@ -1,15 +1,38 @@
 // Which part of the country the map's canvas shows.
 import shading { Camera2d, Vec2, vec2 }
+import extra/gestures { Motion }
+import extra/zoomable/zoom { Extent, Zoom }
 import ../country/land
+
+pub const closest = 4.0
 
 // The canvas's size, in the page's pixels.
 var size = vec2(1000, 620)
+pub var zoom = Zoom.new()
 
-pub live camera = fitted(@size)
+// The page's pixels to a kilometer, when all of the country is in view.
+live fit = min(@size.x / land.size.x, @size.y / land.size.y)
+
+live shown = @size / (@fit * F32(@zoom.scale))
+
+pub live camera = Camera2d {
+  top_left: vec2(F32(@zoom.x), F32(@zoom.y)) * land.size - @shown / 2,
+  size: @shown,
+}
 
 pub fn resize(width: Int, height: Int) {
   measured = vec2(F32(max(width, 1)), F32(max(height, 1)))
   if measured != @size { @size = measured }
+}
+
+pub fn follow(motion: Motion) {
+  (frame, picture) = (@size.to_f64(), (land.size * @fit).to_f64())
+  @zoom.follow(motion, Extent.new(frame.x, picture.x), Extent.new(frame.y, picture.y), closest)
+}
+
+// Zooms about the middle of the canvas.
+pub fn zoom_by(scale: F64) {
+  follow(Motion { x: F64(@size.x) / 2.0, y: F64(@size.y) / 2.0, scale })
 }
 
 // Where a point of the country is on the canvas, in the page's pixels.
@@ -18,9 +41,4 @@ pub fn on_canvas(point: Vec2) -> Vec2 { (point - @camera.top_left) / @camera.siz
 // The point of the country that's at this place on the canvas.
 pub fn in_country(x: F64, y: F64) -> Vec2 {
   @camera.top_left + vec2(F32(x), F32(y)) / @size * @camera.size
-}
-
-fn fitted(frame: Vec2) -> Camera2d {
-  shown = frame * max(land.size.x / frame.x, land.size.y / frame.y)
-  Camera2d { top_left: (land.size - shown) / 2, size: shown }
 }

@@ -1,0 +1,51 @@
+import shading { vec2 }
+import test_tabs { BrowserTab, css }
+import ../country/land
+import ./helpers { difference, drag_through, draw_a_frame, map_color, on_canvas, open_world }
+
+with test_tabs
+
+// How far apart two places' names are on the screen.
+fn spread(tab: BrowserTab) -> F64 {
+  tab.bounding_box(css(".name", text: "Eastgate")).x
+    - tab.bounding_box(css(".name", text: "Crossways")).x
+}
+
+test "the wheel zooms in" {
+  set_time_limit(2m)
+  tab = open_world()
+  before = spread(tab)
+  tab.scroll_by(helpers.map_canvas(), 0.0, -400.0)
+  draw_a_frame(tab)
+  expect spread(tab) > before * 1.3
+}
+
+test "two fingers zoom the map, and leave no cold room behind" {
+  set_time_limit(2m)
+  tab = open_world()
+  tab.click("Cold room")
+  (x, y) = on_canvas(tab, vec2(770, 340))
+  before = spread(tab)
+  tab.finger_down(helpers.map_canvas(), x - 30.0, y)
+  tab.finger_down(helpers.map_canvas(), x + 30.0, y, finger: 2)
+  tab.finger_move(helpers.map_canvas(), x - 60.0, y)
+  tab.finger_move(helpers.map_canvas(), x + 60.0, y, finger: 2)
+  tab.finger_up()
+  tab.finger_up(finger: 2)
+  expect spread(tab) > before * 1.8
+  expect tab.has_text(css(".hint"), "You have 5 left.")
+
+  // What was between the fingers is still there, so a cold room lands where it's clicked.
+  drag_through(tab, [vec2(770, 340)])
+  expect difference(map_color(tab, vec2(800, 370)), 0xc4e6f7) < 40
+}
+
+test "the page fits a phone" {
+  set_time_limit(2m)
+  tab = open_world()
+  tab.resize(390, 800)
+  draw_a_frame(tab)
+  expect not tab.overflows_horizontally(css("html"))
+  barn = map_color(tab, land.point_of(:redrow) + vec2(-14, -10))
+  expect barn.r > barn.g + 50
+}

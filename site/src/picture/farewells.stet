@@ -10,6 +10,7 @@ import ./yarn
 
 pub const seconds_taken: F32 = 2.4
 const links = 22
+const thread_length: F32 = 70
 const mold = srgb(0x77806c)
 
 // `progress` runs from 0.0 to 1.0.
@@ -28,20 +29,24 @@ fn Farewell.add_thread(self, edit sketch: Sketch, needle: Vec2) {
   points = List.filled_by(links + 1, link => @thread_point(link, needle))
   moving = List.filled_by(links, link => link).filter(link => points[link] != points[link + 1])
   for link in moving {
-    sketch.stitch(points[link], points[link + 1], 6, cream, lift: 1.4)
+    sketch.stitch(points[link], points[link + 1], 4.8, cream, lift: 1.4)
   }
 
   for link in moving {
     stripe = @crate.stripes[link * @crate.stripes.size / links]
-    sketch.stitch(points[link], points[link + 1], 4, yarn.color(stripe.band))
+    sketch.stitch(points[link], points[link + 1], 3.2, yarn.color(stripe.band))
   }
 }
 
-// Each link of the thread follows the one before it, slowly at first, along an arc.
+// The thread is drawn out along an arc, slowly at first, and wriggles as it goes.
 pub fn Farewell.thread_point(self, link: Int, needle: Vec2) -> Vec2 {
-  along = (@progress * 1.14 - F32(link) / links * 0.14).clamp(0, 1)
-  curl = direction(along * 15 + F32(@crate.id % 100)) * 11 - vec2(0, 46)
-  @from.mix(needle, along.powi(3)) + curl * sin(along * pi)
+  distance = max((needle - @from).length(), 1)
+  heading = (needle - @from) / distance
+  head = (@progress * 0.4 + @progress.powi(3) * 0.6) * (distance + thread_length)
+  traveled = (head - F32(link) / links * thread_length).clamp(0, distance)
+  wriggle = sin(traveled / 7 + F32(@crate.id % 100)) * 4 * smoothstep(0, 12, traveled)
+  arc = vec2(0, -36) * sin(traveled / distance * pi)
+  @from + heading * traveled + heading.perpendicular() * wriggle + arc
 }
 
 fn Farewell.add_mold(self, edit sketch: Sketch) {

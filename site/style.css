@@ -85,14 +85,28 @@ canvas.tool-cold_room, canvas.tool-unpick, canvas.tool-follow { cursor: pointer;
 .dispatches .trucks { --row-background: var(--linen); max-height: 100px; border: 0; border-radius: 0; background: none; }
 .dispatches :is(th, td) { height: 24px; padding: 0 6px; font-size: 12px; background: var(--linen); }
 
+.help { width: 660px; max-width: calc(100vw - 24px); background: var(--linen); }
+.help h2 { font: italic 700 22px var(--font-heading); color: #a3183f; outline: none; }
+.help p { margin: 8px 0; color: inherit; }
+.help .shortcuts { display: block; columns: 2 200px; margin: 12px 0; font-size: 12.5px; }
+
 @container (width < 640px) {
   .name { padding: 0 3px; font-size: 9px; }
   .note { padding: 0 4px; font-size: 9px; line-height: 13px; }
   .note.over-name { margin-top: -12px; }
 }
 
+@media (width < 1200px) {
+  .masthead { column-gap: 8px; }
+  .masthead h1 { font-size: 18px; }
+  .tools button { gap: 4px; padding-inline: 7px; font-size: 12.5px; }
+  /* These keep their height as their words change, so that the map and the blanket don't jump. */
+  .status-line { flex-direction: column; }
+  .verdict { min-height: 104px; }
+}
+
 /* In a narrow or a short window, the page scrolls. */
-@media (width < 900px), (height < 520px) {
+@media (width < 940px), (height < 520px) {
   main { height: auto; grid-template: "masthead" "map" "status" "blanket" "desk" / minmax(0, 1fr); }
   .masthead { justify-content: space-between; gap: 6px 8px; padding: 8px 10px; }
   .masthead h1 { font-size: 17px; }
@@ -103,6 +117,7 @@ canvas.tool-cold_room, canvas.tool-unpick, canvas.tool-follow { cursor: pointer;
   .map { height: min(82vw, 85dvh); }
   .desk { flex-wrap: wrap; }
   .twins, .dispatches { flex: 1 1 320px; }
+  .verdict { min-height: 86px; }
   .knitting { height: 300px; }
   .knitting canvas { touch-action: pan-y; }
 }

@@ -6,6 +6,7 @@ import widgets/toasts
 import ./page/blanket_pane { BlanketPane }
 import ./picture/loom { Loom }
 import ./page/dispatches { Dispatches }
+import ./page/help { Help }
 import ./page/map_pane { MapPane }
 import ./page/tools { Hint }
 import ./page/masthead { Masthead, Tally }
@@ -62,7 +63,7 @@ fn viewpoint(canvas: HTMLCanvasElement, knitting: HTMLCanvasElement, now: F64) -
 }
 
 view Page() {
-  <main class="light">
+  <main class="light" on.keydown={help.hear(event)}>
     <Masthead/>
     if @has_gpu == false {
       <p class="alert warning">"This page needs a browser that has WebGPU."</p>
@@ -72,6 +73,7 @@ view Page() {
       <div class="desk"><Twins/><Dispatches/></div>
       <BlanketPane/>
     }
+    <Help/>
     <toasts.ToastList/>
   </main>
 }

@@ -207,6 +207,20 @@ test "a cold room is built where it's clicked, and a tool that can't work says w
   expect tab.is_visible("A route joins a farm to a depot, or a depot to a shop.")
 }
 
+test "the world is kept, and drawn again, after the browser takes its GPU away" {
+  set_time_limit(2m)
+  tab = open_world()
+  tab.click("Cold room")
+  drag_through(tab, [vec2(770, 340)])
+  tab.lose_gpu()
+  wait(3s)
+  expect tab.is_visible("This page needs a browser that has WebGPU.")
+  wait(4s)
+  draw_a_frame(tab)
+  expect difference(map_color(tab, vec2(790, 355)), 0xc4e6f7) < 40
+  expect difference(helpers.blanket_color(tab, 8, 5), 0xf8f0dc) < 70
+}
+
 test "without a GPU, the page says what it needs" {
   expect open_tab("/").is_visible("This page needs a browser that has WebGPU.")
 }

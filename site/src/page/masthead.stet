@@ -1,5 +1,6 @@
 // The top of the page: its title, the tools and the clock. The count of crates is here too.
 import icons { Icon }
+import ./help
 import ./session { Speed }
 import ./tools { Toolbar }
 import ./words
@@ -13,6 +14,9 @@ pub view Masthead() {
       <div class="segmented" role="group" aria-label="Speed">
         for speed in Speed.all { <SpeedButton speed={speed}/> }
       </div>
+      <button class="icon ghost" aria-label="How it works" on.click={help.open()}>
+        <Icon name={icons.circle_question_mark}/>
+      </button>
     </div>
   </header>
 }

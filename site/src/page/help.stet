@@ -1,0 +1,64 @@
+// The keyboard's shortcuts, and the dialog that explains the world.
+import widgets/dialog
+import widgets/shortcuts { Command }
+import ../hand { Tool }
+import ./session
+import ./tools
+
+type Action = take_up(Tool) | pause | hurry | explain
+
+const commands: List<Command<Action>> = Tool.all.map(tool => Command {
+  id: Action.take_up(tool),
+  label: tools.label(tool),
+  keys: "{Int(tool) + 1}",
+})
+  + [
+    Command { id: Action.pause, label: "Pause or play", keys: "p" },
+    Command { id: Action.hurry, label: "Hurry or slow down", keys: "f" },
+    Command { id: Action.explain, label: "How it works", keys: "?" },
+  ]
+
+var listener = shortcuts.Listener()
+var is_open = false
+
+pub fn open() { @is_open = true }
+
+pub fn hear(event: KeyEvent) {
+  action = @listener.press(event, commands) else return
+  match action {
+    :take_up(tool) => session.take_up(tool)
+    :pause => session.set_speed(if session.speed == :paused { :normal } else { :paused })
+    :hurry => session.set_speed(if session.speed == :fast { :normal } else { :fast })
+    :explain => open()
+  }
+}
+
+pub view Help() {
+  if @is_open {
+    <dialog.Dialog class="help" aria-label="How it works" on.close={@is_open = false}>
+      <h2 tabindex="-1" autofocus>"How it works"</h2>
+      <p>
+        <b>"Crates remember. "</b>
+        "Every hour adds a stripe and uses some of a crate's life. A chilled crate lasts ten days, and a scorched one about half a day. Nothing gives life back."
+      </p>
+      <p>
+        <b>"Ice melts. "</b>
+        "A truck takes on ice at each cold room, and it lasts about four hours. A road's stitches show what a crate would feel along it, on a truck that left now."
+      </p>
+      <p>
+        <b>"Depots choose. "</b>
+        "Every eight hours, a depot sends its most worn crates to the nearest shops that have ordered some. It never sends one on a trip that it's forecast not to survive, but it can't foresee you."
+      </p>
+      <p>
+        <b>"The blanket tells. "</b>
+        "Each crate ends as a row, from farm to shop. Warm colors show where the chill was broken. Gray is a stage that it spoiled before reaching, and cream is a depot that it went straight through."
+      </p>
+      <p>
+        <b>"Try this. "</b>
+        "Give Far Point a route, and then get sixty crates in a row to sell with an average of 75% of their life left."
+      </p>
+      <shortcuts.Sheet commands={commands}/>
+      <button class="primary" on.click={@is_open = false}>"Back to the berries"</button>
+    </dialog.Dialog>
+  }
+}

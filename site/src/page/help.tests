@@ -1,0 +1,23 @@
+import test_tabs { css, wait }
+import ./helpers { open_world }
+
+with test_tabs
+
+test "keys choose a tool, set the speed and open the help" {
+  set_time_limit(2m)
+  tab = open_world()
+  tab.press("3")
+  expect tab.texts(css(".tools [aria-pressed=true]")) == ["Cold room"]
+  tab.press("f")
+  wait(1100ms)
+  tab.press("p")
+  wait(2s)
+  expect tab.texts(css("time")) == ["Day 8, 13:00"]
+
+  tab.press("?")
+  expect tab.has_text(css(".help"), "Crates remember.")
+  tab.click("Back to the berries")
+  expect tab.count(css(".help")) == 0
+  tab.click("How it works")
+  expect tab.count(css(".help")) == 1
+}

@@ -76,7 +76,7 @@ fn Trade.expose_crates(edit self) -> List<Crate> {
     stripes[place.yard()] = Stripe { band, whereabouts: place.yard(), x: place.x, y: place.y }
   }
 
-  @stock.pass_hour(at => stripes.get(at) else panic("every crate is at a place or on a truck"))
+  @stock.pass_hour(stripes)
 }
 
 // Shops are open from eight to eight. Customers come at random, but the same way on every visit.

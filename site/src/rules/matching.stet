@@ -17,6 +17,9 @@ pub spec fn is_most_worn_first(crates: [Crate]) -> Bool {
 
 // Whether this truck would get this crate to its shop unspoiled, from where the crate is now.
 pub fn Offer.suits(self, crate: Crate) -> Bool {
+  spec left_on_arrival = crate.freshness - @forecast.sum(band => band.rate)
+  claim result == (crate.whereabouts == :depot(@trip.from) and left_on_arrival > 0)
+
   crate.whereabouts == :depot(@trip.from) and crate.would_survive(@forecast)
 }
 

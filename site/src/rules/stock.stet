@@ -40,31 +40,32 @@ pub fn Stock.pick(edit self, farm: Place) {
 }
 
 // Gives each crate the stripe for where it is, and returns those that this has spoiled.
-pub fn Stock.pass_hour(edit self, stripe_at: pure fn(Whereabouts) -> Stripe) -> List<Crate> {
+pub fn Stock.pass_hour(edit self, stripes: Map<Whereabouts, Stripe>) -> List<Crate> {
   claim @hour == old @hour + 1 and @sold == old @sold and @spoiled == old @spoiled + result.size
   claim every crate in result { crate.freshness <= 0 }
 
-  // Each crate that was here is still here or has spoiled, and either way it's less fresh.
+  // Each crate that was here is still here or has spoiled, and either way it's less fresh and has
+  // one more stripe.
   claim every before in old @crates {
-    any after in @crates + result { after.id == before.id and after.freshness < before.freshness }
+    any after in @crates + result { is_an_hour_older(after, before, stripes) }
   }
 
-  (unspoiled, spoiled) = set_aside_spoiled(an_hour_older(replace(edit @crates, []), stripe_at))
+  (unspoiled, spoiled) = set_aside_spoiled(an_hour_older(replace(edit @crates, []), stripes))
   @crates = unspoiled
   @spoiled += spoiled.size
   @hour += 1
   spoiled
 }
 
-fn an_hour_older(
-  take crates: List<Crate>,
-  stripe_at: pure fn(Whereabouts) -> Stripe,
-) -> List<Crate> {
+fn an_hour_older(take crates: List<Crate>, stripes: Map<Whereabouts, Stripe>) -> List<Crate> {
   claim result.size == crates.size
-  claim every i, crate in result { is_an_hour_older(crate, crates[i]) }
+  claim every i, crate in result { is_an_hour_older(crate, crates[i], stripes) }
 
   var aged = crates
-  for edit crate in aged { crate.age(stripe_at(crate.whereabouts)) }
+  for edit crate in aged {
+    crate.age(stripes.get(crate.whereabouts) else panic("every crate is at a place or on a truck"))
+  }
+
   aged
 }
 
@@ -118,6 +119,13 @@ pub fn Stock.sell(edit self, shop: Place) -> Crate? {
   claim (result is none) == (old @crates).all(crate => crate.whereabouts != :shop(shop))
   claim @sold == old @sold + (if result is none { 0 } else { 1 }) and @spoiled == old @spoiled
 
+  // Just that crate leaves, and the others are untouched.
+  claim if result is some(crate) {
+    is_permutation(@crates + [crate], old @crates)
+  } else {
+    identical(self, old self)
+  }
+
   // Nobody is sold spoiled berries.
   claim if result is some(crate) { crate.freshness > 0 and crate.whereabouts == :shop(shop) }
 
@@ -133,9 +141,11 @@ spec fn Stock.is_as_fresh_as(self, other: Stock) -> Bool {
   }
 }
 
-spec fn is_an_hour_older(after: Crate, before: Crate) -> Bool {
+// It's the same crate, less fresh, and its record has gained just the stripe for where it was.
+spec fn is_an_hour_older(after: Crate, before: Crate, stripes: Map<Whereabouts, Stripe>) -> Bool {
+  stripe = stripes.get(before.whereabouts) else return false
   after.id == before.id
     and after.picked_at == before.picked_at
     and after.freshness < before.freshness
-    and after.stripes.size == before.stripes.size + 1
+    and after.stripes == before.stripes + [stripe]
 }

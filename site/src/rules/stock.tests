@@ -2,10 +2,9 @@ import ./helpers { offer }
 
 fn Stock.spend(edit self, hours: Int, band: Band) -> List<Crate> {
   var spoiled = List<Crate>()
-  for _ in 0..hours {
-    spoiled.append(@pass_hour(whereabouts => Stripe { band, whereabouts }))
-  }
-
+  stripes =
+    Map.of(@crates, crate => (crate.whereabouts, Stripe { band, whereabouts: crate.whereabouts }))
+  for _ in 0..hours { spoiled.append(@pass_hour(stripes)) }
   spoiled
 }
 
@@ -43,10 +42,11 @@ test "a shop sells its most worn crate first, even if that's the younger one" {
   stock.pick(:redrow)
   expect stock.move_one(:farm(:redrow), :shop(:oxbow))
   stock.pick(:redrow)
-  _ = stock.pass_hour(whereabouts => Stripe {
-    band: if whereabouts is :farm(_) { :hot } else { :cool },
-    whereabouts,
-  })
+  stripes = [
+    Stripe { band: :hot, whereabouts: :farm(:redrow) },
+    Stripe { band: :cool, whereabouts: :shop(:oxbow) },
+  ]
+  _ = stock.pass_hour(Map.of(stripes, stripe => (stripe.whereabouts, stripe)))
 
   expect stock.move_one(:farm(:redrow), :shop(:oxbow))
   expect stock.sell(:oxbow)?.id == 1

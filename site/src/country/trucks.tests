@@ -32,3 +32,13 @@ test "a heat wave melts the ice sooner" {
 
   expect at_noon().forecast(climate)[..5] == [:chilled, :cool, :cool, :scorching, :scorching]
 }
+
+test "each hour of a trip has that hour's weather, so a truck cools as night falls" {
+  var truck = Truck.new(Route.bowed(:sunnybank, :crossways, 0), 18)
+  stripes = List.filled_by(7, _ => truck.drive(Climate.new()))
+  expect (stripes[0].band, stripes[3].band, stripes[6].band) == (:hot, :warm, :mild)
+  for hours, stripe in stripes {
+    expect stripe.band
+      == Climate.new().band_at(Vec2 { x: F32(stripe.x), y: F32(stripe.y) }, 18 + hours)
+  }
+}

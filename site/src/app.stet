@@ -4,15 +4,15 @@ import gpu
 import graphics
 import widgets/toasts
 import ./page/blanket_pane { BlanketPane }
-import ./picture/loom { Loom }
 import ./page/dispatches { Dispatches }
 import ./page/help { Help }
 import ./page/map_pane { MapPane }
-import ./page/tools { Hint }
 import ./page/masthead { Masthead, Tally }
 import ./page/session
+import ./page/tools { Hint }
 import ./page/twins { Twins }
 import ./page/viewport
+import ./picture/loom { Loom }
 import ./picture/map { Backdrop, Viewpoint }
 
 var has_gpu: Bool? = none

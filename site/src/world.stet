@@ -3,9 +3,9 @@ import ./blanket { Blanket }
 import ./country/opening
 import ./country/trade { Trade }
 import ./following { Following }
-import ./rules/crate { Crate }
 import ./picture/farewells { Farewell }
 import ./picture/stacking { Stacking }
+import ./rules/crate { Crate }
 
 // A visitor arrives on the morning of the eighth day, so that there's a past to look at.
 pub const opening_hour = 7 * 24 + 9

@@ -9,10 +9,10 @@ import ./air
 import ./beads
 import ./felt { Piece, Sketch }
 import ./ground
+import ./lens { Lens }
 import ./marks
 import ./scenery
 import ./traffic
-import ./lens { Lens }
 
 // The parts of the picture that never change. They live on the GPU, and go if that's lost.
 pub type Backdrop { terrain: Texture, scenery: gpu.Buffer<Piece> }

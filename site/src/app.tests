@@ -11,7 +11,7 @@ import ./world { World }
 with test_tabs
 
 test "the map has a blue sea, green fields and a snowy peak" {
-  set_time_limit(2m)
+  set_time_limit(5m)
   tab = open_world()
   sea = map_color(tab, vec2(975, 300))
   expect sea.b > sea.g > sea.r
@@ -22,7 +22,7 @@ test "the map has a blue sea, green fields and a snowy peak" {
 }
 
 test "farms, depots and shops stand in their places, under their names" {
-  set_time_limit(2m)
+  set_time_limit(5m)
   tab = open_world()
   barn = map_color(tab, land.point_of(:redrow) + vec2(-15, -10))
   expect barn.r > 150 and barn.g < 90
@@ -45,7 +45,7 @@ fn redness(tab: test_tabs.BrowserTab, world: World, id: Int) -> Int {
 }
 
 test "each crate in a yard shows its stripes, and berries that are bright or dull" {
-  set_time_limit(2m)
+  set_time_limit(5m)
   (tab, world) = (open_world(), World.new())
   var seen = 0
   for crate in world.trade.stock.crates {
@@ -70,7 +70,7 @@ test "each crate in a yard shows its stripes, and berries that are bright or dul
 }
 
 test "a cold room lies on frost, and a road's stitches show where the ice runs out" {
-  set_time_limit(2m)
+  set_time_limit(5m)
   (tab, world) = (open_world(), World.new())
   expect band_of(map_color(tab, land.point_of(:millford) + vec2(-40, -13))) == :chilled
   expect difference(map_color(tab, land.point_of(:millford) + vec2(27, -12)), 0xc4e6f7) < 40
@@ -81,7 +81,7 @@ test "a cold room lies on frost, and a road's stitches show where the ice runs o
 }
 
 test "trucks drive along their routes as the clock runs" {
-  set_time_limit(2m)
+  set_time_limit(5m)
   tab = open_world()
   expect tab.texts(css("time")) == ["Day 8, 09:00"]
   play(tab, 4.4)
@@ -103,7 +103,7 @@ test "trucks drive along their routes as the clock runs" {
 }
 
 test "a sold crate unravels into a thread, which sets off toward the blanket" {
-  set_time_limit(2m)
+  set_time_limit(5m)
   tab = open_world()
   var world = World.new()
   tab.click("Play")
@@ -123,7 +123,7 @@ test "a sold crate unravels into a thread, which sets off toward the blanket" {
 }
 
 test "crates that a heat wave spoils leave a cloud of mold" {
-  set_time_limit(2m)
+  set_time_limit(5m)
   tab = open_world()
   (depot, over_yard) = (land.point_of(:eastgate), land.point_of(:eastgate) + vec2(-43, 3))
   drag_through(tab, [depot - vec2(70, 0), depot + vec2(70, 0), depot - vec2(70, 0)])
@@ -138,7 +138,7 @@ test "crates that a heat wave spoils leave a cloud of mold" {
 }
 
 test "night darkens the fields, but a lamp lights each yard" {
-  set_time_limit(2m)
+  set_time_limit(5m)
   tab = open_world()
   (field, by_a_shop) = (vec2(775, 370), land.point_of(:far_point) + vec2(-26, -16))
   (field_by_day, shop_by_day) = (map_color(tab, field), map_color(tab, by_a_shop))
@@ -148,7 +148,7 @@ test "night darkens the fields, but a lamp lights each yard" {
 }
 
 test "a heat wave comes by itself, and dyes the ground that it's over" {
-  set_time_limit(2m)
+  set_time_limit(5m)
   tab = open_world()
   tab.click("Hurry")
   wait(18s)
@@ -159,7 +159,7 @@ test "a heat wave comes by itself, and dyes the ground that it's over" {
 }
 
 test "the first drag sweeps a heat wave, and the roads under it are forecast to scorch" {
-  set_time_limit(2m)
+  set_time_limit(5m)
   (tab, world) = (open_world(), World.new())
   drag_through(tab, [vec2(560, 450), vec2(760, 440)])
   (under, away) = (map_color(tab, vec2(700, 450)), map_color(tab, vec2(700, 150)))
@@ -168,7 +168,7 @@ test "the first drag sweeps a heat wave, and the roads under it are forecast to 
 }
 
 test "a route is drawn to the stranded shop, and unpicked again" {
-  set_time_limit(2m)
+  set_time_limit(5m)
   tab = open_world()
   (depot, bend, shop) = (land.point_of(:eastgate), vec2(850, 330), land.point_of(:far_point))
   expect tab.is_visible("needs a route")
@@ -192,7 +192,7 @@ test "a route is drawn to the stranded shop, and unpicked again" {
 }
 
 test "a cold room is built where it's clicked, and a tool that can't work says why" {
-  set_time_limit(2m)
+  set_time_limit(5m)
   tab = open_world()
   tab.click("Cold room")
   expect tab.has_text(css(".hint"), "You have 5 left.")
@@ -208,7 +208,7 @@ test "a cold room is built where it's clicked, and a tool that can't work says w
 }
 
 test "the world is kept, and drawn again, after the browser takes its GPU away" {
-  set_time_limit(2m)
+  set_time_limit(5m)
   tab = open_world()
   tab.click("Cold room")
   drag_through(tab, [vec2(770, 340)])

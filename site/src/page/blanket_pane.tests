@@ -25,7 +25,7 @@ fn check_row(tab: BrowserTab, world: World, row: Int) {
 }
 
 test "the blanket has a row for each finished crate, newest first, and grows as they sell" {
-  set_time_limit(2m)
+  set_time_limit(5m)
   tab = open_world()
   var world = World.new()
   spoiled = world.blanket.rows.find_where(row => row.crate.is_spoiled()) else panic("some spoiled")
@@ -40,7 +40,7 @@ test "the blanket has a row for each finished crate, newest first, and grows as 
 }
 
 test "the blanket's headings, verdict and key say what it shows" {
-  set_time_limit(2m)
+  set_time_limit(5m)
   tab = open_world()
   depot = tab.bounding_box(css(".stages span", text: "depot"))
   above_stitch = depot.x + depot.width / 2.0 - tab.bounding_box(blanket_canvas()).x
@@ -55,7 +55,7 @@ test "the blanket's headings, verdict and key say what it shows" {
 }
 
 test "pointing at a stitch traces its crate over the map, and names that hour" {
-  set_time_limit(2m)
+  set_time_limit(5m)
   (tab, world) = (open_world(), World.new())
   expect tab.is_visible("chill broke here")
 

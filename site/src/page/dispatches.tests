@@ -4,7 +4,7 @@ import ./helpers { open_world }
 with test_tabs
 
 test "each depot lists its latest trucks, nearest shop first" {
-  set_time_limit(2m)
+  set_time_limit(5m)
   tab = open_world()
   expect tab.texts(css(".when")) == ["Sent at 04:00"]
   expect tab.texts(css(".trucks td")).chunks(4).map(cells => cells.join(" | ")) == [

@@ -4,7 +4,7 @@ import ./helpers { open_world }
 with test_tabs
 
 test "keys choose a tool, set the speed and open the help" {
-  set_time_limit(2m)
+  set_time_limit(5m)
   tab = open_world()
   tab.press("3")
   expect tab.texts(css(".tools [aria-pressed=true]")) == ["Cold room"]

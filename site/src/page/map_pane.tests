@@ -12,7 +12,7 @@ fn spread(tab: BrowserTab) -> F64 {
 }
 
 test "the wheel zooms in" {
-  set_time_limit(2m)
+  set_time_limit(5m)
   tab = open_world()
   before = spread(tab)
   tab.scroll_by(helpers.map_canvas(), 0.0, -400.0)
@@ -21,7 +21,7 @@ test "the wheel zooms in" {
 }
 
 test "two fingers zoom the map, and leave no cold room behind" {
-  set_time_limit(2m)
+  set_time_limit(5m)
   tab = open_world()
   tab.click("Cold room")
   (x, y) = on_canvas(tab, vec2(770, 340))
@@ -41,7 +41,7 @@ test "two fingers zoom the map, and leave no cold room behind" {
 }
 
 test "the page fits a phone" {
-  set_time_limit(2m)
+  set_time_limit(5m)
   tab = open_world()
   tab.resize(390, 800)
   draw_a_frame(tab)

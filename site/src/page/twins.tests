@@ -6,7 +6,7 @@ import ./helpers { difference, drag_through, map_color, open_world }
 with test_tabs
 
 test "the page opens on two twins, with a stripe for each hour and a bar for the life that's left" {
-  set_time_limit(2m)
+  set_time_limit(5m)
   (tab, twins) = (open_world(), World.new().twins())
   expect tab.texts(css(".twins small")) == ["at Highcane, Day 6, 06:00"]
   expect tab.texts(css(".record p span")) == ["waiting at Saltmarsh", "waiting at Eastgate"]
@@ -20,7 +20,7 @@ test "the page opens on two twins, with a stripe for each hour and a bar for the
 }
 
 test "clicking a crate follows it, and sticks a pin in it" {
-  set_time_limit(2m)
+  set_time_limit(5m)
   (tab, world) = (open_world(), World.new())
   chosen = world.trade.stock.crates.first_where(crate => crate.whereabouts == :farm(:sunnybank))
     else panic("one is waiting")

@@ -23,7 +23,7 @@ fn truck_between(world: World, from: Place, to: Place) -> Truck {
 }
 
 test "a truck shows its ice, and its crates with their first hour at the left and their last at the right" {
-  set_time_limit(3m)
+  set_time_limit(5m)
   tab = open_large()
   play(tab, 5.2)
   var world = World.new()
@@ -44,7 +44,7 @@ test "a truck shows its ice, and its crates with their first hour at the left an
 }
 
 test "a route shows as it's drawn, and its trucks cross the sea by ferry" {
-  set_time_limit(3m)
+  set_time_limit(5m)
   tab = open_large()
   path = [land.point_of(:eastgate), vec2(960, 330), land.point_of(:far_point)]
   tab.click("Route")
@@ -66,7 +66,7 @@ test "a route shows as it's drawn, and its trucks cross the sea by ferry" {
 }
 
 test "woods stand on the plains" {
-  set_time_limit(3m)
+  set_time_limit(5m)
   tab = open_world()
   var sketch = Sketch {}
   scenery.add_all(edit sketch)

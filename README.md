@@ -21,14 +21,14 @@ These are **proved**, of the code in site/src/rules, which alone can change a cr
 - **Freshness never rises.** Each hour lowers every crate's freshness and adds one stripe to its record. Moving, sending and selling change no crate's freshness.
 - **What a crate has lost is the sum of its recorded hours at their rates,** and a warmer hour never costs less than a cooler one.
 - **A depot never sends a crate on a trip that it's forecast not to survive.** This is proved of the forecast that the depot is given. Making that forecast is only tested.
-- **The most worn go nearest.** A crate takes the shortest trip that it's forecast to survive, unless that truck is full of crates that are at least as worn. It only stays behind if every such truck is. No truck gets more than its shop ordered.
+- **The most worn go nearest.** A crate takes the shortest trip that it's forecast to survive, unless that truck is full of crates that are at least as worn. It only stays behind if every such truck is. No truck gets more crates than it offers seats for.
 - **Every crate ends up sold or counted as spoiled.** The crates picked always equal those on the way, plus those sold, plus those spoiled. None is still on the way after 250 hours, and none is sold spoiled.
 - **Squeezing a stage's hours into seven stitches hides no break.** Each stitch is a real hour, and the warmest band always shows. Sorting the hours into stages is only tested.
 
 These are **only tested**.
 
 - Left alone, every crate reaches its shop with just the freshness that was forecast. If you change the weather or the cold rooms while a truck is out, its crates can still spoil on the road.
-- Each crate is given the right temperature for where it is: the weather, the ice and the routes.
+- Each crate is given the right temperature for where it is, from the weather, the ice and the cold rooms.
 - Whatever is done to the routes, the cold rooms and the weather, each crate is counted just once, and trucks and yards stay within their limits.
 - All that's drawn and written. The page's tests open it with a GPU, and look in the picture for the land, buildings, roads, cold rooms, trucks, crates, heat, night and blanket. That GPU is drawn in software, and the page hasn't been seen on a real one.
 

@@ -13,6 +13,7 @@ pub data Row { crate: Crate, stitches: List<Stitch> }
 
 // The newest row is first. `knitted` also counts the rows that have been dropped from the far end.
 pub type Blanket { pub readonly rows: List<Row> = [], pub readonly knitted: Int = 0 }
+  claim every row in @rows { row.stitches == knitting.row(row.crate) }
 
 pub fn Blanket.new() -> Blanket { Blanket {} }
 

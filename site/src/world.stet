@@ -90,15 +90,21 @@ pub fn World.is_sold(self, crate: Crate) -> Bool {
 // Traces the crate that a row of the blanket was knitted from. `stitch` is none on a rib or the
 // fringe.
 pub fn World.point_at_blanket(edit self, row: Int, stitch: Int?) {
+  claim (@study is not none) == (0 <= row < @blanket.rows.size)
+
+  // It traces that row's crate, and rings just the hour that the stitch was knitted from.
+  claim if @study is some(study) {
+    study.row == row and study.crate == @blanket.rows[row].crate and every hour: Int {
+      (study.stripe == hour)
+        == (stitch is some(k) and @blanket.rows[row].stitches[k] == :hour(hour))
+    }
+  }
+
   if not (0 <= row < @blanket.rows.size) { return @stop_pointing() }
   crate = copy @blanket.rows[row].crate
-  stripe = stitch.map(k => @blanket.rows[row].stitches[k])
+  shown = stitch.map(k => @blanket.rows[row].stitches[k])
   @follow(crate.id)
-  @study = Study {
-    row,
-    stripe: if stripe is some(:hour(shown)) { crate.stripes.find(shown) } else { none },
-    crate,
-  }
+  @study = Study { row, stripe: if shown is some(:hour(hour)) { hour } else { none }, crate }
 }
 
 pub fn World.stop_pointing(edit self) { @study = none }

@@ -1,6 +1,6 @@
 import ./country/land
 import ./country/routes { Route }
-import ./rules/places { Place }
+import ./rules/places { Place, Stage }
 
 test "the challenge that the help sets can be met, and isn't met by waiting" {
   var waiting = World.new(), mended = World.new()
@@ -20,4 +20,31 @@ fn meets_challenge(edit world: World) -> Bool {
   }
 
   false
+}
+
+test "the sixth farm stitch of crate 138 rings one of its 20th to 23rd hours" {
+  var world = World.new()
+  world.point_at_blanket(1, 5)
+  study = world.study else panic("there's a second row")
+  expect study.crate.id + 1 == 138
+  expect study.stripe is some(19..=22)
+}
+
+test "moving along a row rings its hours in order, each in the stage that's under the pointer" {
+  var world = World.new()
+  for row in 0..world.blanket.rows.size {
+    stripes = copy world.blanket.rows[row].crate.stripes
+    for stage in Stage.all {
+      var ringed = List<Int>()
+      for k in 0..7 {
+        world.point_at_blanket(row, Int(stage) * 7 + k)
+        if world.study?.stripe is some(hour) { ringed.push(hour) }
+      }
+
+      expect ringed == ringed.sorted()
+      expect ringed.all(hour => stripes[hour].whereabouts.stage() == stage)
+      expect Set.of(ringed).size
+        == min(stripes.count(stripe => stripe.whereabouts.stage() == stage), 7)
+    }
+  }
 }

@@ -1,4 +1,7 @@
+import math { tau }
+import shading { Vec2, direction }
 import test_tabs { BrowserTab, css, wait }
+import ../picture/beads
 import ../world { World }
 import ./helpers {
   band_of, blanket_canvas, blanket_color, difference, on_blanket, open_world, play,
@@ -13,7 +16,7 @@ fn check_row(tab: BrowserTab, world: World, row: Int) {
     for k in [0, 6] {
       seen = blanket_color(tab, stage * 8 + 1 + k, row)
       match knitted.stitches[stage * 7 + k] {
-        :hour(stripe) => expect band_of(seen) == stripe.band
+        :hour(hour) => expect band_of(seen) == knitted.crate.stripes[hour].band
         :passed_through => expect difference(seen, 0xf8f0dc) < 70
         :never_reached => expect difference(seen, 0x4a4148) < 40
       }
@@ -61,7 +64,8 @@ test "pointing at a stitch traces its crate over the map, and names that hour" {
 
   // The twelfth column is the fourth stitch of the trip from the farm.
   crate = world.blanket.rows[5].crate
-  :hour(stripe) = world.blanket.rows[5].stitches[10] else panic("it was hauled")
+  :hour(hour) = world.blanket.rows[5].stitches[10] else panic("it was hauled")
+  stripe = crate.stripes[hour]
   (x, y) = on_blanket(tab, 12, 5)
   tab.point_at(blanket_canvas(), x, y)
   helpers.draw_a_frame(tab)
@@ -79,4 +83,30 @@ test "pointing at a stitch traces its crate over the map, and names that hour" {
 
   tab.hover("Pause")
   expect tab.count(css(".traced")) == 0
+}
+
+test "pointing at a stitch for a yard rings that hour's bead, and not the first of the coil" {
+  set_time_limit(5m)
+  (tab, world) = (open_world(), World.new())
+
+  // The sixth farm stitch of the second row stands for the 20th to 23rd of 27 chilled hours.
+  (x, y) = on_blanket(tab, 6, 1)
+  tab.point_at(blanket_canvas(), x, y)
+  helpers.draw_a_frame(tab)
+  expect tab.texts(css(".record b"))[0] == "Crate 138"
+  expect tab.texts(css(".traced")) == ["chilled, at Highcane"]
+
+  spots = beads.strung(world.blanket.rows[1].crate.stripes)
+  ringed = List.filled_by(27, hour => hour).filter(hour => is_ringed(tab, spots[hour]))
+  expect ringed is [19..=22]
+
+  label = tab.bounding_box(css(".traced"))
+  left = label.x + label.width / 2.0 - tab.bounding_box(helpers.map_canvas()).x
+  expect (left - helpers.on_canvas(tab, spots[ringed[0]]).0).abs() < 2.0
+}
+
+// A ring is half stitches and half gaps, and the map around it is shaded.
+fn is_ringed(tab: BrowserTab, at: Vec2) -> Bool {
+  around = List.filled_by(28, k => helpers.map_color(tab, at + direction(F32(k) / 28 * tau) * 13))
+  around.count(color => difference(color, 0xffffff) < 120) >= 10
 }

@@ -6,7 +6,7 @@ import graphics { Frame }
 import shading { Camera2d, Quad, Rgb, Rgba, Vec2, abs, random, sin, smoothstep, srgb, vec2 }
 import ../blanket { Blanket, Row }
 import ../rules/bands { full_freshness }
-import ../rules/knitting { Stitch, stitches_a_stage }
+import ../rules/knitting { stitches_a_stage }
 import ../rules/places { Stage }
 import ../world { World }
 import ./colors { berry, cream, wood }
@@ -37,7 +37,7 @@ pub fn Loom.new(blanket: Blanket) -> Loom {
   var loops = List<Loop>()
   for row, knitted in reverse blanket.rows {
     for column in 0..columns {
-      color = stitch_in(column).map(k => color_of(knitted.stitches[k])) else cream
+      color = stitch_in(column).map(k => color_of(knitted, k)) else cream
       unevenness = 0.9 + random(knitted.crate.id * columns + column) * 0.16
       loops.push(Loop { column: F32(column), row: F32(row), color: color * unevenness })
     }
@@ -51,9 +51,9 @@ fn stitch_in(column: Int) -> Int? {
   if column % panel == 0 { none } else { column / panel * stitches_a_stage + column % panel - 1 }
 }
 
-fn color_of(stitch: Stitch) -> Rgb {
-  match stitch {
-    :hour(stripe) => yarn.color(stripe.band)
+fn color_of(row: Row, stitch: Int) -> Rgb {
+  match row.stitches[stitch] {
+    :hour(hour) => yarn.color(row.crate.stripes[hour].band)
     :passed_through => cream
     :never_reached => mourning
   }

@@ -2,7 +2,7 @@
 import ./rules/bands { Band }
 import ./rules/crate { Crate, Stripe }
 import ./rules/knitting { Stitch }
-import ./rules/places { Trip, Whereabouts }
+import ./rules/places { Place, Whereabouts }
 
 const most_rows = 240
 
@@ -46,7 +46,7 @@ pub fn Blanket.verdict(self) -> Verdict {
 }
 
 fn worst_break(crates: [Crate]) -> Break? {
-  var breaks = Map<Whereabouts, Break>()
+  var breaks = Map<(Place, Place), Break>()
   for crate in crates {
     for stripe in crate.stripes {
       waste = stripe.band.rate - Band.cool.rate
@@ -61,10 +61,10 @@ fn worst_break(crates: [Crate]) -> Break? {
   breaks.values().max_by(found => found.waste)
 }
 
-// All the trips on one road count as the same site.
-fn site_of(whereabouts: Whereabouts) -> Whereabouts {
+// A site is named by its two ends, so all the trips on one road count together.
+fn site_of(whereabouts: Whereabouts) -> (Place, Place) {
   match whereabouts {
-    :haul(trip) | :delivery(trip) => Trip { ..trip, left_at: 0 }.aboard()
-    else => whereabouts
+    :haul(trip) | :delivery(trip) => (trip.from, trip.to)
+    :farm(place) | :depot(place) | :shop(place) => (place, place)
   }
 }

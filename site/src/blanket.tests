@@ -1,20 +1,24 @@
+import ./rules/places { Trip }
+
 fn after(whereabouts: Whereabouts, band: Band, hours: Int) -> Crate {
   var crate = Crate.new(hours, :redrow, 0)
   for _ in 0..hours { crate.age(Stripe { band, whereabouts }) }
   crate
 }
 
-fn hauled(left_at: Int) -> Whereabouts { :haul(Trip { from: :redrow, to: :eastgate, left_at }) }
+fn hauled(left_at: Int, hours: Int) -> Whereabouts {
+  :haul(Trip { from: :redrow, to: :eastgate, left_at, hours })
+}
 
 test "the worst break is where most was wasted, counting every trip on a road together" {
   var blanket = Blanket.new()
   blanket.add(after(:shop(:oxbow), :cool, 150))
   blanket.add(after(:farm(:redrow), :scorching, 3))
-  blanket.add(after(hauled(1), :hot, 5))
-  blanket.add(after(hauled(7), :baking, 3))
+  blanket.add(after(hauled(1, 5), :hot, 5))
+  blanket.add(after(hauled(7, 3), :baking, 3))
   verdict = blanket.verdict()
   expect verdict.worst_break
-    == Break { waste: 5 * 23 + 3 * 41, worst: Stripe { band: :baking, whereabouts: hauled(7) } }
+    == Break { waste: 5 * 23 + 3 * 41, worst: Stripe { band: :baking, whereabouts: hauled(7, 3) } }
   expect (verdict.crates, verdict.spoiled) == (4, 1)
   expect verdict.life_at_sale == (775 + 850 + 856) / 3
 }

@@ -1,7 +1,7 @@
 // The routes that trucks follow. A route keeps the shape that it was drawn with, and that shape
 // decides how long it takes.
 import shading { Vec2, sin }
-import ../rules/places { Place }
+import ../rules/places { Place, supplies }
 import ./land
 
 const kilometers_an_hour: F32 = 34
@@ -17,11 +17,7 @@ pub type Route {
   pub readonly hours: Int,
   pub readonly waypoints: List<Vec2>,
 }
-
-// Berries go from farms to depots, and from depots to shops.
-pub fn supplies(from: Place, to: Place) -> Bool {
-  (from.kind, to.kind) is (:farm, :depot) | (:depot, :shop)
-}
+  claim supplies(@from, @to) and 0 < @hours <= longest_hours
 
 pub fn can_join(one: Place, other: Place) -> Bool { supplies(one, other) or supplies(other, one) }
 

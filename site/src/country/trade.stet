@@ -18,7 +18,7 @@ const hours_between_hauls = 6
 const hours_between_dispatches = 8
 
 // What a depot decided for one of its trucks. `lives` has the freshness of each crate that it sent.
-pub data Decision { trip: Trip, hours: Int, cost: Int, seats: Int, lives: List<Int> }
+pub data Decision { trip: Trip, cost: Int, seats: Int, lives: List<Int> }
 
 // `too_worn` counts the crates that the depot kept back since they'd have survived none of its
 // trips.
@@ -140,7 +140,6 @@ fn Trade.report(self, depot: Place, offers: [Offer]) -> Dispatch {
     aboard = @stock.crates.filter(crate => crate.whereabouts == :delivery(offer.trip))
     Decision {
       trip: offer.trip,
-      hours: offer.hours(),
       cost: bands.cost(offer.forecast),
       seats: offer.seats,
       lives: aboard.map(crate => crate.freshness),

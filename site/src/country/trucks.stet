@@ -16,12 +16,13 @@ pub type Truck {
   pub readonly hours_driven: Int = 0,
   pub readonly ice: Int = 0,
 }
+  claim (@trip.from, @trip.to, @trip.hours) == (@route.from, @route.to, @route.hours)
 
 pub fn Truck.new(route: Route, hour: Int) -> Truck {
-  Truck { trip: Trip { from: route.from, to: route.to, left_at: hour }, route }
+  Truck { trip: Trip { from: route.from, to: route.to, left_at: hour, hours: route.hours }, route }
 }
 
-pub fn Truck.has_arrived(self) -> Bool { @hours_driven >= @route.hours }
+pub fn Truck.has_arrived(self) -> Bool { @hours_driven >= @trip.hours }
 
 // Drives for an hour, and returns the stripe that this gives to the crates aboard.
 pub fn Truck.drive(edit self, climate: Climate) -> Stripe {
@@ -51,6 +52,8 @@ table band_aboard(is_at_cold_room: Bool, has_ice: Bool, air: Band) -> Band {
 // The band of each hour that's still to come, found by driving a copy of the truck through the
 // coming weather. It's only wrong if someone changes the weather or the cold rooms meanwhile.
 pub fn Truck.forecast(self, climate: Climate) -> List<Band> {
+  claim result.size == max(@trip.hours - @hours_driven, 0)
+
   var scout = copy self, hours = List<Band>()
   while not scout.has_arrived() { hours.push(scout.drive(climate).band) }
   hours

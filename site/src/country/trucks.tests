@@ -1,4 +1,4 @@
-import shading { Vec2 }
+import shading { Vec2, vec2 }
 import ./land
 
 // A truck that leaves at noon on a trip of seven hours over the plains.
@@ -41,4 +41,13 @@ test "each hour of a trip has that hour's weather, so a truck cools as night fal
     expect stripe.band
       == Climate.new().band_at(Vec2 { x: F32(stripe.x), y: F32(stripe.y) }, 18 + hours)
   }
+}
+
+test "the longest route that can be drawn is forecast to its last hour" {
+  var truck = Truck.new(Route.drawn(:crossways, [vec2(775, 420)], :larkhaven), 90)
+  climate = with_cold_rooms([land.point_of(:crossways), truck.route.point_after(33.5)])
+  forecast = truck.forecast(climate)
+  expect truck.trip.hours == 36 and forecast[33] == :chilled
+  expect forecast == List.filled_by(36, _ => truck.drive(climate).band)
+  expect truck.has_arrived()
 }

@@ -64,7 +64,7 @@ view Trucks(dispatch: Dispatch) {
 fn line_for(decision: Decision) -> Line {
   Line {
     shop: decision.trip.to.title,
-    hours: decision.hours,
+    hours: decision.trip.hours,
     cost: decision.cost,
     sent: words.load(decision),
   }

@@ -4,7 +4,7 @@ import ../rules/places { Trip }
 expect [-30, 0, 1, 10, 11, 1000].map(percent) == ["0%", "0%", "1%", "1%", "2%", "100%"]
 expect moment(0) == "Day 1, 00:00" and moment(47) == "Day 2, 23:00"
 
-expect place(:haul(Trip { from: :redrow, to: :eastgate, left_at: 3 }))
+expect place(:haul(Trip { from: :redrow, to: :eastgate, left_at: 3, hours: 7 }))
   == "between Redrow and Eastgate"
 
 test "the verdict makes sense when everything sells, and when nothing does" {
@@ -17,7 +17,7 @@ test "the verdict makes sense when everything sells, and when nothing does" {
 
 test "a crate's fate is told from its trip to its end" {
   var crate = Crate.new(0, :redrow, 0)
-  crate.send(Trip { from: :eastgate, to: :oxbow, left_at: 0 }, [:hot, :hot])
+  crate.send(Trip { from: :eastgate, to: :oxbow, left_at: 0, hours: 2 }, [:hot, :hot])
   expect fate(crate, false) == "forecast to reach Oxbow with 94%"
   crate.move_to(:shop(:oxbow))
   crate.age(Stripe { band: :hot, whereabouts: :shop(:oxbow) })

@@ -50,9 +50,10 @@ pub fn Crate.move_to(edit self, whereabouts: Whereabouts) {
   @whereabouts = whereabouts
 }
 
-// Sends it from a depot to a shop. Each caller has to prove that it's forecast to survive.
+// Sends it from a depot to a shop. Each caller has to prove that it's forecast to survive
+// all of the trip.
 pub fn Crate.send(edit self, trip: Trip, forecast: [Band]) {
-  proved require @would_survive(forecast)
+  proved require forecast.size == trip.hours and @would_survive(forecast)
   claim @whereabouts == :delivery(trip) and @promised == @freshness - bands.cost(forecast)
   claim @freshness == old @freshness and @stripes == old @stripes
 

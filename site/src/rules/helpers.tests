@@ -17,7 +17,7 @@ pub fn worn_by(mild_hours: Int) -> Crate {
 // A truck from Crossways, whose every hour is forecast to be in one band.
 pub fn offer(to: Place, hours: Size, band: Band, seats: Size) -> Offer {
   Offer {
-    trip: Trip { from: :crossways, to, left_at: 0 },
+    trip: Trip { from: :crossways, to, left_at: 0, hours },
     forecast: List.filled(hours, band),
     seats,
   }

@@ -19,7 +19,7 @@ fn pattern(crate: Crate) -> List<Text> {
 
 test "each stage has its own stitches, and one hot hour shows in a long chilled stay" {
   var crate = Crate.new(0, :redrow, 0)
-  crate.stay(:haul(Trip { from: :redrow, to: :eastgate, left_at: 0 }), [:cool, :warm])
+  crate.stay(:haul(Trip { from: :redrow, to: :eastgate, left_at: 0, hours: 2 }), [:cool, :warm])
   crate.move_to(:depot(:eastgate))
   crate.stay(:depot(:eastgate), [:chilled; 30])
   crate.stay(:depot(:eastgate), [:baking])

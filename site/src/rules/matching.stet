@@ -3,11 +3,9 @@ import ./bands { Band }
 import ./crate { Crate }
 import ./places { Place, Trip }
 
-// A truck that's about to leave. `forecast` has the band that's expected for each hour of its trip,
-// so its size is the journey time. `seats` is how many crates it can take.
-pub data Offer { trip: Trip, forecast: List<Band>, seats: Size }
-
-pub fn Offer.hours(self) -> Int { @forecast.size }
+// A truck that's about to leave. `forecast` has the band that's expected for each hour of its trip.
+// `seats` is how many crates it can take.
+pub data Offer { trip: Trip, forecast: List<Band>, seats: Size } where forecast.size == trip.hours
 
 pub spec fn is_most_worn_first(crates: [Crate]) -> Bool {
   every later in 0..crates.size {
@@ -64,14 +62,14 @@ pub fn match_crates(crates: [Crate], offers: [Offer]) -> List<Int?> {
 
 // Whether offer k is a shorter trip than the one chosen. Any trip is better than none.
 spec fn is_nearer(k: Int, chosen: Int?, offers: [Offer]) -> Bool {
-  if chosen is some(other) { offers[k].hours() < offers[other].hours() } else { true }
+  if chosen is some(other) { offers[k].trip.hours < offers[other].trip.hours } else { true }
 }
 
 fn nearest_with_a_seat(crate: Crate, offers: [Offer], taken: [Int?]) -> Int? {
   var nearest: Int? = none
   for k, offer in offers {
     if not offer.suits(crate) or taken.count(choice => choice == k) >= offer.seats { continue }
-    if nearest is some(other) and offers[other].hours() <= offer.hours() { continue }
+    if nearest is some(other) and offers[other].trip.hours <= offer.trip.hours { continue }
     nearest = k
   }
 

@@ -18,8 +18,15 @@ pub table Place | title: Str    | kind: Kind | x: Int | y: Int {
   far_point     | "Far Point"   | :shop      | 905    | 95
 }
 
-// Only one truck leaves on a route in any hour, so a Trip also names its truck.
-pub data Trip { from: Place, to: Place, left_at: Int }
+// Berries go from farms to depots, and from depots to shops.
+pub fn supplies(from: Place, to: Place) -> Bool {
+  (from.kind, to.kind) is (:farm, :depot) | (:depot, :shop)
+}
+
+// Only one truck leaves on a route in any hour, so a Trip also names its truck. Its hours are fixed
+// as it leaves, whatever becomes of the route.
+pub data Trip { from: Place, to: Place, left_at: Int, hours: Int }
+  where supplies(from, to) and hours > 0
 
 pub type Whereabouts = farm(Place) | haul(Trip) | depot(Place) | delivery(Trip) | shop(Place)
 

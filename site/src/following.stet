@@ -24,7 +24,7 @@ fn find(id: Int, stock: Stock, blanket: Blanket) -> Crate? {
 
 // Once both twins have been finished for a while, it moves on to another pair.
 pub fn Following.keep_up(edit self, stock: Stock, blanket: Blanket) {
-  ends = @pair(stock, blanket).map(crate => crate.picked_at + crate.stripes.size)
+  ends = @pair(stock, blanket).map(crate => crate.hour())
   if stock.hour - max(ends.max() else 0, @since) < lingering_hours { return }
   if most_unlike_twin(stock) is some(id) { self = Following { id, since: stock.hour } }
 }

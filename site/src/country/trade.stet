@@ -90,16 +90,14 @@ fn is_due(place: Place, every_hours: Int, hour: Int) -> Bool {
 }
 
 fn Trade.unload_arrivals(edit self) {
-  for truck in @trucks {
-    if not truck.has_arrived() { continue }
-    while @stock.move_one(truck.trip.aboard(), truck.trip.to.yard()) {}
-  }
-
+  @stock.unload_arrivals()
   @trucks.retain(truck => not truck.has_arrived())
 }
 
 // Crates are picked in pairs, from before dawn until the afternoon, while there's room in the yard.
 fn Trade.work_farm(edit self, farm: Place) {
+  proved require farm.kind == :farm
+
   if is_due(farm, hours_between_hauls, @stock.hour) { @haul(farm) }
   is_picking = 3 <= @stock.hour % 24 < 15 and is_due(farm, 3, @stock.hour)
   if is_picking and @stock.count_at(farm.yard()) + 2 <= farm_room {
@@ -110,12 +108,12 @@ fn Trade.work_farm(edit self, farm: Place) {
 
 // A farm deals its crates out in turn to the depots that have room.
 fn Trade.haul(edit self, farm: Place) {
+  proved require farm.kind == :farm
+
   waiting = @trucks_from(farm)
   for _ in 0..truck_seats {
     for truck in waiting {
-      if @expected_at(truck.trip.to) < depot_room {
-        _ = @stock.move_one(farm.yard(), :haul(truck.trip))
-      }
+      if @expected_at(truck.trip.to) < depot_room { @stock.load_one(truck.trip) }
     }
   }
 
@@ -123,6 +121,8 @@ fn Trade.haul(edit self, farm: Place) {
 }
 
 fn Trade.dispatch(edit self, depot: Place) {
+  proved require depot.kind == :depot
+
   waiting = @trucks_from(depot).sorted_by(truck => truck.route.hours)
   offers = waiting.map(truck => Offer {
     trip: truck.trip,

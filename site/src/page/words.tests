@@ -1,4 +1,4 @@
-import ../rules/crate { Stripe }
+import ../rules/helpers { haul, spend }
 import ../rules/places { Trip }
 
 expect [-30, 0, 1, 10, 11, 1000].map(percent) == ["0%", "0%", "1%", "1%", "2%", "100%"]
@@ -16,14 +16,15 @@ test "the verdict makes sense when everything sells, and when nothing does" {
 }
 
 test "a crate's fate is told from its trip to its end" {
-  var crate = Crate.new(0, :redrow, 0)
+  var crate = Crate.new(0, :redrow, -1)
+  haul(edit crate, :eastgate, [:chilled])
   crate.send(Trip { from: :eastgate, to: :oxbow, left_at: 0, hours: 2 }, [:hot, :hot])
   expect fate(crate, false) == "forecast to reach Oxbow with 94%"
-  crate.move_to(:shop(:oxbow))
-  crate.age(Stripe { band: :hot, whereabouts: :shop(:oxbow) })
-  expect fate(crate, true) == "sold at Oxbow after 1 hour"
-  for _ in 0..33 { crate.age(Stripe { band: :hot, whereabouts: :shop(:oxbow) }) }
-  expect fate(crate, false) == "spoiled at Oxbow after 34 hours"
+  spend(edit crate, [:hot, :hot])
+  spend(edit crate, [:hot])
+  expect fate(crate, true) == "sold at Oxbow after 4 hours"
+  spend(edit crate, [:hot; 31])
+  expect fate(crate, false) == "spoiled at Oxbow after 35 hours"
 }
 
 expect dispatch(Dispatch { hour: 28, decisions: [], too_worn: 3 })

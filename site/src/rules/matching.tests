@@ -18,8 +18,7 @@ test "a crate that would survive no trip stays, and leaves its seat to the next"
 }
 
 test "a depot only sends its own crates" {
-  var elsewhere = worn_by(5)
-  elsewhere.move_to(:depot(:eastgate))
+  elsewhere = worn_by(5, depot: :eastgate)
   expect match_crates([elsewhere], [offer(:millford, 3, :mild, 4)]) == [none]
 }
 

@@ -42,6 +42,10 @@ pub fn Whereabouts.stage(self) -> Stage {
   }
 }
 
+pub fn Whereabouts.trip(self) -> Trip? {
+  if self is :haul(trip) | :delivery(trip) { trip } else { none }
+}
+
 // Where a crate is while it waits at this place.
 pub fn Place.yard(self) -> Whereabouts {
   match @kind {

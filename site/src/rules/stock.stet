@@ -41,6 +41,8 @@ pub fn Stock.pick(edit self, farm: Place) {
 
 // Gives each crate the stripe for where it is, and returns those that this has spoiled.
 pub fn Stock.pass_hour(edit self, stripes: Map<Whereabouts, Stripe>) -> List<Crate> {
+  require stripes.all((whereabouts, stripe) => stripe.whereabouts == whereabouts)
+  require not @crates.any(crate => crate.is_at_end_of_trip())
   claim @hour == old @hour + 1 and @sold == old @sold and @spoiled == old @spoiled + result.size
   claim every crate in result { crate.freshness <= 0 }
 
@@ -58,6 +60,8 @@ pub fn Stock.pass_hour(edit self, stripes: Map<Whereabouts, Stripe>) -> List<Cra
 }
 
 fn an_hour_older(take crates: List<Crate>, stripes: Map<Whereabouts, Stripe>) -> List<Crate> {
+  proved require every whereabouts, stripe in stripes { stripe.whereabouts == whereabouts }
+  proved require every crate in crates { not crate.is_at_end_of_trip() }
   claim result.size == crates.size
   claim every i, crate in result { is_an_hour_older(crate, crates[i], stripes) }
 
@@ -85,19 +89,34 @@ fn set_aside_spoiled(take crates: List<Crate>) -> (List<Crate>, List<Crate>) {
   (unspoiled, spoiled)
 }
 
-// Moves the most worn crate at `from`, and returns false if there's none there.
-pub fn Stock.move_one(edit self, from: Whereabouts, to: Whereabouts) -> Bool {
-  proved require to is not :delivery(_)
-  claim result == (old @crates).any(crate => crate.whereabouts == from)
+// Puts a farm's most worn crate on a truck that's leaving it, if it has any.
+pub fn Stock.load_one(edit self, trip: Trip) {
+  proved require trip.from.kind == :farm and trip.left_at == @hour
   claim @is_as_fresh_as(old self)
+  claim every i, before in old @crates {
+    is_first = before.whereabouts == :farm(trip.from)
+      and every earlier in 0..i { (old @crates)[earlier].whereabouts != :farm(trip.from) }
+    @crates[i].whereabouts == if is_first { Whereabouts.haul(trip) } else { before.whereabouts }
+  }
 
-  at = @crates.find_where(crate => crate.whereabouts == from) else return false
-  @crates[at].move_to(to)
-  true
+  at = @crates.find_where(crate => crate.whereabouts == :farm(trip.from)) else return
+  @crates[at].load(trip)
+}
+
+// Empties each truck whose trip is over into the yard that it was going to.
+pub fn Stock.unload_arrivals(edit self) {
+  claim @is_as_fresh_as(old self)
+  claim every i, before in old @crates { @crates[i].is_unloaded_from(before) }
+
+  for edit crate in @crates { crate.unload_if_arrived() }
 }
 
 // Loads the trucks that are leaving a depot, as matching.stet chooses.
 pub fn Stock.dispatch(edit self, offers: [Offer]) {
+  proved require every offer in offers {
+    offer.trip.from.kind == :depot and offer.trip.left_at == @hour
+  }
+
   spec chosen = matching.match_crates(old @crates, offers)
   claim @is_as_fresh_as(old self)
   claim every i, before in old @crates {
@@ -129,6 +148,13 @@ pub fn Stock.sell(edit self, shop: Place) -> Crate? {
   // Nobody is sold spoiled berries.
   claim if result is some(crate) { crate.freshness > 0 and crate.whereabouts == :shop(shop) }
 
+  // It's the most worn on the shelf.
+  claim if result is some(crate) {
+    every other in @crates {
+      if other.whereabouts == :shop(shop) { crate.freshness <= other.freshness }
+    }
+  }
+
   at = try @crates.find_where(crate => crate.whereabouts == :shop(shop))
   @sold += 1
   @crates.remove(at)
@@ -146,6 +172,8 @@ spec fn is_an_hour_older(after: Crate, before: Crate, stripes: Map<Whereabouts, 
   stripe = stripes.get(before.whereabouts) else return false
   after.id == before.id
     and after.picked_at == before.picked_at
+    and after.whereabouts == before.whereabouts
+    and after.promised == before.promised
     and after.freshness < before.freshness
     and after.stripes == before.stripes + [stripe]
 }

@@ -8,24 +8,33 @@ fn Stock.spend(edit self, hours: Int, band: Band) -> List<Crate> {
   spoiled
 }
 
+// Takes the most worn crate at a farm to Crossways, in a chilled hour.
+fn Stock.haul_from(edit self, farm: Place) {
+  @load_one(Trip { from: farm, to: :crossways, left_at: @hour, hours: 1 })
+  _ = @spend(1, :chilled)
+  @unload_arrivals()
+}
+
 test "a crate goes from farm to depot to shop, and is sold with its whole record" {
   var stock = Stock.new()
   stock.pick(:sunnybank)
   _ = stock.spend(2, :hot)
-  expect stock.move_one(:farm(:sunnybank), :depot(:crossways))
+  stock.haul_from(:sunnybank)
   _ = stock.spend(1, :chilled)
 
-  truck = offer(:millford, 3, :mild, 1)
-  stock.dispatch([truck])
-  expect stock.crates[0].promised == 900
-  _ = stock.spend(3, :mild)
-  expect stock.sell(:millford) is none
-  expect stock.move_one(truck.trip.aboard(), :shop(:millford))
+  stock.dispatch([offer(:millford, 3, :mild, 1, left_at: stock.hour)])
+  expect stock.crates[0].promised == 896
+  for _ in 0..3 {
+    stock.unload_arrivals()
+    _ = stock.spend(1, :mild)
+    expect stock.sell(:millford) is none
+  }
 
+  stock.unload_arrivals()
   sold = stock.sell(:millford) else panic("the crate is on the shelf")
-  expect sold.freshness == 900
+  expect sold.freshness == 896
   expect sold.stripes.map(stripe => stripe.whereabouts.stage())
-    == [:farm, :farm, :depot, :delivery, :delivery, :delivery]
+    == [:farm, :farm, :haul, :depot, :delivery, :delivery, :delivery]
   expect (stock.picked, stock.sold, stock.spoiled, stock.crates.size) == (1, 1, 0, 0)
 }
 
@@ -40,15 +49,18 @@ test "a crate that nobody collects is counted as spoiled, even in a cold room" {
 test "a shop sells its most worn crate first, even if that's the younger one" {
   var stock = Stock.new()
   stock.pick(:redrow)
-  expect stock.move_one(:farm(:redrow), :shop(:oxbow))
+  stock.haul_from(:redrow)
   stock.pick(:redrow)
   stripes = [
     Stripe { band: :hot, whereabouts: :farm(:redrow) },
-    Stripe { band: :cool, whereabouts: :shop(:oxbow) },
+    Stripe { band: :cool, whereabouts: :depot(:crossways) },
   ]
   _ = stock.pass_hour(Map.of(stripes, stripe => (stripe.whereabouts, stripe)))
 
-  expect stock.move_one(:farm(:redrow), :shop(:oxbow))
+  stock.haul_from(:redrow)
+  stock.dispatch([offer(:oxbow, 1, :cool, 2, left_at: stock.hour)])
+  _ = stock.spend(1, :cool)
+  stock.unload_arrivals()
   expect stock.sell(:oxbow)?.id == 1
   expect stock.sell(:oxbow)?.id == 0
 }

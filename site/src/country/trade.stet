@@ -32,16 +32,42 @@ pub type Trade {
   pub readonly trucks: List<Truck> = [],
   pub readonly dispatches: Map<Place, Dispatch> = Map(),
 }
+  // No two routes join the same places, and no two trucks are on the same trip.
+  claim every i, one in @routes {
+    every j, other in @routes { i == j or (one.from, one.to) != (other.from, other.to) }
+  }
+  claim are_on_different_trips(@trucks)
+  // Each truck has driven for every hour since it left, and has further to go.
+  claim every truck in @trucks {
+    truck.trip.left_at + truck.hours_driven == @stock.hour and not truck.has_arrived()
+  }
+  // A crate that's on a trip has a truck to carry it.
+  claim every crate in @stock.crates {
+    if crate.whereabouts.trip() is some(trip) {
+      any truck in @trucks { truck.trip == trip }
+    }
+  }
+
+spec fn are_on_different_trips(trucks: [Truck]) -> Bool {
+  every i, one in trucks {
+    every j, other in trucks { i == j or one.trip != other.trip }
+  }
+}
 
 pub fn Trade.new() -> Trade { Trade {} }
 
 // Opens a route, in place of any other between the same two places.
 pub fn Trade.open_route(edit self, take route: Route) {
+  // No crate and no truck is touched, even if it's on the route that this replaces.
+  claim identical(self, Trade { ..old self, routes: @routes })
+
   @close_route(route.from, route.to)
   @routes.push(route)
 }
 
 pub fn Trade.close_route(edit self, from: Place, to: Place) {
+  claim identical(self, Trade { ..old self, routes: @routes })
+
   @routes.retain(route => (route.from, route.to) != (from, to))
 }
 
@@ -51,32 +77,75 @@ pub fn Trade.is_connected(self, place: Place) -> Bool {
 
 // Lets an hour pass, and returns the crates that spoiled or were sold in it.
 pub fn Trade.pass_hour(edit self) -> List<Crate> {
-  var finished = @expose_crates()
-  for shop in Place.all {
-    if has_customer(shop, @stock.hour) and @stock.sell(shop) is some(sold) { finished.push(sold) }
-  }
+  finished = @finish_hour()
+  @start_hour()
+  finished
+}
 
-  @unload_arrivals()
-  for place in Place.all {
+// The trucks drive, every crate gets its stripe, the shops sell, and then the arrivals are
+// unloaded.
+fn Trade.finish_hour(edit self) -> List<Crate> {
+  claim @stock.hour == old @stock.hour + 1
+  claim every truck in @trucks { truck.trip.left_at < @stock.hour }
+
+  stripes = drive_and_measure(edit @trucks, @climate, @stock.hour)
+  var finished = @stock.pass_hour(stripes)
+  finished.append(serve_customers(edit @stock))
+  @stock.unload_arrivals()
+  prove every truck in @trucks { truck.trip.left_at < @stock.hour }
+  @trucks.retain(truck => not truck.has_arrived())
+  finished
+}
+
+// Each farm and depot does what its timetable says.
+fn Trade.start_hour(edit self) {
+  proved require every truck in @trucks { truck.trip.left_at < @stock.hour }
+
+  for k, place in Place.all {
+    invariant every truck in @trucks {
+      truck.trip.left_at < @stock.hour or Int(truck.trip.from) < k
+    }
+
     if place.kind == :farm { @work_farm(place) }
     if place.kind == :depot and is_due(place, hours_between_dispatches, @stock.hour) {
       @dispatch(place)
     }
   }
-
-  finished
 }
 
-// Drives the trucks and gives every crate its stripe. Returns those that this has spoiled.
-fn Trade.expose_crates(edit self) -> List<Crate> {
+// Drives the trucks for an hour, and returns that hour's stripe for each truck and each yard.
+fn drive_and_measure(
+  edit trucks: List<Truck>,
+  climate: Climate,
+  hour: Int,
+) -> Map<Whereabouts, Stripe> {
+  claim every whereabouts, stripe in result { stripe.whereabouts == whereabouts }
+  claim trucks.size == old trucks.size
+  claim every i, before in old trucks {
+    trucks[i].trip == before.trip and trucks[i].hours_driven == before.hours_driven + 1
+  }
+
   var stripes = Map<Whereabouts, Stripe>()
-  for edit truck in @trucks { stripes[truck.trip.aboard()] = truck.drive(@climate) }
+  for edit truck in trucks { stripes[truck.trip.aboard()] = truck.drive(climate) }
   for place in Place.all {
-    band = @climate.band_at(land.point_of(place), @stock.hour)
+    band = climate.band_at(land.point_of(place), hour)
     stripes[place.yard()] = Stripe { band, whereabouts: place.yard(), x: place.x, y: place.y }
   }
 
-  @stock.pass_hour(stripes)
+  stripes
+}
+
+// Returns the crates that are sold.
+fn serve_customers(edit stock: Stock) -> List<Crate> {
+  claim stock.hour == old stock.hour
+  claim every crate in stock.crates { (old stock.crates).has(crate) }
+
+  var sold = List<Crate>()
+  for shop in Place.all {
+    if has_customer(shop, stock.hour) and stock.sell(shop) is some(crate) { sold.push(crate) }
+  }
+
+  sold
 }
 
 // Shops are open from eight to eight. Customers come at random, but the same way on every visit.
@@ -89,14 +158,10 @@ fn is_due(place: Place, every_hours: Int, hour: Int) -> Bool {
   (hour + Int(place) * 5) % every_hours == 0
 }
 
-fn Trade.unload_arrivals(edit self) {
-  @stock.unload_arrivals()
-  @trucks.retain(truck => not truck.has_arrived())
-}
-
 // Crates are picked in pairs, from before dawn until the afternoon, while there's room in the yard.
 fn Trade.work_farm(edit self, farm: Place) {
-  proved require farm.kind == :farm
+  proved require farm.kind == :farm and @has_yet_to_send(farm)
+  claim @has_only_sent_from(farm, old self)
 
   if is_due(farm, hours_between_hauls, @stock.hour) { @haul(farm) }
   is_picking = 3 <= @stock.hour % 24 < 15 and is_due(farm, 3, @stock.hour)
@@ -106,33 +171,69 @@ fn Trade.work_farm(edit self, farm: Place) {
   }
 }
 
-// A farm deals its crates out in turn to the depots that have room.
 fn Trade.haul(edit self, farm: Place) {
-  proved require farm.kind == :farm
+  proved require farm.kind == :farm and @has_yet_to_send(farm)
+  claim @has_only_sent_from(farm, old self)
 
   waiting = @trucks_from(farm)
-  for _ in 0..truck_seats {
-    for truck in waiting {
-      if @expected_at(truck.trip.to) < depot_room { @stock.load_one(truck.trip) }
-    }
+  deal_out(edit @stock, waiting)
+  set_off(edit @trucks, waiting, @stock)
+}
+
+// A farm deals its crates out in turn to the depots that have room.
+fn deal_out(edit stock: Stock, waiting: [Truck]) {
+  proved require every truck in waiting {
+    truck.trip.from.kind == :farm and truck.trip.left_at == stock.hour
   }
 
-  @set_off(waiting)
+  claim has_only_loaded(stock, old stock, waiting)
+
+  for _ in 0..truck_seats {
+    invariant has_only_loaded(stock, old stock, waiting)
+
+    for truck in waiting {
+      invariant has_only_loaded(stock, old stock, waiting)
+
+      if expected_at(stock, truck.trip.to) < depot_room { stock.load_one(truck.trip) }
+    }
+  }
+}
+
+spec fn has_only_loaded(stock: Stock, before: Stock, waiting: [Truck]) -> Bool {
+  stock.hour == before.hour
+    and stock.crates.size == before.crates.size
+    and every i, crate in stock.crates {
+      identical(crate, before.crates[i])
+        or any truck in waiting { crate.whereabouts == :haul(truck.trip) }
+    }
 }
 
 fn Trade.dispatch(edit self, depot: Place) {
-  proved require depot.kind == :depot
+  proved require depot.kind == :depot and @has_yet_to_send(depot)
+  claim @has_only_sent_from(depot, old self)
 
   waiting = @trucks_from(depot).sorted_by(truck => truck.route.hours)
-  offers = waiting.map(truck => Offer {
-    trip: truck.trip,
-    forecast: truck.forecast(@climate),
-    seats: @order(truck.route),
-  })
+  var offers = List<Offer>()
+  for truck in waiting {
+    offers.push(Offer {
+      trip: truck.trip,
+      forecast: truck.forecast(@climate),
+      seats: @order(truck.route),
+    })
+  }
 
   @stock.dispatch(offers)
+  set_off(edit @trucks, waiting, @stock)
   @dispatches[depot] = @report(depot, offers)
-  @set_off(waiting)
+}
+
+spec fn Trade.has_yet_to_send(self, place: Place) -> Bool {
+  every truck in @trucks { truck.trip.left_at < @stock.hour or truck.trip.from != place }
+}
+
+spec fn Trade.has_only_sent_from(self, place: Place, before: Trade) -> Bool {
+  @stock.hour == before.stock.hour
+    and every truck in @trucks { truck.trip.from == place or truck.is_among(before.trucks) }
 }
 
 fn Trade.report(self, depot: Place, offers: [Offer]) -> Dispatch {
@@ -154,22 +255,41 @@ fn Trade.report(self, depot: Place, offers: [Offer]) -> Dispatch {
 
 // A shop orders enough to fill its shelf, and a far one allows for what it will sell meanwhile.
 fn Trade.order(self, route: Route) -> Size {
-  (3 + min(route.hours / 3, 5) - @expected_at(route.to)).clamp(0, truck_seats - 1)
+  (3 + min(route.hours / 3, 5) - expected_at(@stock, route.to)).clamp(0, truck_seats - 1)
 }
 
 // The crates that are at this place, or on their way to it.
-fn Trade.expected_at(self, place: Place) -> Int {
-  @stock.crates.count(crate => match crate.whereabouts {
+fn expected_at(stock: Stock, place: Place) -> Int {
+  stock.crates.count(crate => match crate.whereabouts {
     :haul(trip) | :delivery(trip) => trip.to == place
     else => crate.whereabouts == place.yard()
   })
 }
 
 fn Trade.trucks_from(self, place: Place) -> List<Truck> {
+  claim are_on_different_trips(result)
+  claim every truck in result {
+    (truck.trip.from, truck.trip.left_at, truck.hours_driven) == (place, @stock.hour, 0)
+  }
+
   @routes.filter(route => route.from == place).map(route => Truck.new(route, @stock.hour))
 }
 
 // A truck that has nothing to carry stays at home.
-fn Trade.set_off(edit self, waiting: [Truck]) {
-  @trucks.extend(waiting.filter(truck => @stock.count_at(truck.trip.aboard()) > 0))
+fn set_off(edit trucks: List<Truck>, waiting: [Truck], stock: Stock) {
+  proved require are_on_different_trips(trucks) and are_on_different_trips(waiting)
+  proved require every out in trucks {
+    every truck in waiting { truck.trip != out.trip }
+  }
+
+  claim are_on_different_trips(trucks)
+  claim every truck in trucks { truck.is_among(old trucks) or truck.is_among(waiting) }
+  claim every truck in old trucks { truck.is_among(trucks) }
+  claim every truck in waiting {
+    every crate in stock.crates {
+      if crate.whereabouts == truck.trip.aboard() { truck.is_among(trucks) }
+    }
+  }
+
+  trucks.extend(waiting.filter(truck => stock.count_at(truck.trip.aboard()) > 0))
 }

@@ -17,6 +17,7 @@ pub type Truck {
   pub readonly ice: Int = 0,
 }
   claim (@trip.from, @trip.to, @trip.hours) == (@route.from, @route.to, @route.hours)
+  claim @hours_driven >= 0
 
 pub fn Truck.new(route: Route, hour: Int) -> Truck {
   Truck { trip: Trip { from: route.from, to: route.to, left_at: hour, hours: route.hours }, route }
@@ -26,6 +27,9 @@ pub fn Truck.has_arrived(self) -> Bool { @hours_driven >= @trip.hours }
 
 // Drives for an hour, and returns the stripe that this gives to the crates aboard.
 pub fn Truck.drive(edit self, climate: Climate) -> Stripe {
+  claim result.whereabouts == @trip.aboard()
+  claim identical(self, Truck { ..old self, hours_driven: old @hours_driven + 1, ice: @ice })
+
   start = @route.point_after(F32(@hours_driven))
   middle = @route.point_after(F32(@hours_driven) + 0.5)
   air = climate.air(middle, @trip.left_at + @hours_driven)
@@ -57,4 +61,9 @@ pub fn Truck.forecast(self, climate: Climate) -> List<Band> {
   var scout = copy self, hours = List<Band>()
   while not scout.has_arrived() { hours.push(scout.drive(climate).band) }
   hours
+}
+
+// A route has floats in it, so `has` wouldn't do.
+pub spec fn Truck.is_among(self, trucks: [Truck]) -> Bool {
+  any other in trucks { identical(other, self) }
 }

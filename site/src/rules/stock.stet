@@ -41,8 +41,8 @@ pub fn Stock.pick(edit self, farm: Place) {
 
 // Gives each crate the stripe for where it is, and returns those that this has spoiled.
 pub fn Stock.pass_hour(edit self, stripes: Map<Whereabouts, Stripe>) -> List<Crate> {
-  require stripes.all((whereabouts, stripe) => stripe.whereabouts == whereabouts)
-  require not @crates.any(crate => crate.is_at_end_of_trip())
+  proved require every whereabouts, stripe in stripes { stripe.whereabouts == whereabouts }
+  proved require every crate in @crates { not crate.is_at_end_of_trip() }
   claim @hour == old @hour + 1 and @sold == old @sold and @spoiled == old @spoiled + result.size
   claim every crate in result { crate.freshness <= 0 }
 
@@ -50,6 +50,11 @@ pub fn Stock.pass_hour(edit self, stripes: Map<Whereabouts, Stripe>) -> List<Cra
   // one more stripe.
   claim every before in old @crates {
     any after in @crates + result { is_an_hour_older(after, before, stripes) }
+  }
+
+  // And there's no other crate.
+  claim every after in @crates + result {
+    any before in old @crates { is_an_hour_older(after, before, stripes) }
   }
 
   (unspoiled, spoiled) = set_aside_spoiled(an_hour_older(replace(edit @crates, []), stripes))
@@ -77,7 +82,7 @@ fn an_hour_older(take crates: List<Crate>, stripes: Map<Whereabouts, Stripe>) ->
 fn set_aside_spoiled(take crates: List<Crate>) -> (List<Crate>, List<Crate>) {
   claim result.0.size + result.1.size == crates.size and is_most_worn_first(result.0)
   claim every crate in result.0 { crate.freshness > 0 and crates.has(crate) }
-  claim every crate in result.1 { crate.freshness <= 0 }
+  claim every crate in result.1 { crate.freshness <= 0 and crates.has(crate) }
   claim every crate in crates { result.0.has(crate) or result.1.has(crate) }
 
   var unspoiled = List<Crate>(), spoiled = List<Crate>()

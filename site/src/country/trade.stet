@@ -77,19 +77,96 @@ pub fn Trade.is_connected(self, place: Place) -> Bool {
 
 // Lets an hour pass, and returns the crates that spoiled or were sold in it.
 pub fn Trade.pass_hour(edit self) -> List<Crate> {
+  claim @stock.hour == old @stock.hour + 1 and identical(@climate, old @climate)
+
+  // A delivery sets off on course, in the climate as it is then, with all that a visitor has done
+  // to it. An hour keeps it on course, so only a later change to the climate can put it off.
+  claim every trip: Trip {
+    if trip.left_at == @stock.hour or (old self).is_on_course(trip) { @is_on_course(trip) }
+  }
+
+  // On course, no crate spoils on the road, and each arrives with just the freshness that was
+  // forecast.
+  claim every crate in result {
+    if crate.whereabouts is :delivery(trip) { not (old self).is_on_course(trip) }
+  }
+
+  claim @has_kept_promises(old self)
+
   finished = @finish_hour()
   @start_hour()
   finished
 }
 
+// Whether the crates on this delivery will arrive as promised, if the climate is left alone.
+spec fn Trade.is_on_course(self, trip: Trip) -> Bool {
+  every truck in @trucks {
+    every crate in @stock.crates {
+      if truck.trip == trip and crate.whereabouts == :delivery(trip) {
+        crate.promised == crate.freshness - truck.cost_ahead(@climate)
+      }
+    }
+  }
+}
+
+// Whether the crates that have just come off a delivery that was on course are as fresh as
+// promised.
+spec fn Trade.has_kept_promises(self, before: Trade) -> Bool {
+  every crate in @stock.crates {
+    if crate.whereabouts is :shop(_)
+        and crate.stripes.last()?.whereabouts is some(:delivery(trip))
+        and before.is_on_course(trip) {
+      crate.promised == crate.freshness
+    }
+  }
+}
+
 // The trucks drive, every crate gets its stripe, the shops sell, and then the arrivals are
 // unloaded.
 fn Trade.finish_hour(edit self) -> List<Crate> {
-  claim @stock.hour == old @stock.hour + 1
+  claim @stock.hour == old @stock.hour + 1 and identical(@climate, old @climate)
+  claim every trip: Trip {
+    if (old self).is_on_course(trip) { @is_on_course(trip) }
+  }
+
+  claim every crate in result {
+    if crate.whereabouts is :delivery(trip) { not (old self).is_on_course(trip) }
+  }
+
+  claim @has_kept_promises(old self)
   claim every truck in @trucks { truck.trip.left_at < @stock.hour }
 
   stripes = drive_and_measure(edit @trucks, @climate, @stock.hour)
   var finished = @stock.pass_hour(stripes)
+  prove every truck in @trucks {
+    every crate in @stock.crates + finished {
+      if crate.whereabouts == :delivery(truck.trip) and (old self).is_on_course(truck.trip) {
+        crate.promised == crate.freshness - truck.cost_ahead(@climate)
+      }
+    }
+  }
+
+  prove every crate in @stock.crates + finished {
+    crate.stripes.last()?.whereabouts == crate.whereabouts
+      and if crate.whereabouts is :delivery(trip) {
+        any truck in @trucks {
+          truck.trip == trip and truck.hours_driven == crate.hour() - trip.left_at
+        }
+      }
+  }
+
+  prove every crate in finished {
+    if crate.whereabouts is :delivery(trip) { not (old self).is_on_course(trip) }
+  }
+
+  prove every crate in @stock.crates {
+    if crate.whereabouts is :delivery(trip)
+        and (old self).is_on_course(trip)
+        and crate.is_at_end_of_trip() {
+      crate.promised == crate.freshness
+    }
+  }
+
   finished.append(serve_customers(edit @stock))
   @stock.unload_arrivals()
   prove every truck in @trucks { truck.trip.left_at < @stock.hour }
@@ -100,8 +177,10 @@ fn Trade.finish_hour(edit self) -> List<Crate> {
 // Each farm and depot does what its timetable says.
 fn Trade.start_hour(edit self) {
   proved require every truck in @trucks { truck.trip.left_at < @stock.hour }
+  claim @has_only_set_off(old self)
 
   for k, place in Place.all {
+    invariant @has_only_set_off(old self)
     invariant every truck in @trucks {
       truck.trip.left_at < @stock.hour or Int(truck.trip.from) < k
     }
@@ -119,10 +198,18 @@ fn drive_and_measure(
   climate: Climate,
   hour: Int,
 ) -> Map<Whereabouts, Stripe> {
+  proved require are_on_different_trips(trucks)
+    and every truck in trucks { not truck.has_arrived() }
   claim every whereabouts, stripe in result { stripe.whereabouts == whereabouts }
   claim trucks.size == old trucks.size
   claim every i, before in old trucks {
     trucks[i].trip == before.trip and trucks[i].hours_driven == before.hours_driven + 1
+  }
+
+  // The crates on a truck get the band that was next in its forecast.
+  claim every i, before in old trucks {
+    result.get(before.trip.aboard()) is some(stripe)
+      and before.cost_ahead(climate) == stripe.band.rate + trucks[i].cost_ahead(climate)
   }
 
   var stripes = Map<Whereabouts, Stripe>()
@@ -138,6 +225,7 @@ fn drive_and_measure(
 // Returns the crates that are sold.
 fn serve_customers(edit stock: Stock) -> List<Crate> {
   claim stock.hour == old stock.hour
+  claim every crate in result { crate.whereabouts is :shop(_) }
   claim every crate in stock.crates { (old stock.crates).has(crate) }
 
   var sold = List<Crate>()
@@ -161,7 +249,7 @@ fn is_due(place: Place, every_hours: Int, hour: Int) -> Bool {
 // Crates are picked in pairs, from before dawn until the afternoon, while there's room in the yard.
 fn Trade.work_farm(edit self, farm: Place) {
   proved require farm.kind == :farm and @has_yet_to_send(farm)
-  claim @has_only_sent_from(farm, old self)
+  claim @has_only_sent_from(farm, old self) and @has_only_set_off(old self)
 
   if is_due(farm, hours_between_hauls, @stock.hour) { @haul(farm) }
   is_picking = 3 <= @stock.hour % 24 < 15 and is_due(farm, 3, @stock.hour)
@@ -173,7 +261,7 @@ fn Trade.work_farm(edit self, farm: Place) {
 
 fn Trade.haul(edit self, farm: Place) {
   proved require farm.kind == :farm and @has_yet_to_send(farm)
-  claim @has_only_sent_from(farm, old self)
+  claim @has_only_sent_from(farm, old self) and @has_only_set_off(old self)
 
   waiting = @trucks_from(farm)
   deal_out(edit @stock, waiting)
@@ -210,7 +298,7 @@ spec fn has_only_loaded(stock: Stock, before: Stock, waiting: [Truck]) -> Bool {
 
 fn Trade.dispatch(edit self, depot: Place) {
   proved require depot.kind == :depot and @has_yet_to_send(depot)
-  claim @has_only_sent_from(depot, old self)
+  claim @has_only_sent_from(depot, old self) and @has_only_set_off(old self)
 
   waiting = @trucks_from(depot).sorted_by(truck => truck.route.hours)
   var offers = List<Offer>()
@@ -225,6 +313,19 @@ fn Trade.dispatch(edit self, depot: Place) {
   @stock.dispatch(offers)
   set_off(edit @trucks, waiting, @stock)
   @dispatches[depot] = @report(depot, offers)
+}
+
+// No truck that was out, and no crate on a delivery or in a shop, has been touched. Any new
+// delivery is on course.
+spec fn Trade.has_only_set_off(self, before: Trade) -> Bool {
+  @stock.hour == before.stock.hour
+    and identical(@climate, before.climate)
+    and (every crate in @stock.crates {
+      if crate.whereabouts is :shop(_) { before.stock.crates.has(crate) }
+    })
+    and every trip: Trip {
+      if before.is_on_course(trip) { @is_on_course(trip) }
+    }
 }
 
 spec fn Trade.has_yet_to_send(self, place: Place) -> Bool {

@@ -23,20 +23,35 @@ test "left alone through two heat waves, every crate arrives just as its depot f
   expect trade.stock.spoiled > 0
 }
 
+fn Trade.heat_the_way_to_far_point(edit self) {
+  for x in 0..100 {
+    @climate.weather.blow(vec2(350 + F32(x) * 5, 330 - F32(x) * 2), Vec2.zero(), F64(@stock.hour))
+  }
+}
+
 test "a heat wave that nobody forecast can spoil a crate on the road" {
   var trade = Trade.new()
   trade.open_route(Route.bowed(:brambleside, :crossways, 0))
   trade.open_route(Route.bowed(:crossways, :far_point, 0))
   while not trade.trucks.any(truck => truck.trip.to == :far_point) { _ = trade.pass_hour() }
-  for x in 0..100 {
-    trade.climate.weather.blow(
-      vec2(350 + F32(x) * 5, 330 - F32(x) * 2),
-      Vec2.zero(),
-      F64(trade.stock.hour),
-    )
-  }
-
+  trade.heat_the_way_to_far_point()
   expect trade.run(20).any(crate => crate.is_spoiled() and crate.whereabouts is :delivery(_))
+}
+
+test "a heat wave that's swept before a truck leaves is in its forecast, and keeps it home" {
+  var calm = Trade.new()
+  calm.open_route(Route.bowed(:brambleside, :crossways, 0))
+  calm.open_route(Route.bowed(:crossways, :far_point, 0))
+  var swept = copy calm
+  while not calm.trucks.any(truck => truck.trip.to == :far_point) { _ = calm.pass_hour() }
+  _ = swept.run(calm.stock.hour - 1)
+  swept.heat_the_way_to_far_point()
+  _ = swept.pass_hour()
+
+  (sent, kept) = (calm.dispatches.values()[0], swept.dispatches.values()[0])
+  expect sent.hour == kept.hour and sent.decisions[0].cost < 500 and kept.decisions[0].cost > 1000
+  expect kept.decisions[0].lives.is_empty() and kept.too_worn > 0
+  expect not swept.run(40).any(crate => crate.whereabouts is :delivery(_))
 }
 
 test "with no routes, every crate spoils at its farm" {

@@ -27,23 +27,30 @@ pub fn Truck.has_arrived(self) -> Bool { @hours_driven >= @trip.hours }
 
 // Drives for an hour, and returns the stripe that this gives to the crates aboard.
 pub fn Truck.drive(edit self, climate: Climate) -> Stripe {
+  proved require not @has_arrived()
   claim result.whereabouts == @trip.aboard()
   claim identical(self, Truck { ..old self, hours_driven: old @hours_driven + 1, ice: @ice })
+  claim (old self).bands_ahead(climate) == [result.band] + @bands_ahead(climate)
+
+  (stripe, ice) = @coming_hour(climate)
+  @ice = ice
+  @hours_driven += 1
+  stripe
+}
+
+// The stripe for the next hour on the road, and the ice that's left after it.
+fn Truck.coming_hour(self, climate: Climate) -> (Stripe, Int) {
+  claim result.0.whereabouts == @trip.aboard()
 
   start = @route.point_after(F32(@hours_driven))
   middle = @route.point_after(F32(@hours_driven) + 0.5)
   air = climate.air(middle, @trip.left_at + @hours_driven)
-  @hours_driven += 1
 
-  if climate.is_chilled(start) or climate.is_chilled(middle) { @ice = full_ice }
-  band = band_aboard(climate.is_chilled(middle), @ice > 0, Band.at(air))
-  if not climate.is_chilled(middle) { @ice = max(@ice - max(air, 0), 0) }
-  Stripe {
-    band,
-    whereabouts: @trip.aboard(),
-    x: middle.x.round().to_int_clamped(),
-    y: middle.y.round().to_int_clamped(),
-  }
+  var ice = if climate.is_chilled(start) or climate.is_chilled(middle) { full_ice } else { @ice }
+  band = band_aboard(climate.is_chilled(middle), ice > 0, Band.at(air))
+  if not climate.is_chilled(middle) { ice = max(ice - max(air, 0), 0) }
+  (x, y) = (middle.x.round().to_int_clamped(), middle.y.round().to_int_clamped())
+  (Stripe { band, whereabouts: @trip.aboard(), x, y }, ice)
 }
 
 table band_aboard(is_at_cold_room: Bool, has_ice: Bool, air: Band) -> Band {
@@ -57,10 +64,32 @@ table band_aboard(is_at_cold_room: Bool, has_ice: Bool, air: Band) -> Band {
 // coming weather. It's only wrong if someone changes the weather or the cold rooms meanwhile.
 pub fn Truck.forecast(self, climate: Climate) -> List<Band> {
   claim result.size == max(@trip.hours - @hours_driven, 0)
+  claim result == @bands_ahead(climate)
 
   var scout = copy self, hours = List<Band>()
-  while not scout.has_arrived() { hours.push(scout.drive(climate).band) }
+  while not scout.has_arrived() {
+    invariant hours + scout.bands_ahead(climate) == @bands_ahead(climate)
+
+    hours.push(scout.drive(climate).band)
+  }
+
   hours
+}
+
+// The bands that driving on to the end will give, if the climate is left alone.
+spec fn Truck.bands_ahead(self, climate: Climate) -> [Band] {
+  decreases max(@trip.hours - @hours_driven, 0)
+
+  if @has_arrived() { return [] }
+  (stripe, ice) = @coming_hour(climate)
+  [stripe.band] + Truck { ..self, hours_driven: @hours_driven + 1, ice }.bands_ahead(climate)
+}
+
+// The freshness that the rest of the trip will use, if the climate is left alone.
+pub spec fn Truck.cost_ahead(self, climate: Climate) -> Int {
+  claim result >= 0 and if @has_arrived() { result == 0 }
+
+  @bands_ahead(climate).sum(band => band.rate)
 }
 
 // A route has floats in it, so `has` wouldn't do.

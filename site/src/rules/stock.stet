@@ -128,6 +128,7 @@ pub fn Stock.dispatch(edit self, offers: [Offer]) {
     if chosen[i] is some(k) {
       @crates[i].whereabouts == :delivery(offers[k].trip)
         and before.freshness > offers[k].forecast.sum(band => band.rate)
+        and @crates[i].promised == before.freshness - offers[k].forecast.sum(band => band.rate)
     } else {
       identical(@crates[i], before)
     }
@@ -180,5 +181,6 @@ spec fn is_an_hour_older(after: Crate, before: Crate, stripes: Map<Whereabouts, 
     and after.whereabouts == before.whereabouts
     and after.promised == before.promised
     and after.freshness < before.freshness
+    and after.freshness == before.freshness - stripe.band.rate
     and after.stripes == before.stripes + [stripe]
 }

@@ -11,13 +11,23 @@ pub const judged_rows = 60
 
 pub data Row { crate: Crate, stitches: List<Stitch> }
 
-// The newest row is first. `knitted` also counts the rows that have been dropped from the far end.
-pub type Blanket { pub readonly rows: List<Row> = [], pub readonly knitted: Int = 0 }
+// The newest row is first. `knitted` also counts the rows that have been dropped from the far end,
+// and `ever_knitted` has the crates of them all.
+pub type Blanket {
+  pub readonly rows: List<Row> = [],
+  pub readonly knitted: Int = 0,
+  pub readonly ever_knitted: ProofOnly<List<Crate>> = proof_only([]),
+}
+  claim @knitted == @ever_knitted.size and @rows.size == min(@knitted, most_rows)
+  claim every k, row in @rows { row.crate == @ever_knitted[k] }
   claim every row in @rows { row.stitches == knitting.row(row.crate) }
 
 pub fn Blanket.new() -> Blanket { Blanket {} }
 
 pub fn Blanket.add(edit self, take crate: Crate) {
+  claim @ever_knitted == [crate] + old @ever_knitted
+
+  @ever_knitted = proof_only([crate] + @ever_knitted)
   @rows.insert(0, Row { stitches: knitting.row(crate), crate })
   @rows.truncate(most_rows)
   @knitted += 1

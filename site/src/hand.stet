@@ -47,8 +47,8 @@ pub fn Hand.press(edit self, edit world: World, at: Vec2) {
   match @tool {
     :heat_wave => @blow(edit world, at, Vec2.zero())
     :route => @stroke = :line(place_near(at) else fail Miss.no_start, [])
-    :cold_room => if not world.trade.climate.remove_cold_room(cold_room_site(at)) {
-      world.trade.climate.add_cold_room(cold_room_site(at))
+    :cold_room => if not world.remove_cold_room(cold_room_site(at)) {
+      world.add_cold_room(cold_room_site(at))
     }
     :unpick => unpick(edit world, at)
     :follow => if crate_under(world, at) is some(id) { world.follow(id) }
@@ -81,12 +81,11 @@ pub fn Hand.hold(edit self, edit world: World, seconds: F32) {
 
 pub fn Hand.lift(edit self, edit world: World) {
   some(:line(start, points)) = @stroke.take() else return
-  world.trade.open_route(route_along(start, points, @at))
+  world.open_route(route_along(start, points, @at))
 }
 
 fn Hand.blow(edit self, edit world: World, at: Vec2, drift: Vec2) {
-  time = world.time()
-  world.trade.climate.weather.blow(at, drift, time)
+  world.blow(at, drift)
   @stroke = :sweep(at, 0)
 }
 
@@ -115,7 +114,7 @@ pub fn route_under(world: World, at: Vec2) -> Route? {
 pub fn crate_under(world: World, at: Vec2) -> Int? { world.stacking.crate_near(at, crate_reach) }
 
 fn unpick(edit world: World, at: Vec2) {
-  if world.trade.climate.remove_cold_room(at) { return }
+  if world.remove_cold_room(at) { return }
   route = route_under(world, at) else fail Miss.nothing_to_unpick
-  world.trade.close_route(route.from, route.to)
+  world.close_route(route.from, route.to)
 }

@@ -1,11 +1,15 @@
 // The world as it's watched: the trade, which moves by whole hours, and the motion between them.
+import shading { Vec2 }
 import ./blanket { Blanket }
 import ./country/opening
+import ./country/routes { Route }
 import ./country/trade { Trade }
 import ./following { Following }
 import ./picture/farewells { Farewell }
 import ./picture/stacking { Stacking }
 import ./rules/crate { Crate }
+import ./rules/places { Place }
+import ./rules/stock { count_of }
 
 // A visitor arrives on the morning of the eighth day, so that there's a past to look at.
 pub const opening_hour = 7 * 24 + 9
@@ -18,7 +22,7 @@ pub data Study { crate: Crate, row: Int, stripe: Int? }
 // `fraction` is how much of the current hour has passed. The needle works at its own pace, and
 // `rows_behind` is how many of the blanket's newest rows it has still to show.
 pub type World {
-  pub trade: Trade,
+  pub readonly trade: Trade,
   pub readonly fraction: F32 = 0,
   pub readonly blanket: Blanket = Blanket.new(),
   pub readonly rows_behind: F32 = 0,
@@ -27,6 +31,12 @@ pub type World {
   pub readonly stacking: Stacking = Stacking.new(),
   pub readonly farewells: List<Farewell> = [],
 }
+  // Each crate that has been sold or has spoiled has had just one row, and no other crate has.
+  claim every id: Int {
+    count_of(id, @blanket.ever_knitted) == @trade.stock.times_gone(id)
+  }
+  claim @blanket.ever_knitted.count(crate => crate.freshness <= 0) == @trade.stock.spoiled
+  claim @blanket.ever_knitted.count(crate => crate.freshness > 0) == @trade.stock.sold
 
 pub fn World.new() -> World {
   var world = World { trade: opening.trade() }
@@ -63,7 +73,13 @@ fn World.knit(edit self, seconds: F32) {
 }
 
 fn World.pass_hour(edit self) {
-  for crate in take @trade.pass_hour() {
+  finished = @trade.pass_hour()
+  for k, crate in finished {
+    invariant every id: Int {
+      count_of(id, @blanket.ever_knitted)
+        == count_of(id, old @blanket.ever_knitted) + count_of(id, finished[..k])
+    }
+
     if @stacking.berths.get(crate.id) is some(berth) {
       @farewells.push(Farewell { crate, from: berth.pose.at })
     }
@@ -76,6 +92,17 @@ fn World.pass_hour(edit self) {
   // It can't rest for ever, since the blanket only keeps so many rows.
   if @rows_behind > most_rows_behind { @study = none }
   if @study is none { @following.keep_up(@trade.stock, @blanket) }
+}
+
+// These five are all that a visitor's tools can do to the trade.
+pub fn World.open_route(edit self, take route: Route) { @trade.open_route(route) }
+pub fn World.close_route(edit self, from: Place, to: Place) { @trade.close_route(from, to) }
+pub fn World.add_cold_room(edit self, at: Vec2) { @trade.climate.add_cold_room(at) }
+pub fn World.remove_cold_room(edit self, at: Vec2) -> Bool { @trade.climate.remove_cold_room(at) }
+
+pub fn World.blow(edit self, at: Vec2, drift: Vec2) {
+  time = @time()
+  @trade.climate.weather.blow(at, drift, time)
 }
 
 pub fn World.follow(edit self, id: Int) { @following = Following { id, since: @trade.stock.hour } }

@@ -1,13 +1,14 @@
+import shading { vec2 }
 import ./country/land
 import ./country/routes { Route }
 import ./rules/places { Place, Stage }
 
 test "the challenge that the help sets can be met, and isn't met by waiting" {
   var waiting = World.new(), mended = World.new()
-  mended.trade.open_route(Route.bowed(:eastgate, :far_point, 0))
-  expect mended.trade.climate.remove_cold_room(land.point_of(:millford))
+  mended.open_route(Route.bowed(:eastgate, :far_point, 0))
+  expect mended.remove_cold_room(land.point_of(:millford))
   chilled: [Place; _] = [:eastgate, :redrow, :sunnybank, :brambleside, :oxbow, :saltmarsh]
-  for place in chilled { mended.trade.climate.add_cold_room(land.point_of(place)) }
+  for place in chilled { mended.add_cold_room(land.point_of(place)) }
   expect meets_challenge(edit mended)
   expect not meets_challenge(edit waiting)
 }
@@ -46,5 +47,37 @@ test "moving along a row rings its hours in order, each in the stage that's unde
       expect Set.of(ringed).size
         == min(stripes.count(stripe => stripe.whereabouts.stage() == stage), 7)
     }
+  }
+}
+
+test "each finished crate gets one row, with its whole record, at whichever stage it ends" {
+  var world = World.new(), spoiled_in = Set<Stage>()
+  world.open_route(Route.drawn(:redrow, [vec2(900, 560)], :eastgate))
+  world.open_route(Route.bowed(:crossways, :far_point, 0))
+  world.close_route(:sunnybank, :crossways)
+  for hour in 0..120 {
+    if hour % 48 == 20 { heat_the_country(edit world) }
+    before = copy world.trade.stock
+    knitted = world.blanket.knitted
+    world.step(1, 1)
+
+    gone =
+      before.crates.filter(crate => world.trade.stock.crates.all(other => other.id != crate.id))
+    added = world.blanket.rows[..world.blanket.knitted - knitted].map(row => row.crate)
+    expect added
+        .map(crate => (crate.id, crate.stripes[..crate.stripes.size - 1].list()))
+        .sorted_by(pair => pair.0)
+      == gone.map(crate => (crate.id, crate.stripes)).sorted_by(pair => pair.0)
+    for crate in added {
+      if crate.is_spoiled() { spoiled_in.add(crate.whereabouts.stage()) }
+    }
+  }
+
+  expect Stage.all.filter(stage => not spoiled_in.has(stage)) == []
+}
+
+fn heat_the_country(edit world: World) {
+  for place in Place.all {
+    for _ in 0..9 { world.blow(land.point_of(place), Vec2.zero()) }
   }
 }

@@ -6,6 +6,8 @@ import ./routes { Route }
 import ./trade { Trade }
 
 pub fn trade() -> Trade {
+  claim result.stock.picked == 0
+
   var opened = Trade.new()
   opened.open_route(Route.bowed(:brambleside, :crossways, -14))
   opened.open_route(Route.bowed(:sunnybank, :crossways, -12))

@@ -78,6 +78,7 @@ pub fn Trade.is_connected(self, place: Place) -> Bool {
 // Lets an hour pass, and returns the crates that spoiled or were sold in it.
 pub fn Trade.pass_hour(edit self) -> List<Crate> {
   claim @stock.hour == old @stock.hour + 1 and identical(@climate, old @climate)
+  claim @stock.has_lost_just(result, old @stock)
 
   // A delivery sets off on course, in the climate as it is then, with all that a visitor has done
   // to it. An hour keeps it on course, so only a later change to the climate can put it off.
@@ -125,6 +126,7 @@ spec fn Trade.has_kept_promises(self, before: Trade) -> Bool {
 // unloaded.
 fn Trade.finish_hour(edit self) -> List<Crate> {
   claim @stock.hour == old @stock.hour + 1 and identical(@climate, old @climate)
+  claim @stock.has_lost_just(result, old @stock)
   claim every trip: Trip {
     if (old self).is_on_course(trip) { @is_on_course(trip) }
   }
@@ -224,7 +226,7 @@ fn drive_and_measure(
 
 // Returns the crates that are sold.
 fn serve_customers(edit stock: Stock) -> List<Crate> {
-  claim stock.hour == old stock.hour
+  claim stock.hour == old stock.hour and stock.has_lost_just(result, old stock)
   claim every crate in result { crate.whereabouts is :shop(_) }
   claim every crate in stock.crates { (old stock.crates).has(crate) }
 
@@ -289,6 +291,7 @@ fn deal_out(edit stock: Stock, waiting: [Truck]) {
 
 spec fn has_only_loaded(stock: Stock, before: Stock, waiting: [Truck]) -> Bool {
   stock.hour == before.hour
+    and stock.has_lost_just([], before)
     and stock.crates.size == before.crates.size
     and every i, crate in stock.crates {
       identical(crate, before.crates[i])
@@ -320,6 +323,7 @@ fn Trade.dispatch(edit self, depot: Place) {
 spec fn Trade.has_only_set_off(self, before: Trade) -> Bool {
   @stock.hour == before.stock.hour
     and identical(@climate, before.climate)
+    and @stock.has_lost_just([], before.stock)
     and (every crate in @stock.crates {
       if crate.whereabouts is :shop(_) { before.stock.crates.has(crate) }
     })

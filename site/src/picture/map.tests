@@ -58,7 +58,7 @@ test "a route shows as it's drawn, and its trucks cross the sea by ferry" {
   play(tab, 14.4)
 
   var world = World.new()
-  world.trade.open_route(hand.route_along(:eastgate, path, path[2]))
+  world.open_route(hand.route_along(:eastgate, path, path[2]))
   world.step(14.4, 1)
   pose = vehicles.pose(truck_between(world, :eastgate, :far_point), world.fraction)
   expect land.is_at_sea(pose.at)

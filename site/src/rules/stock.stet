@@ -16,7 +16,7 @@ pub type Stock {
   pub readonly spoiled: Int = 0,
 }
   // Every crate that was picked is still here, or was sold, or was counted as spoiled.
-  claim @picked == @crates.size + @sold + @spoiled
+  claim @picked == @crates.size + @sold + @spoiled and @sold >= 0 and @spoiled >= 0
   // A crate that's here is unspoiled, and has a stripe for every hour since it was picked.
   claim every crate in @crates {
     crate.freshness > 0 and crate.stripes.size == @hour - crate.picked_at
@@ -24,6 +24,25 @@ pub type Stock {
   // No crate stays here for ever.
   claim every crate in @crates { @hour - crate.picked_at < longest_life }
   claim is_most_worn_first(@crates)
+  // No crate is here twice, or before it's picked.
+  claim every id: Int { @times_gone(id) >= 0 }
+
+// This is 1 if the crate with this id has been picked and is no longer here, and otherwise 0.
+pub spec fn Stock.times_gone(self, id: Int) -> Int {
+  (if 0 <= id < @picked { 1 } else { 0 }) - count_of(id, @crates)
+}
+
+pub spec fn count_of(id: Int, crates: [Crate]) -> Int { crates.count(crate => crate.id == id) }
+
+// Whether these are just the crates that have gone since `before`, each once, and each was counted
+// as spoiled or as sold according to its freshness.
+pub spec fn Stock.has_lost_just(self, gone: [Crate], before: Stock) -> Bool {
+  (every id: Int {
+    @times_gone(id) == before.times_gone(id) + count_of(id, gone)
+  })
+    and @spoiled == before.spoiled + gone.count(crate => crate.freshness <= 0)
+    and @sold == before.sold + gone.count(crate => crate.freshness > 0)
+}
 
 pub fn Stock.new() -> Stock { Stock {} }
 
@@ -34,6 +53,7 @@ pub fn Stock.count_at(self, whereabouts: Whereabouts) -> Int {
 pub fn Stock.pick(edit self, farm: Place) {
   claim @crates == old @crates + [Crate.new(old @picked, farm, @hour)]
   claim @sold == old @sold and @spoiled == old @spoiled
+  claim @has_lost_just([], old self)
 
   @crates.push(Crate.new(@picked, farm, @hour))
   @picked += 1
@@ -45,6 +65,7 @@ pub fn Stock.pass_hour(edit self, stripes: Map<Whereabouts, Stripe>) -> List<Cra
   proved require every crate in @crates { not crate.is_at_end_of_trip() }
   claim @hour == old @hour + 1 and @sold == old @sold and @spoiled == old @spoiled + result.size
   claim every crate in result { crate.freshness <= 0 }
+  claim @has_lost_just(result, old self)
 
   // Each crate that was here is still here or has spoiled, and either way it's less fresh and has
   // one more stripe.
@@ -69,6 +90,7 @@ fn an_hour_older(take crates: List<Crate>, stripes: Map<Whereabouts, Stripe>) ->
   proved require every crate in crates { not crate.is_at_end_of_trip() }
   claim result.size == crates.size
   claim every i, crate in result { is_an_hour_older(crate, crates[i], stripes) }
+  claim every id: Int { count_of(id, result) == count_of(id, crates) }
 
   var aged = crates
   for edit crate in aged {
@@ -84,6 +106,9 @@ fn set_aside_spoiled(take crates: List<Crate>) -> (List<Crate>, List<Crate>) {
   claim every crate in result.0 { crate.freshness > 0 and crates.has(crate) }
   claim every crate in result.1 { crate.freshness <= 0 and crates.has(crate) }
   claim every crate in crates { result.0.has(crate) or result.1.has(crate) }
+  claim every id: Int {
+    count_of(id, result.0) + count_of(id, result.1) == count_of(id, crates)
+  }
 
   var unspoiled = List<Crate>(), spoiled = List<Crate>()
   for crate in take crates {
@@ -97,7 +122,7 @@ fn set_aside_spoiled(take crates: List<Crate>) -> (List<Crate>, List<Crate>) {
 // Puts a farm's most worn crate on a truck that's leaving it, if it has any.
 pub fn Stock.load_one(edit self, trip: Trip) {
   proved require trip.from.kind == :farm and trip.left_at == @hour
-  claim @is_as_fresh_as(old self)
+  claim @is_as_fresh_as(old self) and @has_lost_just([], old self)
   claim every i, before in old @crates {
     is_first = before.whereabouts == :farm(trip.from)
       and every earlier in 0..i { (old @crates)[earlier].whereabouts != :farm(trip.from) }
@@ -110,7 +135,7 @@ pub fn Stock.load_one(edit self, trip: Trip) {
 
 // Empties each truck whose trip is over into the yard that it was going to.
 pub fn Stock.unload_arrivals(edit self) {
-  claim @is_as_fresh_as(old self)
+  claim @is_as_fresh_as(old self) and @has_lost_just([], old self)
   claim every i, before in old @crates { @crates[i].is_unloaded_from(before) }
 
   for edit crate in @crates { crate.unload_if_arrived() }
@@ -123,7 +148,7 @@ pub fn Stock.dispatch(edit self, offers: [Offer]) {
   }
 
   spec chosen = matching.match_crates(old @crates, offers)
-  claim @is_as_fresh_as(old self)
+  claim @is_as_fresh_as(old self) and @has_lost_just([], old self)
   claim every i, before in old @crates {
     if chosen[i] is some(k) {
       @crates[i].whereabouts == :delivery(offers[k].trip)
@@ -150,6 +175,8 @@ pub fn Stock.sell(edit self, shop: Place) -> Crate? {
   } else {
     identical(self, old self)
   }
+
+  claim if result is some(crate) { @has_lost_just([crate], old self) }
 
   // Nobody is sold spoiled berries.
   claim if result is some(crate) { crate.freshness > 0 and crate.whereabouts == :shop(shop) }

@@ -1,4 +1,5 @@
 import shading { vec2 }
+import ./audit { Audit }
 import ./opening
 
 fn Trade.run(edit self, hours: Int) -> List<Crate> {
@@ -83,38 +84,84 @@ test "cold rooms at the farms and the second depot put fresher berries on sale" 
 type Meddling =
   | wait(u8)
   | open(Place, Place)
+  | redraw(route: u8, x: u8, y: u8)
   | close(Place, Place)
   | chill(Place)
+  | chill_road(route: u8, hours: u8)
   | thaw(Place)
   | blow(Place)
 
-fn Trade.suffer(edit self, meddling: Meddling) -> List<Crate> {
+// Does what a visitor might, and returns how many hours they then wait.
+fn Trade.suffer(edit self, meddling: Meddling) -> Int {
   match meddling {
-    :wait(hours) => return @run(hours % 30)
-    :open(one, other) => @open_route(Route.drawn(one, [], other) catch _ { return [] })
+    :wait(hours) => return Int(hours % 30)
+    :open(one, other) => @open_route(Route.drawn(one, [], other) catch _ { return 0 })
+    :redraw(k, x, y) => {
+      route = copy (@routes.get(k % max(@routes.size, 1)) else return 0)
+      bend = vec2(F32(x) * 4, F32(y) * 2.4)
+      @open_route(Route.drawn(route.from, [bend], route.to) catch _ { return 0 })
+    }
     :close(from, to) => @close_route(from, to)
-    :chill(place) => @climate.add_cold_room(land.point_of(place)) catch _ { return [] }
+    :chill(place) => @climate.add_cold_room(land.point_of(place)) catch _ { return 0 }
+    :chill_road(k, hours) => {
+      at = (@routes.get(k % max(@routes.size, 1)) else return 0).point_after(F32(hours % 12))
+      @climate.add_cold_room(at) catch _ { return 0 }
+    }
     :thaw(place) => _ = @climate.remove_cold_room(land.point_of(place))
     :blow(place) => @climate.weather.blow(land.point_of(place), vec2(5, 0), F64(@stock.hour))
   }
 
-  []
+  0
 }
 
-test "whatever a visitor does, each crate is accounted for once, and nothing overflows" (
+test "whatever a visitor does, the trade agrees with a plain model, and counts each crate once" (
   meddlings: List<Meddling>,
 ) {
-  var trade = opening.trade(), gone = List<Crate>()
+  set_time_limit(120s)
+  var trade = opening.trade(), audit = Audit.new()
+
+  // After a day there are crates at every stage to meddle with.
+  var gone = audit.run(edit trade, 24)
   for meddling in meddlings {
-    gone.append(trade.suffer(meddling))
-    gone.append(trade.run(2))
-    expect trade.trucks.all(truck => trade.stock.count_at(truck.trip.aboard()) <= truck_seats)
-    expect Place.all.all(place => trade.stock.count_at(place.yard()) <= depot_room)
+    hours = trade.suffer(meddling) + 2
+    gone.append(audit.run(edit trade, hours))
   }
 
   ids = (gone + trade.stock.crates).map(crate => crate.id).sorted()
   expect ids == List.filled_by(trade.stock.picked, id => id)
   expect gone.count(crate => crate.is_spoiled()) == trade.stock.spoiled
+}
+
+test "with every route open, through a heat wave, the trade agrees with a plain model" {
+  var trade = opening.trade(), audit = Audit.new()
+  for one in Place.all {
+    for other in Place.all { _ = trade.suffer(:open(one, other)) }
+  }
+
+  expect trade.routes.size == 4 * 2 + 2 * 6
+  expect audit.run(edit trade, 24 * 7).count(crate => crate.whereabouts is :shop(_)) > 50
+}
+
+test "a crate rides for all of a 36-hour trip, though its route is redrawn as a short one" {
+  var trade = Trade.new(), audit = Audit.new()
+  winding = Route.drawn(:crossways, [vec2(775, 420)], :larkhaven)
+  trade.open_route(Route.bowed(:brambleside, :crossways, 0))
+  trade.open_route(winding)
+  for hours in [0, 6, 12, 30] { trade.climate.add_cold_room(winding.point_after(F32(hours))) }
+  while not trade.trucks.any(truck => truck.trip.to == :larkhaven) { _ = audit.run(edit trade, 1) }
+  trip = Trip { from: :crossways, to: :larkhaven, left_at: trade.stock.hour, hours: 36 }
+  load = trade.stock.crates.filter(crate => crate.whereabouts == :delivery(trip))
+  expect not load.is_empty()
+
+  _ = audit.run(edit trade, 3)
+  trade.open_route(Route.bowed(:crossways, :larkhaven, 0))
+  _ = audit.run(edit trade, 32)
+  expect trade.stock.count_at(:delivery(trip)) == load.size
+  _ = audit.run(edit trade, 1)
+  for sent in load {
+    arrived = trade.stock.crates.first_where(crate => crate.id == sent.id) else panic("it's here")
+    expect arrived.whereabouts == :shop(:larkhaven) and sent.promised == arrived.freshness
+  }
 }
 
 test "in settled weather the most worn go nearest, and in a heat wave some are too worn to go" {

@@ -37,6 +37,8 @@ pub type World {
   }
   claim @blanket.ever_knitted.count(crate => crate.freshness <= 0) == @trade.stock.spoiled
   claim @blanket.ever_knitted.count(crate => crate.freshness > 0) == @trade.stock.sold
+  // The row that's picked out stays that of the traced crate, as newer rows push it down.
+  claim if @study is some(study) { @blanket.ever_knitted.get(study.row) == study.crate }
 
 pub fn World.new() -> World {
   var world = World { trade: opening.trade() }
@@ -94,15 +96,40 @@ fn World.pass_hour(edit self) {
   if @study is none { @following.keep_up(@trade.stock, @blanket) }
 }
 
-// These five are all that a visitor's tools can do to the trade.
-pub fn World.open_route(edit self, take route: Route) { @trade.open_route(route) }
-pub fn World.close_route(edit self, from: Place, to: Place) { @trade.close_route(from, to) }
-pub fn World.add_cold_room(edit self, at: Vec2) { @trade.climate.add_cold_room(at) }
-pub fn World.remove_cold_room(edit self, at: Vec2) -> Bool { @trade.climate.remove_cold_room(at) }
+// These five are all that a visitor's tools can do to the trade. None touches a crate or a truck.
+pub fn World.open_route(edit self, take route: Route) {
+  claim @has_same_cargo(old self) and identical(@trade.climate, old @trade.climate)
+
+  @trade.open_route(route)
+}
+
+pub fn World.close_route(edit self, from: Place, to: Place) {
+  claim @has_same_cargo(old self) and identical(@trade.climate, old @trade.climate)
+
+  @trade.close_route(from, to)
+}
+
+pub fn World.add_cold_room(edit self, at: Vec2) {
+  claim @has_same_cargo(old self)
+
+  @trade.climate.add_cold_room(at)
+}
+
+pub fn World.remove_cold_room(edit self, at: Vec2) -> Bool {
+  claim @has_same_cargo(old self)
+
+  @trade.climate.remove_cold_room(at)
+}
 
 pub fn World.blow(edit self, at: Vec2, drift: Vec2) {
+  claim @has_same_cargo(old self)
+
   time = @time()
   @trade.climate.weather.blow(at, drift, time)
+}
+
+spec fn World.has_same_cargo(self, other: World) -> Bool {
+  identical(@trade.stock, other.trade.stock) and identical(@trade.trucks, other.trade.trucks)
 }
 
 pub fn World.follow(edit self, id: Int) { @following = Following { id, since: @trade.stock.hour } }

@@ -76,6 +76,19 @@ test "each finished crate gets one row, with its whole record, at whichever stag
   expect Stage.all.filter(stage => not spoiled_in.has(stage)) == []
 }
 
+test "the row that's pointed at stays under the pointer, while others sell and spoil" {
+  var world = World.new()
+  heat_the_country(edit world)
+  world.point_at_blanket(3, 0)
+  (id, before) = (world.blanket.rows[3].crate.id, copy world.trade.stock)
+  world.step(12, 12)
+  expect world.trade.stock.sold > before.sold and world.trade.stock.spoiled > before.spoiled
+
+  study = world.study else panic("it's still pointed at")
+  expect world.blanket.rows[study.row].crate.id == id
+  expect F32(study.row) - world.rows_behind == 3
+}
+
 fn heat_the_country(edit world: World) {
   for place in Place.all {
     for _ in 0..9 { world.blow(land.point_of(place), Vec2.zero()) }

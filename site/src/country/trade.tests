@@ -62,6 +62,16 @@ test "with no routes, every crate spoils at its farm" {
   expect finished.all(crate => crate.is_spoiled() and crate.whereabouts == :farm(crate.farm))
 }
 
+test "a depot that has no route to a shop keeps its crates, and calls none of them too worn" {
+  var trade = Trade.new(), audit = Audit.new()
+  trade.open_route(Route.bowed(:redrow, :eastgate, 0))
+  _ = audit.run(edit trade, 72)
+  expect trade.stock.count_at(:depot(:eastgate)) > 0
+  expect trade.dispatches.all(
+    (_, dispatch) => dispatch.decisions.is_empty() and dispatch.too_worn == 0
+  )
+}
+
 test "a truck finishes its trip after its route is closed" {
   var trade = opening.trade()
   while not trade.trucks.any(truck => truck.trip.from == :redrow) { _ = trade.pass_hour() }

@@ -140,6 +140,8 @@ fn Trade.finish_hour(edit self) -> List<Crate> {
 
   stripes = drive_and_measure(edit @trucks, @climate, @stock.hour)
   var finished = @stock.pass_hour(stripes)
+
+  // An hour takes as much from a crate as from what its trip has still to cost.
   prove every truck in @trucks {
     every crate in @stock.crates + finished {
       if crate.whereabouts == :delivery(truck.trip) and (old self).is_on_course(truck.trip) {
@@ -157,6 +159,8 @@ fn Trade.finish_hour(edit self) -> List<Crate> {
       }
   }
 
+  // Something is promised, and nothing is left to cost at the end. So a crate that's on course is
+  // unspoiled, and if its trip is over it has just what was promised.
   prove every crate in finished {
     if crate.whereabouts is :delivery(trip) { not (old self).is_on_course(trip) }
   }
@@ -182,7 +186,6 @@ fn Trade.start_hour(edit self) {
   claim @has_only_set_off(old self)
 
   for k, place in Place.all {
-    invariant @has_only_set_off(old self)
     invariant every truck in @trucks {
       truck.trip.left_at < @stock.hour or Int(truck.trip.from) < k
     }
@@ -282,8 +285,6 @@ fn deal_out(edit stock: Stock, waiting: [Truck]) {
     invariant has_only_loaded(stock, old stock, waiting)
 
     for truck in waiting {
-      invariant has_only_loaded(stock, old stock, waiting)
-
       if expected_at(stock, truck.trip.to) < depot_room { stock.load_one(truck.trip) }
     }
   }
@@ -318,8 +319,8 @@ fn Trade.dispatch(edit self, depot: Place) {
   @dispatches[depot] = @report(depot, offers)
 }
 
-// No truck that was out, and no crate on a delivery or in a shop, has been touched. Any new
-// delivery is on course.
+// No crate has gone or reached a shop, and no delivery has been put off course. That covers the new
+// ones too, since a trip that has no truck yet counts as on course.
 spec fn Trade.has_only_set_off(self, before: Trade) -> Bool {
   @stock.hour == before.stock.hour
     and identical(@climate, before.climate)

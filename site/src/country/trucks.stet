@@ -67,12 +67,7 @@ pub fn Truck.forecast(self, climate: Climate) -> List<Band> {
   claim result == @bands_ahead(climate)
 
   var scout = copy self, hours = List<Band>()
-  while not scout.has_arrived() {
-    invariant hours + scout.bands_ahead(climate) == @bands_ahead(climate)
-
-    hours.push(scout.drive(climate).band)
-  }
-
+  while not scout.has_arrived() { hours.push(scout.drive(climate).band) }
   hours
 }
 

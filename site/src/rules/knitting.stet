@@ -87,6 +87,8 @@ fn warmest(crate: Crate, hours: [Int], k: Int) -> Int {
 
   start = k * hours.size / stitches_a_stage
   end = max((k + 1) * hours.size / stitches_a_stage, start + 1)
+
+  // These are just the hours that the stitch stands for.
   prove every nth in 0..hours.size { stands_for(k, nth, hours.size) == (start <= nth < end) }
   hours[start..end].max_by(hour => crate.stripes[hour].band.rate) else panic("a stitch has an hour")
 }

@@ -16,33 +16,38 @@ Press `?` for the rest.
 
 ## The rules
 
-These are **proved**, of the code in site/src/rules, which alone can change a crate or the counts.
+These are **proved**, of the code in site/src/rules, which alone can change a crate or the counts, and of the trade, the trucks, the blanket and the world that use it. Each says where its proof stops.
 
-- **Freshness never rises.** Each hour lowers every crate's freshness and adds one stripe to its record. Moving, sending and selling change no crate's freshness.
-- **What a crate has lost is the sum of its recorded hours at their rates,** and a warmer hour never costs less than a cooler one.
-- **A depot never sends a crate on a trip that it's forecast not to survive.** This is proved of the forecast that the depot is given. Making that forecast is only tested.
-- **The most worn go nearest.** A crate takes the shortest trip that it's forecast to survive, unless that truck is full of crates that are at least as worn. It only stays behind if every such truck is. No truck gets more crates than it offers seats for.
-- **Every crate ends up sold or counted as spoiled.** The crates picked always equal those on the way, plus those sold, plus those spoiled. None is still on the way after 250 hours, and none is sold spoiled.
-- **Squeezing a stage's hours into seven stitches hides no break.** Each stitch is a real hour, and the warmest band always shows. Sorting the hours into stages is only tested.
+- **Freshness never rises.** Each hour lowers every crate's freshness and adds one stripe to its record. Loading, sending, unloading and selling change no crate's freshness.
+- **What a crate has lost is the sum of its recorded hours at their rates,** and a warmer hour never costs less than a cooler one. Which temperature it's given is only tested.
+- **A depot never sends a crate on a trip that it's forecast not to survive.** The forecast covers every hour of the trip, in the weather and the cold rooms as they are when the truck leaves, so it includes any heat that you've swept by then.
+- **The forecast comes true.** Unless the weather or the cold rooms are changed while its truck is out, no crate spoils on the way to a shop, and each arrives with just the freshness that was forecast. The forecast and the real trip share one formula for an hour on the road, and that formula is only tested.
+- **A crate rides for all of its trip's hours,** and gets off where the trip ends, unless it spoils first. It only reaches a shop on a delivery, and never goes back a stage. Drawing or unpicking a route, placing a cold room and sweeping heat move no crate and no truck. How many hours a drawn line takes is only tested, except that it's from 1 to 36.
+- **The most worn go nearest.** A crate takes the shortest trip that it's forecast to survive, unless that truck is full of crates that are at least as worn. It only stays behind if every such truck is. No delivery gets more crates than it offers seats for. This is proved of the trucks that a depot offers. That it offers one on each route, and how many seats, is only tested. Farms load their most worn crates first, and shops sell theirs first.
+- **Every crate ends up sold or counted as spoiled,** and only once. The crates picked always equal those on the way, plus those sold, plus those spoiled. None is still on the way after 250 hours, and none is sold spoiled. That any are sold at all is only tested.
+- **Each finished crate gets just one row,** wherever it ends, and no other crate gets one. The blanket keeps the newest 240.
+- **Squeezing a stage's hours into seven stitches hides no break.** Each stitch is the warmest of the hours that it stands for, and every hour has a stitch in its stage that's at least as warm.
+- **Pointing at a stitch picks that same hour,** of that row's crate. Finding the stitch under the pointer, and drawing the ring, are only tested.
+
+The proofs say nothing about a call that panics. That each crate's place or truck has a temperature for the hour is **checked at run time**, as are indexes and sums.
 
 These are **only tested**.
 
-- Left alone, every crate reaches its shop with just the freshness that was forecast. If you change the weather or the cold rooms while a truck is out, its crates can still spoil on the road.
-- Each crate is given the right temperature for where it is, from the weather, the ice and the cold rooms.
-- Whatever is done to the routes, the cold rooms and the weather, each crate is counted just once, and trucks and yards stay within their limits.
-- All that's drawn and written. The page's tests open it with a GPU, and look in the picture for the land, buildings, roads, cold rooms, trucks, crates, heat, night and blanket. That GPU is drawn in software, and the page hasn't been seen on a real one.
+- Each crate is given the right temperature for where it is, each depot offers all its routes and reports what it did, and trucks and yards stay within their limits. country/audit.tests checks these hour by hour against a plain model, while routes, cold rooms and heat are changed at random. The model shares the air's formula and the routes' shapes with the code, and those have their own tests.
+- The timetable, what shops order, the blanket's verdict, and that twins are picked together.
+- All that's drawn and written. The page's tests open it with a GPU, and look in the picture for the land, buildings, roads, cold rooms, trucks, crates, heat, night, blanket and ring. That GPU is drawn in software, and the page hasn't been seen on a real one.
 
 ## What the brief left open
 
 - There are seven bands of temperature, and an hour uses from 0.4% to 7.5% of a crate's life. A crate's last hour is charged in full, so the sum stays exact, and the page shows 0%.
-- To survive a trip is to arrive with any life at all, so a crate may still spoil on the shelf. One that would survive no trip stays at its depot.
+- To survive a trip is to arrive with any life at all, so a crate may still spoil on the shelf. One that would survive no trip stays at its depot. If you change the weather or the cold rooms while a truck is out, its crates can still spoil on the road.
 - "Nearest" is by journey time, among the shops that have ordered. A worn crate takes a longer, colder road if the short one would kill it.
-- Routes join a farm to a depot, or a depot to a shop. A truck finishes its trip even if its route is unpicked.
+- Routes join a farm to a depot, or a depot to a shop. A truck finishes its trip even if its route is unpicked or redrawn.
 - A crate that spoils before it's delivered gets a row too, since it has the most to tell.
 - Nothing is saved. Each visit starts on the same morning.
 
 ## The code
 
-It's all in site/src. rules/ has the proved rules, in whole numbers. country/ has the land, the weather and the trade's timetable. world.stet and hand.stet add the motion between hours, and the tools. picture/ draws, with no images: nearly everything on the map is a list of felt pieces for one shader. page/ has the views.
+It's all in site/src. rules/ has the proved rules, in whole numbers. country/ has the land, the weather, the trucks and the trade's timetable. world.stet and hand.stet add the motion between hours, and the tools. picture/ draws, with no images: nearly everything on the map is a list of felt pieces for one shader. page/ has the views.
 
 The page uses Stet's look, icons, dialog, toasts, tabs, shortcuts, data_table and gestures, and zoomable's rules and buttons. It leaves out the `Zoomable` view, which enlarges markup and takes drags for itself, since the canvas has to be redrawn sharply and its drags belong to the tools. It leaves out tooltips, which attach to elements and so can't point at a stitch on a canvas.

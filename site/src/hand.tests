@@ -20,6 +20,15 @@ test "one quick sweep heats its whole path, and nothing far from it" {
   expect air(world, vec2(400, 100)) == air(World.new(), vec2(400, 100))
 }
 
+test "a heat wave is still there after a long sweep somewhere else" {
+  var world = World.new()
+  use(edit world, :heat_wave, [vec2(100, 450), vec2(300, 450)])
+  swept = air(world, vec2(200, 450))
+  to_and_fro = List.filled_by(12, k => vec2(if k % 2 == 0 { 550 } else { 950 }, 100))
+  use(edit world, :heat_wave, to_and_fro)
+  expect air(world, vec2(200, 450)) == swept
+}
+
 test "heat builds up while it's held, and stops when it's let go" {
   var world = World.new(), hand = Hand.new()
   hand.press(edit world, vec2(600, 400))

@@ -16,8 +16,9 @@ const front_hours = 144.0
 // A round patch of heat. Patches that overlap add up.
 pub data Hotspot { at: Vec2, radius: F32, strength: F32 }
 
-// A patch of hot air that someone has set drifting. `drift` is in kilometers an hour.
-data Gust { start: Vec2, drift: Vec2, began_at: F64 }
+// A patch of hot air that someone has set drifting. `drift` is in kilometers an hour, and `puffs`
+// counts the gusts that it's made of.
+data Gust { start: Vec2, drift: Vec2, began_at: F64, puffs: Int = 1 }
 
 pub type Weather { gusts: List<Gust> = [] }
 
@@ -26,9 +27,37 @@ pub fn Weather.new() -> Weather { Weather {} }
 // Adds hot air at a point. A heat wave is a trail of these.
 pub fn Weather.blow(edit self, start: Vec2, drift: Vec2, time: F64) {
   @gusts.retain(gust => time - gust.began_at < gust_hours)
-  if @gusts.size == most_gusts { _ = @gusts.remove(0) }
   @gusts.push(Gust { start, drift, began_at: time })
+  if @gusts.size > most_gusts { @merge_the_most_alike(time) }
 }
+
+// This limits the work of finding a temperature, and throws no heat away. Gusts are alike if
+// they're close now, will be close later, and will fade together.
+fn Weather.merge_the_most_alike(edit self, time: F64) {
+  now = @gusts.map(gust => gust.middle(time))
+  later = @gusts.map(gust => gust.middle(time + gust_hours / 2.0))
+  var pair = (0, 1), least: F32 = 1e30
+  for j in 1..@gusts.size {
+    for i in 0..j {
+      kilometers = max((now[i] - now[j]).length(), (later[i] - later[j]).length() * 0.7)
+      gap = max(kilometers, F32((@gusts[i].began_at - @gusts[j].began_at).abs()) * 3)
+      if gap < least { (pair, least) = ((i, j), gap) }
+    }
+  }
+
+  absorbed = @gusts.remove(pair.1)
+  @gusts[pair.0].absorb(absorbed)
+}
+
+fn Gust.absorb(edit self, other: Gust) {
+  @puffs += other.puffs
+  share = F32(other.puffs) / F32(@puffs)
+  @start = @start.mix(other.start, share)
+  @drift = @drift.mix(other.drift, share)
+  @began_at += (other.began_at - @began_at) * F64(share)
+}
+
+fn Gust.middle(self, time: F64) -> Vec2 { @start + @drift * F32(time - @began_at) }
 
 pub fn Weather.hotspots(self, time: F64) -> List<Hotspot> {
   front(time) + @gusts.filter_map(gust => gust.hotspot(time))
@@ -58,9 +87,9 @@ fn Gust.hotspot(self, time: F64) -> Hotspot? {
   age = F32(time - @began_at)
   if age >= F32(gust_hours) { return none }
   Hotspot {
-    at: @start + @drift * age,
+    at: @middle(time),
     radius: 105 + age * 1.5,
-    strength: smoothstep(F32(gust_hours), 6, age) * 0.8,
+    strength: smoothstep(F32(gust_hours), 6, age) * 0.8 * F32(@puffs),
   }
 }
 

@@ -68,6 +68,13 @@ test "a cold room snaps to a place, and a second click takes it away" {
   expect not world.trade.climate.is_chilled(land.point_of(:eastgate))
 }
 
+test "clicking a roadside cold room takes that one back, and not the depot's beside it" {
+  var world = World.new()
+  use(edit world, :cold_room, [vec2(360, 380)])
+  use(edit world, :cold_room, [vec2(360, 362)])  // This is the middle of its ice house.
+  expect world.trade.climate.cold_rooms == World.new().trade.climate.cold_rooms
+}
+
 test "unpicking takes a cold room first, and then the road under it" {
   var world = World.new()
   middle = world.trade.routes[2].point_after(3.5)

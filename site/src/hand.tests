@@ -1,4 +1,6 @@
-import shading { vec2 }
+import shading { direction, vec2 }
+import ./picture/cold_rooms
+import ./picture/felt { Sketch }
 
 fn use(edit world: World, tool: Tool, path: [Vec2]) {
   var hand = Hand.new()
@@ -73,6 +75,37 @@ test "clicking a roadside cold room takes that one back, and not the depot's bes
   use(edit world, :cold_room, [vec2(360, 380)])
   use(edit world, :cold_room, [vec2(360, 362)])  // This is the middle of its ice house.
   expect world.trade.climate.cold_rooms == World.new().trade.climate.cold_rooms
+}
+
+// The middle of the wall, which is the first piece to be drawn.
+fn drawn_ice_house(room: Vec2) -> Vec2 {
+  var sketch = Sketch {}
+  cold_rooms.add_ice_house(edit sketch, room)
+  sketch.pieces[0].center
+}
+
+test "however close its neighbor, either tool takes just the cold room whose ice house is clicked" {
+  opening = World.new()
+  var tried = 0
+  for place in Place.all {
+    for k in 0..48 {
+      var built = copy opening
+      roadside = land.point_of(place) + direction(F32(k)) * F32(43 + k % 4 * 8)
+      built.add_cold_room(roadside) catch _ { continue }
+      for room in built.trade.climate.cold_rooms {
+        for tool in [Tool.cold_room, :unpick] {
+          var world = copy built
+          use(edit world, tool, [drawn_ice_house(room)])
+          expect world.trade.climate.cold_rooms
+            == built.trade.climate.cold_rooms.filter(other => other != room)
+        }
+      }
+
+      tried += 1
+    }
+  }
+
+  expect tried > 400
 }
 
 test "unpicking takes a cold room first, and then the road under it" {

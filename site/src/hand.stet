@@ -2,6 +2,7 @@
 import shading { Vec2 }
 import ./country/land
 import ./country/routes { Route }
+import ./picture/cold_rooms
 import ./rules/places { Place }
 import ./world { World }
 
@@ -12,6 +13,7 @@ const point_spacing: F32 = 9
 const place_reach: F32 = 42
 const route_reach: F32 = 16
 const crate_reach: F32 = 26
+const ice_house_reach: F32 = 16
 
 pub type Tool = heat_wave | route | cold_room | unpick | follow
 
@@ -47,8 +49,9 @@ pub fn Hand.press(edit self, edit world: World, at: Vec2) {
   match @tool {
     :heat_wave => @blow(edit world, at, Vec2.zero())
     :route => @stroke = :line(place_near(at) else fail Miss.no_start, [])
-    :cold_room => if not world.remove_cold_room(cold_room_site(at)) {
-      world.add_cold_room(cold_room_site(at))
+    :cold_room => {
+      site = cold_room_site(world, at)
+      if not world.remove_cold_room(site) { world.add_cold_room(site) }
     }
     :unpick => unpick(edit world, at)
     :follow => if crate_under(world, at) is some(id) { world.follow(id) }
@@ -97,8 +100,29 @@ pub fn route_along(start: Place, points: [Vec2], end: Vec2?) -> Route {
   Route.drawn(start, between, finish)
 }
 
-// A cold room that's put near a farm, a depot or a shop is built there.
-pub fn cold_room_site(at: Vec2) -> Vec2 { place_near(at).map(land.point_of) else at }
+// Where the cold room tool would work. A click near a farm, a depot or a shop is meant for that
+// place, unless it's on an ice house or nearer to a cold room.
+pub fn cold_room_site(world: World, at: Vec2) -> Vec2 {
+  if ice_house_under(world, at) is some(room) { return room }
+  sites = [place_near(at).map(land.point_of), world.trade.climate.cold_room_at(at)]
+  sites.filter_map(site => site).min_by(site => (site - at).length()) else at
+}
+
+// The cold room that unpicking here would take away.
+pub fn cold_room_under(world: World, at: Vec2) -> Vec2? {
+  world.trade.climate.cold_room_at(ice_house_under(world, at) else at)
+}
+
+// An ice house stands off its room's middle, so it may be nearer to a neighbor's.
+fn ice_house_under(world: World, at: Vec2) -> Vec2? {
+  rooms = world.trade.climate.cold_rooms
+  nearest = try rooms.min_by(room => (cold_rooms.ice_house_middle(room) - at).length())
+  if (cold_rooms.ice_house_middle(nearest) - at).length() < ice_house_reach {
+    nearest
+  } else {
+    none
+  }
+}
 
 pub fn place_near(at: Vec2) -> Place? { Place.all.first_where(place => is_near(place, at)) }
 
@@ -106,7 +130,7 @@ fn is_near(place: Place, at: Vec2) -> Bool { (land.point_of(place) - at).length(
 
 // The route that unpicking here would close. A cold room goes before the road that it stands on.
 pub fn route_under(world: World, at: Vec2) -> Route? {
-  if world.trade.climate.is_chilled(at) { return none }
+  if cold_room_under(world, at) is not none { return none }
   nearest = try world.trade.routes.min_by(route => route.distance_to(at))
   if nearest.distance_to(at) < route_reach { nearest } else { none }
 }
@@ -114,7 +138,7 @@ pub fn route_under(world: World, at: Vec2) -> Route? {
 pub fn crate_under(world: World, at: Vec2) -> Int? { world.stacking.crate_near(at, crate_reach) }
 
 fn unpick(edit world: World, at: Vec2) {
-  if world.remove_cold_room(at) { return }
+  if cold_room_under(world, at) is some(room) and world.remove_cold_room(room) { return }
   route = route_under(world, at) else fail Miss.nothing_to_unpick
   world.close_route(route.from, route.to)
 }

@@ -1,5 +1,4 @@
 import shading { direction, vec2 }
-import ./picture/cold_rooms
 import ./picture/felt { Sketch }
 
 fn use(edit world: World, tool: Tool, path: [Vec2]) {

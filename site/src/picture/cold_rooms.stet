@@ -9,6 +9,7 @@ import ./yarn
 
 const frost = srgb(0xc4e6f7)
 const scallops = 26
+const wall = vec2(0, -10)
 
 pub fn add_frost(edit sketch: Sketch, at: Vec2, opacity: F32 = 1) {
   sketch.pose = Pose { at, opacity }
@@ -23,15 +24,16 @@ pub fn add_frost(edit sketch: Sketch, at: Vec2, opacity: F32 = 1) {
 fn spoke(k: Int) -> Vec2 { direction(F32(k) * tau / scallops) }
 
 // At a farm, a depot or a shop, it stands beside the building.
-pub fn add_ice_house(edit sketch: Sketch, at: Vec2, opacity: F32 = 1) {
+fn ice_house_pose(at: Vec2) -> Pose {
   is_annex = Place.all.any(place => land.point_of(place) == at)
-  sketch.pose = if is_annex {
-    Pose { at: at + vec2(-33, 0), scale: 0.8, opacity }
-  } else {
-    Pose { at: at + vec2(0, -8), opacity }
-  }
+  if is_annex { Pose { at: at + vec2(-33, 0), scale: 0.8 } } else { Pose { at: at + vec2(0, -8) } }
+}
 
-  sketch.box(vec2(0, -10), vec2(22, 20), yarn.color(:chilled), rounding: 2, lift: 1.8)
+pub fn ice_house_middle(at: Vec2) -> Vec2 { ice_house_pose(at).on_map(wall) }
+
+pub fn add_ice_house(edit sketch: Sketch, at: Vec2, opacity: F32 = 1) {
+  sketch.pose = Pose { ..ice_house_pose(at), opacity }
+  sketch.box(wall, vec2(22, 20), yarn.color(:chilled), rounding: 2, lift: 1.8)
   sketch.box(vec2(0, -22), vec2(27, 8), white, rounding: 2, taper: 0.5, lift: 1)
   add_snowflake(edit sketch, vec2(0, -9), 6.4, white)
 }

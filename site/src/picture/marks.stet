@@ -24,7 +24,7 @@ pub fn add_preview(edit sketch: Sketch, held: Hand, world: World, seconds: F32) 
   at = held.at else return
   match held.tool {
     :route => if hand.place_near(at) is some(place) { ring_place(edit sketch, place, seconds) }
-    :cold_room => add_cold_room(edit sketch, hand.cold_room_site(at), world, seconds)
+    :cold_room => add_cold_room(edit sketch, hand.cold_room_site(world, at), world, seconds)
     :unpick => add_unpicking(edit sketch, at, world, seconds)
     :follow => if world.stacking.berths.get(hand.crate_under(world, at) else return)
         is some(berth) {
@@ -59,8 +59,8 @@ fn add_line(edit sketch: Sketch, start: Place, points: [Vec2], seconds: F32) {
 }
 
 fn add_cold_room(edit sketch: Sketch, site: Vec2, world: World, seconds: F32) {
-  if world.trade.climate.is_chilled(site) {
-    add_unpicking(edit sketch, site, world, seconds)
+  if world.trade.climate.cold_room_at(site) is some(room) {
+    ring_cold_room(edit sketch, room, seconds)
   } else if world.trade.climate.cold_rooms.size < most_cold_rooms and not land.is_at_sea(site) {
     add_ring(edit sketch, site, climate.reach, cream, seconds)
     cold_rooms.add_ice_house(edit sketch, site, opacity: 0.7)
@@ -68,8 +68,8 @@ fn add_cold_room(edit sketch: Sketch, site: Vec2, world: World, seconds: F32) {
 }
 
 fn add_unpicking(edit sketch: Sketch, at: Vec2, world: World, seconds: F32) {
-  if world.trade.climate.cold_room_at(at) is some(room) {
-    add_ring(edit sketch, room, climate.reach + 7, berry, seconds)
+  if hand.cold_room_under(world, at) is some(room) {
+    ring_cold_room(edit sketch, room, seconds)
   } else if hand.route_under(world, at) is some(route) {
     for hours in 1..route.hours {
       sketch.pose = Pose { at: route.point_after(F32(hours)) }
@@ -77,6 +77,10 @@ fn add_unpicking(edit sketch: Sketch, at: Vec2, world: World, seconds: F32) {
       sketch.stitch(vec2(5, -5), vec2(-5, 5), 3, berry, lift: 1)
     }
   }
+}
+
+fn ring_cold_room(edit sketch: Sketch, room: Vec2, seconds: F32) {
+  add_ring(edit sketch, room, climate.reach + 7, berry, seconds)
 }
 
 fn ring_place(edit sketch: Sketch, place: Place, seconds: F32) {

@@ -52,6 +52,12 @@ test "a line between two places opens a route, and a second line replaces it" {
   expect opened[0].distance_to(vec2(800, 100)) < 12
 }
 
+test "a line that ends on a shop's name, inside its ring, opens a route" {
+  var world = World.new()
+  use(edit world, :route, [land.point_of(:eastgate), land.point_of(:far_point) - vec2(0, 45)])
+  expect world.trade.is_connected(:far_point)
+}
+
 test "a line that doesn't join two places opens nothing" {
   var world = World.new()
   expect use(edit world, :route, [vec2(500, 250), vec2(900, 100)]) fails Miss.no_start

@@ -1,5 +1,6 @@
 import shading { direction, vec2 }
 import ./picture/felt { Sketch }
+import ./picture/marks
 
 fn use(edit world: World, tool: Tool, path: [Vec2]) {
   var hand = Hand.new()
@@ -56,6 +57,32 @@ test "a line that ends on a shop's name, inside its ring, opens a route" {
   var world = World.new()
   use(edit world, :route, [land.point_of(:eastgate), land.point_of(:far_point) - vec2(0, 45)])
   expect world.trade.is_connected(:far_point)
+}
+
+// The stitches of the ring that the route tool draws round a place.
+fn drawn_ring(edit world: World, place: Place) -> List<Vec2> {
+  var hand = Hand.new(), sketch = Sketch {}
+  hand.take_up(:route)
+  hand.move(edit world, land.point_of(place))
+  marks.add_preview(edit sketch, hand, world, 0)
+  sketch.pieces.map(piece => piece.center)
+}
+
+test "a route can start and end just inside each place's ring, and not just outside it" {
+  var world = World.new()
+  for place in Place.all {
+    other: Place = if place.kind == :depot { :redrow } else { :eastgate }
+    ring = drawn_ring(edit world, place)
+    expect ring.size > 20
+    for stitch in ring {
+      (inside, outside) =
+        (stitch.mix(land.point_of(place), 0.03), stitch.mix(land.point_of(place), -0.03))
+      expect use(edit world, :route, [inside, land.point_of(other)]) succeeds
+      expect use(edit world, :route, [land.point_of(other), inside]) succeeds
+      expect use(edit world, :route, [outside, land.point_of(other)]) fails Miss.no_start
+      expect use(edit world, :route, [land.point_of(other), outside]) fails Miss.no_end
+    }
+  }
 }
 
 test "a line that doesn't join two places opens nothing" {

@@ -1,5 +1,5 @@
 // What the visitor's pointer does to the world, with each of the tools. Points are in kilometers.
-import shading { Vec2 }
+import shading { Vec2, vec2 }
 import ./country/land
 import ./country/routes { Route }
 import ./picture/cold_rooms
@@ -11,6 +11,7 @@ const gust_speed: F32 = 5
 const seconds_between_gusts: F32 = 0.4
 const point_spacing: F32 = 9
 const place_reach: F32 = 42
+pub const ring_radius: F32 = 50
 const route_reach: F32 = 16
 const crate_reach: F32 = 26
 const ice_house_reach: F32 = 16
@@ -41,14 +42,14 @@ pub fn Hand.withdraw(edit self) { (@at, @stroke) = (none, none) }
 
 // Whether pressing here would begin a drag, rather than being a click.
 pub fn Hand.would_drag(self, at: Vec2) -> Bool {
-  @tool == :heat_wave or (@tool == :route and place_near(at) is not none)
+  @tool == :heat_wave or (@tool == :route and place_ringed(at) is not none)
 }
 
 pub fn Hand.press(edit self, edit world: World, at: Vec2) {
   @at = at
   match @tool {
     :heat_wave => @blow(edit world, at, Vec2.zero())
-    :route => @stroke = :line(place_near(at) else fail Miss.no_start, [])
+    :route => @stroke = :line(place_ringed(at) else fail Miss.no_start, [])
     :cold_room => {
       site = cold_room_site(world, at)
       if not world.remove_cold_room(site) { world.add_cold_room(site) }
@@ -92,11 +93,11 @@ fn Hand.blow(edit self, edit world: World, at: Vec2, drift: Vec2) {
   @stroke = :sweep(at, 0)
 }
 
-// The route that letting go at `end` would open. It runs straight in from the edge of each yard.
+// The route that letting go at `end` would open. It runs straight in from each place's ring.
 pub fn route_along(start: Place, points: [Vec2], end: Vec2?) -> Route {
-  finish = place_near(end else fail Miss.no_end) else fail Miss.no_end
+  finish = place_ringed(end else fail Miss.no_end) else fail Miss.no_end
   if finish == start { fail Miss.no_end }
-  between = points.filter(point => not is_near(start, point) and not is_near(finish, point))
+  between = points.filter(point => not is_in_ring(start, point) and not is_in_ring(finish, point))
   Route.drawn(start, between, finish)
 }
 
@@ -124,9 +125,16 @@ fn ice_house_under(world: World, at: Vec2) -> Vec2? {
   }
 }
 
-pub fn place_near(at: Vec2) -> Place? { Place.all.first_where(place => is_near(place, at)) }
+fn place_near(at: Vec2) -> Place? {
+  Place.all.first_where(place => (land.point_of(place) - at).length() < place_reach)
+}
 
-fn is_near(place: Place, at: Vec2) -> Bool { (land.point_of(place) - at).length() < place_reach }
+// A route starts and ends anywhere in a ring, which takes in a place's name and its yard.
+pub fn ring_middle(place: Place) -> Vec2 { land.point_of(place) - vec2(0, 6) }
+
+pub fn place_ringed(at: Vec2) -> Place? { Place.all.first_where(place => is_in_ring(place, at)) }
+
+fn is_in_ring(place: Place, at: Vec2) -> Bool { (ring_middle(place) - at).length() < ring_radius }
 
 // The route that unpicking here would close. A cold room goes before the road that it stands on.
 pub fn route_under(world: World, at: Vec2) -> Route? {

@@ -1,4 +1,4 @@
-import shading { direction, vec2 }
+import shading { direction }
 import ./picture/felt { Sketch }
 import ./picture/marks
 

@@ -23,7 +23,7 @@ pub fn add_preview(edit sketch: Sketch, held: Hand, world: World, seconds: F32) 
 
   at = held.at else return
   match held.tool {
-    :route => if hand.place_near(at) is some(place) { ring_place(edit sketch, place, seconds) }
+    :route => if hand.place_ringed(at) is some(place) { ring_place(edit sketch, place, seconds) }
     :cold_room => add_cold_room(edit sketch, hand.cold_room_site(world, at), world, seconds)
     :unpick => add_unpicking(edit sketch, at, world, seconds)
     :follow => if world.stacking.berths.get(hand.crate_under(world, at) else return)
@@ -84,7 +84,7 @@ fn ring_cold_room(edit sketch: Sketch, room: Vec2, seconds: F32) {
 }
 
 fn ring_place(edit sketch: Sketch, place: Place, seconds: F32) {
-  add_ring(edit sketch, land.point_of(place) - vec2(0, 6), 50, cream, seconds)
+  add_ring(edit sketch, hand.ring_middle(place), hand.ring_radius, cream, seconds)
 }
 
 // A ring of stitches that slowly turns.

@@ -1,5 +1,5 @@
-import shading { vec2 }
-import test_tabs { BrowserTab, css }
+import shading { Vec2, vec2 }
+import test_tabs { BrowserTab, css, wait }
 import ../country/land
 import ./helpers { difference, drag_through, draw_a_frame, map_color, on_canvas, open_world }
 
@@ -38,6 +38,27 @@ test "two fingers zoom the map, and leave no cold room behind" {
   // What was between the fingers is still there, so a cold room lands where it's clicked.
   drag_through(tab, [vec2(770, 340)])
   expect difference(map_color(tab, vec2(800, 370)), 0xc4e6f7) < 40
+}
+
+// Spreads two fingers, with the first a moment ahead of the second, and then zooms out again.
+fn pinch_at(tab: BrowserTab, at: Vec2) {
+  (x, y) = on_canvas(tab, at)
+  tab.finger_down(helpers.map_canvas(), x, y)
+  wait(100ms)
+  tab.finger_down(helpers.map_canvas(), x + 40.0, y, finger: 2)
+  tab.finger_move(helpers.map_canvas(), x - 40.0, y)
+  tab.finger_up()
+  tab.finger_up(finger: 2)
+  tab.click("Show all")
+  draw_a_frame(tab)
+}
+
+test "two fingers leave no heat wave behind" {
+  set_time_limit(5m)
+  (tab, field) = (open_world(), vec2(775, 370))
+  before = map_color(tab, field)
+  pinch_at(tab, field)
+  expect map_color(tab, field) == before
 }
 
 test "the page fits a phone" {

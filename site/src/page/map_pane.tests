@@ -1,7 +1,11 @@
 import shading { Vec2, vec2 }
 import test_tabs { BrowserTab, css, wait }
 import ../country/land
+import ../hand { Tool }
+import ../picture/stacking
+import ../world { World }
 import ./helpers { difference, drag_through, draw_a_frame, map_color, on_canvas, open_world }
+import ./tools
 
 with test_tabs
 
@@ -50,7 +54,6 @@ fn pinch_at(tab: BrowserTab, at: Vec2) {
   tab.finger_up()
   tab.finger_up(finger: 2)
   tab.click("Show all")
-  draw_a_frame(tab)
 }
 
 test "two fingers leave no heat wave behind" {
@@ -58,7 +61,28 @@ test "two fingers leave no heat wave behind" {
   (tab, field) = (open_world(), vec2(775, 370))
   before = map_color(tab, field)
   pinch_at(tab, field)
+  draw_a_frame(tab)
   expect map_color(tab, field) == before
+}
+
+test "a pinch changes nothing, with any tool, on a field, a road, a cold room or a crate" {
+  set_time_limit(5m)
+  (tab, world) = (open_world(), World.new())
+  spots = [
+    vec2(775, 370),
+    world.trade.routes[2].point_after(3.49),
+    land.point_of(:millford) + vec2(27, -12),
+    stacking.in_yard(:eastgate, 5),
+  ]
+  colors = spots.map(spot => map_color(tab, spot))
+  for tool in Tool.all.reversed() {
+    tab.click(tools.label(tool))
+    words = tab.screen()
+    for spot in spots { pinch_at(tab, spot) }
+    draw_a_frame(tab)
+    expect (tool, spots.map(spot => map_color(tab, spot))) == (tool, colors)
+    expect tab.screen() == words
+  }
 }
 
 test "the page fits a phone" {

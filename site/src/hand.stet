@@ -18,8 +18,9 @@ const ice_house_reach: F32 = 16
 
 pub type Tool = heat_wave | route | cold_room | unpick | follow
 
-// A drag that's under way.
+// A drag that's under way. A sweep is `poised` while its finger may yet be the first of a pinch.
 pub type Stroke =
+  | poised(start: Vec2, seconds_since: F32)
   | sweep(last_gust: Vec2, seconds_since: F32)
   | line(start: Place, points: List<Vec2>)
 
@@ -59,8 +60,18 @@ pub fn Hand.press(edit self, edit world: World, at: Vec2) {
   }
 }
 
+// Presses with a finger, whose heat waits until it has moved, stayed or lifted.
+pub fn Hand.touch(edit self, edit world: World, at: Vec2) {
+  if @tool != :heat_wave { return @press(edit world, at) }
+  (@at, @stroke) = (at, :poised(at, 0))
+}
+
 pub fn Hand.move(edit self, edit world: World, to: Vec2) {
   @at = to
+  if @stroke is some(:poised(start, _)) and (to - start).length() >= gust_spacing {
+    @blow(edit world, start, Vec2.zero())
+  }
+
   if edit @stroke is some(:line(start, points)) {
     var last = points.last() else land.point_of(start)
     while (to - last).length() >= point_spacing {
@@ -78,14 +89,23 @@ pub fn Hand.move(edit self, edit world: World, to: Vec2) {
 
 // Holding the heat still makes it hotter.
 pub fn Hand.hold(edit self, edit world: World, seconds: F32) {
-  some(:sweep(last_gust, seconds_since)) = @stroke else return
-  @stroke = :sweep(last_gust, seconds_since + seconds)
-  if seconds_since + seconds >= seconds_between_gusts { @blow(edit world, last_gust, Vec2.zero()) }
+  if edit @stroke is some(:poised(_, seconds_since) | :sweep(_, seconds_since)) {
+    seconds_since += seconds
+  }
+
+  if @stroke is some(:poised(at, seconds_since) | :sweep(at, seconds_since))
+      and seconds_since >= seconds_between_gusts {
+    @blow(edit world, at, Vec2.zero())
+  }
 }
 
 pub fn Hand.lift(edit self, edit world: World) {
-  some(:line(start, points)) = @stroke.take() else return
-  world.open_route(route_along(start, points, @at))
+  stroke = @stroke.take() else return
+  match stroke {
+    :poised(start, _) => world.blow(start, Vec2.zero())
+    :sweep(_, _) => {}
+    :line(start, points) => world.open_route(route_along(start, points, @at))
+  }
 }
 
 fn Hand.blow(edit self, edit world: World, at: Vec2, drift: Vec2) {

@@ -44,6 +44,33 @@ test "heat builds up while it's held, and stops when it's let go" {
   expect air(world, vec2(600, 400)) == held
 }
 
+test "a finger's heat comes as it lifts, stays or moves, and not if a second finger joins it" {
+  var touched = World.new(), finger = Hand.new(), clicked = World.new()
+  (at, calm) = (vec2(600, 400), copy touched.trade.climate)
+  use(edit clicked, :heat_wave, [at])
+  finger.touch(edit touched, at)
+  finger.hold(edit touched, 0.3)
+  finger.move(edit touched, at + vec2(20, 0))
+  expect touched.trade.climate == calm
+
+  match each("lifts", "stays", "moves", "is joined") {
+    "lifts" => finger.lift(edit touched)
+    "stays" => finger.hold(edit touched, 0.2)
+    "moves" => {
+      finger.move(edit touched, at + vec2(200, 0))
+      clicked = World.new()
+      use(edit clicked, :heat_wave, [at, at + vec2(200, 0)])
+    }
+    else => {
+      finger.withdraw()
+      finger.lift(edit touched)
+      clicked = World.new()
+    }
+  }
+
+  expect touched.trade.climate == clicked.trade.climate
+}
+
 test "a line between two places opens a route, and a second line replaces it" {
   var world = World.new()
   use(edit world, :route, [vec2(700, 340), vec2(900, 100)])

@@ -67,7 +67,8 @@ fn touch_up(event: PointerEvent) {
 }
 
 fn press(event: PointerEvent) {
-  session.press(point_under(event)) catch refusal {
+  at = point_under(event)
+  (if event.touch { session.touch(at) } else { session.press(at) }) catch refusal {
     match refusal {
       hand.Miss(miss) => toasts.show(words_for_miss(miss))
       climate.Refusal(reason) => toasts.show(words_for_cold_room(reason))

@@ -56,13 +56,19 @@ fn pinch_at(tab: BrowserTab, at: Vec2) {
   tab.click("Show all")
 }
 
-test "two fingers leave no heat wave behind" {
+test "two fingers leave no heat wave behind, though a tap does" {
   set_time_limit(5m)
   (tab, field) = (open_world(), vec2(775, 370))
   before = map_color(tab, field)
   pinch_at(tab, field)
   draw_a_frame(tab)
   expect map_color(tab, field) == before
+
+  (x, y) = on_canvas(tab, field)
+  tab.finger_down(helpers.map_canvas(), x, y)
+  tab.finger_up()
+  draw_a_frame(tab)
+  expect map_color(tab, field).r > before.r + 25
 }
 
 test "a pinch changes nothing, with any tool, on a field, a road, a cold room or a crate" {

@@ -34,6 +34,7 @@ pub fn stop_pointing() { @world.stop_pointing() }
 
 pub fn take_up(tool: Tool) { @hand.take_up(tool) }
 pub fn press(at: Vec2) { @hand.press(edit @world, at) }
+pub fn touch(at: Vec2) { @hand.touch(edit @world, at) }
 pub fn move(to: Vec2) { @hand.move(edit @world, to) }
 pub fn lift() { @hand.lift(edit @world) }
 pub fn withdraw() { @hand.withdraw() }

@@ -32,3 +32,13 @@ test "an old crate that's chosen stays for a while" {
   world.step(1, 1)
   expect world.following.id != old_id
 }
+
+test "a crate that's been chosen is still followed after the pointer has crossed the blanket" {
+  var world = World.new()
+  chosen = world.trade.stock.crates[9].id
+  world.follow(chosen)
+  world.point_at_blanket(4, 10)
+  expect world.twins()[0].id == world.blanket.rows[4].crate.id
+  world.stop_pointing()
+  expect world.twins()[0].id == chosen
+}

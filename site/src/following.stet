@@ -24,6 +24,9 @@ fn find(id: Int, stock: Stock, blanket: Blanket) -> Crate? {
 
 // Once both twins have been finished for a while, it moves on to another pair.
 pub fn Following.keep_up(edit self, stock: Stock, blanket: Blanket) {
+  // A crate is never given up while it's still on its way.
+  claim if stock.crates.any(crate => crate.id == old @id) { self == old self }
+
   ends = @pair(stock, blanket).map(crate => crate.hour())
   if stock.hour - max(ends.max() else 0, @since) < lingering_hours { return }
   if most_unlike_twin(stock) is some(id) { self = Following { id, since: stock.hour } }

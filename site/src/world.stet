@@ -144,6 +144,8 @@ pub fn World.is_sold(self, crate: Crate) -> Bool {
 // Traces the crate that a row of the blanket was knitted from. `stitch` is none on a rib or the
 // fringe.
 pub fn World.point_at_blanket(edit self, row: Int, stitch: Int?) {
+  // Looking changes nothing else, such as which pair is being followed.
+  claim identical(self, World { ..old self, study: @study })
   claim (@study is not none) == (0 <= row < @blanket.rows.size)
 
   // It traces that row's crate, and rings just the hour that the stitch was knitted from.
@@ -161,4 +163,8 @@ pub fn World.point_at_blanket(edit self, row: Int, stitch: Int?) {
   @study = Study { row, stripe: if shown is some(:hour(hour)) { hour } else { none }, crate }
 }
 
-pub fn World.stop_pointing(edit self) { @study = none }
+pub fn World.stop_pointing(edit self) {
+  claim identical(self, World { ..old self, study: none })
+
+  @study = none
+}

@@ -134,8 +134,13 @@ spec fn World.has_same_cargo(self, other: World) -> Bool {
 
 pub fn World.follow(edit self, id: Int) { @following = Following { id, since: @trade.stock.hour } }
 
-// The followed crate, and then its twin.
-pub fn World.twins(self) -> List<Crate> { @following.pair(@trade.stock, @blanket) }
+// The pair that the page shows. A crate that's being traced stands in for the followed one.
+pub fn World.shown(self) -> Following {
+  Following { ..@following, id: @study.map(study => study.crate.id) else @following.id }
+}
+
+// The shown crate, and then its twin.
+pub fn World.twins(self) -> List<Crate> { @shown().pair(@trade.stock, @blanket) }
 
 pub fn World.is_sold(self, crate: Crate) -> Bool {
   not crate.is_spoiled() and @trade.stock.crates.all(other => other.id != crate.id)
@@ -159,7 +164,6 @@ pub fn World.point_at_blanket(edit self, row: Int, stitch: Int?) {
   if not (0 <= row < @blanket.rows.size) { return @stop_pointing() }
   crate = copy @blanket.rows[row].crate
   shown = stitch.map(k => @blanket.rows[row].stitches[k])
-  @follow(crate.id)
   @study = Study { row, stripe: if shown is some(:hour(hour)) { hour } else { none }, crate }
 }
 

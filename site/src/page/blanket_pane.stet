@@ -24,6 +24,7 @@ pub view BlanketPane() {
         on.mount={@canvas = element}
         on.pointerdown={point(event)}
         on.pointermove={point(event)}
+        on.pointerup={session.follow_traced()}
         on.pointerleave={session.stop_pointing()}
         on.pointercancel={session.stop_pointing()}
       ></canvas>

@@ -83,6 +83,16 @@ test "pointing at a stitch traces its crate over the map, and names that hour" {
 
   tab.hover("Pause")
   expect tab.count(css(".traced")) == 0
+  expect tab.texts(css(".record b"))[0] == "Crate {world.following.id + 1}"
+
+  // A click keeps the row's crate on show.
+  tab.click("Pause")
+  tab.point_at(blanket_canvas(), x, y)
+  clicked = tab.texts(css(".record b"))
+  tab.pointer_down()
+  tab.pointer_up()
+  tab.hover("Pause")
+  expect tab.texts(css(".record b")) == clicked and clicked[0] != "Crate {world.following.id + 1}"
 }
 
 test "pointing at a stitch for a yard rings that hour's bead, and not the first of the coil" {

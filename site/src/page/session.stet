@@ -30,6 +30,10 @@ pub fn point_at_blanket(point: Vec2) {
   @world.point_at_blanket(row, stitch)
 }
 
+pub fn follow_traced() {
+  if @world.study is some(study) { @world.follow(study.crate.id) }
+}
+
 pub fn stop_pointing() { @world.stop_pointing() }
 
 pub fn take_up(tool: Tool) { @hand.take_up(tool) }

@@ -34,9 +34,9 @@ pub fn add_preview(edit sketch: Sketch, held: Hand, world: World, seconds: F32) 
   }
 }
 
-// A dressmaker's pin is stuck in each of the followed twins that's still on the map.
+// A dressmaker's pin is stuck in each of the shown twins that's still on the map.
 pub fn add_pins(edit sketch: Sketch, world: World) {
-  for k, id in [world.following.id, following.twin_of(world.following.id)] {
+  for k, id in [world.shown().id, following.twin_of(world.shown().id)] {
     berth = world.stacking.berths.get(id) else continue
     sketch.pose = Pose { at: berth.pose.at }
     sketch.stitch(vec2(2, -5), vec2(9, -22), 1.5, white, lift: 1.2)

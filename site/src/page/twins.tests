@@ -33,3 +33,22 @@ test "clicking a crate follows it, and sticks a pin in it" {
   expect tab.texts(css(".record p span"))[0] == "waiting at Sunnybank"
   expect difference(map_color(tab, berth.pose.at + vec2(9, -22)), 0x7b2fd0) < 40
 }
+
+test "a crate's forecast takes in the heat that's swept after it has left" {
+  set_time_limit(5m)
+  (tab, world) = (open_world(), World.new())
+  chosen = world.trade.stock.crates.first_where(crate => crate.whereabouts.trip()?.to == :larkhaven)
+    else panic("a truck is on its way there")
+  berth = world.stacking.berths.get(chosen.id) else panic("every crate has a berth")
+  tab.click("Follow")
+  drag_through(tab, [berth.pose.at])
+  expect tab.texts(css(".record p span"))[0] == "forecast to reach Larkhaven with 68%"
+
+  tab.click("Heat wave")
+  drag_through(tab, [vec2(280, 250), vec2(160, 130), vec2(280, 250)])
+  told = tab.texts(css(".record p span"))[0]
+  helpers.play(tab, 4.4)
+  expect tab.texts(css(".record p span"))[0] == "waiting at Larkhaven"
+  expect told
+    == "now forecast to reach Larkhaven with {tab.texts(css(".record strong"))[0]}, not 68%"
+}

@@ -1,5 +1,7 @@
+import shading { Vec2 }
 import ../rules/helpers { haul, spend }
 import ../rules/places { Trip }
+import ../world { World }
 
 expect [-30, 0, 1, 10, 11, 1000].map(percent) == ["0%", "0%", "1%", "1%", "2%", "100%"]
 expect moment(0) == "Day 1, 00:00" and moment(47) == "Day 2, 23:00"
@@ -25,6 +27,38 @@ test "a crate's fate is told from its trip to its end" {
   expect fate(crate, true) == "sold at Oxbow after 4 hours"
   spend(edit crate, [:hot; 31])
   expect fate(crate, false) == "spoiled at Oxbow after 35 hours"
+}
+
+type Change = heat | cold_room | thaw
+
+// What becomes of a crate that's out for delivery, if the climate is now left alone.
+fn what_happens(take world: World, id: Int, trip: Trip) -> Text {
+  world.step(F32(trip.left_at + trip.hours - world.trade.stock.hour), 1)
+  arrived = world.trade.stock.crates.first_where(crate => crate.id == id)
+    else return "to spoil before {trip.to.title}"
+  "to reach {trip.to.title} with {percent(arrived.freshness)}"
+}
+
+test "whatever is done to the climate, each crate's forecast is what then happens to it" {
+  var world = World.new()
+  world.step(each(0, 4, 47, 62, 79, 95), 1)
+  change = each(Change.all)
+  for truck in copy world.trade.trucks {
+    ahead = truck.route.point_after(F32(truck.hours_driven) + 1)
+    match change {
+      :heat => for _ in 0..9 { world.blow(ahead, Vec2.zero()) }
+      :cold_room => world.add_cold_room(ahead) catch _ { continue }
+      :thaw => _ = world.remove_cold_room(truck.route.point_after(F32(truck.route.hours)))
+    }
+  }
+
+  out = world.trade.stock.crates.filter(crate => crate.whereabouts is :delivery(_))
+  expect not out.is_empty()
+  for crate in out {
+    trip = crate.whereabouts.trip() else panic("it's on a truck")
+    told = fate(crate, false)
+    expect told.cut(',').0.replace("now ", "") == "forecast {what_happens(world, crate.id, trip)}"
+  }
 }
 
 expect dispatch(Dispatch { hour: 28, decisions: [], too_worn: 3 })

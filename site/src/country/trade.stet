@@ -75,6 +75,18 @@ pub fn Trade.is_connected(self, place: Place) -> Bool {
   @routes.any(route => route.from == place or route.to == place)
 }
 
+// The freshness that a crate on a truck will arrive with, if the climate is now left alone.
+pub fn Trade.outlook(self, crate: Crate) -> Int? {
+  claim every truck in @trucks {
+    if crate.whereabouts.trip() == truck.trip {
+      result == crate.freshness - truck.cost_ahead(@climate)
+    }
+  }
+
+  carrier = try @trucks.first_where(truck => crate.whereabouts.trip() == truck.trip)
+  crate.freshness - bands.cost(carrier.forecast(@climate))
+}
+
 // Lets an hour pass, and returns the crates that spoiled or were sold in it.
 pub fn Trade.pass_hour(edit self) -> List<Crate> {
   claim @stock.hour == old @stock.hour + 1 and identical(@climate, old @climate)

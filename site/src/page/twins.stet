@@ -15,14 +15,15 @@ pub view Twins() {
       "Picked together"<small>"at {first.farm.title}, {words.moment(first.picked_at)}"</small>
     </h2>
     for k, crate in @twins key k {
-      <Record crate={crate} is_sold={session.world.is_sold(crate)} is_twin={k == 1}/>
+      fate = words.fate(crate, session.world.is_sold(crate), session.world.trade.outlook(crate))
+      <Record crate={crate} fate={fate} is_twin={k == 1}/>
     }
   </section>
 }
 
-view Record(crate: Crate, is_sold: Bool, is_twin: Bool) {
+view Record(crate: Crate, fate: Str, is_twin: Bool) {
   <div class="record" class.twin={is_twin}>
-    <p><b>"Crate {crate.id + 1}"</b><span>{words.fate(crate, is_sold)}</span></p>
+    <p><b>"Crate {crate.id + 1}"</b><span>{fate}</span></p>
     <div class="bar" role="img" aria-label={crate.stripes.size.with_noun("stripe", "stripes")}>
       for k, stripe in crate.stripes key k {
         <Swatch band={stripe.band} style.width="{F64(stripe.band.rate) / 10.0}%"/>

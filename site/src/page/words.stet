@@ -20,17 +20,22 @@ pub fn place(whereabouts: Whereabouts) -> Text {
   }
 }
 
-// What's happening to a crate, or how it ended.
-pub fn fate(crate: Crate, is_sold: Bool) -> Text {
+// What's happening to a crate, or how it ended. `outlook` is what it's now forecast to arrive with.
+pub fn fate(crate: Crate, is_sold: Bool, outlook: Int?) -> Text {
   age = crate.stripes.size.with_noun("hour", "hours")
   if crate.is_spoiled() { return "spoiled {place(crate.whereabouts)} after {age}" }
   if is_sold { return "sold {place(crate.whereabouts)} after {age}" }
-  match (crate.whereabouts, crate.promised) {
-    (:delivery(trip), some(promised)) =>
-      "forecast to reach {trip.to.title} with {percent(promised)}"
-    (:haul(trip), _) => "on the road to {trip.to.title}"
+  match (crate.whereabouts, crate.promised, outlook) {
+    (:delivery(trip), some(promised), some(life)) => forecast(trip.to.title, promised, life)
+    (:haul(trip) | :delivery(trip), _, _) => "on the road to {trip.to.title}"
     else => "waiting {place(crate.whereabouts)}"
   }
+}
+
+fn forecast(shop: Str, promised: Int, life: Int) -> Text {
+  if life <= 0 { return "now forecast to spoil before {shop}" }
+  if percent(life) == percent(promised) { return "forecast to reach {shop} with {percent(life)}" }
+  "now forecast to reach {shop} with {percent(life)}, not {percent(promised)}"
 }
 
 pub fn dispatch(sent: Dispatch) -> Text {

@@ -21,12 +21,14 @@ test "a crate's fate is told from its trip to its end" {
   var crate = Crate.new(0, :redrow, -1)
   haul(edit crate, :eastgate, [:chilled])
   crate.send(Trip { from: :eastgate, to: :oxbow, left_at: 0, hours: 2 }, [:hot, :hot])
-  expect fate(crate, false) == "forecast to reach Oxbow with 94%"
+  expect fate(crate, false, 940) == "forecast to reach Oxbow with 94%"
+  expect fate(crate, false, 1) == "now forecast to reach Oxbow with 1%, not 94%"
+  expect fate(crate, false, 0) == "now forecast to spoil before Oxbow"
   spend(edit crate, [:hot, :hot])
   spend(edit crate, [:hot])
-  expect fate(crate, true) == "sold at Oxbow after 4 hours"
+  expect fate(crate, true, none) == "sold at Oxbow after 4 hours"
   spend(edit crate, [:hot; 31])
-  expect fate(crate, false) == "spoiled at Oxbow after 35 hours"
+  expect fate(crate, false, none) == "spoiled at Oxbow after 35 hours"
 }
 
 type Change = heat | cold_room | thaw
@@ -56,7 +58,7 @@ test "whatever is done to the climate, each crate's forecast is what then happen
   expect not out.is_empty()
   for crate in out {
     trip = crate.whereabouts.trip() else panic("it's on a truck")
-    told = fate(crate, false)
+    told = fate(crate, false, world.trade.outlook(crate))
     expect told.cut(',').0.replace("now ", "") == "forecast {what_happens(world, crate.id, trip)}"
   }
 }

@@ -1,4 +1,5 @@
-import shading { Vec2 }
+import shading { Vec2, vec2 }
+import ../country/routes { Route }
 import ../rules/helpers { haul, spend }
 import ../rules/places { Trip }
 import ../world { World }
@@ -65,3 +66,17 @@ test "whatever is done to the climate, each crate's forecast is what then happen
 
 expect dispatch(Dispatch { hour: 28, decisions: [], too_worn: 3 })
   == "Sent at 04:00, 3 too worn to go"
+
+fn with_a_ferry_to_far_point() -> World {
+  var world = World.new()
+  world.open_route(Route.drawn(:eastgate, [vec2(960, 330)], :far_point))
+  world
+}
+
+test "a depot says so when it holds crates back from a trip that they wouldn't survive" {
+  var world = with_a_ferry_to_far_point()
+  world.step(86, 1)
+  sent = world.trade.dispatches.get(:eastgate) else panic("it has sent")
+  expect sent.hour == world.trade.stock.hour and world.trade.stock.count_at(:depot(:eastgate)) == 6
+  expect sent.decisions.map(load) == ["21%", "6 wouldn't survive", "6 wouldn't survive"]
+}

@@ -80,3 +80,29 @@ test "a depot says so when it holds crates back from a trip that they wouldn't s
   expect sent.hour == world.trade.stock.hour and world.trade.stock.count_at(:depot(:eastgate)) == 6
   expect sent.decisions.map(load) == ["21%", "6 wouldn't survive", "6 wouldn't survive"]
 }
+
+test "through five heat waves, the reason that's given for each empty truck is the true one" {
+  var world = with_a_ferry_to_far_point(), unordered = 0, bare = 0, refused = 0
+  for _ in 0..24 * 30 {
+    world.step(1, 1)
+    for depot, sent in world.trade.dispatches {
+      if sent.hour != world.trade.stock.hour { continue }
+      kept = world.trade.stock.crates.filter(crate => crate.whereabouts == :depot(depot))
+      for decision in sent.decisions.filter(decision => decision.lives.is_empty()) {
+        if decision.seats == 0 {
+          expect load(decision) == "it ordered none"
+          unordered += 1
+        } else if kept.is_empty() {
+          expect load(decision) == "none to send"
+          bare += 1
+        } else {
+          expect kept.all(crate => crate.freshness <= decision.cost)
+          expect load(decision) == "{kept.size} wouldn't survive"
+          refused += 1
+        }
+      }
+    }
+  }
+
+  expect unordered > 5 and bare > 5 and refused > 5
+}

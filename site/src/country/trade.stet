@@ -17,8 +17,9 @@ pub const depot_room = 16
 const hours_between_hauls = 6
 const hours_between_dispatches = 8
 
-// What a depot decided for one of its trucks. `lives` has the freshness of each crate that it sent.
-pub data Decision { trip: Trip, cost: Int, seats: Int, lives: List<Int> }
+// What a depot decided for one of its trucks. `lives` has the freshness of each crate that it sent,
+// and `too_worn` counts those that stayed behind and wouldn't have survived this trip.
+pub data Decision { trip: Trip, cost: Int, seats: Int, lives: List<Int>, too_worn: Int }
 
 // `too_worn` counts the crates that the depot kept back since they'd have survived none of its
 // trips.
@@ -355,6 +356,7 @@ spec fn Trade.has_only_sent_from(self, place: Place, before: Trade) -> Bool {
 }
 
 fn Trade.report(self, depot: Place, offers: [Offer]) -> Dispatch {
+  stayed = @stock.crates.filter(crate => crate.whereabouts == depot.yard())
   decisions = offers.map(offer => {
     aboard = @stock.crates.filter(crate => crate.whereabouts == :delivery(offer.trip))
     Decision {
@@ -362,10 +364,10 @@ fn Trade.report(self, depot: Place, offers: [Offer]) -> Dispatch {
       cost: bands.cost(offer.forecast),
       seats: offer.seats,
       lives: aboard.map(crate => crate.freshness),
+      too_worn: stayed.count(crate => not offer.suits(crate)),
     }
   })
 
-  stayed = @stock.crates.filter(crate => crate.whereabouts == depot.yard())
   too_worn =
     stayed.count(crate => not offers.is_empty() and not offers.any(offer => offer.suits(crate)))
   Dispatch { hour: @stock.hour, decisions, too_worn }

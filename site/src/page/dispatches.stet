@@ -47,7 +47,7 @@ view Trucks(dispatch: Dispatch) {
   <data_table.Table
     table={@table}
     label="The depot's latest trucks"
-    empty="It has no route to a shop."
+    empty="It had no route to a shop then."
     cards={false}
     class="trucks"
   >

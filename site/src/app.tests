@@ -221,6 +221,21 @@ test "the world is kept, and drawn again, after the browser takes its GPU away" 
   expect difference(helpers.blanket_color(tab, 8, 5), 0xf8f0dc) < 70
 }
 
+test "a sweep that's let go while the GPU is away doesn't carry on" {
+  set_time_limit(5m)
+  (tab, field) = (open_world(), vec2(450, 370))
+  before = map_color(tab, field)
+  point_at(tab, vec2(690, 350))
+  tab.pointer_down()
+  tab.lose_gpu()
+  wait(3s)
+  tab.pointer_up()
+  wait(5s)
+  point_at(tab, field)
+  draw_a_frame(tab)
+  expect map_color(tab, field) == before
+}
+
 test "without a GPU, the page says what it needs" {
   expect open_tab("/").is_visible("This page needs a browser that has WebGPU.")
 }

@@ -236,6 +236,38 @@ test "a sweep that's let go while the GPU is away doesn't carry on" {
   expect map_color(tab, field) == before
 }
 
+test "whatever is held as the GPU goes has been let go when it comes back" {
+  set_time_limit(5m)
+  tab = open_world()
+  tab.click("Route")
+  words = tab.screen()
+  (x, y) = on_canvas(tab, land.point_of(:eastgate))
+  held = each("a line", "a finger", "a stitch")
+  match held {
+    "a line" => {
+      tab.point_at(map_canvas(), x, y)
+      tab.pointer_down()
+    }
+    "a finger" => tab.finger_down(map_canvas(), x, y, finger: 2)
+    else => tab.point_at(blanket_canvas(), 40.0, 40.0)
+  }
+
+  tab.lose_gpu()
+  wait(3s)
+  if held == "a line" { tab.pointer_up() }
+  if held == "a finger" { tab.finger_up(finger: 2) }
+  tab.hover("Pause")
+  wait(5s)
+
+  // Nothing follows the pointer, and one finger works the tools.
+  point_at(tab, land.point_of(:far_point))
+  expect tab.screen() == words
+  tab.click("Cold room")
+  tab.finger_down(map_canvas(), x, y)
+  tab.finger_up()
+  expect tab.has_text(css(".hint"), "You have 4 left.")
+}
+
 test "without a GPU, the page says what it needs" {
   expect open_tab("/").is_visible("This page needs a browser that has WebGPU.")
 }

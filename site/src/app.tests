@@ -230,7 +230,11 @@ test "a sweep that's let go while the GPU is away doesn't carry on" {
   tab.lose_gpu()
   wait(3s)
   tab.pointer_up()
-  wait(5s)
+
+  // The land is drawn just once, as the GPU comes back, so drawing has to be on by then.
+  tab.set_gpu_drawing(true)
+  expect test_tabs.becomes_true(5s, () => tab.count(map_canvas()) == 1)
+  draw_a_frame(tab)
   point_at(tab, field)
   draw_a_frame(tab)
   expect map_color(tab, field) == before

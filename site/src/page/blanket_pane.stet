@@ -21,7 +21,7 @@ pub view BlanketPane() {
       <canvas
         role="img"
         aria-label="A knitted blanket, with a row of colored stitches for each crate"
-        on.mount={@canvas = element}
+        on.mount={start_on(element)}
         on.pointerdown={point(event)}
         on.pointermove={point(event)}
         on.pointerup={session.follow_traced()}
@@ -31,6 +31,12 @@ pub view BlanketPane() {
     </div>
     <Key/>
   </aside>
+}
+
+// The canvas is taken down while there's no GPU, so the last one may have missed the pointer leaving.
+fn start_on(element: HTMLCanvasElement) {
+  @canvas = element
+  session.stop_pointing()
 }
 
 fn point(event: PointerEvent) {

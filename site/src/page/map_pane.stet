@@ -21,7 +21,7 @@ pub view MapPane() {
       role="img"
       aria-label="A quilted map of the country, with trucks carrying striped crates of berries"
       class="tool-{session.hand.tool.name}"
-      on.mount={@canvas = element}
+      on.mount={start_on(element)}
       on.pointerdown={touch_down(event)}
       on.pointermove={move(event)}
       on.pointerup={touch_up(event)}
@@ -42,6 +42,13 @@ pub view MapPane() {
       on.zoom={viewport.zoom_by(value)}
     />
   </div>
+}
+
+// The canvas is taken down while there's no GPU, so the last one may have missed a pointer lifting.
+fn start_on(element: HTMLCanvasElement) {
+  @canvas = element
+  @pointers = gestures.Pointers.new()
+  session.withdraw()
 }
 
 fn point_under(event: PointerEvent) -> Vec2 { viewport.in_country(event.x, event.y) }

@@ -91,6 +91,16 @@ test "a pinch changes nothing, with any tool, on a field, a road, a cold room or
   }
 }
 
+test "someone with only a keyboard can reach the map, and build a cold room" {
+  set_time_limit(5m)
+  tab = open_world()
+  tab.focus("How it works")
+  tab.press("tab")
+  expect tab.is_focused(helpers.map_canvas())
+  for key in ["3", "down", "enter"] { tab.press(key) }
+  expect tab.has_text(css(".hint"), "You have 4 left.")
+}
+
 test "the page fits a phone" {
   set_time_limit(5m)
   tab = open_world()

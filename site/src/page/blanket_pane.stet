@@ -33,7 +33,8 @@ pub view BlanketPane() {
   </aside>
 }
 
-// The canvas is taken down while there's no GPU, so the last one may have missed the pointer leaving.
+// The canvas is taken down while there's no GPU, so the last one may have missed the pointer
+// leaving.
 fn start_on(element: HTMLCanvasElement) {
   @canvas = element
   session.stop_pointing()

@@ -120,3 +120,30 @@ fn is_ringed(tab: BrowserTab, at: Vec2) -> Bool {
   around = List.filled_by(28, k => helpers.map_color(tab, at + direction(F32(k) / 28 * tau) * 13))
   around.count(color => difference(color, 0xffffff) < 120) >= 10
 }
+
+test "the arrows trace each stitch that the pointer can, and Enter follows its crate" {
+  set_time_limit(5m)
+  (tab, world) = (open_world(), World.new())
+  tab.focus(blanket_canvas())
+  for key in ["up", "left", "down", "down"] { tab.press(key) }
+  row = world.blanket.rows[2]
+  for stitch in row.stitches {
+    expect tab.texts(css(".record b"))[0] == "Crate {row.crate.id + 1}"
+    expect tab.texts(css(".traced"))
+      == if stitch is :hour(hour) {
+        ["{row.crate.stripes[hour].band.name}, {words.place(row.crate.stripes[hour].whereabouts)}"]
+      } else {
+        []
+      }
+
+    tab.press("right")
+  }
+
+  tab.press("enter")
+  for _ in 0..20 { tab.press("shift+down") }
+  (cross, blanket) = (tab.bounding_box(css(".knitting .cross")), tab.bounding_box(blanket_canvas()))
+  expect (cross.y + cross.height / 2.0 - blanket.y - blanket.height).abs() < 10.0
+  tab.press("tab")
+  expect tab.count(css(".traced")) == 0
+  expect tab.texts(css(".record b"))[0] == "Crate {row.crate.id + 1}"
+}

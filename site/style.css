@@ -35,6 +35,12 @@ canvas.tool-cold_room, canvas.tool-unpick, canvas.tool-follow { cursor: pointer;
 .note.flag { color: #372a35; background: #ffc36b; box-shadow: 0 1px 2px #0006; }
 .note.over-name { margin-top: -19px; }
 
+/* The keyboard's stand-in for the pointer, and the line that says how it's worked. */
+canvas:focus-visible { outline: 3px solid #ffc36b; outline-offset: -3px; }
+.cross { position: absolute; width: 19px; height: 19px; translate: -50% -50%; pointer-events: none; filter: drop-shadow(0 0 1px black) drop-shadow(0 0 1px black); background: linear-gradient(white 0 0) center / 100% 3px no-repeat, linear-gradient(white 0 0) center / 3px 100% no-repeat; }
+.note.keys { display: none; position: absolute; bottom: 8px; left: 8px; margin: 0; color: #372a35; background: #ffc36b; pointer-events: none; }
+canvas:focus-visible ~ .note.keys { display: block; }
+
 .status-line { grid-area: status; display: flex; flex-wrap: wrap; justify-content: space-between; gap: 0 16px; padding: 4px 16px; font-size: 13px; color: #f8f0dc; background: #1a2f49; }
 .status-line p { margin: 0; }
 .tally { color: #b4c3d4; }

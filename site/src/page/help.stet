@@ -57,6 +57,10 @@ pub view Help() {
         <b>"Try this. "</b>
         "Give Far Point a route, and then get sixty crates in a row to sell with an average of 75% of their life left."
       </p>
+      <p>
+        <b>"Without a pointer. "</b>
+        "Tab to the map or the blanket, and move with the arrows. Enter presses and lets go, and Escape gives up."
+      </p>
       <shortcuts.Sheet commands={commands}/>
       <button class="primary" on.click={@is_open = false}>"Back to the berries"</button>
     </dialog.Dialog>

@@ -1,6 +1,9 @@
-// The row of tools, and the line that says what the one in hand does.
+// The row of tools, the line that says what the one in hand does, and its reasons for refusing.
 import icons { Icon }
+import shading { Vec2 }
+import widgets/toasts
 import ../country/climate { most_cold_rooms }
+import ../country/routes
 import ../hand { Tool }
 import ./session
 
@@ -41,4 +44,41 @@ pub view Hint() {
       :follow => "Click a crate to follow it and its twin."
     }
   </p>
+}
+
+// These two work the tool in hand, and say why if it can't be used.
+pub fn press(at: Vec2, is_finger: Bool = false) {
+  (if is_finger { session.touch(at) } else { session.press(at) }) catch refusal {
+    match refusal {
+      hand.Miss(miss) => toasts.show(words_for_miss(miss))
+      climate.Refusal(reason) => toasts.show(words_for_cold_room(reason))
+    }
+  }
+}
+
+pub fn lift(at: Vec2) {
+  session.move(at)
+  session.lift() catch refusal {
+    match refusal {
+      hand.Miss(miss) => toasts.show(words_for_miss(miss))
+      routes.Refusal(reason) => toasts.show(words_for_route(reason))
+    }
+  }
+}
+
+table words_for_miss(miss: hand.Miss) -> Str {
+  :no_start          => "Start a route at a farm, a depot or a shop."
+  :no_end            => "Drag all the way to one of the ringed places."
+  :nothing_to_unpick => "There's no route or cold room there."
+}
+
+table words_for_cold_room(refusal: climate.Refusal) -> Str {
+  :none_left       => "All your cold rooms are in use. Click one to take it back."
+  :at_sea          => "A cold room needs dry land."
+  :already_chilled => "A cold room already reaches that spot."
+}
+
+table words_for_route(refusal: routes.Refusal) -> Str {
+  :wrong_kinds => "A route joins a farm to a depot, or a depot to a shop."
+  :too_long    => "No driver will take so long a route."
 }

@@ -35,6 +35,13 @@ pub fn zoom_by(scale: F64) {
   follow(Motion { x: F64(@size.x) / 2.0, y: F64(@size.y) / 2.0, scale })
 }
 
+// Moves the map just enough that this point is well inside the canvas, if it can be.
+pub fn bring_into_view(point: Vec2) {
+  pixel = on_canvas(point)
+  shift = (pixel.max(@size * 0.15).min(@size * 0.85) - pixel).to_f64()
+  follow(Motion { x: F64(@size.x) / 2.0, y: F64(@size.y) / 2.0, dx: shift.x, dy: shift.y })
+}
+
 // Where a point of the country is on the canvas, in the page's pixels.
 pub fn on_canvas(point: Vec2) -> Vec2 { (point - @camera.top_left) / @camera.size * @size }
 

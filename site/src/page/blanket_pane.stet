@@ -2,7 +2,11 @@
 import browser
 import shading { vec2 }
 import ../blanket { Verdict }
+import ../picture/loom
 import ../rules/bands { Band }
+import ../rules/knitting { stitches_a_stage }
+import ../rules/places { Stage }
+import ./keys
 import ./session
 import ./swatches { Swatch }
 import ./words
@@ -10,6 +14,11 @@ import ./words
 const headings = ["farm", "truck", "depot", "truck", "shop", "life left"]
 
 pub var canvas: HTMLCanvasElement? = none
+
+// The keyboard's cross is on this stitch, and this many rows below the needle.
+var stitch = 0
+var line = 0
+var is_cross_shown = false
 
 pub view BlanketPane() {
   <aside class="blanket dark" aria-label="The blanket">
@@ -19,15 +28,24 @@ pub view BlanketPane() {
     </div>
     <div class="knitting">
       <canvas
-        role="img"
+        role="application"
+        tabindex="0"
         aria-label="A knitted blanket, with a row of colored stitches for each crate"
         on.mount={start_on(element)}
         on.pointerdown={point(event)}
         on.pointermove={point(event)}
         on.pointerup={session.follow_traced()}
-        on.pointerleave={session.stop_pointing()}
-        on.pointercancel={session.stop_pointing()}
+        on.pointerleave={look_away()}
+        on.pointercancel={look_away()}
+        on.keydown={hear(event)}
+        on.blur={if @is_cross_shown { look_away() }}
       ></canvas>
+      <p class="note keys">"Arrows trace a stitch. Enter follows its crate."</p>
+      if @is_cross_shown {
+        // A margin's percentage is of the width, even at the top.
+        at = loom.point_of(@stitch, @line) * 100
+        <span class="cross" style.margin-left="{at.x}%" style.margin-top="{at.y}%"></span>
+      }
     </div>
     <Key/>
   </aside>
@@ -37,10 +55,34 @@ pub view BlanketPane() {
 // leaving.
 fn start_on(element: HTMLCanvasElement) {
   @canvas = element
+  look_away()
+}
+
+fn look_away() {
+  @is_cross_shown = false
   session.stop_pointing()
 }
 
+fn hear(event: KeyEvent) {
+  key = keys.take_from(event) else return
+  match key {
+    :step(across, down) => move_cross(across, down)
+    :press => if @is_cross_shown { session.follow_traced() } else { move_cross(0, 0) }
+    :escape => look_away()
+  }
+}
+
+fn move_cross(across: Int, down: Int) {
+  shown = @canvas else return
+  lowest = loom.last_line(F32(shown.client_height) / F32(max(shown.client_width, 1)))
+  @stitch = (@stitch + across).clamp(0, Stage.all.size * stitches_a_stage - 1)
+  @line = (@line + down).clamp(0, lowest)
+  @is_cross_shown = true
+  session.point_at_blanket(loom.point_of(@stitch, @line))
+}
+
 fn point(event: PointerEvent) {
+  @is_cross_shown = false
   session.point_at_blanket(vec2(F32(event.x), F32(event.y)) / F32(max(event.width, 1.0)))
 }
 

@@ -72,6 +72,17 @@ pub fn stitch_at(point: Vec2, behind: F32) -> (Int, Int?) {
   (row, if 0 <= column < columns { stitch_in(column) } else { none })
 }
 
+// The middle of a stitch, in widths of the canvas. `line` counts the rows down from the needle.
+pub fn point_of(stitch: Int, line: Int) -> Vec2 {
+  column = stitch / stitches_a_stage * panel + stitch % stitches_a_stage + 1
+  middle(F32(column), F32(line), 0) / width
+}
+
+// The lowest line that shows on a canvas of this height, which is measured in its widths.
+pub fn last_line(height: F32) -> Int {
+  max(((height * width - top) / row_height - 0.5).floor().to_int_clamped(), 0)
+}
+
 pub fn Loom.draw(edit self, canvas: HTMLCanvasElement, world: World) {
   blanket = world.blanket
   behind = world.rows_behind

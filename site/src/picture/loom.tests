@@ -13,6 +13,10 @@ test "a point in a stitch names that stitch, however far the needle is behind" {
   }
 }
 
+test "the keyboard's cross is on the stitch that it traces" {
+  for stitch in 0..35 { expect stitch_at(point_of(stitch, 9), 2.3) == (11, stitch) }
+}
+
 test "the margin and the fringe have no stitch" {
   expect stitch_at(middle(-1, 2, 0) / width, 0) == (2, none)
   expect stitch_at(middle(42, 2, 0) / width, 0) == (2, none)

@@ -3,7 +3,7 @@ import shading { Vec2 }
 import ./blanket { Blanket }
 import ./country/opening
 import ./country/routes { Route }
-import ./country/trade { Trade }
+import ./country/trade { Trade, without }
 import ./following { Following }
 import ./picture/farewells { Farewell }
 import ./picture/stacking { Stacking }
@@ -52,6 +52,8 @@ pub fn World.time(self) -> F64 { F64(@trade.stock.hour) + F64(@fraction) }
 
 // Moves the country on by `hours`, which took the viewer `seconds`.
 pub fn World.step(edit self, hours: F32, seconds: F32) {
+  claim @trade.has_same_works(old @trade)
+
   @fraction += hours
   while @fraction >= 1 {
     @fraction -= 1
@@ -99,30 +101,40 @@ fn World.pass_hour(edit self) {
 // These five are all that a visitor's tools can do to the trade. None touches a crate or a truck.
 pub fn World.open_route(edit self, take route: Route) {
   claim @has_same_cargo(old self) and identical(@trade.climate, old @trade.climate)
+  claim identical(@trade.routes, without(old @trade.routes, route.from, route.to) + [route])
 
   @trade.open_route(route)
 }
 
 pub fn World.close_route(edit self, from: Place, to: Place) {
   claim @has_same_cargo(old self) and identical(@trade.climate, old @trade.climate)
+  claim identical(@trade.routes, without(old @trade.routes, from, to))
 
   @trade.close_route(from, to)
 }
 
 pub fn World.add_cold_room(edit self, at: Vec2) {
-  claim @has_same_cargo(old self)
+  claim @has_same_cargo(old self) and identical(@trade.routes, old @trade.routes)
+  claim identical(@trade.climate.weather, old @trade.climate.weather)
+  claim if succeeds {
+    identical(@trade.climate.cold_rooms, old @trade.climate.cold_rooms + [at])
+  } else {
+    identical(@trade.climate.cold_rooms, old @trade.climate.cold_rooms)
+  }
 
   @trade.climate.add_cold_room(at)
 }
 
 pub fn World.remove_cold_room(edit self, at: Vec2) -> Bool {
-  claim @has_same_cargo(old self)
+  claim @has_same_cargo(old self) and identical(@trade.routes, old @trade.routes)
+  claim identical(@trade.climate.weather, old @trade.climate.weather)
 
   @trade.climate.remove_cold_room(at)
 }
 
 pub fn World.blow(edit self, at: Vec2, drift: Vec2) {
-  claim @has_same_cargo(old self)
+  claim @has_same_cargo(old self) and identical(@trade.routes, old @trade.routes)
+  claim identical(@trade.climate.cold_rooms, old @trade.climate.cold_rooms)
 
   time = @time()
   @trade.climate.weather.blow(at, drift, time)

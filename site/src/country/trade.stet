@@ -61,6 +61,7 @@ pub fn Trade.new() -> Trade { Trade {} }
 pub fn Trade.open_route(edit self, take route: Route) {
   // No crate and no truck is touched, even if it's on the route that this replaces.
   claim identical(self, Trade { ..old self, routes: @routes })
+  claim identical(@routes, without(old @routes, route.from, route.to) + [route])
 
   @close_route(route.from, route.to)
   @routes.push(route)
@@ -68,8 +69,13 @@ pub fn Trade.open_route(edit self, take route: Route) {
 
 pub fn Trade.close_route(edit self, from: Place, to: Place) {
   claim identical(self, Trade { ..old self, routes: @routes })
+  claim identical(@routes, without(old @routes, from, to))
 
   @routes.retain(route => (route.from, route.to) != (from, to))
+}
+
+pub spec fn without(routes: [Route], from: Place, to: Place) -> [Route] {
+  routes.filter(route => route.from != from or route.to != to)
 }
 
 pub fn Trade.is_connected(self, place: Place) -> Bool {
@@ -90,7 +96,7 @@ pub fn Trade.outlook(self, crate: Crate) -> Int? {
 
 // Lets an hour pass, and returns the crates that spoiled or were sold in it.
 pub fn Trade.pass_hour(edit self) -> List<Crate> {
-  claim @stock.hour == old @stock.hour + 1 and identical(@climate, old @climate)
+  claim @stock.hour == old @stock.hour + 1 and @has_same_works(old self)
   claim @stock.has_lost_just(result, old @stock)
 
   // A delivery sets off on course, in the climate as it is then, with all that a visitor has done
@@ -110,6 +116,11 @@ pub fn Trade.pass_hour(edit self) -> List<Crate> {
   finished = @finish_hour()
   @start_hour()
   finished
+}
+
+// All that a visitor has drawn, built or swept is just as it was.
+pub spec fn Trade.has_same_works(self, before: Trade) -> Bool {
+  identical(@routes, before.routes) and identical(@climate, before.climate)
 }
 
 // Whether the crates on this delivery will arrive as promised, if the climate is left alone.
@@ -138,7 +149,7 @@ spec fn Trade.has_kept_promises(self, before: Trade) -> Bool {
 // The trucks drive, every crate gets its stripe, the shops sell, and then the arrivals are
 // unloaded.
 fn Trade.finish_hour(edit self) -> List<Crate> {
-  claim @stock.hour == old @stock.hour + 1 and identical(@climate, old @climate)
+  claim @stock.hour == old @stock.hour + 1 and @has_same_works(old self)
   claim @stock.has_lost_just(result, old @stock)
   claim every trip: Trip {
     if (old self).is_on_course(trip) { @is_on_course(trip) }
@@ -336,7 +347,7 @@ fn Trade.dispatch(edit self, depot: Place) {
 // ones too, since a trip that has no truck yet counts as on course.
 spec fn Trade.has_only_set_off(self, before: Trade) -> Bool {
   @stock.hour == before.stock.hour
-    and identical(@climate, before.climate)
+    and @has_same_works(before)
     and @stock.has_lost_just([], before.stock)
     and (every crate in @stock.crates {
       if crate.whereabouts is :shop(_) { before.stock.crates.has(crate) }

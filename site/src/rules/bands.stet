@@ -28,6 +28,11 @@ pub fn Band.at(celsius: Int) -> Band {
 pub proof fn warmer_hours_cost_more(cooler: Int, warmer: Int) {
   claim Band.at(cooler).rate > 0
   claim if cooler <= warmer { Band.at(cooler).rate <= Band.at(warmer).rate }
+
+  // Heat does matter: between 4° and 36°, seven degrees more always costs more.
+  claim if cooler + 7 <= warmer and cooler < 36 and warmer > 4 {
+    Band.at(cooler).rate < Band.at(warmer).rate
+  }
 }
 
 // The freshness that these hours use between them.

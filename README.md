@@ -6,45 +6,55 @@ A quilted island, drawn in the browser by WebGPU, where berries go from farms to
 - **Draw routes** by hand. The line that you draw sets the journey time. Hills are slow but cool, and the sea takes a ferry.
 - **Place cold rooms,** at a yard or by a road, where trucks take on ice. You have eight.
 - **Follow two crates** that were picked together, and read what each depot last sent where.
-- **Point at the blanket** to trace a crate's hours over the map.
+- **Point at the blanket** to trace a crate's hours over the map, and click to follow it.
 
-Press `?` for the rest.
+Without a pointer, Tab to the map or the blanket, and use the arrows and Enter. Press `?` for the rest.
 
     stet run      # serves it at http://127.0.0.1:8080
     stet test     # runs the tests, some of them in Chromium
     stet prove    # proves the claims
+
+## Questions for the owner
+
+1. **Should a depot send a crate that can't last until its shop opens?** Today, to survive a trip is to arrive with any life at all. Over 120 days of the opening trade, 319 of the 3,132 crates sent spoiled on a shelf, 199 of them before it could have had a customer. The forecast could run on to the shop's first open hour, and those crates would then spoil at the depot and leave their seats to others.
+2. **Should a farm check the forecast too?** The brief only asks it of depots, so a farm loads its most worn crates whatever the trip. In those 120 days, 5 of 3,509 spoiled on the way to a depot.
+3. **Should a visit be saved?** Nothing is, so a reload loses the routes and cold rooms without warning, and starts on the same morning. They could be kept in the browser, with a button to start over.
+4. **Is "nearest" among the shops that have ordered?** It is here, by journey time, so when the near shop's shelf is full, the most worn crate goes to a far one. It could wait for the near one's next order.
 
 ## The rules
 
 These are **proved**, of the code in site/src/rules, which alone can change a crate or the counts, and of the trade, the trucks, the blanket and the world that use it. Each says where its proof stops.
 
 - **Freshness never rises.** Each hour lowers every crate's freshness and adds one stripe to its record. Loading, sending, unloading and selling change no crate's freshness.
-- **What a crate has lost is the sum of its recorded hours at their rates,** and a warmer hour never costs less than a cooler one. Which temperature it's given is only tested.
+- **What a crate has lost is the sum of its recorded hours at their rates,** and a warmer hour never costs less than a cooler one. Between 4° and 36°, seven degrees more always costs more. Which temperature it's given is only tested.
 - **A depot never sends a crate on a trip that it's forecast not to survive.** The forecast covers every hour of the trip, in the weather and the cold rooms as they are when the truck leaves, so it includes any heat that you've swept by then.
-- **The forecast comes true.** Unless the weather or the cold rooms are changed while its truck is out, no crate spoils on the way to a shop, and each arrives with just the freshness that was forecast. The forecast and the real trip share one formula for an hour on the road, and that formula is only tested.
+- **The forecast comes true.** Unless the weather or the cold rooms are changed while its truck is out, no crate spoils on the way to a shop, and each arrives with just the freshness that was forecast. If they are changed, the forecast for the rest of the trip is worked out afresh. The forecast and the real trip share one formula for an hour on the road, and that formula is only tested.
 - **A crate rides for all of its trip's hours,** and gets off where the trip ends, unless it spoils first. It only reaches a shop on a delivery, and never goes back a stage. Drawing or unpicking a route, placing a cold room and sweeping heat move no crate and no truck. How many hours a drawn line takes is only tested, except that it's from 1 to 36.
 - **The most worn go nearest.** A crate takes the shortest trip that it's forecast to survive, unless that truck is full of crates that are at least as worn. It only stays behind if every such truck is. No delivery gets more crates than it offers seats for. This is proved of the trucks that a depot offers. That it offers one on each route, and how many seats, is only tested. Farms load their most worn crates first, and shops sell theirs first.
 - **Every crate ends up sold or counted as spoiled,** and only once. The crates picked always equal those on the way, plus those sold, plus those spoiled. None is still on the way after 250 hours, and none is sold spoiled. That any are sold at all is only tested.
+- **Routes and cold rooms stay until you change them.** Time changes none, and nor does sweeping heat. Opening or closing a route touches no other, and a new cold room joins the rest. That taking one back leaves the rest, and which one a click means, are only tested.
 - **Each finished crate gets just one row,** wherever it ends, and no other crate gets one. The blanket keeps the newest 240.
 - **Squeezing a stage's hours into seven stitches hides no break.** Each stitch is the warmest of the hours that it stands for, and every hour has a stitch in its stage that's at least as warm.
-- **Pointing at a stitch picks that same hour,** of that row's crate. Finding the stitch under the pointer, and drawing the ring, are only tested.
+- **Pointing at a stitch picks that same hour,** of that row's crate, and doesn't change which crate you follow. Finding the stitch under the pointer, and drawing the ring, are only tested.
 
 The proofs say nothing about a call that panics. That each crate's place or truck has a temperature for the hour is **checked at run time**, as are indexes and sums.
 
 These are **only tested**.
 
 - Each crate is given the right temperature for where it is, each depot offers all its routes and reports what it did, and trucks and yards stay within their limits. country/audit.tests checks these hour by hour against a plain model, while routes, cold rooms and heat are changed at random. The model shares the air's formula and the routes' shapes with the code, and those have their own tests.
+- More heat never wipes out earlier heat. Beyond 120 gusts the most alike are merged, which can shift the edge of a thickly scribbled patch.
+- The tools, by mouse, by finger and by keyboard.
 - The timetable, what shops order, the blanket's verdict, and that twins are picked together.
 - All that's drawn and written. The page's tests open it with a GPU, and look in the picture for the land, buildings, roads, cold rooms, trucks, crates, heat, night, blanket and ring. That GPU is drawn in software, and the page hasn't been seen on a real one.
 
 ## What the brief left open
 
 - There are seven bands of temperature, and an hour uses from 0.4% to 7.5% of a crate's life. A crate's last hour is charged in full, so the sum stays exact, and the page shows 0%.
-- To survive a trip is to arrive with any life at all, so a crate may still spoil on the shelf. One that would survive no trip stays at its depot. If you change the weather or the cold rooms while a truck is out, its crates can still spoil on the road.
-- "Nearest" is by journey time, among the shops that have ordered. A worn crate takes a longer, colder road if the short one would kill it.
+- A crate that would survive no trip stays at its depot. If you change the weather or the cold rooms while a truck is out, its crates can still spoil on the road, and a followed crate's forecast says so.
+- A worn crate takes a longer, colder road if the short one would kill it.
 - Routes join a farm to a depot, or a depot to a shop. A truck finishes its trip even if its route is unpicked or redrawn.
 - A crate that spoils before it's delivered gets a row too, since it has the most to tell.
-- Nothing is saved. Each visit starts on the same morning.
+- A finger's heat waits until it lifts, moves or stays for 0.4 s, so that a pinch only zooms.
 
 ## The code
 

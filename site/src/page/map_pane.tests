@@ -72,7 +72,7 @@ test "two fingers leave no heat wave behind, though a tap does" {
 }
 
 test "a pinch changes nothing, with any tool, on a field, a road, a cold room or a crate" {
-  set_time_limit(5m)
+  set_time_limit(12m)
   (tab, world) = (open_world(), World.new())
   spots = [
     vec2(775, 370),

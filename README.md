@@ -14,12 +14,13 @@ Without a pointer, Tab to the map or the blanket, and use the arrows and Enter. 
     stet test     # runs the tests, some of them in Chromium
     stet prove    # proves the claims
 
-## Questions for the owner
+## What a depot sends
 
-1. **Should a depot send a crate that can't last until its shop opens?** Today, to survive a trip is to arrive with any life at all. Over 120 days of the opening trade, 319 of the 3,132 crates sent spoiled on a shelf, 199 of them before it could have had a customer. The forecast could run on to the shop's first open hour, and those crates would then spoil at the depot and leave their seats to others.
-2. **Should a farm check the forecast too?** The brief only asks it of depots, so a farm loads its most worn crates whatever the trip. In those 120 days, 5 of 3,509 spoiled on the way to a depot.
-3. **Should a visit be saved?** Nothing is, so a reload loses the routes and cold rooms without warning, and starts on the same morning. They could be kept in the browser, with a button to start over.
-4. **Is "nearest" among the shops that have ordered?** It is here, by journey time, so when the near shop's shelf is full, the most worn crate goes to a far one. It could wait for the near one's next order.
+A depot forecasts each trip, and then the wait on the shelf until the crate's first chance of a customer. Customers come on the hour, from 08:00 to 19:00, and never for a crate in the hour that it's unloaded, so the wait is from 1 to 13 hours. A crate may take a trip only if its life is more than the two will use together. Among those trips, the most worn go nearest, by journey time alone, and counting only the shops that have ordered. Farms don't check the forecast.
+
+## What the browser keeps
+
+Your routes and cold rooms are kept after each change to them, and a reload gives back just those, with the same hours for each route. Heat, crates and the clock aren't kept: every visit opens on Day 8, 09:00, with the same past, and your work is in force from then. Of two tabs, the one that was changed last is kept. If what's kept can't be read, or the tools would refuse any of it, the page opens as a first visit and says so. **Start over** asks, and then forgets it all.
 
 ## The rules
 

@@ -130,7 +130,7 @@ test "crates that a heat wave spoils leave a cloud of mold" {
   expect map_color(tab, over_yard).r > 170
 
   tab.click("Play")
-  expect test_tabs.becomes_true(20s, () => tab.texts(css(".spoiled b")) != ["28"])
+  expect test_tabs.becomes_true(20s, () => tab.texts(css(".spoiled b")) != ["24"])
   wait(800ms)
   draw_a_frame(tab)
   mold = map_color(tab, over_yard)

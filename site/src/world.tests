@@ -23,11 +23,11 @@ fn meets_challenge(edit world: World) -> Bool {
   false
 }
 
-test "the sixth farm stitch of crate 138 rings one of its 20th to 23rd hours" {
+test "the sixth farm stitch of crate 137 rings one of its 20th to 23rd hours" {
   var world = World.new()
   world.point_at_blanket(1, 5)
   study = world.study else panic("there's a second row")
-  expect study.crate.id + 1 == 138
+  expect study.crate.id + 1 == 137
   expect study.stripe is some(19..=22)
 }
 

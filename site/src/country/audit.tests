@@ -54,13 +54,7 @@ fn Audit.check_stripes(edit self, before: Trade, after: [Crate]) {
   }
 
   for place in Place.all {
-    at = vec2(F32(place.x), F32(place.y))
-    band = if is_by_cold_room(before.climate, at) {
-      Band.chilled
-    } else {
-      band_of(air(before.climate, at, hour))
-    }
-
+    band = band_in_yard(place, before.climate, hour)
     stripes[place.yard()] = Stripe { band, whereabouts: place.yard(), x: place.x, y: place.y }
   }
 
@@ -106,8 +100,11 @@ fn check_dispatch(trade: Trade, depot: Place, dispatch: Dispatch) {
   roads = trade.routes.filter(route => route.from == depot).sorted_by(route => route.hours)
   trips = roads.map(road => Trip { from: depot, to: road.to, left_at: hour, hours: road.hours })
   costs = roads.map(road => cost_of(road, trade.climate, hour))
+  waits = roads.map(road => cost_of_waiting(road.to, trade.climate, hour + road.hours))
+  needs = List.filled_by(roads.size, k => costs[k] + waits[k])
   expect dispatch.decisions.map(decision => decision.trip) == trips
   expect dispatch.decisions.map(decision => decision.cost) == costs
+  expect dispatch.decisions.map(decision => decision.wait_cost) == waits
 
   var loads = List.filled(trips.size, List<Int>()), too_worn = 0
   choosers = trade.stock.crates.filter(
@@ -117,14 +114,14 @@ fn check_dispatch(trade: Trade, depot: Place, dispatch: Dispatch) {
   for crate in choosers.sorted_by(crate => crate.freshness) {
     open = List
       .filled_by(trips.size, k => k)
-      .filter(k => costs[k] < crate.freshness and loads[k].size < dispatch.decisions[k].seats)
+      .filter(k => needs[k] < crate.freshness and loads[k].size < dispatch.decisions[k].seats)
     if open.first() is some(k) {
       loads[k].push(crate.freshness)
       expect crate.whereabouts == :delivery(trips[k])
         and crate.promised == crate.freshness - costs[k]
     } else {
       expect crate.whereabouts == :depot(depot)
-      if costs.min() is some(least) and least >= crate.freshness { too_worn += 1 }
+      if needs.min() is some(least) and least >= crate.freshness { too_worn += 1 }
     }
   }
 
@@ -139,6 +136,21 @@ fn cost_of(route: Route, climate: Climate, hour: Int) -> Int {
   }
 
   cost
+}
+
+// A crate stands for an hour, and goes on standing until the clock shows from 08:00 to 19:00.
+fn cost_of_waiting(shop: Place, climate: Climate, unloaded_at: Int) -> Int {
+  var hour = unloaded_at, cost = 0
+  loop {
+    cost += rates[Int(band_in_yard(shop, climate, hour))]
+    hour += 1
+    if hour % 24 is 8..=19 { return cost }
+  }
+}
+
+fn band_in_yard(place: Place, climate: Climate, hour: Int) -> Band {
+  at = vec2(F32(place.x), F32(place.y))
+  if is_by_cold_room(climate, at) { :chilled } else { band_of(air(climate, at, hour)) }
 }
 
 fn check_limits(trade: Trade) {

@@ -1,6 +1,7 @@
 // All that decides a crate's temperature: the weather, and the cold rooms that keep it off.
 import shading { Vec2 }
 import ../rules/bands { Band }
+import ../rules/places { Trip }
 import ./land
 import ./weather { Weather }
 
@@ -46,4 +47,9 @@ pub fn Climate.air(self, at: Vec2, hour: Int) -> Int {
 // The band of a crate that stands at this point for this hour.
 pub fn Climate.band_at(self, at: Vec2, hour: Int) -> Band {
   if @is_chilled(at) { :chilled } else { Band.at(@air(at, hour)) }
+}
+
+// The band of each hour that a delivery's crates will spend at the shop before a customer can come.
+pub fn Climate.wait_after(self, trip: Trip) -> List<Band> {
+  List.filled_by(trip.hours_of_wait(), k => @band_at(land.point_of(trip.to), trip.arrives_at() + k))
 }

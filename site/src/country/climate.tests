@@ -18,3 +18,10 @@ test "a cold room needs dry land that isn't chilled already, and there are only 
   expect climate.remove_cold_room(vec2(300, 300))
   expect climate.add_cold_room(vec2(360, 310)) fails Refusal.already_chilled
 }
+
+test "a crate that's unloaded at 19:00, in a shop with a cold room, uses 5.2% as it waits" {
+  var climate = Climate.new()
+  climate.add_cold_room(land.point_of(:millford))
+  wait = climate.wait_after(Trip { from: :crossways, to: :millford, left_at: 14, hours: 5 })
+  expect wait.size == 13 and bands.cost(wait) == 52
+}

@@ -5,6 +5,7 @@ import ../rules/bands
 import ../rules/crate { Crate, Stripe }
 import ../rules/matching { Offer }
 import ../rules/places { Place, Trip, Whereabouts }
+import ../rules/shop_hours
 import ../rules/stock { Stock }
 import ./climate { Climate }
 import ./land
@@ -17,12 +18,20 @@ pub const depot_room = 16
 const hours_between_hauls = 6
 const hours_between_dispatches = 8
 
-// What a depot decided for one of its trucks. `lives` has the freshness of each crate that it sent,
-// and `too_worn` counts those that stayed behind and wouldn't have survived this trip.
-pub data Decision { trip: Trip, cost: Int, seats: Int, lives: List<Int>, too_worn: Int }
+// What a depot decided for one of its trucks. `cost` is the freshness that the trip will use, and
+// `wait_cost` what the wait for a customer will. `lives` has the freshness of each crate that it
+// sent, and `too_worn` counts those that stayed behind and wouldn't have lasted through both.
+pub data Decision {
+  trip: Trip,
+  cost: Int,
+  wait_cost: Int,
+  seats: Int,
+  lives: List<Int>,
+  too_worn: Int,
+}
 
-// `too_worn` counts the crates that the depot kept back since they'd have survived none of its
-// trips.
+// `too_worn` counts the crates that the depot kept back since none of its trips would have got them
+// to a customer.
 pub data Dispatch { hour: Int, decisions: List<Decision>, too_worn: Int }
 
 // `dispatches` has each depot's latest.
@@ -265,9 +274,11 @@ fn serve_customers(edit stock: Stock) -> List<Crate> {
   sold
 }
 
-// Shops are open from eight to eight. Customers come at random, but the same way on every visit.
+// Customers come at random, but the same way on every visit.
 fn has_customer(place: Place, hour: Int) -> Bool {
-  place.kind == :shop and 8 <= hour % 24 < 20 and random(hour * Place.all.size + Int(place)) < 0.68
+  place.kind == :shop
+    and shop_hours.is_open(hour)
+    and random(hour * Place.all.size + Int(place)) < 0.68
 }
 
 // Each place keeps its own timetable, so that the trucks don't all leave at once.
@@ -334,6 +345,7 @@ fn Trade.dispatch(edit self, depot: Place) {
     offers.push(Offer {
       trip: truck.trip,
       forecast: truck.forecast(@climate),
+      wait: @climate.wait_after(truck.trip),
       seats: @order(truck.route),
     })
   }
@@ -373,6 +385,7 @@ fn Trade.report(self, depot: Place, offers: [Offer]) -> Dispatch {
     Decision {
       trip: offer.trip,
       cost: bands.cost(offer.forecast),
+      wait_cost: bands.cost(offer.wait),
       seats: offer.seats,
       lives: aboard.map(crate => crate.freshness),
       too_worn: stayed.count(crate => not offer.suits(crate)),

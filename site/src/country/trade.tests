@@ -24,6 +24,67 @@ test "left alone through two heat waves, every crate arrives just as its depot f
   expect trade.stock.spoiled > 0
 }
 
+// Whether the clock struck an hour from 08:00 to 19:00 while it was on a shelf, and unspoiled.
+fn had_a_chance(crate: Crate) -> Bool {
+  var freshness = 1000
+  for k, stripe in crate.stripes {
+    freshness -= stripe.band.rate
+    is_open = (crate.picked_at + k + 1) % 24 is 8..=19
+    if stripe.whereabouts is :shop(_) and is_open and freshness > 0 { return true }
+  }
+
+  false
+}
+
+test "left alone for a month, every crate that's sent lasts until a customer can come" {
+  var trade = opening.trade()
+  if each(false, true) {
+    for shop in Place.all { _ = trade.suffer(:open(:eastgate, shop)) }
+  }
+
+  sent = trade.run(24 * 30).filter(crate => crate.promised is not none)
+  expect sent.size > 600 and sent.all(had_a_chance)
+}
+
+fn Trade.run_until(edit self, day: Int, hour: Int) { _ = @run((day - 1) * 24 + hour - @stock.hour) }
+
+fn Trade.counts(self) -> (Int, Int, Int, Int) {
+  (@stock.picked, @stock.crates.size, @stock.sold, @stock.spoiled)
+}
+
+test "the counts on the opening morning, and thirty days later" {
+  var trade = opening.trade()
+  trade.run_until(8, 9)
+  expect trade.counts() == (238, 60, 154, 24)
+  trade.run_until(38, 9)
+  expect trade.counts() == (1114, 59, 872, 183)
+}
+
+// What Eastgate sends at 15:00 on this day if it's left alone, and the lives of those that stay.
+fn eastgate_on(day: Int) -> (Dispatch, List<Int>) {
+  var trade = opening.trade()
+  trade.run_until(day, 15)
+  sent = trade.dispatches.get(:eastgate) else panic("it has sent")
+  expect sent.hour == trade.stock.hour
+  stayed = trade.stock.crates.filter(crate => crate.whereabouts == :depot(:eastgate))
+  (sent, stayed.map(crate => crate.freshness))
+}
+
+test "on Day 8, Eastgate keeps a crate that's too worn, and one whose only truck is full" {
+  (sent, stayed) = eastgate_on(8)
+  expect sent.decisions.map(truck => (truck.trip.to, truck.cost, truck.wait_cost, truck.lives))
+    == [(:oxbow, 117, 131, [266, 278, 278]), (:saltmarsh, 166, 134, [321, 347, 361])]
+  expect stayed[..2] == [196, 290]
+  expect sent.too_worn == 1 and sent.decisions.map(truck => truck.too_worn) == [1, 2]
+}
+
+test "on Day 11, Eastgate keeps eleven from a hot night, and one that has exactly what's needed" {
+  (sent, stayed) = eastgate_on(11)
+  expect sent.decisions.map(truck => (truck.trip.to, truck.cost, truck.wait_cost, truck.lives))
+    == [(:oxbow, 117, 316, [504, 504, 511]), (:saltmarsh, 177, 339, [573])]
+  expect sent.too_worn == 11 and stayed[11..] == [516]
+}
+
 fn Trade.heat_the_way_to_far_point(edit self) {
   for x in 0..100 {
     @climate.weather.blow(vec2(350 + F32(x) * 5, 330 - F32(x) * 2), Vec2.zero(), F64(@stock.hour))
@@ -181,7 +242,12 @@ test "in settled weather the most worn go nearest, and in a heat wave some are t
     for _, dispatch in trade.dispatches {
       kept_back += dispatch.too_worn
       lives = dispatch.decisions.flat_map(decision => decision.lives)
-      if lives.any(life => dispatch.decisions.any(decision => life <= decision.cost)) { continue }
+      if lives.any(
+        life => dispatch.decisions.any(decision => life <= decision.cost + decision.wait_cost)
+      ) {
+        continue
+      }
+
       expect lives == lives.sorted()
       if lives.min() != lives.max() { compared += 1 }
     }

@@ -50,9 +50,9 @@ test "the blanket's headings, verdict and key say what it shows" {
   expect (above_stitch - on_blanket(tab, 20, 0).0).abs() < 4.0
 
   sold = World.new().blanket.rows[..60].map(row => row.crate.freshness).filter(life => life > 0)
-  expect sold.size == 55 and 530 < sold.sum() / 55 <= 540
+  expect sold.size == 55 and 500 < sold.sum() / 55 <= 510
   expect tab.texts(css(".verdict p")) == [
-    "Of the last 60, 5 spoiled. The rest sold with 54% of their life left. The chill broke most at Redrow.",
+    "Of the last 60, 5 spoiled. The rest sold with 51% of their life left. The chill broke most at Redrow.",
   ]
   expect tab.texts(css(".key b")) == ["0.4%", "0.7%", "1.2%", "1.9%", "3.0%", "4.8%", "7.5%"]
 }
@@ -103,7 +103,7 @@ test "pointing at a stitch for a yard rings that hour's bead, and not the first 
   (x, y) = on_blanket(tab, 6, 1)
   tab.point_at(blanket_canvas(), x, y)
   helpers.draw_a_frame(tab)
-  expect tab.texts(css(".record b"))[0] == "Crate 138"
+  expect tab.texts(css(".record b"))[0] == "Crate 137"
   expect tab.texts(css(".traced")) == ["chilled, at Highcane"]
 
   spots = beads.strung(world.blanket.rows[1].crate.stripes)

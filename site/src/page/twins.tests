@@ -8,12 +8,12 @@ with test_tabs
 test "the page opens on two twins, with a stripe for each hour and a bar for the life that's left" {
   set_time_limit(5m)
   (tab, twins) = (open_world(), World.new().twins())
-  expect tab.texts(css(".twins small")) == ["at Highcane, Day 6, 06:00"]
-  expect tab.texts(css(".record p span")) == ["waiting at Saltmarsh", "waiting at Eastgate"]
+  expect tab.texts(css(".twins small")) == ["at Highcane, Day 6, 03:00"]
+  expect tab.texts(css(".record p span")) == ["waiting at Saltmarsh", "waiting at Saltmarsh"]
   expect tab.texts(css(".record strong")) == twins.map(crate => words.percent(crate.freshness))
 
-  // They were picked 51 hours ago.
-  expect tab.count(css(".twin .swatch")) == 51
+  // They were picked 54 hours ago.
+  expect tab.count(css(".twin .swatch")) == 54
   share =
     tab.bounding_box(css(".twin .life")).width / (tab.bounding_box(css(".twin .bar")).width - 4.0)
   expect (share * 1000.0 - F64(twins[1].freshness)).abs() < 5.0

@@ -21,7 +21,7 @@ test "the verdict makes sense when everything sells, and when nothing does" {
 test "a crate's fate is told from its trip to its end" {
   var crate = Crate.new(0, :redrow, -1)
   haul(edit crate, :eastgate, [:chilled])
-  crate.send(Trip { from: :eastgate, to: :oxbow, left_at: 0, hours: 2 }, [:hot, :hot])
+  crate.send(Trip { from: :eastgate, to: :oxbow, left_at: 0, hours: 2 }, [:hot, :hot], [:hot; 6])
   expect fate(crate, false, 940) == "forecast to reach Oxbow with 94%"
   expect fate(crate, false, 1) == "now forecast to reach Oxbow with 1%, not 94%"
   expect fate(crate, false, 0) == "now forecast to spoil before Oxbow"
@@ -77,8 +77,8 @@ test "a depot says so when it holds crates back from a trip that they wouldn't s
   var world = with_a_ferry_to_far_point()
   world.step(86, 1)
   sent = world.trade.dispatches.get(:eastgate) else panic("it has sent")
-  expect sent.hour == world.trade.stock.hour and world.trade.stock.count_at(:depot(:eastgate)) == 6
-  expect sent.decisions.map(load) == ["21%", "6 wouldn't survive", "6 wouldn't survive"]
+  expect sent.hour == world.trade.stock.hour and world.trade.stock.count_at(:depot(:eastgate)) == 4
+  expect sent.decisions.map(load) == ["4 wouldn't survive", "4 wouldn't survive", "it ordered none"]
 }
 
 test "through five heat waves, the reason that's given for each empty truck is the true one" {
@@ -96,7 +96,7 @@ test "through five heat waves, the reason that's given for each empty truck is t
           expect load(decision) == "none to send"
           bare += 1
         } else {
-          expect kept.all(crate => crate.freshness <= decision.cost)
+          expect kept.all(crate => crate.freshness <= decision.cost + decision.wait_cost)
           expect load(decision) == "{kept.size} wouldn't survive"
           refused += 1
         }

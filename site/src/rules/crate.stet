@@ -61,7 +61,10 @@ pub fn Crate.is_at_end_of_trip(self) -> Bool {
 
 pub fn Crate.is_spoiled(self) -> Bool { @freshness <= 0 }
 
-pub fn Crate.would_survive(self, forecast: [Band]) -> Bool { @freshness > bands.cost(forecast) }
+// Whether it would still be unspoiled after these hours on the road, and these on the shelf.
+pub fn Crate.would_survive(self, forecast: [Band], wait: [Band]) -> Bool {
+  @freshness > bands.cost(forecast) + bands.cost(wait)
+}
 
 // Adds a stripe for the hour that has just passed. Nothing else changes a crate's freshness.
 pub fn Crate.age(edit self, stripe: Stripe) {
@@ -85,12 +88,13 @@ pub fn Crate.load(edit self, trip: Trip) {
 }
 
 // Puts it on a truck that's leaving its depot now. Each caller has to prove that it's forecast to
-// survive all of the trip.
-pub fn Crate.send(edit self, trip: Trip, forecast: [Band]) {
+// survive all of the trip, and all of the wait for its first chance of a customer.
+pub fn Crate.send(edit self, trip: Trip, forecast: [Band], wait: [Band]) {
   proved require trip.from.kind == :depot
     and @whereabouts == :depot(trip.from)
     and trip.left_at == @hour()
-  proved require forecast.size == trip.hours and @would_survive(forecast)
+  proved require forecast.size == trip.hours and wait.size == trip.hours_of_wait()
+  proved require @would_survive(forecast, wait)
   claim @whereabouts == :delivery(trip)
     and @promised == @freshness - forecast.sum(band => band.rate)
   claim @freshness == old @freshness and @stripes == old @stripes

@@ -15,8 +15,9 @@ test "a crate is spoiled as soon as nothing is left" {
   expect lived_through([:chilled; 250]).is_spoiled()
 }
 
-test "a trip that would use exactly what's left isn't survived" {
-  crate = lived_through([:chilled; 248])
-  expect crate.would_survive([:cool])
-  expect not crate.would_survive([:chilled, :chilled])
+test "a trip and a wait that would use exactly what's left aren't survived" {
+  crate = lived_through([:chilled; 247])
+  expect crate.would_survive([:cool], [:chilled])
+  expect not crate.would_survive([:chilled, :chilled], [:chilled])
+  expect not crate.would_survive([:chilled], [:chilled, :chilled])
 }

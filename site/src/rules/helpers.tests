@@ -22,11 +22,13 @@ pub fn worn_by(mild_hours: Size, depot: Place = :crossways) -> Crate {
   crate
 }
 
-// A truck from Crossways, whose every hour is forecast to be in one band.
+// A truck from Crossways, whose every hour is forecast to be in one band. Its shop is chilled.
 pub fn offer(to: Place, hours: Size, band: Band, seats: Size, left_at: Int = 0) -> Offer {
+  trip = Trip { from: :crossways, to, left_at, hours }
   Offer {
-    trip: Trip { from: :crossways, to, left_at, hours },
+    trip,
     forecast: List.filled(hours, band),
+    wait: List.filled(trip.hours_of_wait(), Band.chilled),
     seats,
   }
 }

@@ -3,9 +3,11 @@ import ./bands { Band }
 import ./crate { Crate }
 import ./places { Place, Trip }
 
-// A truck that's about to leave. `forecast` has the band that's expected for each hour of its trip.
-// `seats` is how many crates it can take.
-pub data Offer { trip: Trip, forecast: List<Band>, seats: Size } where forecast.size == trip.hours
+// A truck that's about to leave. `forecast` has the band that's expected for each hour of its trip,
+// and `wait` for each hour on the shelf until a customer can come. `seats` is how many crates it
+// can take.
+pub data Offer { trip: Trip, forecast: List<Band>, wait: List<Band>, seats: Size }
+  where forecast.size == trip.hours and wait.size == trip.hours_of_wait()
 
 pub spec fn is_most_worn_first(crates: [Crate]) -> Bool {
   every later in 0..crates.size {
@@ -13,21 +15,22 @@ pub spec fn is_most_worn_first(crates: [Crate]) -> Bool {
   }
 }
 
-// Whether this truck would get this crate to its shop unspoiled, from where the crate is now.
+// Whether this truck would get this crate to a customer unspoiled, from where the crate is now.
 pub fn Offer.suits(self, crate: Crate) -> Bool {
   spec left_on_arrival = crate.freshness - @forecast.sum(band => band.rate)
-  claim result == (crate.whereabouts == :depot(@trip.from) and left_on_arrival > 0)
+  claim result
+    == (crate.whereabouts == :depot(@trip.from) and left_on_arrival > @wait.sum(band => band.rate))
 
-  crate.whereabouts == :depot(@trip.from) and crate.would_survive(@forecast)
+  crate.whereabouts == :depot(@trip.from) and crate.would_survive(@forecast, @wait)
 }
 
 // The position of the offer that each crate takes, or none for a crate that stays where it is. The
-// most worn crate chooses first, and takes the shortest trip that it's forecast to survive.
+// most worn crate chooses first, and takes the shortest trip that suits it, however long the wait.
 pub fn match_crates(crates: [Crate], offers: [Offer]) -> List<Int?> {
   proved require is_most_worn_first(crates)
   claim result.size == crates.size
 
-  // A crate only goes on a trip that it's forecast to survive.
+  // A crate only goes on a trip that it's forecast to survive, along with the wait after it.
   claim every i, choice in result {
     if choice is some(k) { 0 <= k < offers.size and offers[k].suits(crates[i]) }
   }

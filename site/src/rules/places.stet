@@ -1,4 +1,5 @@
 // The country's farms, depots and shops, and the five stages of a crate's way through them.
+import ./shop_hours
 
 pub type Kind = farm | depot | shop
 
@@ -27,6 +28,11 @@ pub fn supplies(from: Place, to: Place) -> Bool {
 // as it leaves, whatever becomes of the route.
 pub data Trip { from: Place, to: Place, left_at: Int, hours: Int }
   where supplies(from, to) and hours > 0
+
+pub fn Trip.arrives_at(self) -> Int { @left_at + @hours }
+
+// How long a delivery's crates then wait on the shelf for their first chance of a customer.
+pub fn Trip.hours_of_wait(self) -> Int { shop_hours.first_chance(@arrives_at()) - @arrives_at() }
 
 pub type Whereabouts = farm(Place) | haul(Trip) | depot(Place) | delivery(Trip) | shop(Place)
 

@@ -152,7 +152,8 @@ pub fn Stock.dispatch(edit self, offers: [Offer]) {
   claim every i, before in old @crates {
     if chosen[i] is some(k) {
       @crates[i].whereabouts == :delivery(offers[k].trip)
-        and before.freshness > offers[k].forecast.sum(band => band.rate)
+        and before.freshness
+          > offers[k].forecast.sum(band => band.rate) + offers[k].wait.sum(band => band.rate)
         and @crates[i].promised == before.freshness - offers[k].forecast.sum(band => band.rate)
     } else {
       identical(@crates[i], before)
@@ -160,7 +161,9 @@ pub fn Stock.dispatch(edit self, offers: [Offer]) {
   }
 
   for i, choice in matching.match_crates(@crates, offers) {
-    if choice is some(k) { @crates[i].send(offers[k].trip, offers[k].forecast) }
+    if choice is some(k) {
+      @crates[i].send(offers[k].trip, offers[k].forecast, offers[k].wait)
+    }
   }
 }
 

@@ -83,13 +83,13 @@ canvas:focus-visible ~ .note.keys { display: block; }
     #fffaf0;
 }
 
-.dispatches { position: relative; flex: 0 1 360px; min-width: 0; height: 126px; }
+.dispatches { position: relative; flex: 0 1 380px; min-width: 0; height: 126px; }
 .dispatches [role="tablist"] { margin: 0; gap: 12px; }
 .dispatches [role="tab"] { min-height: 0; height: 26px; padding: 0; font: italic 700 15px var(--font-heading); }
 .dispatches [role="tabpanel"] { margin: 0; padding: 0; }
 .dispatches .when { position: absolute; top: 5px; right: 0; margin: 0; font-size: 11.5px; color: var(--muted-foreground); }
 .dispatches .trucks { --row-background: var(--linen); max-height: 100px; border: 0; border-radius: 0; background: none; }
-.dispatches :is(th, td) { height: 24px; padding: 0 6px; font-size: 12px; background: var(--linen); }
+.dispatches :is(th, td) { height: 24px; padding: 0 3px; font-size: 12px; background: var(--linen); }
 
 .help { width: 660px; max-width: calc(100vw - 24px); background: var(--linen); }
 .help h2 { font: italic 700 22px var(--font-heading); color: #a3183f; outline: none; }

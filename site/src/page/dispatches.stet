@@ -1,5 +1,5 @@
-// What each depot last decided: which crates went to which shop, and what the trip was forecast to
-// cost.
+// What each depot last decided: which crates went to which shop, and what the trip and the wait for
+// a customer were forecast to use. The figures aren't rounded, so that they can be added up.
 import fields
 import extra/data_table
 import widgets/tabs
@@ -10,7 +10,7 @@ import ./words
 
 const depots = Place.all.filter(place => place.kind == :depot)
 
-data Line { shop: Text, hours: Int, cost: Int, sent: Text }
+data Line { shop: Text, hours: Int, cost: Int, wait_cost: Int, sent: Text }
 Line is fields.Fields
 
 pub view Dispatches() {
@@ -38,7 +38,8 @@ view Trucks(dispatch: Dispatch) {
   live columns = [
     data_table.column("shop", "Shop", sortable: false),
     data_table.column("hours", "Trip", sortable: false),
-    data_table.column("cost", "Will use", sortable: false),
+    data_table.column("cost", "Trip uses", sortable: false),
+    data_table.column("wait_cost", "Wait uses", sortable: false),
     data_table.column("sent", "Life left in crates sent", sortable: false),
   ]
   live table = data_table.table(dispatch.decisions.map(line_for), line => line.shop, @columns)
@@ -54,7 +55,8 @@ view Trucks(dispatch: Dispatch) {
     view cell(line, field) {
       match field {
         "hours" => "{line.hours} h"
-        "cost" => "{words.percent(line.cost)}"
+        "cost" => "{words.tenths_of_percent(line.cost)}"
+        "wait_cost" => "{words.tenths_of_percent(line.wait_cost)}"
         else => "{@table.cell_text(line, field)}"
       }
     }
@@ -66,6 +68,7 @@ fn line_for(decision: Decision) -> Line {
     shop: decision.trip.to.title,
     hours: decision.trip.hours,
     cost: decision.cost,
+    wait_cost: decision.wait_cost,
     sent: words.load(decision),
   }
 }

@@ -9,14 +9,28 @@ test "each depot lists its latest trucks, nearest shop first" {
   set_time_limit(5m)
   tab = open_world()
   expect tab.texts(css(".when")) == ["Sent at 04:00"]
-  expect tab.texts(css(".trucks td")).chunks(4).map(cells => cells.join(" | ")) == [
-    "Millford | 5 h | 3% | 72%",
-    "Fellhead | 8 h | 6% | 72%, 76%",
-    "Larkhaven | 9 h | 9% | 76%, 79%, 81%",
+  expect tab.texts(css(".trucks th"))
+    == ["Shop", "Trip", "Trip uses", "Wait uses", "Life left in crates sent"]
+  expect tab.texts(css(".trucks td")).chunks(5).map(cells => cells.join(" | ")) == [
+    "Millford | 5 h | 2.9% | 0.4% | 71.5%",
+    "Fellhead | 8 h | 5.3% | 1.9% | 71.5%, 75.5%",
+    "Larkhaven | 9 h | 8.4% | 1.9% | 75.5%, 79.0%, 80.7%",
   ]
 
   tab.click("Eastgate")
   expect tab.texts(css(".trucks td:first-child")) == ["Oxbow", "Saltmarsh"]
+}
+
+test "the table gives what the wait will use, beside what the trip will" {
+  set_time_limit(5m)
+  tab = open_world()
+  tab.click("Eastgate")
+  play(tab, 6.4)
+  expect tab.texts(css(".when")) == ["Sent at 15:00, 1 too worn to go"]
+  expect tab.texts(css(".trucks tbody tr")) == [
+    "Oxbow 5 h 11.7% 13.1% 26.6%, 27.8%, 27.8%",
+    "Saltmarsh 7 h 16.6% 13.4% 32.1%, 34.7%, 36.1%",
+  ]
 }
 
 test "a depot that has just been given a route isn't said to have none" {

@@ -47,7 +47,11 @@ pub view Help() {
       </p>
       <p>
         <b>"Depots choose. "</b>
-        "Every eight hours, a depot sends its most worn crates to the nearest shops that have ordered some. It never sends one on a trip that it's forecast not to survive, but it can't foresee you."
+        "Every eight hours, a depot sends its most worn crates to the nearest shops that have ordered some. It only sends a crate that has more life than the trip and the wait on the shelf will use, but it can't foresee you."
+      </p>
+      <p>
+        <b>"Shops close. "</b>
+        "Customers come on the hour, from 08:00 to 19:00, and never for a crate that's just being unloaded. So the wait for a first chance of one is from 1 to 13 hours. A cold room at the shop makes it use less."
       </p>
       <p>
         <b>"The blanket tells. "</b>

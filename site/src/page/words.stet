@@ -45,8 +45,8 @@ pub fn dispatch(sent: Dispatch) -> Text {
 
 pub fn load(decision: Decision) -> Text {
   if decision.seats == 0 { return "it ordered none" }
-  if not decision.lives.is_empty() { return decision.lives.map(percent).join(", ") }
-  if decision.too_worn > 0 { "{decision.too_worn} wouldn't survive" } else { "none to send" }
+  if not decision.lives.is_empty() { return decision.lives.map(tenths_of_percent).join(", ") }
+  if decision.too_worn > 0 { "{decision.too_worn} would spoil unsold" } else { "none to send" }
 }
 
 pub fn outcome(verdict: Verdict) -> Text {

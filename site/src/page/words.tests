@@ -73,12 +73,15 @@ fn with_a_ferry_to_far_point() -> World {
   world
 }
 
-test "a depot says so when it holds crates back from a trip that they wouldn't survive" {
+test "a depot says so when it holds crates back that would survive the road, but not the wait" {
   var world = with_a_ferry_to_far_point()
   world.step(86, 1)
   sent = world.trade.dispatches.get(:eastgate) else panic("it has sent")
   expect sent.hour == world.trade.stock.hour and world.trade.stock.count_at(:depot(:eastgate)) == 4
-  expect sent.decisions.map(load) == ["4 wouldn't survive", "4 wouldn't survive", "it ordered none"]
+  kept = world.trade.stock.crates.filter(crate => crate.whereabouts == :depot(:eastgate))
+  expect kept.all(crate => sent.decisions[0].cost < crate.freshness < sent.decisions[1].cost)
+  expect sent.decisions.map(load)
+    == ["4 would spoil unsold", "4 would spoil unsold", "it ordered none"]
 }
 
 test "through five heat waves, the reason that's given for each empty truck is the true one" {
@@ -97,7 +100,7 @@ test "through five heat waves, the reason that's given for each empty truck is t
           bare += 1
         } else {
           expect kept.all(crate => crate.freshness <= decision.cost + decision.wait_cost)
-          expect load(decision) == "{kept.size} wouldn't survive"
+          expect load(decision) == "{kept.size} would spoil unsold"
           refused += 1
         }
       }

@@ -1,7 +1,7 @@
 import shading { vec2 }
-import test_tabs { css }
+import test_tabs { BrowserTab, css, wait }
 import ../country/land
-import ./helpers { drag_through, open_world, play }
+import ./helpers { drag_through, drag_undrawn, is_inside, map_canvas, open_world, play }
 
 with test_tabs
 
@@ -44,4 +44,20 @@ test "a depot that has just been given a route isn't said to have none" {
   drag_through(tab, [land.point_of(:eastgate), land.point_of(:oxbow)])
   expect tab.texts(css(".when")) == ["Sent at 15:00"]
   expect tab.has_text(css(".dispatches"), "It had no route to a shop then.")
+}
+
+fn join_every_shop(tab: BrowserTab, depot: Place) {
+  tab.click("Route")
+  for shop in Place.all.filter(place => place.kind == :shop) {
+    drag_undrawn(tab, [land.point_of(depot), land.point_of(shop)])
+  }
+}
+
+test "with a route to all six shops, all six lines can be seen" {
+  set_time_limit(5m)
+  tab = open_world(width: 1440, height: 900)
+  join_every_shop(tab, :crossways)
+  play(tab, 3.4)
+  lines = tab.bounding_boxes(css(".trucks tbody tr"))
+  expect lines.count(line => is_inside(line, tab.bounding_box(css(".trucks")))) == 6
 }

@@ -1,5 +1,5 @@
 import shading { Vec2 }
-import test_tabs { BrowserTab, TestColor, css, open_blank_tab, wait }
+import test_tabs { BoundingBox, BrowserTab, TestColor, css, open_blank_tab, wait }
 import ../country/land
 import ../picture/yarn
 import ../rules/bands { Band }
@@ -7,11 +7,12 @@ import ../rules/bands { Band }
 pub fn map_canvas() -> Text { css(".map canvas") }
 
 // Opens the page, paused at its first moment, and has it draw a frame. A test's GPU is slow, so it
-// only draws when it's asked to.
-pub fn open_world() -> BrowserTab {
+// only draws when it's asked to. A small window is a phone's.
+pub fn open_world(width: Int = 1000, height: Int = 660) -> BrowserTab {
   tab = open_blank_tab()
   tab.add_gpu()
-  tab.resize(1000, 660)
+  if min(width, height) < 500 { tab.add_touch_screen() }
+  tab.resize(width, height)
   tab.set_frame_rate(10)
   tab.visit("/")
   tab.set_gpu_drawing(false)
@@ -66,11 +67,15 @@ pub fn point_at(tab: BrowserTab, at: Vec2) {
 
 // Presses at the first of these points of the country, and lets go at the last.
 pub fn drag_through(tab: BrowserTab, path: [Vec2]) {
+  drag_undrawn(tab, path)
+  draw_a_frame(tab)
+}
+
+pub fn drag_undrawn(tab: BrowserTab, path: [Vec2]) {
   point_at(tab, path[0])
   tab.pointer_down()
   for point in path[1..] { point_at(tab, point) }
   tab.pointer_up()
-  draw_a_frame(tab)
 }
 
 pub fn blanket_canvas() -> Text { css(".knitting canvas") }
@@ -90,4 +95,12 @@ pub fn blanket_color(tab: BrowserTab, column: Int, row: Int) -> TestColor {
 pub fn settle(tab: BrowserTab) {
   wait(4s)
   draw_a_frame(tab)
+}
+
+// This allows half a pixel for rounding.
+pub fn is_inside(inner: BoundingBox, outer: BoundingBox) -> Bool {
+  inner.x > outer.x - 0.5
+    and inner.y > outer.y - 0.5
+    and inner.x + inner.width < outer.x + outer.width + 0.5
+    and inner.y + inner.height < outer.y + outer.height + 0.5
 }

@@ -61,3 +61,36 @@ test "with a route to all six shops, all six lines can be seen" {
   lines = tab.bounding_boxes(css(".trucks tbody tr"))
   expect lines.count(line => is_inside(line, tab.bounding_box(css(".trucks")))) == 6
 }
+
+test "in any window, nothing that a depot reports is cut off, and the map stays where it is" {
+  set_time_limit(5m)
+  (width, height) = each((1440, 900), (950, 600), (390, 800), (340, 700))
+  tab = open_world(width: width, height: height)
+  map = map_on_page(tab)
+  for depot in depots { join_every_shop(tab, depot) }
+
+  // These three days end in a heat wave, which gives the longest words.
+  tab.click("Hurry")
+  for _ in 0..5 {
+    wait(4s)
+    for depot in depots {
+      tab.click(depot.title)
+      cells = tab.bounding_boxes(css(".trucks :is(th, td)"))
+      expect cells.size == 7 * 5
+      for frame in [".trucks", ".dispatches", "main"].map(name => tab.bounding_box(css(name))) {
+        expect cells.count(cell => not is_inside(cell, frame)) == 0
+      }
+
+      expect not tab.overflows_horizontally(css("html, .trucks :is(th, td)"))
+      when = tab.bounding_box(css(".when"))
+      expect not tab.bounding_boxes(css("[role=tab]")).any(name => name.overlaps(when))
+      expect map_on_page(tab) == map
+    }
+  }
+}
+
+// The map's top and its size, however the page is scrolled.
+fn map_on_page(tab: BrowserTab) -> (F64, F64, F64) {
+  map = tab.bounding_box(map_canvas())
+  (map.y - tab.bounding_box(css("main")).y, map.width, map.height)
+}

@@ -67,13 +67,13 @@ canvas:focus-visible ~ .note.keys { display: block; }
 .desk h2 small { margin-left: 8px; font: 12.5px var(--font-sans); letter-spacing: 0; color: var(--muted-foreground); }
 
 .twins { flex: 1; min-width: 0; min-height: 126px; }
-.record { --pin: #7b2fd0; display: grid; grid-template-columns: minmax(0, 1fr) 46px; align-items: center; margin-top: 4px; }
+.record { --pin: #7b2fd0; display: grid; grid-template-columns: minmax(0, 1fr) 46px; align-items: center; margin-top: 10px; }
 .record.twin { --pin: #1c1620; }
 .record p { grid-column: span 2; margin: 0; overflow: hidden; white-space: nowrap; text-overflow: ellipsis; }
 .record b { margin-right: 6px; }
 .record b::before { content: ""; display: inline-block; width: 10px; height: 10px; margin-right: 5px; border-radius: 50%; background: var(--pin); }
 .record strong { font-size: 16px; text-align: right; font-variant-numeric: tabular-nums; color: #a3183f; }
-.bar { display: flex; height: 26px; overflow: hidden; border: 2px solid #372a35; border-radius: 5px; }
+.bar { display: flex; height: 37px; overflow: hidden; border: 2px solid #372a35; border-radius: 5px; }
 .bar .swatch { flex: none; box-shadow: inset -1px 0 #0003; }
 .bar .life {
   flex: 1;
@@ -83,13 +83,15 @@ canvas:focus-visible ~ .note.keys { display: block; }
     #fffaf0;
 }
 
-.dispatches { position: relative; flex: 0 1 380px; min-width: 0; height: 126px; }
+/* There's always room for the tabs, the headings and all six shops, so that the map doesn't jump. */
+.dispatches { --line: 19px; position: relative; flex: 0 1 380px; min-width: 0; min-height: calc(28px + 7 * var(--line)); }
 .dispatches [role="tablist"] { margin: 0; gap: 12px; }
 .dispatches [role="tab"] { min-height: 0; height: 26px; padding: 0; font: italic 700 15px var(--font-heading); }
 .dispatches [role="tabpanel"] { margin: 0; padding: 0; }
-.dispatches .when { position: absolute; top: 5px; right: 0; margin: 0; font-size: 11.5px; color: var(--muted-foreground); }
-.dispatches .trucks { --row-background: var(--linen); max-height: 100px; border: 0; border-radius: 0; background: none; }
-.dispatches :is(th, td) { height: 24px; padding: 0 3px; font-size: 12px; background: var(--linen); }
+.dispatches .when { position: absolute; top: 5px; right: 0; margin: 0; font-size: min(11.5px, 3vw); color: var(--muted-foreground); }
+.dispatches .trucks { --row-background: var(--linen); border: 0; border-radius: 0; background: none; }
+.dispatches :is(th, td) { height: var(--line); padding: 0 3px; font-size: min(12px, 3vw); line-height: 1.3; background: var(--linen); }
+.dispatches :is(th, td):last-child { padding-left: 12px; }
 
 .help { width: 660px; max-width: calc(100vw - 24px); background: var(--linen); }
 .help h2 { font: italic 700 22px var(--font-heading); color: #a3183f; outline: none; }

@@ -8,7 +8,7 @@ pub fn map_canvas() -> Text { css(".map canvas") }
 
 // Opens the page, paused at its first moment, and has it draw a frame. A test's GPU is slow, so it
 // only draws when it's asked to. A small window is a phone's.
-pub fn open_world(width: Int = 1000, height: Int = 660) -> BrowserTab {
+pub fn open_world(width: Int = 1000, height: Int = 695) -> BrowserTab {
   tab = open_blank_tab()
   tab.add_gpu()
   if min(width, height) < 500 { tab.add_touch_screen() }

@@ -1,15 +1,21 @@
 import test_tabs { BoundingBox, BrowserTab, css, wait }
 import ../picture/buildings
 import ../picture/felt { Sketch }
-import ./helpers { map_canvas, on_canvas, open_world }
+import ../world { World }
+import ./helpers { blanket_canvas, drag_undrawn, map_canvas, on_canvas, open_world, point_at }
 
 with test_tabs
 
-// Where a part of the country is in the window, while all of the country is in view.
-fn in_window(tab: BrowserTab, top_left: Vec2, bottom_right: Vec2) -> BoundingBox {
-  map = tab.bounding_box(map_canvas())
+// Where a part of the country is on the map's canvas, while all of the country is in view.
+fn box_of(tab: BrowserTab, top_left: Vec2, bottom_right: Vec2) -> BoundingBox {
   ((left, top), (right, bottom)) = (on_canvas(tab, top_left), on_canvas(tab, bottom_right))
-  BoundingBox { x: map.x + left, y: map.y + top, width: right - left, height: bottom - top }
+  BoundingBox { x: left, y: top, width: right - left, height: bottom - top }
+}
+
+// Where these elements are on the map's canvas, however the page is scrolled.
+fn over_map(tab: BrowserTab, target: Str) -> List<BoundingBox> {
+  map = tab.bounding_box(map_canvas())
+  tab.bounding_boxes(target).map(box => BoundingBox { ..box, x: box.x - map.x, y: box.y - map.y })
 }
 
 // The box round all the felt that a building is made of.
@@ -21,12 +27,53 @@ fn drawn_building(tab: BrowserTab, place: Place) -> BoundingBox {
     bottom_right = bottom_right.max(piece.center + piece.half)
   }
 
-  in_window(tab, top_left, bottom_right)
+  box_of(tab, top_left, bottom_right)
 }
 
 test "on a phone, Far Point's note leaves its shop in view" {
   set_time_limit(5m)
   tab = open_world(width: 390, height: 800)
-  note = tab.bounding_box(css(".note", text: "needs a route"))
+  note = over_map(tab, css(".note", text: "needs a route"))[0]
   expect not note.overlaps(drawn_building(tab, :far_point))
+}
+
+fn check_notes(tab: BrowserTab, drawn: [BoundingBox]) {
+  notes = over_map(tab, css(".label.note"))
+  expect Place.all.filter(place => notes.any(note => note.overlaps(drawn[Int(place)]))) == []
+}
+
+test "no note of any kind covers a building, on a phone or a laptop" {
+  set_time_limit(8m)
+  (width, height) = each((390, 800), (1440, 900))
+  tab = open_world(width: width, height: height)
+  drawn = Place.all.map(place => drawn_building(tab, place))
+
+  // A traced hour's note follows its bead round the buildings.
+  tab.focus(blanket_canvas())
+  tab.press("down")
+  for _ in 0..35 {
+    check_notes(tab, drawn)
+    tab.press("right")
+  }
+
+  // With nothing left, every place needs a route.
+  tab.click("Unpick")
+  opening = World.new().trade
+  for room in opening.climate.cold_rooms { drag_undrawn(tab, [room]) }
+  for route in opening.routes { drag_undrawn(tab, [route.point_after(F32(route.hours) / 2)]) }
+  check_notes(tab, drawn)
+  wants = over_map(tab, css(".note", text: "needs a route"))
+  for k, building in drawn {
+    expect wants[k].y - building.y - building.height < 8.0 and wants[k].y > building.y
+  }
+
+  // A line that reaches a place gives its hours.
+  tab.click("Route")
+  point_at(tab, land.point_of(:crossways))
+  tab.pointer_down()
+  for place in [Place.sunnybank, :millford, :far_point] {
+    point_at(tab, land.point_of(place))
+    expect tab.count(css(".note", showing: "hours")) == 1
+    check_notes(tab, drawn)
+  }
 }

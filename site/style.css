@@ -33,7 +33,6 @@ canvas.tool-cold_room, canvas.tool-unpick, canvas.tool-follow { cursor: pointer;
 
 .note.traced { color: #372a35; background: white; }
 .note.flag { color: #372a35; background: #ffc36b; box-shadow: 0 1px 2px #0006; }
-.note.over-name { margin-top: -19px; }
 
 /* The keyboard's stand-in for the pointer, and the line that says how it's worked. */
 canvas:focus-visible { outline: 3px solid #ffc36b; outline-offset: -3px; }
@@ -101,7 +100,6 @@ canvas:focus-visible ~ .note.keys { display: block; }
 @container (width < 640px) {
   .name { padding: 0 3px; font-size: 9px; }
   .note { padding: 0 4px; font-size: 9px; line-height: 13px; }
-  .note.over-name { margin-top: -12px; }
 }
 
 @media (width < 1200px) {

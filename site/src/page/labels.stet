@@ -1,27 +1,36 @@
 // The words that lie over the map.
+import browser
 import shading { Vec2, vec2 }
 import ../country/land
 import ../hand
 import ../picture/beads
+import ../picture/buildings
 import ../rules/places { Place }
+import ./rects { Rect }
 import ./session
 import ./viewport
 import ./words
 
 pub view PlaceNames() {
   for place in Place.all {
-    <Label at={land.point_of(place) - vec2(0, 37)} class="name {place.kind.name}">
-      {place.title}
-    </Label>
+    <Name place={place}/>
   }
 }
+
+view Name(place: Place) {
+  <Label foot={viewport.on_canvas(name_spot(place))} class="name {place.kind.name}">
+    {place.title}
+  </Label>
+}
+
+fn name_spot(place: Place) -> Vec2 { land.point_of(place) - vec2(0, 37) }
 
 // A place that nothing reaches asks for a route.
 pub view Wants() {
   live stranded = Place.all.filter(place => not session.world.trade.is_connected(place))
 
   for place in @stranded {
-    <Label at={land.point_of(place) + vec2(0, 22)} class="note">"needs a route"</Label>
+    <Note at={land.point_of(place) + vec2(0, 22)}>"needs a route"</Note>
   }
 }
 
@@ -31,7 +40,9 @@ pub view RouteTime() {
   at = session.hand.at else return
   route = hand.route_along(start, points, at) catch _ { return }
 
-  <Label at={at - vec2(0, 8)} class="note">{route.hours.with_noun("hour", "hours")}</Label>
+  <Note at={name_spot(if route.from == start { route.to } else { route.from })}>
+    {route.hours.with_noun("hour", "hours")}
+  </Note>
 }
 
 // Says what the stitch that's pointed at stands for. Otherwise it flags the blanket's worst break.
@@ -39,25 +50,58 @@ pub view Diagnosis() {
   if session.world.study is some(study) {
     k = study.stripe else return
     stripe = study.crate.stripes[k]
-    <Label at={beads.strung(study.crate.stripes)[k] - vec2(0, 17)} class="note traced">
+    <Note at={beads.strung(study.crate.stripes)[k] - vec2(0, 17)} class="traced">
       "{stripe.band.name}, {words.place(stripe.whereabouts)}"
-    </Label>
+    </Note>
   } else if session.verdict.worst_break is some(found) {
+    // A line's hours may need the same spot.
+    if session.hand.stroke is some(:line(_, _)) { return }
     is_on_road = found.worst.whereabouts is :haul(_) | :delivery(_)
     spot = vec2(F32(found.worst.x), F32(found.worst.y))
-    <Label
-      at={spot - vec2(0, if is_on_road { 6 } else { 37 })}
-      class="note flag"
-      class.over-name={not is_on_road}
-    >
+    <Note at={spot - vec2(0, if is_on_road { 6 } else { 37 })} class="flag">
       "chill broke here"
-    </Label>
+    </Note>
   }
 }
 
-// Words that stand on a point of the country.
-view Label(at: Vec2, children: view(), ...span) {
-  live pixel = viewport.on_canvas(at)
+// A note stands on a point of the country, or as near above or below it as the buildings allow.
+view Note(at: Vec2, children: view(), ...Label) {
+  var size = Vec2.zero()
 
-  <span class="label" style.left="{@pixel.x}px" style.top="{@pixel.y}px" ...>children()</span>
+  live foot = viewport.on_canvas(at)
+
+  // A building's name is no taller than a note.
+  live obstacles = Place.all.map(
+    place => Rect.around(
+      viewport.on_canvas(land.point_of(place) + buildings.top_left) - vec2(0, @size.y),
+      viewport.on_canvas(land.point_of(place) + buildings.bottom_right),
+    )
+  )
+
+  // It isn't pushed off the top of the map.
+  live ceiling = Rect.around(vec2(0, -viewport.size.y), vec2(viewport.size.x, 0))
+  live down = standing_on(@foot, @size)
+    .way_off(if @foot.y > 0 { @obstacles + [@ceiling] } else { @obstacles })
+
+  <Label foot={@foot + vec2(0, F32(@down))} on.measure={@size = value} class="note" ...>
+    children()
+  </Label>
+}
+
+fn standing_on(foot: Vec2, size: Vec2) -> Rect {
+  Rect.around(foot - vec2(size.x / 2, size.y), foot + vec2(size.x / 2, 0))
+}
+
+// Words that stand on a pixel of the canvas. They don't scale with the map, so they're measured.
+view Label(foot: Vec2, on.measure: Vec2, children: view(), ...span) {
+  fn watch(element: HTMLElement) {
+    ResizeObserver(_ => {
+      box = element.get_bounding_client_rect()
+      on.measure(vec2(F32(box.width), F32(box.height)))
+    }).observe(element)
+  }
+
+  <span class="label" style.left="{foot.x}px" style.top="{foot.y}px" on.mount={watch(element)} ...>
+    children()
+  </span>
 }

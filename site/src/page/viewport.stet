@@ -7,7 +7,7 @@ import ../country/land
 pub const closest = 4.0
 
 // The canvas's size, in the page's pixels.
-var size = vec2(1000, 620)
+pub var size = vec2(1000, 620)
 pub var zoom = Zoom.new()
 
 // The page's pixels to a kilometer, when all of the country is in view.

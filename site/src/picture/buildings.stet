@@ -11,6 +11,10 @@ const depot_blue = srgb(0x5f7896)
 const paving = srgb(0xcdbd9c)
 const awnings = [0xc81e4b, 0x2b7f74, 0x7a4a9e].map(hex => srgb(u32(hex)))
 
+// Every building lies between these corners, which are measured from its place's point.
+pub const top_left = vec2(-29, -39)
+pub const bottom_right = vec2(29, 1)
+
 pub fn add_yard(edit sketch: Sketch, place: Place) {
   sketch.pose = Pose { at: land.point_of(place) }
   width: F32 = if place.kind == :depot { 92 } else { 72 }

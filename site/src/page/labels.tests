@@ -77,3 +77,25 @@ test "no note of any kind covers a building, on a phone or a laptop" {
     check_notes(tab, drawn)
   }
 }
+
+// The middle of the ring for a stitch of the opening blanket, if that stands for an hour.
+fn ringed(world: World, row: Int, stitch: Int) -> Vec2? {
+  :hour(hour) = world.blanket.rows[row].stitches[stitch] else return none
+  beads.strung(world.blanket.rows[row].crate.stripes)[hour]
+}
+
+test "Highcane's name doesn't hide the ring of an hour at that farm" {
+  set_time_limit(5m)
+  (tab, world) = (open_world(), World.new())
+  expect world.blanket.rows[1].crate.farm == :highcane
+  for stitch in 0..7 {
+    (x, y) = helpers.on_blanket(tab, stitch + 1, 1)
+    tab.point_at(blanket_canvas(), x, y)
+    middle = ringed(world, 1, stitch) else panic("it waited at its farm")
+    ring = box_of(tab, middle - 14, middle + 14)
+    expect not over_map(tab, css(".name")).any(name => name.overlaps(ring))
+  }
+
+  tab.hover("Pause")
+  expect tab.is_visible(css(".name", text: "Highcane"))
+}

@@ -99,3 +99,42 @@ test "Highcane's name doesn't hide the ring of an hour at that farm" {
   tab.hover("Pause")
   expect tab.is_visible(css(".name", text: "Highcane"))
 }
+
+// Where a ring is on the canvas, however the map is zoomed or moved, going by two of the names.
+fn ring_on_canvas(tab: BrowserTab, middle: Vec2) -> BoundingBox {
+  (titles, names) = (tab.texts(css(".name")), over_map(tab, css(".name")))
+  expect names.size >= 10
+  places = Place.all.filter(place => titles.has(place.title))
+  feet = names.map(name => vec2(F32(name.x + name.width / 2.0), F32(name.y + name.height)))
+  scale = (feet[9] - feet[0]).length() / (name_spot(places[9]) - name_spot(places[0])).length()
+  corner = (feet[0] + (middle - 14 - name_spot(places[0])) * scale).to_f64()
+  BoundingBox { x: corner.x, y: corner.y, width: F64(28 * scale), height: F64(28 * scale) }
+}
+
+test "at any zoom, on a phone or a laptop, the ring is on the map with nothing over it" {
+  set_time_limit(8m)
+  (width, height, zooms) = each((390, 800, 0), (390, 800, 2), (1000, 695, 1))
+  (tab, world) = (open_world(width: width, height: height), World.new())
+  for _ in 0..zooms { tab.click("Zoom in") }
+  (map, names) = (over_map(tab, map_canvas())[0], over_map(tab, css(".name")))
+  tab.focus(blanket_canvas())
+  for row in 0..2 {
+    for _ in 0..7 { tab.press("shift+left") }
+    for stitch in 0..35 {
+      if ringed(world, row, stitch) is some(middle) {
+        ring = ring_on_canvas(tab, middle)
+        expect helpers.is_inside(ring, map)
+        expect over_map(tab, css(".map :is(span, p, button)")).filter(box => box.overlaps(ring))
+          == []
+      }
+
+      tab.press("right")
+    }
+
+    tab.press("down")
+  }
+
+  // Afterward the map is as it was left.
+  tab.press("escape")
+  expect over_map(tab, css(".name")) == names and tab.is_visible("Zoom in")
+}

@@ -1,4 +1,4 @@
-import shading { vec2 }
+import shading { vec2, white }
 import test_tabs { BrowserTab }
 import ../country/land
 import ../country/trucks { Truck }
@@ -75,4 +75,29 @@ test "woods stand on the plains" {
   )
   expect crowns.size > 5
   expect crowns.count(crown => map_color(tab, crown.center).b < 100) * 2 > crowns.size
+}
+
+test "whichever stitch is traced, no pin and no other bead is drawn over its bead or its ring" {
+  set_time_limit(2m)
+  var world = World.new()
+  viewpoint = Viewpoint {
+    camera: Camera2d { top_left: Vec2.zero(), size: land.size },
+    needle: land.size,
+    seconds: 0,
+  }
+
+  for row in 0..30 {
+    for stitch in 0..35 {
+      world.point_at_blanket(row, stitch)
+      study = world.study else panic("the row is there")
+      spot = beads.strung(study.crate.stripes)[study.stripe else continue]
+      var ring = Sketch {}
+      marks.add_ring(edit ring, spot, 13, white, 0)
+      near = foreground(world, Hand.new(), viewpoint).pieces
+        .filter(piece => (piece.center - spot).length() < 20)
+      under = near.size - ring.pieces.size
+      is_on_top = near[under..] == ring.pieces and near[under - 1].center == spot
+      expect (row, stitch, is_on_top) == (row, stitch, true)
+    }
+  }
 }

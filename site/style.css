@@ -12,6 +12,7 @@ canvas.tool-heat_wave, canvas.tool-route { cursor: crosshair; }
 canvas.tool-cold_room, canvas.tool-unpick, canvas.tool-follow { cursor: pointer; }
 
 .label { position: absolute; translate: -50% -100%; white-space: nowrap; pointer-events: none; }
+.in-the-way, .ring-low > :is(.zoomable-buttons, .keys) { visibility: hidden; }
 .name {
   padding: 1px 6px;
   border-radius: 3px;

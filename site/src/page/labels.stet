@@ -3,7 +3,6 @@ import browser
 import shading { Vec2, vec2 }
 import ../country/land
 import ../hand
-import ../picture/beads
 import ../picture/buildings
 import ../rules/places { Place }
 import ./rects { Rect }
@@ -17,8 +16,19 @@ pub view PlaceNames() {
   }
 }
 
+// A name makes way for the ring.
 view Name(place: Place) {
-  <Label foot={viewport.on_canvas(name_spot(place))} class="name {place.kind.name}">
+  var size = Vec2.zero()
+
+  live foot = viewport.on_canvas(name_spot(place))
+  live is_in_the_way = viewport.ring is some(ring) and ring.overlaps(standing_on(@foot, @size))
+
+  <Label
+    foot={@foot}
+    on.measure={@size = value}
+    class="name {place.kind.name}"
+    class.in-the-way={@is_in_the_way}
+  >
     {place.title}
   </Label>
 }
@@ -49,8 +59,9 @@ pub view RouteTime() {
 pub view Diagnosis() {
   if session.world.study is some(study) {
     k = study.stripe else return
+    ringed = session.ringed else return
     stripe = study.crate.stripes[k]
-    <Note at={beads.strung(study.crate.stripes)[k] - vec2(0, 17)} class="traced">
+    <Note at={ringed - vec2(0, 17)} class="traced">
       "{stripe.band.name}, {words.place(stripe.whereabouts)}"
     </Note>
   } else if session.verdict.worst_break is some(found) {
@@ -64,28 +75,35 @@ pub view Diagnosis() {
   }
 }
 
-// A note stands on a point of the country, or as near above or below it as the buildings allow.
+// A note stands on a point of the country, or as near above or below it as the buildings and the
+// ring allow.
 view Note(at: Vec2, children: view(), ...Label) {
   var size = Vec2.zero()
 
   live foot = viewport.on_canvas(at)
-
-  // A building's name is no taller than a note.
-  live obstacles = Place.all.map(
-    place => Rect.around(
-      viewport.on_canvas(land.point_of(place) + buildings.top_left) - vec2(0, @size.y),
-      viewport.on_canvas(land.point_of(place) + buildings.bottom_right),
-    )
-  )
-
-  // It isn't pushed off the top of the map.
-  live ceiling = Rect.around(vec2(0, -viewport.size.y), vec2(viewport.size.x, 0))
-  live down = standing_on(@foot, @size)
-    .way_off(if @foot.y > 0 { @obstacles + [@ceiling] } else { @obstacles })
+  live down = standing_on(@foot, @size).way_off(obstacles(@foot, @size.y))
 
   <Label foot={@foot + vec2(0, F32(@down))} on.measure={@size = value} class="note" ...>
     children()
   </Label>
+}
+
+// What a note of this height has to keep off. A building takes in its name, which is no taller.
+fn obstacles(foot: Vec2, height: F32) -> List<Rect> {
+  var found = Place.all.map(
+    place => Rect.around(
+      viewport.on_canvas(land.point_of(place) + buildings.top_left) - vec2(0, height),
+      viewport.on_canvas(land.point_of(place) + buildings.bottom_right),
+    )
+  )
+  if viewport.ring is some(ring) { found.push(ring) }
+
+  // A note that's on the map isn't pushed off the top of it.
+  if foot.y > 0 {
+    found.push(Rect.around(vec2(0, -viewport.size.y), vec2(viewport.size.x, 0)))
+  }
+
+  found
 }
 
 fn standing_on(foot: Vec2, size: Vec2) -> Rect {

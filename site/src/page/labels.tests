@@ -3,6 +3,7 @@ import ../picture/buildings
 import ../picture/felt { Sketch }
 import ../world { World }
 import ./helpers { blanket_canvas, drag_undrawn, map_canvas, on_canvas, open_world, point_at }
+import ../picture/beads
 
 with test_tabs
 

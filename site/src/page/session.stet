@@ -1,6 +1,7 @@
 // The world that the page shows, how fast it runs, and the hand that meddles with it.
 import shading { Vec2 }
 import ../hand { Hand, Tool }
+import ../picture/beads
 import ../picture/loom
 import ../world { World }
 
@@ -16,6 +17,13 @@ pub var speed = Speed.normal
 
 pub live hour = @world.trade.stock.hour
 pub live verdict = @world.blanket.verdict()
+
+// Where the hour that's being traced is ringed.
+pub live ringed: Vec2? = if @world.study is some(study) and study.stripe is some(chosen) {
+  beads.strung(study.crate.stripes)[chosen]
+} else {
+  none
+}
 
 pub fn set_speed(chosen: Speed) { @speed = chosen }
 

@@ -3,6 +3,9 @@ import shading { Camera2d, Vec2, vec2 }
 import extra/gestures { Motion }
 import extra/zoomable/zoom { Extent, Zoom }
 import ../country/land
+import ../picture/beads { ring_reach }
+import ./rects { Rect }
+import ./session
 
 pub const closest = 4.0
 
@@ -15,10 +18,19 @@ live fit = min(@size.x / land.size.x, @size.y / land.size.y)
 
 live shown = @size / (@fit * F32(@zoom.scale))
 
-pub live camera = Camera2d {
-  top_left: vec2(F32(@zoom.x), F32(@zoom.y)) * land.size - @shown / 2,
-  size: @shown,
+live chosen_middle = vec2(F32(@zoom.x), F32(@zoom.y)) * land.size
+
+// If a ring would be out of sight, the map moves to show it, but only while it's there.
+live middle = match session.ringed {
+  some(spot) if ((spot - @chosen_middle) / (@shown / 2 - ring_reach)).max_abs_component() > 1 =>
+    @chosen_middle.max(spot - @shown / 4).min(spot + @shown / 4)
+  else => @chosen_middle
 }
+
+pub live camera = Camera2d { top_left: @middle - @shown / 2, size: @shown }
+
+// The part of the canvas that the ring takes up.
+pub live ring = session.ringed.map(spot => Rect.around(on_canvas(spot - ring_reach), on_canvas(spot + ring_reach)))
 
 pub fn resize(width: Int, height: Int) {
   measured = vec2(F32(max(width, 1)), F32(max(height, 1)))

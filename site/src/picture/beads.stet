@@ -10,9 +10,12 @@ import ./yarn
 
 const bead_spacing: F32 = 11
 const coil_radius: F32 = 46
+const ring_radius: F32 = 13
 
-// `chosen` is the position of a stripe to ring.
-pub fn add(edit sketch: Sketch, stripes: [Stripe], chosen: Int?, seconds: F32) {
+// How far a ring's stitches reach from its bead.
+pub const ring_reach = ring_radius + 2
+
+pub fn add(edit sketch: Sketch, stripes: [Stripe]) {
   // The map is shaded, so that the beads stand out.
   sketch.pose = Pose { opacity: 0.6 }
   sketch.box(land.size / 2, land.size * 9, ink * 0.4)
@@ -20,12 +23,20 @@ pub fn add(edit sketch: Sketch, stripes: [Stripe], chosen: Int?, seconds: F32) {
   spots = strung(stripes)
   sketch.pose = Pose {}
   for k in 1..spots.size { sketch.stitch(spots[k - 1], spots[k], 1.6, white) }
-  for k, spot in spots {
-    sketch.disc(spot, 6, ink, lift: 1)
-    sketch.disc(spot, 4.8, yarn.color(stripes[k].band))
-  }
+  for k, spot in spots { add_bead(edit sketch, spot, stripes[k]) }
+}
 
-  if chosen is some(k) { marks.add_ring(edit sketch, spots[k], 13, white, seconds) }
+// Rings the stripe at this position. Its bead is drawn again, since another may lie over it.
+pub fn add_ringed(edit sketch: Sketch, stripes: [Stripe], chosen: Int, seconds: F32) {
+  spot = strung(stripes)[chosen]
+  sketch.pose = Pose {}
+  add_bead(edit sketch, spot, stripes[chosen])
+  marks.add_ring(edit sketch, spot, ring_radius, white, seconds)
+}
+
+fn add_bead(edit sketch: Sketch, spot: Vec2, stripe: Stripe) {
+  sketch.disc(spot, 6, ink, lift: 1)
+  sketch.disc(spot, 4.8, yarn.color(stripe.band))
 }
 
 // Where each stripe's bead goes.

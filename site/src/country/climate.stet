@@ -1,7 +1,7 @@
 // All that decides a crate's temperature: the weather, and the cold rooms that keep it off.
 import shading { Vec2 }
 import ../rules/bands { Band }
-import ../rules/places { Trip }
+import ../rules/places { Wait }
 import ./land
 import ./weather { Weather }
 
@@ -50,6 +50,19 @@ pub fn Climate.band_at(self, at: Vec2, hour: Int) -> Band {
 }
 
 // The band of each hour that a delivery's crates will spend at the shop before a customer can come.
-pub fn Climate.wait_after(self, trip: Trip) -> List<Band> {
-  List.filled_by(trip.hours_of_wait(), k => @band_at(land.point_of(trip.to), trip.arrives_at() + k))
+pub fn Climate.bands_during(self, wait: Wait) -> List<Band> {
+  claim result.sum(band => band.rate) == @cost_ahead(wait, wait.from)
+
+  var hours = List<Band>()
+  for hour in wait.from..wait.until { hours.push(@band_at(land.point_of(wait.trip.to), hour)) }
+  hours
+}
+
+// The freshness that the rest of a wait will use, from this hour on.
+pub spec fn Climate.cost_ahead(self, wait: Wait, hour: Int) -> Int {
+  decreases max(wait.until - hour, 0)
+  claim result >= 0
+
+  if hour >= wait.until { return 0 }
+  @band_at(land.point_of(wait.trip.to), hour).rate + @cost_ahead(wait, hour + 1)
 }

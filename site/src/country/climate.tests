@@ -22,6 +22,8 @@ test "a cold room needs dry land that isn't chilled already, and there are only 
 test "a crate that's unloaded at 19:00, in a shop with a cold room, uses 5.2% as it waits" {
   var climate = Climate.new()
   climate.add_cold_room(land.point_of(:millford))
-  wait = climate.wait_after(Trip { from: :crossways, to: :millford, left_at: 14, hours: 5 })
+  wait = climate.bands_during(
+    places.Trip { from: :crossways, to: :millford, left_at: 14, hours: 5 }.wait()
+  )
   expect wait.size == 13 and bands.cost(wait) == 52
 }

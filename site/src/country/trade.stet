@@ -4,9 +4,9 @@ import shading { Vec2, random }
 import ../rules/bands
 import ../rules/crate { Crate, Stripe }
 import ../rules/matching { Offer }
-import ../rules/places { Place, Trip, Whereabouts }
+import ../rules/places { Place, Trip, Wait, Whereabouts }
 import ../rules/shop_hours
-import ../rules/stock { Stock }
+import ../rules/stock { Stock, is_an_hour_older }
 import ./climate { Climate }
 import ./land
 import ./routes { Route }
@@ -122,6 +122,17 @@ pub fn Trade.pass_hour(edit self) -> List<Crate> {
 
   claim @has_kept_promises(old self)
 
+  // In the same way, its crates set off with life to spare for the wait, and an hour keeps that so.
+  claim every trip: Trip {
+    if trip.left_at == @stock.hour
+        or ((old self).is_on_course(trip) and (old self).can_wait(trip)) {
+      @can_wait(trip)
+    }
+  }
+
+  // And then none spoils until it has had its first chance of a customer.
+  claim every crate in result { (old self).gave_a_chance(crate) }
+
   finished = @finish_hour()
   @start_hour()
   finished
@@ -140,6 +151,34 @@ spec fn Trade.is_on_course(self, trip: Trip) -> Bool {
         crate.promised == crate.freshness - truck.cost_ahead(@climate)
       }
     }
+  }
+}
+
+// Whether the crates of this delivery have more life than the rest of their wait will use, if the
+// climate is left alone. Until they arrive, that's the life that they were promised.
+spec fn Trade.can_wait(self, trip: Trip) -> Bool {
+  opaque
+
+  every crate in @stock.crates {
+    if crate.wait is some(wait) and wait.trip == trip {
+      outlasts(crate, wait, @climate, @stock.hour)
+    }
+  }
+}
+
+spec fn outlasts(crate: Crate, wait: Wait, climate: Climate, now: Int) -> Bool {
+  if crate.whereabouts is :shop(_) {
+    crate.freshness > climate.cost_ahead(wait, now)
+  } else {
+    (crate.promised else 0) > climate.cost_ahead(wait, wait.from)
+  }
+}
+
+// If this crate spoils in the coming hour, though all was going as forecast, then it has already
+// had its first chance of a customer.
+spec fn Trade.gave_a_chance(self, crate: Crate) -> Bool {
+  if crate.freshness <= 0 and crate.wait is some(wait) {
+    if @is_on_course(wait.trip) and @can_wait(wait.trip) { wait.until <= @stock.hour }
   }
 }
 
@@ -168,6 +207,11 @@ fn Trade.finish_hour(edit self) -> List<Crate> {
     if crate.whereabouts is :delivery(trip) { not (old self).is_on_course(trip) }
   }
 
+  claim every trip: Trip {
+    if (old self).can_wait(trip) and (old self).is_on_course(trip) { @can_wait(trip) }
+  }
+
+  claim every crate in result { (old self).gave_a_chance(crate) }
   claim @has_kept_promises(old self)
   claim every truck in @trucks { truck.trip.left_at < @stock.hour }
 
@@ -206,11 +250,67 @@ fn Trade.finish_hour(edit self) -> List<Crate> {
     }
   }
 
+  prove every crate in @stock.crates + finished { (old self).lets_wait(crate, @stock.hour) } by {
+    waits_as_forecast(old self, crate, stripes, @stock.hour)
+  }
+
+  prove every crate in finished { (old self).gave_a_chance(crate) }
   finished.append(serve_customers(edit @stock))
+  spec loaded = @stock
   @stock.unload_arrivals()
+
+  // A crate that arrives as promised has the life for its wait.
+  prove every i, crate in @stock.crates {
+    if crate.wait is some(wait)
+        and (old self).can_wait(wait.trip)
+        and (old self).is_on_course(wait.trip) {
+      outlasts(loaded.crates[i], wait, @climate, @stock.hour)
+        and outlasts(crate, wait, @climate, @stock.hour)
+    }
+  }
+
+  prove every crate in @stock.crates {
+    if crate.whereabouts.trip() is some(trip) {
+      any truck in @trucks { truck.trip == trip and not truck.has_arrived() }
+    }
+  }
+
   prove every truck in @trucks { truck.trip.left_at < @stock.hour }
   @trucks.retain(truck => not truck.has_arrived())
   finished
+}
+
+// On a shelf, an hour takes as much from a crate as from what its wait has still to use.
+proof fn waits_as_forecast(
+  before: Trade,
+  crate: Crate,
+  stripes: Map<Whereabouts, Stripe>,
+  now: Int,
+) {
+  require has_yard_bands(stripes, before.climate, before.stock.hour)
+    and now == before.stock.hour + 1
+  require any younger in before.stock.crates { is_an_hour_older(crate, younger, stripes) }
+  claim before.lets_wait(crate, now)
+
+  if crate.whereabouts is :shop(_) and crate.wait is some(wait) and before.can_wait(wait.trip) {
+    spec used = before.climate.band_at(land.point_of(wait.trip.to), before.stock.hour).rate
+    prove crate.freshness + used > before.climate.cost_ahead(wait, before.stock.hour)
+  }
+}
+
+// If this crate had life to spare for its wait, it still has now, or else the wait was over.
+spec fn Trade.lets_wait(self, crate: Crate, now: Int) -> Bool {
+  if crate.wait is some(wait) and @can_wait(wait.trip) {
+    outlasts(crate, wait, @climate, now) or (crate.freshness <= 0 and wait.until <= @stock.hour)
+  }
+}
+
+// The crates in each yard get the band for its place.
+spec fn has_yard_bands(stripes: Map<Whereabouts, Stripe>, climate: Climate, hour: Int) -> Bool {
+  every place: Place {
+    stripes.get(place.yard()) is some(stripe)
+      and stripe.band == climate.band_at(land.point_of(place), hour)
+  }
 }
 
 // Each farm and depot does what its timetable says.
@@ -250,9 +350,18 @@ fn drive_and_measure(
       and before.cost_ahead(climate) == stripe.band.rate + trucks[i].cost_ahead(climate)
   }
 
+  claim has_yard_bands(result, climate, hour)
+
   var stripes = Map<Whereabouts, Stripe>()
   for edit truck in trucks { stripes[truck.trip.aboard()] = truck.drive(climate) }
-  for place in Place.all {
+  for k, place in Place.all {
+    invariant every done: Place {
+      if Int(done) < k {
+        stripes.get(done.yard()) is some(stripe)
+          and stripe.band == climate.band_at(land.point_of(done), hour)
+      }
+    }
+
     band = climate.band_at(land.point_of(place), hour)
     stripes[place.yard()] = Stripe { band, whereabouts: place.yard(), x: place.x, y: place.y }
   }
@@ -340,19 +449,35 @@ fn Trade.dispatch(edit self, depot: Place) {
   claim @has_only_sent_from(depot, old self) and @has_only_set_off(old self)
 
   waiting = @trucks_from(depot).sorted_by(truck => truck.route.hours)
-  var offers = List<Offer>()
-  for truck in waiting {
-    offers.push(Offer {
-      trip: truck.trip,
-      forecast: truck.forecast(@climate),
-      wait: @climate.wait_after(truck.trip),
-      seats: @order(truck.route),
-    })
+  offers = waiting.map(truck => @offer(truck))
+  @stock.dispatch(offers)
+
+  // A crate is untouched, or else it's on one of these trucks, on course and with life to wait.
+  prove every i, crate in @stock.crates {
+    identical(crate, (old @stock.crates)[i]) or any truck in waiting {
+      crate.whereabouts == :delivery(truck.trip)
+        and crate.promised == crate.freshness - truck.cost_ahead(@climate)
+        and crate.wait is some(wait)
+        and outlasts(crate, wait, @climate, @stock.hour)
+    }
   }
 
-  @stock.dispatch(offers)
   set_off(edit @trucks, waiting, @stock)
   @dispatches[depot] = @report(depot, offers)
+}
+
+fn Trade.offer(self, truck: Truck) -> Offer {
+  claim result.trip == truck.trip
+  claim result.forecast.sum(band => band.rate) == truck.cost_ahead(@climate)
+  claim result.wait.sum(band => band.rate)
+    == @climate.cost_ahead(truck.trip.wait(), truck.trip.wait().from)
+
+  Offer {
+    trip: truck.trip,
+    forecast: truck.forecast(@climate),
+    wait: @climate.bands_during(truck.trip.wait()),
+    seats: @order(truck.route),
+  }
 }
 
 // No crate has gone or reached a shop, and no delivery has been put off course. That covers the new
@@ -365,7 +490,8 @@ spec fn Trade.has_only_set_off(self, before: Trade) -> Bool {
       if crate.whereabouts is :shop(_) { before.stock.crates.has(crate) }
     })
     and every trip: Trip {
-      if before.is_on_course(trip) { @is_on_course(trip) }
+      (if before.is_on_course(trip) { @is_on_course(trip) })
+        and if before.can_wait(trip) { @can_wait(trip) }
     }
 }
 

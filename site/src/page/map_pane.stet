@@ -17,7 +17,8 @@ pub var canvas: HTMLCanvasElement? = none
 var pointers = gestures.Pointers.new()
 
 pub view MapPane() {
-  live is_ring_low = viewport.ring is some(ring) and F32(ring.bottom) > viewport.size.y - controls_height
+  live is_ring_low =
+    viewport.ring is some(ring) and F32(ring.bottom) > viewport.size.y - controls_height
 
   <div class="map" class.ring-low={@is_ring_low}>
     <canvas

@@ -30,7 +30,9 @@ live middle = match session.ringed {
 pub live camera = Camera2d { top_left: @middle - @shown / 2, size: @shown }
 
 // The part of the canvas that the ring takes up.
-pub live ring = session.ringed.map(spot => Rect.around(on_canvas(spot - ring_reach), on_canvas(spot + ring_reach)))
+pub live ring = session.ringed.map(
+  spot => Rect.around(on_canvas(spot - ring_reach), on_canvas(spot + ring_reach))
+)
 
 pub fn resize(width: Int, height: Int) {
   measured = vec2(F32(max(width, 1)), F32(max(height, 1)))

@@ -1,13 +1,14 @@
 // A crate of berries, and its record. Other modules can only change a Crate through these methods,
 // so the rules here hold whatever they do.
 import ./bands { Band, full_freshness }
-import ./places { Place, Trip, Whereabouts }
+import ./places { Place, Trip, Wait, Whereabouts }
 
 // One hour of a crate's life: how warm it was, and where. x and y are in kilometers.
 pub data Stripe { band: Band, whereabouts: Whereabouts, x: Int = 0, y: Int = 0 }
 
 // A crate's last hour is charged in full, so a spoiled crate's `freshness` may be below zero.
-// `promised` is the freshness that its depot forecast it to arrive with.
+// `promised` is the freshness that its depot forecast it to arrive with, and `wait` is the wait
+// that its depot allowed for.
 pub type Crate {
   pub readonly id: Int,
   pub readonly farm: Place,
@@ -16,6 +17,7 @@ pub type Crate {
   pub readonly freshness: Int = full_freshness,
   pub readonly stripes: List<Stripe> = [],
   pub readonly promised: Int? = none,
+  pub readonly wait: Wait? = none,
 }
   // What it has lost is the sum of its recorded hours at their rates.
   claim full_freshness - @freshness == @stripes.sum(stripe => stripe.band.rate)
@@ -23,6 +25,12 @@ pub type Crate {
   claim @freshness <= full_freshness - @stripes.size * Band.chilled.rate
   // It's never out for delivery, or in a shop, unless it was forecast to arrive unspoiled.
   claim if @whereabouts is :delivery(_) | :shop(_) { (@promised else 0) > 0 }
+  // Its wait is the one after its own delivery.
+  claim match @whereabouts {
+    :delivery(trip) => @wait is some(wait) and wait.trip == trip
+    :shop(_) => @wait is some(wait) and @whereabouts == wait.trip.to.yard() and wait.from <= @hour()
+    else => @wait is none
+  }
   // It never goes back to an earlier stage, or across to another place in the same one.
   claim every stripe in @stripes {
     stripe.whereabouts == @whereabouts
@@ -93,12 +101,14 @@ pub fn Crate.send(edit self, trip: Trip, forecast: [Band], wait: [Band]) {
   proved require trip.from.kind == :depot
     and @whereabouts == :depot(trip.from)
     and trip.left_at == @hour()
-  proved require forecast.size == trip.hours and wait.size == trip.hours_of_wait()
+  proved require forecast.size == trip.hours and wait.size == trip.wait().hours()
   proved require @would_survive(forecast, wait)
   claim @whereabouts == :delivery(trip)
+    and @wait == trip.wait()
     and @promised == @freshness - forecast.sum(band => band.rate)
   claim @freshness == old @freshness and @stripes == old @stripes
 
+  @wait = trip.wait()
   @promised = @freshness - bands.cost(forecast)
   @whereabouts = :delivery(trip)
 }
@@ -114,6 +124,7 @@ pub fn Crate.unload_if_arrived(edit self) {
 // trip's end.
 pub spec fn Crate.is_unloaded_from(self, before: Crate) -> Bool {
   (@id, @farm, @picked_at, @promised) == (before.id, before.farm, before.picked_at, before.promised)
+    and @wait == before.wait
     and @freshness == before.freshness
     and @stripes == before.stripes
     and @whereabouts == match before.whereabouts {

@@ -28,7 +28,7 @@ pub fn offer(to: Place, hours: Size, band: Band, seats: Size, left_at: Int = 0) 
   Offer {
     trip,
     forecast: List.filled(hours, band),
-    wait: List.filled(trip.hours_of_wait(), Band.chilled),
+    wait: List.filled(trip.wait().hours(), Band.chilled),
     seats,
   }
 }

@@ -7,7 +7,7 @@ import ./places { Place, Trip }
 // and `wait` for each hour on the shelf until a customer can come. `seats` is how many crates it
 // can take.
 pub data Offer { trip: Trip, forecast: List<Band>, wait: List<Band>, seats: Size }
-  where forecast.size == trip.hours and wait.size == trip.hours_of_wait()
+  where forecast.size == trip.hours and wait.size == trip.wait().hours()
 
 pub spec fn is_most_worn_first(crates: [Crate]) -> Bool {
   every later in 0..crates.size {

@@ -29,10 +29,18 @@ pub fn supplies(from: Place, to: Place) -> Bool {
 pub data Trip { from: Place, to: Place, left_at: Int, hours: Int }
   where supplies(from, to) and hours > 0
 
-pub fn Trip.arrives_at(self) -> Int { @left_at + @hours }
+// A delivery's crates wait on the shelf, from its arrival until their first chance of a customer.
+pub type Wait { pub readonly trip: Trip, pub readonly from: Int, pub readonly until: Int }
+  claim @trip.left_at + @trip.hours == @from < @until
 
-// How long a delivery's crates then wait on the shelf for their first chance of a customer.
-pub fn Trip.hours_of_wait(self) -> Int { shop_hours.first_chance(@arrives_at()) - @arrives_at() }
+pub fn Trip.wait(self) -> Wait {
+  claim result.trip == self and result.until == shop_hours.first_chance(result.from)
+
+  from = @left_at + @hours
+  Wait { trip: self, from, until: shop_hours.first_chance(from) }
+}
+
+pub fn Wait.hours(self) -> Int { @until - @from }
 
 pub type Whereabouts = farm(Place) | haul(Trip) | depot(Place) | delivery(Trip) | shop(Place)
 

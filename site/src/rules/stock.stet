@@ -152,6 +152,7 @@ pub fn Stock.dispatch(edit self, offers: [Offer]) {
   claim every i, before in old @crates {
     if chosen[i] is some(k) {
       @crates[i].whereabouts == :delivery(offers[k].trip)
+        and @crates[i].wait == offers[k].trip.wait()
         and before.freshness
           > offers[k].forecast.sum(band => band.rate) + offers[k].wait.sum(band => band.rate)
         and @crates[i].promised == before.freshness - offers[k].forecast.sum(band => band.rate)
@@ -204,11 +205,16 @@ spec fn Stock.is_as_fresh_as(self, other: Stock) -> Bool {
 }
 
 // It's the same crate, less fresh, and its record has gained just the stripe for where it was.
-spec fn is_an_hour_older(after: Crate, before: Crate, stripes: Map<Whereabouts, Stripe>) -> Bool {
+pub spec fn is_an_hour_older(
+  after: Crate,
+  before: Crate,
+  stripes: Map<Whereabouts, Stripe>,
+) -> Bool {
   stripe = stripes.get(before.whereabouts) else return false
   after.id == before.id
     and after.picked_at == before.picked_at
     and after.whereabouts == before.whereabouts
+    and after.wait == before.wait
     and after.promised == before.promised
     and after.freshness < before.freshness
     and after.freshness == before.freshness - stripe.band.rate

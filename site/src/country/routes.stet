@@ -10,10 +10,12 @@ pub const waypoints_an_hour = 4
 
 pub type Refusal = wrong_kinds | too_long
 
-// The waypoints are evenly spaced in time, from `from` to `to`.
+// `line` is as it was drawn, and the waypoints are evenly spaced in time. Both run from `from` to
+// `to`.
 pub type Route {
   pub readonly from: Place,
   pub readonly to: Place,
+  pub readonly line: List<Vec2>,
   pub readonly hours: Int,
   pub readonly waypoints: List<Vec2>,
 }
@@ -26,11 +28,13 @@ pub fn Route.drawn(start: Place, line: [Vec2], end: Place) -> Route {
   if not can_join(start, end) { fail Refusal.wrong_kinds }
   if supplies(end, start) { return Route.drawn(end, line.reversed(), start) }
 
-  path = smoothed([land.point_of(start)] + line + [land.point_of(end)])
+  rough = [land.point_of(start)] + line + [land.point_of(end)]
+  if not may_be_short_enough(rough) { fail Refusal.too_long }
+  path = smoothed(rough)
   times = times_along(path)
   hours = max(times[times.size - 1].ceil().to_int_clamped(), 1)
   if hours > longest_hours { fail Refusal.too_long }
-  Route { from: start, to: end, hours, waypoints: spaced_evenly(path, times, hours) }
+  Route { from: start, to: end, line, hours, waypoints: spaced_evenly(path, times, hours) }
 }
 
 // A route that bows to one side by this many kilometers.
@@ -54,6 +58,14 @@ pub fn Route.point_after(self, hours: F32) -> Vec2 {
 
 pub fn Route.distance_to(self, at: Vec2) -> F32 {
   @waypoints.map(waypoint => (waypoint - at).length()).min() else panic("a route has two ends")
+}
+
+// A line that was kept may be of any length, and smoothing a vast one would hang the page. Rounding
+// its corners takes less than 50 km from each straight stretch.
+fn may_be_short_enough(path: [Vec2]) -> Bool {
+  var least: F32 = 0
+  for k in 1..path.size { least += max((path[k] - path[k - 1]).length() - 50, 0) }
+  least <= longest_hours * kilometers_an_hour
 }
 
 // Cuts the path into short steps, and irons out the shaking of the hand that drew it.

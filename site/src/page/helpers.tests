@@ -15,11 +15,22 @@ pub fn open_world(width: Int = 1000, height: Int = 695) -> BrowserTab {
   tab.resize(width, height)
   tab.set_frame_rate(10)
   tab.visit("/")
+  pause_at_once(tab)
+  tab
+}
+
+// The land is drawn just once, as the page opens, so drawing has to be on by then.
+pub fn reload(tab: BrowserTab) {
+  tab.set_gpu_drawing(true)
+  tab.reload()
+  pause_at_once(tab)
+}
+
+fn pause_at_once(tab: BrowserTab) {
   tab.set_gpu_drawing(false)
   tab.click("Pause")
   wait(200ms)
   draw_a_frame(tab)
-  tab
 }
 
 pub fn draw_a_frame(tab: BrowserTab) {

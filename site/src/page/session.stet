@@ -1,9 +1,14 @@
-// The world that the page shows, how fast it runs, and the hand that meddles with it.
+// The world that the page shows, how fast it runs, and the hand that meddles with it. The browser
+// keeps what the hand has built.
 import shading { Vec2 }
+import widgets/toasts
 import ../hand { Hand, Tool }
 import ../picture/beads
 import ../picture/loom
+import ../works { Works }
 import ../world { World }
+
+const storage_key = "berries-works"
 
 pub table Speed | hours_a_second: F32 | label: Str {
   paused        | 0                   | "Pause"
@@ -15,6 +20,11 @@ pub var world = World.new()
 pub var hand = Hand.new()
 pub var speed = Speed.normal
 
+// This tab's works, as it last changed them. It only saves on a change, and only reads as it opens,
+// so two tabs leave each other alone.
+var last_works = Works.of(@world)
+var has_failed_to_keep = false
+
 pub live hour = @world.trade.stock.hour
 pub live verdict = @world.blanket.verdict()
 
@@ -23,6 +33,32 @@ pub live ringed: Vec2? = if @world.study is some(study) and study.stripe is some
   beads.strung(study.crate.stripes)[chosen]
 } else {
   none
+}
+
+task bring_back_works {
+  written = Storage.get(:local, storage_key) else return
+  @world = works.brought_back(written, @world) else {
+    toasts.show(
+      "Your work couldn't be brought back, so this is a fresh start.",
+      kind: :warning,
+      duration: 10s,
+    )
+    return
+  }
+
+  @last_works = Works.of(@world)
+  toasts.show("Your routes and cold rooms were kept.")
+}
+
+fn keep_works() {
+  if Works.of(@world) == @last_works { return }
+  @last_works = Works.of(@world)
+  is_kept = Storage.set(:local, storage_key, @last_works.written())
+  if not is_kept and not @has_failed_to_keep {
+    toasts.show("This browser won't keep your changes after a reload.", kind: :warning)
+  }
+
+  @has_failed_to_keep = not is_kept
 }
 
 pub fn set_speed(chosen: Speed) { @speed = chosen }
@@ -45,8 +81,21 @@ pub fn follow_traced() {
 pub fn stop_pointing() { @world.stop_pointing() }
 
 pub fn take_up(tool: Tool) { @hand.take_up(tool) }
-pub fn press(at: Vec2) { @hand.press(edit @world, at) }
-pub fn touch(at: Vec2) { @hand.touch(edit @world, at) }
 pub fn move(to: Vec2) { @hand.move(edit @world, to) }
-pub fn lift() { @hand.lift(edit @world) }
 pub fn withdraw() { @hand.withdraw() }
+
+// These three may change a route or a cold room.
+pub fn press(at: Vec2) {
+  @hand.press(edit @world, at)
+  keep_works()
+}
+
+pub fn touch(at: Vec2) {
+  @hand.touch(edit @world, at)
+  keep_works()
+}
+
+pub fn lift() {
+  @hand.lift(edit @world)
+  keep_works()
+}

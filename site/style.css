@@ -28,6 +28,7 @@ canvas.tool-cold_room, canvas.tool-unpick, canvas.tool-follow { cursor: pointer;
 .masthead .segmented { background: #e7dbc0; }
 .tools { margin-inline: auto; }
 .tools [aria-pressed="true"] { color: white; background: #a3183f; }
+.start-over { gap: 5px; padding-inline: 6px; }
 .clock { display: flex; align-items: center; gap: 10px; font-weight: 600; font-variant-numeric: tabular-nums; }
 
 .note { padding: 0 7px; border-radius: 9px; font: 600 11px/18px var(--font-sans); color: white; background: #a3183f; }
@@ -112,6 +113,10 @@ canvas:focus-visible ~ .note.keys { display: block; }
   .verdict { min-height: 104px; }
 }
 
+@media (940px <= width < 1280px) {
+  .start-over span { display: none; }
+}
+
 /* In a narrow or a short window, the page scrolls. */
 @media (width < 940px), (height < 520px) {
   main { height: auto; grid-template: "masthead" "map" "status" "blanket" "desk" / minmax(0, 1fr); }
@@ -119,6 +124,7 @@ canvas:focus-visible ~ .note.keys { display: block; }
   .masthead h1 { font-size: 17px; }
   .tools { order: 1; width: 100%; }
   .tools button { flex: 1; gap: 3px; padding-inline: 2px; font-size: 12px; }
+  .start-over { font-size: 12px; }
   .clock { flex: 1; justify-content: end; gap: 6px; font-size: 11px; white-space: nowrap; }
   .clock button { width: 28px; min-width: 0; }
   .map { height: min(82vw, 85dvh); }

@@ -2,6 +2,7 @@
 import browser
 import gpu
 import graphics
+import widgets/dialog
 import widgets/toasts
 import ./page/blanket_pane { BlanketPane }
 import ./page/dispatches { Dispatches }
@@ -14,6 +15,9 @@ import ./page/twins { Twins }
 import ./page/viewport
 import ./picture/loom { Loom }
 import ./picture/map { Backdrop, Viewpoint }
+
+// The page never starts over unless the visitor has agreed.
+claim before session.start_over() { dialog.confirm returned true }
 
 var has_gpu: Bool? = none
 
@@ -70,10 +74,11 @@ view Page() {
     } else {
       <MapPane/>
       <div class="status-line"><Hint/><Tally/></div>
-      <div class="desk"><Twins/><Dispatches/></div>
+      <div class="desk"><Twins/><Dispatches key={session.fresh_starts}/></div>
       <BlanketPane/>
     }
     <Help/>
+    <dialog.ConfirmDialog/>
     <toasts.ToastList/>
   </main>
 }

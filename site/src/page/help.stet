@@ -62,6 +62,10 @@ pub view Help() {
         "Give Far Point a route, and then get sixty crates in a row to sell with an average of 75% of their life left."
       </p>
       <p>
+        <b>"Your work is kept. "</b>
+        "This browser keeps your routes and cold rooms until you start over. Heat, crates and the clock begin afresh on each visit."
+      </p>
+      <p>
         <b>"Without a pointer. "</b>
         "Tab to the map or the blanket, and move with the arrows. Enter presses and lets go, and Escape gives up."
       </p>

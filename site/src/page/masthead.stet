@@ -2,6 +2,7 @@
 import icons { Icon }
 import ./help
 import ./session { Speed }
+import ./start_over { StartOver }
 import ./tools { Toolbar }
 import ./words
 
@@ -9,6 +10,7 @@ pub view Masthead() {
   <header class="masthead">
     <h1>"Berries Remember the Heat"</h1>
     <Toolbar/>
+    <StartOver/>
     <div class="clock">
       <time>{words.moment(session.hour)}</time>
       <div class="segmented" role="group" aria-label="Speed">

@@ -19,6 +19,7 @@ pub table Speed | hours_a_second: F32 | label: Str {
 pub var world = World.new()
 pub var hand = Hand.new()
 pub var speed = Speed.normal
+pub var fresh_starts = 0
 
 // This tab's works, as it last changed them. It only saves on a change, and only reads as it opens,
 // so two tabs leave each other alone.
@@ -59,6 +60,14 @@ fn keep_works() {
   }
 
   @has_failed_to_keep = not is_kept
+}
+
+pub fn start_over() {
+  // Only a browser that keeps nothing refuses this, and then there's nothing to forget.
+  _ = Storage.set(:local, storage_key, none)
+  (@world, @hand, @speed) = (World.new(), Hand.new(), Speed.normal)
+  @last_works = Works.of(@world)
+  @fresh_starts += 1
 }
 
 pub fn set_speed(chosen: Speed) { @speed = chosen }

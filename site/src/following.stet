@@ -14,10 +14,18 @@ pub fn twin_of(id: Int) -> Int { id ^ 1 }
 // The followed crate and then its twin, leaving out one that has dropped off the end of the
 // blanket.
 pub fn Following.pair(self, stock: Stock, blanket: Blanket) -> List<Crate> {
+  claim if stock.crates.any(crate => crate.id == @id) {
+    any found in result { found.picked_at + found.stripes.size == stock.hour }
+  }
+
   [@id, twin_of(@id)].filter_map(id => find(id, stock, blanket))
 }
 
 fn find(id: Int, stock: Stock, blanket: Blanket) -> Crate? {
+  claim if stock.crates.any(crate => crate.id == id) {
+    result is some(found) and found.picked_at + found.stripes.size == stock.hour
+  }
+
   if stock.crates.find_where(crate => crate.id == id) is some(at) { return stock.crates[at] }
   blanket.rows[try blanket.rows.find_where(row => row.crate.id == id)].crate
 }

@@ -32,9 +32,10 @@ pub data Trip { from: Place, to: Place, left_at: Int, hours: Int }
 // A delivery's crates wait on the shelf, from its arrival until their first chance of a customer.
 pub type Wait { pub readonly trip: Trip, pub readonly from: Int, pub readonly until: Int }
   claim @trip.left_at + @trip.hours == @from < @until
+  claim @until == shop_hours.first_chance(@from)
 
 pub fn Trip.wait(self) -> Wait {
-  claim result.trip == self and result.until == shop_hours.first_chance(result.from)
+  claim result.trip == self
 
   from = @left_at + @hours
   Wait { trip: self, from, until: shop_hours.first_chance(from) }

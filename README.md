@@ -28,12 +28,14 @@ These are **proved**, of the code in site/src/rules, which alone can change a cr
 
 - **Freshness never rises.** Each hour lowers every crate's freshness and adds one stripe to its record. Loading, sending, unloading and selling change no crate's freshness.
 - **What a crate has lost is the sum of its recorded hours at their rates,** and a warmer hour never costs less than a cooler one. Between 4° and 36°, seven degrees more always costs more. Which temperature it's given is only tested.
-- **A depot never sends a crate on a trip that it's forecast not to survive.** The forecast covers every hour of the trip, in the weather and the cold rooms as they are when the truck leaves, so it includes any heat that you've swept by then.
-- **The forecast comes true.** Unless the weather or the cold rooms are changed while its truck is out, no crate spoils on the way to a shop, and each arrives with just the freshness that was forecast. If they are changed, the forecast for the rest of the trip is worked out afresh. The forecast and the real trip share one formula for an hour on the road, and that formula is only tested.
+- **A depot never sends a crate that's forecast to spoil before its first chance of a customer.** The forecast covers every hour of the trip and of the wait on the shelf, in the weather and the cold rooms as they are when the truck leaves, so it includes any heat that you've swept by then.
+- **The forecast comes true.** Unless the weather or the cold rooms are changed while its truck is out, no crate spoils on the way to a shop, and each arrives with just the freshness that was forecast. Unless they're changed before its wait is over, none spoils before its first chance of a customer. If they are changed, the forecast for the rest of the trip is worked out afresh. The forecast and the real trip share one formula for an hour on the road, and one for an hour on a shelf, and those are only tested.
 - **A crate rides for all of its trip's hours,** and gets off where the trip ends, unless it spoils first. It only reaches a shop on a delivery, and never goes back a stage. Drawing or unpicking a route, placing a cold room and sweeping heat move no crate and no truck. How many hours a drawn line takes is only tested, except that it's from 1 to 36.
-- **The most worn go nearest.** A crate takes the shortest trip that it's forecast to survive, unless that truck is full of crates that are at least as worn. It only stays behind if every such truck is. No delivery gets more crates than it offers seats for. This is proved of the trucks that a depot offers. That it offers one on each route, and how many seats, is only tested. Farms load their most worn crates first, and shops sell theirs first.
+- **The most worn go nearest.** A crate takes the shortest trip that it's forecast to survive along with its wait, unless that truck is full of crates that are at least as worn. It only stays behind if every such truck is. No delivery gets more crates than it offers seats for. This is proved of the trucks that a depot offers. That it offers one on each route, and how many seats, is only tested. Farms load their most worn crates first, and shops sell theirs first.
 - **Every crate ends up sold or counted as spoiled,** and only once. The crates picked always equal those on the way, plus those sold, plus those spoiled. None is still on the way after 250 hours, and none is sold spoiled. That any are sold at all is only tested.
 - **Routes and cold rooms stay until you change them.** Time changes none, and nor does sweeping heat. Opening or closing a route touches no other, and a new cold room joins the rest. That taking one back leaves the rest, and which one a click means, are only tested.
+- **A later visit has a first visit's past.** Bringing your work back changes no crate, truck, count, row or weather. That it's the work that you left is only tested.
+- **The page only starts over once you've agreed.** What it then forgets is only tested.
 - **Each finished crate gets just one row,** wherever it ends, and no other crate gets one. The blanket keeps the newest 240.
 - **Squeezing a stage's hours into seven stitches hides no break.** Each stitch is the warmest of the hours that it stands for, and every hour has a stitch in its stage that's at least as warm.
 - **Pointing at a stitch picks that same hour,** of that row's crate, and doesn't change which crate you follow. Finding the stitch under the pointer, and drawing the ring, are only tested.
@@ -44,6 +46,8 @@ These are **only tested**.
 
 - Each crate is given the right temperature for where it is, each depot offers all its routes and reports what it did, and trucks and yards stay within their limits. country/audit.tests checks these hour by hour against a plain model, while routes, cold rooms and heat are changed at random. The model shares the air's formula and the routes' shapes with the code, and those have their own tests.
 - More heat never wipes out earlier heat. Beyond 120 gusts the most alike are merged, which can shift the edge of a thickly scribbled patch.
+- A reload gives back just your routes and cold rooms, with the same shapes and hours. The tests also try two tabs, a browser that keeps nothing, and kept work that can't be used.
+- A depot's table shows all six shops without moving the map, no note covers a building, and nothing on the map hides the ringed hour. These are measured in a phone's window and a laptop's.
 - The tools, by mouse, by finger and by keyboard.
 - The timetable, what shops order, the blanket's verdict, and that twins are picked together.
 - All that's drawn and written. The page's tests open it with a GPU, and look in the picture for the land, buildings, roads, cold rooms, trucks, crates, heat, night, blanket and ring. That GPU is drawn in software, and the page hasn't been seen on a real one.
@@ -51,14 +55,17 @@ These are **only tested**.
 ## What the brief left open
 
 - There are seven bands of temperature, and an hour uses from 0.4% to 7.5% of a crate's life. A crate's last hour is charged in full, so the sum stays exact, and the page shows 0%.
-- A crate that would survive no trip stays at its depot. If you change the weather or the cold rooms while a truck is out, its crates can still spoil on the road, and a followed crate's forecast says so.
-- A worn crate takes a longer, colder road if the short one would kill it.
+- A crate that no trip would get to a customer stays at its depot. If you change the weather or the cold rooms while a truck is out, its crates can still spoil on the road, and a followed crate's forecast says so. That forecast is for its arrival, and leaves out the wait.
+- A worn crate takes a longer, colder road if the short one, or the wait after it, would kill it.
+- The depot's table gives tenths of a percent, so that a trip and a wait can be added up and compared with a crate's life.
 - Routes join a farm to a depot, or a depot to a shop. A truck finishes its trip even if its route is unpicked or redrawn.
 - A crate that spoils before it's delivered gets a row too, since it has the most to tell.
+- A name or the zoom's buttons disappear while they'd hide the ringed hour. If the ring is outside a zoomed map, the map moves until you stop pointing. A phone's page isn't scrolled back to the map, since that would move the blanket from under your finger.
+- If the browser won't keep a change, the page says so once. Work that can't be brought back stays in the browser until your next change, or until you start over.
 - A finger's heat waits until it lifts, moves or stays for 0.4 s, so that a pinch only zooms.
 
 ## The code
 
-It's all in site/src. rules/ has the proved rules, in whole numbers. country/ has the land, the weather, the trucks and the trade's timetable. world.stet and hand.stet add the motion between hours, and the tools. picture/ draws, with no images: nearly everything on the map is a list of felt pieces for one shader. page/ has the views.
+It's all in site/src. rules/ has the proved rules, in whole numbers. country/ has the land, the weather, the trucks and the trade's timetable. world.stet and hand.stet add the motion between hours, and the tools. works.stet writes your work down and brings it back: a route is kept as the line that was drawn, and saved/ records that layout. picture/ draws, with no images: nearly everything on the map is a list of felt pieces for one shader. page/ has the views.
 
-The page uses Stet's look, icons, dialog, toasts, tabs, shortcuts, data_table and gestures, and zoomable's rules and buttons. It leaves out the `Zoomable` view, which enlarges markup and takes drags for itself, since the canvas has to be redrawn sharply and its drags belong to the tools. It leaves out tooltips, which attach to elements and so can't point at a stitch on a canvas.
+The page uses Stet's look, icons, dialog, toasts, tabs, shortcuts, data_table and gestures, and zoomable's rules and buttons. It leaves out the `Zoomable` view, which enlarges markup and takes drags for itself, since the canvas has to be redrawn sharply and its drags belong to the tools. It leaves out tooltips, which attach to elements and so can't point at a stitch on a canvas. It uses `Storage` and not `storage.slot`, which would keep two tabs the same.

@@ -7,6 +7,7 @@ A quilted island, drawn in the browser by WebGPU, where berries go from farms to
 - **Place cold rooms,** at a yard or by a road, where trucks take on ice. You have eight.
 - **Follow two crates** that were picked together, and read what each depot last sent where.
 - **Point at the blanket** to trace a crate's hours over the map, and click to follow it.
+- **Open the books,** from the line beside the map, to see whether your changes helped.
 
 Without a pointer, Tab to the map or the blanket, and use the arrows and Enter. Press `?` for the rest.
 
@@ -18,9 +19,19 @@ Without a pointer, Tab to the map or the blanket, and use the arrows and Enter. 
 
 A depot forecasts each trip, and then the wait on the shelf until the crate's first chance of a customer. Customers come on the hour, from 08:00 to 19:00, and never for a crate in the hour that it's unloaded, so the wait is from 1 to 13 hours. A crate may take a trip only if its life is more than the two will use together. Among those trips, the most worn go nearest, by journey time alone, and counting only the shops that have ordered. Farms don't check the forecast.
 
+## The other country, and the books
+
+Beside yours runs the country as it would be without your changes. It has the same clock, rules, customers and weather, with all the heat that you sweep, and its routes and cold rooms never change. On every visit, and after Start over, the comparison begins on Day 8, 09:00, against the opening routes and cold rooms, and kept work counts as a change made then. **Compare from now** makes the other country a copy of yours, and empties the books. Only the books and their line show the other country.
+
+The books count what happens in each after the comparison begins, whenever the crate was picked: crates picked, left unpicked, sold and spoiled, the average life left in those sold, and customers turned away by an empty shelf. A farm leaves two unpicked whenever it's time to pick and its yard hasn't room for both. Those get no row, and aren't in the sum of crates. The books give totals, each place, the newest 30 days, and the newest 60 rows of both blankets. What happens at 00:00 belongs to the new day, and a day on which you changed a route or a cold room is marked.
+
+- Only your routes and cold rooms make the two countries differ.
+- The books count everything once. The places add up to the totals, and both countries have the same sold plus turned away, and the same picked plus unpicked.
+- Comparing never changes your country, and every rule about crates holds in both.
+
 ## What the browser keeps
 
-Your routes and cold rooms are kept after each change to them, and a reload gives back just those, with the same hours for each route. Heat, crates and the clock aren't kept: every visit opens on Day 8, 09:00, with the same past, and your work is in force from then. Of two tabs, the one that was changed last is kept. If what's kept can't be read, or the tools would refuse any of it, the page opens as a first visit and says so. **Start over** asks, and then forgets it all.
+Your routes and cold rooms are kept after each change to them, and a reload gives back just those, with the same hours for each route. Heat, crates, the clock, the books and the other country aren't kept: every visit opens on Day 8, 09:00, with the same past, and your work is in force from then. Of two tabs, the one that was changed last is kept. If what's kept can't be read, or the tools would refuse any of it, the page opens as a first visit and says so. **Start over** asks, and then forgets it all.
 
 ## The rules
 
@@ -60,6 +71,7 @@ These are **only tested**.
 - The depot's table gives tenths of a percent, so that a trip and a wait can be added up and compared with a crate's life.
 - Routes join a farm to a depot, or a depot to a shop. A truck finishes its trip even if its route is unpicked or redrawn.
 - A crate that spoils before it's delivered gets a row too, since it has the most to tell.
+- A traced hour's note is always whole on the map.
 - A name or the zoom's buttons disappear while they'd hide the ringed hour. If the ring is outside a zoomed map, the map moves until you stop pointing. A phone's page isn't scrolled back to the map, since that would move the blanket from under your finger.
 - If the browser won't keep a change, the page says so once. Work that can't be brought back stays in the browser until your next change, or until you start over.
 - A finger's heat waits until it lifts, moves or stays for 0.4 s, so that a pinch only zooms.

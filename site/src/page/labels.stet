@@ -61,7 +61,7 @@ pub view Diagnosis() {
     k = study.stripe else return
     ringed = session.ringed else return
     stripe = study.crate.stripes[k]
-    <Note at={ringed - vec2(0, 17)} class="traced">
+    <Note at={ringed - vec2(0, 17)} is_kept_whole={true} class="traced">
       "{stripe.band.name}, {words.place(stripe.whereabouts)}"
     </Note>
   } else if session.verdict.worst_break is some(found) {
@@ -76,20 +76,25 @@ pub view Diagnosis() {
 }
 
 // A note stands on a point of the country, or as near above or below it as the buildings and the
-// ring allow.
-view Note(at: Vec2, children: view(), ...Label) {
+// ring allow. Most go off the map with their point, but one that's kept whole stops at the edge.
+view Note(at: Vec2, is_kept_whole: Bool = false, children: view(), ...Label) {
   var size = Vec2.zero()
 
-  live foot = viewport.on_canvas(at)
-  live down = standing_on(@foot, @size).way_off(obstacles(@foot, @size.y))
+  live spot = viewport.on_canvas(at)
+  live foot = if is_kept_whole { between_the_sides(@spot, @size.x) } else { @spot }
+  live down = standing_on(@foot, @size).way_off(obstacles(@foot, @size.y, is_kept_whole))
 
   <Label foot={@foot + vec2(0, F32(@down))} on.measure={@size = value} class="note" ...>
     children()
   </Label>
 }
 
+fn between_the_sides(foot: Vec2, width: F32) -> Vec2 {
+  vec2(max(min(foot.x, viewport.size.x - width / 2), width / 2), foot.y)
+}
+
 // What a note of this height has to keep off. A building takes in its name, which is no taller.
-fn obstacles(foot: Vec2, height: F32) -> List<Rect> {
+fn obstacles(foot: Vec2, height: F32, is_kept_whole: Bool) -> List<Rect> {
   var found = Place.all.map(
     place => Rect.around(
       viewport.on_canvas(land.point_of(place) + buildings.top_left) - vec2(0, height),
@@ -99,8 +104,13 @@ fn obstacles(foot: Vec2, height: F32) -> List<Rect> {
   if viewport.ring is some(ring) { found.push(ring) }
 
   // A note that's on the map isn't pushed off the top of it.
-  if foot.y > 0 {
+  if foot.y > 0 or is_kept_whole {
     found.push(Rect.around(vec2(0, -viewport.size.y), vec2(viewport.size.x, 0)))
+  }
+
+  if is_kept_whole {
+    lowest = viewport.size.y - (if viewport.is_ring_low { 0 } else { viewport.controls_height })
+    found.push(Rect.around(vec2(0, lowest), viewport.size * vec2(1, 2)))
   }
 
   found

@@ -139,3 +139,33 @@ test "at any zoom, on a phone or a laptop, the ring is on the map with nothing o
   tab.press("escape")
   expect over_map(tab, css(".name")) == names and tab.is_visible("Zoom in")
 }
+
+test "on a phone, at any zoom, a traced hour's note is whole and on the map" {
+  set_time_limit(8m)
+  (width, zooms) = each((390, 0), (340, 0), (390, 3))
+  tab = open_world(width: width, height: 800)
+  for _ in 0..zooms { tab.click("Zoom in") }
+  map = over_map(tab, map_canvas())[0]
+  var read = Set<Text>()
+  tab.focus(blanket_canvas())
+  for _ in 0..4 {
+    for _ in 0..7 { tab.press("shift+left") }
+    for _ in 0..18 {
+      // A stage that the crate went straight through has no hour, and so no note.
+      if tab.texts(css(".traced")).first() is some(words) {
+        read.add(words)
+        note = over_map(tab, css(".traced"))[0]
+        expect helpers.is_inside(note, map)
+        if tab.is_visible("Zoom out") {
+          expect not over_map(tab, css(".map :is(p, button)")).any(box => box.overlaps(note))
+        }
+      }
+
+      for _ in 0..2 { tab.press("right") }
+    }
+
+    tab.press("down")
+  }
+
+  expect read.any(words => words.ends_with("between Brambleside and Crossways"))
+}

@@ -10,17 +10,11 @@ import ./session
 import ./tools
 import ./viewport
 
-// The zoom's buttons and the note on the keys take up this many pixels at the foot of the map.
-const controls_height: F32 = 48
-
 pub var canvas: HTMLCanvasElement? = none
 var pointers = gestures.Pointers.new()
 
 pub view MapPane() {
-  live is_ring_low =
-    viewport.ring is some(ring) and F32(ring.bottom) > viewport.size.y - controls_height
-
-  <div class="map" class.ring-low={@is_ring_low}>
+  <div class="map" class.ring-low={viewport.is_ring_low}>
     <canvas
       role="application"
       tabindex="0"

@@ -9,6 +9,9 @@ import ./session
 
 pub const closest = 4.0
 
+// The zoom's buttons and the note on the keys take up this many pixels at the foot of the map.
+pub const controls_height: F32 = 48
+
 // The canvas's size, in the page's pixels.
 pub var size = vec2(1000, 620)
 pub var zoom = Zoom.new()
@@ -33,6 +36,9 @@ pub live camera = Camera2d { top_left: @middle - @shown / 2, size: @shown }
 pub live ring = session.ringed.map(
   spot => Rect.around(on_canvas(spot - ring_reach), on_canvas(spot + ring_reach))
 )
+
+// Those controls make way for a ring that's this low.
+pub live is_ring_low = @ring is some(box) and F32(box.bottom) > @size.y - controls_height
 
 pub fn resize(width: Int, height: Int) {
   measured = vec2(F32(max(width, 1)), F32(max(height, 1)))

@@ -1,12 +1,12 @@
 // Watches a trade hour by hour, and checks it against a plain model of what the README and the help
 // say. The model shares the air's formula and the routes' shapes with the code, and no other rule.
-import shading { Vec2, vec2 }
+import shading { Vec2, random, vec2 }
 import ../rules/bands { Band }
 import ../rules/crate { Crate, Stripe }
 import ../rules/places { Place, Trip, Whereabouts }
 import ./climate { Climate }
 import ./routes { Route }
-import ./trade { Dispatch, Trade }
+import ./trade { Dispatch, News, Trade }
 
 const rates = [4, 7, 12, 19, 30, 48, 75]
 
@@ -36,6 +36,7 @@ pub fn Audit.run(edit self, edit trade: Trade, hours: Int) -> List<Crate> {
       }
     }
 
+    check_news(before, trade, finished)
     check_limits(trade)
     gone.append(finished)
   }
@@ -151,6 +152,30 @@ fn cost_of_waiting(shop: Place, climate: Climate, unloaded_at: Int) -> Int {
 fn band_in_yard(place: Place, climate: Climate, hour: Int) -> Band {
   at = vec2(F32(place.x), F32(place.y))
   if is_by_cold_room(climate, at) { :chilled } else { band_of(air(climate, at, hour)) }
+}
+
+// A farm picks a pair four times a day, if it has room. A customer buys if the shelf has a crate
+// that was there an hour ago, and is still unspoiled.
+fn check_news(before: Trade, trade: Trade, finished: [Crate]) {
+  hour = trade.stock.hour
+  var news = News {}
+  for k, place in Place.all {
+    here = trade.stock.crates.filter(crate => crate.whereabouts == place.yard())
+    if place.kind == :farm and hour % 24 is 3..=14 and hour % 3 == k % 3 {
+      has_room = here.count(crate => crate.picked_at < hour) <= 10
+      expect here.count(crate => crate.picked_at == hour) == if has_room { 2 } else { 0 }
+      if has_room { news.picked += [place, place] } else { news.unpicked += [place, place] }
+    }
+
+    gone = finished.filter(crate => crate.whereabouts == :shop(place))
+    stocked = before.stock.count_at(:shop(place)) - gone.count(crate => crate.is_spoiled())
+    is_called_on = place.kind == :shop and hour % 24 is 8..=19 and random(hour * 12 + k) < 0.68
+    expect gone.count(crate => not crate.is_spoiled())
+      == if is_called_on and stocked > 0 { 1 } else { 0 }
+    if is_called_on and stocked == 0 { news.turned_away.push(place) }
+  }
+
+  expect trade.news == news and trade.stock.picked == before.stock.picked + news.picked.size
 }
 
 fn check_limits(trade: Trade) {

@@ -34,13 +34,22 @@ pub data Decision {
 // to a customer.
 pub data Dispatch { hour: Int, decisions: List<Decision>, too_worn: Int }
 
-// `dispatches` has each depot's latest.
+// What the farms and shops have to tell of one hour, beyond the crates that finished in it. A farm
+// is listed once for each crate, and a shop once for each customer.
+pub data News {
+  picked: List<Place> = [],
+  unpicked: List<Place> = [],
+  turned_away: List<Place> = [],
+}
+
+// `dispatches` has each depot's latest, and `news` is of the latest hour.
 pub type Trade {
   pub climate: Climate = Climate.new(),
   pub readonly stock: Stock = Stock.new(),
   pub readonly routes: List<Route> = [],
   pub readonly trucks: List<Truck> = [],
   pub readonly dispatches: Map<Place, Dispatch> = Map(),
+  pub readonly news: News = News {},
 }
   // No two routes join the same places, and no two trucks are on the same trip.
   claim every i, one in @routes {
@@ -255,7 +264,9 @@ fn Trade.finish_hour(edit self) -> List<Crate> {
   }
 
   prove every crate in finished { (old self).gave_a_chance(crate) }
-  finished.append(serve_customers(edit @stock))
+  (sold, turned_away) = serve_customers(edit @stock)
+  finished.append(sold)
+  @news = News { turned_away }
   spec loaded = @stock
   @stock.unload_arrivals()
 
@@ -369,18 +380,19 @@ fn drive_and_measure(
   stripes
 }
 
-// Returns the crates that are sold.
-fn serve_customers(edit stock: Stock) -> List<Crate> {
-  claim stock.hour == old stock.hour and stock.has_lost_just(result, old stock)
-  claim every crate in result { crate.whereabouts is :shop(_) }
+// Returns the crates that are sold, and the shops whose customer found the shelf empty.
+fn serve_customers(edit stock: Stock) -> (List<Crate>, List<Place>) {
+  claim stock.hour == old stock.hour and stock.has_lost_just(result.0, old stock)
+  claim every crate in result.0 { crate.whereabouts is :shop(_) }
   claim every crate in stock.crates { (old stock.crates).has(crate) }
 
-  var sold = List<Crate>()
+  var sold = List<Crate>(), turned_away = List<Place>()
   for shop in Place.all {
-    if has_customer(shop, stock.hour) and stock.sell(shop) is some(crate) { sold.push(crate) }
+    if not has_customer(shop, stock.hour) { continue }
+    if stock.sell(shop) is some(crate) { sold.push(crate) } else { turned_away.push(shop) }
   }
 
-  sold
+  (sold, turned_away)
 }
 
 // Customers come at random, but the same way on every visit.
@@ -395,16 +407,24 @@ fn is_due(place: Place, every_hours: Int, hour: Int) -> Bool {
   (hour + Int(place) * 5) % every_hours == 0
 }
 
-// Crates are picked in pairs, from before dawn until the afternoon, while there's room in the yard.
+// Farms pick from before dawn until the afternoon.
+fn is_picking(place: Place, hour: Int) -> Bool {
+  place.kind == :farm and 3 <= hour % 24 < 15 and is_due(place, 3, hour)
+}
+
+// Crates are picked in pairs, while there's room in the yard.
 fn Trade.work_farm(edit self, farm: Place) {
   proved require farm.kind == :farm and @has_yet_to_send(farm)
   claim @has_only_sent_from(farm, old self) and @has_only_set_off(old self)
 
   if is_due(farm, hours_between_hauls, @stock.hour) { @haul(farm) }
-  is_picking = 3 <= @stock.hour % 24 < 15 and is_due(farm, 3, @stock.hour)
-  if is_picking and @stock.count_at(farm.yard()) + 2 <= farm_room {
+  if not is_picking(farm, @stock.hour) { return }
+  if @stock.count_at(farm.yard()) + 2 <= farm_room {
     @stock.pick(farm)
     @stock.pick(farm)
+    @news.picked.extend([farm, farm])
+  } else {
+    @news.unpicked.extend([farm, farm])
   }
 }
 

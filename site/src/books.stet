@@ -1,0 +1,81 @@
+// One country's books: what has happened there since they were opened, by place and by day.
+import ./country/trade { News }
+import ./rules/crate { Crate }
+import ./rules/places { Place, Whereabouts }
+
+pub const most_days = 30
+
+// Each place has a line, and all the trucks share the one after those.
+const trucks_line = Place.all.size
+
+// `life_sold` is the freshness of all the sold crates together.
+pub data Figures {
+  picked: Int = 0,
+  unpicked: Int = 0,
+  sold: Int = 0,
+  life_sold: Int = 0,
+  turned_away: Int = 0,
+  spoiled: Int = 0,
+}
+
+// The average freshness of the sold crates, rounded down.
+pub fn Figures.life_left(self) -> Int? {
+  if @sold > 0 { @life_sold / @sold } else { none }
+}
+
+pub data Day { number: Int, sold: Int = 0, spoiled: Int = 0 }
+
+// The first day is Day 1, and 00:00 belongs to the day that it begins.
+pub fn day_of(hour: Int) -> Int { hour / 24 + 1 }
+
+// `days` has today first.
+pub type Books { lines: List<Figures>, pub readonly days: List<Day> }
+
+pub fn Books.new(hour: Int) -> Books {
+  Books { lines: List.filled(trucks_line + 1, Figures {}), days: [Day { number: day_of(hour) }] }
+}
+
+pub fn Books.at(self, place: Place) -> Figures { @lines[Int(place)] }
+
+pub fn Books.on_trucks(self) -> Figures { @lines[trucks_line] }
+
+pub fn Books.total(self) -> Figures {
+  Figures {
+    picked: @lines.sum(line => line.picked),
+    unpicked: @lines.sum(line => line.unpicked),
+    sold: @lines.sum(line => line.sold),
+    life_sold: @lines.sum(line => line.life_sold),
+    turned_away: @lines.sum(line => line.turned_away),
+    spoiled: @lines.sum(line => line.spoiled),
+  }
+}
+
+// Enters what happened as the clock reached this hour.
+pub fn Books.enter(edit self, hour: Int, news: News, finished: [Crate]) {
+  if day_of(hour) != @days[0].number {
+    @days.insert(0, Day { number: day_of(hour) })
+    @days.truncate(most_days)
+  }
+
+  for farm in news.picked { @lines[Int(farm)].picked += 1 }
+  for farm in news.unpicked { @lines[Int(farm)].unpicked += 1 }
+  for shop in news.turned_away { @lines[Int(shop)].turned_away += 1 }
+  for crate in finished {
+    edit line = @lines[line_for(crate.whereabouts)]
+    if crate.is_spoiled() {
+      line.spoiled += 1
+      @days[0].spoiled += 1
+    } else {
+      line.sold += 1
+      line.life_sold += crate.freshness
+      @days[0].sold += 1
+    }
+  }
+}
+
+fn line_for(whereabouts: Whereabouts) -> Int {
+  match whereabouts {
+    :farm(place) | :depot(place) | :shop(place) => Int(place)
+    :haul(_) | :delivery(_) => trucks_line
+  }
+}

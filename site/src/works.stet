@@ -46,5 +46,14 @@ pub fn brought_back(written: Str, first_visit: World) -> World? {
     world.add_cold_room(room) catch _ { return none }
   }
 
+  // Kept work counts as a change on the opening morning, unless it had all been undone.
+  if works.is_like(Works.of(first_visit)) { world.compare_from_now() }
   world
+}
+
+// The order of the cold rooms makes no difference, but a farm deals to its routes in their order.
+fn Works.is_like(self, other: Works) -> Bool {
+  @routes == other.routes
+    and @cold_rooms.size == other.cold_rooms.size
+    and @cold_rooms.all(room => other.cold_rooms.has(room))
 }

@@ -1,6 +1,7 @@
 // The world as it's watched: the trade, which moves by whole hours, and the motion between them.
 import shading { Vec2 }
 import ./blanket { Blanket }
+import ./comparison { Comparison }
 import ./country/opening
 import ./country/routes { Route }
 import ./country/trade { Trade, without }
@@ -23,8 +24,9 @@ pub data Study { crate: Crate, row: Int, stripe: Int? }
 // `rows_behind` is how many of the blanket's newest rows it has still to show.
 pub type World {
   pub readonly trade: Trade,
+  pub readonly comparison: Comparison,
   pub readonly fraction: F32 = 0,
-  pub readonly blanket: Blanket = Blanket.new(),
+  pub readonly blanket: Blanket,
   pub readonly rows_behind: F32 = 0,
   pub readonly following: Following = Following { id: 0, since: 0 },
   pub readonly study: Study? = none,
@@ -41,8 +43,13 @@ pub type World {
   claim if @study is some(study) { @blanket.ever_knitted.get(study.row) == study.crate }
 
 pub fn World.new() -> World {
-  var world = World { trade: opening.trade() }
-  world.step(opening_hour, 1)
+  var past = opening.trade(), knitted = Blanket.new()
+  for _ in 0..opening_hour {
+    for crate in past.pass_hour() { knitted.add(crate) }
+  }
+
+  var world = World { comparison: Comparison.new(past, knitted), trade: past, blanket: knitted }
+  world.stacking.follow(world.trade, 0, opening_hour)
   if following.most_unlike_twin(world.trade.stock) is some(id) { world.follow(id) }
   world
 }
@@ -78,6 +85,7 @@ fn World.knit(edit self, seconds: F32) {
 
 fn World.pass_hour(edit self) {
   finished = @trade.pass_hour()
+  @comparison.pass_hour(@trade, finished)
   for k, crate in finished {
     invariant every id: Int {
       count_of(id, @blanket.ever_knitted)
@@ -104,13 +112,16 @@ pub fn World.open_route(edit self, take route: Route) {
   claim identical(@trade.routes, without(old @trade.routes, route.from, route.to) + [route])
 
   @trade.open_route(route)
+  @comparison.mark_today()
 }
 
 pub fn World.close_route(edit self, from: Place, to: Place) {
   claim @has_same_cargo(old self) and identical(@trade.climate, old @trade.climate)
   claim identical(@trade.routes, without(old @trade.routes, from, to))
 
+  if not @trade.routes.any(route => (route.from, route.to) == (from, to)) { return }
   @trade.close_route(from, to)
+  @comparison.mark_today()
 }
 
 pub fn World.add_cold_room(edit self, at: Vec2) {
@@ -123,13 +134,16 @@ pub fn World.add_cold_room(edit self, at: Vec2) {
   }
 
   @trade.climate.add_cold_room(at)
+  @comparison.mark_today()
 }
 
 pub fn World.remove_cold_room(edit self, at: Vec2) -> Bool {
   claim @has_same_cargo(old self) and identical(@trade.routes, old @trade.routes)
   claim identical(@trade.climate.weather, old @trade.climate.weather)
 
-  @trade.climate.remove_cold_room(at)
+  was_there = @trade.climate.remove_cold_room(at)
+  if was_there { @comparison.mark_today() }
+  was_there
 }
 
 pub fn World.blow(edit self, at: Vec2, drift: Vec2) {
@@ -138,7 +152,10 @@ pub fn World.blow(edit self, at: Vec2, drift: Vec2) {
 
   time = @time()
   @trade.climate.weather.blow(at, drift, time)
+  @comparison.share_weather(@trade.climate.weather)
 }
+
+pub fn World.compare_from_now(edit self) { @comparison = Comparison.new(@trade, @blanket) }
 
 spec fn World.has_same_cargo(self, other: World) -> Bool {
   identical(@trade.stock, other.trade.stock) and identical(@trade.trucks, other.trade.trucks)

@@ -3,7 +3,7 @@
 
 :root { --font-size: 14px; --font-heading: Georgia, "Liberation Serif", serif; --linen: #f6eedb; }
 html, body { margin: 0; height: 100%; background: var(--linen); }
-main { display: grid; grid-template: "masthead masthead" auto "map blanket" minmax(0, 1fr) "status blanket" auto "desk blanket" auto / minmax(0, 1fr) clamp(280px, 25vw, 420px); height: 100%; color: #372a35; background: var(--linen); }
+main { display: grid; grid-template: "masthead masthead" auto "map score" auto "map blanket" minmax(0, 1fr) "status blanket" auto "desk blanket" auto / minmax(0, 1fr) clamp(280px, 25vw, 420px); height: 100%; color: #372a35; background: var(--linen); }
 canvas { position: absolute; inset: 0; width: 100%; height: 100%; touch-action: none; }
 
 .map { grid-area: map; container-type: inline-size; position: relative; overflow: hidden; background: #213c5c; }
@@ -25,7 +25,7 @@ canvas.tool-cold_room, canvas.tool-unpick, canvas.tool-follow { cursor: pointer;
 
 .masthead { grid-area: masthead; display: flex; flex-wrap: wrap; align-items: center; gap: 2px 24px; padding: 6px 16px; }
 .masthead h1 { margin: 0; font: italic 700 22px/1.2 var(--font-heading); color: #a3183f; }
-.masthead .segmented { background: #e7dbc0; }
+:is(.masthead, .books) .segmented { background: #e7dbc0; }
 .tools { margin-inline: auto; }
 .tools [aria-pressed="true"] { color: white; background: #a3183f; }
 .start-over { gap: 5px; padding-inline: 6px; }
@@ -47,6 +47,14 @@ canvas:focus-visible ~ .note.keys { display: block; }
 .tally { color: #b4c3d4; }
 .tally b { color: white; font-variant-numeric: tabular-nums; }
 .tally .spoiled b { color: #ffab8f; }
+
+/* It takes its room from the blanket, and none from the map. */
+.score { grid-area: score; display: grid; grid-template-columns: minmax(0, 1fr) auto; align-content: center; align-items: center; gap: 0 8px; box-sizing: border-box; width: 100%; min-height: 46px; padding: 4px 12px; border-radius: 0; text-align: left; white-space: normal; color: #f8f0dc; background: #1a2f49; }
+.score:hover { background: #27446a; }
+.score:focus-visible { outline: 3px solid #ffc36b; outline-offset: -3px; }
+.score small { font-size: 11px; line-height: 16px; color: #b4c3d4; }
+.score .opener { display: flex; align-items: center; gap: 4px; color: #ffc36b; text-decoration: underline; }
+.score strong { grid-column: span 2; font-size: 13.5px; line-height: 19px; font-variant-numeric: tabular-nums; color: white; }
 
 .blanket { grid-area: blanket; display: grid; grid-template-rows: auto auto minmax(0, 1fr) auto; color: #f8f0dc; background: #2b2230; }
 .verdict { min-height: 92px; padding: 10px 12px 0; font-size: 12.5px; line-height: 1.35; color: #d9cdd0; }
@@ -99,6 +107,28 @@ canvas:focus-visible ~ .note.keys { display: block; }
 .help p { margin: 8px 0; color: inherit; }
 .help .shortcuts { display: block; columns: 2 200px; margin: 12px 0; font-size: 12.5px; }
 
+/* Each country has one color throughout the books. */
+.books { --mine: #a3183f; --other: #2f5486; width: 1080px; max-width: calc(100vw - 16px); max-height: calc(100dvh - 16px); padding: 0 20px 20px; overscroll-behavior: contain; scroll-padding-top: 60px; font-size: 13px; color: #372a35; background: var(--linen); }
+.books > header { position: sticky; top: 0; z-index: 5; display: flex; align-items: center; gap: 8px; margin: 0; padding: 8px 0; border-bottom: 2px dashed #c9b892; background: var(--linen); }
+.books h2 { flex: 1; margin: 0; font: italic 700 22px var(--font-heading); white-space: nowrap; color: #a3183f; outline: none; }
+.books h3 { margin: 0 0 6px; font: italic 700 17px/1.3 var(--font-heading); }
+.books p { margin: 0; color: inherit; }
+.books section { min-width: 0; margin: 16px 0 0; }
+.books .mine { color: var(--mine); }
+.books .other { color: var(--other); }
+.books .terms { display: flex; flex-wrap: wrap; align-items: center; gap: 6px 16px; margin: 10px 0 0; }
+.books .terms p { flex: 1 1 280px; }
+.books .terms button { background: #e7dbc0; }
+
+.figures { --row-background: transparent; border: 0; border-radius: 0; background: none; }
+.figures :is(th, td) { height: 22px; padding: 0 4px; font-size: inherit; line-height: 1.25; white-space: normal; background: none; }
+.figures th:nth-child(2) { color: var(--mine); }
+.figures th:nth-child(3) { color: var(--other); }
+.totals :is(th, td) { height: 30px; }
+.totals td { white-space: nowrap; }
+.totals :is(th, td):last-child { width: 66px; padding-right: 0; }
+.totals .badge { gap: 3px; padding-inline: 4px; font-size: inherit; }
+
 @container (width < 640px) {
   .name { padding: 0 3px; font-size: 9px; }
   .note { padding: 0 4px; font-size: 9px; line-height: 13px; }
@@ -119,7 +149,7 @@ canvas:focus-visible ~ .note.keys { display: block; }
 
 /* In a narrow or a short window, the page scrolls. */
 @media (width < 940px), (height < 520px) {
-  main { height: auto; grid-template: "masthead" "map" "status" "blanket" "desk" / minmax(0, 1fr); }
+  main { height: auto; grid-template: "masthead" "map" "status" "score" "blanket" "desk" / minmax(0, 1fr); }
   .masthead { justify-content: space-between; gap: 6px 8px; padding: 8px 10px; }
   .masthead h1 { font-size: 17px; }
   .tools { order: 1; width: 100%; }
@@ -133,4 +163,9 @@ canvas:focus-visible ~ .note.keys { display: block; }
   .verdict { min-height: 86px; }
   .knitting { height: 300px; }
   .knitting canvas { touch-action: pan-y; }
+}
+
+@media (width < 560px) {
+  .books { padding-inline: 10px; font-size: 12px; }
+  .books h2 { font-size: 18px; }
 }

@@ -5,6 +5,7 @@ import graphics
 import widgets/dialog
 import widgets/toasts
 import ./page/blanket_pane { BlanketPane }
+import ./page/books_pane { BooksPane, Score }
 import ./page/dispatches { Dispatches }
 import ./page/help { Help }
 import ./page/map_pane { MapPane }
@@ -74,9 +75,11 @@ view Page() {
     } else {
       <MapPane/>
       <div class="status-line"><Hint/><Tally/></div>
+      <Score/>
       <div class="desk"><Twins/><Dispatches key={session.fresh_starts}/></div>
       <BlanketPane/>
     }
+    <BooksPane/>
     <Help/>
     <dialog.ConfirmDialog/>
     <toasts.ToastList/>

@@ -23,6 +23,27 @@ pub fn Figures.life_left(self) -> Int? {
   if @sold > 0 { @life_sold / @sold } else { none }
 }
 
+// What the books report. It's better to have more of one that's wanted, and less of the others.
+pub table Measure | label: Str    | is_wanted: Bool {
+  picked          | "Picked"      | true
+  unpicked        | "Unpicked"    | false
+  sold            | "Sold"        | true
+  life_left       | "Life left"   | true
+  turned_away     | "Turned away" | false
+  spoiled         | "Spoiled"     | false
+}
+
+pub fn Figures.read(self, measure: Measure) -> Int? {
+  match measure {
+    :picked => @picked
+    :unpicked => @unpicked
+    :sold => @sold
+    :life_left => @life_left()
+    :turned_away => @turned_away
+    :spoiled => @spoiled
+  }
+}
+
 pub data Day { number: Int, sold: Int = 0, spoiled: Int = 0 }
 
 // The first day is Day 1, and 00:00 belongs to the day that it begins.

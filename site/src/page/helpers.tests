@@ -60,6 +60,23 @@ pub fn play(tab: BrowserTab, hours: F64) {
   draw_a_frame(tab)
 }
 
+// Hurries on to 09:00 on this day, an hour to a frame, and pauses. It works with the books open.
+pub fn hurry_to(tab: BrowserTab, day: Int) {
+  tab.set_frame_rate(4)
+  tab.press("f")
+  expect test_tabs.becomes_true(5m, () => tab.texts(css("time"))[0] == "Day {day}, 09:00")
+  tab.press("p")
+  tab.set_frame_rate(10)
+}
+
+// This builds a cold room, or takes back one that's there.
+pub fn use_cold_room_tool(tab: BrowserTab, at: Vec2) {
+  tab.click("Cold room")
+  drag_undrawn(tab, [at])
+}
+
+pub fn open_books(tab: BrowserTab) { tab.click(css(".score")) }
+
 // The band whose yarn has this color, allowing for the fuzz and shading of the cloth.
 pub fn band_of(color: TestColor) -> Band? {
   nearest = try Band.all.min_by(band => difference(color, yarn.hex(band)))
@@ -114,4 +131,20 @@ pub fn is_inside(inner: BoundingBox, outer: BoundingBox) -> Bool {
     and inner.y > outer.y - 0.5
     and inner.x + inner.width < outer.x + outer.width + 0.5
     and inner.y + inner.height < outer.y + outer.height + 0.5
+}
+
+pub type Means = mouse | finger | keyboard
+
+pub fn choose(tab: BrowserTab, button: Str, means: Means) {
+  match means {
+    :mouse => tab.click(button)
+    :finger => tab.tap(button)
+    :keyboard => {
+      for _ in 0..30 {
+        if not tab.is_focused(button) { tab.press("tab") }
+      }
+
+      tab.press("enter")
+    }
+  }
 }

@@ -12,15 +12,19 @@ pub view Masthead() {
     <Toolbar/>
     <StartOver/>
     <div class="clock">
-      <time>{words.moment(session.hour)}</time>
-      <div class="segmented" role="group" aria-label="Speed">
-        for speed in Speed.all { <SpeedButton speed={speed}/> }
-      </div>
+      <TimeAndSpeed/>
       <button class="icon ghost" aria-label="How it works" on.click={help.open()}>
         <Icon name={icons.circle_question_mark}/>
       </button>
     </div>
   </header>
+}
+
+pub view TimeAndSpeed() {
+  <time>{words.moment(session.hour)}</time>
+  <div class="segmented" role="group" aria-label="Speed">
+    for speed in Speed.all { <SpeedButton speed={speed}/> }
+  </div>
 }
 
 // It's written as a sum, since it always adds up.

@@ -28,6 +28,9 @@ var has_failed_to_keep = false
 
 pub live hour = @world.trade.stock.hour
 pub live verdict = @world.blanket.verdict()
+pub live compared_since = @world.comparison.since
+pub live my_books = @world.comparison.my_books
+pub live other_books = @world.comparison.other_books
 
 // Where the hour that's being traced is ringed.
 pub live ringed: Vec2? = if @world.study is some(study) and study.stripe is some(chosen) {
@@ -69,6 +72,8 @@ pub fn start_over() {
   @last_works = Works.of(@world)
   @fresh_starts += 1
 }
+
+pub fn compare_from_now() { @world.compare_from_now() }
 
 pub fn set_speed(chosen: Speed) { @speed = chosen }
 

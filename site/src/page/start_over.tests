@@ -1,25 +1,9 @@
 import shading { vec2 }
 import test_tabs { BrowserTab }
 import ../country/land
-import ./helpers { blanket_color, drag_undrawn, draw_a_frame, map_color, open_world, play, reload }
+import ./helpers { Means, blanket_color, choose, drag_undrawn, draw_a_frame, map_color, open_world, play, reload }
 
 with test_tabs
-
-type Means = mouse | finger | keyboard
-
-fn choose(tab: BrowserTab, button: Str, means: Means) {
-  match means {
-    :mouse => tab.click(button)
-    :finger => tab.tap(button)
-    :keyboard => {
-      for _ in 0..30 {
-        if not tab.is_focused(button) { tab.press("tab") }
-      }
-
-      tab.press("enter")
-    }
-  }
-}
 
 // All the page's words, whether a field is under heat, whose color shimmers, and the colors of a
 // cold room's site and two stitches.

@@ -1,12 +1,13 @@
 // How the page puts things into words.
 import ../blanket { Verdict }
+import ../books { Figures, Measure, day_of }
 import ../country/trade { Decision, Dispatch }
 import ../rules/crate { Crate }
 import ../rules/places { Whereabouts }
 
 pub fn time_of_day(hour: Int) -> Text { "{(hour % 24).zero_pad(2)}:00" }
 
-pub fn moment(hour: Int) -> Text { "Day {hour / 24 + 1}, {time_of_day(hour)}" }
+pub fn moment(hour: Int) -> Text { "Day {day_of(hour)}, {time_of_day(hour)}" }
 
 // Freshness is rounded up, so that only a spoiled crate reads as 0%.
 pub fn percent(freshness: Int) -> Text { "{max(freshness, 0).ceil_div(10)}%" }
@@ -61,4 +62,31 @@ pub fn outcome(verdict: Verdict) -> Text {
 pub fn worst_break(verdict: Verdict) -> Text {
   found = verdict.worst_break else return "The chill was never broken."
   "The chill broke most {place(found.worst.whereabouts)}."
+}
+
+// How the visitor's country stands against the other.
+pub fn score(mine: Figures, other: Figures) -> Text {
+  match (mine.sold - other.sold, mine.spoiled - other.spoiled) {
+    (0, 0) => "Level on sold and spoiled"
+    (0, spoiled) => "Level on sold, {more_or_fewer(spoiled)} spoiled"
+    (sold, 0) => "{more_or_fewer(sold)} sold, level on spoiled"
+    (sold, spoiled) => "{more_or_fewer(sold)} sold, {more_or_fewer(spoiled)} spoiled"
+  }
+}
+
+fn more_or_fewer(gap: Int) -> Text {
+  "{gap.abs().with_commas()} {if gap > 0 { "more" } else { "fewer" }}"
+}
+
+pub fn figure(measure: Measure, amount: Int?) -> Text {
+  known = amount else return "–"
+  if measure == :life_left { tenths_of_percent(known) } else { known.with_commas() }
+}
+
+// `gap` is the visitor's figure less the other country's.
+pub fn difference(measure: Measure, gap: Int?) -> Text {
+  known = gap else return "–"
+  if known == 0 { return "level" }
+  if measure != :life_left { return more_or_fewer(known) }
+  "{tenths_of_percent(known.abs())} {if known > 0 { "more" } else { "less" }}"
 }

@@ -109,3 +109,16 @@ test "through five heat waves, the reason that's given for each empty truck is t
 
   expect unordered > 5 and bare > 5 and refused > 5
 }
+
+test "the line says how many more or fewer were sold and spoiled, or that they're level" {
+  other = Figures { sold: 2000, spoiled: 40 }
+  expect [(2000, 40), (1969, 46), (2000, 39), (3200, 40)].map(
+    ((sold, spoiled)) => score(Figures { sold, spoiled }, other)
+  )
+    == [
+      "Level on sold and spoiled",
+      "31 fewer sold, 6 more spoiled",
+      "Level on sold, 1 fewer spoiled",
+      "1,200 more sold, level on spoiled",
+    ]
+}

@@ -112,6 +112,8 @@ canvas:focus-visible ~ .note.keys { display: block; }
 .books > header { position: sticky; top: 0; z-index: 5; display: flex; align-items: center; gap: 8px; margin: 0; padding: 8px 0; border-bottom: 2px dashed #c9b892; background: var(--linen); }
 .books h2 { flex: 1; margin: 0; font: italic 700 22px var(--font-heading); white-space: nowrap; color: #a3183f; outline: none; }
 .books h3 { margin: 0 0 6px; font: italic 700 17px/1.3 var(--font-heading); }
+.books h3 small { margin-left: 8px; font: 11.5px var(--font-sans); letter-spacing: 0; color: var(--muted-foreground); }
+.books .pages { display: grid; grid-template-columns: repeat(auto-fit, minmax(min(420px, 100%), 1fr)); gap: 0 28px; }
 .books p { margin: 0; color: inherit; }
 .books section { min-width: 0; margin: 16px 0 0; }
 .books .mine { color: var(--mine); }
@@ -126,8 +128,15 @@ canvas:focus-visible ~ .note.keys { display: block; }
 .figures th:nth-child(3) { color: var(--other); }
 .totals :is(th, td) { height: 30px; }
 .totals td { white-space: nowrap; }
-.totals :is(th, td):last-child { width: 66px; padding-right: 0; }
+.totals :is(th, td):last-child { width: 66px; padding: 0 0 0 8px; }
 .totals .badge { gap: 3px; padding-inline: 4px; font-size: inherit; }
+.patches { display: grid; grid-template-columns: repeat(auto-fill, minmax(164px, 1fr)); gap: 6px; margin-top: 10px; }
+.patch { position: relative; min-width: 0; padding: 2px 3px; border: 2px solid transparent; border-radius: 6px; font-size: 11.5px; background: #ede2c8; }
+.patch :is(th, td) { height: 19px; padding: 0 2px; border: 0; }
+.patch th:first-child { font: italic 700 12px var(--font-heading); color: #372a35; }
+.patch.differs { border: 2px dashed #a3183f; background: #fffaf0; }
+.patch tr:has(.differs) td { font-weight: 700; background: #ffe2ae; }
+.unequal { position: absolute; top: -8px; left: -6px; z-index: 3; width: 15px; border-radius: 50%; font: 700 12px/15px var(--font-sans); text-align: center; color: white; background: #a3183f; }
 
 @container (width < 640px) {
   .name { padding: 0 3px; font-size: 9px; }

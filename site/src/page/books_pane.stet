@@ -1,7 +1,7 @@
 // The line that says whether a visitor's changes have helped, and the books that it opens.
 import icons { Icon }
 import widgets/dialog
-import ./figures { Totals }
+import ./figures { ByPlace, Totals }
 import ./help
 import ./masthead { TimeAndSpeed }
 import ./session
@@ -42,7 +42,9 @@ pub view BooksPane() {
         </p>
         <button on.click={session.compare_from_now()}>"Compare from now"</button>
       </div>
-      <Totals/>
+      <div class="pages">
+        <div><Totals/><ByPlace/></div>
+      </div>
     </dialog.Dialog>
   }
 }

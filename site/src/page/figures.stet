@@ -3,6 +3,7 @@ import fields
 import icons { Icon }
 import extra/data_table
 import ../books { Figures, Measure }
+import ../rules/places { Kind, Place }
 import ./session
 import ./words
 
@@ -32,13 +33,53 @@ pub view Totals() {
   </section>
 }
 
+table measures_at(kind: Kind) -> List<Measure> {
+  :farm  => [:picked, :unpicked, :spoiled]
+  :depot => [:spoiled]
+  :shop  => [:sold, :life_left, :turned_away, :spoiled]
+}
+
+pub view ByPlace() {
+  <section class="by-place">
+    <h3>"By place"<small>"Those that differ are stitched round, and marked ≠"</small></h3>
+    for kind in Kind.all {
+      <div class="patches">
+        for place in Place.all.filter(place => place.kind == kind) {
+          (mine, other) = (session.my_books.at(place), session.other_books.at(place))
+          <Patch title={place.title} lines={lines_for(measures_at(kind), mine, other)}/>
+        }
+        if kind == :depot {
+          (mine, other) = (session.my_books.on_trucks(), session.other_books.on_trucks())
+          <Patch title="All trucks" lines={lines_for([:spoiled], mine, other)}/>
+        }
+      </div>
+    }
+  </section>
+}
+
+view Patch(title: Str, lines: List<Line>) {
+  live columns = [
+    data_table.column("measure", title, sortable: false),
+    data_table.column("mine", "Yours", sortable: false),
+    data_table.column("other", "Other", sortable: false),
+  ]
+  live differs = lines.any(line => line.mine != line.other)
+
+  <div class="patch" class.differs={@differs}>
+    <Lines label={title} lines={lines} columns={@columns}/>
+    if @differs {
+      <span class="unequal" role="img" aria-label="{title} differs">"≠"</span>
+    }
+  </div>
+}
+
 view Lines(label: Str, lines: List<Line>, columns: List<data_table.Column>) {
   live table = data_table.table(lines, line => line.measure.name, columns)
 
   <data_table.Table table={@table} label={label} cards={false} class="figures">
     view cell(line, field) {
       match field {
-        "measure" => "{line.measure.label}"
+        "measure" => <span class.differs={line.mine != line.other}>{line.measure.label}</span>
         "mine" => "{words.figure(line.measure, line.mine)}"
         "other" => "{words.figure(line.measure, line.other)}"
         "gap" => "{words.difference(line.measure, line.gap())}"

@@ -138,6 +138,32 @@ canvas:focus-visible ~ .note.keys { display: block; }
 .patch tr:has(.differs) td { font-weight: 700; background: #ffe2ae; }
 .unequal { position: absolute; top: -8px; left: -6px; z-index: 3; width: 15px; border-radius: 50%; font: 700 12px/15px var(--font-sans); text-align: center; color: white; background: #a3183f; }
 
+/* The chart is patchwork. The visitor's ribbons are plain felt, and the other country's are checked. */
+.plot { display: grid; grid-template-columns: 42px minmax(0, 1fr); height: 230px; }
+.scale { grid-column: 1; grid-row: 1; padding-right: 4px; font-size: 10.5px; line-height: 1.15; text-align: right; word-spacing: 42px; color: var(--muted-foreground); }
+.scale + .scale { grid-row: 2; align-self: end; }
+.chart { grid-area: 1 / 2 / 4; display: grid; grid-template-rows: subgrid; cursor: crosshair; touch-action: pan-y; user-select: none; }
+.chart::before { content: ""; position: absolute; grid-area: 1 / 1 / 3 / -1; inset: 0; border-radius: 4px; background: #ede2c8; outline: 1.5px dashed #b9a67c; outline-offset: 1px; }
+.chart, .day { position: relative; }
+.day { grid-row: 1 / 4; display: grid; grid-template: subgrid / minmax(0, 1fr); }
+.ribbons { display: flex; justify-content: center; gap: 1px; min-height: 0; padding-inline: 9%; }
+.ribbons.sold { align-items: end; border-bottom: 2px dashed #8a5a36; }
+.ribbons.spoiled { align-items: start; border-top: 2px solid transparent; }
+.day:nth-child(even) .ribbons { background: #dfe3b8; }
+.day.chosen .ribbons { background: #ffd98f; }
+.ribbon { flex: 1; border-radius: 3px; box-shadow: 0 1px 1px #0004; }
+.ribbon.mine { background: repeating-linear-gradient(#f8f0dcb0 0 3px, #0000 3px 6px) center / 1px 100% no-repeat, currentColor; }
+.ribbon.other { background: repeating-linear-gradient(#fff6 0 3px, #0000 3px 6px), repeating-linear-gradient(90deg, #0000 0 3px, #fff6 3px 6px), currentColor; }
+.crowded .ribbon.mine { background: currentColor; }
+.date { display: grid; grid-template-rows: 13px 14px; place-content: center; justify-items: center; padding-top: 3px; font-size: 10.5px; line-height: 14px; color: var(--muted-foreground); }
+.date::before, .pinned::before { content: ""; width: 9px; height: 9px; margin-top: 2px; }
+.marked .date::before, .pinned::before { border-radius: 0 50% 50%; rotate: 45deg; background: #7b2fd0; }
+.pinned::before { display: inline-block; margin: 0 5px -1px 4px; }
+.reading { display: flex; align-items: center; gap: 4px; margin-top: 4px; font-variant-numeric: tabular-nums; }
+.reading > div { flex: 1; min-height: 54px; }
+.reading .pinned { font-size: 11.5px; }
+.reading .ribbon { display: inline-block; width: 13px; height: 13px; margin-right: 6px; vertical-align: -2px; }
+
 @container (width < 640px) {
   .name { padding: 0 3px; font-size: 9px; }
   .note { padding: 0 4px; font-size: 9px; line-height: 13px; }

@@ -1,7 +1,7 @@
 // The other country, which runs beside a visitor's without their changes, and the books of both.
 // It only ever reads the visitor's country.
 import ./blanket { Blanket }
-import ./books { Books, day_of }
+import ./books { Books, Day, day_of }
 import ./country/trade { Trade }
 import ./country/weather { Weather }
 import ./rules/crate { Crate }
@@ -41,4 +41,15 @@ pub fn Comparison.share_weather(edit self, weather: Weather) { @other.climate.we
 pub fn Comparison.mark_today(edit self) {
   today = day_of(@other.stock.hour)
   if not @changed_days.has(today) { @changed_days.push(today) }
+}
+
+pub data ComparedDay { number: Int, mine: Day, other: Day, is_marked: Bool }
+
+// The days that the books still have, oldest first.
+pub fn Comparison.days(self) -> List<ComparedDay> {
+  List.filled_by(@my_books.days.size, k => {
+    back = @my_books.days.size - 1 - k
+    (mine, other) = (@my_books.days[back], @other_books.days[back])
+    ComparedDay { number: mine.number, mine, other, is_marked: @changed_days.has(mine.number) }
+  })
 }

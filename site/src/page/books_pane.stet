@@ -1,6 +1,7 @@
 // The line that says whether a visitor's changes have helped, and the books that it opens.
 import icons { Icon }
 import widgets/dialog
+import ./day_chart { ByDay }
 import ./figures { ByPlace, Totals }
 import ./help
 import ./masthead { TimeAndSpeed }
@@ -44,6 +45,7 @@ pub view BooksPane() {
       </div>
       <div class="pages">
         <div><Totals/><ByPlace/></div>
+        <div><ByDay/></div>
       </div>
     </dialog.Dialog>
   }

@@ -1,7 +1,9 @@
 import shading { vec2 }
 import test_tabs { BrowserTab }
 import ../country/land
-import ./helpers { Means, blanket_color, choose, drag_undrawn, draw_a_frame, map_color, open_world, play, reload }
+import ./helpers {
+  Means, blanket_color, choose, drag_undrawn, draw_a_frame, map_color, open_world, play, reload,
+}
 
 with test_tabs
 

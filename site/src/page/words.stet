@@ -1,6 +1,7 @@
 // How the page puts things into words.
 import ../blanket { Verdict }
-import ../books { Figures, Measure, day_of }
+import ../books { Day, Figures, Measure, day_of }
+import ../comparison { ComparedDay }
 import ../country/trade { Decision, Dispatch }
 import ../rules/crate { Crate }
 import ../rules/places { Whereabouts }
@@ -89,4 +90,13 @@ pub fn difference(measure: Measure, gap: Int?) -> Text {
   if known == 0 { return "level" }
   if measure != :life_left { return more_or_fewer(known) }
   "{tenths_of_percent(known.abs())} {if known > 0 { "more" } else { "less" }}"
+}
+
+pub const marked = "You changed a route or a cold room."
+
+pub fn day_figures(day: Day) -> Text { "{day.sold} sold, {day.spoiled} spoiled" }
+
+pub fn day_in_full(day: ComparedDay) -> Text {
+  figures = "Day {day.number}. Yours: {day_figures(day.mine)}. Other: {day_figures(day.other)}."
+  if day.is_marked { "{figures} {marked}" } else { figures }
 }

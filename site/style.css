@@ -164,6 +164,13 @@ canvas:focus-visible ~ .note.keys { display: block; }
 .reading .pinned { font-size: 11.5px; }
 .reading .ribbon { display: inline-block; width: 13px; height: 13px; margin-right: 6px; vertical-align: -2px; }
 
+.both-blankets { display: grid; grid-template-columns: repeat(2, minmax(0, 1fr)); gap: 0 8px; }
+.both-blankets h3 { grid-column: span 2; }
+.both-blankets figure { container-type: inline-size; margin: 0; }
+.both-blankets figcaption { margin: 0 0 2px; font-size: inherit; font-weight: 600; color: inherit; }
+.both-blankets .stages { padding-top: 3px; border-radius: 6px 6px 0 0; font-size: clamp(8px, 4.4cqw, 12px); color: #f8f0dc; background: #2b2230; }
+.both-blankets canvas { position: static; display: block; height: auto; border-radius: 0 0 6px 6px; background: #2b2230; touch-action: auto; }
+
 @container (width < 640px) {
   .name { padding: 0 3px; font-size: 9px; }
   .note { padding: 0 4px; font-size: 9px; line-height: 13px; }

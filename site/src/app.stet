@@ -53,7 +53,7 @@ task play {
     graphics.resize_to_display(knitting)
     viewport.resize(canvas.client_width, canvas.client_height)
     map.draw(canvas, backdrop, session.world, session.hand, viewpoint(canvas, knitting, now))
-    rows.draw(knitting, session.world)
+    rows.draw(knitting, session.world.blanket, behind: session.world.rows_behind, traced_row: session.world.study?.row)
   }
 }
 
@@ -79,7 +79,7 @@ view Page() {
       <div class="desk"><Twins/><Dispatches key={session.fresh_starts}/></div>
       <BlanketPane/>
     }
-    <BooksPane/>
+    <BooksPane has_gpu={@has_gpu == true}/>
     <Help/>
     <dialog.ConfirmDialog/>
     <toasts.ToastList/>

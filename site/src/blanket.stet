@@ -4,7 +4,7 @@ import ./rules/crate { Crate, Stripe }
 import ./rules/knitting { Stitch }
 import ./rules/places { Place, Whereabouts }
 
-const most_rows = 240
+pub const kept_rows = 240
 
 // The verdict is on this many of the newest rows, which is about two days' trade.
 pub const judged_rows = 60
@@ -18,7 +18,7 @@ pub type Blanket {
   pub readonly knitted: Int = 0,
   pub readonly ever_knitted: ProofOnly<List<Crate>> = proof_only([]),
 }
-  claim @knitted == @ever_knitted.size and @rows.size == min(@knitted, most_rows)
+  claim @knitted == @ever_knitted.size and @rows.size == min(@knitted, kept_rows)
   claim every k, row in @rows { row.crate == @ever_knitted[k] }
   claim every row in @rows { row.stitches == knitting.row(row.crate) }
 
@@ -29,9 +29,11 @@ pub fn Blanket.add(edit self, take crate: Crate) {
 
   @ever_knitted = proof_only([crate] + @ever_knitted)
   @rows.insert(0, Row { stitches: knitting.row(crate), crate })
-  @rows.truncate(most_rows)
+  @rows.truncate(kept_rows)
   @knitted += 1
 }
+
+pub fn Blanket.newest(self, count: Size) -> [Row] { @rows[..min(@rows.size, count)] }
 
 // A place or a road where crates were warm. `waste` is the freshness that they lost there, beyond
 // what they'd have lost on ice, and `worst` is the warmest of those hours.
@@ -41,7 +43,7 @@ pub data Break { waste: Int, worst: Stripe }
 pub data Verdict { crates: Int, spoiled: Int, life_at_sale: Int?, worst_break: Break? }
 
 pub fn Blanket.verdict(self) -> Verdict {
-  crates = @rows[..min(@rows.size, judged_rows)].map(row => row.crate)
+  crates = @newest(judged_rows).map(row => row.crate)
   sold = crates.filter(crate => not crate.is_spoiled())
   Verdict {
     crates: crates.size,

@@ -36,8 +36,8 @@ test "an old break is forgiven, and the oldest rows are dropped" {
   blanket.add(kept(:chilled, 2))
   expect blanket.verdict().worst_break is none
 
-  for _ in 0..most_rows { blanket.add(kept(:chilled, 1)) }
-  expect blanket.rows.size == most_rows and blanket.rows.all(row => row.crate.id == 1)
+  for _ in 0..kept_rows { blanket.add(kept(:chilled, 1)) }
+  expect blanket.rows.size == kept_rows and blanket.rows.all(row => row.crate.id == 1)
 }
 
 expect Blanket.new().verdict()

@@ -23,9 +23,7 @@ var is_cross_shown = false
 pub view BlanketPane() {
   <aside class="blanket dark" aria-label="The blanket">
     <Summary verdict={session.verdict}/>
-    <div class="stages" aria-hidden="true">
-      for k, heading in headings key k { <span>{heading}</span> }
-    </div>
+    <Headings/>
     <div class="knitting">
       <canvas
         role="application"
@@ -49,6 +47,12 @@ pub view BlanketPane() {
     </div>
     <Key/>
   </aside>
+}
+
+pub view Headings() {
+  <div class="stages" aria-hidden="true">
+    for k, heading in headings key k { <span>{heading}</span> }
+  </div>
 }
 
 // The canvas is taken down while there's no GPU, so the last one may have missed the pointer

@@ -1,6 +1,7 @@
 // The line that says whether a visitor's changes have helped, and the books that it opens.
 import icons { Icon }
 import widgets/dialog
+import ./both_blankets { BothBlankets }
 import ./day_chart { ByDay }
 import ./figures { ByPlace, Totals }
 import ./help
@@ -19,7 +20,7 @@ pub view Score() {
 }
 
 // A dialog shuts out the page's clock and its keys, so this one has them too.
-pub view BooksPane() {
+pub view BooksPane(has_gpu: Bool) {
   if @is_open {
     <dialog.Dialog
       class="books"
@@ -45,7 +46,7 @@ pub view BooksPane() {
       </div>
       <div class="pages">
         <div><Totals/><ByPlace/></div>
-        <div><ByDay/></div>
+        <div><ByDay/><BothBlankets has_gpu={has_gpu}/></div>
       </div>
     </dialog.Dialog>
   }

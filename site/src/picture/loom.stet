@@ -4,11 +4,10 @@ import browser
 import gpu
 import graphics { Frame }
 import shading { Camera2d, Quad, Rgb, Rgba, Vec2, abs, random, sin, smoothstep, srgb, vec2 }
-import ../blanket { Blanket, Row }
+import ../blanket { Blanket, Row, kept_rows }
 import ../rules/bands { full_freshness }
 import ../rules/knitting { stitches_a_stage }
 import ../rules/places { Stage }
-import ../world { World }
 import ./colors { berry, cream, wood }
 import ./felt { Pose, Sketch }
 import ./lens { Lens }
@@ -30,12 +29,12 @@ const mourning = srgb(0x4a4148)
 // One V of yarn. `row` counts from the newest.
 data Loop { column: F32, row: F32, color: Rgb }
 
-// The blanket's loops, which stay on the GPU until there's another row.
-pub type Loom { knitted: Int = 0, loops: gpu.Buffer<Loop> }
+// The loops of a blanket's newest rows, which stay on the GPU until there's another row.
+pub type Loom { knitted: Int = 0, most_rows: Size, loops: gpu.Buffer<Loop> }
 
-pub fn Loom.new(blanket: Blanket) -> Loom {
+pub fn Loom.new(blanket: Blanket, most_rows: Size = kept_rows) -> Loom {
   var loops = List<Loop>()
-  for row, knitted in reverse blanket.rows {
+  for row, knitted in reverse blanket.newest(most_rows) {
     for column in 0..columns {
       color = stitch_in(column).map(k => color_of(knitted, k)) else cream
       unevenness = 0.9 + random(knitted.crate.id * columns + column) * 0.16
@@ -43,7 +42,7 @@ pub fn Loom.new(blanket: Blanket) -> Loom {
     }
   }
 
-  Loom { knitted: blanket.knitted, loops: gpu.Buffer.of(loops) }
+  Loom { knitted: blanket.knitted, most_rows, loops: gpu.Buffer.of(loops) }
 }
 
 // Which of a row's stitches is in this column, unless it's a rib.
@@ -83,25 +82,30 @@ pub fn last_line(height: F32) -> Int {
   max(((height * width - top) / row_height - 0.5).floor().to_int_clamped(), 0)
 }
 
-pub fn Loom.draw(edit self, canvas: HTMLCanvasElement, world: World) {
-  blanket = world.blanket
-  behind = world.rows_behind
-  if @knitted != blanket.knitted { self = Loom.new(blanket) }
+// The ratio of width to height for a canvas that just holds this many rows.
+pub fn shape(rows: Int) -> F32 { width / middle(0, F32(rows) + 0.5, 0).y }
+
+pub fn Loom.draw(
+  edit self,
+  canvas: HTMLCanvasElement,
+  blanket: Blanket,
+  behind: F32 = 0,
+  traced_row: Int? = none,
+) {
+  if @knitted != blanket.knitted { self = Loom.new(blanket, most_rows: @most_rows) }
   frame = Frame.new(canvas)
   pixel = width / F32(frame.width)
   camera = Camera2d { top_left: Vec2.zero(), size: vec2(width, pixel * F32(frame.height)) }
   lens = Lens { camera, pixel, seconds: 0 }
 
   var fringes = Sketch {}, overlay = Sketch {}
-  for row, knitted in blanket.rows {
+  for row, knitted in blanket.newest(@most_rows) {
     if F32(row) >= behind {
       add_fringe(edit fringes, knitted, middle(F32(columns) - 0.7, F32(row), behind))
     }
   }
 
-  if world.study is some(study) {
-    add_row_marker(edit overlay, middle(0, F32(study.row), behind).y)
-  }
+  if traced_row is some(row) { add_row_marker(edit overlay, middle(0, F32(row), behind).y) }
 
   add_needle(edit overlay)
   frame.render_to_screen(backing, (edit pass) => {

@@ -109,7 +109,7 @@ canvas:focus-visible ~ .note.keys { display: block; }
 
 /* Each country has one color throughout the books. */
 .books { --mine: #a3183f; --other: #2f5486; width: 1080px; max-width: calc(100vw - 16px); max-height: calc(100dvh - 16px); padding: 0 20px 20px; overscroll-behavior: contain; scroll-padding-top: 60px; font-size: 13px; color: #372a35; background: var(--linen); }
-.books > header { position: sticky; top: 0; z-index: 5; display: flex; align-items: center; gap: 8px; margin: 0; padding: 8px 0; border-bottom: 2px dashed #c9b892; background: var(--linen); }
+.books > header { position: sticky; top: 0; z-index: 5; display: flex; flex-wrap: nowrap; align-items: center; gap: 8px; margin: 0; padding: 8px 0; border-bottom: 2px dashed #c9b892; background: var(--linen); }
 .books h2 { flex: 1; margin: 0; font: italic 700 22px var(--font-heading); white-space: nowrap; color: #a3183f; outline: none; }
 .books h3 { margin: 0 0 6px; font: italic 700 17px/1.3 var(--font-heading); }
 .books h3 small { margin-left: 8px; font: 11.5px var(--font-sans); letter-spacing: 0; color: var(--muted-foreground); }
@@ -127,7 +127,6 @@ canvas:focus-visible ~ .note.keys { display: block; }
 .figures th:nth-child(2) { color: var(--mine); }
 .figures th:nth-child(3) { color: var(--other); }
 .totals :is(th, td) { height: 30px; }
-.totals td { white-space: nowrap; }
 .totals :is(th, td):last-child { width: 66px; padding: 0 0 0 8px; }
 .totals .badge { gap: 3px; padding-inline: 4px; font-size: inherit; }
 .patches { display: grid; grid-template-columns: repeat(auto-fill, minmax(164px, 1fr)); gap: 6px; margin-top: 10px; }
@@ -209,5 +208,10 @@ canvas:focus-visible ~ .note.keys { display: block; }
 
 @media (width < 560px) {
   .books { padding-inline: 10px; font-size: 12px; }
-  .books h2 { font-size: 18px; }
+  .books > header { gap: 4px; }
+  .books h2 { font-size: min(18px, 5vw); }
+}
+
+@media (width < 340px) {
+  .tools svg { display: none; }
 }

@@ -1,7 +1,8 @@
 import test_tabs { BrowserTab, css, wait }
 import ../country/land
 import ./helpers {
-  Means, choose, hurry_to, map_canvas, open_books, open_world, reload, use_cold_room_tool,
+  Means, choose, drag_undrawn, hurry_to, map_canvas, open_books, open_world, reload,
+  use_cold_room_tool,
 }
 
 with test_tabs
@@ -108,5 +109,44 @@ test "the line is beside the map or under it, and the map is no smaller for it" 
     (map, line) = (tab.bounding_box(map_canvas()), tab.bounding_box(css(".score")))
     expect map.width >= map_width and map.height >= map_height and not line.overlaps(map)
     expect line.x < map.x + map.width + 1.0 and line.y < map.y + map.height + 50.0
+  }
+}
+
+test "heat that's swept just before and after a fresh comparison reaches both countries" {
+  set_time_limit(5m)
+  tab = open_world()
+  sweep = [land.point_of(:redrow), land.point_of(:eastgate), land.point_of(:redrow)]
+  drag_undrawn(tab, sweep)
+  hurry_to(tab, 9)
+  drag_undrawn(tab, sweep)
+  open_books(tab)
+  tab.click("Compare from now")
+  tab.press("escape")
+  drag_undrawn(tab, sweep)
+  open_books(tab)
+  hurry_to(tab, 11)
+  expect totals(tab).all(line => line.ends_with("level")) and totals(tab)[5] != empty_totals[5]
+  expect tab.count(css(".patch.differs, .marked")) == 0
+}
+
+test "on a phone, all of the books can be read without scrolling sideways" {
+  set_time_limit(8m)
+  tab = open_world(width: 390, height: 800)
+  use_cold_room_tool(tab, land.point_of(:crossways))
+  hurry_to(tab, 45)
+  open_books(tab)
+  for (width, height) in [(390, 800), (340, 700), (844, 390)] {
+    tab.resize(width, height)
+    expect not tab.overflows_horizontally(css("html, .score, .books, .figures, .books :is(th, td)"))
+    books = tab.bounding_box(css(".books"))
+    expect books.x >= 0.0 and books.x + books.width <= F64(width) and books.height <= F64(height)
+    parts = tab.bounding_boxes(css(".books :is(td, p, button, time, canvas, .day, .badge, .scale)"))
+    expect parts.count(part => part.x < books.x or part.x + part.width > books.x + books.width) == 0
+
+    // The clock stays in reach at the far end.
+    tab.scroll_by(css(".books"), 0.0, 5000.0)
+    last = tab.bounding_box(css(".books .other canvas"))
+    expect last.y + last.height <= books.y + books.height
+    expect helpers.is_inside(tab.bounding_box(css(".books .clock")), books)
   }
 }

@@ -58,16 +58,24 @@ pub view Help() {
         "Each crate ends as a row, from farm to shop. Warm colors show where the chill was broken. Gray is a stage that it spoiled before reaching, and cream is a depot that it went straight through."
       </p>
       <p>
+        <b>"The books compare. "</b>
+        "Another country runs beside yours, with the same customers and weather, and the heat that you sweep, but none of your changes to routes and cold rooms. The line by the map says how you stand against it, and opens the books: totals, each place, each day and both blankets. Compare from now makes the other country a copy of yours and empties the books, so that you can try one change at a time."
+      </p>
+      <p>
+        <b>"The books count what's missed. "</b>
+        "A farm leaves two crates unpicked if its yard hasn't room for both, and an empty shelf turns its customer away. Life left is the average of the crates sold."
+      </p>
+      <p>
         <b>"Try this. "</b>
         "Give Far Point a route, and then get sixty crates in a row to sell with an average of 75% of their life left."
       </p>
       <p>
         <b>"Your work is kept. "</b>
-        "This browser keeps your routes and cold rooms until you start over. Heat, crates and the clock begin afresh on each visit."
+        "This browser keeps your routes and cold rooms until you start over. Heat, crates, the clock and the books begin afresh on each visit."
       </p>
       <p>
         <b>"Without a pointer. "</b>
-        "Tab to the map or the blanket, and move with the arrows. Enter presses and lets go, and Escape gives up."
+        "Tab to the map or the blanket, and move with the arrows. Enter presses and lets go, and Escape gives up. In the books, the arrows read the chart's days."
       </p>
       <shortcuts.Sheet commands={commands}/>
       <button class="primary" on.click={@is_open = false}>"Back to the berries"</button>

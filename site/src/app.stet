@@ -53,7 +53,12 @@ task play {
     graphics.resize_to_display(knitting)
     viewport.resize(canvas.client_width, canvas.client_height)
     map.draw(canvas, backdrop, session.world, session.hand, viewpoint(canvas, knitting, now))
-    rows.draw(knitting, session.world.blanket, behind: session.world.rows_behind, traced_row: session.world.study?.row)
+    rows.draw(
+      knitting,
+      session.world.blanket,
+      behind: session.world.rows_behind,
+      traced_row: session.world.study?.row,
+    )
   }
 }
 

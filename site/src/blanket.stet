@@ -3,6 +3,7 @@ import ./rules/bands { Band }
 import ./rules/crate { Crate, Stripe }
 import ./rules/knitting { Stitch }
 import ./rules/places { Place, Whereabouts }
+import ./rules/stock { Stock, count_of }
 
 pub const kept_rows = 240
 
@@ -31,6 +32,23 @@ pub fn Blanket.add(edit self, take crate: Crate) {
   @rows.insert(0, Row { stitches: knitting.row(crate), crate })
   @rows.truncate(kept_rows)
   @knitted += 1
+}
+
+pub fn Blanket.add_all(edit self, crates: [Crate]) {
+  claim every id: Int {
+    count_of(id, @ever_knitted) == count_of(id, old @ever_knitted) + count_of(id, crates)
+  }
+
+  claim @ever_knitted == crates.reversed() + old @ever_knitted
+
+  for crate in crates { @add(crate) }
+}
+
+// Each crate that has been sold or has spoiled has had just one row, and no other crate has.
+pub spec fn Blanket.is_knitted_from(self, stock: Stock) -> Bool {
+  (every id: Int { count_of(id, @ever_knitted) == stock.times_gone(id) })
+    and @ever_knitted.count(crate => crate.freshness <= 0) == stock.spoiled
+    and @ever_knitted.count(crate => crate.freshness > 0) == stock.sold
 }
 
 pub fn Blanket.newest(self, count: Size) -> [Row] { @rows[..min(@rows.size, count)] }

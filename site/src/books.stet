@@ -18,6 +18,15 @@ pub data Figures {
   spoiled: Int = 0,
 }
 
+fn Figures.add(edit self, more: Figures) {
+  @picked += more.picked
+  @unpicked += more.unpicked
+  @sold += more.sold
+  @life_sold += more.life_sold
+  @turned_away += more.turned_away
+  @spoiled += more.spoiled
+}
+
 // The average freshness of the sold crates, rounded down.
 pub fn Figures.life_left(self) -> Int? {
   if @sold > 0 { @life_sold / @sold } else { none }
@@ -50,7 +59,24 @@ pub data Day { number: Int, sold: Int = 0, spoiled: Int = 0 }
 pub fn day_of(hour: Int) -> Int { hour / 24 + 1 }
 
 // `days` has today first.
-pub type Books { lines: List<Figures>, pub readonly days: List<Day> }
+pub type Books {
+  pub readonly total: Figures = Figures {},
+  lines: List<Figures>,
+  pub readonly days: List<Day>,
+}
+  claim @lines.size == trucks_line + 1
+  // The places and the trucks add up to the totals.
+  claim @total.picked == @lines.sum(line => line.picked)
+  claim @total.unpicked == @lines.sum(line => line.unpicked)
+  claim @total.sold == @lines.sum(line => line.sold)
+  claim @total.life_sold == @lines.sum(line => line.life_sold)
+  claim @total.turned_away == @lines.sum(line => line.turned_away)
+  claim @total.spoiled == @lines.sum(line => line.spoiled)
+  // So do the days, until the first is dropped.
+  claim 1 <= @days.size <= most_days
+  claim if @days.size < most_days {
+    @total.sold == @days.sum(day => day.sold) and @total.spoiled == @days.sum(day => day.spoiled)
+  }
 
 pub fn Books.new(hour: Int) -> Books {
   Books { lines: List.filled(trucks_line + 1, Figures {}), days: [Day { number: day_of(hour) }] }
@@ -60,38 +86,40 @@ pub fn Books.at(self, place: Place) -> Figures { @lines[Int(place)] }
 
 pub fn Books.on_trucks(self) -> Figures { @lines[trucks_line] }
 
-pub fn Books.total(self) -> Figures {
-  Figures {
-    picked: @lines.sum(line => line.picked),
-    unpicked: @lines.sum(line => line.unpicked),
-    sold: @lines.sum(line => line.sold),
-    life_sold: @lines.sum(line => line.life_sold),
-    turned_away: @lines.sum(line => line.turned_away),
-    spoiled: @lines.sum(line => line.spoiled),
-  }
-}
-
 // Enters what happened as the clock reached this hour.
 pub fn Books.enter(edit self, hour: Int, news: News, finished: [Crate]) {
+  claim @total.picked == old @total.picked + news.picked.size
+  claim @total.unpicked == old @total.unpicked + news.unpicked.size
+  claim @total.turned_away == old @total.turned_away + news.turned_away.size
+  claim @total.sold == old @total.sold + finished.count(crate => crate.freshness > 0)
+  claim @total.spoiled == old @total.spoiled + finished.count(crate => crate.freshness <= 0)
+  claim @total.life_sold
+    == old @total.life_sold
+      + finished.filter(crate => crate.freshness > 0).sum(crate => crate.freshness)
+
   if day_of(hour) != @days[0].number {
     @days.insert(0, Day { number: day_of(hour) })
     @days.truncate(most_days)
   }
 
-  for farm in news.picked { @lines[Int(farm)].picked += 1 }
-  for farm in news.unpicked { @lines[Int(farm)].unpicked += 1 }
-  for shop in news.turned_away { @lines[Int(shop)].turned_away += 1 }
+  for farm in news.picked { @add(Int(farm), Figures { picked: 1 }) }
+  for farm in news.unpicked { @add(Int(farm), Figures { unpicked: 1 }) }
+  for shop in news.turned_away { @add(Int(shop), Figures { turned_away: 1 }) }
   for crate in finished {
-    edit line = @lines[line_for(crate.whereabouts)]
+    line = line_for(crate.whereabouts)
     if crate.is_spoiled() {
-      line.spoiled += 1
-      @days[0].spoiled += 1
+      @add(line, Figures { spoiled: 1 })
     } else {
-      line.sold += 1
-      line.life_sold += crate.freshness
-      @days[0].sold += 1
+      @add(line, Figures { sold: 1, life_sold: crate.freshness })
     }
   }
+}
+
+fn Books.add(edit self, line: Int, more: Figures) {
+  @total.add(more)
+  @lines[line].add(more)
+  @days[0].sold += more.sold
+  @days[0].spoiled += more.spoiled
 }
 
 fn line_for(whereabouts: Whereabouts) -> Int {

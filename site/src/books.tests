@@ -15,13 +15,13 @@ fn left_alone(day: Int, hour: Int) -> Books {
 
 test "new books have nothing in them but today" {
   books = left_alone(8, 9)
-  expect books.total() == Figures {} and books.total().life_left() is none
+  expect books.total == Figures {} and books.total.life_left() is none
   expect books.days == [Day { number: 8 }]
 }
 
 test "left alone for a month, the totals and the places" {
   books = left_alone(38, 9)
-  total = books.total()
+  total = books.total
   expect (total.picked, total.unpicked, total.turned_away, total.spoiled) == (876, 84, 727, 159)
   expect total.sold == 718 and total.life_left() == 465
   expect books.at(:highcane).unpicked == 84 and books.at(:far_point).turned_away == 246
@@ -34,12 +34,12 @@ test "only the newest thirty days are kept, and the older ones stay in the total
   expect books.days.map(day => day.number) == List.filled_by(30, k => 45 - k)
   expect books.days[29] == Day { number: 16, sold: 22, spoiled: 4 }
   expect books.days[0] == Day { number: 45, sold: 9, spoiled: 3 }
-  expect (books.total().sold, books.total().spoiled) == (886, 194)
+  expect (books.total.sold, books.total.spoiled) == (886, 194)
 }
 
 test "what happens at 00:00 belongs to the new day" {
   (evening, midnight) = (left_alone(11, 23), left_alone(12, 0))
-  lost = midnight.total().spoiled - evening.total().spoiled
+  lost = midnight.total.spoiled - evening.total.spoiled
   expect lost > 0 and midnight.days == [Day { number: 12, spoiled: lost }] + evening.days
 }
 

@@ -5,6 +5,7 @@ import ./books { Books, Day, day_of }
 import ./country/trade { Trade }
 import ./country/weather { Weather }
 import ./rules/crate { Crate }
+import ./rules/stock { Stock }
 
 // `since` is the hour at which it began, and `changed_days` are those on which the visitor has
 // since changed a route or a cold room.
@@ -15,9 +16,26 @@ pub type Comparison {
   pub readonly my_books: Books,
   pub readonly other_books: Books,
   pub readonly changed_days: List<Int> = [],
+  first_stock: ProofOnly<Stock>,
+}
+  claim @other_blanket.is_knitted_from(@other.stock)
+  claim @has_counted(@other_books, @other.stock)
+  // Both countries have had the same customers, and the same crates to pick.
+  claim @my_books.total.sold + @my_books.total.turned_away
+    == @other_books.total.sold + @other_books.total.turned_away
+  claim @my_books.total.picked + @my_books.total.unpicked
+    == @other_books.total.picked + @other_books.total.unpicked
+
+// The books have just the crates that this stock has picked, sold and spoiled since the start.
+pub spec fn Comparison.has_counted(self, kept: Books, stock: Stock) -> Bool {
+  kept.total.picked == stock.picked - @first_stock.picked
+    and kept.total.sold == stock.sold - @first_stock.sold
+    and kept.total.spoiled == stock.spoiled - @first_stock.spoiled
 }
 
 pub fn Comparison.new(mine: Trade, blanket: Blanket) -> Comparison {
+  proved require blanket.is_knitted_from(mine.stock)
+
   since = mine.stock.hour
   Comparison {
     since,
@@ -25,18 +43,37 @@ pub fn Comparison.new(mine: Trade, blanket: Blanket) -> Comparison {
     other_blanket: blanket,
     my_books: Books.new(since),
     other_books: Books.new(since),
+    first_stock: proof_only(mine.stock),
   }
 }
 
 // Catches up with the visitor's country, which has just had an hour in which these crates finished.
 pub fn Comparison.pass_hour(edit self, mine: Trade, finished: [Crate]) {
+  proved require mine.stock.hour == @other.stock.hour + 1 and mine.has_told_all(finished)
+  claim @has_same_terms(old self)
+
   @my_books.enter(mine.stock.hour, mine.news, finished)
   theirs = @other.pass_hour()
   @other_books.enter(@other.stock.hour, @other.news, theirs)
-  for crate in theirs { @other_blanket.add(crate) }
+  @other_blanket.add_all(theirs)
+}
+
+// It's against the same routes and cold rooms, since the same hour, and no more days are marked.
+pub spec fn Comparison.has_same_terms(self, before: Comparison) -> Bool {
+  (@since, @changed_days) == (before.since, before.changed_days)
+    and identical(@other.routes, before.other.routes)
+    and identical(@other.climate.cold_rooms, before.other.climate.cold_rooms)
 }
 
 pub fn Comparison.share_weather(edit self, weather: Weather) { @other.climate.weather = weather }
+
+// Today has been marked if there was a change, and nothing else is different.
+pub spec fn Comparison.has_only_marked(self, was_changed: Bool, before: Comparison) -> Bool {
+  identical(self, Comparison { ..before, changed_days: @changed_days }) and every day: Int {
+    @changed_days.has(day)
+      == (before.changed_days.has(day) or (was_changed and day == @other.stock.hour / 24 + 1))
+  }
+}
 
 pub fn Comparison.mark_today(edit self) {
   today = day_of(@other.stock.hour)

@@ -18,7 +18,7 @@ fn listed(figures: Figures) -> List<Int> {
 }
 
 fn totals(world: World) -> List<List<Int>> {
-  [listed(world.comparison.my_books.total()), listed(world.comparison.other_books.total())]
+  [listed(world.comparison.my_books.total), listed(world.comparison.other_books.total)]
 }
 
 fn at(world: World, place: Place) -> (Figures, Figures) {

@@ -1,6 +1,7 @@
 // The world as it's watched: the trade, which moves by whole hours, and the motion between them.
 import shading { Vec2 }
 import ./blanket { Blanket }
+import ./books { Figures }
 import ./comparison { Comparison }
 import ./country/opening
 import ./country/routes { Route }
@@ -10,7 +11,6 @@ import ./picture/farewells { Farewell }
 import ./picture/stacking { Stacking }
 import ./rules/crate { Crate }
 import ./rules/places { Place }
-import ./rules/stock { count_of }
 
 // A visitor arrives on the morning of the eighth day, so that there's a past to look at.
 pub const opening_hour = 7 * 24 + 9
@@ -33,19 +33,26 @@ pub type World {
   pub readonly stacking: Stacking = Stacking.new(),
   pub readonly farewells: List<Farewell> = [],
 }
-  // Each crate that has been sold or has spoiled has had just one row, and no other crate has.
-  claim every id: Int {
-    count_of(id, @blanket.ever_knitted) == @trade.stock.times_gone(id)
+  claim @blanket.is_knitted_from(@trade.stock)
+  claim @comparison.has_counted(@comparison.my_books, @trade.stock)
+  // The other country has the same clock and the same weather.
+  claim @comparison.other.stock.hour == @trade.stock.hour
+  claim identical(@comparison.other.climate.weather, @trade.climate.weather)
+  // Only a change to a route or a cold room makes the two differ.
+  claim if @comparison.changed_days.is_empty() {
+    identical(@comparison.other, @trade)
+      and identical(@comparison.other_books, @comparison.my_books)
+      and @comparison.other_blanket.ever_knitted == @blanket.ever_knitted
   }
-  claim @blanket.ever_knitted.count(crate => crate.freshness <= 0) == @trade.stock.spoiled
-  claim @blanket.ever_knitted.count(crate => crate.freshness > 0) == @trade.stock.sold
   // The row that's picked out stays that of the traced crate, as newer rows push it down.
   claim if @study is some(study) { @blanket.ever_knitted.get(study.row) == study.crate }
 
 pub fn World.new() -> World {
   var past = opening.trade(), knitted = Blanket.new()
   for _ in 0..opening_hour {
-    for crate in past.pass_hour() { knitted.add(crate) }
+    invariant knitted.is_knitted_from(past.stock)
+
+    knitted.add_all(past.pass_hour())
   }
 
   var world = World { comparison: Comparison.new(past, knitted), trade: past, blanket: knitted }
@@ -60,6 +67,7 @@ pub fn World.time(self) -> F64 { F64(@trade.stock.hour) + F64(@fraction) }
 // Moves the country on by `hours`, which took the viewer `seconds`.
 pub fn World.step(edit self, hours: F32, seconds: F32) {
   claim @trade.has_same_works(old @trade)
+  claim @comparison.has_same_terms(old @comparison)
 
   @fraction += hours
   while @fraction >= 1 {
@@ -86,19 +94,14 @@ fn World.knit(edit self, seconds: F32) {
 fn World.pass_hour(edit self) {
   finished = @trade.pass_hour()
   @comparison.pass_hour(@trade, finished)
-  for k, crate in finished {
-    invariant every id: Int {
-      count_of(id, @blanket.ever_knitted)
-        == count_of(id, old @blanket.ever_knitted) + count_of(id, finished[..k])
-    }
-
+  @blanket.add_all(finished)
+  if edit @study is some(study) { study.row += finished.size }
+  for crate in finished {
     if @stacking.berths.get(crate.id) is some(berth) {
       @farewells.push(Farewell { crate, from: berth.pose.at })
     }
 
-    @blanket.add(crate)
     @rows_behind += 1
-    if edit @study is some(study) { study.row += 1 }
   }
 
   // It can't rest for ever, since the blanket only keeps so many rows.
@@ -110,6 +113,7 @@ fn World.pass_hour(edit self) {
 pub fn World.open_route(edit self, take route: Route) {
   claim @has_same_cargo(old self) and identical(@trade.climate, old @trade.climate)
   claim identical(@trade.routes, without(old @trade.routes, route.from, route.to) + [route])
+  claim @comparison.has_only_marked(true, old @comparison)
 
   @trade.open_route(route)
   @comparison.mark_today()
@@ -118,6 +122,7 @@ pub fn World.open_route(edit self, take route: Route) {
 pub fn World.close_route(edit self, from: Place, to: Place) {
   claim @has_same_cargo(old self) and identical(@trade.climate, old @trade.climate)
   claim identical(@trade.routes, without(old @trade.routes, from, to))
+  claim @comparison.has_only_marked(@trade.routes.size != old @trade.routes.size, old @comparison)
 
   if not @trade.routes.any(route => (route.from, route.to) == (from, to)) { return }
   @trade.close_route(from, to)
@@ -127,6 +132,7 @@ pub fn World.close_route(edit self, from: Place, to: Place) {
 pub fn World.add_cold_room(edit self, at: Vec2) {
   claim @has_same_cargo(old self) and identical(@trade.routes, old @trade.routes)
   claim identical(@trade.climate.weather, old @trade.climate.weather)
+  claim @comparison.has_only_marked(succeeds, old @comparison)
   claim if succeeds {
     identical(@trade.climate.cold_rooms, old @trade.climate.cold_rooms + [at])
   } else {
@@ -140,6 +146,7 @@ pub fn World.add_cold_room(edit self, at: Vec2) {
 pub fn World.remove_cold_room(edit self, at: Vec2) -> Bool {
   claim @has_same_cargo(old self) and identical(@trade.routes, old @trade.routes)
   claim identical(@trade.climate.weather, old @trade.climate.weather)
+  claim @comparison.has_only_marked(result, old @comparison)
 
   was_there = @trade.climate.remove_cold_room(at)
   if was_there { @comparison.mark_today() }
@@ -149,13 +156,20 @@ pub fn World.remove_cold_room(edit self, at: Vec2) -> Bool {
 pub fn World.blow(edit self, at: Vec2, drift: Vec2) {
   claim @has_same_cargo(old self) and identical(@trade.routes, old @trade.routes)
   claim identical(@trade.climate.cold_rooms, old @trade.climate.cold_rooms)
+  claim @comparison.has_same_terms(old @comparison)
 
   time = @time()
   @trade.climate.weather.blow(at, drift, time)
   @comparison.share_weather(@trade.climate.weather)
 }
 
-pub fn World.compare_from_now(edit self) { @comparison = Comparison.new(@trade, @blanket) }
+pub fn World.compare_from_now(edit self) {
+  claim identical(self, World { ..old self, comparison: @comparison })
+  claim @comparison.changed_days.is_empty() and @comparison.my_books.total == Figures {}
+  claim @comparison.since == @trade.stock.hour
+
+  @comparison = Comparison.new(@trade, @blanket)
+}
 
 spec fn World.has_same_cargo(self, other: World) -> Bool {
   identical(@trade.stock, other.trade.stock) and identical(@trade.trucks, other.trade.trucks)

@@ -116,6 +116,7 @@ pub fn Trade.outlook(self, crate: Crate) -> Int? {
 pub fn Trade.pass_hour(edit self) -> List<Crate> {
   claim @stock.hour == old @stock.hour + 1 and @has_same_works(old self)
   claim @stock.has_lost_just(result, old @stock)
+  claim @has_told_all(result) and @stock.picked == old @stock.picked + @news.picked.size
 
   // A delivery sets off on course, in the climate as it is then, with all that a visitor has done
   // to it. An hour keeps it on course, so only a later change to the climate can put it off.
@@ -145,6 +146,19 @@ pub fn Trade.pass_hour(edit self) -> List<Crate> {
   finished = @finish_hour()
   @start_hour()
   finished
+}
+
+// Each customer of the latest hour bought one of these crates or was turned away, and each crate
+// that was due was picked or left. How many there were of either depends only on the clock.
+pub spec fn Trade.has_told_all(self, finished: [Crate]) -> Bool {
+  @has_told_of_shops(finished)
+    and @news.picked.size + @news.unpicked.size
+      == 2 * Place.all.count(place => is_picking(place, @stock.hour))
+}
+
+spec fn Trade.has_told_of_shops(self, finished: [Crate]) -> Bool {
+  finished.count(crate => crate.freshness > 0) + @news.turned_away.size
+    == Place.all.count(place => has_customer(place, @stock.hour))
 }
 
 // All that a visitor has drawn, built or swept is just as it was.
@@ -223,6 +237,8 @@ fn Trade.finish_hour(edit self) -> List<Crate> {
   claim every crate in result { (old self).gave_a_chance(crate) }
   claim @has_kept_promises(old self)
   claim every truck in @trucks { truck.trip.left_at < @stock.hour }
+  claim @has_told_of_shops(result) and @stock.picked == old @stock.picked
+  claim @news.picked.is_empty() and @news.unpicked.is_empty()
 
   stripes = drive_and_measure(edit @trucks, @climate, @stock.hour)
   var finished = @stock.pass_hour(stripes)
@@ -328,8 +344,13 @@ spec fn has_yard_bands(stripes: Map<Whereabouts, Stripe>, climate: Climate, hour
 fn Trade.start_hour(edit self) {
   proved require every truck in @trucks { truck.trip.left_at < @stock.hour }
   claim @has_only_set_off(old self)
+  claim @has_told_of_picking(2 * Place.all.count(place => is_picking(place, @stock.hour)), old self)
 
   for k, place in Place.all {
+    invariant @has_told_of_picking(
+      2 * Place.all[..k].count(done => is_picking(done, @stock.hour)),
+      old self,
+    )
     invariant every truck in @trucks {
       truck.trip.left_at < @stock.hour or Int(truck.trip.from) < k
     }
@@ -339,6 +360,14 @@ fn Trade.start_hour(edit self) {
       @dispatch(place)
     }
   }
+}
+
+// The news has gained this many crates, and those that it calls picked are just the new ones.
+spec fn Trade.has_told_of_picking(self, crates: Int, before: Trade) -> Bool {
+  picked = @news.picked.size - before.news.picked.size
+  @stock.picked == before.stock.picked + picked
+    and @news.unpicked.size == before.news.unpicked.size + crates - picked
+    and @news.turned_away == before.news.turned_away
 }
 
 // Drives the trucks for an hour, and returns that hour's stripe for each truck and each yard.
@@ -385,9 +414,15 @@ fn serve_customers(edit stock: Stock) -> (List<Crate>, List<Place>) {
   claim stock.hour == old stock.hour and stock.has_lost_just(result.0, old stock)
   claim every crate in result.0 { crate.whereabouts is :shop(_) }
   claim every crate in stock.crates { (old stock.crates).has(crate) }
+  claim stock.picked == old stock.picked
+  claim result.0.count(crate => crate.freshness > 0) + result.1.size
+    == Place.all.count(place => has_customer(place, stock.hour))
 
   var sold = List<Crate>(), turned_away = List<Place>()
-  for shop in Place.all {
+  for k, shop in Place.all {
+    invariant sold.count(crate => crate.freshness > 0) + turned_away.size
+      == Place.all[..k].count(done => has_customer(done, stock.hour))
+
     if not has_customer(shop, stock.hour) { continue }
     if stock.sell(shop) is some(crate) { sold.push(crate) } else { turned_away.push(shop) }
   }
@@ -416,6 +451,7 @@ fn is_picking(place: Place, hour: Int) -> Bool {
 fn Trade.work_farm(edit self, farm: Place) {
   proved require farm.kind == :farm and @has_yet_to_send(farm)
   claim @has_only_sent_from(farm, old self) and @has_only_set_off(old self)
+  claim @has_told_of_picking(if is_picking(farm, @stock.hour) { 2 } else { 0 }, old self)
 
   if is_due(farm, hours_between_hauls, @stock.hour) { @haul(farm) }
   if not is_picking(farm, @stock.hour) { return }

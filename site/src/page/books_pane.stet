@@ -15,7 +15,7 @@ pub view Score() {
   <button class="score plain" aria-haspopup="dialog" on.click={@is_open = true}>
     <small>"Your changes since {words.moment(session.compared_since)} "</small>
     <small class="opener"><Icon name={icons.book_open}/>"Books "</small>
-    <strong>{words.score(session.my_books.total(), session.other_books.total())}</strong>
+    <strong>{words.score(session.my_books.total, session.other_books.total)}</strong>
   </button>
 }
 

@@ -18,7 +18,7 @@ fn lines_for(measures: [Measure], mine: Figures, other: Figures) -> List<Line> {
 fn Line.gap(self) -> Int? { (try @mine) - (try @other) }
 
 pub view Totals() {
-  live lines = lines_for(Measure.all, session.my_books.total(), session.other_books.total())
+  live lines = lines_for(Measure.all, session.my_books.total, session.other_books.total)
   live columns = [
     data_table.column("measure", "In all", sortable: false),
     data_table.column("mine", "Your country", sortable: false),

@@ -72,8 +72,8 @@ pub type Books {
   claim @total.life_sold == @lines.sum(line => line.life_sold)
   claim @total.turned_away == @lines.sum(line => line.turned_away)
   claim @total.spoiled == @lines.sum(line => line.spoiled)
-  // So do the days, until the first is dropped.
-  claim 1 <= @days.size <= most_days
+  // No day is skipped, and the days add up to the totals too, until the first is dropped.
+  claim 1 <= @days.size <= most_days and every k, day in @days { day.number == @days[0].number - k }
   claim if @days.size < most_days {
     @total.sold == @days.sum(day => day.sold) and @total.spoiled == @days.sum(day => day.spoiled)
   }
@@ -86,16 +86,30 @@ pub fn Books.at(self, place: Place) -> Figures { @lines[Int(place)] }
 
 pub fn Books.on_trucks(self) -> Figures { @lines[trucks_line] }
 
+// They have each day from the one of `since` to the one of `now`, or else the newest thirty.
+pub spec fn Books.cover(self, since: Int, now: Int) -> Bool {
+  @days[0].number == now / 24 + 1 and @days.size == min(now / 24 - since / 24 + 1, 30)
+}
+
+// The totals have gained just this news, and these crates.
+pub spec fn Books.has_gained(self, news: News, finished: [Crate], before: Books) -> Bool {
+  sold = finished.filter(crate => crate.freshness > 0)
+  @total.picked == before.total.picked + news.picked.size
+    and @total.unpicked == before.total.unpicked + news.unpicked.size
+    and @total.turned_away == before.total.turned_away + news.turned_away.size
+    and @total.sold == before.total.sold + finished.count(crate => crate.freshness > 0)
+    and @total.life_sold == before.total.life_sold + sold.sum(crate => crate.freshness)
+    and @total.spoiled == before.total.spoiled + finished.count(crate => crate.freshness <= 0)
+}
+
 // Enters what happened as the clock reached this hour.
 pub fn Books.enter(edit self, hour: Int, news: News, finished: [Crate]) {
-  claim @total.picked == old @total.picked + news.picked.size
-  claim @total.unpicked == old @total.unpicked + news.unpicked.size
-  claim @total.turned_away == old @total.turned_away + news.turned_away.size
-  claim @total.sold == old @total.sold + finished.count(crate => crate.freshness > 0)
-  claim @total.spoiled == old @total.spoiled + finished.count(crate => crate.freshness <= 0)
-  claim @total.life_sold
-    == old @total.life_sold
-      + finished.filter(crate => crate.freshness > 0).sum(crate => crate.freshness)
+  proved require @days[0].number == (hour - 1) / 24 + 1
+  claim every since: Int {
+    if (old self).cover(since, hour - 1) { @cover(since, hour) }
+  }
+
+  claim @has_gained(news, finished, old self)
 
   if day_of(hour) != @days[0].number {
     @days.insert(0, Day { number: day_of(hour) })

@@ -20,6 +20,7 @@ pub type Comparison {
 }
   claim @other_blanket.is_knitted_from(@other.stock)
   claim @has_counted(@other_books, @other.stock)
+  claim @my_books.cover(@since, @other.stock.hour) and @other_books.cover(@since, @other.stock.hour)
   // Both countries have had the same customers, and the same crates to pick.
   claim @my_books.total.sold + @my_books.total.turned_away
     == @other_books.total.sold + @other_books.total.turned_away
@@ -50,12 +51,30 @@ pub fn Comparison.new(mine: Trade, blanket: Blanket) -> Comparison {
 // Catches up with the visitor's country, which has just had an hour in which these crates finished.
 pub fn Comparison.pass_hour(edit self, mine: Trade, finished: [Crate]) {
   proved require mine.stock.hour == @other.stock.hour + 1 and mine.has_told_all(finished)
-  claim @has_same_terms(old self)
+  claim @has_same_terms(old self) and identical(@first_stock, old @first_stock)
+  claim @other.stock.hour == mine.stock.hour and @other.has_same_works(old @other)
+  claim identical(@other, an_hour_on(old @other).0)
+  claim @my_books.has_gained(mine.news, finished, old @my_books)
+
+  // If the two were alike an hour ago, they still are.
+  claim if identical((mine, finished), an_hour_on(old @other))
+      and old @other_books == old @my_books {
+    identical(@other, mine)
+      and @other_books == @my_books
+      and @other_blanket.ever_knitted == finished.reversed() + old @other_blanket.ever_knitted
+  }
 
   @my_books.enter(mine.stock.hour, mine.news, finished)
   theirs = @other.pass_hour()
   @other_books.enter(@other.stock.hour, @other.news, theirs)
   @other_blanket.add_all(theirs)
+}
+
+// What an hour makes of a country that's all by itself, and the crates that finish. It's for
+// claims.
+pub fn an_hour_on(take trade: Trade) -> (Trade, List<Crate>) {
+  finished = trade.pass_hour()
+  (trade, finished)
 }
 
 // It's against the same routes and cold rooms, since the same hour, and no more days are marked.
@@ -84,6 +103,15 @@ pub data ComparedDay { number: Int, mine: Day, other: Day, is_marked: Bool }
 
 // The days that the books still have, oldest first.
 pub fn Comparison.days(self) -> List<ComparedDay> {
+  claim result.size == @my_books.days.size
+  claim every k, day in result {
+    day.number == @other.stock.hour / 24 + 2 - result.size + k
+      and day.mine.number == day.number == day.other.number
+      and @my_books.days.has(day.mine)
+      and @other_books.days.has(day.other)
+      and day.is_marked == @changed_days.has(day.number)
+  }
+
   List.filled_by(@my_books.days.size, k => {
     back = @my_books.days.size - 1 - k
     (mine, other) = (@my_books.days[back], @other_books.days[back])

@@ -2,7 +2,7 @@
 import shading { Vec2 }
 import ./blanket { Blanket }
 import ./books { Figures }
-import ./comparison { Comparison }
+import ./comparison { Comparison, an_hour_on }
 import ./country/opening
 import ./country/routes { Route }
 import ./country/trade { Trade, without }
@@ -92,6 +92,10 @@ fn World.knit(edit self, seconds: F32) {
 }
 
 fn World.pass_hour(edit self) {
+  // Each country has just the hour that it would have had without the other.
+  claim identical(@trade, an_hour_on(old @trade).0)
+  claim identical(@comparison.other, an_hour_on(old @comparison.other).0)
+
   finished = @trade.pass_hour()
   @comparison.pass_hour(@trade, finished)
   @blanket.add_all(finished)

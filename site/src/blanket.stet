@@ -40,6 +40,12 @@ pub fn Blanket.add_all(edit self, crates: [Crate]) {
   }
 
   claim @ever_knitted == crates.reversed() + old @ever_knitted
+  claim @ever_knitted.count(crate => crate.freshness > 0)
+    == (old @ever_knitted).count(crate => crate.freshness > 0)
+      + crates.count(crate => crate.freshness > 0)
+  claim @ever_knitted.count(crate => crate.freshness <= 0)
+    == (old @ever_knitted).count(crate => crate.freshness <= 0)
+      + crates.count(crate => crate.freshness <= 0)
 
   for crate in crates { @add(crate) }
 }

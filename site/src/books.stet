@@ -119,7 +119,9 @@ pub fn Books.enter(edit self, hour: Int, news: News, finished: [Crate]) {
   for farm in news.picked { @add(Int(farm), Figures { picked: 1 }) }
   for farm in news.unpicked { @add(Int(farm), Figures { unpicked: 1 }) }
   for shop in news.turned_away { @add(Int(shop), Figures { turned_away: 1 }) }
-  for crate in finished {
+  for k, crate in finished {
+    invariant @has_gained(news, finished[..k], old self)
+
     line = line_for(crate.whereabouts)
     if crate.is_spoiled() {
       @add(line, Figures { spoiled: 1 })

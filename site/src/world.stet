@@ -49,11 +49,7 @@ pub type World {
 
 pub fn World.new() -> World {
   var past = opening.trade(), knitted = Blanket.new()
-  for _ in 0..opening_hour {
-    invariant knitted.is_knitted_from(past.stock)
-
-    knitted.add_all(past.pass_hour())
-  }
+  for _ in 0..opening_hour { knitted.add_all(past.pass_hour()) }
 
   var world = World { comparison: Comparison.new(past, knitted), trade: past, blanket: knitted }
   world.stacking.follow(world.trade, 0, opening_hour)

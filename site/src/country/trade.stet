@@ -412,7 +412,7 @@ fn drive_and_measure(
 // Returns the crates that are sold, and the shops whose customer found the shelf empty.
 fn serve_customers(edit stock: Stock) -> (List<Crate>, List<Place>) {
   claim stock.hour == old stock.hour and stock.has_lost_just(result.0, old stock)
-  claim every crate in result.0 { crate.whereabouts is :shop(_) }
+  claim every crate in result.0 { crate.whereabouts is :shop(_) and crate.freshness > 0 }
   claim every crate in stock.crates { (old stock.crates).has(crate) }
   claim stock.picked == old stock.picked
   claim result.0.count(crate => crate.freshness > 0) + result.1.size

@@ -25,17 +25,13 @@ Beside yours runs the country as it would be without your changes. It has the sa
 
 The books count what happens in each after the comparison begins, whenever the crate was picked: crates picked, left unpicked, sold and spoiled, the average life left in those sold, and customers turned away by an empty shelf. A farm leaves two unpicked whenever it's time to pick and its yard hasn't room for both. Those get no row, and aren't in the sum of crates. The books give totals, each place, the newest 30 days, and the newest 60 rows of both blankets. What happens at 00:00 belongs to the new day, and a day on which you changed a route or a cold room is marked.
 
-- Only your routes and cold rooms make the two countries differ.
-- The books count everything once. The places add up to the totals, and both countries have the same sold plus turned away, and the same picked plus unpicked.
-- Comparing never changes your country, and every rule about crates holds in both.
-
 ## What the browser keeps
 
 Your routes and cold rooms are kept after each change to them, and a reload gives back just those, with the same hours for each route. Heat, crates, the clock, the books and the other country aren't kept: every visit opens on Day 8, 09:00, with the same past, and your work is in force from then. Of two tabs, the one that was changed last is kept. If what's kept can't be read, or the tools would refuse any of it, the page opens as a first visit and says so. **Start over** asks, and then forgets it all.
 
 ## The rules
 
-These are **proved**, of the code in site/src/rules, which alone can change a crate or the counts, and of the trade, the trucks, the blanket and the world that use it. Each says where its proof stops.
+These are **proved**, of the code in site/src/rules, which alone can change a crate or the counts, and of the trade, the trucks, the blanket, the books and the world that use it. Each says where its proof stops, and those about crates hold in both countries.
 
 - **Freshness never rises.** Each hour lowers every crate's freshness and adds one stripe to its record. Loading, sending, unloading and selling change no crate's freshness.
 - **What a crate has lost is the sum of its recorded hours at their rates,** and a warmer hour never costs less than a cooler one. Between 4° and 36°, seven degrees more always costs more. Which temperature it's given is only tested.
@@ -45,6 +41,9 @@ These are **proved**, of the code in site/src/rules, which alone can change a cr
 - **The most worn go nearest.** A crate takes the shortest trip that it's forecast to survive along with its wait, unless that truck is full of crates that are at least as worn. It only stays behind if every such truck is. No delivery gets more crates than it offers seats for. This is proved of the trucks that a depot offers. That it offers one on each route, and how many seats, is only tested. Farms load their most worn crates first, and shops sell theirs first.
 - **Every crate ends up sold or counted as spoiled,** and only once. The crates picked always equal those on the way, plus those sold, plus those spoiled. None is still on the way after 250 hours, and none is sold spoiled. That any are sold at all is only tested.
 - **Routes and cold rooms stay until you change them.** Time changes none, and nor does sweeping heat. Opening or closing a route touches no other, and a new cold room joins the rest. That taking one back leaves the rest, and which one a click means, are only tested.
+- **Only your routes and cold rooms make the two countries differ.** Both always have the same clock and weather, and neither time nor your tools change the other's routes or cold rooms. Until you change one of yours, they have the same crates, books and rows, whatever heat you sweep. Your change marks its day, and time, heat and a refused change mark none.
+- **The books count everything once.** Each country's picked, sold and spoiled are just what its own counts have gained since the comparison began. The places and the trucks add up to the totals, and so do the days, while there are fewer than 30. Both countries have the same sold plus turned away, and the same picked plus unpicked. The chart has each day since the comparison began, or else the newest 30. That each thing is entered at the right place and on the right day, and the average of the life left, are only tested.
+- **Comparing never changes your country.** Each hour does to it just what it would with no other country. Compare from now changes nothing but the comparison, and leaves empty books and an exact copy.
 - **A later visit has a first visit's past.** Bringing your work back changes no crate, truck, count, row or weather. That it's the work that you left is only tested.
 - **The page only starts over once you've agreed.** What it then forgets is only tested.
 - **Each finished crate gets just one row,** wherever it ends, and no other crate gets one. The blanket keeps the newest 240.
@@ -56,10 +55,12 @@ The proofs say nothing about a call that panics. That each crate's place or truc
 These are **only tested**.
 
 - Each crate is given the right temperature for where it is, each depot offers all its routes and reports what it did, and trucks and yards stay within their limits. country/audit.tests checks these hour by hour against a plain model, while routes, cold rooms and heat are changed at random. The model shares the air's formula and the routes' shapes with the code, and those have their own tests.
+- Both countries and their books agree with a plain model, in comparison.tests, while routes, cold rooms and heat are changed and comparisons begun at random. That model shares the trade's hour with the code, so audit.tests checks who is turned away and what's left unpicked, sharing the customers' random numbers.
+- The other country has the opening routes and cold rooms after a reload and after Start over.
 - More heat never wipes out earlier heat. Beyond 120 gusts the most alike are merged, which can shift the edge of a thickly scribbled patch.
 - A reload gives back just your routes and cold rooms, with the same shapes and hours. The tests also try two tabs, a browser that keeps nothing, and kept work that can't be used.
-- A depot's table shows all six shops without moving the map, no note covers a building, and nothing on the map hides the ringed hour. These are measured in a phone's window and a laptop's.
-- The tools, by mouse, by finger and by keyboard.
+- A depot's table shows all six shops without moving the map, no note covers a building, nothing on the map hides the ringed hour, and the books' line takes no room from the map. These are measured in a phone's window and a laptop's. On a phone, a traced hour's note is whole and the books don't scroll sideways.
+- The tools and the books, by mouse, by finger and by keyboard.
 - The timetable, what shops order, the blanket's verdict, and that twins are picked together.
 - All that's drawn and written. The page's tests open it with a GPU, and look in the picture for the land, buildings, roads, cold rooms, trucks, crates, heat, night, blanket and ring. That GPU is drawn in software, and the page hasn't been seen on a real one.
 
@@ -71,13 +72,17 @@ These are **only tested**.
 - The depot's table gives tenths of a percent, so that a trip and a wait can be added up and compared with a crate's life.
 - Routes join a farm to a depot, or a depot to a shop. A truck finishes its trip even if its route is unpicked or redrawn.
 - A crate that spoils before it's delivered gets a row too, since it has the most to tell.
-- A traced hour's note is always whole on the map.
+- Kept work marks Day 8, unless it's just the opening routes and cold rooms, as when you built a room and took it back.
+- In the books, more picked, more sold and more life left are better, and so are fewer of the rest. The difference in life left is between the two rounded figures, and a place stands out if any figure that it shows differs.
+- Both blankets begin with the rows that yours had when the comparison began.
+- The books cover the map while they're open, and have their own clock and speed buttons. Their line takes its room from the big blanket.
+- A traced hour's note stays on the map and off the zoom's buttons. Other notes leave a zoomed map with their place.
 - A name or the zoom's buttons disappear while they'd hide the ringed hour. If the ring is outside a zoomed map, the map moves until you stop pointing. A phone's page isn't scrolled back to the map, since that would move the blanket from under your finger.
 - If the browser won't keep a change, the page says so once. Work that can't be brought back stays in the browser until your next change, or until you start over.
 - A finger's heat waits until it lifts, moves or stays for 0.4 s, so that a pinch only zooms.
 
 ## The code
 
-It's all in site/src. rules/ has the proved rules, in whole numbers. country/ has the land, the weather, the trucks and the trade's timetable. world.stet and hand.stet add the motion between hours, and the tools. works.stet writes your work down and brings it back: a route is kept as the line that was drawn, and saved/ records that layout. picture/ draws, with no images: nearly everything on the map is a list of felt pieces for one shader. page/ has the views.
+It's all in site/src. rules/ has the proved rules, in whole numbers. country/ has the land, the weather, the trucks and the trade's timetable. books.stet keeps one country's books, and comparison.stet runs the other country. world.stet and hand.stet add the motion between hours, and the tools. works.stet writes your work down and brings it back: a route is kept as the line that was drawn, and saved/ records that layout. picture/ draws, with no images: nearly everything on the map is a list of felt pieces for one shader. page/ has the views.
 
-The page uses Stet's look, icons, dialog, toasts, tabs, shortcuts, data_table and gestures, and zoomable's rules and buttons. It leaves out the `Zoomable` view, which enlarges markup and takes drags for itself, since the canvas has to be redrawn sharply and its drags belong to the tools. It leaves out tooltips, which attach to elements and so can't point at a stitch on a canvas. It uses `Storage` and not `storage.slot`, which would keep two tabs the same.
+The page uses Stet's look, icons, dialog, toasts, tabs, shortcuts, list_keys, data_table and gestures, and zoomable's rules and buttons. It leaves out the `Zoomable` view, which enlarges markup and takes drags for itself, since the canvas has to be redrawn sharply and its drags belong to the tools. It leaves out tooltips, which attach to elements and so can't point at a stitch on a canvas, and which would leave a finger nothing to read on the chart. Stet has no chart, so that's plain markup. It uses `Storage` and not `storage.slot`, which would keep two tabs the same.

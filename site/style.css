@@ -199,6 +199,7 @@ canvas:focus-visible ~ .note.keys { display: block; }
   .clock { flex: 1; justify-content: end; gap: 6px; font-size: 11px; white-space: nowrap; }
   .clock button { width: 28px; min-width: 0; }
   .map { height: min(82vw, 85dvh); }
+  .score { padding-inline: 16px; }
   .desk { flex-wrap: wrap; }
   .twins, .dispatches { flex: 1 1 320px; }
   .verdict { min-height: 86px; }

@@ -61,7 +61,8 @@ test "on a phone, the newest thirty days can be read by finger or by keys" {
   for _ in 0..2 { tab.tap("Day before") }
   expect reading(tab) == ["Day 16", "Yours: 22 sold, 4 spoiled", "Other: 22 sold, 4 spoiled"]
 
-  tab.focus(css(".chart"))
+  tab.focus("Compare from now")
+  tab.press("tab")
   for (key, day) in [
     ("right", "17"), ("end", "45"), ("right", "45"), ("left", "44"), ("home", "16"),
   ] {

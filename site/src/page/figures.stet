@@ -73,10 +73,11 @@ view Patch(title: Str, lines: List<Line>) {
   </div>
 }
 
+// These tables are too small to scroll, so Tab passes them by.
 view Lines(label: Str, lines: List<Line>, columns: List<data_table.Column>) {
   live table = data_table.table(lines, line => line.measure.name, columns)
 
-  <data_table.Table table={@table} label={label} cards={false} class="figures">
+  <data_table.Table table={@table} label={label} cards={false} class="figures" tabindex="-1">
     view cell(line, field) {
       match field {
         "measure" => <span class.differs={line.mine != line.other}>{line.measure.label}</span>

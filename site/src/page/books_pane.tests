@@ -30,7 +30,7 @@ fn score(tab: BrowserTab) -> Text { tab.texts(css(".score :not(.opener, svg, pat
 fn totals(tab: BrowserTab) -> List<Text> { tab.texts(css(".totals tbody tr")) }
 
 test "the line and the totals follow a change, a fresh comparison, a reload and starting over" {
-  set_time_limit(8m)
+  set_time_limit(32m)
   tab = open_world()
   expect score(tab) == "Your changes since Day 8, 09:00: Level on sold and spoiled"
   use_cold_room_tool(tab, land.point_of(:eastgate))

@@ -8,6 +8,7 @@ A quilted island, drawn in the browser by WebGPU, where berries go from farms to
 - **Follow two crates** that were picked together, and read what each depot last sent where.
 - **Point at the blanket** to trace a crate's hours over the map, and click to follow it.
 - **Open the books,** from the line beside the map, to see whether your changes helped.
+- **Undo a slip,** with the button, or Ctrl+Z or ⌘Z.
 
 Without a pointer, Tab to the map or the blanket, and use the arrows and Enter. Press `?` for the rest.
 
@@ -25,9 +26,15 @@ Beside yours runs the country as it would be without your changes. It has the sa
 
 The books count what happens in each after the comparison begins, whenever the crate was picked: crates picked, left unpicked, sold and spoiled, the average life left in those sold, and customers turned away by an empty shelf. A farm leaves two unpicked whenever it's time to pick and its yard hasn't room for both. Those get no row, and aren't in the sum of crates. The books give totals, each place, the newest 30 days, and the newest 60 rows of both blankets. What happens at 00:00 belongs to the new day, and a day on which you changed a route or a cold room is marked.
 
+## Undo
+
+A change is drawing, redrawing or unpicking a route, or building or taking back a cold room, and what a tool refused isn't one. Undo takes back the latest, whether or not the clock is running, and says what it was. It gives back exactly the routes and cold rooms that you had before, and leaves the clock, the crates, the heat and the tool in your hand alone. It goes back through your newest 20 changes, and there's no redo. Heat and Compare from now aren't undone, and don't count among the 20. After a reload or Start over there's nothing to undo. The keys do nothing during a drag, or while a dialog is open.
+
+A slip that's undone at once leaves the books' marks as they were before it. "At once" means before it has made any difference to a crate, a truck or a depot's table, within 24 hours on the clock, and with no Compare from now in between. Any other undo is like a change of its own: it marks its day, and the earlier mark stays, so that the two countries never differ without a mark to say why.
+
 ## What the browser keeps
 
-Your routes and cold rooms are kept after each change to them, and a reload gives back just those, with the same hours for each route. Heat, crates, the clock, the books and the other country aren't kept: every visit opens on Day 8, 09:00, with the same past, and your work is in force from then. Of two tabs, the one that was changed last is kept. If what's kept can't be read, or the tools would refuse any of it, the page opens as a first visit and says so. **Start over** asks, and then forgets it all.
+Your routes and cold rooms are kept after each change to them and each undo, and a reload gives back just those, with the same hours for each route. Heat, crates, the clock, the books and the other country aren't kept: every visit opens on Day 8, 09:00, with the same past, and your work is in force from then. Of two tabs, the one that was changed last is kept. If what's kept can't be read, or the tools would refuse any of it, the page opens as a first visit and says so. **Start over** asks, and then forgets it all.
 
 ## The rules
 

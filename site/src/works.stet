@@ -32,6 +32,7 @@ pub fn brought_back(written: Str, first_visit: World) -> World? {
       and identical(world.trade.trucks, first_visit.trade.trucks)
       and identical(world.trade.climate.weather, first_visit.trade.climate.weather)
       and identical(world.blanket, first_visit.blanket)
+      and world.history.changes.is_empty()
   }
 
   works = try json.try_decode<Works>(written)
@@ -48,6 +49,7 @@ pub fn brought_back(written: Str, first_visit: World) -> World? {
 
   // Kept work counts as a change on the opening morning, unless it had all been undone.
   if works.is_like(Works.of(first_visit)) { world.compare_from_now() }
+  world.forget_changes()
   world
 }
 

@@ -5,8 +5,9 @@ import ./books { Figures }
 import ./comparison { Comparison, an_hour_on }
 import ./country/opening
 import ./country/routes { Route }
-import ./country/trade { Trade, without }
+import ./country/trade { Layout, Trade, without }
 import ./following { Following }
+import ./history { Change, Deed, History }
 import ./picture/farewells { Farewell }
 import ./picture/stacking { Stacking }
 import ./rules/crate { Crate }
@@ -25,6 +26,7 @@ pub data Study { crate: Crate, row: Int, stripe: Int? }
 pub type World {
   pub readonly trade: Trade,
   pub readonly comparison: Comparison,
+  pub readonly history: History = History.new(),
   pub readonly fraction: F32 = 0,
   pub readonly blanket: Blanket,
   pub readonly rows_behind: F32 = 0,
@@ -48,6 +50,8 @@ pub type World {
   claim if @study is some(study) { @blanket.ever_knitted.get(study.row) == study.crate }
 
 pub fn World.new() -> World {
+  claim result.history.changes.is_empty()
+
   var past = opening.trade(), knitted = Blanket.new()
   for _ in 0..opening_hour { knitted.add_all(past.pass_hour()) }
 
@@ -64,6 +68,7 @@ pub fn World.time(self) -> F64 { F64(@trade.stock.hour) + F64(@fraction) }
 pub fn World.step(edit self, hours: F32, seconds: F32) {
   claim @trade.has_same_works(old @trade)
   claim @comparison.has_same_terms(old @comparison)
+  claim identical(@history.changes, old @history.changes)
 
   @fraction += hours
   while @fraction >= 1 {
@@ -114,54 +119,111 @@ pub fn World.open_route(edit self, take route: Route) {
   claim @has_same_cargo(old self) and identical(@trade.climate, old @trade.climate)
   claim identical(@trade.routes, without(old @trade.routes, route.from, route.to) + [route])
   claim @comparison.has_only_marked(true, old @comparison)
+  claim @has_remembered(true, old self)
 
+  (from, to, before) = (route.from, route.to, @trade.layout())
+  deed: Deed = if @trade.has_route(from, to) { :redrew(from, to) } else { :drew(from, to) }
   @trade.open_route(route)
-  @comparison.mark_today()
+  remember(edit @history, edit @comparison, deed, before)
 }
 
 pub fn World.close_route(edit self, from: Place, to: Place) {
   claim @has_same_cargo(old self) and identical(@trade.climate, old @trade.climate)
   claim identical(@trade.routes, without(old @trade.routes, from, to))
   claim @comparison.has_only_marked(@trade.routes.size != old @trade.routes.size, old @comparison)
+  claim @has_remembered(@trade.routes.size != old @trade.routes.size, old self)
 
-  if not @trade.routes.any(route => (route.from, route.to) == (from, to)) { return }
+  if not @trade.has_route(from, to) { return }
+  before = @trade.layout()
   @trade.close_route(from, to)
-  @comparison.mark_today()
+  remember(edit @history, edit @comparison, :unpicked(from, to), before)
 }
 
 pub fn World.add_cold_room(edit self, at: Vec2) {
   claim @has_same_cargo(old self) and identical(@trade.routes, old @trade.routes)
   claim identical(@trade.climate.weather, old @trade.climate.weather)
   claim @comparison.has_only_marked(succeeds, old @comparison)
+  claim @has_remembered(succeeds, old self)
   claim if succeeds {
     identical(@trade.climate.cold_rooms, old @trade.climate.cold_rooms + [at])
   } else {
     identical(@trade.climate.cold_rooms, old @trade.climate.cold_rooms)
   }
 
+  before = @trade.layout()
   @trade.climate.add_cold_room(at)
-  @comparison.mark_today()
+  remember(edit @history, edit @comparison, :built(at), before)
 }
 
 pub fn World.remove_cold_room(edit self, at: Vec2) -> Bool {
   claim @has_same_cargo(old self) and identical(@trade.routes, old @trade.routes)
   claim identical(@trade.climate.weather, old @trade.climate.weather)
   claim @comparison.has_only_marked(result, old @comparison)
+  claim @has_remembered(result, old self)
 
-  was_there = @trade.climate.remove_cold_room(at)
-  if was_there { @comparison.mark_today() }
-  was_there
+  room = @trade.climate.cold_room_at(at) else return false
+  before = @trade.layout()
+  _ = @trade.climate.remove_cold_room(at)
+  remember(edit @history, edit @comparison, :took_back(room), before)
+  true
 }
 
 pub fn World.blow(edit self, at: Vec2, drift: Vec2) {
   claim @has_same_cargo(old self) and identical(@trade.routes, old @trade.routes)
   claim identical(@trade.climate.cold_rooms, old @trade.climate.cold_rooms)
   claim @comparison.has_same_terms(old @comparison)
+  claim identical(@history, old @history)
 
   time = @time()
   @trade.climate.weather.blow(at, drift, time)
   @comparison.share_weather(@trade.climate.weather)
 }
+
+fn remember(edit history: History, edit comparison: Comparison, deed: Deed, take before: Layout) {
+  history.add(Change { deed, before })
+  comparison.mark_today()
+}
+
+// If there was a change, it's now the first of the newest twenty, with all that was there before
+// it. If there wasn't, there's no more and no less to undo.
+spec fn World.has_remembered(self, was_changed: Bool, before: World) -> Bool {
+  if not was_changed {
+    return identical(@history, before.history) and identical(@trade, before.trade)
+  }
+
+  earlier = before.history.changes
+  @history.changes.size == min(earlier.size + 1, 20)
+    and identical(@history.changes[0].before, before.trade.layout())
+    and identical(@history.changes[1..], earlier[..min(earlier.size, 19)])
+}
+
+// Takes back the latest change, if there is one, and says what it was.
+pub fn World.undo(edit self) -> Deed? {
+  claim @has_same_cargo(old self) and identical(@trade.climate.weather, old @trade.climate.weather)
+  claim identical(self, World {
+    ..old self,
+    trade: @trade,
+    comparison: @comparison,
+    history: @history,
+  })
+
+  claim if (old @history.changes).first() is some(latest) {
+    identical(@trade.layout(), latest.before)
+      and identical(@history.changes, (old @history.changes)[1..])
+      and identical(result, some(latest.deed))
+  } else {
+    result is none and identical(self, old self)
+  }
+
+  claim @comparison.has_only_marked(result is not none, old @comparison)
+
+  latest = try @history.take_latest()
+  @trade.restore(latest.before)
+  @comparison.mark_today()
+  latest.deed
+}
+
+pub fn World.forget_changes(edit self) { @history = History.new() }
 
 pub fn World.compare_from_now(edit self) {
   claim identical(self, World { ..old self, comparison: @comparison })

@@ -31,6 +31,12 @@ pub fn Climate.remove_cold_room(edit self, at: Vec2) -> Bool {
   true
 }
 
+pub fn Climate.restore_cold_rooms(edit self, take earlier: List<Vec2>) {
+  proved require earlier.size <= most_cold_rooms
+
+  @cold_rooms = earlier
+}
+
 // The nearest cold room, if it reaches this point.
 pub fn Climate.cold_room_at(self, at: Vec2) -> Vec2? {
   nearest = try @cold_rooms.min_by(room => (room - at).length())

@@ -7,7 +7,7 @@ import ../rules/matching { Offer }
 import ../rules/places { Place, Trip, Wait, Whereabouts }
 import ../rules/shop_hours
 import ../rules/stock { Stock, is_an_hour_older }
-import ./climate { Climate }
+import ./climate { Climate, most_cold_rooms }
 import ./land
 import ./routes { Route }
 import ./trucks { Truck }
@@ -52,9 +52,7 @@ pub type Trade {
   pub readonly news: News = News {},
 }
   // No two routes join the same places, and no two trucks are on the same trip.
-  claim every i, one in @routes {
-    every j, other in @routes { i == j or (one.from, one.to) != (other.from, other.to) }
-  }
+  claim join_different_places(@routes)
   claim are_on_different_trips(@trucks)
   // Each truck has driven for every hour since it left, and has further to go.
   claim every truck in @trucks {
@@ -66,6 +64,17 @@ pub type Trade {
       any truck in @trucks { truck.trip == trip }
     }
   }
+
+// The routes and cold rooms that a trade had at some time. They're in its order, since a farm deals
+// to its routes in turn.
+pub type Layout { pub readonly routes: List<Route>, pub readonly cold_rooms: List<Vec2> }
+  claim join_different_places(@routes) and @cold_rooms.size <= most_cold_rooms
+
+spec fn join_different_places(routes: [Route]) -> Bool {
+  every i, one in routes {
+    every j, other in routes { i == j or (one.from, one.to) != (other.from, other.to) }
+  }
+}
 
 spec fn are_on_different_trips(trucks: [Truck]) -> Bool {
   every i, one in trucks {
@@ -94,6 +103,24 @@ pub fn Trade.close_route(edit self, from: Place, to: Place) {
 
 pub spec fn without(routes: [Route], from: Place, to: Place) -> [Route] {
   routes.filter(route => route.from != from or route.to != to)
+}
+
+pub fn Trade.layout(self) -> Layout {
+  claim identical(result.routes, @routes) and identical(result.cold_rooms, @climate.cold_rooms)
+
+  Layout { routes: @routes, cold_rooms: @climate.cold_rooms }
+}
+
+pub fn Trade.restore(edit self, layout: Layout) {
+  claim identical(@layout(), layout) and identical(@climate.weather, old @climate.weather)
+  claim identical(self, Trade { ..old self, routes: @routes, climate: @climate })
+
+  @routes = layout.routes
+  @climate.restore_cold_rooms(layout.cold_rooms)
+}
+
+pub fn Trade.has_route(self, from: Place, to: Place) -> Bool {
+  @routes.any(route => (route.from, route.to) == (from, to))
 }
 
 pub fn Trade.is_connected(self, place: Place) -> Bool {

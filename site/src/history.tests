@@ -1,0 +1,69 @@
+import shading { vec2 }
+import ./country/land
+import ./country/routes { Route }
+import ./works { Works }
+import ./world { World }
+
+fn reloaded(world: World) -> World {
+  works.brought_back(Works.of(world).written(), World.new()) else panic("the tools made all of it")
+}
+
+// Builds a cold room here, or takes back one that's there, as the tool does.
+fn click(edit world: World, at: Vec2) {
+  if not world.remove_cold_room(at) { world.add_cold_room(at) }
+}
+
+test "each kind of change is undone in turn, and gives back the same routes and cold rooms" {
+  var world = World.new(), layouts = List<Layout>()
+  (field, highcane) = (vec2(770, 340), land.point_of(:highcane))
+  for k in 0..5 {
+    layouts.push(world.trade.layout())
+    match k {
+      0 => world.open_route(Route.bowed(:eastgate, :far_point, 0))
+      1 => world.open_route(Route.bowed(:crossways, :millford, 90))
+      2 => world.close_route(:brambleside, :crossways)
+      3 => click(edit world, field)
+      else => click(edit world, highcane + vec2(20, 5))
+    }
+
+    world.step(5, 1)
+  }
+
+  for deed in [
+    Deed.took_back(highcane),
+    :built(field),
+    :unpicked(:brambleside, :crossways),
+    :redrew(:crossways, :millford),
+    :drew(:eastgate, :far_point),
+  ] {
+    expect world.undo() == deed and world.trade.layout() == layouts.pop()
+  }
+
+  expect world.undo() is none
+}
+
+test "refusals, heat and fresh comparisons aren't undone, and leave all twenty changes" {
+  var world = World.new()
+  eastgate = land.point_of(:eastgate)
+  for _ in 0..21 {
+    click(edit world, eastgate)
+    expect click(edit world, vec2(980, 330)) fails :at_sea
+    world.close_route(:eastgate, :far_point)
+    world.blow(eastgate, Vec2.zero())
+    world.compare_from_now()
+  }
+
+  weather = copy world.trade.climate.weather
+  for _ in 0..20 { expect world.undo() is not none }
+  expect world.undo() is none and world.trade.climate.weather == weather
+  expect world.trade.climate.cold_rooms == World.new().trade.climate.cold_rooms + [eastgate]
+}
+
+test "kept work can't be undone, and a change to it goes back to the kept work" {
+  var world = World.new()
+  click(edit world, land.point_of(:eastgate))
+  var back = reloaded(world)
+  expect back.undo() is none
+  back.close_route(:crossways, :larkhaven)
+  expect back.undo() is not none and back.trade.layout() == world.trade.layout()
+}

@@ -26,7 +26,7 @@ pub fn Audit.run(edit self, edit trade: Trade, hours: Int) -> List<Crate> {
     @check_stripes(before, trade.stock.crates + finished)
     @note_departures(trade)
     for depot in [Place.crossways, :eastgate] {
-      dispatch = trade.dispatches.get(depot)
+      dispatch = trade.latest_dispatch(depot)
       if trade.stock.hour >= 8 {
         expect dispatch is some(last) and trade.stock.hour - last.hour < 8
       }

@@ -32,7 +32,7 @@ pub data Decision {
 
 // `too_worn` counts the crates that the depot kept back since none of its trips would have got them
 // to a customer.
-pub data Dispatch { hour: Int, decisions: List<Decision>, too_worn: Int }
+pub data Dispatch { depot: Place, hour: Int, decisions: List<Decision>, too_worn: Int }
 
 // What the farms and shops have to tell of one hour, beyond the crates that finished in it. A farm
 // is listed once for each crate, and a shop once for each customer.
@@ -48,7 +48,7 @@ pub type Trade {
   pub readonly stock: Stock = Stock.new(),
   pub readonly routes: List<Route> = [],
   pub readonly trucks: List<Truck> = [],
-  pub readonly dispatches: Map<Place, Dispatch> = Map(),
+  pub readonly dispatches: List<Dispatch> = [],
   pub readonly news: News = News {},
 }
   // No two routes join the same places, and no two trucks are on the same trip.
@@ -125,6 +125,10 @@ pub fn Trade.has_route(self, from: Place, to: Place) -> Bool {
 
 pub fn Trade.is_connected(self, place: Place) -> Bool {
   @routes.any(route => route.from == place or route.to == place)
+}
+
+pub fn Trade.latest_dispatch(self, depot: Place) -> read Dispatch? {
+  @dispatches.first_where(dispatch => dispatch.depot == depot)
 }
 
 // The freshness that a crate on a truck will arrive with, if the climate is now left alone.
@@ -546,7 +550,8 @@ fn Trade.dispatch(edit self, depot: Place) {
   }
 
   set_off(edit @trucks, waiting, @stock)
-  @dispatches[depot] = @report(depot, offers)
+  @dispatches.retain(earlier => earlier.depot != depot)
+  @dispatches.push(@report(depot, offers))
 }
 
 fn Trade.offer(self, truck: Truck) -> Offer {
@@ -603,7 +608,7 @@ fn Trade.report(self, depot: Place, offers: [Offer]) -> Dispatch {
 
   too_worn =
     stayed.count(crate => not offers.is_empty() and not offers.any(offer => offer.suits(crate)))
-  Dispatch { hour: @stock.hour, decisions, too_worn }
+  Dispatch { depot, hour: @stock.hour, decisions, too_worn }
 }
 
 // A shop orders enough to fill its shelf, and a far one allows for what it will sell meanwhile.

@@ -64,7 +64,7 @@ test "the counts on the opening morning, and thirty days later" {
 fn eastgate_on(day: Int) -> (Dispatch, List<Int>) {
   var trade = opening.trade()
   trade.run_until(day, 15)
-  sent = trade.dispatches.get(:eastgate) else panic("it has sent")
+  sent = trade.latest_dispatch(:eastgate) else panic("it has sent")
   expect sent.hour == trade.stock.hour
   stayed = trade.stock.crates.filter(crate => crate.whereabouts == :depot(:eastgate))
   (sent, stayed.map(crate => crate.freshness))
@@ -110,7 +110,8 @@ test "a heat wave that's swept before a truck leaves is in its forecast, and kee
   swept.heat_the_way_to_far_point()
   _ = swept.pass_hour()
 
-  (sent, kept) = (calm.dispatches.values()[0], swept.dispatches.values()[0])
+  sent = calm.latest_dispatch(:crossways) else panic("it has sent")
+  kept = swept.latest_dispatch(:crossways) else panic("it has sent")
   expect sent.hour == kept.hour and sent.decisions[0].cost < 500 and kept.decisions[0].cost > 1000
   expect kept.decisions[0].lives.is_empty() and kept.too_worn > 0
   expect not swept.run(40).any(crate => crate.whereabouts is :delivery(_))
@@ -128,9 +129,7 @@ test "a depot that has no route to a shop keeps its crates, and calls none of th
   trade.open_route(Route.bowed(:redrow, :eastgate, 0))
   _ = audit.run(edit trade, 72)
   expect trade.stock.count_at(:depot(:eastgate)) > 0
-  expect trade.dispatches.all(
-    (_, dispatch) => dispatch.decisions.is_empty() and dispatch.too_worn == 0
-  )
+  expect trade.dispatches.all(dispatch => dispatch.decisions.is_empty() and dispatch.too_worn == 0)
 }
 
 test "a truck finishes its trip after its route is closed" {
@@ -239,7 +238,7 @@ test "in settled weather the most worn go nearest, and in a heat wave some are t
   var trade = opening.trade(), compared = 0, kept_back = 0
   for _ in 0..24 * 12 {
     _ = trade.pass_hour()
-    for _, dispatch in trade.dispatches {
+    for dispatch in trade.dispatches {
       kept_back += dispatch.too_worn
       lives = dispatch.decisions.flat_map(decision => decision.lives)
       if lives.any(

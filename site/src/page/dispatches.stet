@@ -27,7 +27,7 @@ pub view Dispatches() {
       view label(place) { {place.title} }
     </tabs.Tabs>
     <tabs.Panel id="depots">
-      if session.world.trade.dispatches.get(@depot) is some(dispatch) {
+      if session.world.trade.latest_dispatch(@depot) is some(dispatch) {
         <Trucks dispatch={dispatch}/>
       }
     </tabs.Panel>

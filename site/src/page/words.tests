@@ -64,7 +64,7 @@ test "whatever is done to the climate, each crate's forecast is what then happen
   }
 }
 
-expect dispatch(Dispatch { hour: 28, decisions: [], too_worn: 3 })
+expect dispatch(Dispatch { depot: :eastgate, hour: 28, decisions: [], too_worn: 3 })
   == "Sent at 04:00, 3 too worn to go"
 
 fn with_a_ferry_to_far_point() -> World {
@@ -76,7 +76,7 @@ fn with_a_ferry_to_far_point() -> World {
 test "a depot says so when it holds crates back that would survive the road, but not the wait" {
   var world = with_a_ferry_to_far_point()
   world.step(86, 1)
-  sent = world.trade.dispatches.get(:eastgate) else panic("it has sent")
+  sent = world.trade.latest_dispatch(:eastgate) else panic("it has sent")
   expect sent.hour == world.trade.stock.hour and world.trade.stock.count_at(:depot(:eastgate)) == 4
   kept = world.trade.stock.crates.filter(crate => crate.whereabouts == :depot(:eastgate))
   expect kept.all(crate => sent.decisions[0].cost < crate.freshness < sent.decisions[1].cost)
@@ -88,9 +88,9 @@ test "through five heat waves, the reason that's given for each empty truck is t
   var world = with_a_ferry_to_far_point(), unordered = 0, bare = 0, refused = 0
   for _ in 0..24 * 30 {
     world.step(1, 1)
-    for depot, sent in world.trade.dispatches {
+    for sent in world.trade.dispatches {
       if sent.hour != world.trade.stock.hour { continue }
-      kept = world.trade.stock.crates.filter(crate => crate.whereabouts == :depot(depot))
+      kept = world.trade.stock.crates.filter(crate => crate.whereabouts == :depot(sent.depot))
       for decision in sent.decisions.filter(decision => decision.lives.is_empty()) {
         if decision.seats == 0 {
           expect load(decision) == "it ordered none"

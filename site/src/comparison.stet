@@ -56,11 +56,11 @@ pub fn Comparison.pass_hour(edit self, mine: Trade, finished: [Crate]) {
   claim identical(@other, an_hour_on(old @other).0)
   claim @my_books.has_gained(mine.news, finished, old @my_books)
 
-  // If the two were alike an hour ago, they still are.
-  claim if identical((mine, finished), an_hour_on(old @other))
+  // If the two have had the same hour, their books and their rows are still alike.
+  claim if mine.news == @other.news
+      and finished == an_hour_on(old @other).1
       and old @other_books == old @my_books {
-    identical(@other, mine)
-      and @other_books == @my_books
+    @other_books == @my_books
       and @other_blanket.ever_knitted == finished.reversed() + old @other_blanket.ever_knitted
   }
 
@@ -84,20 +84,33 @@ pub spec fn Comparison.has_same_terms(self, before: Comparison) -> Bool {
     and identical(@other.climate.cold_rooms, before.other.climate.cold_rooms)
 }
 
+// The other country, its books and its rows are just the same as the visitor's.
+pub spec fn Comparison.is_level_with(self, mine: Trade, blanket: Blanket) -> Bool {
+  identical(@other, mine)
+    and identical(@other_books, @my_books)
+    and @other_blanket.ever_knitted == blanket.ever_knitted
+}
+
 pub fn Comparison.share_weather(edit self, weather: Weather) { @other.climate.weather = weather }
 
 // Today has been marked if there was a change, and nothing else is different.
 pub spec fn Comparison.has_only_marked(self, was_changed: Bool, before: Comparison) -> Bool {
-  identical(self, Comparison { ..before, changed_days: @changed_days }) and every day: Int {
+  @is_same_but_for_marks(before) and every day: Int {
     @changed_days.has(day)
       == (before.changed_days.has(day) or (was_changed and day == @other.stock.hour / 24 + 1))
   }
+}
+
+pub spec fn Comparison.is_same_but_for_marks(self, before: Comparison) -> Bool {
+  identical(self, Comparison { ..before, changed_days: @changed_days })
 }
 
 pub fn Comparison.mark_today(edit self) {
   today = day_of(@other.stock.hour)
   if not @changed_days.has(today) { @changed_days.push(today) }
 }
+
+pub fn Comparison.restore_marks(edit self, take earlier: List<Int>) { @changed_days = earlier }
 
 pub data ComparedDay { number: Int, mine: Day, other: Day, is_marked: Bool }
 

@@ -144,6 +144,8 @@ type Step =
   | thaw(Place)
   | blow(Place)
   | compare
+  | undo
+  | pause
 
 // A plain model of one country, which keeps all that has happened and counts it when asked.
 data Diary { trade: Trade, gone: List<Crate> = [], news: List<News> = [] }
@@ -178,15 +180,37 @@ fn Diary.check(self, kept: Books, since: Int) {
   }
 }
 
+// A change in the model. `without` is the country that never had it, which runs on while it's a
+// slip.
+data Undoable { without: Diary, marks: Set<Int>, hour: Int, is_slip: Bool = true }
+
+fn Undoable.pass_hour(edit self, mine: Diary) {
+  if not @is_slip { return }
+  @without.pass_hour()
+  (one, other) = (@without.trade, mine.trade)
+  @is_slip = one.stock.hour - @hour < 24
+    and (one.stock, one.trucks, one.dispatches) == (other.stock, other.trucks, other.dispatches)
+    and (@without.gone, @without.news) == (mine.gone, mine.news)
+}
+
+fn rebuild(edit trade: Trade, earlier: Trade) {
+  for route in copy trade.routes { trade.close_route(route.from, route.to) }
+  for room in copy trade.climate.cold_rooms { _ = trade.climate.remove_cold_room(room) }
+  for route in earlier.routes { trade.open_route(route) }
+  for room in earlier.climate.cold_rooms { trade.climate.add_cold_room(room) }
+}
+
 test "whatever a visitor does, both countries and their books agree with a plain model" (
   steps: List<Step>,
 ) {
   set_time_limit(3m)
   var world = World.new(), since = world.trade.stock.hour, changed = Set<Int>()
   var mine = Diary { trade: world.trade }, other = Diary { trade: world.trade }
+  var undoable = List<Undoable>(), is_paused = false
   for step in steps {
     before = Works.of(world)
-    var hours = 3
+    change = Undoable { without: mine, marks: changed, hour: mine.trade.stock.hour }
+    var hours = if is_paused { 0 } else { 3 }
     match step {
       :wait(longer) => hours = Int(longer % 40)
       :open(from, to) => {
@@ -214,20 +238,45 @@ test "whatever a visitor does, both countries and their books agree with a plain
         world.blow(land.point_of(place), vec2(5, 0))
         mine.trade.climate.weather.blow(land.point_of(place), vec2(5, 0), world.time())
         other.trade.climate.weather.blow(land.point_of(place), vec2(5, 0), world.time())
+        for edit past in undoable {
+          past.without.trade.climate.weather = mine.trade.climate.weather
+        }
       }
       :compare => {
         world.compare_from_now()
         (since, changed) = (mine.trade.stock.hour, Set<Int>())
         mine = Diary { trade: mine.trade }
         other = copy mine
+        for edit past in undoable { past.is_slip = false }
       }
+      :undo => {
+        expect (world.undo() is none) == undoable.is_empty()
+        latest = undoable.pop() else continue
+        rebuild(edit mine.trade, latest.without.trade)
+        if latest.is_slip {
+          changed = latest.marks
+        } else {
+          changed.add(mine.trade.stock.hour / 24 + 1)
+        }
+
+        expect reloaded(world).trade.layout() == mine.trade.layout()
+      }
+      :pause => is_paused = not is_paused
     }
 
-    if Works.of(world) != before { changed.add(mine.trade.stock.hour / 24 + 1) }
+    if step is :open(_, _) or (step != :undo and Works.of(world) != before) {
+      changed.add(mine.trade.stock.hour / 24 + 1)
+      undoable.push(change)
+      if undoable.size > 20 { _ = undoable.remove(0) }
+    }
+
     world.step(F32(hours), 1)
     for _ in 0..hours {
       mine.pass_hour()
       other.pass_hour()
+      for edit past in undoable { past.pass_hour(mine) }
+      spent = undoable.find_last_where(past => not past.is_slip) else continue
+      for k in 0..spent { undoable[k].is_slip = false }
     }
 
     comparison = world.comparison

@@ -67,3 +67,65 @@ test "kept work can't be undone, and a change to it goes back to the kept work" 
   back.close_route(:crossways, :larkhaven)
   expect back.undo() is not none and back.trade.layout() == world.trade.layout()
 }
+
+fn run_to(edit world: World, day: Int) {
+  while world.trade.stock.hour < (day - 1) * 24 + 9 { world.step(1, 1) }
+}
+
+test "a slip that's undone at once leaves no trace, and a day with another change stays marked" {
+  var world = World.new()
+  route = copy world.trade.routes[each(0..9)]
+  world.close_route(route.from, route.to)
+  expect world.comparison.changed_days == [8] and world.undo() is not none
+  run_to(edit world, 10)
+  expect world.comparison.changed_days == [] and world.trade == world.comparison.other
+
+  click(edit world, land.point_of(:eastgate))
+  for day in [10, 11] {
+    run_to(edit world, day)
+    world.close_route(route.from, route.to)
+    expect world.undo() is not none and world.comparison.changed_days == [10]
+  }
+}
+
+// Crossways next sends its trucks at 12:00.
+test "with the clock running, a slip leaves no mark unless it has made a difference" {
+  var world = World.new()
+  hours = each(1, 2, 3)
+  world.close_route(:crossways, :larkhaven)
+  world.blow(land.point_of(:redrow), Vec2.zero())
+  world.close_route(:crossways, :fellhead)
+  world.step(F32(hours), 1)
+  for _ in 0..2 { expect world.undo() is not none }
+  expect world.comparison.changed_days == if hours < 3 { [] } else { [8] }
+  expect (world.trade == world.comparison.other) == (hours < 3)
+}
+
+test "an hour in a cold room can't be taken back, so its day stays marked" {
+  var world = World.new()
+  click(edit world, land.point_of(:eastgate))
+  world.step(1, 1)
+  chilled = copy world.trade.stock
+  expect world.undo() is not none and world.comparison.changed_days == [8]
+  expect world.trade.stock == chilled and chilled != world.comparison.other.stock
+}
+
+// No crate ever comes near this field.
+test "a slip may be undone after midnight, but after a whole day its undoing is marked too" {
+  var world = World.new()
+  hours = each(23, 24)
+  click(edit world, vec2(480, 220))
+  world.step(F32(hours), 1)
+  expect world.undo() is not none and world.trade == world.comparison.other
+  expect world.comparison.changed_days == if hours < 24 { [] } else { [8, 9] }
+}
+
+test "undoing a change from before a fresh comparison marks the day, and a slip after it doesn't" {
+  var world = World.new()
+  click(edit world, land.point_of(:eastgate))
+  world.compare_from_now()
+  world.close_route(:crossways, :larkhaven)
+  expect world.undo() is not none and world.comparison.changed_days == []
+  expect world.undo() is not none and world.comparison.changed_days == [8]
+  expect world.comparison.other.climate.is_chilled(land.point_of(:eastgate))
+}

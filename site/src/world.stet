@@ -7,7 +7,7 @@ import ./country/opening
 import ./country/routes { Route }
 import ./country/trade { Layout, Trade, without }
 import ./following { Following }
-import ./history { Change, Deed, History }
+import ./history { Change, Deed, History, laid_out }
 import ./picture/farewells { Farewell }
 import ./picture/stacking { Stacking }
 import ./rules/crate { Crate }
@@ -41,11 +41,14 @@ pub type World {
   claim @comparison.other.stock.hour == @trade.stock.hour
   claim identical(@comparison.other.climate.weather, @trade.climate.weather)
   // Only a change to a route or a cold room makes the two differ.
-  claim if @comparison.changed_days.is_empty() {
-    identical(@comparison.other, @trade)
-      and identical(@comparison.other_books, @comparison.my_books)
-      and @comparison.other_blanket.ever_knitted == @blanket.ever_knitted
+  claim if @comparison.changed_days.is_empty() { @comparison.is_level_with(@trade, @blanket) }
+  // That will still be so if a slip is undone, and takes its mark with it.
+  claim every k in 0..@history.slips {
+    if @history.changes[k].marks_before.is_empty() {
+      @comparison.is_level_with(laid_out(@trade, @history.changes[k].before), @blanket)
+    }
   }
+  claim if @history.slips > 0 { @history.changes[0].accounts_for(@comparison.changed_days) }
   // The row that's picked out stays that of the traced crate, as newer rows push it down.
   claim if @study is some(study) { @blanket.ever_knitted.get(study.row) == study.crate }
 
@@ -96,7 +99,9 @@ fn World.pass_hour(edit self) {
   // Each country has just the hour that it would have had without the other.
   claim identical(@trade, an_hour_on(old @trade).0)
   claim identical(@comparison.other, an_hour_on(old @comparison.other).0)
+  claim @history.has_kept_just_the_slips(old @history, old @trade)
 
+  @history.look_ahead(@trade)
   finished = @trade.pass_hour()
   @comparison.pass_hour(@trade, finished)
   @blanket.add_all(finished)
@@ -180,7 +185,10 @@ pub fn World.blow(edit self, at: Vec2, drift: Vec2) {
 }
 
 fn remember(edit history: History, edit comparison: Comparison, deed: Deed, take before: Layout) {
-  history.add(Change { deed, before })
+  proved require if history.slips > 0 { history.changes[0].accounts_for(comparison.changed_days) }
+
+  (hour, marks_before) = (comparison.other.stock.hour, comparison.changed_days)
+  history.add(Change { deed, hour, before, marks_before })
   comparison.mark_today()
 }
 
@@ -194,6 +202,9 @@ spec fn World.has_remembered(self, was_changed: Bool, before: World) -> Bool {
   earlier = before.history.changes
   @history.changes.size == min(earlier.size + 1, 20)
     and identical(@history.changes[0].before, before.trade.layout())
+    and @history.changes[0].marks_before == before.comparison.changed_days
+    and @history.changes[0].hour == @trade.stock.hour
+    and @history.slips == min(before.history.slips + 1, 20)
     and identical(@history.changes[1..], earlier[..min(earlier.size, 19)])
 }
 
@@ -215,22 +226,42 @@ pub fn World.undo(edit self) -> Deed? {
     result is none and identical(self, old self)
   }
 
-  claim @comparison.has_only_marked(result is not none, old @comparison)
+  // A slip leaves the marks as it found them. Undoing anything else is a change of its own.
+  claim @comparison.is_same_but_for_marks(old @comparison)
+  claim if old @history.slips > 0 {
+    @comparison.changed_days == (old @history.changes)[0].marks_before
+      and @history.slips == old @history.slips - 1
+  } else {
+    @comparison.has_only_marked(result is not none, old @comparison)
+  }
 
+  // No day loses its mark, unless the undone change was all that marked it.
+  claim every day in old @comparison.changed_days {
+    @comparison.changed_days.has(day)
+      or ((old @history.changes).first() is some(latest)
+        and day == latest.hour / 24 + 1
+        and not latest.marks_before.has(day))
+  }
+
+  is_slip = @history.slips > 0
   latest = try @history.take_latest()
   @trade.restore(latest.before)
-  @comparison.mark_today()
+  if is_slip { @comparison.restore_marks(latest.marks_before) } else { @comparison.mark_today() }
   latest.deed
 }
 
 pub fn World.forget_changes(edit self) { @history = History.new() }
 
 pub fn World.compare_from_now(edit self) {
-  claim identical(self, World { ..old self, comparison: @comparison })
+  claim identical(self, World { ..old self, comparison: @comparison, history: @history })
+  claim identical(@history.changes, old @history.changes)
   claim @comparison.changed_days.is_empty() and @comparison.my_books.total == Figures {}
   claim @comparison.since == @trade.stock.hour
 
   @comparison = Comparison.new(@trade, @blanket)
+
+  // The other country now has every change, so undoing any would make the two differ.
+  @history.drop_slips()
 }
 
 spec fn World.has_same_cargo(self, other: World) -> Bool {

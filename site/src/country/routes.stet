@@ -60,6 +60,24 @@ pub fn Route.distance_to(self, at: Vec2) -> F32 {
   @waypoints.map(waypoint => (waypoint - at).length()).min() else panic("a route has two ends")
 }
 
+// Floats that are equal may yet differ, as 0 and -0 do, so this goes by their bits.
+pub fn Route.is_exactly(self, other: Route) -> Bool {
+  claim result == identical(self, other)
+
+  (@from, @to, @hours) == (other.from, other.to, other.hours)
+    and are_same_points(@line, other.line)
+    and are_same_points(@waypoints, other.waypoints)
+}
+
+fn are_same_points(ones: [Vec2], others: [Vec2]) -> Bool {
+  if ones.size != others.size { return false }
+  for k, one in ones {
+    if one.x.bits() != others[k].x.bits() or one.y.bits() != others[k].y.bits() { return false }
+  }
+
+  true
+}
+
 // A line that was kept may be of any length, and smoothing a vast one would hang the page. Rounding
 // its corners takes less than 50 km from each straight stretch.
 fn may_be_short_enough(path: [Vec2]) -> Bool {

@@ -119,6 +119,18 @@ pub fn Trade.restore(edit self, layout: Layout) {
   @climate.restore_cold_rooms(layout.cold_rooms)
 }
 
+// Whether the two differ in nothing but their routes and their climate.
+pub fn Trade.has_fared_like(self, other: Trade) -> Bool {
+  claim result == identical(self, Trade { ..other, routes: @routes, climate: @climate })
+
+  if @trucks.size != other.trucks.size { return false }
+  for k, truck in @trucks {
+    if not truck.is_exactly(other.trucks[k]) { return false }
+  }
+
+  @stock == other.stock and @dispatches == other.dispatches and @news == other.news
+}
+
 pub fn Trade.has_route(self, from: Place, to: Place) -> Bool {
   @routes.any(route => (route.from, route.to) == (from, to))
 }

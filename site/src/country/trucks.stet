@@ -25,6 +25,13 @@ pub fn Truck.new(route: Route, hour: Int) -> Truck {
 
 pub fn Truck.has_arrived(self) -> Bool { @hours_driven >= @trip.hours }
 
+pub fn Truck.is_exactly(self, other: Truck) -> Bool {
+  claim result == identical(self, other)
+
+  (@trip, @hours_driven, @ice) == (other.trip, other.hours_driven, other.ice)
+    and @route.is_exactly(other.route)
+}
+
 // Drives for an hour, and returns the stripe that this gives to the crates aboard.
 pub fn Truck.drive(edit self, climate: Climate) -> Stripe {
   proved require not @has_arrived()

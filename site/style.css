@@ -23,12 +23,14 @@ canvas.tool-cold_room, canvas.tool-unpick, canvas.tool-follow { cursor: pointer;
 }
 .name.depot { color: #f8f0dc; background: #372a35e6; }
 
-.masthead { grid-area: masthead; display: flex; flex-wrap: wrap; align-items: center; gap: 2px 24px; padding: 6px 16px; }
-.masthead h1 { margin: 0; font: italic 700 22px/1.2 var(--font-heading); color: #a3183f; }
+/* A second line would come out of the map, so the title gives way first. */
+.masthead { grid-area: masthead; display: flex; align-items: center; gap: 8px; padding: 6px 16px; white-space: nowrap; }
+.masthead h1 { margin: 0; overflow: hidden; text-overflow: ellipsis; font: italic 700 22px/1.2 var(--font-heading); color: #a3183f; }
 :is(.masthead, .books) .segmented { background: #e7dbc0; }
-.tools { margin-inline: auto; }
+.tools { margin-left: auto; }
 .tools [aria-pressed="true"] { color: white; background: #a3183f; }
-.start-over { gap: 5px; padding-inline: 6px; }
+.undo, .start-over { gap: 5px; padding-inline: 6px; }
+.undo { margin-right: auto; }
 .clock { display: flex; align-items: center; gap: 10px; font-weight: 600; font-variant-numeric: tabular-nums; }
 
 .note { padding: 0 7px; border-radius: 9px; font: 600 11px/18px var(--font-sans); color: white; background: #a3183f; }
@@ -176,9 +178,9 @@ canvas:focus-visible ~ .note.keys { display: block; }
 }
 
 @media (width < 1200px) {
-  .masthead { column-gap: 8px; }
   .masthead h1 { font-size: 18px; }
   .tools button { gap: 4px; padding-inline: 7px; font-size: 12.5px; }
+  .undo { font-size: 12.5px; }
   /* These keep their height as their words change, so that the map and the blanket don't jump. */
   .status-line { flex-direction: column; }
   .verdict { min-height: 104px; }
@@ -188,14 +190,18 @@ canvas:focus-visible ~ .note.keys { display: block; }
   .start-over span { display: none; }
 }
 
+@media (940px <= width < 1040px) and (height >= 520px) {
+  .tools svg { display: none; }
+}
+
 /* In a narrow or a short window, the page scrolls. */
 @media (width < 940px), (height < 520px) {
   main { height: auto; grid-template: "masthead" "map" "status" "score" "blanket" "desk" / minmax(0, 1fr); }
-  .masthead { justify-content: space-between; gap: 6px 8px; padding: 8px 10px; }
+  .masthead { flex-wrap: wrap; justify-content: space-between; gap: 6px 8px; padding: 8px 10px; }
   .masthead h1 { font-size: 17px; }
-  .tools { order: 1; width: 100%; }
+  .tools { order: 2; width: 100%; }
   .tools button { flex: 1; gap: 3px; padding-inline: 2px; font-size: 12px; }
-  .start-over { font-size: 12px; }
+  .undo, .start-over { font-size: 12px; }
   .clock { flex: 1; justify-content: end; gap: 6px; font-size: 11px; white-space: nowrap; }
   .clock button { width: 28px; min-width: 0; }
   .map { height: min(82vw, 85dvh); }
@@ -205,6 +211,12 @@ canvas:focus-visible ~ .note.keys { display: block; }
   .verdict { min-height: 86px; }
   .knitting { height: 300px; }
   .knitting canvas { touch-action: pan-y; }
+}
+
+/* Undo goes under the title, beside the clock. */
+@media (width < 620px) {
+  .masthead h1 { flex-basis: calc(100% - 110px); }
+  .masthead > :is(.undo, .clock) { order: 1; }
 }
 
 @media (width < 560px) {

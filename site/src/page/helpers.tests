@@ -75,6 +75,11 @@ pub fn use_cold_room_tool(tab: BrowserTab, at: Vec2) {
   drag_undrawn(tab, [at])
 }
 
+pub fn has_spare_rooms(tab: BrowserTab, count: Int) -> Bool {
+  tab.click("Cold room")
+  tab.has_text(css(".hint"), "You have {count} left.")
+}
+
 pub fn open_books(tab: BrowserTab) { tab.click(css(".score")) }
 
 // The band whose yarn has this color, allowing for the fuzz and shading of the cloth.

@@ -4,12 +4,14 @@ import ./help
 import ./session { Speed }
 import ./start_over { StartOver }
 import ./tools { Toolbar }
+import ./undo { Undo }
 import ./words
 
 pub view Masthead() {
   <header class="masthead">
     <h1>"Berries Remember the Heat"</h1>
     <Toolbar/>
+    <Undo/>
     <StartOver/>
     <div class="clock">
       <TimeAndSpeed/>

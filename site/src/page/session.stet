@@ -3,6 +3,7 @@
 import shading { Vec2 }
 import widgets/toasts
 import ../hand { Hand, Tool }
+import ../history { Deed }
 import ../picture/beads
 import ../picture/loom
 import ../works { Works }
@@ -27,6 +28,7 @@ var last_works = Works.of(@world)
 var has_failed_to_keep = false
 
 pub live hour = @world.trade.stock.hour
+pub live can_undo = not @world.history.changes.is_empty()
 pub live verdict = @world.blanket.verdict()
 pub live compared_since = @world.comparison.since
 pub live my_books = @world.comparison.my_books
@@ -55,7 +57,10 @@ task bring_back_works {
 }
 
 fn keep_works() {
-  if Works.of(@world) == @last_works { return }
+  if Works.of(@world) != @last_works { store_works() }
+}
+
+fn store_works() {
   @last_works = Works.of(@world)
   is_kept = Storage.set(:local, storage_key, @last_works.written())
   if not is_kept and not @has_failed_to_keep {
@@ -71,6 +76,14 @@ pub fn start_over() {
   (@world, @hand, @speed) = (World.new(), Hand.new(), Speed.normal)
   @last_works = Works.of(@world)
   @fresh_starts += 1
+}
+
+pub fn undo() -> Deed? {
+  deed = try @world.undo()
+
+  // Even if the works look the same as before, another tab may have kept its own since.
+  store_works()
+  deed
 }
 
 pub fn compare_from_now() { @world.compare_from_now() }

@@ -4,7 +4,7 @@ import ../country/land
 import ../rules/places { Place }
 import ../works { Drawing }
 import ./helpers {
-  difference, drag_undrawn, draw_a_frame, map_color, open_world, play, point_at, reload,
+  difference, drag_undrawn, draw_a_frame, has_spare_rooms, map_color, open_world, play, point_at, reload,
 }
 
 with test_tabs
@@ -15,11 +15,6 @@ const kept_notice = "Your routes and cold rooms were kept."
 fn build_at(tab: BrowserTab, at: Vec2) {
   tab.click("Cold room")
   drag_undrawn(tab, [at])
-}
-
-fn has_spare_rooms(tab: BrowserTab, count: Int) -> Bool {
-  tab.click("Cold room")
-  tab.has_text(css(".hint"), "You have {count} left.")
 }
 
 fn has_ice_house(tab: BrowserTab, place: Place) -> Bool {

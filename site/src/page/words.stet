@@ -1,10 +1,13 @@
 // How the page puts things into words.
+import shading { Vec2 }
 import ../blanket { Verdict }
 import ../books { Day, Figures, Measure, day_of }
 import ../comparison { ComparedDay }
+import ../country/land
 import ../country/trade { Decision, Dispatch }
+import ../history { Deed }
 import ../rules/crate { Crate }
-import ../rules/places { Whereabouts }
+import ../rules/places { Place, Whereabouts }
 
 pub fn time_of_day(hour: Int) -> Text { "{(hour % 24).zero_pad(2)}:00" }
 
@@ -90,6 +93,23 @@ pub fn difference(measure: Measure, gap: Int?) -> Text {
   if known == 0 { return "level" }
   if measure != :life_left { return more_or_fewer(known) }
   "{tenths_of_percent(known.abs())} {if known > 0 { "more" } else { "less" }}"
+}
+
+pub fn undone(deed: Deed) -> Text {
+  match deed {
+    :drew(from, to) => "Undid drawing {route(from, to)}."
+    :redrew(from, to) => "Undid redrawing {route(from, to)}."
+    :unpicked(from, to) => "Undid unpicking {route(from, to)}."
+    :built(at) => "Undid building {cold_room(at)}."
+    :took_back(at) => "Undid taking back {cold_room(at)}."
+  }
+}
+
+fn route(from: Place, to: Place) -> Text { "the route from {from.title} to {to.title}" }
+
+fn cold_room(at: Vec2) -> Text {
+  site = Place.all.first_where(one => land.point_of(one) == at) else return "a cold room"
+  "the cold room at {site.title}"
 }
 
 pub const marked = "You changed a route or a cold room."

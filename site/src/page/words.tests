@@ -122,3 +122,10 @@ test "the line says how many more or fewer were sold and spoiled, or that they'r
       "1,200 more sold, level on spoiled",
     ]
 }
+
+test "what was undone names a route's two ends, or a cold room's place if it has one" {
+  expect undone(:drew(:eastgate, :far_point))
+    == "Undid drawing the route from Eastgate to Far Point."
+  expect undone(:built(land.point_of(:oxbow))) == "Undid building the cold room at Oxbow."
+  expect undone(:took_back(land.size / 2)) == "Undid taking back a cold room."
+}

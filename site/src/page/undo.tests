@@ -1,0 +1,170 @@
+import shading { Vec2, vec2 }
+import test_tabs { BrowserTab, TestColor, css, wait }
+import ../country/land
+import ../works { Works }
+import ../world { World }
+import ./helpers {
+  Means, choose, drag_undrawn, draw_a_frame, has_spare_rooms, hurry_to, map_canvas, map_color,
+  open_books, open_world, reload, use_cold_room_tool,
+}
+
+with test_tabs
+
+const eastgate = land.point_of(:eastgate)
+
+fn larkhaven_road(hours: F32) -> Vec2 { World.new().trade.routes[5].point_after(hours) }
+
+fn unpick_larkhaven(tab: BrowserTab) {
+  tab.click("Unpick")
+  drag_undrawn(tab, [larkhaven_road(5)])
+  expect unconnected(tab) == 2
+}
+
+// Far Point is one of these to begin with.
+fn unconnected(tab: BrowserTab) -> Int { tab.count(css(".note", text: "needs a route")) }
+
+fn has_ice_house(tab: BrowserTab, at: Vec2) -> Bool {
+  draw_a_frame(tab)
+  helpers.band_of(map_color(tab, at + vec2(-40, -13))) == :chilled
+}
+
+// The pointer is taken off the map first, so that the tool marks nothing.
+fn colors_at(tab: BrowserTab, points: [Vec2]) -> List<TestColor> {
+  tab.hover(css("h1"))
+  draw_a_frame(tab)
+  points.map(point => map_color(tab, point))
+}
+
+// This leaves the books open.
+fn marked_days(tab: BrowserTab) -> List<Text> {
+  open_books(tab)
+  tab.texts(css(".marked .date"))
+}
+
+fn kept(tab: BrowserTab) -> Text? { tab.stored(:local, "berries-works") }
+
+test "an unpicked route comes back as it was, and leaves no mark, by mouse, finger or keyboard" {
+  set_time_limit(20m)
+  means = each(Means.all)
+  tab = if means == :finger { open_world(width: 390, height: 800) } else { open_world() }
+  road = [larkhaven_road(2), larkhaven_road(4), larkhaven_road(7)]
+  colors = colors_at(tab, road)
+  choose(tab, "Unpick", means)
+  if means == :finger {
+    (x, y) = helpers.on_canvas(tab, road[1])
+    tab.finger_down(map_canvas(), x, y)
+    tab.finger_up()
+  } else {
+    drag_undrawn(tab, [road[1]])
+  }
+
+  expect unconnected(tab) == 2 and colors_at(tab, road) != colors
+  choose(tab, "Undo", means)
+  expect tab.is_visible("Undid unpicking the route from Crossways to Larkhaven.")
+  expect unconnected(tab) == 1 and colors_at(tab, road) == colors
+  expect tab.texts(css(".tools [aria-pressed=true]")) == ["Unpick"] and tab.is_disabled("Undo")
+  expect not tab.overflows_horizontally(css("html"))
+
+  hurry_to(tab, 14)
+  expect tab.texts(css(".trucks tbody tr:last-child td"))[..2] == ["Larkhaven", "9 h"]
+  expect marked_days(tab) == [] and tab.count(css(".date")) == 7
+  expect [2, 5].map(k => tab.texts(css(".totals tbody tr"))[k])
+    == ["Sold 141 141 level", "Spoiled 36 36 level"]
+}
+
+test "one undo brings back a cold room, and the next the route that was redrawn" {
+  set_time_limit(8m)
+  (tab, highcane) = (open_world(), land.point_of(:highcane))
+  tab.click("Route")
+  drag_undrawn(tab, [land.point_of(:crossways), vec2(500, 380), land.point_of(:millford)])
+  redrawn = kept(tab)
+  use_cold_room_tool(tab, highcane)
+  expect has_spare_rooms(tab, 6) and not has_ice_house(tab, highcane)
+
+  tab.click("Undo")
+  expect tab.is_visible("Undid taking back the cold room at Highcane.")
+  expect has_spare_rooms(tab, 5) and has_ice_house(tab, highcane) and kept(tab) == redrawn
+  tab.click("Undo")
+  expect tab.is_visible("Undid redrawing the route from Crossways to Millford.")
+  expect kept(tab) == Works.of(World.new()).written() and kept(tab) != redrawn
+  hurry_to(tab, 9)
+  expect tab.texts(css(".trucks tbody tr:first-child td"))[..2] == ["Millford", "5 h"]
+}
+
+test "an earlier change stays in the books, and after a reload, but can't then be undone" {
+  set_time_limit(12m)
+  tab = open_world()
+  use_cold_room_tool(tab, eastgate)
+  unpick_larkhaven(tab)
+  tab.click("Undo")
+  if each("runs on", "reloads") == "runs on" {
+    hurry_to(tab, 14)
+    expect tab.texts(css(".score strong")) == ["5 more sold, 24 fewer spoiled"]
+    expect marked_days(tab) == ["8"]
+    return
+  }
+
+  reload(tab)
+  expect has_ice_house(tab, eastgate) and unconnected(tab) == 1 and tab.is_disabled("Undo")
+  tab.click("Route")
+  drag_undrawn(tab, [eastgate, land.point_of(:far_point)])
+  expect tab.is_enabled("Undo")
+  tab.click("Start over")
+  tab.click("Forget them")
+  expect tab.is_disabled("Undo")
+}
+
+test "Undo goes back through twenty changes, and no further" {
+  set_time_limit(8m)
+  tab = open_world()
+  tab.click("Cold room")
+  for _ in 0..21 { drag_undrawn(tab, [eastgate]) }
+  for _ in 0..20 { tab.click("Undo") }
+  expect tab.is_disabled("Undo") and has_spare_rooms(tab, 4) and has_ice_house(tab, eastgate)
+  expect marked_days(tab) == ["8"]
+}
+
+test "with the clock running, a slip that's undone two hours later leaves no mark" {
+  set_time_limit(5m)
+  tab = open_world()
+  tab.click("Play")
+  unpick_larkhaven(tab)
+  wait(2700ms)
+  tab.click("Undo")
+  expect tab.texts(css("time")) == ["Day 8, 11:00"]
+    and tab.attribute("Play", "aria-pressed") == "true"
+  expect unconnected(tab) == 1 and marked_days(tab) == []
+}
+
+test "an undo is kept in place of another tab's work, even if it leaves the map looking the same" {
+  set_time_limit(8m)
+  (one, other) = (open_world(), open_world())
+  one.click("Route")
+  for _ in 0..2 { drag_undrawn(one, [eastgate, land.point_of(:far_point)]) }
+  use_cold_room_tool(other, eastgate)
+  one.click("Undo")
+  reload(one)
+  expect unconnected(one) == 0 and has_spare_rooms(one, 5)
+}
+
+// These are the sizes that the map had before there was Undo.
+test "the button takes no room from the map, and nothing scrolls sideways" {
+  set_time_limit(5m)
+  tab = open_world()
+  for (width, map_width, map_height) in [
+    (1440, 1080.0, 550.0),
+    (1280, 960.0, 550.0),
+    (1200, 900.0, 550.0),
+    (1040, 760.0, 531.0),
+    (940, 660.0, 515.0),
+    (620, 620.0, 508.0),
+    (390, 390.0, 319.0),
+    (320, 320.0, 262.0),
+  ] {
+    tab.resize(width, 800)
+    map = tab.bounding_box(map_canvas())
+    expect map.width >= map_width and map.height >= map_height and map.y <= 124.0
+    expect helpers.is_inside(tab.bounding_box("Undo"), tab.bounding_box(css(".masthead")))
+    expect not tab.overflows_horizontally(css("html, .masthead, h1"))
+  }
+}

@@ -26,7 +26,7 @@ pub view BooksPane(has_gpu: Bool) {
       class="books"
       aria-label="The books"
       on.close={@is_open = false}
-      on.keydown={help.hear(event)}
+      on.keydown={help.hear(event, is_in_dialog: true)}
     >
       <header>
         <h2 tabindex="-1" autofocus>"The books"</h2>

@@ -2,10 +2,12 @@
 import widgets/dialog
 import widgets/shortcuts { Command }
 import ../hand { Tool }
+import ./map_pane
 import ./session
 import ./tools
+import ./undo
 
-type Action = take_up(Tool) | pause | hurry | explain
+type Action = take_up(Tool) | undo | pause | hurry | explain
 
 const commands: List<Command<Action>> = Tool.all.map(tool => Command {
   id: Action.take_up(tool),
@@ -13,6 +15,7 @@ const commands: List<Command<Action>> = Tool.all.map(tool => Command {
   keys: "{Int(tool) + 1}",
 })
   + [
+    Command { id: Action.undo, label: "Undo", keys: "mod+z" },
     Command { id: Action.pause, label: "Pause or play", keys: "p" },
     Command { id: Action.hurry, label: "Hurry or slow down", keys: "f" },
     Command { id: Action.explain, label: "How it works", keys: "?" },
@@ -23,10 +26,12 @@ var is_open = false
 
 pub fn open() { @is_open = true }
 
-pub fn hear(event: KeyEvent) {
+pub fn hear(event: KeyEvent, is_in_dialog: Bool = false) {
   action = @listener.press(event, commands) else return
   match action {
     :take_up(tool) => session.take_up(tool)
+    // There's no redo, so a key that's held too long mustn't run on through good work.
+    :undo => if not (is_in_dialog or map_pane.is_dragging or event.repeat) { undo.undo() }
     :pause => session.set_speed(if session.speed == :paused { :normal } else { :paused })
     :hurry => session.set_speed(if session.speed == :fast { :normal } else { :fast })
     :explain => open()
@@ -68,6 +73,10 @@ pub view Help() {
       <p>
         <b>"Try this. "</b>
         "Give Far Point a route, and then get sixty crates in a row to sell with an average of 75% of their life left."
+      </p>
+      <p>
+        <b>"Undo a slip. "</b>
+        "Undo takes back your latest change to a route or a cold room, and goes back through the newest 20. There's no redo, and heat stays. A slip that you undo before it has made any difference leaves no mark in the books."
       </p>
       <p>
         <b>"Your work is kept. "</b>

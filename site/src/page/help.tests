@@ -18,6 +18,8 @@ test "keys choose a tool, set the speed and open the help" {
   expect tab.has_text(css(".help"), "Crates remember.")
   expect tab.has_text(css(".help"), "more life than the trip and the wait on the shelf will use")
   expect tab.has_text(css(".help"), "Compare from now makes the other country a copy of yours")
+  expect tab.has_text(css(".help"), "Undo takes back your latest change")
+  expect tab.has_text(css(".help .shortcuts"), "Undo")
   tab.click("Back to the berries")
   expect tab.count(css(".help")) == 0
   tab.click("How it works")

@@ -12,6 +12,11 @@ import ./viewport
 
 pub var canvas: HTMLCanvasElement? = none
 var pointers = gestures.Pointers.new()
+var was_last_move_a_drag = false
+
+// Whether a tool or the map itself is being dragged. A press that hasn't moved doesn't count, since
+// the browser's own menu may have kept its end from the page.
+pub live is_dragging = session.hand.stroke is not none or (@pointers.count() > 0 and @was_last_move_a_drag)
 
 pub view MapPane() {
   <div class="map" class.ring-low={viewport.is_ring_low}>
@@ -69,7 +74,9 @@ fn touch_down(event: PointerEvent) {
 fn move(event: PointerEvent) {
   if map_keys.is_dragging { return }
   map_keys.put_away()
-  if @pointers.move(event) is some(motion) and session.hand.stroke is none {
+  dragged = @pointers.move(event)
+  @was_last_move_a_drag = dragged is not none
+  if dragged is some(motion) and session.hand.stroke is none {
     viewport.follow(motion)
   }
 

@@ -4,7 +4,8 @@ import ../country/land
 import ../rules/places { Place }
 import ../works { Drawing }
 import ./helpers {
-  difference, drag_undrawn, draw_a_frame, has_spare_rooms, map_color, open_world, play, point_at, reload,
+  difference, drag_undrawn, draw_a_frame, has_spare_rooms, map_color, open_world, play, point_at,
+  reload,
 }
 
 with test_tabs

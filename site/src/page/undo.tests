@@ -168,3 +168,105 @@ test "the button takes no room from the map, and nothing scrolls sideways" {
     expect not tab.overflows_horizontally(css("html, .masthead, h1"))
   }
 }
+
+test "heat and refusals give Undo nothing to do" {
+  set_time_limit(5m)
+  tab = open_world()
+  expect tab.is_disabled("Undo")
+  for (tool, path) in [
+    ("Heat wave", [vec2(400, 370), vec2(500, 370)].list()),
+    ("Cold room", [vec2(980, 330)].list()),
+    ("Route", [land.point_of(:redrow), land.point_of(:oxbow)].list()),
+    ("Unpick", [vec2(980, 330)].list()),
+  ] {
+    words = tab.screen()
+    tab.press("ctrl+z")
+    expect tab.screen() == words
+    tab.click(tool)
+    drag_undrawn(tab, path)
+    expect tab.is_disabled("Undo")
+  }
+
+  expect kept(tab) is none
+}
+
+test "Ctrl+Z and ⌘Z undo once for each press, and the keys go on working once Undo is disabled" {
+  set_time_limit(5m)
+  tab = open_world()
+  tab.click("Cold room")
+  for x in [430, 500, 600, 770] { drag_undrawn(tab, [vec2(F32(x), 340)]) }
+  expect has_spare_rooms(tab, 1)
+  for (key, left) in [("z", 1), ("ctrl+shift+z", 1), ("ctrl+z", 2), ("meta+z", 3)] {
+    tab.press(key)
+    expect has_spare_rooms(tab, left)
+  }
+
+  tab.key_down("ctrl")
+  tab.key_down("z")
+  tab.key_repeat("z")
+  for key in ["z", "ctrl"] { tab.key_up(key) }
+  expect has_spare_rooms(tab, 4)
+
+  tab.press_in("Undo", "enter")
+  tab.press("4")
+  expect tab.is_disabled("Undo") and tab.texts(css(".tools [aria-pressed=true]")) == ["Unpick"]
+}
+
+test "the keys do nothing while a dialog is open, and then take the room and leave the heat" {
+  set_time_limit(8m)
+  (tab, by_redrow) = (open_world(), land.point_of(:redrow) + vec2(50, -10))
+  calm = map_color(tab, by_redrow)
+  use_cold_room_tool(tab, eastgate)
+  tab.click("Heat wave")
+  drag_undrawn(tab, [by_redrow - vec2(120, 0), by_redrow + vec2(70, 0)])
+  built = kept(tab)
+  for opener in [css(".score"), "How it works", "Start over"] {
+    tab.click("Unpick")
+    drag_undrawn(tab, [vec2(980, 330)])
+    tab.click(opener)
+    tab.press("ctrl+z")
+
+    // A notice can have the focus while a dialog is open, and takes it away as it goes.
+    tab.press_in("Dismiss", "ctrl+z")
+    tab.click("Dismiss")
+    tab.press("ctrl+z")
+    expect (opener, kept(tab)) == (opener, built)
+    tab.press("escape")
+  }
+
+  expect has_ice_house(tab, eastgate)
+  tab.press("ctrl+z")
+  expect tab.is_visible("Undid building the cold room at Eastgate.")
+  expect not has_ice_house(tab, eastgate) and tab.is_disabled("Undo")
+  heated = map_color(tab, by_redrow)
+  expect heated.r - heated.g > calm.r - calm.g + 30
+}
+
+test "the keys do nothing during any kind of drag, and work again once it's over" {
+  set_time_limit(8m)
+  tab = open_world()
+  for tool in ["Heat wave", "Route", "Unpick", "the keys"] {
+    use_cold_room_tool(tab, vec2(770, 340))
+    if tool == "the keys" {
+      tab.focus(map_canvas())
+      for key in ["1", "down", "enter"] { tab.press(key) }
+    } else {
+      tab.click(tool)
+      helpers.point_at(tab, eastgate)
+      tab.pointer_down()
+      helpers.point_at(tab, vec2(600, 400))
+    }
+
+    tab.press("ctrl+z")
+    expect (tool, tab.is_enabled("Undo")) == (tool, true)
+    if tool == "the keys" { tab.press("enter") } else { tab.pointer_up() }
+    tab.press("ctrl+z")
+    expect (tool, tab.is_disabled("Undo")) == (tool, true)
+  }
+
+  // A press that's never heard to end, and never moves, isn't a drag.
+  use_cold_room_tool(tab, vec2(770, 340))
+  tab.pointer_down()
+  tab.press("ctrl+z")
+  expect tab.is_disabled("Undo")
+}

@@ -16,7 +16,8 @@ var was_last_move_a_drag = false
 
 // Whether a tool or the map itself is being dragged. A press that hasn't moved doesn't count, since
 // the browser's own menu may have kept its end from the page.
-pub live is_dragging = session.hand.stroke is not none or (@pointers.count() > 0 and @was_last_move_a_drag)
+pub live is_dragging =
+  session.hand.stroke is not none or (@pointers.count() > 0 and @was_last_move_a_drag)
 
 pub view MapPane() {
   <div class="map" class.ring-low={viewport.is_ring_low}>
@@ -76,9 +77,7 @@ fn move(event: PointerEvent) {
   map_keys.put_away()
   dragged = @pointers.move(event)
   @was_last_move_a_drag = dragged is not none
-  if dragged is some(motion) and session.hand.stroke is none {
-    viewport.follow(motion)
-  }
+  if dragged is some(motion) and session.hand.stroke is none { viewport.follow(motion) }
 
   session.move(point_under(event))
 }

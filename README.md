@@ -48,9 +48,11 @@ These are **proved**, of the code in site/src/rules, which alone can change a cr
 - **The most worn go nearest.** A crate takes the shortest trip that it's forecast to survive along with its wait, unless that truck is full of crates that are at least as worn. It only stays behind if every such truck is. No delivery gets more crates than it offers seats for. This is proved of the trucks that a depot offers. That it offers one on each route, and how many seats, is only tested. Farms load their most worn crates first, and shops sell theirs first.
 - **Every crate ends up sold or counted as spoiled,** and only once. The crates picked always equal those on the way, plus those sold, plus those spoiled. None is still on the way after 250 hours, and none is sold spoiled. That any are sold at all is only tested.
 - **Routes and cold rooms stay until you change them.** Time changes none, and nor does sweeping heat. Opening or closing a route touches no other, and a new cold room joins the rest. That taking one back leaves the rest, and which one a click means, are only tested.
-- **Only your routes and cold rooms make the two countries differ.** Both always have the same clock and weather, and neither time nor your tools change the other's routes or cold rooms. Until you change one of yours, they have the same crates, books and rows, whatever heat you sweep. Your change marks its day, and time, heat and a refused change mark none.
+- **Only your routes and cold rooms make the two countries differ.** Both always have the same clock and weather, and neither time nor your tools change the other's routes or cold rooms. Until you change one of yours, they have the same crates, books and rows, whatever heat you sweep. Your change marks its day, and time, heat and a refused change mark none. While no day is marked the two are the same, even if Undo has taken marks away.
+- **Undo gives back exactly the routes and cold rooms that you had before that change,** in the same order, and touches no crate, truck, count or weather. Each change is remembered, up to the newest 20, and time, heat, a refused change and Compare from now neither add one nor lose one. With none left, Undo changes nothing, and a visit begins with none. That one use of a tool is one change, and what the page calls it, are only tested.
+- **A slip that's undone at once leaves the marks as it found them.** It stays a slip for just as long as the Undo section says. Any other undo marks its day, and no day loses its mark unless the undone change was all that marked it.
 - **The books count everything once.** Each country's picked, sold and spoiled are just what its own counts have gained since the comparison began. The places and the trucks add up to the totals, and so do the days, while there are fewer than 30. Both countries have the same sold plus turned away, and the same picked plus unpicked. The chart has each day since the comparison began, or else the newest 30. That each thing is entered at the right place and on the right day, and the average of the life left, are only tested.
-- **Comparing never changes your country.** Each hour does to it just what it would with no other country. Compare from now changes nothing but the comparison, and leaves empty books and an exact copy.
+- **Comparing never changes your country.** Each hour does to it just what it would with no other country. Compare from now changes nothing but the comparison and which undos will be marked, and leaves empty books and an exact copy.
 - **A later visit has a first visit's past.** Bringing your work back changes no crate, truck, count, row or weather. That it's the work that you left is only tested.
 - **The page only starts over once you've agreed.** What it then forgets is only tested.
 - **Each finished crate gets just one row,** wherever it ends, and no other crate gets one. The blanket keeps the newest 240.
@@ -62,12 +64,12 @@ The proofs say nothing about a call that panics. That each crate's place or truc
 These are **only tested**.
 
 - Each crate is given the right temperature for where it is, each depot offers all its routes and reports what it did, and trucks and yards stay within their limits. country/audit.tests checks these hour by hour against a plain model, while routes, cold rooms and heat are changed at random. The model shares the air's formula and the routes' shapes with the code, and those have their own tests.
-- Both countries and their books agree with a plain model, in comparison.tests, while routes, cold rooms and heat are changed and comparisons begun at random. That model shares the trade's hour with the code, so audit.tests checks who is turned away and what's left unpicked, sharing the customers' random numbers.
+- Both countries and their books agree with a plain model, in comparison.tests, while routes, cold rooms and heat are changed, changes undone and comparisons begun at random. That model shares the trade's hour with the code, so audit.tests checks who is turned away and what's left unpicked, sharing the customers' random numbers.
 - The other country has the opening routes and cold rooms after a reload and after Start over.
 - More heat never wipes out earlier heat. Beyond 120 gusts the most alike are merged, which can shift the edge of a thickly scribbled patch.
-- A reload gives back just your routes and cold rooms, with the same shapes and hours. The tests also try two tabs, a browser that keeps nothing, and kept work that can't be used.
-- A depot's table shows all six shops without moving the map, no note covers a building, nothing on the map hides the ringed hour, and the books' line takes no room from the map. These are measured in a phone's window and a laptop's. On a phone, a traced hour's note is whole and the books don't scroll sideways.
-- The tools and the books, by mouse, by finger and by keyboard.
+- A reload gives back just your routes and cold rooms, with the same shapes and hours, after an undo too. The tests also try two tabs, a browser that keeps nothing, and kept work that can't be used.
+- A depot's table shows all six shops without moving the map, no note covers a building, nothing on the map hides the ringed hour, and neither the books' line nor Undo takes room from the map. These are measured in a phone's window and a laptop's. On a phone, a traced hour's note is whole and the books don't scroll sideways.
+- The tools, Undo and the books, by mouse, by finger and by keyboard, and when Undo's keys do nothing.
 - The timetable, what shops order, the blanket's verdict, and that twins are picked together.
 - All that's drawn and written. The page's tests open it with a GPU, and look in the picture for the land, buildings, roads, cold rooms, trucks, crates, heat, night, blanket and ring. That GPU is drawn in software, and the page hasn't been seen on a real one.
 
@@ -86,10 +88,14 @@ These are **only tested**.
 - A traced hour's note stays on the map and off the zoom's buttons. Other notes leave a zoomed map with their place.
 - A name or the zoom's buttons disappear while they'd hide the ringed hour. If the ring is outside a zoomed map, the map moves until you stop pointing. A phone's page isn't scrolled back to the map, since that would move the blanket from under your finger.
 - If the browser won't keep a change, the page says so once. Work that can't be brought back stays in the browser until your next change, or until you start over.
+- Undo doesn't turn back the clock. An hour that a crate spent in or out of a cold room stays spent, and a truck finishes its trip on a route that's undone.
+- Holding Ctrl+Z undoes just one change, since there's no redo. Dragging the map counts as a drag.
+- An undo is always kept, so its tab counts as the one that was changed last.
+- From 940 to 1,040 pixels wide, the tools drop their icons to make room for Undo.
 - A finger's heat waits until it lifts, moves or stays for 0.4 s, so that a pinch only zooms.
 
 ## The code
 
-It's all in site/src. rules/ has the proved rules, in whole numbers. country/ has the land, the weather, the trucks and the trade's timetable. books.stet keeps one country's books, and comparison.stet runs the other country. world.stet and hand.stet add the motion between hours, and the tools. works.stet writes your work down and brings it back: a route is kept as the line that was drawn, and saved/ records that layout. picture/ draws, with no images: nearly everything on the map is a list of felt pieces for one shader. page/ has the views.
+It's all in site/src. rules/ has the proved rules, in whole numbers. country/ has the land, the weather, the trucks and the trade's timetable. books.stet keeps one country's books, and comparison.stet runs the other country. world.stet and hand.stet add the motion between hours, and the tools. history.stet keeps the changes that Undo goes back through, and tries each hour without the slips among them. works.stet writes your work down and brings it back: a route is kept as the line that was drawn, and saved/ records that layout. picture/ draws, with no images: nearly everything on the map is a list of felt pieces for one shader. page/ has the views.
 
-The page uses Stet's look, icons, dialog, toasts, tabs, shortcuts, list_keys, data_table and gestures, and zoomable's rules and buttons. It leaves out the `Zoomable` view, which enlarges markup and takes drags for itself, since the canvas has to be redrawn sharply and its drags belong to the tools. It leaves out tooltips, which attach to elements and so can't point at a stitch on a canvas, and which would leave a finger nothing to read on the chart. Stet has no chart, so that's plain markup. It uses `Storage` and not `storage.slot`, which would keep two tabs the same.
+The page uses Stet's look, icons, dialog, toasts, tabs, shortcuts, list_keys, data_table and gestures, and zoomable's rules and buttons. It leaves out the `Zoomable` view, which enlarges markup and takes drags for itself, since the canvas has to be redrawn sharply and its drags belong to the tools. It leaves out tooltips, which attach to elements and so can't point at a stitch on a canvas, and which would leave a finger nothing to read on the chart. It leaves out extra/undo, whose steps are private, since each hour has to look at the earlier layouts, and the claims speak of them. Stet has no chart, so that's plain markup. It uses `Storage` and not `storage.slot`, which would keep two tabs the same.

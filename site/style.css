@@ -24,8 +24,9 @@ canvas.tool-cold_room, canvas.tool-unpick, canvas.tool-follow { cursor: pointer;
 .name.depot { color: #f8f0dc; background: #372a35e6; }
 
 /* A second line would come out of the map, so the title gives way first. */
-.masthead { grid-area: masthead; display: flex; align-items: center; gap: 8px; padding: 6px 16px; white-space: nowrap; }
-.masthead h1 { margin: 0; overflow: hidden; text-overflow: ellipsis; font: italic 700 22px/1.2 var(--font-heading); color: #a3183f; }
+.masthead { grid-area: masthead; display: flex; align-items: center; gap: 8px; padding: 6px 16px; }
+.masthead > * { flex-shrink: 0; }
+.masthead h1 { flex-shrink: 1; margin: 0; overflow: hidden; white-space: nowrap; text-overflow: ellipsis; font: italic 700 22px/1.2 var(--font-heading); color: #a3183f; }
 :is(.masthead, .books) .segmented { background: #e7dbc0; }
 .tools { margin-left: auto; }
 .tools [aria-pressed="true"] { color: white; background: #a3183f; }
@@ -192,6 +193,11 @@ canvas:focus-visible ~ .note.keys { display: block; }
 
 @media (940px <= width < 1040px) and (height >= 520px) {
   .tools svg { display: none; }
+}
+
+/* A touch screen's buttons are larger. */
+@media (pointer: coarse) and (width < 1340px) {
+  .masthead h1 { font-size: 17px; }
 }
 
 /* In a narrow or a short window, the page scrolls. */

@@ -76,7 +76,7 @@ pub view Help() {
       </p>
       <p>
         <b>"Undo a slip. "</b>
-        "Undo takes back your latest change to a route or a cold room, and goes back through the newest 20. There's no redo, and heat stays. A slip that you undo before it has made any difference leaves no mark in the books."
+        "Undo takes back your latest change to a route or a cold room, and goes back through the newest 20. There's no redo, and heat stays. A slip that you undo at once, before it has made any difference, leaves no mark in the books."
       </p>
       <p>
         <b>"Your work is kept. "</b>

@@ -147,23 +147,25 @@ test "an undo is kept in place of another tab's work, even if it leaves the map 
   expect unconnected(one) == 0 and has_spare_rooms(one, 5)
 }
 
-// These are the sizes that the map had before there was Undo.
+// These are the sizes that the map had before there was Undo. A touch screen's top row is taller.
 test "the button takes no room from the map, and nothing scrolls sideways" {
   set_time_limit(5m)
-  tab = open_world()
-  for (width, map_width, map_height) in [
-    (1440, 1080.0, 550.0),
-    (1280, 960.0, 550.0),
-    (1200, 900.0, 550.0),
-    (1040, 760.0, 531.0),
-    (940, 660.0, 515.0),
-    (620, 620.0, 508.0),
-    (390, 390.0, 319.0),
-    (320, 320.0, 262.0),
+  is_touch = each(false, true)
+  tab = if is_touch { open_world(width: 390, height: 800) } else { open_world() }
+  for (width, map_width, by_mouse, by_touch) in [
+    (1440, 1080.0, 550.0, 538.0),
+    (1280, 960.0, 550.0, 538.0),
+    (1200, 900.0, 550.0, 492.0),
+    (1040, 760.0, 531.0, 519.0),
+    (940, 660.0, 515.0, 457.0),
+    (620, 620.0, 508.0, 508.0),
+    (390, 390.0, 319.0, 319.0),
+    (320, 320.0, 262.0, 262.0),
   ] {
     tab.resize(width, 800)
     map = tab.bounding_box(map_canvas())
-    expect map.width >= map_width and map.height >= map_height and map.y <= 124.0
+    (map_height, lowest_top) = if is_touch { (by_touch, 160.0) } else { (by_mouse, 124.0) }
+    expect map.width >= map_width and map.height >= map_height and map.y <= lowest_top
     expect helpers.is_inside(tab.bounding_box("Undo"), tab.bounding_box(css(".masthead")))
     expect not tab.overflows_horizontally(css("html, .masthead, h1"))
   }

@@ -38,26 +38,26 @@ Your routes and cold rooms are kept after each change to them and each undo, and
 
 ## The rules
 
-These are **proved**, of the code in site/src/rules, which alone can change a crate or the counts, and of the trade, the trucks, the blanket, the books and the world that use it. Each says where its proof stops, and those about crates hold in both countries.
+These are **proved** of the simulation, and those about crates hold in both countries. Two things that they all rely on are only tested: which temperature a crate is given, and the page around the simulation, which turns your clicks and keys into changes, keeps your work and shows the results. Any other gap is named beside its rule.
 
 - **Freshness never rises.** Each hour lowers every crate's freshness and adds one stripe to its record. Loading, sending, unloading and selling change no crate's freshness.
-- **What a crate has lost is the sum of its recorded hours at their rates,** and a warmer hour never costs less than a cooler one. Between 4° and 36°, seven degrees more always costs more. Which temperature it's given is only tested.
+- **What a crate has lost is the sum of its recorded hours at their rates,** and a warmer hour never costs less than a cooler one. Between 4° and 36°, seven degrees more always costs more.
 - **A depot never sends a crate that's forecast to spoil before its first chance of a customer.** The forecast covers every hour of the trip and of the wait on the shelf, in the weather and the cold rooms as they are when the truck leaves, so it includes any heat that you've swept by then.
-- **The forecast comes true.** Unless the weather or the cold rooms are changed while its truck is out, no crate spoils on the way to a shop, and each arrives with just the freshness that was forecast. Unless they're changed before its wait is over, none spoils before its first chance of a customer. If they are changed, the forecast for the rest of the trip is worked out afresh. The forecast and the real trip share one formula for an hour on the road, and one for an hour on a shelf, and those are only tested.
+- **The forecast comes true.** Unless the weather or the cold rooms are changed while its truck is out, no crate spoils on the way to a shop, and each arrives with just the freshness that was forecast. Unless they're changed before its wait is over, none spoils before its first chance of a customer. If they are changed, the forecast for the rest of the trip is worked out afresh.
 - **A crate rides for all of its trip's hours,** and gets off where the trip ends, unless it spoils first. It only reaches a shop on a delivery, and never goes back a stage. Drawing or unpicking a route, placing a cold room and sweeping heat move no crate and no truck. How many hours a drawn line takes is only tested, except that it's from 1 to 36.
-- **The most worn go nearest.** A crate takes the shortest trip that it's forecast to survive along with its wait, unless that truck is full of crates that are at least as worn. It only stays behind if every such truck is. No delivery gets more crates than it offers seats for. This is proved of the trucks that a depot offers. That it offers one on each route, and how many seats, is only tested. Farms load their most worn crates first, and shops sell theirs first.
+- **The most worn go nearest.** A crate takes the shortest trip that it's forecast to survive along with its wait, unless that truck is full of crates that are at least as worn. It only stays behind if every such truck is. No delivery takes more crates than it has seats. Farms load their most worn crates first, and shops sell theirs first. That a depot has a truck for each of its routes, with a seat for each crate that the shop ordered, is only tested.
 - **Every crate ends up sold or counted as spoiled,** and only once. The crates picked always equal those on the way, plus those sold, plus those spoiled. None is still on the way after 250 hours, and none is sold spoiled. That any are sold at all is only tested.
-- **Routes and cold rooms stay until you change them.** Time changes none, and nor does sweeping heat. Opening or closing a route touches no other, and a new cold room joins the rest. That taking one back leaves the rest, and which one a click means, are only tested.
+- **Routes and cold rooms stay until you change them.** Time changes none, and nor does sweeping heat. Opening or closing a route touches no other, and a new cold room joins the rest. That taking one back leaves the rest is only tested.
 - **Only your routes and cold rooms make the two countries differ.** Both always have the same clock and weather, and neither time nor your tools change the other's routes or cold rooms. Until you change one of yours, they have the same crates, books and rows, whatever heat you sweep. Your change marks its day, and time, heat and a refused change mark none. While no day is marked the two are the same, even if Undo has taken marks away.
-- **Undo gives back exactly the routes and cold rooms that you had before that change,** in the same order, and touches no crate, truck, count or weather. Each change is remembered, up to the newest 20, and time, heat, a refused change and Compare from now neither add one nor lose one. With none left, Undo changes nothing, and a visit begins with none. That one use of a tool is one change, and what the page calls it, are only tested.
-- **A slip that's undone at once leaves the marks as it found them.** It stays a slip for just as long as the Undo section says. Any other undo marks its day, and no day loses its mark unless the undone change was all that marked it.
-- **The books count everything once.** Each country's picked, sold and spoiled are just what its own counts have gained since the comparison began. The places and the trucks add up to the totals, and so do the days, while there are fewer than 30. Both countries have the same sold plus turned away, and the same picked plus unpicked. The chart has each day since the comparison began, or else the newest 30. That each thing is entered at the right place and on the right day, and the average of the life left, are only tested.
-- **Comparing never changes your country.** Each hour does to it just what it would with no other country. Compare from now changes nothing but the comparison and which undos will be marked, and leaves empty books and an exact copy.
-- **A later visit has a first visit's past.** Bringing your work back changes no crate, truck, count, row or weather. That it's the work that you left is only tested.
+- **Undo gives back exactly the routes and cold rooms that you had before that change,** in the same order, and touches no crate, truck, count or weather. It goes back through your newest 20 changes. Time, heat, a refused change and Compare from now don't alter how far back it can go. A visit begins with nothing to undo, and then Undo does nothing.
+- **A slip that's undone at once leaves the marks as it found them.** The proof's "at once" is stricter than the Undo section's: it also ends as soon as a later change makes a difference. Any other undo marks its day, and no day loses its mark unless the undone change was all that marked it.
+- **The books count everything once.** They have every crate that each country has picked, sold or spoiled since the comparison began, and no other. The places and the trucks add up to the totals, and so do the days, while there are fewer than 30. Both countries have the same sold plus turned away, and the same picked plus unpicked. The chart has each day since the comparison began, or else the newest 30. That each thing is entered at the right place and on the right day, and the average of the life left, are only tested.
+- **Comparing never changes your country.** Each hour does to it just what it would with no other country. Compare from now empties the books and makes the other country an exact copy of yours. Its only other effect is that undoing an earlier change will mark the day.
+- **A later visit has a first visit's past.** Bringing your work back changes no crate, truck, count, row or weather.
 - **The page only starts over once you've agreed.** What it then forgets is only tested.
 - **Each finished crate gets just one row,** wherever it ends, and no other crate gets one. The blanket keeps the newest 240.
 - **Squeezing a stage's hours into seven stitches hides no break.** Each stitch is the warmest of the hours that it stands for, and every hour has a stitch in its stage that's at least as warm.
-- **Pointing at a stitch picks that same hour,** of that row's crate, and doesn't change which crate you follow. Finding the stitch under the pointer, and drawing the ring, are only tested.
+- **Pointing at a stitch picks that same hour,** of that row's crate, and doesn't change which crate you follow.
 
 The proofs say nothing about a call that panics. That each crate's place or truck has a temperature for the hour is **checked at run time**, as are indexes and sums.
 

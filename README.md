@@ -50,7 +50,7 @@ These are **proved** of the simulation, and those about crates hold in both coun
 - **Routes and cold rooms stay until you change them.** Time changes none, and nor does sweeping heat. Opening or closing a route touches no other, and a new cold room joins the rest. That taking one back leaves the rest is only tested.
 - **Only your routes and cold rooms make the two countries differ.** Both always have the same clock and weather, and neither time nor your tools change the other's routes or cold rooms. Until you change one of yours, they have the same crates, books and rows, whatever heat you sweep. Your change marks its day, and time, heat and a refused change mark none. While no day is marked the two are the same, even if Undo has taken marks away.
 - **Undo gives back exactly the routes and cold rooms that you had before that change,** in the same order, and touches no crate, truck, count or weather. It goes back through your newest 20 changes. Time, heat, a refused change and Compare from now don't alter how far back it can go. A visit begins with nothing to undo, and then Undo does nothing.
-- **A slip that's undone at once leaves the marks as it found them.** The proof's "at once" is stricter than the Undo section's: it also ends as soon as a later change makes a difference. Any other undo marks its day, and no day loses its mark unless the undone change was all that marked it.
+- **A slip that's undone at once leaves the marks as it found them.** That's proved only if no later change has made a difference meanwhile. If one has, the slip keeps its mark. Any other undo marks its day, and no day loses its mark unless the undone change was all that marked it.
 - **The books count everything once.** They have every crate that each country has picked, sold or spoiled since the comparison began, and no other. The places and the trucks add up to the totals, and so do the days, while there are fewer than 30. Both countries have the same sold plus turned away, and the same picked plus unpicked. The chart has each day since the comparison began, or else the newest 30. That each thing is entered at the right place and on the right day, and the average of the life left, are only tested.
 - **Comparing never changes your country.** Each hour does to it just what it would with no other country. Compare from now empties the books and makes the other country an exact copy of yours. Its only other effect is that undoing an earlier change will mark the day.
 - **A later visit has a first visit's past.** Bringing your work back changes no crate, truck, count, row or weather.

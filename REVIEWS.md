@@ -33,3 +33,37 @@ I found no fault in the rules about crates or in the books' figures. The three b
 
 - **With the clock running, a quickly undone slip often leaves its mark.** At Play, I unpicked Crossways' cold room and pressed Ctrl+Z about a second and a half later. Day 8 stayed marked, since crates had spent an hour unchilled. README.md says so, but the ticket says that a slip undone at once leaves no mark.
 - **A slip in an old tab wipes out the newer tab's work, even if it's undone.** I opened two tabs, and built a route and a cold room in the second. In the first I unpicked a room and undid that. On reloading, the second tab had only the opening routes and rooms, and said "Your routes and cold rooms were kept." That follows "the tab that was changed last is kept", but nothing warns of it.
+
+## 2027-01-09, of 0eddebc
+
+The last review was mostly of Undo, so this one is of the rest: aiming the tools, the twins, the blanket, the depots' tables, heat and long runs. I read the code, and drove the built page in headless Chromium, on a software GPU, stepping its frames by hand. The code is the same as at a14f609, so the three bugs above still stand.
+
+These held:
+- Four runs of 28 days, with random routes, cold rooms, heat and following, read off the page each hour. No crate's record was rewritten, its life always matched its stripes, the tally added up, and each crate in a depot's table had more life than its trip and wait would use.
+- 300 days on a phone. The heap stayed near 7 MB, nothing scrolled sideways, and the books agreed with the tally.
+- A heat wave in the west, and then up to 100 strokes in the east, by `stet eval`. The west was never more than 1° cooler, then or 12 or 24 hours later.
+- Losing the GPU with the books open, turning a zoomed phone, leaving and coming Back, and dark mode.
+
+I found no fault in the rules about crates, and no lost work.
+
+### Bugs, worst first
+
+1. **A cold room that's put on a place's name, or on the front of its yard, doesn't chill that place, though it looks as if it does.**
+   - Input: on a first visit in a window of 1280 by 720, pause at Day 8, 09:00. With the Cold room tool, click the middle of the name "Eastgate". Run to Day 14, 09:00, and open the books.
+   - Right: Eastgate is chilled, as it is by a click at the foot of its building: 4 crates spoil there, against the other country's 28, and the line says "5 more sold, 24 fewer spoiled". The hint says "Put one at a place", and the Route tool takes that same click to mean Eastgate.
+   - Seen: a room is spent, and the depot's building stands on its frost, with no message. But the room is 48 km from the depot and only ices passing trucks. 27 crates spoil at Eastgate, and the line says "5 more sold, 5 fewer spoiled", so a learner would conclude that chilling a depot hardly helps.
+   - Tapping that name in a window of 390 by 800 gives "1 more sold, 1 fewer spoiled". Clicking the front row of Eastgate's crates, at (690, 405) km, gives "3 more sold, 5 fewer spoiled", with those crates drawn on the frost while they gain warm stripes.
+   - All twelve names miss their place, at 1280 by 720 and at 1920 by 1080. Clicking the name of a place that has a room builds a second one beside it.
+2. **A followed crate's forecast is cut off on tablets and phones.**
+   - Input: on a first visit in a window of 1024 by 768, pause at Day 8, 09:00. Follow Crate 187, on the truck to Larkhaven, and sweep heat from the truck to Larkhaven.
+   - Right: "now forecast to reach Larkhaven with 55%, not 73%". It's the only place where the page says what the heat will do to that crate.
+   - Seen: "now forecast to reach Larkhaven with 5…", with no way to read the rest. The line is also cut in windows that are 320, 360, 390, 768, 940 and 1080 wide, and is whole at 1180. At 940, even the usual "forecast to reach Larkhaven with 73%" loses its figure.
+3. **After the keyboard's cross has rested on the blanket for a while, Enter does nothing.**
+   - Input: on a first visit, pause at Day 8, 09:00. Tab to the blanket, and press Down and then Right three times. Press P, and leave it for 90 seconds, to Day 11, 09:00. Press P again, let the needle catch up, and press Enter.
+   - Right: it follows the crate under the cross, which is Crate 284. The cross still shows, and the note says "Enter follows its crate".
+   - Seen: the trace has gone from the map, and the page stays on Crate 279. An arrow brings the trace back.
+
+### For the owner to decide
+
+- **With forced colors, as in Windows' high contrast themes, the stripes and the chart are blank.** In Chromium's imitation of that mode, both twins' bars are empty boxes, the blanket's key has no colors, and the books' chart has no ribbons. The map and the blankets are fine. Nothing promises this mode.
+- **On a phone that's held sideways, messages cover the east of the map.** In a window of 844 by 390, a few quick undos stack three messages over Eastgate, Oxbow and Saltmarsh. They hide what was undone there, and lie in the way of a tap until they go.

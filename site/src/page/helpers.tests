@@ -1,8 +1,11 @@
+import json
 import shading { Vec2 }
 import test_tabs { BoundingBox, BrowserTab, TestColor, css, open_blank_tab, wait }
 import ../country/land
 import ../picture/yarn
 import ../rules/bands { Band }
+import ../rules/places { Place }
+import ../works { Works }
 
 pub fn map_canvas() -> Text { css(".map canvas") }
 
@@ -152,4 +155,27 @@ pub fn choose(tab: BrowserTab, button: Str, means: Means) {
       tab.press("enter")
     }
   }
+}
+
+// The middle of a place's name, on the map's canvas.
+pub fn on_name(tab: BrowserTab, place: Place) -> (F64, F64) {
+  (name, map) = (tab.bounding_box(css(".name", text: place.title)), tab.bounding_box(map_canvas()))
+  (name.x + name.width / 2.0 - map.x, name.y + name.height / 2.0 - map.y)
+}
+
+pub fn click_map(tab: BrowserTab, pixel: (F64, F64), is_finger: Bool = false) {
+  if is_finger {
+    tab.finger_down(map_canvas(), pixel.0, pixel.1)
+    tab.finger_up()
+  } else {
+    tab.point_at(map_canvas(), pixel.0, pixel.1)
+    tab.pointer_down()
+    tab.pointer_up()
+  }
+}
+
+// The cold rooms that the browser has kept.
+pub fn kept_rooms(tab: BrowserTab) -> List<Vec2> {
+  written = tab.stored(:local, "berries-works") else panic("nothing has been kept")
+  (json.try_decode<Works>(written) else panic("it can't be read")).cold_rooms
 }

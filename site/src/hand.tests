@@ -1,6 +1,10 @@
 import shading { direction }
-import ./picture/felt { Sketch }
+import ./picture/buildings
+import ./picture/crates
+import ./picture/felt { Pose, Sketch }
 import ./picture/marks
+import ./picture/stacking
+import ./rules/crate { Crate }
 
 fn use(edit world: World, tool: Tool, path: [Vec2]) {
   var hand = Hand.new()
@@ -165,6 +169,107 @@ test "however close its neighbor, either tool takes just the cold room whose ice
   }
 
   expect tried > 400
+}
+
+// The top left and bottom right corners of a drawing.
+fn bounds(sketch: Sketch) -> (Vec2, Vec2) {
+  var low = sketch.pieces[0].center, high = low
+  for piece in sketch.pieces {
+    (low, high) = (low.min(piece.center - piece.half), high.max(piece.center + piece.half))
+  }
+
+  (low, high)
+}
+
+// The middle and the corners of a place's building, of its paving, and of each crate in a full
+// yard.
+fn spots_on(place: Place, crate: Crate) -> List<Vec2> {
+  var drawings = [Sketch {}, Sketch {}].list()
+  buildings.add_building(edit drawings[0], place)
+  buildings.add_yard(edit drawings[1], place)
+  for slot in 0..[12, 16, 8][Int(place.kind)] {
+    var sketch = Sketch { pose: Pose { at: stacking.in_yard(place, slot) } }
+    crates.add(edit sketch, crate)
+    drawings.push(sketch)
+  }
+
+  drawings.flat_map(sketch => {
+    (low, high) = bounds(sketch)
+    middle = low.mix(high, 0.5)
+    [middle, low, high, vec2(low.x, high.y), vec2(high.x, low.y)].map(at => at.mix(middle, 0.01))
+  })
+}
+
+// Whether the cold room tool, held here, draws a ring of this radius round that point.
+fn outlines(edit world: World, at: Vec2, middle: Vec2, radius: F32) -> Bool {
+  var hand = Hand.new(), sketch = Sketch {}
+  hand.take_up(:cold_room)
+  hand.move(edit world, at)
+  marks.add_preview(edit sketch, hand, world, 0)
+  sketch.pieces.size > 20
+    and sketch.pieces[..20].all(piece => ((piece.center - middle).length() - radius).abs() < 1)
+}
+
+// One click builds the place's room, and the next takes it back, each as the outline showed.
+fn check_means(edit world: World, at: Vec2, place: Place) {
+  (before, site) = (copy world.trade.climate.cold_rooms, land.point_of(place))
+  expect (place, at, outlines(edit world, at, site, 42)) == (place, at, true)
+  use(edit world, :cold_room, [at])
+  expect world.trade.climate.cold_rooms == before + [site]
+  expect outlines(edit world, at, site, 49)
+  use(edit world, :cold_room, [at])
+  expect world.trade.climate.cold_rooms == before
+}
+
+fn without_cold_rooms() -> World {
+  var world = World.new()
+  for room in copy world.trade.climate.cold_rooms { _ = world.remove_cold_room(room) }
+  world
+}
+
+test "all of a place's building and yard means that place, whatever room is beside it" {
+  set_time_limit(3m)
+  var world = without_cold_rooms(), tried = 0
+  crate = copy (world.trade.stock.crates.max_by(one => one.freshness) else panic("some are out"))
+  for place in Place.all {
+    spots = spots_on(place, crate)
+    for at in spots { check_means(edit world, at, place) }
+    for k in 0..12 {
+      roadside = land.point_of(place) + direction(F32(k) * 0.52) * F32(43 + k % 4 * 8)
+      world.add_cold_room(roadside) catch _ { continue }
+      var ice_house = Sketch {}
+      cold_rooms.add_ice_house(edit ice_house, roadside)
+      (low, high) = bounds(ice_house)
+      for at in spots.filter(at => at.max(low).min(high) != at) {
+        check_means(edit world, at, place)
+        tried += 1
+      }
+
+      expect world.remove_cold_room(roadside)
+    }
+  }
+
+  expect tried > 5000
+}
+
+test "away from every place, a cold room stands just where it's put" {
+  var world = without_cold_rooms(), tried = 0
+  crate = copy world.trade.stock.crates[0]
+  for place in Place.all {
+    offsets = spots_on(place, crate).map(at => at - land.point_of(place))
+    (side, front) = (offsets.map(at => at.x).max() else 0, offsets.map(at => at.y).max() else 0)
+    for offset in [vec2(0, -43), vec2(0, front + 1), vec2(side + 1, 25), vec2(-side - 1, 25)] {
+      at = land.point_of(place) + offset
+      if land.is_at_sea(at) { continue }
+      use(edit world, :cold_room, [at])
+      expect world.trade.climate.cold_rooms == [at]
+      expect not Place.all.any(one => world.trade.climate.is_chilled(land.point_of(one)))
+      _ = world.undo()
+      tried += 1
+    }
+  }
+
+  expect tried > 40
 }
 
 test "unpicking takes a cold room first, and then the road under it" {

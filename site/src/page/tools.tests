@@ -1,10 +1,11 @@
 import shading { vec2 }
-import test_tabs { css }
+import test_tabs { BrowserTab, css }
 import ../country/land
+import ../rules/places { Place }
 import ../works { Works }
 import ../world { World }
 import ./helpers {
-  click_map, has_spare_rooms, hurry_to, kept_rooms, on_canvas, on_name, open_world,
+  click_map, has_spare_rooms, hurry_to, kept_rooms, map_canvas, on_canvas, on_name, open_world,
   use_cold_room_tool,
 }
 
@@ -58,4 +59,56 @@ test "a room on a road stands where it's put, and one that was kept in a yard co
   expect kept_rooms(tab) == earlier.cold_rooms + [land.point_of(:oxbow)]
   use_cold_room_tool(tab, vec2(690, 387))  // This is the middle of its ice house.
   expect kept_rooms(tab) == opening.cold_rooms + [land.point_of(:oxbow)]
+}
+
+// The places whose cold room has been built or taken back since the opening. Any other room fails.
+fn changed_places(tab: BrowserTab) -> List<Place> {
+  (rooms, opening) = (kept_rooms(tab), [Place.crossways, :highcane, :millford])
+  expect rooms.all(room => Place.all.any(place => land.point_of(place) == room))
+  Place.all.filter(place => rooms.has(land.point_of(place)) != opening.has(place))
+}
+
+// The smallest maps have the largest names, and at 1000 by 520, Millford's is over Crossways' yard.
+test "each name means its place, right to its corners, in any window and at any zoom" {
+  set_time_limit(25m)
+  (width, height, zooms) = each((320, 640, 0), (390, 800, 1), (1000, 520, 0), (1280, 720, 1))
+  (tab, is_finger) = (open_world(width: width, height: height), width < 500)
+  for _ in 0..zooms { tab.click("Zoom in") }
+  tab.click("Cold room")
+  map = tab.bounding_box(map_canvas())
+  for place in Place.all {
+    if zooms > 0 { drag_to_the_middle(tab, place) }
+    (name, (x, y)) = (tab.bounding_box(css(".name", text: place.title)), on_name(tab, place))
+    (across, down) = (name.width / 2.0 - 0.6, name.height / 2.0 - 0.6)
+    expect helpers.is_inside(name, map)
+    for side in [-1.0, 1.0] {
+      click_map(tab, (x + side * across, y - down), is_finger: is_finger)
+      expect changed_places(tab) == [place]
+      click_map(tab, (x - side * across, y + down), is_finger: is_finger)
+      expect changed_places(tab) == []
+    }
+  }
+}
+
+// Drags a zoomed map, to take this name as near to the middle as it will go.
+fn drag_to_the_middle(tab: BrowserTab, place: Place) {
+  (map, (x, y)) = (tab.bounding_box(map_canvas()), on_name(tab, place))
+  tab.point_at(map_canvas(), map.width / 2.0, map.height / 2.0)
+  tab.pointer_down()
+  tab.point_at(map_canvas(), map.width - x, map.height - y)
+  tab.pointer_up()
+}
+
+test "the keyboard's cross on a name means its place too" {
+  set_time_limit(5m)
+  tab = open_world(width: 1280, height: 720)
+  tab.focus(map_canvas())
+
+  // This goes from the middle of the map to (720, 300) km.
+  for key in ["3", "up", "right", "right"] { tab.press(key) }
+  for _ in 0..4 { tab.press("shift+right") }
+  expect tab.bounding_box(css(".map .cross"))
+    .overlaps(tab.bounding_box(css(".name", text: "Eastgate")))
+  tab.press("enter")
+  expect changed_places(tab) == [:eastgate]
 }

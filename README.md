@@ -16,6 +16,12 @@ Without a pointer, Tab to the map or the blanket, and use the arrows and Enter. 
     stet test     # runs the tests, some of them in Chromium
     stet prove    # proves the claims
 
+## Where a cold room goes
+
+With the Cold room tool, a place's name, its building and anywhere that its crates can stand all mean that place, in every window and at every zoom. A click there builds the place's room, or takes back the one that it has, and the outline under the pointer shows which. A name wins over another place's yard, and a click on an ice house takes back that one.
+
+Elsewhere, a click within 42 km of a place or a cold room means the nearer of them, and any other builds a room on that spot. **Such a room only ices passing trucks, even if its frost touches a yard.** A kept room comes back just where it was, even if that's in a yard.
+
 ## What a depot sends
 
 A depot forecasts each trip, and then the wait on the shelf until the crate's first chance of a customer. Customers come on the hour, from 08:00 to 19:00, and never for a crate in the hour that it's unloaded, so the wait is from 1 to 13 hours. A crate may take a trip only if its life is more than the two will use together. Among those trips, the most worn go nearest, by journey time alone, and counting only the shops that have ordered. Farms don't check the forecast.

@@ -8,6 +8,7 @@ import ./page/blanket_pane { BlanketPane }
 import ./page/books_pane { BooksPane, Score }
 import ./page/dispatches { Dispatches }
 import ./page/help { Help }
+import ./page/labels
 import ./page/map_pane { MapPane }
 import ./page/masthead { Masthead, Tally }
 import ./page/session
@@ -67,6 +68,7 @@ fn viewpoint(canvas: HTMLCanvasElement, knitting: HTMLCanvasElement, now: F64) -
   Viewpoint {
     camera: viewport.camera,
     needle: viewport.in_country(blanket_box.x - map_box.x + 20.0, blanket_box.y - map_box.y + 8.0),
+    names: labels.nameplates,
     // An F32 would soon get too coarse for smooth ripples, so their time starts again each hour.
     seconds: F32(now / 1000.0 % 3600.0),
   }

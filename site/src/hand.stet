@@ -2,7 +2,10 @@
 import shading { Vec2, vec2 }
 import ./country/land
 import ./country/routes { Route }
+import ./picture/area { Area }
+import ./picture/buildings
 import ./picture/cold_rooms
+import ./picture/stacking
 import ./rules/places { Place }
 import ./world { World }
 
@@ -27,6 +30,10 @@ pub type Stroke =
 // The reasons that a tool has for doing nothing, beside those of routes and cold rooms.
 pub type Miss = no_start | no_end | nothing_to_unpick
 
+// Where a place's name lies. Words don't scale with the map, so that depends on the window and the
+// zoom.
+pub data Nameplate { place: Place, area: Area }
+
 // `at` is where the pointer is, if it's over the map.
 pub type Hand {
   pub readonly tool: Tool = :heat_wave,
@@ -46,13 +53,13 @@ pub fn Hand.would_drag(self, at: Vec2) -> Bool {
   @tool == :heat_wave or (@tool == :route and place_ringed(at) is not none)
 }
 
-pub fn Hand.press(edit self, edit world: World, at: Vec2) {
+pub fn Hand.press(edit self, edit world: World, at: Vec2, names: [Nameplate]) {
   @at = at
   match @tool {
     :heat_wave => @blow(edit world, at, Vec2.zero())
     :route => @stroke = :line(place_ringed(at) else fail Miss.no_start, [])
     :cold_room => {
-      site = cold_room_site(world, at)
+      site = cold_room_site(world, at, names)
       if not world.remove_cold_room(site) { world.add_cold_room(site) }
     }
     :unpick => unpick(edit world, at)
@@ -61,8 +68,8 @@ pub fn Hand.press(edit self, edit world: World, at: Vec2) {
 }
 
 // Presses with a finger, whose heat waits until it has moved, stayed or lifted.
-pub fn Hand.touch(edit self, edit world: World, at: Vec2) {
-  if @tool != :heat_wave { return @press(edit world, at) }
+pub fn Hand.touch(edit self, edit world: World, at: Vec2, names: [Nameplate]) {
+  if @tool != :heat_wave { return @press(edit world, at, names) }
   (@at, @stroke) = (at, :poised(at, 0))
 }
 
@@ -121,9 +128,16 @@ pub fn route_along(start: Place, points: [Vec2], end: Vec2?) -> Route {
   Route.drawn(start, between, finish)
 }
 
-// Where the cold room tool would work. A click near a farm, a depot or a shop is meant for that
-// place, unless it's on an ice house or nearer to a cold room.
-pub fn cold_room_site(world: World, at: Vec2) -> Vec2 {
+// Where the cold room tool would work. A click on a farm, a depot or a shop is meant for that
+// place, unless it's right on an ice house. So is one that's only near it, unless a cold room is
+// nearer.
+pub fn cold_room_site(world: World, at: Vec2, names: [Nameplate]) -> Vec2 {
+  if place_under(at, names) is some(place) {
+    clicked = world.trade.climate.cold_rooms.filter(room => cold_rooms.is_on_ice_house(room, at))
+    return clicked.min_by(room => (cold_rooms.ice_house_middle(room) - at).length())
+      else land.point_of(place)
+  }
+
   if ice_house_under(world, at) is some(room) { return room }
   sites = [place_near(at).map(land.point_of), world.trade.climate.cold_room_at(at)]
   sites.filter_map(site => site).min_by(site => (site - at).length()) else at
@@ -143,6 +157,12 @@ fn ice_house_under(world: World, at: Vec2) -> Vec2? {
   } else {
     none
   }
+}
+
+// The place whose name, building or yard is here. Names lie over the map, and the last is on top.
+fn place_under(at: Vec2, names: [Nameplate]) -> Place? {
+  if names.last_where(name => name.area.has(at)) is some(name) { return name.place }
+  Place.all.first_where(place => buildings.covers(place, at) or stacking.is_in_yard(place, at))
 }
 
 fn place_near(at: Vec2) -> Place? {

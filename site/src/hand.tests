@@ -9,7 +9,7 @@ import ./rules/crate { Crate }
 fn use(edit world: World, tool: Tool, path: [Vec2]) {
   var hand = Hand.new()
   hand.take_up(tool)
-  hand.press(edit world, path[0])
+  hand.press(edit world, path[0], [])
   for point in path[1..] { hand.move(edit world, point) }
   hand.lift(edit world)
 }
@@ -37,7 +37,7 @@ test "a heat wave is still there after a long sweep somewhere else" {
 
 test "heat builds up while it's held, and stops when it's let go" {
   var world = World.new(), hand = Hand.new()
-  hand.press(edit world, vec2(600, 400))
+  hand.press(edit world, vec2(600, 400), [])
   at_first = air(world, vec2(600, 400))
   for _ in 0..10 { hand.hold(edit world, 0.1) }
   held = air(world, vec2(600, 400))
@@ -52,7 +52,7 @@ test "a finger's heat comes as it lifts, stays or moves, and not if a second fin
   var touched = World.new(), finger = Hand.new(), clicked = World.new()
   (at, calm) = (vec2(600, 400), copy touched.trade.climate)
   use(edit clicked, :heat_wave, [at])
-  finger.touch(edit touched, at)
+  finger.touch(edit touched, at, [])
   finger.hold(edit touched, 0.3)
   finger.move(edit touched, at + vec2(20, 0))
   expect touched.trade.climate == calm
@@ -95,7 +95,7 @@ fn drawn_ring(edit world: World, place: Place) -> List<Vec2> {
   var hand = Hand.new(), sketch = Sketch {}
   hand.take_up(:route)
   hand.move(edit world, land.point_of(place))
-  marks.add_preview(edit sketch, hand, world, 0)
+  marks.add_preview(edit sketch, hand, world, [], 0)
   sketch.pieces.map(piece => piece.center)
 }
 
@@ -135,7 +135,7 @@ test "a cold room snaps to a place, and a second click takes it away" {
 
 test "clicking a roadside cold room takes that one back, and not the depot's beside it" {
   var world = World.new()
-  use(edit world, :cold_room, [vec2(360, 380)])
+  world.add_cold_room(vec2(360, 380))
   use(edit world, :cold_room, [vec2(360, 362)])  // This is the middle of its ice house.
   expect world.trade.climate.cold_rooms == World.new().trade.climate.cold_rooms
 }
@@ -205,7 +205,7 @@ fn outlines(edit world: World, at: Vec2, middle: Vec2, radius: F32) -> Bool {
   var hand = Hand.new(), sketch = Sketch {}
   hand.take_up(:cold_room)
   hand.move(edit world, at)
-  marks.add_preview(edit sketch, hand, world, 0)
+  marks.add_preview(edit sketch, hand, world, [], 0)
   sketch.pieces.size > 20
     and sketch.pieces[..20].all(piece => ((piece.center - middle).length() - radius).abs() < 1)
 }
@@ -270,6 +270,21 @@ test "away from every place, a cold room stands just where it's put" {
   }
 
   expect tried > 40
+}
+
+test "a name wins over another place's yard, and an ice house wins over a name" {
+  var world = without_cold_rooms(), hand = Hand.new()
+  (at, roadside) = (vec2(370, 383), vec2(370, 401))
+  names = [Nameplate { place: :millford, area: Area.around(vec2(405, 400), vec2(140, 56)) }]
+  expect cold_room_site(world, at, []) == land.point_of(:crossways)
+  hand.take_up(:cold_room)
+  hand.press(edit world, at, names)
+  expect world.trade.climate.cold_rooms == [land.point_of(:millford)]
+
+  world.add_cold_room(roadside)
+  expect drawn_ice_house(roadside) == at
+  hand.press(edit world, at, names)
+  expect world.trade.climate.cold_rooms == [land.point_of(:millford)]
 }
 
 test "unpicking takes a cold room first, and then the road under it" {

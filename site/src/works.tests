@@ -15,7 +15,7 @@ fn Use.apply(self, edit world: World) {
   var path = bends[..min(bends.size, 2)] + [land.point_of(@end)], hand = Hand.new()
   if @start is some(place) { path.insert(0, land.point_of(place)) }
   hand.take_up(@tool)
-  hand.press(edit world, path[0])
+  hand.press(edit world, path[0], [])
   for point in path[1..] { hand.move(edit world, point) }
   hand.lift(edit world)
 }

@@ -15,6 +15,7 @@ import ./trucks { Truck }
 pub const truck_seats = 4
 pub const farm_room = 12
 pub const depot_room = 16
+pub const shop_room = 8
 const hours_between_hauls = 6
 const hours_between_dispatches = 8
 
@@ -625,7 +626,7 @@ fn Trade.report(self, depot: Place, offers: [Offer]) -> Dispatch {
 
 // A shop orders enough to fill its shelf, and a far one allows for what it will sell meanwhile.
 fn Trade.order(self, route: Route) -> Size {
-  (3 + min(route.hours / 3, 5) - expected_at(@stock, route.to)).clamp(0, truck_seats - 1)
+  (min(3 + route.hours / 3, shop_room) - expected_at(@stock, route.to)).clamp(0, truck_seats - 1)
 }
 
 // The crates that are at this place, or on their way to it.

@@ -2,13 +2,25 @@
 import browser
 import shading { Vec2, vec2 }
 import ../country/land
-import ../hand
+import ../hand { Nameplate }
+import ../picture/area { Area }
 import ../picture/buildings
 import ../rules/places { Place }
 import ./rects { Rect }
 import ./session
 import ./viewport
 import ./words
+
+// These are in pixels, and in the places' order.
+var name_sizes = Place.all.map(_ => Vec2.zero())
+
+// The part of the country that each name lies over.
+pub live nameplates = Place.all.map(place => {
+  box = name_box(place)
+  top_left = viewport.in_country(F64(box.left), F64(box.top))
+  bottom_right = viewport.in_country(F64(box.right), F64(box.bottom))
+  Nameplate { place, area: Area { top_left, bottom_right } }
+})
 
 pub view PlaceNames() {
   for place in Place.all {
@@ -18,14 +30,12 @@ pub view PlaceNames() {
 
 // A name makes way for the ring.
 view Name(place: Place) {
-  var size = Vec2.zero()
-
   live foot = viewport.on_canvas(name_spot(place))
-  live is_in_the_way = viewport.ring is some(ring) and ring.overlaps(standing_on(@foot, @size))
+  live is_in_the_way = viewport.ring is some(ring) and ring.overlaps(name_box(place))
 
   <Label
     foot={@foot}
-    on.measure={@size = value}
+    on.measure={@name_sizes[Int(place)] = value}
     class="name {place.kind.name}"
     class.in-the-way={@is_in_the_way}
   >
@@ -34,6 +44,10 @@ view Name(place: Place) {
 }
 
 fn name_spot(place: Place) -> Vec2 { land.point_of(place) - vec2(0, 37) }
+
+fn name_box(place: Place) -> Rect {
+  standing_on(viewport.on_canvas(name_spot(place)), @name_sizes[Int(place)])
+}
 
 // A place that nothing reaches asks for a route.
 pub view Wants() {

@@ -2,7 +2,7 @@
 // keeps what the hand has built.
 import shading { Vec2 }
 import widgets/toasts
-import ../hand { Hand, Tool }
+import ../hand { Hand, Nameplate, Tool }
 import ../history { Deed }
 import ../picture/beads
 import ../picture/loom
@@ -112,13 +112,13 @@ pub fn move(to: Vec2) { @hand.move(edit @world, to) }
 pub fn withdraw() { @hand.withdraw() }
 
 // These three may change a route or a cold room.
-pub fn press(at: Vec2) {
-  @hand.press(edit @world, at)
+pub fn press(at: Vec2, names: [Nameplate]) {
+  @hand.press(edit @world, at, names)
   keep_works()
 }
 
-pub fn touch(at: Vec2) {
-  @hand.touch(edit @world, at)
+pub fn touch(at: Vec2, names: [Nameplate]) {
+  @hand.touch(edit @world, at, names)
   keep_works()
 }
 

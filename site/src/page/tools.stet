@@ -5,6 +5,7 @@ import widgets/toasts
 import ../country/climate { most_cold_rooms }
 import ../country/routes
 import ../hand { Tool }
+import ./labels
 import ./session
 
 pub table label(tool: Tool) -> Str {
@@ -48,7 +49,8 @@ pub view Hint() {
 
 // These two work the tool in hand, and say why if it can't be used.
 pub fn press(at: Vec2, is_finger: Bool = false) {
-  (if is_finger { session.touch(at) } else { session.press(at) }) catch refusal {
+  names = labels.nameplates
+  (if is_finger { session.touch(at, names) } else { session.press(at, names) }) catch refusal {
     match refusal {
       hand.Miss(miss) => toasts.show(words_for_miss(miss))
       climate.Refusal(reason) => toasts.show(words_for_cold_room(reason))

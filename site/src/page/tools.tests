@@ -1,4 +1,4 @@
-import shading { vec2 }
+import shading { direction, vec2 }
 import test_tabs { BrowserTab, css }
 import ../country/land
 import ../rules/places { Place }
@@ -30,7 +30,8 @@ test "a cold room on Eastgate's name, or on the front row of its crates, chills 
   hurry_to(tab, 14)
   expect tab.texts(css(".score strong")) == ["5 more sold, 24 fewer spoiled"]
   helpers.open_books(tab)
-  expect tab.has_text(css(".patch", showing: "Eastgate"), "Spoiled 4 28")
+  expect tab.texts(css(".patch table", showing: "Eastgate"))
+    == ["Eastgate Yours Other Spoiled 4 28"]
 }
 
 test "a click on Crossways' name takes back its cold room" {
@@ -77,7 +78,7 @@ test "each name means its place, right to its corners, in any window and at any 
   tab.click("Cold room")
   map = tab.bounding_box(map_canvas())
   for place in Place.all {
-    if zooms > 0 { drag_to_the_middle(tab, place) }
+    drag_into_view(tab, place)
     (name, (x, y)) = (tab.bounding_box(css(".name", text: place.title)), on_name(tab, place))
     (across, down) = (name.width / 2.0 - 0.6, name.height / 2.0 - 0.6)
     expect helpers.is_inside(name, map)
@@ -90,13 +91,35 @@ test "each name means its place, right to its corners, in any window and at any 
   }
 }
 
-// Drags a zoomed map, to take this name as near to the middle as it will go.
-fn drag_to_the_middle(tab: BrowserTab, place: Place) {
-  (map, (x, y)) = (tab.bounding_box(map_canvas()), on_name(tab, place))
-  tab.point_at(map_canvas(), map.width / 2.0, map.height / 2.0)
-  tab.pointer_down()
-  tab.point_at(map_canvas(), map.width - x, map.height - y)
-  tab.pointer_up()
+fn drag_into_view(tab: BrowserTab, place: Place) {
+  map = tab.bounding_box(map_canvas())
+  for _ in 0..3 {
+    if helpers.is_inside(tab.bounding_box(css(".name", text: place.title)), map) { return }
+    (x, y) = on_name(tab, place)
+    tab.point_at(map_canvas(), map.width / 2.0, map.height / 2.0)
+    tab.pointer_down()
+    tab.point_at(
+      map_canvas(),
+      (map.width - x).clamp(1.0, map.width - 1.0),
+      (map.height - y).clamp(1.0, map.height - 1.0),
+    )
+    tab.pointer_up()
+  }
+}
+
+test "the outline goes round the place whose name is pointed at" {
+  set_time_limit(5m)
+  tab = open_world(width: 1280, height: 720)
+  tab.click("Cold room")
+  ring = List.filled_by(40, k => land.point_of(:eastgate) + direction(F32(k) * 0.05 + 0.6) * 42)
+  (x, y) = on_name(tab, :eastgate)
+  tab.point_at(map_canvas(), x + 20.0, y)
+  helpers.draw_a_frame(tab)
+  stitched = ring.count(at => helpers.difference(helpers.map_color(tab, at), 0xf8f0dc) < 60)
+  tab.point_at(map_canvas(), x + 20.0, y - 30.0)
+  helpers.draw_a_frame(tab)
+  expect stitched
+    >= ring.count(at => helpers.difference(helpers.map_color(tab, at), 0xf8f0dc) < 60) + 8
 }
 
 test "the keyboard's cross on a name means its place too" {

@@ -1,7 +1,8 @@
 // The farms, depots and shops. Each stands just behind its place's point, and its yard is in front.
-import shading { Rgb, srgb, vec2 }
+import shading { Rgb, Vec2, srgb, vec2 }
 import ../country/land
 import ../rules/places { Place }
+import ./area { Area }
 import ./colors { berry, cream, ink, lamplight, wood }
 import ./felt { Pose, Sketch }
 
@@ -15,10 +16,22 @@ const awnings = [0xc81e4b, 0x2b7f74, 0x7a4a9e].map(hex => srgb(u32(hex)))
 pub const top_left = vec2(-29, -39)
 pub const bottom_right = vec2(29, 1)
 
+const paving_middle = vec2(0, 8)
+
+fn paving_size(place: Place) -> Vec2 {
+  vec2(if place.kind == :depot { 92 } else { 72 }, 30)
+}
+
+// Whether a point is on this place's building, or on the paving in front of it.
+pub fn covers(place: Place, at: Vec2) -> Bool {
+  offset = at - land.point_of(place)
+  Area { top_left, bottom_right }.has(offset)
+    or Area.around(paving_middle, paving_size(place)).has(offset)
+}
+
 pub fn add_yard(edit sketch: Sketch, place: Place) {
   sketch.pose = Pose { at: land.point_of(place) }
-  width: F32 = if place.kind == :depot { 92 } else { 72 }
-  sketch.box(vec2(0, 8), vec2(width, 30), paving, rounding: 11, lift: 0.8)
+  sketch.box(paving_middle, paving_size(place), paving, rounding: 11, lift: 0.8)
 }
 
 pub fn add_building(edit sketch: Sketch, place: Place) {

@@ -4,12 +4,16 @@ import shading { Rgb, Vec2, direction, srgb, vec2, white }
 import ../country/climate { reach }
 import ../country/land
 import ../rules/places { Place }
+import ./area { Area }
 import ./felt { Pose, Sketch }
 import ./yarn
 
 const frost = srgb(0xc4e6f7)
 const scallops = 26
 const wall = vec2(0, -10)
+const wall_size = vec2(22, 20)
+const roof = vec2(0, -22)
+const roof_size = vec2(27, 8)
 
 pub fn add_frost(edit sketch: Sketch, at: Vec2, opacity: F32 = 1) {
   sketch.pose = Pose { at, opacity }
@@ -31,10 +35,16 @@ fn ice_house_pose(at: Vec2) -> Pose {
 
 pub fn ice_house_middle(at: Vec2) -> Vec2 { ice_house_pose(at).on_map(wall) }
 
+pub fn is_on_ice_house(room: Vec2, at: Vec2) -> Bool {
+  pose = ice_house_pose(room)
+  offset = (at - pose.at) / pose.scale
+  Area.around(wall, wall_size).has(offset) or Area.around(roof, roof_size).has(offset)
+}
+
 pub fn add_ice_house(edit sketch: Sketch, at: Vec2, opacity: F32 = 1) {
   sketch.pose = Pose { ..ice_house_pose(at), opacity }
-  sketch.box(wall, vec2(22, 20), yarn.color(:chilled), rounding: 2, lift: 1.8)
-  sketch.box(vec2(0, -22), vec2(27, 8), white, rounding: 2, taper: 0.5, lift: 1)
+  sketch.box(wall, wall_size, yarn.color(:chilled), rounding: 2, lift: 1.8)
+  sketch.box(roof, roof_size, white, rounding: 2, taper: 0.5, lift: 1)
   add_snowflake(edit sketch, vec2(0, -9), 6.4, white)
 }
 

@@ -3,7 +3,7 @@ import browser
 import gpu
 import graphics { Frame, Texture }
 import shading { Camera2d, Vec2, black }
-import ../hand { Hand }
+import ../hand { Hand, Nameplate }
 import ../world { World }
 import ./air
 import ./beads
@@ -24,7 +24,7 @@ pub fn Backdrop.new() -> Backdrop {
 }
 
 // How the country is being looked at. `needle` is where the top of the blanket lies, in kilometers.
-pub data Viewpoint { camera: Camera2d, needle: Vec2, seconds: F32 }
+pub data Viewpoint { camera: Camera2d, needle: Vec2, names: List<Nameplate>, seconds: F32 }
 
 pub fn draw(
   canvas: HTMLCanvasElement,
@@ -62,7 +62,7 @@ fn foreground(world: World, hand: Hand, viewpoint: Viewpoint) -> Sketch {
   for farewell in world.farewells { farewell.add(edit sketch, viewpoint.needle) }
   if world.study is some(study) { beads.add(edit sketch, study.crate.stripes) }
   marks.add_pins(edit sketch, world)
-  marks.add_preview(edit sketch, hand, world, viewpoint.seconds)
+  marks.add_preview(edit sketch, hand, world, viewpoint.names, viewpoint.seconds)
   if world.study is some(study) and study.stripe is some(chosen) {
     beads.add_ringed(edit sketch, study.crate.stripes, chosen, viewpoint.seconds)
   }

@@ -83,6 +83,7 @@ test "whichever stitch is traced, no pin and no other bead is drawn over its bea
   viewpoint = Viewpoint {
     camera: Camera2d { top_left: Vec2.zero(), size: land.size },
     needle: land.size,
+    names: [],
     seconds: 0,
   }
 

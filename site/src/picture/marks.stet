@@ -5,7 +5,7 @@ import ../country/climate { most_cold_rooms }
 import ../country/land
 import ../country/routes
 import ../following
-import ../hand { Hand }
+import ../hand { Hand, Nameplate }
 import ../rules/places { Place }
 import ../world { World }
 import ./cold_rooms
@@ -15,7 +15,13 @@ import ./roads
 
 const pin_heads = [srgb(0x7b2fd0), srgb(0x1c1620)]
 
-pub fn add_preview(edit sketch: Sketch, held: Hand, world: World, seconds: F32) {
+pub fn add_preview(
+  edit sketch: Sketch,
+  held: Hand,
+  world: World,
+  names: [Nameplate],
+  seconds: F32,
+) {
   if held.stroke is some(:line(start, points)) {
     add_line(edit sketch, start, points, seconds)
     return
@@ -24,7 +30,7 @@ pub fn add_preview(edit sketch: Sketch, held: Hand, world: World, seconds: F32) 
   at = held.at else return
   match held.tool {
     :route => if hand.place_ringed(at) is some(place) { ring_place(edit sketch, place, seconds) }
-    :cold_room => add_cold_room(edit sketch, hand.cold_room_site(world, at), world, seconds)
+    :cold_room => add_cold_room(edit sketch, hand.cold_room_site(world, at, names), world, seconds)
     :unpick => add_unpicking(edit sketch, at, world, seconds)
     :follow => if world.stacking.berths.get(hand.crate_under(world, at) else return)
         is some(berth) {

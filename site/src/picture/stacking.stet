@@ -2,10 +2,15 @@
 // slots.
 import shading { Vec2, exp, vec2 }
 import ../country/land
-import ../country/trade { Trade }
+import ../country/trade { Trade, depot_room, farm_room, shop_room }
 import ../rules/places { Place, Trip, Whereabouts }
+import ./area { Area }
 import ./felt { Pose }
 import ./vehicles
+
+// A crate and its heap of berries fit in this, which is measured from its slot. It meets its
+// neighbors', so there are no cracks between them.
+const slot_area = Area { top_left: vec2(-11, -11), bottom_right: vec2(11, 5.5) }
 
 // `slot` counts from the most worn crate at its whereabouts. `lag` is how far it still has to
 // slide.
@@ -63,6 +68,17 @@ pub fn in_yard(place: Place, slot: Int) -> Vec2 {
   columns = if place.kind == :depot { 4 } else { 3 }
   across = F32(slot % columns) - F32(columns - 1) / 2
   land.point_of(place) + vec2(across * 21.5, 13 + F32(slot / columns) * 14)
+}
+
+// Whether a crate would stand on this point, if this place's yard were full.
+pub fn is_in_yard(place: Place, at: Vec2) -> Bool {
+  slots = match place.kind {
+    :farm => farm_room
+    :depot => depot_room
+    :shop => shop_room
+  }
+
+  List.filled_by(slots, slot => in_yard(place, slot)).any(spot => slot_area.has(at - spot))
 }
 
 fn on_truck(trip: Trip, slot: Int, trade: Trade, fraction: F32) -> Pose {

@@ -1,7 +1,8 @@
 import shading { vec2 }
-import test_tabs { css }
+import test_tabs { BrowserTab, css }
+import ../country/land
 import ../world { World }
-import ./helpers { difference, drag_through, map_color, open_world }
+import ./helpers { difference, drag_through, map_canvas, map_color, open_world }
 
 with test_tabs
 
@@ -51,4 +52,22 @@ test "a crate's forecast takes in the heat that's swept after it has left" {
   expect tab.texts(css(".record p span"))[0] == "waiting at Larkhaven"
   expect told
     == "now forecast to reach Larkhaven with {tab.texts(css(".record strong"))[0]}, not 68%"
+}
+
+test "a forecast that heat has changed is whole on a tablet and on a phone" {
+  set_time_limit(5m)
+  tab = open_world(width: 1024, height: 768)
+  at = (World.new().stacking.berths.get(186) else panic("every crate has a berth")).pose.at
+  map = tab.bounding_box(map_canvas())
+  tab.click("Follow")
+  helpers.drag_undrawn(tab, [at])
+  tab.click("Heat wave")
+  helpers.drag_undrawn(tab, [at, land.point_of(:larkhaven)])
+  expect tab.texts(css(".record b"))[0] == "Crate 187"
+  expect tab.texts(css(".record p span"))[0] == "now forecast to reach Larkhaven with 55%, not 73%"
+  expect tab.bounding_box(map_canvas()) == map and map.width >= 744.0 and map.height >= 499.0
+  for width in [1024, 320, 360, 390, 768, 940, 1080] {
+    tab.resize(width, 768)
+    expect (width, tab.overflows_horizontally(css("html, .record p"))) == (width, false)
+  }
 }

@@ -71,3 +71,42 @@ test "a forecast that heat has changed is whole on a tablet and on a phone" {
     expect (width, tab.overflows_horizontally(css("html, .record p"))) == (width, false)
   }
 }
+
+// Every word is inside the twins' panel and clear of the bars, which still have room for stripes.
+fn check_whole(tab: BrowserTab) {
+  (panel, bars) = (tab.bounding_box(css(".twins")), tab.bounding_boxes(css(".twins .bar")))
+  expect not tab.overflows_horizontally(css("html, .twins, .twins :is(h2, p, strong)"))
+  for words in tab.bounding_boxes(css(".twins :is(h2, small, b, p span, strong)")) {
+    expect helpers.is_inside(words, panel) and not bars.any(bar => bar.overlaps(words))
+  }
+
+  expect bars.all(bar => helpers.is_inside(bar, panel) and bar.height >= 20.0)
+}
+
+// The panel is at its narrowest at 940. At 696 it has just gone beside the depot's table.
+test "whichever twins are shown, all their words are whole and nothing else moves" {
+  set_time_limit(15m)
+  tab = open_world()
+  (farm, depot) = (land.point_of(:brambleside), land.point_of(:crossways))
+  for _ in 0..4 { helpers.drag_undrawn(tab, [depot, farm]) }
+  helpers.hurry_to(tab, 9)
+  test_tabs.wait(5s)
+
+  var read = Set<Text>()
+  for width in [320, 696, 940, 980, 1280] {
+    tab.resize(width, 768)
+    tab.focus(helpers.blanket_canvas())
+    fixed = tab.bounding_boxes(css(".map, .twins, .dispatches"))
+    for _ in 0..8 { tab.press("shift+up") }
+    for _ in 0..36 {
+      check_whole(tab)
+      expect tab.bounding_boxes(css(".map, .twins, .dispatches")) == fixed
+      for words in tab.texts(css(".twins small, .record p span")) { read.add(words) }
+      tab.press("down")
+    }
+  }
+
+  for longest in ["at Brambleside, Day", "spoiled between Brambleside and Crossways after"] {
+    expect read.any(words => words.starts_with(longest))
+  }
+}

@@ -78,14 +78,17 @@ canvas:focus-visible ~ .note.keys { display: block; }
 .desk h2 { margin: 0; font: italic 700 16px/1.5 var(--font-heading); }
 .desk h2 small { margin-left: 8px; font: 12.5px var(--font-sans); letter-spacing: 0; color: var(--muted-foreground); }
 
-.twins { flex: 1; min-width: 0; min-height: 126px; }
-.record { --pin: #7b2fd0; display: grid; grid-template-columns: minmax(0, 1fr) 46px; align-items: center; margin-top: 10px; }
+/* Its words have no say in its size, so that the map doesn't jump. If they wrap, the bars get thinner. */
+.twins { container-type: size; flex: 1; display: flex; flex-direction: column; gap: 3px; min-width: 0; }
+.twins h2 { display: flex; flex-wrap: wrap; align-items: baseline; column-gap: 8px; }
+.twins h2 small { margin: 0; }
+.record { --pin: #7b2fd0; flex: 0 1 62px; min-height: 0; display: grid; grid-template: auto minmax(0, 37px) / minmax(0, 1fr) minmax(46px, auto); align-content: end; align-items: center; }
 .record.twin { --pin: #1c1620; }
-.record p { grid-column: span 2; margin: 0; overflow: hidden; white-space: nowrap; text-overflow: ellipsis; }
+.record p { grid-column: span 2; margin: 0 0 2px; line-height: 15px; }
 .record b { margin-right: 6px; }
 .record b::before { content: ""; display: inline-block; width: 10px; height: 10px; margin-right: 5px; border-radius: 50%; background: var(--pin); }
 .record strong { font-size: 16px; text-align: right; font-variant-numeric: tabular-nums; color: #a3183f; }
-.bar { display: flex; height: 37px; overflow: hidden; border: 2px solid #372a35; border-radius: 5px; }
+.bar { display: flex; height: 100%; overflow: hidden; border: 2px solid #372a35; border-radius: 5px; }
 .bar .swatch { flex: none; box-shadow: inset -1px 0 #0003; }
 .bar .life {
   flex: 1;
@@ -178,6 +181,10 @@ canvas:focus-visible ~ .note.keys { display: block; }
   .note { padding: 0 4px; font-size: 9px; line-height: 13px; }
 }
 
+@container (width < 260px) {
+  .record p { font-size: 11px; }
+}
+
 @media (width < 1200px) {
   .masthead h1 { font-size: 18px; }
   .tools button { gap: 4px; padding-inline: 7px; font-size: 12.5px; }
@@ -214,6 +221,7 @@ canvas:focus-visible ~ .note.keys { display: block; }
   .score { padding-inline: 16px; }
   .desk { flex-wrap: wrap; }
   .twins, .dispatches { flex: 1 1 320px; }
+  .twins { min-height: 161px; }
   .verdict { min-height: 86px; }
   .knitting { height: 300px; }
   .knitting canvas { touch-action: pan-y; }

@@ -88,7 +88,12 @@ test "whichever twins are shown, all their words are whole and nothing else move
   set_time_limit(15m)
   tab = open_world()
   (farm, depot) = (land.point_of(:brambleside), land.point_of(:crossways))
-  for _ in 0..4 { helpers.drag_undrawn(tab, [depot, farm]) }
+  long_way = [farm, vec2(200, 500), vec2(500, 450), depot]
+  for tool in ["Route", "Heat wave", "Heat wave", "Heat wave"] {
+    tab.click(tool)
+    helpers.drag_undrawn(tab, long_way)
+  }
+
   helpers.hurry_to(tab, 9)
   test_tabs.wait(5s)
 

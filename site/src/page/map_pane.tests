@@ -110,3 +110,23 @@ test "the page fits a phone" {
   barn = map_color(tab, land.point_of(:redrow) + vec2(-14, -10))
   expect barn.r > barn.g + 50
 }
+
+// A tab can't open the browser's menu. So this sends a press at the middle of the map, and leaves
+// the mouse with no button down, as it is once a menu has taken the release.
+fn press_and_lose_the_release(tab: BrowserTab) {
+  tab.hover(helpers.map_canvas())
+  tab.fire_event(helpers.map_canvas(), "pointerdown")
+}
+
+test "after the browser's menu takes a release, the map stays still and Ctrl+Z works" {
+  set_time_limit(5m)
+  tab = open_world(width: 1280, height: 720)
+  helpers.use_cold_room_tool(tab, land.point_of(:eastgate))
+  tab.click("Zoom in")
+  names = tab.bounding_boxes(css(".name"))
+  press_and_lose_the_release(tab)
+  tab.point_at(helpers.map_canvas(), 580.0, 235.0)
+  expect tab.bounding_boxes(css(".name")) == names
+  tab.press("ctrl+z")
+  expect tab.has_text(css(".hint"), "You have 5 left.")
+}

@@ -130,3 +130,66 @@ test "after the browser's menu takes a release, the map stays still and Ctrl+Z w
   tab.press("ctrl+z")
   expect tab.has_text(css(".hint"), "You have 5 left.")
 }
+
+// An event that's fired has no button down, and is at the middle of the map.
+test "with any tool, a drag whose release was lost does no more, however the page finds out" {
+  set_time_limit(12m)
+  tab = open_world()
+  (map, (x, y)) = (helpers.map_canvas(), on_canvas(tab, land.size / 2))
+  tab.scroll_by(map, 0.0, -150.0)
+  draw_a_frame(tab)
+  calm = tab.color_at(map, x, y)
+  for tool in Tool.all {
+    for sign in ["pointermove", "pointerleave", "contextmenu"] {
+      tab.click("Cold room")
+      helpers.click_map(tab, helpers.on_name(tab, :crossways))
+      tab.click(tools.label(tool))
+      (from_x, from_y) = helpers.on_name(tab, :eastgate)
+      tab.point_at(map, from_x, from_y + 20.0)
+      tab.pointer_down()
+      for down in [60.0, 20.0] { tab.point_at(map, from_x, from_y + down) }
+      names = tab.bounding_boxes(css(".name"))
+
+      tab.fire_event(map, sign)
+      tab.press("ctrl+z")
+      expect (tool, sign, tab.is_disabled("Undo")) == (tool, sign, true)
+
+      // Millford would be a good end for a route.
+      (to_x, to_y) = helpers.on_name(tab, :millford)
+      tab.point_at(map, to_x, to_y + 10.0)
+      tab.pointer_up()
+      expect tab.bounding_boxes(css(".name")) == names and tab.is_disabled("Undo")
+    }
+  }
+
+  draw_a_frame(tab)
+  expect tab.color_at(map, x, y).r < calm.r + 10
+}
+
+test "a mouse that passes over the map takes no part in a finger's drag" {
+  set_time_limit(5m)
+  tab = open_world()
+  tab.click("Route")
+  path = [land.point_of(:eastgate), vec2(850, 330), land.point_of(:far_point)]
+  ((x, y), map) = (on_canvas(tab, path[0]), helpers.map_canvas())
+  var kept = List<Text?>()
+  for has_mouse in [false, true] {
+    tab.finger_down(map, x, y)
+    for point in path[1..] {
+      if has_mouse {
+        helpers.point_at(tab, vec2(600, 300))
+        tab.hover(css("h1"))
+      }
+
+      (to_x, to_y) = on_canvas(tab, point)
+      tab.finger_move(map, to_x, to_y)
+    }
+
+    tab.finger_up()
+    kept.push(tab.stored(:local, "berries-works"))
+    expect not tab.is_visible("needs a route")
+    tab.click("Undo")
+  }
+
+  expect kept[1] == kept[0]
+}

@@ -14,6 +14,9 @@ pub var canvas: HTMLCanvasElement? = none
 var pointers = gestures.Pointers.new()
 var was_last_move_a_drag = false
 
+// The press of the mouse or a pen, until it ends. The browser's menu may keep that from the page.
+var mouse_press: PointerEvent? = none
+
 // Whether a tool or the map itself is being dragged. A press that hasn't moved doesn't count, since
 // the browser's own menu may have kept its end from the page.
 pub live is_dragging =
@@ -31,11 +34,13 @@ pub view MapPane() {
       on.pointermove={move(event)}
       on.pointerup={touch_up(event)}
       on.pointercancel={
+        drop_press(event)
         @pointers.cancel(event)
         session.withdraw()
       }
+      on.contextmenu={if @mouse_press is some(press) and not press.pen { drop_press(press) }}
       on.wheel.prevent={viewport.follow(gestures.wheel(event, always_zooms: true))}
-      on.pointerleave={if not map_keys.is_dragging { session.withdraw() }}
+      on.pointerleave={leave(event)}
       on.keydown={map_keys.hear(event)}
       on.blur={map_keys.put_away()}
     ></canvas>
@@ -55,7 +60,7 @@ pub view MapPane() {
 // The canvas is taken down while there's no GPU, so the last one may have missed a pointer lifting.
 fn start_on(element: HTMLCanvasElement) {
   @canvas = element
-  @pointers = gestures.Pointers.new()
+  (@pointers, @mouse_press) = (gestures.Pointers.new(), none)
   map_keys.put_away()
   session.withdraw()
 }
@@ -64,6 +69,8 @@ fn point_under(event: PointerEvent) -> Vec2 { viewport.in_country(event.x, event
 
 fn touch_down(event: PointerEvent) {
   map_keys.put_away()
+  drop_press(event)
+  if not event.touch { @mouse_press = event }
   @pointers.press(event)
   if @pointers.count() > 1 { return session.withdraw() }
   if event.button == 0 and session.hand.would_drag(point_under(event)) {
@@ -71,9 +78,9 @@ fn touch_down(event: PointerEvent) {
   }
 }
 
-// A nudge of the mouse doesn't spoil what's being drawn with the keys.
 fn move(event: PointerEvent) {
-  if map_keys.is_dragging { return }
+  if is_hovering(event) { drop_press(event) }
+  if is_bystander(event) { return }
   map_keys.put_away()
   dragged = @pointers.move(event)
   @was_last_move_a_drag = dragged is not none
@@ -82,7 +89,31 @@ fn move(event: PointerEvent) {
   session.move(point_under(event))
 }
 
+fn leave(event: PointerEvent) {
+  if is_hovering(event) { drop_press(event) }
+  if not is_bystander(event) { session.withdraw() }
+}
+
+// Whether it has no button down. Its pressure won't tell, since a pressed mouse may report none.
+fn is_hovering(event: PointerEvent) -> Bool {
+  not event.touch and browser.event_of(event.handle)?.as<MouseEvent>()?.buttons == 0
+}
+
+// A nudge of the mouse doesn't spoil what's being done with the keys or a finger.
+fn is_bystander(event: PointerEvent) -> Bool {
+  map_keys.is_dragging or (is_hovering(event) and @pointers.count() > 0)
+}
+
+// If this pointer's last press was never heard to end, what it began is given up.
+fn drop_press(event: PointerEvent) {
+  if @mouse_press?.id != event.id { return }
+  @pointers.cancel(event)
+  @mouse_press = none
+  if not map_keys.is_dragging { session.withdraw() }
+}
+
 fn touch_up(event: PointerEvent) {
+  if @mouse_press?.id == event.id { @mouse_press = none }
   is_click = @pointers.lift(event) and event.button == 0
   if session.hand.stroke is not none { return tools.lift(point_under(event)) }
   if is_click and not session.hand.would_drag(point_under(event)) {

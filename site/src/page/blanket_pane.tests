@@ -147,3 +147,20 @@ test "the arrows trace each stitch that the pointer can, and Enter follows its c
   expect tab.count(css(".traced")) == 0
   expect tab.texts(css(".record b"))[0] == "Crate {row.crate.id + 1}"
 }
+
+test "after the cross has rested for three days, it traces its row, and Enter follows that" {
+  set_time_limit(8m)
+  tab = open_world(width: 1280, height: 720)
+  tab.focus(blanket_canvas())
+  for key in ["down", "right", "right", "right", "p"] { tab.press(key) }
+  expect test_tabs.becomes_true(2m, () => tab.texts(css("time")) == ["Day 11, 09:00"])
+  tab.press("p")
+  wait(10s)
+
+  var world = World.new()
+  world.step(72, 1)
+  expect world.blanket.rows[1].crate.id + 1 == 284
+  expect tab.texts(css(".record b"))[0] == "Crate 284" and tab.count(css(".traced")) == 1
+  for key in ["enter", "tab"] { tab.press(key) }
+  expect tab.texts(css(".record b"))[0] == "Crate 284" and tab.count(css(".traced")) == 0
+}

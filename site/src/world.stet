@@ -21,6 +21,13 @@ const most_rows_behind: F32 = 80
 // The row of the blanket that's being pointed at, and the position of the stripe under the pointer.
 pub data Study { crate: Crate, row: Int, stripe: Int? }
 
+// The keyboard's cross is on this stitch, and this many rows below the needle.
+pub data Cross { stitch: Int, line: Int }
+
+pub fn Cross.row(self, rows_behind: F32) -> Int {
+  @line + (rows_behind + 0.5).floor().to_int_clamped()
+}
+
 // `fraction` is how much of the current hour has passed. The needle works at its own pace, and
 // `rows_behind` is how many of the blanket's newest rows it has still to show.
 pub type World {
@@ -32,6 +39,7 @@ pub type World {
   pub readonly rows_behind: F32 = 0,
   pub readonly following: Following = Following { id: 0, since: 0 },
   pub readonly study: Study? = none,
+  pub readonly cross: Cross? = none,
   pub readonly stacking: Stacking = Stacking.new(),
   pub readonly farewells: List<Farewell> = [],
 }
@@ -51,6 +59,10 @@ pub type World {
   claim if @history.slips > 0 { @history.changes[0].accounts_for(@comparison.changed_days) }
   // The row that's picked out stays that of the traced crate, as newer rows push it down.
   claim if @study is some(study) { @blanket.ever_knitted.get(study.row) == study.crate }
+  // However long the cross has rested, the row that's under it is the one that's traced.
+  claim if @cross is some(cross) and 0 <= cross.row(@rows_behind) < @blanket.rows.size {
+    @study is some(study) and study.row == cross.row(@rows_behind)
+  }
 
 pub fn World.new() -> World {
   claim result.history.changes.is_empty()
@@ -286,7 +298,7 @@ pub fn World.is_sold(self, crate: Crate) -> Bool {
 // fringe.
 pub fn World.point_at_blanket(edit self, row: Int, stitch: Int?) {
   // Looking changes nothing else, such as which pair is being followed.
-  claim identical(self, World { ..old self, study: @study })
+  claim identical(self, World { ..old self, study: @study, cross: none })
   claim (@study is not none) == (0 <= row < @blanket.rows.size)
 
   // It traces that row's crate, and rings just the hour that the stitch was knitted from.
@@ -297,14 +309,23 @@ pub fn World.point_at_blanket(edit self, row: Int, stitch: Int?) {
     }
   }
 
-  if not (0 <= row < @blanket.rows.size) { return @stop_pointing() }
-  crate = copy @blanket.rows[row].crate
-  shown = stitch.map(k => @blanket.rows[row].stitches[k])
-  @study = Study { row, stripe: if shown is some(:hour(hour)) { hour } else { none }, crate }
+  (@study, @cross) = (study_of(@blanket, row, stitch), none)
+}
+
+pub fn World.put_cross(edit self, cross: Cross) {
+  claim identical(self, World { ..old self, study: @study, cross })
+
+  (@study, @cross) = (study_of(@blanket, cross.row(@rows_behind), cross.stitch), cross)
+}
+
+fn study_of(blanket: Blanket, row: Int, stitch: Int?) -> Study? {
+  knitted = try blanket.rows.get(row)
+  shown = stitch.map(k => knitted.stitches[k])
+  Study { row, stripe: if shown is some(:hour(hour)) { hour } else { none }, crate: knitted.crate }
 }
 
 pub fn World.stop_pointing(edit self) {
-  claim identical(self, World { ..old self, study: none })
+  claim identical(self, World { ..old self, study: none, cross: none })
 
-  @study = none
+  (@study, @cross) = (none, none)
 }

@@ -1,6 +1,7 @@
 import shading { vec2 }
 import ./country/land
 import ./country/routes { Route }
+import ./picture/loom
 import ./rules/places { Place, Stage }
 
 test "the challenge that the help sets can be met, and isn't met by waiting" {
@@ -87,6 +88,22 @@ test "the row that's pointed at stays under the pointer, while others sell and s
   study = world.study else panic("it's still pointed at")
   expect world.blanket.rows[study.row].crate.id == id
   expect F32(study.row) - world.rows_behind == 3
+}
+
+// The opening blanket ends at line 177, so the last of these has to wait for a row.
+test "at every moment of a week, the cross traces the stitch that's drawn under it" {
+  set_time_limit(3m)
+  var world = World.new()
+  (stitch, line) = each((0, 0), (10, 1), (34, 70), (20, 200))
+  world.put_cross(Cross { stitch, line })
+  for _ in 0..24 * 7 * 3 {
+    world.step(0.34, 0.41)
+    (row, under) = loom.stitch_at(loom.point_of(stitch, line), world.rows_behind)
+    expect under == stitch and world.study == study_of(world.blanket, row, stitch)
+  }
+
+  // The needle hasn't waited for ever.
+  expect world.study is not none and world.rows_behind <= most_rows_behind
 }
 
 fn heat_the_country(edit world: World) {

@@ -6,6 +6,7 @@ import ../picture/loom
 import ../rules/bands { Band }
 import ../rules/knitting { stitches_a_stage }
 import ../rules/places { Stage }
+import ../world { Cross }
 import ./keys
 import ./session
 import ./swatches { Swatch }
@@ -15,10 +16,10 @@ const headings = ["farm", "truck", "depot", "truck", "shop", "life left"]
 
 pub var canvas: HTMLCanvasElement? = none
 
-// The keyboard's cross is on this stitch, and this many rows below the needle.
-var stitch = 0
-var line = 0
-var is_cross_shown = false
+// The keyboard's cross comes back where it was left.
+var last_cross = Cross { stitch: 0, line: 0 }
+
+live is_cross_shown = session.world.cross is not none
 
 pub view BlanketPane() {
   <aside class="blanket dark" aria-label="The blanket">
@@ -33,15 +34,15 @@ pub view BlanketPane() {
         on.pointerdown={point(event)}
         on.pointermove={point(event)}
         on.pointerup={session.follow_traced()}
-        on.pointerleave={look_away()}
-        on.pointercancel={look_away()}
+        on.pointerleave={session.stop_pointing()}
+        on.pointercancel={session.stop_pointing()}
         on.keydown={hear(event)}
-        on.blur={if @is_cross_shown { look_away() }}
+        on.blur={if @is_cross_shown { session.stop_pointing() }}
       ></canvas>
       <p class="note keys">"Arrows trace a stitch. Enter follows its crate."</p>
-      if @is_cross_shown {
+      if session.world.cross is some(cross) {
         // A margin's percentage is of the width, even at the top.
-        at = loom.point_of(@stitch, @line) * 100
+        at = loom.point_of(cross.stitch, cross.line) * 100
         <span class="cross" style.margin-left="{at.x}%" style.margin-top="{at.y}%"></span>
       }
     </div>
@@ -59,11 +60,6 @@ pub view Headings() {
 // leaving.
 fn start_on(element: HTMLCanvasElement) {
   @canvas = element
-  look_away()
-}
-
-fn look_away() {
-  @is_cross_shown = false
   session.stop_pointing()
 }
 
@@ -72,21 +68,21 @@ fn hear(event: KeyEvent) {
   match key {
     :step(across, down) => move_cross(across, down)
     :press => if @is_cross_shown { session.follow_traced() } else { move_cross(0, 0) }
-    :escape => look_away()
+    :escape => session.stop_pointing()
   }
 }
 
 fn move_cross(across: Int, down: Int) {
   shown = @canvas else return
   lowest = loom.last_line(F32(shown.client_height) / F32(max(shown.client_width, 1)))
-  @stitch = (@stitch + across).clamp(0, Stage.all.size * stitches_a_stage - 1)
-  @line = (@line + down).clamp(0, lowest)
-  @is_cross_shown = true
-  session.point_at_blanket(loom.point_of(@stitch, @line))
+  @last_cross = Cross {
+    stitch: (@last_cross.stitch + across).clamp(0, Stage.all.size * stitches_a_stage - 1),
+    line: (@last_cross.line + down).clamp(0, lowest),
+  }
+  session.put_cross(@last_cross)
 }
 
 fn point(event: PointerEvent) {
-  @is_cross_shown = false
   session.point_at_blanket(vec2(F32(event.x), F32(event.y)) / F32(max(event.width, 1.0)))
 }
 

@@ -7,7 +7,7 @@ import ../history { Deed }
 import ../picture/beads
 import ../picture/loom
 import ../works { Works }
-import ../world { World }
+import ../world { Cross, World }
 
 const storage_key = "berries-works"
 
@@ -100,6 +100,8 @@ pub fn point_at_blanket(point: Vec2) {
   (row, stitch) = loom.stitch_at(point, @world.rows_behind)
   @world.point_at_blanket(row, stitch)
 }
+
+pub fn put_cross(cross: Cross) { @world.put_cross(cross) }
 
 pub fn follow_traced() {
   if @world.study is some(study) { @world.follow(study.crate.id) }

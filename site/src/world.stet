@@ -21,11 +21,16 @@ const most_rows_behind: F32 = 80
 // The row of the blanket that's being pointed at, and the position of the stripe under the pointer.
 pub data Study { crate: Crate, row: Int, stripe: Int? }
 
-// The keyboard's cross is on this stitch, and this many rows below the needle.
-pub data Cross { stitch: Int, line: Int }
+// The keyboard's cross is on this stitch, and this many rows below the needle. Once it has kept the
+// needle waiting too long, the rows pass under it.
+pub data Cross { stitch: Int, line: Int, lets_rows_pass: Bool = false }
 
 pub fn Cross.row(self, rows_behind: F32) -> Int {
   @line + (rows_behind + 0.5).floor().to_int_clamped()
+}
+
+fn Cross.study(self, blanket: Blanket, rows_behind: F32) -> Study? {
+  study_of(blanket, @row(rows_behind), @stitch)
 }
 
 // `fraction` is how much of the current hour has passed. The needle works at its own pace, and
@@ -102,9 +107,10 @@ pub fn World.step(edit self, hours: F32, seconds: F32) {
 // The needle waits for each thread to arrive, and hurries when it's far behind. It rests while the
 // blanket is pointed at, so that a row stays under the pointer.
 fn World.knit(edit self, seconds: F32) {
-  if @study is not none { return }
+  if @study is not none and @cross?.lets_rows_pass != true { return }
   ready = max(@rows_behind - F32(@farewells.size), 0)
   @rows_behind -= min((1.5 + ready) * seconds, ready)
+  if @cross is some(cross) { @study = cross.study(@blanket, @rows_behind) }
 }
 
 fn World.pass_hour(edit self) {
@@ -127,7 +133,12 @@ fn World.pass_hour(edit self) {
   }
 
   // It can't rest for ever, since the blanket only keeps so many rows.
-  if @rows_behind > most_rows_behind { @study = none }
+  if @rows_behind > most_rows_behind {
+    @study = none
+    if edit @cross is some(cross) { cross.lets_rows_pass = true }
+  }
+
+  if @cross is some(cross) { @study = cross.study(@blanket, @rows_behind) }
   if @study is none { @following.keep_up(@trade.stock, @blanket) }
 }
 
@@ -315,7 +326,7 @@ pub fn World.point_at_blanket(edit self, row: Int, stitch: Int?) {
 pub fn World.put_cross(edit self, cross: Cross) {
   claim identical(self, World { ..old self, study: @study, cross })
 
-  (@study, @cross) = (study_of(@blanket, cross.row(@rows_behind), cross.stitch), cross)
+  (@study, @cross) = (cross.study(@blanket, @rows_behind), cross)
 }
 
 fn study_of(blanket: Blanket, row: Int, stitch: Int?) -> Study? {

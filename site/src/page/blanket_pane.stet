@@ -79,6 +79,7 @@ fn move_cross(across: Int, down: Int) {
     stitch: (@last_cross.stitch + across).clamp(0, Stage.all.size * stitches_a_stage - 1),
     line: (@last_cross.line + down).clamp(0, lowest),
   }
+
   session.put_cross(@last_cross)
 }
 

@@ -116,3 +116,26 @@ test "two tabs leave each other alone, and the one that was changed last is kept
   reload(other)
   expect has_spare_rooms(other, 3) and is_frosted(other, vec2(790, 355))
 }
+
+// The same keys always draw the same line, from Eastgate to Far Point.
+fn draw_by_keys(tab: BrowserTab) {
+  tab.focus(helpers.map_canvas())
+  tab.press("2")
+  for (key, times) in [
+    ("shift+left", 20), ("shift+up", 13), ("shift+right", 14), ("shift+down", 7), ("enter", 1),
+    ("shift+right", 4), ("shift+up", 5), ("enter", 1),
+  ] {
+    for _ in 0..times { tab.press(key) }
+  }
+}
+
+test "redrawing a route along the same line makes its tab the one that was changed last" {
+  set_time_limit(8m)
+  (one, other) = (open_world(), open_world())
+  draw_by_keys(one)
+  build_at(other, land.point_of(:eastgate))
+  draw_by_keys(one)
+  reload(one)
+  expect not one.is_visible("needs a route")
+  expect not has_ice_house(one, :eastgate) and has_spare_rooms(one, 5)
+}

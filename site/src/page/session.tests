@@ -139,3 +139,29 @@ test "redrawing a route along the same line makes its tab the one that was chang
   expect not one.is_visible("needs a route")
   expect not has_ice_house(one, :eastgate) and has_spare_rooms(one, 5)
 }
+
+// Each use is repeated, and the last more often than Undo can go back. A Bool says if it's a
+// change.
+test "a tab's work is kept after every change, however alike, and after nothing else" {
+  set_time_limit(8m)
+  (tab, opening) = (open_world(), World.new())
+  (eastgate, far_point) = (land.point_of(:eastgate), land.point_of(:far_point))
+  uses: List<(Text, List<Vec2>, List<Bool>)> = [
+    ("Heat wave", [eastgate, far_point], [false, false]),
+    ("Follow", [eastgate], [false, false]),
+    ("Cold room", [eastgate], [true, true]),
+    ("Cold room", [vec2(980, 330)], [false, false]),
+    ("Unpick", [opening.trade.routes[5].point_after(5)], [true, false]),
+    ("Route", [far_point, land.point_of(:oxbow)], [false, false]),
+    ("Route", [eastgate, far_point], List.filled(23, true)),
+  ]
+  for (tool, path, are_changes) in uses {
+    tab.click(tool)
+    for k, is_change in are_changes {
+      tab.store(:local, storage_key, "another tab's work")
+      drag_undrawn(tab, path)
+      is_kept = tab.stored(:local, storage_key) != "another tab's work"
+      expect (tool, k, is_kept) == (tool, k, is_change)
+    }
+  }
+}

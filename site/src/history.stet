@@ -26,8 +26,13 @@ pub spec fn Change.accounts_for(self, marks: [Int]) -> Bool {
 }
 
 // The newest change is first. `slips` is how many of the newest can still be undone without a
-// trace, since the country has fared just as it would have without them.
-pub type History { pub readonly changes: List<Change> = [], pub readonly slips: Int = 0 }
+// trace, since the country has fared just as it would have without them. `ever_made` counts every
+// change, including those that have been undone or are too old to be.
+pub type History {
+  pub readonly changes: List<Change> = [],
+  pub readonly slips: Int = 0,
+  pub readonly ever_made: Int = 0,
+}
   claim 0 <= @slips <= @changes.size <= 20
   claim every k in 1..@slips { @changes[k].accounts_for(@changes[k - 1].marks_before) }
 
@@ -39,6 +44,7 @@ pub fn History.add(edit self, take change: Change) {
   @changes.insert(0, change)
   @changes.truncate(most_changes)
   @slips = min(@slips + 1, most_changes)
+  @ever_made += 1
 }
 
 pub fn History.take_latest(edit self) -> Change? {

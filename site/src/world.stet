@@ -227,6 +227,7 @@ spec fn World.has_remembered(self, was_changed: Bool, before: World) -> Bool {
     and identical(@history.changes[0].before, before.trade.layout())
     and @history.changes[0].marks_before == before.comparison.changed_days
     and @history.changes[0].hour == @trade.stock.hour
+    and @history.ever_made == before.history.ever_made + 1
     and @history.slips == min(before.history.slips + 1, 20)
     and identical(@history.changes[1..], earlier[..min(earlier.size, 19)])
 }

@@ -21,10 +21,6 @@ pub var world = World.new()
 pub var hand = Hand.new()
 pub var speed = Speed.normal
 pub var fresh_starts = 0
-
-// This tab's works, as it last changed them. It only saves on a change, and only reads as it opens,
-// so two tabs leave each other alone.
-var last_works = Works.of(@world)
 var has_failed_to_keep = false
 
 pub live hour = @world.trade.stock.hour
@@ -52,17 +48,17 @@ task bring_back_works {
     return
   }
 
-  @last_works = Works.of(@world)
   toasts.show("Your routes and cold rooms were kept.")
 }
 
-fn keep_works() {
-  if Works.of(@world) != @last_works { store_works() }
+fn keep_if_changed(made_before: Int) {
+  if @world.history.ever_made != made_before { keep_works() }
 }
 
-fn store_works() {
-  @last_works = Works.of(@world)
-  is_kept = Storage.set(:local, storage_key, @last_works.written())
+// A tab only saves on a change or an undo, and only reads as it opens, so two tabs leave each other
+// alone. It saves even if its works look the same, since another tab may have kept its own since.
+fn keep_works() {
+  is_kept = Storage.set(:local, storage_key, Works.of(@world).written())
   if not is_kept and not @has_failed_to_keep {
     toasts.show("This browser won't keep your changes after a reload.", kind: :warning)
   }
@@ -74,15 +70,12 @@ pub fn start_over() {
   // Only a browser that keeps nothing refuses this, and then there's nothing to forget.
   _ = Storage.set(:local, storage_key, none)
   (@world, @hand, @speed) = (World.new(), Hand.new(), Speed.normal)
-  @last_works = Works.of(@world)
   @fresh_starts += 1
 }
 
 pub fn undo() -> Deed? {
   deed = try @world.undo()
-
-  // Even if the works look the same as before, another tab may have kept its own since.
-  store_works()
+  keep_works()
   deed
 }
 
@@ -115,16 +108,19 @@ pub fn withdraw() { @hand.withdraw() }
 
 // These three may change a route or a cold room.
 pub fn press(at: Vec2, names: [Nameplate]) {
+  made = @world.history.ever_made
   @hand.press(edit @world, at, names)
-  keep_works()
+  keep_if_changed(made)
 }
 
 pub fn touch(at: Vec2, names: [Nameplate]) {
+  made = @world.history.ever_made
   @hand.touch(edit @world, at, names)
-  keep_works()
+  keep_if_changed(made)
 }
 
 pub fn lift() {
+  made = @world.history.ever_made
   @hand.lift(edit @world)
-  keep_works()
+  keep_if_changed(made)
 }

@@ -1,4 +1,4 @@
-import shading { direction, vec2 }
+import shading { Vec2, direction, vec2 }
 import test_tabs { BrowserTab, css }
 import ../country/land
 import ../rules/places { Place }
@@ -107,19 +107,26 @@ fn drag_into_view(tab: BrowserTab, place: Place) {
   }
 }
 
-test "the outline goes round the place whose name is pointed at" {
+// Whether the rim of a cold room at this point is marked out in cream stitches.
+fn is_outlined(tab: BrowserTab, site: Vec2) -> Bool {
+  helpers.draw_a_frame(tab)
+  rim = List.filled_by(40, k => site + direction(F32(k) * 0.05 + 0.6) * 42)
+  rim.count(at => helpers.difference(helpers.map_color(tab, at), 0xf8f0dc) < 60) >= 8
+}
+
+test "the outline goes round the place whose name is pointed at, and stays with the mouse in a zoom" {
   set_time_limit(5m)
-  tab = open_world(width: 1280, height: 720)
+  (tab, eastgate) = (open_world(width: 1280, height: 720), land.point_of(:eastgate))
   tab.click("Cold room")
-  ring = List.filled_by(40, k => land.point_of(:eastgate) + direction(F32(k) * 0.05 + 0.6) * 42)
+  expect not is_outlined(tab, eastgate) and not is_outlined(tab, land.size / 2)
   (x, y) = on_name(tab, :eastgate)
   tab.point_at(map_canvas(), x + 20.0, y)
-  helpers.draw_a_frame(tab)
-  stitched = ring.count(at => helpers.difference(helpers.map_color(tab, at), 0xf8f0dc) < 60)
-  tab.point_at(map_canvas(), x + 20.0, y - 30.0)
-  helpers.draw_a_frame(tab)
-  expect stitched
-    >= ring.count(at => helpers.difference(helpers.map_color(tab, at), 0xf8f0dc) < 60) + 8
+  expect is_outlined(tab, eastgate)
+
+  // Zooming out can slide another spot under a still mouse. A tab's own wheel moves its mouse too,
+  // so this sends the event alone, which is at the middle of the map.
+  tab.fire_event(map_canvas(), "wheel")
+  expect is_outlined(tab, land.size / 2)
 }
 
 test "the keyboard's cross on a name means its place too" {

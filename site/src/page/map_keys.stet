@@ -11,7 +11,7 @@ import ./viewport
 const kilometers_a_step: F32 = 10
 
 var cross = land.size / 2
-var is_shown = false
+pub var is_shown = false
 
 pub live is_dragging = @is_shown and session.hand.stroke is not none
 

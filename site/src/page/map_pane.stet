@@ -39,7 +39,7 @@ pub view MapPane() {
         session.withdraw()
       }
       on.contextmenu={if @mouse_press is some(press) and not press.pen { drop_press(press) }}
-      on.wheel.prevent={viewport.follow(gestures.wheel(event, always_zooms: true))}
+      on.wheel.prevent={turn_wheel(event)}
       on.pointerleave={leave(event)}
       on.keydown={map_keys.hear(event)}
       on.blur={map_keys.put_away()}
@@ -87,6 +87,12 @@ fn move(event: PointerEvent) {
   if dragged is some(motion) and session.hand.stroke is none { viewport.follow(motion) }
 
   session.move(point_under(event))
+}
+
+// The map may slide under the mouse as it zooms, and the tool's outline stays with the mouse.
+fn turn_wheel(event: PointerEvent) {
+  viewport.follow(gestures.wheel(event, always_zooms: true))
+  if @pointers.count() == 0 and not map_keys.is_shown { session.move(point_under(event)) }
 }
 
 fn leave(event: PointerEvent) {

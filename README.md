@@ -36,11 +36,11 @@ The books count what happens in each after the comparison begins, whenever the c
 
 A change is drawing, redrawing or unpicking a route, or building or taking back a cold room, and what a tool refused isn't one. Undo takes back the latest, whether or not the clock is running, and says what it was. It gives back exactly the routes and cold rooms that you had before, and leaves the clock, the crates, the heat and the tool in your hand alone. It goes back through your newest 20 changes, and there's no redo. Heat and Compare from now aren't undone, and don't count among the 20. After a reload or Start over there's nothing to undo. The keys do nothing during a drag, or while a dialog is open.
 
-A slip that's undone at once leaves the books' marks as they were before it. "At once" means before it has made any difference to a crate, a truck or a depot's table, within 24 hours on the clock, and with no Compare from now in between. Any other undo is like a change of its own: it marks its day, and the earlier mark stays, so that the two countries never differ without a mark to say why.
+A slip that's undone at once leaves the books' marks as they were before it. "At once" means before it or a later change has made any difference to a crate, a truck or a depot's table, within 24 hours on the clock, and with no Compare from now in between. Any other undo is like a change of its own: it marks its day, and the earlier mark stays, so that the two countries never differ without a mark to say why.
 
 ## What the browser keeps
 
-Your routes and cold rooms are kept after each change to them and each undo, and a reload gives back just those, with the same hours for each route. Heat, crates, the clock, the books and the other country aren't kept: every visit opens on Day 8, 09:00, with the same past, and your work is in force from then. Of two tabs, the one that was changed last is kept. If what's kept can't be read, or the tools would refuse any of it, the page opens as a first visit and says so. **Start over** asks, and then forgets it all.
+Your routes and cold rooms are kept after each change to them and each undo, and a reload gives back just those, with the same hours for each route. Heat, crates, the clock, the books and the other country aren't kept: every visit opens on Day 8, 09:00, with the same past, and your work is in force from then. Of two tabs, the one that was changed last is kept. Whatever Undo counts as a change is one here too, even redrawing a route along the same line. If what's kept can't be read, or the tools would refuse any of it, the page opens as a first visit and says so. **Start over** asks, and then forgets it all.
 
 ## The rules
 
@@ -64,6 +64,7 @@ These are **proved** of the simulation, and those about crates hold in both coun
 - **Each finished crate gets just one row,** wherever it ends, and no other crate gets one. The blanket keeps the newest 240.
 - **Squeezing a stage's hours into seven stitches hides no break.** Each stitch is the warmest of the hours that it stands for, and every hour has a stitch in its stage that's at least as warm.
 - **Pointing at a stitch picks that same hour,** of that row's crate, and doesn't change which crate you follow.
+- **The keyboard's cross on the blanket traces the crate of the row that it's on,** however long it has rested. That it's drawn on that row, and that Enter follows the crate, are only tested.
 
 The proofs say nothing about a call that panics. That each crate's place or truck has a temperature for the hour is **checked at run time**, as are indexes and sums.
 
@@ -73,11 +74,21 @@ These are **only tested**.
 - Both countries and their books agree with a plain model, in comparison.tests, while routes, cold rooms and heat are changed, changes undone and comparisons begun at random. That model shares the trade's hour with the code, so audit.tests checks who is turned away and what's left unpicked, sharing the customers' random numbers.
 - The other country has the opening routes and cold rooms after a reload and after Start over.
 - More heat never wipes out earlier heat. Beyond 120 gusts the most alike are merged, which can shift the edge of a thickly scribbled patch.
-- A reload gives back just your routes and cold rooms, with the same shapes and hours, after an undo too. The tests also try two tabs, a browser that keeps nothing, and kept work that can't be used.
+- A reload gives back just your routes and cold rooms, with the same shapes and hours, after an undo too. The tests also try two tabs, changes that look just alike, a browser that keeps nothing, and kept work that can't be used.
+- A cold room on a place's name, building or crates chills that place. The tests aim at the corners of each, as it's drawn, and at the names in four windows, two of them zoomed.
+- All that's said of the twins is whole, and the map doesn't move as it changes. That's measured at ten widths from 320 up.
+- A mouse with no button down doesn't move the map, sweep heat, draw a route or stop Undo's keys. A test can't open the browser's menu, so it sends the events that the page would get.
 - A depot's table shows all six shops without moving the map, no note covers a building, nothing on the map hides the ringed hour, and neither the books' line nor Undo takes room from the map. These are measured in a phone's window and a laptop's. On a phone, a traced hour's note is whole and the books don't scroll sideways.
 - The tools, Undo and the books, by mouse, by finger and by keyboard, and when Undo's keys do nothing.
 - The timetable, what shops order, the blanket's verdict, and that twins are picked together.
 - All that's drawn and written. The page's tests open it with a GPU, and look in the picture for the land, buildings, roads, cold rooms, trucks, crates, heat, night, blanket and ring. That GPU is drawn in software, and the page hasn't been seen on a real one.
+
+## Limits
+
+- A slip keeps its mark once it or a later change has made a difference, even within seconds.
+- A change or an undo in an older tab replaces the work that a newer tab kept.
+- With forced colors, the twins' stripes, the blanket's key and the books' chart are blank.
+- On a phone that's held sideways, messages may cover part of the map until they go.
 
 ## What the brief left open
 
@@ -97,6 +108,10 @@ These are **only tested**.
 - Undo doesn't turn back the clock. An hour that a crate spent in or out of a cold room stays spent, and a truck finishes its trip on a route that's undone.
 - Holding Ctrl+Z undoes just one change, since there's no redo. Dragging the map counts as a drag.
 - An undo is always kept, so its tab counts as the one that was changed last.
+- The paving in front of a building counts as its yard. In a yard or on a name, only a click right on an ice house takes that back, and elsewhere one within 16 km of its middle does.
+- If the browser's menu opens during a drag, or takes the button's release, the drag is given up: a line is dropped, and heat that was swept stays. A mouse with no button down is ignored while a finger is on the map.
+- Where the twins' words wrap, their bars get thinner.
+- The needle rests while the blanket is pointed at, until it's 80 rows behind. Then a pointer's trace ends, and the keyboard's cross traces each row that passes under it, until an arrow holds the needle again.
 - From 940 to 1,040 pixels wide, the tools drop their icons to make room for Undo.
 - A finger's heat waits until it lifts, moves or stays for 0.4 s, so that a pinch only zooms.
 

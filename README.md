@@ -76,7 +76,7 @@ These are **only tested**.
 - More heat never wipes out earlier heat. Beyond 120 gusts the most alike are merged, which can shift the edge of a thickly scribbled patch.
 - A reload gives back just your routes and cold rooms, with the same shapes and hours, after an undo too. The tests also try two tabs, changes that look just alike, a browser that keeps nothing, and kept work that can't be used.
 - A cold room on a place's name, building or crates chills that place. The tests aim at the corners of each, as it's drawn, and at the names in four windows, two of them zoomed.
-- All that's said of the twins is whole, and the map doesn't move as it changes. That's measured at ten widths from 320 up.
+- All that's said of the twins is whole, and the map doesn't move as it changes. Both are measured at widths from 320 to 1,280.
 - A mouse with no button down doesn't move the map, sweep heat, draw a route or stop Undo's keys. A test can't open the browser's menu, so it sends the events that the page would get.
 - A depot's table shows all six shops without moving the map, no note covers a building, nothing on the map hides the ringed hour, and neither the books' line nor Undo takes room from the map. These are measured in a phone's window and a laptop's. On a phone, a traced hour's note is whole and the books don't scroll sideways.
 - The tools, Undo and the books, by mouse, by finger and by keyboard, and when Undo's keys do nothing.

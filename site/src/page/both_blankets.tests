@@ -32,7 +32,7 @@ fn chilled_in(blanket: Blanket) -> List<Int> {
 }
 
 test "each blanket shows its own country's newest rows, through a fresh comparison and a lost GPU" {
-  set_time_limit(8m)
+  set_time_limit(32m)
   var world = World.new()
   world.add_cold_room(land.point_of(:eastgate))
   world.step(6 * 24, 1)

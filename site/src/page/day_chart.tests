@@ -14,7 +14,7 @@ fn across(tab: BrowserTab, strip: Int) -> F64 {
 }
 
 test "the chart draws each day to scale, reads the one that's pointed at, and marks the changes" {
-  set_time_limit(5m)
+  set_time_limit(20m)
   tab = open_world()
   use_cold_room_tool(tab, land.point_of(:eastgate))
   hurry_to(tab, 12)

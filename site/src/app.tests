@@ -7,6 +7,7 @@ import ./page/helpers {
 }
 import ./picture/vehicles
 import ./world { World }
+import ./world_helpers { road_of }
 
 with test_tabs
 
@@ -71,11 +72,11 @@ test "each crate in a yard shows its stripes, and berries that are bright or dul
 
 test "a cold room lies on frost, and a road's stitches show where the ice runs out" {
   set_time_limit(5m)
-  (tab, world) = (open_world(), World.new())
+  tab = open_world()
   expect band_of(map_color(tab, land.point_of(:millford) + vec2(-40, -13))) == :chilled
   expect difference(map_color(tab, land.point_of(:millford) + vec2(27, -12)), 0xc4e6f7) < 40
 
-  road = world.trade.routes.first_where(route => route.from == :highcane) else panic("it's open")
+  road = road_of(:highcane)
   expect band_of(map_color(tab, road.point_after(3.49))) == :cool
   expect band_of(map_color(tab, road.point_after(6.16))) == :hot
 }
@@ -160,11 +161,11 @@ test "a heat wave comes by itself, and dyes the ground that it's over" {
 
 test "the first drag sweeps a heat wave, and the roads under it are forecast to scorch" {
   set_time_limit(5m)
-  (tab, world) = (open_world(), World.new())
+  tab = open_world()
   drag_through(tab, [vec2(560, 450), vec2(760, 440)])
   (under, away) = (map_color(tab, vec2(700, 450)), map_color(tab, vec2(700, 150)))
   expect under.r > under.g + 50 and away.r < away.g + 15
-  expect band_of(map_color(tab, world.trade.routes[2].point_after(3.49))) == :scorching
+  expect band_of(map_color(tab, road_of(:redrow).point_after(3.49))) == :scorching
 }
 
 test "a route is drawn to the stranded shop, and unpicked again" {

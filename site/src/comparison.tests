@@ -6,10 +6,7 @@ import ./country/trade { News }
 import ./rules/places { Place }
 import ./works { Works }
 import ./world { World }
-
-fn run_to(edit world: World, day: Int) {
-  while world.trade.stock.hour < (day - 1) * 24 + 9 { world.step(1, 1) }
-}
+import ./world_helpers { reloaded, run_to }
 
 // Picked, unpicked, sold, life left, turned away and spoiled.
 fn listed(figures: Figures) -> List<Int> {
@@ -30,10 +27,6 @@ fn with_eastgate_chilled(day: Int) -> World {
   world.add_cold_room(land.point_of(:eastgate)) catch _ { panic("there's room for it") }
   run_to(edit world, day)
   world
-}
-
-fn reloaded(world: World) -> World {
-  works.brought_back(Works.of(world).written(), World.new()) else panic("the tools made all of it")
 }
 
 test "left alone, both countries have the same books" {

@@ -5,14 +5,7 @@ import ./picture/felt { Pose, Sketch }
 import ./picture/marks
 import ./picture/stacking
 import ./rules/crate { Crate }
-
-fn use(edit world: World, tool: Tool, path: [Vec2]) {
-  var hand = Hand.new()
-  hand.take_up(tool)
-  hand.press(edit world, path[0], [])
-  for point in path[1..] { hand.move(edit world, point) }
-  hand.lift(edit world)
-}
+import ./world_helpers { bounds, road_of, use }
 
 fn air(world: World, at: Vec2) -> Int { world.trade.climate.air(at, world.trade.stock.hour) }
 
@@ -171,16 +164,6 @@ test "however close its neighbor, either tool takes just the cold room whose ice
   expect tried > 400
 }
 
-// The top left and bottom right corners of a drawing.
-fn bounds(sketch: Sketch) -> (Vec2, Vec2) {
-  var low = sketch.pieces[0].center, high = low
-  for piece in sketch.pieces {
-    (low, high) = (low.min(piece.center - piece.half), high.max(piece.center + piece.half))
-  }
-
-  (low, high)
-}
-
 // The middle and the corners of a place's building, of its paving, and of each crate in a full
 // yard.
 fn spots_on(place: Place, crate: Crate) -> List<Vec2> {
@@ -289,7 +272,7 @@ test "a name wins over another place's yard, and an ice house wins over a name" 
 
 test "unpicking takes a cold room first, and then the road under it" {
   var world = World.new()
-  middle = world.trade.routes[2].point_after(3.5)
+  middle = road_of(:redrow).point_after(3.5)
   use(edit world, :cold_room, [middle])
   use(edit world, :unpick, [middle])
   expect not world.trade.climate.is_chilled(middle) and world.trade.is_connected(:redrow)

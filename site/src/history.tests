@@ -1,12 +1,8 @@
 import shading { vec2 }
 import ./country/land
 import ./country/routes { Route }
-import ./works { Works }
 import ./world { World }
-
-fn reloaded(world: World) -> World {
-  works.brought_back(Works.of(world).written(), World.new()) else panic("the tools made all of it")
-}
+import ./world_helpers { reloaded, run_to }
 
 // Builds a cold room here, or takes back one that's there, as the tool does.
 fn click(edit world: World, at: Vec2) {
@@ -66,10 +62,6 @@ test "kept work can't be undone, and a change to it goes back to the kept work" 
   expect back.undo() is none
   back.close_route(:crossways, :larkhaven)
   expect back.undo() is not none and back.trade.layout() == world.trade.layout()
-}
-
-fn run_to(edit world: World, day: Int) {
-  while world.trade.stock.hour < (day - 1) * 24 + 9 { world.step(1, 1) }
 }
 
 test "a slip that's undone at once leaves no trace, and a day with another change stays marked" {

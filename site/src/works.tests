@@ -1,10 +1,7 @@
 import shading { vec2 }
 import ./country/land
-import ./hand { Hand, Tool }
-
-fn reloaded(world: World) -> World {
-  brought_back(Works.of(world).written(), World.new()) else panic("the tools made all of it")
-}
+import ./hand { Tool }
+import ./world_helpers { reloaded }
 
 // A drag from one place to another, by way of these points. Without a start, it's a click at the
 // first.
@@ -12,12 +9,9 @@ data Use { tool: Tool, start: Place?, bends: List<(u16, u16)>, end: Place }
 
 fn Use.apply(self, edit world: World) {
   bends = @bends.map(((x, y)) => vec2(F32(x % 7000) / 7, F32(y % 4340) / 7))
-  var path = bends[..min(bends.size, 2)] + [land.point_of(@end)], hand = Hand.new()
+  var path = bends[..min(bends.size, 2)] + [land.point_of(@end)]
   if @start is some(place) { path.insert(0, land.point_of(place)) }
-  hand.take_up(@tool)
-  hand.press(edit world, path[0], [])
-  for point in path[1..] { hand.move(edit world, point) }
-  hand.lift(edit world)
+  world_helpers.use(edit world, @tool, path)
 }
 
 test "whatever the tools have done, just the same routes and cold rooms come back" (

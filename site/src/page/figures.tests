@@ -1,6 +1,6 @@
 import test_tabs { BrowserTab, css }
 import ../country/land
-import ../world { World }
+import ../world_helpers { road_of }
 import ./helpers { drag_undrawn, hurry_to, open_books, open_world, use_cold_room_tool }
 
 with test_tabs
@@ -54,7 +54,7 @@ test "with Larkhaven's route unpicked, its customers are turned away" {
   set_time_limit(5m)
   tab = open_world()
   tab.click("Unpick")
-  drag_undrawn(tab, [World.new().trade.routes[5].point_after(5)])
+  drag_undrawn(tab, [road_of(:larkhaven).point_after(5)])
   hurry_to(tab, 14)
   expect tab.texts(css(".score strong")) == ["31 fewer sold, 6 more spoiled"]
   open_books(tab)

@@ -1,9 +1,10 @@
 import test_tabs { BoundingBox, BrowserTab, css, wait }
+import ../picture/beads
 import ../picture/buildings
 import ../picture/felt { Sketch }
 import ../world { World }
+import ../world_helpers { bounds }
 import ./helpers { blanket_canvas, drag_undrawn, map_canvas, on_canvas, open_world, point_at }
-import ../picture/beads
 
 with test_tabs
 
@@ -21,13 +22,9 @@ fn over_map(tab: BrowserTab, target: Str) -> List<BoundingBox> {
 
 // The box round all the felt that a building is made of.
 fn drawn_building(tab: BrowserTab, place: Place) -> BoundingBox {
-  var sketch = Sketch {}, top_left = land.point_of(place), bottom_right = land.point_of(place)
+  var sketch = Sketch {}
   buildings.add_building(edit sketch, place)
-  for piece in sketch.pieces {
-    top_left = top_left.min(piece.center - piece.half)
-    bottom_right = bottom_right.max(piece.center + piece.half)
-  }
-
+  (top_left, bottom_right) = bounds(sketch)
   box_of(tab, top_left, bottom_right)
 }
 

@@ -3,7 +3,7 @@ import test_tabs { BrowserTab, css, wait }
 import ../country/land
 import ../hand { Tool }
 import ../picture/stacking
-import ../world { World }
+import ../world_helpers { road_of }
 import ./helpers { difference, drag_through, draw_a_frame, map_color, on_canvas, open_world }
 import ./tools
 
@@ -73,10 +73,10 @@ test "two fingers leave no heat wave behind, though a tap does" {
 
 test "a pinch changes nothing, with any tool, on a field, a road, a cold room or a crate" {
   set_time_limit(12m)
-  (tab, world) = (open_world(), World.new())
+  tab = open_world()
   spots = [
     vec2(775, 370),
-    world.trade.routes[2].point_after(3.49),
+    road_of(:redrow).point_after(3.49),
     land.point_of(:millford) + vec2(27, -12),
     stacking.in_yard(:eastgate, 5),
   ]

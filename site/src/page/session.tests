@@ -3,6 +3,7 @@ import test_tabs { BrowserTab, css, wait }
 import ../country/land
 import ../rules/places { Place }
 import ../works { Drawing }
+import ../world_helpers { road_of }
 import ./helpers {
   difference, drag_undrawn, draw_a_frame, has_spare_rooms, map_color, open_world, play, point_at,
   reload,
@@ -38,7 +39,7 @@ test "a reload gives back the routes and cold rooms, on the opening morning and 
   hours = tab.texts(css(".note", showing: "hours"))[0].replace("hours", "h")
   tab.pointer_up()
   tab.click("Unpick")
-  drag_undrawn(tab, [World.new().trade.routes[5].point_after(5)])
+  drag_undrawn(tab, [road_of(:larkhaven).point_after(5)])
   build_at(tab, land.point_of(:millford))
   build_at(tab, land.point_of(:eastgate))
   tab.click("Heat wave")
@@ -144,14 +145,14 @@ test "redrawing a route along the same line makes its tab the one that was chang
 // change.
 test "a tab's work is kept after every change, however alike, and after nothing else" {
   set_time_limit(8m)
-  (tab, opening) = (open_world(), World.new())
+  tab = open_world()
   (eastgate, far_point) = (land.point_of(:eastgate), land.point_of(:far_point))
   uses: List<(Text, List<Vec2>, List<Bool>)> = [
     ("Heat wave", [eastgate, far_point], [false, false]),
     ("Follow", [eastgate], [false, false]),
     ("Cold room", [eastgate], [true, true]),
     ("Cold room", [vec2(980, 330)], [false, false]),
-    ("Unpick", [opening.trade.routes[5].point_after(5)], [true, false]),
+    ("Unpick", [road_of(:larkhaven).point_after(5)], [true, false]),
     ("Route", [far_point, land.point_of(:oxbow)], [false, false]),
     ("Route", [eastgate, far_point], List.filled(23, true)),
   ]

@@ -3,6 +3,7 @@ import test_tabs { BrowserTab, TestColor, css, wait }
 import ../country/land
 import ../works { Works }
 import ../world { World }
+import ../world_helpers { road_of }
 import ./helpers {
   Means, choose, drag_undrawn, draw_a_frame, has_spare_rooms, hurry_to, map_canvas, map_color,
   open_books, open_world, reload, use_cold_room_tool,
@@ -12,11 +13,9 @@ with test_tabs
 
 const eastgate = land.point_of(:eastgate)
 
-fn larkhaven_road(hours: F32) -> Vec2 { World.new().trade.routes[5].point_after(hours) }
-
 fn unpick_larkhaven(tab: BrowserTab) {
   tab.click("Unpick")
-  drag_undrawn(tab, [larkhaven_road(5)])
+  drag_undrawn(tab, [road_of(:larkhaven).point_after(5)])
   expect unconnected(tab) == 2
 }
 
@@ -47,7 +46,7 @@ test "an unpicked route comes back as it was, and leaves no mark, by mouse, fing
   set_time_limit(20m)
   means = each(Means.all)
   tab = if means == :finger { open_world(width: 390, height: 800) } else { open_world() }
-  road = [larkhaven_road(2), larkhaven_road(4), larkhaven_road(7)]
+  road = [2, 4, 7].map(hours => road_of(:larkhaven).point_after(F32(hours)))
   colors = colors_at(tab, road)
   choose(tab, "Unpick", means)
   if means == :finger {

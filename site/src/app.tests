@@ -2,8 +2,8 @@ import shading { Vec2, vec2 }
 import test_tabs { css, open_tab, wait }
 import ./country/land
 import ./page/helpers {
-  band_of, blanket_canvas, difference, drag_through, draw_a_frame, point_at, map_canvas, map_color,
-  on_canvas, open_world, play,
+  band_of, blanket_canvas, difference, drag_through, draw_a_frame, has_ice_house, is_frosted,
+  map_canvas, map_color, on_canvas, open_world, play, point_at,
 }
 import ./picture/vehicles
 import ./world { World }
@@ -73,8 +73,8 @@ test "each crate in a yard shows its stripes, and berries that are bright or dul
 test "a cold room lies on frost, and a road's stitches show where the ice runs out" {
   set_time_limit(5m)
   tab = open_world()
-  expect band_of(map_color(tab, land.point_of(:millford) + vec2(-40, -13))) == :chilled
-  expect difference(map_color(tab, land.point_of(:millford) + vec2(27, -12)), 0xc4e6f7) < 40
+  expect has_ice_house(tab, :millford)
+  expect is_frosted(tab, land.point_of(:millford) + vec2(27, -12))
 
   road = road_of(:highcane)
   expect band_of(map_color(tab, road.point_after(3.49))) == :cool
@@ -198,7 +198,7 @@ test "a cold room is built where it's clicked, and a tool that can't work says w
   tab.click("Cold room")
   expect tab.has_text(css(".hint"), "You have 5 left.")
   drag_through(tab, [vec2(770, 340)])
-  expect difference(map_color(tab, vec2(790, 355)), 0xc4e6f7) < 40
+  expect is_frosted(tab, vec2(790, 355))
   expect tab.has_text(css(".hint"), "You have 4 left.")
 
   drag_through(tab, [vec2(980, 330)])
@@ -218,7 +218,7 @@ test "the world is kept, and drawn again, after the browser takes its GPU away" 
   expect tab.is_visible("This page needs a browser that has WebGPU.")
   wait(4s)
   draw_a_frame(tab)
-  expect difference(map_color(tab, vec2(790, 355)), 0xc4e6f7) < 40
+  expect is_frosted(tab, vec2(790, 355))
   expect difference(helpers.blanket_color(tab, 8, 5), 0xf8f0dc) < 70
 }
 

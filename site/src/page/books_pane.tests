@@ -93,7 +93,8 @@ test "the books open, keep time, compare and close by mouse, finger or keyboard"
   expect tab.count(css(".books")) == 0
 }
 
-// These are the sizes that the map had before there were books.
+// Each window is listed with the least that the map may measure in it. The line has to find its
+// room elsewhere.
 test "the line is beside the map or under it, and the map is no smaller for it" {
   set_time_limit(5m)
   tab = open_world()

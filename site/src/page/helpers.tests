@@ -1,11 +1,19 @@
 import json
-import shading { Vec2 }
+import shading { Vec2, vec2 }
 import test_tabs { BoundingBox, BrowserTab, TestColor, css, open_blank_tab, wait }
 import ../country/land
 import ../picture/yarn
 import ../rules/bands { Band }
 import ../rules/places { Place }
 import ../works { Works }
+
+// This is spelled out again, since work that was kept under it has to go on coming back.
+const storage_key = "berries-works"
+
+const frost: u32 = 0xc4e6f7
+
+// Where the keyboard's cross starts on the map.
+pub const cross_start = vec2(500, 310)
 
 pub fn map_canvas() -> Text { css(".map canvas") }
 
@@ -83,6 +91,14 @@ pub fn has_spare_rooms(tab: BrowserTab, count: Int) -> Bool {
   tab.has_text(css(".hint"), "You have {count} left.")
 }
 
+pub fn has_ice_house(tab: BrowserTab, place: Place) -> Bool {
+  draw_a_frame(tab)
+  band_of(map_color(tab, land.point_of(place) + vec2(-40, -13))) == :chilled
+}
+
+// Whether a cold room's frost lies on this point, in the last frame that was drawn.
+pub fn is_frosted(tab: BrowserTab, at: Vec2) -> Bool { difference(map_color(tab, at), frost) < 40 }
+
 pub fn open_books(tab: BrowserTab) { tab.click(css(".score")) }
 
 // The band whose yarn has this color, allowing for the fuzz and shading of the cloth.
@@ -112,6 +128,28 @@ pub fn drag_undrawn(tab: BrowserTab, path: [Vec2]) {
   tab.pointer_down()
   for point in path[1..] { point_at(tab, point) }
   tab.pointer_up()
+}
+
+// Presses the arrows that take the cross from one point to another, to the nearest 10 km.
+pub fn steer(tab: BrowserTab, from: Vec2, to: Vec2) {
+  for (less, more, kilometers) in [
+    ("left", "right", to.x - from.x),
+    ("up", "down", to.y - from.y),
+  ] {
+    (arrow, steps) =
+      (if kilometers < 0 { less } else { more }, (kilometers.abs() / 10).round().to_int_clamped())
+    for _ in 0..steps / 5 { tab.press("shift+{arrow}") }
+    for _ in 0..steps % 5 { tab.press(arrow) }
+  }
+}
+
+// Presses Enter at each end of this path, and leaves the cross where it starts.
+pub fn use_by_keys(tab: BrowserTab, path: [Vec2]) {
+  steer(tab, cross_start, path[0])
+  tab.press("enter")
+  for k in 1..path.size { steer(tab, path[k - 1], path[k]) }
+  if path.size > 1 { tab.press("enter") }
+  steer(tab, path[path.size - 1], cross_start)
 }
 
 pub fn blanket_canvas() -> Text { css(".knitting canvas") }
@@ -174,8 +212,14 @@ pub fn click_map(tab: BrowserTab, pixel: (F64, F64), is_finger: Bool = false) {
   }
 }
 
+// The work that the browser has kept, as it's written there.
+pub fn kept_work(tab: BrowserTab) -> Text? { tab.stored(:local, storage_key) }
+
+// Puts this in its place, as another tab might.
+pub fn replace_kept_work(tab: BrowserTab, written: Str) { tab.store(:local, storage_key, written) }
+
 // The cold rooms that the browser has kept.
 pub fn kept_rooms(tab: BrowserTab) -> List<Vec2> {
-  written = tab.stored(:local, "berries-works") else panic("nothing has been kept")
+  written = kept_work(tab) else panic("nothing has been kept")
   (json.try_decode<Works>(written) else panic("it can't be read")).cold_rooms
 }

@@ -1,35 +1,13 @@
-import shading { Vec2, vec2 }
-import test_tabs { BrowserTab, css }
+import shading { vec2 }
+import test_tabs { css }
 import ../country/land
 import ../hand { Tool }
 import ../world { World }
-import ./helpers { draw_a_frame, map_canvas, map_color, open_world }
+import ./helpers {
+  cross_start, draw_a_frame, map_canvas, map_color, open_world, steer, use_by_keys,
+}
 
 with test_tabs
-
-// Where the cross starts.
-const middle = vec2(500, 310)
-
-// Presses the arrows that take the cross from one point to another, to the nearest 10 km.
-fn steer(tab: BrowserTab, from: Vec2, to: Vec2) {
-  for (less, more, kilometers) in [
-    ("left", "right", to.x - from.x),
-    ("up", "down", to.y - from.y),
-  ] {
-    (arrow, steps) =
-      (if kilometers < 0 { less } else { more }, (kilometers.abs() / 10).round().to_int_clamped())
-    for _ in 0..steps / 5 { tab.press("shift+{arrow}") }
-    for _ in 0..steps % 5 { tab.press(arrow) }
-  }
-}
-
-fn use(tab: BrowserTab, path: [Vec2]) {
-  steer(tab, middle, path[0])
-  tab.press("enter")
-  for k in 1..path.size { steer(tab, path[k - 1], path[k]) }
-  if path.size > 1 { tab.press("enter") }
-  steer(tab, path[path.size - 1], middle)
-}
 
 test "every tool works from the keyboard" {
   set_time_limit(5m)
@@ -39,26 +17,26 @@ test "every tool works from the keyboard" {
     tab.press("{k + 1}")
     match tool {
       :heat_wave => {
-        use(tab, [vec2(560, 450), vec2(760, 450)])
+        use_by_keys(tab, [vec2(560, 450), vec2(760, 450)])
         draw_a_frame(tab)
         (under, way_back) = (map_color(tab, vec2(700, 450)), map_color(tab, vec2(450, 370)))
         expect under.r > under.g + 50 and way_back.r < way_back.g
       }
       :route => {
         expect tab.is_visible("needs a route")
-        use(tab, [vec2(690, 350), vec2(900, 100)])
+        use_by_keys(tab, [vec2(690, 350), vec2(900, 100)])
         expect not tab.is_visible("needs a route")
       }
       :cold_room => {
-        use(tab, [vec2(690, 350)])
+        use_by_keys(tab, [vec2(690, 350)])
         expect tab.has_text(css(".hint"), "You have 4 left.")
       }
       :unpick => {
-        use(tab, [vec2(850, 350)])
+        use_by_keys(tab, [vec2(850, 350)])
         expect tab.is_visible("needs a route")
       }
       :follow => {
-        use(tab, [vec2(190, 500)])
+        use_by_keys(tab, [vec2(190, 500)])
         chosen = world.trade.stock.crates.first_where(
           crate => crate.whereabouts == :farm(:sunnybank)
         ) else panic("one is waiting")
@@ -74,13 +52,13 @@ test "Escape drops a line, and so does leaving the map" {
   tab.focus(map_canvas())
   tab.press("2")
   for way_out in ["escape", "tab"] {
-    steer(tab, middle, vec2(690, 350))
+    steer(tab, cross_start, vec2(690, 350))
     tab.press("enter")
     steer(tab, vec2(690, 350), vec2(900, 100))
     expect tab.count(css(".note", text: "18 hours")) == 1
     tab.press(way_out)
     expect tab.count(css(".note", text: "18 hours")) == 0 and tab.is_visible("needs a route")
-    steer(tab, vec2(900, 100), middle)
+    steer(tab, vec2(900, 100), cross_start)
   }
 }
 
@@ -91,6 +69,6 @@ test "a zoomed map moves to keep the cross in view" {
   (map, name) = (tab.bounding_box(map_canvas()), css(".name", text: "Saltmarsh"))
   expect not tab.bounding_box(name).overlaps(map)
   tab.focus(map_canvas())
-  steer(tab, middle, land.point_of(:saltmarsh))
+  steer(tab, cross_start, land.point_of(:saltmarsh))
   expect tab.bounding_box(name).overlaps(map) and tab.bounding_box(css(".map .cross")).overlaps(map)
 }

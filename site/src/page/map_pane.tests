@@ -4,7 +4,9 @@ import ../country/land
 import ../hand { Tool }
 import ../picture/stacking
 import ../world_helpers { road_of }
-import ./helpers { difference, drag_through, draw_a_frame, map_color, on_canvas, open_world }
+import ./helpers {
+  drag_through, draw_a_frame, is_frosted, kept_work, map_color, on_canvas, open_world,
+}
 import ./tools
 
 with test_tabs
@@ -41,7 +43,7 @@ test "two fingers zoom the map, and leave no cold room behind" {
 
   // What was between the fingers is still there, so a cold room lands where it's clicked.
   drag_through(tab, [vec2(770, 340)])
-  expect difference(map_color(tab, vec2(800, 370)), 0xc4e6f7) < 40
+  expect is_frosted(tab, vec2(800, 370))
 }
 
 // Spreads two fingers, with the first a moment ahead of the second, and then zooms out again.
@@ -186,7 +188,7 @@ test "a mouse that passes over the map takes no part in a finger's drag" {
     }
 
     tab.finger_up()
-    kept.push(tab.stored(:local, "berries-works"))
+    kept.push(kept_work(tab))
     expect not tab.is_visible("needs a route")
     tab.click("Undo")
   }

@@ -1,29 +1,17 @@
 import shading { vec2 }
-import test_tabs { BrowserTab, css, wait }
+import test_tabs { css, wait }
 import ../country/land
-import ../rules/places { Place }
 import ../works { Drawing }
 import ../world_helpers { road_of }
 import ./helpers {
-  difference, drag_undrawn, draw_a_frame, has_spare_rooms, map_color, open_world, play, point_at,
-  reload,
+  difference, drag_undrawn, has_ice_house, has_spare_rooms, is_frosted, kept_work, map_color,
+  open_world, play, point_at, reload, replace_kept_work, use_by_keys, use_cold_room_tool,
 }
 
 with test_tabs
 
 const opening_counts = "238 picked = 60 on the way + 154 sold + 24 spoiled"
 const kept_notice = "Your routes and cold rooms were kept."
-
-fn build_at(tab: BrowserTab, at: Vec2) {
-  tab.click("Cold room")
-  drag_undrawn(tab, [at])
-}
-
-fn has_ice_house(tab: BrowserTab, place: Place) -> Bool {
-  helpers.band_of(map_color(tab, land.point_of(place) + vec2(-40, -13))) == :chilled
-}
-
-fn is_frosted(tab: BrowserTab, at: Vec2) -> Bool { difference(map_color(tab, at), 0xc4e6f7) < 40 }
 
 test "a reload gives back the routes and cold rooms, on the opening morning and with no heat" {
   set_time_limit(5m)
@@ -40,8 +28,8 @@ test "a reload gives back the routes and cold rooms, on the opening morning and 
   tab.pointer_up()
   tab.click("Unpick")
   drag_undrawn(tab, [road_of(:larkhaven).point_after(5)])
-  build_at(tab, land.point_of(:millford))
-  build_at(tab, land.point_of(:eastgate))
+  use_cold_room_tool(tab, land.point_of(:millford))
+  use_cold_room_tool(tab, land.point_of(:eastgate))
   tab.click("Heat wave")
   drag_undrawn(tab, [field - vec2(70, 0), field + vec2(70, 0)])
   tab.click("Hurry")
@@ -77,7 +65,7 @@ test "if what's kept is nonsense, or would be refused, it's a first visit and th
       cold_rooms: [],
     }.written(),
   ] {
-    tab.store(:local, storage_key, written)
+    replace_kept_work(tab, written)
     reload(tab)
     expect tab.is_visible("Your work couldn't be brought back, so this is a fresh start.")
     expect tab.texts(css(".masthead, .map, .status-line, .desk, .blanket")) == first_visit
@@ -89,14 +77,14 @@ test "if the browser won't keep anything, play goes on, and the page says so onc
   set_time_limit(5m)
   tab = open_world()
   tab.set_storage_full(true)
-  for x in [600, 770] { build_at(tab, vec2(F32(x), 340)) }
+  for x in [600, 770] { use_cold_room_tool(tab, vec2(F32(x), 340)) }
   expect tab.screen().split_text("This browser won't keep your changes").list().size == 2
   play(tab, 1.4)
   expect has_spare_rooms(tab, 3) and tab.texts(css("time")) == ["Day 8, 10:00"]
 
   // Once there's room, the next change keeps them all.
   tab.set_storage_full(false)
-  build_at(tab, vec2(500, 340))
+  use_cold_room_tool(tab, vec2(500, 340))
   reload(tab)
   expect has_spare_rooms(tab, 2)
 }
@@ -104,13 +92,13 @@ test "if the browser won't keep anything, play goes on, and the page says so onc
 test "two tabs leave each other alone, and the one that was changed last is kept" {
   set_time_limit(5m)
   (one, other) = (open_world(), open_world())
-  build_at(one, vec2(600, 340))
-  build_at(other, vec2(500, 340))
-  build_at(one, vec2(770, 340))
+  use_cold_room_tool(one, vec2(600, 340))
+  use_cold_room_tool(other, vec2(500, 340))
+  use_cold_room_tool(one, vec2(770, 340))
   expect has_spare_rooms(one, 3) and has_spare_rooms(other, 4)
 
   // None of these is a change: a refusal, heat, time passing, and a reload.
-  build_at(other, vec2(980, 330))
+  use_cold_room_tool(other, vec2(980, 330))
   other.click("Heat wave")
   drag_undrawn(other, [vec2(400, 300), vec2(500, 300)])
   play(other, 1.4)
@@ -118,24 +106,16 @@ test "two tabs leave each other alone, and the one that was changed last is kept
   expect has_spare_rooms(other, 3) and is_frosted(other, vec2(790, 355))
 }
 
-// The same keys always draw the same line, from Eastgate to Far Point.
-fn draw_by_keys(tab: BrowserTab) {
-  tab.focus(helpers.map_canvas())
-  tab.press("2")
-  for (key, times) in [
-    ("shift+left", 20), ("shift+up", 13), ("shift+right", 14), ("shift+down", 7), ("enter", 1),
-    ("shift+right", 4), ("shift+up", 5), ("enter", 1),
-  ] {
-    for _ in 0..times { tab.press(key) }
-  }
-}
-
+// The same keys always draw the same line.
 test "redrawing a route along the same line makes its tab the one that was changed last" {
   set_time_limit(8m)
   (one, other) = (open_world(), open_world())
-  draw_by_keys(one)
-  build_at(other, land.point_of(:eastgate))
-  draw_by_keys(one)
+  line = [vec2(700, 350), vec2(900, 100)]
+  one.focus(helpers.map_canvas())
+  one.press("2")
+  use_by_keys(one, line)
+  use_cold_room_tool(other, land.point_of(:eastgate))
+  use_by_keys(one, line)
   reload(one)
   expect not one.is_visible("needs a route")
   expect not has_ice_house(one, :eastgate) and has_spare_rooms(one, 5)
@@ -159,9 +139,9 @@ test "a tab's work is kept after every change, however alike, and after nothing 
   for (tool, path, are_changes) in uses {
     tab.click(tool)
     for k, is_change in are_changes {
-      tab.store(:local, storage_key, "another tab's work")
+      replace_kept_work(tab, "another tab's work")
       drag_undrawn(tab, path)
-      is_kept = tab.stored(:local, storage_key) != "another tab's work"
+      is_kept = kept_work(tab) != "another tab's work"
       expect (tool, k, is_kept) == (tool, k, is_change)
     }
   }

@@ -2,7 +2,8 @@ import shading { vec2 }
 import test_tabs { BrowserTab }
 import ../country/land
 import ./helpers {
-  Means, blanket_color, choose, drag_undrawn, draw_a_frame, map_color, open_world, play, reload,
+  Means, blanket_color, choose, drag_undrawn, draw_a_frame, kept_work, map_color, open_world, play,
+  reload,
 }
 
 with test_tabs
@@ -33,12 +34,12 @@ test "starting over asks first, and then gives a first visit, by mouse, finger o
   helpers.settle(tab)
   tab.click("Eastgate")
   tab.click("Zoom in")
-  (changed, kept) = (sights(tab), tab.stored(:local, "berries-works"))
+  (changed, kept) = (sights(tab), kept_work(tab))
   expect changed.1 and not first_visit.1
 
   choose(tab, "Start over", means)
   choose(tab, "Keep them", means)
-  expect sights(tab) == changed and kept is not none and tab.stored(:local, "berries-works") == kept
+  expect sights(tab) == changed and kept is not none and kept_work(tab) == kept
 
   choose(tab, "Start over", means)
   choose(tab, "Forget them", means)

@@ -5,8 +5,8 @@ import ../rules/places { Place }
 import ../works { Works }
 import ../world { World }
 import ./helpers {
-  click_map, has_spare_rooms, hurry_to, kept_rooms, map_canvas, on_canvas, on_name, open_world,
-  use_cold_room_tool,
+  click_map, has_spare_rooms, hurry_to, is_frosted, kept_rooms, map_canvas, on_canvas, on_name,
+  open_world, replace_kept_work, use_cold_room_tool,
 }
 
 with test_tabs
@@ -53,9 +53,9 @@ test "a room on a road stands where it's put, and one that was kept in a yard co
   expect tab.is_visible("Undid building a cold room.")
 
   earlier = Works { ..opening, cold_rooms: opening.cold_rooms + [vec2(690, 405)] }
-  tab.store(:local, "berries-works", earlier.written())
+  replace_kept_work(tab, earlier.written())
   helpers.reload(tab)
-  expect helpers.difference(helpers.map_color(tab, vec2(675, 432)), 0xc4e6f7) < 40
+  expect is_frosted(tab, vec2(675, 432))
   use_cold_room_tool(tab, land.point_of(:oxbow))
   expect kept_rooms(tab) == earlier.cold_rooms + [land.point_of(:oxbow)]
   use_cold_room_tool(tab, vec2(690, 387))  // This is the middle of its ice house.

@@ -5,8 +5,8 @@ import ../works { Works }
 import ../world { World }
 import ../world_helpers { road_of }
 import ./helpers {
-  Means, choose, drag_undrawn, draw_a_frame, has_spare_rooms, hurry_to, map_canvas, map_color,
-  open_books, open_world, reload, use_cold_room_tool,
+  Means, choose, drag_undrawn, draw_a_frame, has_ice_house, has_spare_rooms, hurry_to, kept_work,
+  map_canvas, map_color, open_books, open_world, reload, use_cold_room_tool,
 }
 
 with test_tabs
@@ -22,11 +22,6 @@ fn unpick_larkhaven(tab: BrowserTab) {
 // Far Point is one of these to begin with.
 fn unconnected(tab: BrowserTab) -> Int { tab.count(css(".note", text: "needs a route")) }
 
-fn has_ice_house(tab: BrowserTab, at: Vec2) -> Bool {
-  draw_a_frame(tab)
-  helpers.band_of(map_color(tab, at + vec2(-40, -13))) == :chilled
-}
-
 // The pointer is taken off the map first, so that the tool marks nothing.
 fn colors_at(tab: BrowserTab, points: [Vec2]) -> List<TestColor> {
   tab.hover(css("h1"))
@@ -40,8 +35,6 @@ fn marked_days(tab: BrowserTab) -> List<Text> {
   tab.texts(css(".marked .date"))
 }
 
-fn kept(tab: BrowserTab) -> Text? { tab.stored(:local, "berries-works") }
-
 test "an unpicked route comes back as it was, and leaves no mark, by mouse, finger or keyboard" {
   set_time_limit(20m)
   means = each(Means.all)
@@ -49,14 +42,7 @@ test "an unpicked route comes back as it was, and leaves no mark, by mouse, fing
   road = [2, 4, 7].map(hours => road_of(:larkhaven).point_after(F32(hours)))
   colors = colors_at(tab, road)
   choose(tab, "Unpick", means)
-  if means == :finger {
-    (x, y) = helpers.on_canvas(tab, road[1])
-    tab.finger_down(map_canvas(), x, y)
-    tab.finger_up()
-  } else {
-    drag_undrawn(tab, [road[1]])
-  }
-
+  helpers.click_map(tab, helpers.on_canvas(tab, road[1]), is_finger: means == :finger)
   expect unconnected(tab) == 2 and colors_at(tab, road) != colors
   choose(tab, "Undo", means)
   expect tab.is_visible("Undid unpicking the route from Crossways to Larkhaven.")
@@ -73,19 +59,19 @@ test "an unpicked route comes back as it was, and leaves no mark, by mouse, fing
 
 test "one undo brings back a cold room, and the next the route that was redrawn" {
   set_time_limit(8m)
-  (tab, highcane) = (open_world(), land.point_of(:highcane))
+  tab = open_world()
   tab.click("Route")
   drag_undrawn(tab, [land.point_of(:crossways), vec2(500, 380), land.point_of(:millford)])
-  redrawn = kept(tab)
-  use_cold_room_tool(tab, highcane)
-  expect has_spare_rooms(tab, 6) and not has_ice_house(tab, highcane)
+  redrawn = kept_work(tab)
+  use_cold_room_tool(tab, land.point_of(:highcane))
+  expect has_spare_rooms(tab, 6) and not has_ice_house(tab, :highcane)
 
   tab.click("Undo")
   expect tab.is_visible("Undid taking back the cold room at Highcane.")
-  expect has_spare_rooms(tab, 5) and has_ice_house(tab, highcane) and kept(tab) == redrawn
+  expect has_spare_rooms(tab, 5) and has_ice_house(tab, :highcane) and kept_work(tab) == redrawn
   tab.click("Undo")
   expect tab.is_visible("Undid redrawing the route from Crossways to Millford.")
-  expect kept(tab) == Works.of(World.new()).written() and kept(tab) != redrawn
+  expect kept_work(tab) == Works.of(World.new()).written() and kept_work(tab) != redrawn
   hurry_to(tab, 9)
   expect tab.texts(css(".trucks tbody tr:first-child td"))[..2] == ["Millford", "5 h"]
 }
@@ -104,7 +90,7 @@ test "an earlier change stays in the books, and after a reload, but can't then b
   }
 
   reload(tab)
-  expect has_ice_house(tab, eastgate) and unconnected(tab) == 1 and tab.is_disabled("Undo")
+  expect has_ice_house(tab, :eastgate) and unconnected(tab) == 1 and tab.is_disabled("Undo")
   tab.click("Route")
   drag_undrawn(tab, [eastgate, land.point_of(:far_point)])
   expect tab.is_enabled("Undo")
@@ -119,7 +105,7 @@ test "Undo goes back through twenty changes, and no further" {
   tab.click("Cold room")
   for _ in 0..21 { drag_undrawn(tab, [eastgate]) }
   for _ in 0..20 { tab.click("Undo") }
-  expect tab.is_disabled("Undo") and has_spare_rooms(tab, 4) and has_ice_house(tab, eastgate)
+  expect tab.is_disabled("Undo") and has_spare_rooms(tab, 4) and has_ice_house(tab, :eastgate)
   expect marked_days(tab) == ["8"]
 }
 
@@ -146,7 +132,8 @@ test "an undo is kept in place of another tab's work, even if it leaves the map 
   expect unconnected(one) == 0 and has_spare_rooms(one, 5)
 }
 
-// These are the sizes that the map had before there was Undo. A touch screen's top row is taller.
+// Each line has a window's width, and the least that the map may measure in it. A top row that
+// wrapped would come out of that. A touch screen's is taller, so it has heights of its own.
 test "the button takes no room from the map, and nothing scrolls sideways" {
   set_time_limit(5m)
   is_touch = each(false, true)
@@ -188,7 +175,7 @@ test "heat and refusals give Undo nothing to do" {
     expect tab.is_disabled("Undo")
   }
 
-  expect kept(tab) is none
+  expect kept_work(tab) is none
 }
 
 test "Ctrl+Z and ⌘Z undo once for each press, and the keys go on working once Undo is disabled" {
@@ -220,7 +207,7 @@ test "the keys do nothing while a dialog is open, and then take the room and lea
   use_cold_room_tool(tab, eastgate)
   tab.click("Heat wave")
   drag_undrawn(tab, [by_redrow - vec2(120, 0), by_redrow + vec2(70, 0)])
-  built = kept(tab)
+  built = kept_work(tab)
   for opener in [css(".score"), "How it works", "Start over"] {
     tab.click("Unpick")
     drag_undrawn(tab, [vec2(980, 330)])
@@ -231,14 +218,14 @@ test "the keys do nothing while a dialog is open, and then take the room and lea
     tab.press_in("Dismiss", "ctrl+z")
     tab.click("Dismiss")
     tab.press("ctrl+z")
-    expect (opener, kept(tab)) == (opener, built)
+    expect (opener, kept_work(tab)) == (opener, built)
     tab.press("escape")
   }
 
-  expect has_ice_house(tab, eastgate)
+  expect has_ice_house(tab, :eastgate)
   tab.press("ctrl+z")
   expect tab.is_visible("Undid building the cold room at Eastgate.")
-  expect not has_ice_house(tab, eastgate) and tab.is_disabled("Undo")
+  expect not has_ice_house(tab, :eastgate) and tab.is_disabled("Undo")
   heated = map_color(tab, by_redrow)
   expect heated.r - heated.g > calm.r - calm.g + 30
 }

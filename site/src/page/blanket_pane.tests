@@ -4,10 +4,14 @@ import test_tabs { BrowserTab, css, wait }
 import ../picture/beads
 import ../world { World }
 import ./helpers {
-  band_of, blanket_canvas, blanket_color, difference, on_blanket, open_world, play,
+  band_of, blanket_canvas, blanket_color, difference, hurry_to, on_blanket, open_world, play,
 }
 
 with test_tabs
+
+fn shown_crate(tab: BrowserTab) -> Text { tab.texts(css(".record b"))[0] }
+
+fn is_tracing(tab: BrowserTab) -> Bool { tab.count(css(".traced")) == 1 }
 
 // Looks at the first and the last stitch of each stage of a row, and at its fringe.
 fn check_row(tab: BrowserTab, world: World, row: Int) {
@@ -69,7 +73,7 @@ test "pointing at a stitch traces its crate over the map, and names that hour" {
   (x, y) = on_blanket(tab, 12, 5)
   tab.point_at(blanket_canvas(), x, y)
   helpers.draw_a_frame(tab)
-  expect tab.texts(css(".record b"))[0] == "Crate {crate.id + 1}"
+  expect shown_crate(tab) == "Crate {crate.id + 1}"
   expect tab.texts(css(".traced")) == ["{stripe.band.name}, {words.place(stripe.whereabouts)}"]
   expect band_of(helpers.map_color(tab, vec2(F32(stripe.x), F32(stripe.y)))) == stripe.band
   expect blanket_color(tab, 8, 5).r > blanket_color(tab, 8, 7).r + 50
@@ -79,11 +83,11 @@ test "pointing at a stitch traces its crate over the map, and names that hour" {
   wait(5500ms)
   tab.point_at(blanket_canvas(), x + 1.0, y)
   expect tab.texts(css("time")) == ["Day 8, 13:00"]
-  expect tab.texts(css(".record b"))[0] == "Crate {crate.id + 1}"
+  expect shown_crate(tab) == "Crate {crate.id + 1}"
 
   tab.hover("Pause")
-  expect tab.count(css(".traced")) == 0
-  expect tab.texts(css(".record b"))[0] == "Crate {world.following.id + 1}"
+  expect not is_tracing(tab)
+  expect shown_crate(tab) == "Crate {world.following.id + 1}"
 
   // A click keeps the row's crate on show.
   tab.click("Pause")
@@ -103,7 +107,7 @@ test "pointing at a stitch for a yard rings that hour's bead, and not the first 
   (x, y) = on_blanket(tab, 6, 1)
   tab.point_at(blanket_canvas(), x, y)
   helpers.draw_a_frame(tab)
-  expect tab.texts(css(".record b"))[0] == "Crate 137"
+  expect shown_crate(tab) == "Crate 137"
   expect tab.texts(css(".traced")) == ["chilled, at Highcane"]
 
   spots = beads.strung(world.blanket.rows[1].crate.stripes)
@@ -128,7 +132,7 @@ test "the arrows trace each stitch that the pointer can, and Enter follows its c
   for key in ["up", "left", "down", "down"] { tab.press(key) }
   row = world.blanket.rows[2]
   for stitch in row.stitches {
-    expect tab.texts(css(".record b"))[0] == "Crate {row.crate.id + 1}"
+    expect shown_crate(tab) == "Crate {row.crate.id + 1}"
     expect tab.texts(css(".traced"))
       == if stitch is :hour(hour) {
         ["{row.crate.stripes[hour].band.name}, {words.place(row.crate.stripes[hour].whereabouts)}"]
@@ -144,15 +148,20 @@ test "the arrows trace each stitch that the pointer can, and Enter follows its c
   (cross, blanket) = (tab.bounding_box(css(".knitting .cross")), tab.bounding_box(blanket_canvas()))
   expect (cross.y + cross.height / 2.0 - blanket.y - blanket.height).abs() < 10.0
   tab.press("tab")
-  expect tab.count(css(".traced")) == 0
-  expect tab.texts(css(".record b"))[0] == "Crate {row.crate.id + 1}"
+  expect not is_tracing(tab)
+  expect shown_crate(tab) == "Crate {row.crate.id + 1}"
+}
+
+fn put_cross_on_second_row(tab: BrowserTab) {
+  tab.focus(blanket_canvas())
+  for key in ["down", "right", "right", "right"] { tab.press(key) }
 }
 
 test "after the cross has rested for three days, it traces its row, and Enter follows that" {
   set_time_limit(8m)
   tab = open_world(width: 1280, height: 720)
-  tab.focus(blanket_canvas())
-  for key in ["down", "right", "right", "right", "p"] { tab.press(key) }
+  put_cross_on_second_row(tab)
+  tab.press("p")
   expect test_tabs.becomes_true(2m, () => tab.texts(css("time")) == ["Day 11, 09:00"])
   tab.press("p")
   wait(10s)
@@ -160,7 +169,52 @@ test "after the cross has rested for three days, it traces its row, and Enter fo
   var world = World.new()
   world.step(72, 1)
   expect world.blanket.rows[1].crate.id + 1 == 284
-  expect tab.texts(css(".record b"))[0] == "Crate 284" and tab.count(css(".traced")) == 1
+  expect shown_crate(tab) == "Crate 284" and is_tracing(tab)
   for key in ["enter", "tab"] { tab.press(key) }
-  expect tab.texts(css(".record b"))[0] == "Crate 284" and tab.count(css(".traced")) == 0
+  expect shown_crate(tab) == "Crate 284" and not is_tracing(tab)
+}
+
+test "a resting mouse's trace ends once the needle can't wait, and a click picks the row afresh" {
+  set_time_limit(8m)
+  tab = open_world(width: 1280, height: 720)
+  (x, y) = on_blanket(tab, 6, 1)
+  tab.point_at(blanket_canvas(), x, y)
+  hurry_to(tab, 10)
+  expect shown_crate(tab) == "Crate 137" and is_tracing(tab)
+  hurry_to(tab, 12)
+  wait(10s)
+  expect not is_tracing(tab)
+
+  tab.pointer_down()
+  tab.pointer_up()
+  tab.hover("Pause")
+  expect shown_crate(tab) == "Crate 238" and not is_tracing(tab)
+}
+
+test "after Escape, Enter brings the cross back where it was, and doesn't follow its crate" {
+  set_time_limit(5m)
+  tab = open_world(width: 1280, height: 720)
+  put_cross_on_second_row(tab)
+  cross = tab.bounding_box(css(".knitting .cross"))
+  tab.press("escape")
+  expect shown_crate(tab) == "Crate 157"
+  tab.press("enter")
+  expect shown_crate(tab) == "Crate 137" and tab.bounding_box(css(".knitting .cross")) == cross
+  tab.press("escape")
+  expect shown_crate(tab) == "Crate 157"
+}
+
+test "rows pass under a cross that has rested too long, until an arrow holds the needle again" {
+  set_time_limit(8m)
+  tab = open_world(width: 1280, height: 720)
+  put_cross_on_second_row(tab)
+  for (day, crate) in [(11, "Crate 284"), (12, "Crate 238")] {
+    hurry_to(tab, day)
+    wait(10s)
+    expect shown_crate(tab) == crate
+  }
+
+  tab.press("right")
+  hurry_to(tab, 13)
+  expect shown_crate(tab) == "Crate 238"
 }

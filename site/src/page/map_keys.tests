@@ -72,3 +72,20 @@ test "a zoomed map moves to keep the cross in view" {
   steer(tab, cross_start, land.point_of(:saltmarsh))
   expect tab.bounding_box(name).overlaps(map) and tab.bounding_box(css(".map .cross")).overlaps(map)
 }
+
+test "a mouse that passes over the map leaves the keys' line alone" {
+  set_time_limit(5m)
+  tab = open_world(width: 1280, height: 720)
+  tab.focus(map_canvas())
+  tab.press("2")
+  steer(tab, cross_start, vec2(700, 360))
+  tab.press("enter")
+  steer(tab, vec2(700, 360), vec2(900, 110))
+  expect tab.is_visible("19 hours")
+  helpers.point_at(tab, vec2(600, 300))
+  tab.hover(css("h1"))
+  expect tab.is_visible("19 hours")
+  tab.press("enter")
+  tab.click("Undo")
+  expect tab.is_visible("Undid drawing the route from Eastgate to Far Point.")
+}

@@ -195,3 +195,20 @@ test "a mouse that passes over the map takes no part in a finger's drag" {
 
   expect kept[1] == kept[0]
 }
+
+test "a touch that the browser cancels drops its line, and the next tap works" {
+  set_time_limit(5m)
+  tab = open_world(width: 1280, height: 720)
+  (from, to) = (on_canvas(tab, land.point_of(:eastgate)), on_canvas(tab, land.point_of(:far_point)))
+  tab.click("Route")
+  tab.finger_down(helpers.map_canvas(), from.0, from.1)
+  tab.finger_move(helpers.map_canvas(), to.0, to.1)
+  expect tab.is_visible("10 hours")
+  tab.cancel_touch()
+  expect not tab.is_visible("10 hours")
+  expect tab.is_visible("needs a route") and tab.is_disabled("Undo")
+
+  tab.click("Cold room")
+  helpers.click_map(tab, from, is_finger: true)
+  expect helpers.has_spare_rooms(tab, 4)
+}

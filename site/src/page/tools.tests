@@ -5,8 +5,8 @@ import ../rules/places { Place }
 import ../works { Works }
 import ../world { World }
 import ./helpers {
-  click_map, has_spare_rooms, hurry_to, is_frosted, kept_rooms, map_canvas, on_canvas, on_name,
-  open_world, replace_kept_work, use_cold_room_tool,
+  click_map, drag_undrawn, kept_work, has_spare_rooms, hurry_to, is_frosted, kept_rooms, map_canvas,
+  on_canvas, on_name, open_world, replace_kept_work, use_cold_room_tool,
 }
 
 with test_tabs
@@ -141,4 +141,55 @@ test "the keyboard's cross on a name means its place too" {
     .overlaps(tab.bounding_box(css(".name", text: "Eastgate")))
   tab.press("enter")
   expect changed_places(tab) == [:eastgate]
+}
+
+// The click is in Eastgate's yard, and beside the first room's ice house.
+test "where the cold room tool means a place, Unpick still means the room that's near" {
+  set_time_limit(5m)
+  tab = open_world(width: 1280, height: 720)
+  use_cold_room_tool(tab, vec2(690, 420))
+  use_cold_room_tool(tab, vec2(704, 402))
+  expect kept_rooms(tab).last() == land.point_of(:eastgate) and has_spare_rooms(tab, 3)
+
+  tab.click("Undo")
+  tab.click("Unpick")
+  drag_undrawn(tab, [vec2(704, 402)])
+  expect changed_places(tab) == []
+  tab.click("Undo")
+  expect tab.is_visible("Undid taking back a cold room.")
+}
+
+test "a route or an unpicking that can't be done says why, and nothing is kept" {
+  set_time_limit(5m)
+  (tab, nowhere) = (open_world(width: 1280, height: 720), vec2(500, 250))
+  too_far = [land.point_of(:crossways), vec2(990, 600), land.point_of(:larkhaven)]
+  refusals: List<(Text, List<Vec2>, Text)> = [
+    ("Route", [nowhere], "Start a route at a farm, a depot or a shop."),
+    ("Route", [land.point_of(:eastgate), nowhere], "Drag all the way to one of the ringed places."),
+    ("Route", too_far.list(), "No driver will take so long a route."),
+    ("Unpick", [nowhere], "There's no route or cold room there."),
+  ]
+  for (tool, path, reason) in refusals {
+    tab.click(tool)
+    drag_undrawn(tab, path)
+    expect tab.is_visible(reason)
+    tab.click("Dismiss")
+  }
+
+  expect tab.is_disabled("Undo") and kept_work(tab) is none
+}
+
+test "a ninth cold room is refused, and Undo then takes back the eighth" {
+  set_time_limit(5m)
+  tab = open_world(width: 1280, height: 720)
+  for place in [Place.eastgate, :redrow, :sunnybank, :brambleside, :oxbow, :saltmarsh] {
+    use_cold_room_tool(tab, land.point_of(place))
+  }
+
+  expect tab.is_visible("All your cold rooms are in use. Click one to take it back.")
+  hurry_to(tab, 14)
+  expect tab.texts(css(".score strong")) == ["8 more sold, 36 fewer spoiled"]
+  expect tab.texts(css(".tally")) == ["392 picked = 65 on the way + 303 sold + 24 spoiled"]
+  tab.click("Undo")
+  expect tab.is_visible("Undid building the cold room at Oxbow.")
 }

@@ -57,8 +57,8 @@ task play {
     rows.draw(
       knitting,
       session.world.blanket,
-      behind: session.world.rows_behind,
-      traced_row: session.world.study?.row,
+      behind: session.world.needle.rows_behind,
+      traced_row: session.world.study()?.row,
     )
   }
 }

@@ -8,6 +8,7 @@ import ./country/routes { Route }
 import ./country/trade { Layout, Trade, without }
 import ./following { Following }
 import ./history { Change, Deed, History, laid_out }
+import ./needle { Cross, Needle, Study }
 import ./picture/farewells { Farewell }
 import ./picture/stacking { Stacking }
 import ./rules/crate { Crate }
@@ -16,35 +17,15 @@ import ./rules/places { Place }
 // A visitor arrives on the morning of the eighth day, so that there's a past to look at.
 pub const opening_hour = 7 * 24 + 9
 
-const most_rows_behind: F32 = 80
-
-// The row of the blanket that's being pointed at, and the position of the stripe under the pointer.
-pub data Study { crate: Crate, row: Int, stripe: Int? }
-
-// The keyboard's cross is on this stitch, and this many rows below the needle. Once it has kept the
-// needle waiting too long, the rows pass under it.
-pub data Cross { stitch: Int, line: Int, lets_rows_pass: Bool = false }
-
-pub fn Cross.row(self, rows_behind: F32) -> Int {
-  @line + (rows_behind + 0.5).floor().to_int_clamped()
-}
-
-fn Cross.study(self, blanket: Blanket, rows_behind: F32) -> Study? {
-  study_of(blanket, @row(rows_behind), @stitch)
-}
-
-// `fraction` is how much of the current hour has passed. The needle works at its own pace, and
-// `rows_behind` is how many of the blanket's newest rows it has still to show.
+// `fraction` is how much of the current hour has passed.
 pub type World {
   pub readonly trade: Trade,
   pub readonly comparison: Comparison,
   pub readonly history: History = History.new(),
   pub readonly fraction: F32 = 0,
   pub readonly blanket: Blanket,
-  pub readonly rows_behind: F32 = 0,
+  pub readonly needle: Needle = Needle.new(),
   pub readonly following: Following = Following { id: 0, since: 0 },
-  pub readonly study: Study? = none,
-  pub readonly cross: Cross? = none,
   pub readonly stacking: Stacking = Stacking.new(),
   pub readonly farewells: List<Farewell> = [],
 }
@@ -62,12 +43,7 @@ pub type World {
     }
   }
   claim if @history.slips > 0 { @history.changes[0].accounts_for(@comparison.changed_days) }
-  // The row that's picked out stays that of the traced crate, as newer rows push it down.
-  claim if @study is some(study) { @blanket.ever_knitted.get(study.row) == study.crate }
-  // However long the cross has rested, the row that's under it is the one that's traced.
-  claim if @cross is some(cross) and 0 <= cross.row(@rows_behind) < @blanket.rows.size {
-    @study is some(study) and study.row == cross.row(@rows_behind)
-  }
+  claim @needle.is_in_step_with(@blanket)
 
 pub fn World.new() -> World {
   claim result.history.changes.is_empty()
@@ -101,16 +77,7 @@ pub fn World.step(edit self, hours: F32, seconds: F32) {
   @stacking.follow(@trade, @fraction, elapsed)
   for edit farewell in @farewells { farewell.progress += elapsed / farewells.seconds_taken }
   @farewells.retain(farewell => farewell.progress < 1)
-  @knit(elapsed)
-}
-
-// The needle waits for each thread to arrive, and hurries when it's far behind. It rests while the
-// blanket is pointed at, so that a row stays under the pointer.
-fn World.knit(edit self, seconds: F32) {
-  if @study is not none and @cross?.lets_rows_pass != true { return }
-  ready = max(@rows_behind - F32(@farewells.size), 0)
-  @rows_behind -= min((1.5 + ready) * seconds, ready)
-  if @cross is some(cross) { @study = cross.study(@blanket, @rows_behind) }
+  @needle.knit(@blanket, @farewells.size, elapsed)
 }
 
 fn World.pass_hour(edit self) {
@@ -123,23 +90,14 @@ fn World.pass_hour(edit self) {
   finished = @trade.pass_hour()
   @comparison.pass_hour(@trade, finished)
   @blanket.add_all(finished)
-  if edit @study is some(study) { study.row += finished.size }
+  @needle.fall_behind(finished.size)
   for crate in finished {
     if @stacking.berths.get(crate.id) is some(berth) {
       @farewells.push(Farewell { crate, from: berth.pose.at })
     }
-
-    @rows_behind += 1
   }
 
-  // It can't rest for ever, since the blanket only keeps so many rows.
-  if @rows_behind > most_rows_behind {
-    @study = none
-    if edit @cross is some(cross) { cross.lets_rows_pass = true }
-  }
-
-  if @cross is some(cross) { @study = cross.study(@blanket, @rows_behind) }
-  if @study is none { @following.keep_up(@trade.stock, @blanket) }
+  if @study() is none { @following.keep_up(@trade.stock, @blanket) }
 }
 
 // These five are all that a visitor's tools can do to the trade. None touches a crate or a truck.
@@ -296,7 +254,7 @@ pub fn World.follow(edit self, id: Int) { @following = Following { id, since: @t
 
 // The pair that the page shows. A crate that's being traced stands in for the followed one.
 pub fn World.shown(self) -> Following {
-  Following { ..@following, id: @study.map(study => study.crate.id) else @following.id }
+  Following { ..@following, id: @study().map(study => study.crate.id) else @following.id }
 }
 
 // The shown crate, and then its twin.
@@ -306,38 +264,51 @@ pub fn World.is_sold(self, crate: Crate) -> Bool {
   not crate.is_spoiled() and @trade.stock.crates.all(other => other.id != crate.id)
 }
 
+// The row of the blanket that's being traced, by a pointer or by the keyboard's cross.
+pub fn World.study(self) -> Study? {
+  // The row that's picked out is that of the traced crate, however many rows have come since.
+  claim if result is some(study) { @blanket.ever_knitted.get(study.row) == study.crate }
+
+  // However long the cross has rested, the row that's under it is the one that's traced.
+  claim if @needle.cross() is some(cross)
+      and 0 <= cross.row(@needle.rows_behind) < @blanket.rows.size {
+    result is some(study) and study.row == cross.row(@needle.rows_behind)
+  }
+
+  @needle.study(@blanket)
+}
+
 // Traces the crate that a row of the blanket was knitted from. `stitch` is none on a rib or the
 // fringe.
 pub fn World.point_at_blanket(edit self, row: Int, stitch: Int?) {
-  // Looking changes nothing else, such as which pair is being followed.
-  claim identical(self, World { ..old self, study: @study, cross: none })
-  claim (@study is not none) == (0 <= row < @blanket.rows.size)
+  claim @has_only_looked(old self) and @needle.cross() is none
+  claim (@study() is not none) == (0 <= row < @blanket.rows.size)
 
   // It traces that row's crate, and rings just the hour that the stitch was knitted from.
-  claim if @study is some(study) {
+  claim if @study() is some(study) {
     study.row == row and study.crate == @blanket.rows[row].crate and every hour: Int {
       (study.stripe == hour)
         == (stitch is some(k) and @blanket.rows[row].stitches[k] == :hour(hour))
     }
   }
 
-  (@study, @cross) = (study_of(@blanket, row, stitch), none)
+  @needle.point_at(@blanket, row, stitch)
 }
 
 pub fn World.put_cross(edit self, cross: Cross) {
-  claim identical(self, World { ..old self, study: @study, cross })
+  claim @has_only_looked(old self) and @needle.cross() == cross
 
-  (@study, @cross) = (cross.study(@blanket, @rows_behind), cross)
-}
-
-fn study_of(blanket: Blanket, row: Int, stitch: Int?) -> Study? {
-  knitted = try blanket.rows.get(row)
-  shown = stitch.map(k => knitted.stitches[k])
-  Study { row, stripe: if shown is some(:hour(hour)) { hour } else { none }, crate: knitted.crate }
+  @needle.put_cross(cross)
 }
 
 pub fn World.stop_pointing(edit self) {
-  claim identical(self, World { ..old self, study: none, cross: none })
+  claim @has_only_looked(old self) and @study() is none and @needle.cross() is none
 
-  (@study, @cross) = (none, none)
+  @needle.stop_tracing()
+}
+
+// Nothing has changed but what's traced, and so the same pair is being followed.
+spec fn World.has_only_looked(self, before: World) -> Bool {
+  identical(self, World { ..before, needle: @needle })
+    and identical(@needle.rows_behind, before.needle.rows_behind)
 }

@@ -1,5 +1,6 @@
 // What the tests of a World share. Those that open the page have page/helpers.tests too.
 import shading { Vec2 }
+import ./country/land
 import ./country/opening
 import ./country/routes { Route }
 import ./hand { Hand, Tool }
@@ -25,6 +26,12 @@ pub fn use(edit world: World, tool: Tool, path: [Vec2]) {
   hand.press(edit world, path[0], [])
   for point in path[1..] { hand.move(edit world, point) }
   hand.lift(edit world)
+}
+
+pub fn heat_the_country(edit world: World) {
+  for place in Place.all {
+    for _ in 0..9 { world.blow(land.point_of(place), Vec2.zero()) }
+  }
 }
 
 // A first visit's only route to this shop, or from this farm.

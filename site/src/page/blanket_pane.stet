@@ -2,11 +2,11 @@
 import browser
 import shading { vec2 }
 import ../blanket { Verdict }
+import ../needle { Cross }
 import ../picture/loom
 import ../rules/bands { Band }
 import ../rules/knitting { stitches_a_stage }
 import ../rules/places { Stage }
-import ../world { Cross }
 import ./keys
 import ./session
 import ./swatches { Swatch }
@@ -19,7 +19,7 @@ pub var canvas: HTMLCanvasElement? = none
 // The keyboard's cross comes back where it was left.
 var last_cross = Cross { stitch: 0, line: 0 }
 
-live is_cross_shown = session.world.cross is not none
+live is_cross_shown = session.world.needle.cross() is not none
 
 pub view BlanketPane() {
   <aside class="blanket dark" aria-label="The blanket">
@@ -40,7 +40,7 @@ pub view BlanketPane() {
         on.blur={if @is_cross_shown { session.stop_pointing() }}
       ></canvas>
       <p class="note keys">"Arrows trace a stitch. Enter follows its crate."</p>
-      if session.world.cross is some(cross) {
+      if session.world.needle.cross() is some(cross) {
         // A margin's percentage is of the width, even at the top.
         at = loom.point_of(cross.stitch, cross.line) * 100
         <span class="cross" style.margin-left="{at.x}%" style.margin-top="{at.y}%"></span>

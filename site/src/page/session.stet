@@ -4,10 +4,11 @@ import shading { Vec2 }
 import widgets/toasts
 import ../hand { Hand, Nameplate, Tool }
 import ../history { Deed }
+import ../needle { Cross }
 import ../picture/beads
 import ../picture/loom
 import ../works { Works }
-import ../world { Cross, World }
+import ../world { World }
 
 const storage_key = "berries-works"
 
@@ -31,7 +32,7 @@ pub live my_books = @world.comparison.my_books
 pub live other_books = @world.comparison.other_books
 
 // Where the hour that's being traced is ringed.
-pub live ringed: Vec2? = if @world.study is some(study) and study.stripe is some(chosen) {
+pub live ringed: Vec2? = if @world.study() is some(study) and study.stripe is some(chosen) {
   beads.strung(study.crate.stripes)[chosen]
 } else {
   none
@@ -90,14 +91,14 @@ pub fn advance(seconds: F32) {
 
 // `point` is measured in widths of the blanket's canvas.
 pub fn point_at_blanket(point: Vec2) {
-  (row, stitch) = loom.stitch_at(point, @world.rows_behind)
+  (row, stitch) = loom.stitch_at(point, @world.needle.rows_behind)
   @world.point_at_blanket(row, stitch)
 }
 
 pub fn put_cross(cross: Cross) { @world.put_cross(cross) }
 
 pub fn follow_traced() {
-  if @world.study is some(study) { @world.follow(study.crate.id) }
+  if @world.study() is some(study) { @world.follow(study.crate.id) }
 }
 
 pub fn stop_pointing() { @world.stop_pointing() }

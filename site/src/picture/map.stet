@@ -60,10 +60,10 @@ fn foreground(world: World, hand: Hand, viewpoint: Viewpoint) -> Sketch {
   traffic.add_works(edit sketch, world.trade)
   traffic.add_cargo(edit sketch, world.trade, world.stacking, world.fraction)
   for farewell in world.farewells { farewell.add(edit sketch, viewpoint.needle) }
-  if world.study is some(study) { beads.add(edit sketch, study.crate.stripes) }
+  if world.study() is some(study) { beads.add(edit sketch, study.crate.stripes) }
   marks.add_pins(edit sketch, world)
   marks.add_preview(edit sketch, hand, world, viewpoint.names, viewpoint.seconds)
-  if world.study is some(study) and study.stripe is some(chosen) {
+  if world.study() is some(study) and study.stripe is some(chosen) {
     beads.add_ringed(edit sketch, study.crate.stripes, chosen, viewpoint.seconds)
   }
 

@@ -90,7 +90,7 @@ test "whichever stitch is traced, no pin and no other bead is drawn over its bea
   for row in 0..30 {
     for stitch in 0..35 {
       world.point_at_blanket(row, stitch)
-      study = world.study else panic("the row is there")
+      study = world.study() else panic("the row is there")
       spot = beads.strung(study.crate.stripes)[study.stripe else continue]
       var ring = Sketch {}
       marks.add_ring(edit ring, spot, 13, white, 0)

@@ -70,8 +70,8 @@ pub fn Comparison.pass_hour(edit self, mine: Trade, finished: [Crate]) {
   @other_blanket.add_all(theirs)
 }
 
-// What an hour makes of a country that's all by itself, and the crates that finish. It's for
-// claims.
+// What an hour makes of a country that's all by itself, and the crates that finish. Only claims
+// use it. It can't be a spec function, since it runs the real hour.
 pub fn an_hour_on(take trade: Trade) -> (Trade, List<Crate>) {
   finished = trade.pass_hour()
   (trade, finished)

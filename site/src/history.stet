@@ -60,7 +60,8 @@ pub fn History.look_ahead(edit self, trade: Trade) {
   claim @has_kept_just_the_slips(old self, trade)
 
   if @slips == 0 { return }
-  (after, finished) = an_hour_on(trade)
+  var after = copy trade
+  finished = after.pass_hour()
   for k in 0..@slips {
     if after.stock.hour >= @changes[k].hour + hours_to_undo_a_slip
         or not would_go_the_same(laid_out(copy trade, @changes[k].before), after, finished) {

@@ -1,11 +1,9 @@
-// What the visitor's pointer does to the world, with each of the tools. Points are in kilometers.
-import shading { Vec2, vec2 }
+// What the visitor's pointer does to the world, with each of the tools. What it's aimed at is
+// settled in aim.stet. Points are in kilometers.
+import shading { Vec2 }
+import ./aim { Nameplate, is_in_ring }
 import ./country/land
 import ./country/routes { Route }
-import ./picture/area { Area }
-import ./picture/buildings
-import ./picture/cold_rooms
-import ./picture/stacking
 import ./rules/places { Place }
 import ./world { World }
 
@@ -13,11 +11,6 @@ const gust_spacing: F32 = 34
 const gust_speed: F32 = 5
 const seconds_between_gusts: F32 = 0.4
 const point_spacing: F32 = 9
-const place_reach: F32 = 42
-pub const ring_radius: F32 = 50
-const route_reach: F32 = 16
-const crate_reach: F32 = 26
-const ice_house_reach: F32 = 16
 
 pub type Tool = heat_wave | route | cold_room | unpick | follow
 
@@ -29,10 +22,6 @@ pub type Stroke =
 
 // The reasons that a tool has for doing nothing, beside those of routes and cold rooms.
 pub type Miss = no_start | no_end | nothing_to_unpick
-
-// Where a place's name lies. Words don't scale with the map, so that depends on the window and the
-// zoom.
-pub data Nameplate { place: Place, area: Area }
 
 // `at` is where the pointer is, if it's over the map.
 pub type Hand {
@@ -50,20 +39,20 @@ pub fn Hand.withdraw(edit self) { (@at, @stroke) = (none, none) }
 
 // Whether pressing here would begin a drag, rather than being a click.
 pub fn Hand.would_drag(self, at: Vec2) -> Bool {
-  @tool == :heat_wave or (@tool == :route and place_ringed(at) is not none)
+  @tool == :heat_wave or (@tool == :route and aim.route_end(at) is not none)
 }
 
 pub fn Hand.press(edit self, edit world: World, at: Vec2, names: [Nameplate]) {
   @at = at
   match @tool {
     :heat_wave => @blow(edit world, at, Vec2.zero())
-    :route => @stroke = :line(place_ringed(at) else fail Miss.no_start, [])
+    :route => @stroke = :line(aim.route_end(at) else fail Miss.no_start, [])
     :cold_room => {
-      site = cold_room_site(world, at, names)
+      site = aim.cold_room_site(world.trade.climate, at, names)
       if not world.remove_cold_room(site) { world.add_cold_room(site) }
     }
     :unpick => unpick(edit world, at)
-    :follow => if crate_under(world, at) is some(id) { world.follow(id) }
+    :follow => if aim.crate_to_follow(world.stacking, at) is some(id) { world.follow(id) }
   }
 }
 
@@ -122,71 +111,16 @@ fn Hand.blow(edit self, edit world: World, at: Vec2, drift: Vec2) {
 
 // The route that letting go at `end` would open. It runs straight in from each place's ring.
 pub fn route_along(start: Place, points: [Vec2], end: Vec2?) -> Route {
-  finish = place_ringed(end else fail Miss.no_end) else fail Miss.no_end
+  finish = aim.route_end(end else fail Miss.no_end) else fail Miss.no_end
   if finish == start { fail Miss.no_end }
   between = points.filter(point => not is_in_ring(start, point) and not is_in_ring(finish, point))
   Route.drawn(start, between, finish)
 }
 
-// Where the cold room tool would work. A click on a farm, a depot or a shop is meant for that
-// place, unless it's right on an ice house. So is one that's only near it, unless a cold room is
-// nearer.
-pub fn cold_room_site(world: World, at: Vec2, names: [Nameplate]) -> Vec2 {
-  if place_under(at, names) is some(place) {
-    clicked = world.trade.climate.cold_rooms.filter(room => cold_rooms.is_on_ice_house(room, at))
-    return clicked.min_by(room => (cold_rooms.ice_house_middle(room) - at).length())
-      else land.point_of(place)
-  }
-
-  if ice_house_under(world, at) is some(room) { return room }
-  sites = [place_near(at).map(land.point_of), world.trade.climate.cold_room_at(at)]
-  sites.filter_map(site => site).min_by(site => (site - at).length()) else at
-}
-
-// The cold room that unpicking here would take away.
-pub fn cold_room_under(world: World, at: Vec2) -> Vec2? {
-  world.trade.climate.cold_room_at(ice_house_under(world, at) else at)
-}
-
-// An ice house stands off its room's middle, so it may be nearer to a neighbor's.
-fn ice_house_under(world: World, at: Vec2) -> Vec2? {
-  rooms = world.trade.climate.cold_rooms
-  nearest = try rooms.min_by(room => (cold_rooms.ice_house_middle(room) - at).length())
-  if (cold_rooms.ice_house_middle(nearest) - at).length() < ice_house_reach {
-    nearest
-  } else {
-    none
-  }
-}
-
-// The place whose name, building or yard is here. Names lie over the map, and the last is on top.
-fn place_under(at: Vec2, names: [Nameplate]) -> Place? {
-  if names.last_where(name => name.area.has(at)) is some(name) { return name.place }
-  Place.all.first_where(place => buildings.covers(place, at) or stacking.is_in_yard(place, at))
-}
-
-fn place_near(at: Vec2) -> Place? {
-  Place.all.first_where(place => (land.point_of(place) - at).length() < place_reach)
-}
-
-// A route starts and ends anywhere in a ring, which takes in a place's name and its yard.
-pub fn ring_middle(place: Place) -> Vec2 { land.point_of(place) - vec2(0, 6) }
-
-pub fn place_ringed(at: Vec2) -> Place? { Place.all.first_where(place => is_in_ring(place, at)) }
-
-fn is_in_ring(place: Place, at: Vec2) -> Bool { (ring_middle(place) - at).length() < ring_radius }
-
-// The route that unpicking here would close. A cold room goes before the road that it stands on.
-pub fn route_under(world: World, at: Vec2) -> Route? {
-  if cold_room_under(world, at) is not none { return none }
-  nearest = try world.trade.routes.min_by(route => route.distance_to(at))
-  if nearest.distance_to(at) < route_reach { nearest } else { none }
-}
-
-pub fn crate_under(world: World, at: Vec2) -> Int? { world.stacking.crate_near(at, crate_reach) }
-
 fn unpick(edit world: World, at: Vec2) {
-  if cold_room_under(world, at) is some(room) and world.remove_cold_room(room) { return }
-  route = route_under(world, at) else fail Miss.nothing_to_unpick
-  world.close_route(route.from, route.to)
+  thing = aim.thing_to_unpick(world.trade, at) else fail Miss.nothing_to_unpick
+  match thing {
+    :cold_room(room) => _ = world.remove_cold_room(room)
+    :route(route) => world.close_route(route.from, route.to)
+  }
 }

@@ -1,8 +1,9 @@
 // The words that lie over the map.
 import browser
 import shading { Vec2, vec2 }
+import ../aim { Nameplate }
 import ../country/land
-import ../hand { Nameplate }
+import ../hand
 import ../picture/area { Area }
 import ../picture/buildings
 import ../rules/places { Place }

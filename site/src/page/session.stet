@@ -2,7 +2,8 @@
 // keeps what the hand has built.
 import shading { Vec2 }
 import widgets/toasts
-import ../hand { Hand, Nameplate, Tool }
+import ../aim { Nameplate }
+import ../hand { Hand, Tool }
 import ../history { Deed }
 import ../needle { Cross }
 import ../picture/beads

@@ -35,7 +35,8 @@ fn ice_house_pose(at: Vec2) -> Pose {
 
 pub fn ice_house_middle(at: Vec2) -> Vec2 { ice_house_pose(at).on_map(wall) }
 
-pub fn is_on_ice_house(room: Vec2, at: Vec2) -> Bool {
+// Whether a point is on the wall or the roof of this room's ice house.
+pub fn ice_house_covers(room: Vec2, at: Vec2) -> Bool {
   pose = ice_house_pose(room)
   offset = (at - pose.at) / pose.scale
   Area.around(wall, wall_size).has(offset) or Area.around(roof, roof_size).has(offset)

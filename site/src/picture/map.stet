@@ -3,7 +3,8 @@ import browser
 import gpu
 import graphics { Frame, Texture }
 import shading { Camera2d, Vec2, black }
-import ../hand { Hand, Nameplate }
+import ../aim { Nameplate }
+import ../hand { Hand }
 import ../world { World }
 import ./air
 import ./beads

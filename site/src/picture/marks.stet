@@ -1,11 +1,12 @@
 // Pins, and the tacking stitches that show what the tool in hand would do.
 import math { tau }
 import shading { Rgb, Vec2, direction, srgb, vec2, white }
+import ../aim { Nameplate }
 import ../country/climate { most_cold_rooms }
 import ../country/land
-import ../country/routes
+import ../country/routes { Route }
 import ../following
-import ../hand { Hand, Nameplate }
+import ../hand { Hand }
 import ../rules/places { Place }
 import ../world { World }
 import ./cold_rooms
@@ -29,11 +30,18 @@ pub fn add_preview(
 
   at = held.at else return
   match held.tool {
-    :route => if hand.place_ringed(at) is some(place) { ring_place(edit sketch, place, seconds) }
-    :cold_room => add_cold_room(edit sketch, hand.cold_room_site(world, at, names), world, seconds)
-    :unpick => add_unpicking(edit sketch, at, world, seconds)
-    :follow => if world.stacking.berths.get(hand.crate_under(world, at) else return)
-        is some(berth) {
+    :route => if aim.route_end(at) is some(place) { ring_place(edit sketch, place, seconds) }
+    :cold_room => {
+      site = aim.cold_room_site(world.trade.climate, at, names)
+      add_cold_room(edit sketch, site, world, seconds)
+    }
+    :unpick => match aim.thing_to_unpick(world.trade, at) else return {
+      :cold_room(room) => ring_cold_room(edit sketch, room, seconds)
+      :route(route) => cross_out(edit sketch, route)
+    }
+    :follow => {
+      id = aim.crate_to_follow(world.stacking, at) else return
+      berth = world.stacking.berths.get(id) else return
       add_ring(edit sketch, berth.pose.at - vec2(0, 2), 16, cream, seconds)
     }
     :heat_wave => {}
@@ -73,15 +81,11 @@ fn add_cold_room(edit sketch: Sketch, site: Vec2, world: World, seconds: F32) {
   }
 }
 
-fn add_unpicking(edit sketch: Sketch, at: Vec2, world: World, seconds: F32) {
-  if hand.cold_room_under(world, at) is some(room) {
-    ring_cold_room(edit sketch, room, seconds)
-  } else if hand.route_under(world, at) is some(route) {
-    for hours in 1..route.hours {
-      sketch.pose = Pose { at: route.point_after(F32(hours)) }
-      sketch.stitch(vec2(-5, -5), vec2(5, 5), 3, berry, lift: 1)
-      sketch.stitch(vec2(5, -5), vec2(-5, 5), 3, berry, lift: 1)
-    }
+fn cross_out(edit sketch: Sketch, route: Route) {
+  for hours in 1..route.hours {
+    sketch.pose = Pose { at: route.point_after(F32(hours)) }
+    sketch.stitch(vec2(-5, -5), vec2(5, 5), 3, berry, lift: 1)
+    sketch.stitch(vec2(5, -5), vec2(-5, 5), 3, berry, lift: 1)
   }
 }
 
@@ -90,7 +94,7 @@ fn ring_cold_room(edit sketch: Sketch, room: Vec2, seconds: F32) {
 }
 
 fn ring_place(edit sketch: Sketch, place: Place, seconds: F32) {
-  add_ring(edit sketch, hand.ring_middle(place), hand.ring_radius, cream, seconds)
+  add_ring(edit sketch, aim.ring_middle(place), aim.ring_radius, cream, seconds)
 }
 
 // A ring of stitches that slowly turns.

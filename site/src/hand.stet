@@ -42,9 +42,17 @@ pub fn Hand.would_drag(self, at: Vec2) -> Bool {
   @tool == :heat_wave or (@tool == :route and aim.route_end(at) is not none)
 }
 
-pub fn Hand.press(edit self, edit world: World, at: Vec2, names: [Nameplate]) {
+// A finger's heat waits until it has moved, stayed or lifted.
+pub fn Hand.press(
+  edit self,
+  edit world: World,
+  at: Vec2,
+  names: [Nameplate],
+  is_finger: Bool = false,
+) {
   @at = at
   match @tool {
+    :heat_wave if is_finger => @stroke = :poised(at, 0)
     :heat_wave => @blow(edit world, at, Vec2.zero())
     :route => @stroke = :line(aim.route_end(at) else fail Miss.no_start, [])
     :cold_room => {
@@ -54,12 +62,6 @@ pub fn Hand.press(edit self, edit world: World, at: Vec2, names: [Nameplate]) {
     :unpick => unpick(edit world, at)
     :follow => if aim.crate_to_follow(world.stacking, at) is some(id) { world.follow(id) }
   }
-}
-
-// Presses with a finger, whose heat waits until it has moved, stayed or lifted.
-pub fn Hand.touch(edit self, edit world: World, at: Vec2, names: [Nameplate]) {
-  if @tool != :heat_wave { return @press(edit world, at, names) }
-  (@at, @stroke) = (at, :poised(at, 0))
 }
 
 pub fn Hand.move(edit self, edit world: World, to: Vec2) {

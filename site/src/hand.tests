@@ -39,7 +39,7 @@ test "a finger's heat comes as it lifts, stays or moves, and not if a second fin
   var touched = World.new(), finger = Hand.new(), clicked = World.new()
   (at, calm) = (vec2(600, 400), copy touched.trade.climate)
   use(edit clicked, :heat_wave, [at])
-  finger.touch(edit touched, at, [])
+  finger.press(edit touched, at, [], is_finger: true)
   finger.hold(edit touched, 0.3)
   finger.move(edit touched, at + vec2(20, 0))
   expect touched.trade.climate == calm

@@ -31,7 +31,7 @@ pub fn hear(event: KeyEvent, is_in_dialog: Bool = false) {
   match action {
     :take_up(tool) => session.take_up(tool)
     // There's no redo, so a key that's held too long mustn't run on through good work.
-    :undo => if not (is_in_dialog or map_pane.is_dragging or event.repeat) { undo.undo() }
+    :undo => if map_pane.drag is none and not (is_in_dialog or event.repeat) { undo.undo() }
     :pause => session.set_speed(if session.speed == :paused { :normal } else { :paused })
     :hurry => session.set_speed(if session.speed == :fast { :normal } else { :fast })
     :explain => open()

@@ -13,14 +13,12 @@ const kilometers_a_step: F32 = 10
 var cross = land.size / 2
 pub var is_shown = false
 
-pub live is_dragging = @is_shown and session.hand.stroke is not none
-
 pub fn hear(event: KeyEvent) {
   key = keys.take_from(event) else return
   match key {
     :step(across, down) => go_to(@cross + vec2(F32(across), F32(down)) * kilometers_a_step)
     :press if not @is_shown => go_to(@cross)
-    :press => if @is_dragging { tools.lift(@cross) } else { tools.press(@cross) }
+    :press => if session.hand.stroke is none { tools.press(@cross) } else { tools.lift(@cross) }
     :escape => put_away()
   }
 }

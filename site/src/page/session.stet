@@ -53,10 +53,6 @@ task bring_back_works {
   toasts.show("Your routes and cold rooms were kept.")
 }
 
-fn keep_if_changed(made_before: Int) {
-  if @world.history.ever_made != made_before { keep_works() }
-}
-
 // A tab only saves on a change or an undo, and only reads as it opens, so two tabs leave each other
 // alone. It saves even if its works look the same, since another tab may have kept its own since.
 fn keep_works() {
@@ -108,21 +104,15 @@ pub fn take_up(tool: Tool) { @hand.take_up(tool) }
 pub fn move(to: Vec2) { @hand.move(edit @world, to) }
 pub fn withdraw() { @hand.withdraw() }
 
-// These three may change a route or a cold room.
-pub fn press(at: Vec2, names: [Nameplate]) {
-  made = @world.history.ever_made
-  @hand.press(edit @world, at, names)
-  keep_if_changed(made)
+pub fn press(at: Vec2, names: [Nameplate], is_finger: Bool) {
+  keeping_changes(() => @hand.press(edit @world, at, names, is_finger: is_finger))
 }
 
-pub fn touch(at: Vec2, names: [Nameplate]) {
-  made = @world.history.ever_made
-  @hand.touch(edit @world, at, names)
-  keep_if_changed(made)
-}
+pub fn lift() { keeping_changes(() => @hand.lift(edit @world)) }
 
-pub fn lift() {
-  made = @world.history.ever_made
-  @hand.lift(edit @world)
-  keep_if_changed(made)
+// Uses a tool, and has the browser keep the result if that changed a route or a cold room.
+fn keeping_changes<E>(use_tool: fn() fails E) {
+  made_before = @world.history.ever_made
+  use_tool()
+  if @world.history.ever_made != made_before { keep_works() }
 }

@@ -49,8 +49,7 @@ pub view Hint() {
 
 // These two work the tool in hand, and say why if it can't be used.
 pub fn press(at: Vec2, is_finger: Bool = false) {
-  names = labels.nameplates
-  (if is_finger { session.touch(at, names) } else { session.press(at, names) }) catch refusal {
+  session.press(at, labels.nameplates, is_finger) catch refusal {
     match refusal {
       hand.Miss(miss) => toasts.show(words_for_miss(miss))
       climate.Refusal(reason) => toasts.show(words_for_cold_room(reason))

@@ -7,30 +7,14 @@ pub fn Trade.pass_hour(edit self) -> List<Crate> {
   claim @stock.has_lost_just(result, old @stock)
   claim @has_told_all(result) and @stock.picked == old @stock.picked + @news.picked.size
 
-  // A delivery sets off on course, in the climate as it is then, with all that a visitor has done
-  // to it. An hour keeps it on course, so only a later change to the climate can put it off.
+  // What was going as forecast still is, and only a change to the climate can put it off.
+  claim @has_kept_course(old self, result) and @has_kept_waits(old self, result)
+
+  // A delivery sets off on course and with life to spare for the wait, in the climate as it is
+  // then, with all that a visitor has done to it.
   claim every trip: Trip {
-    if trip.left_at == @stock.hour or (old self).is_on_course(trip) { @is_on_course(trip) }
+    if trip.left_at == @stock.hour { @is_on_course(trip) and @can_wait(trip) }
   }
-
-  // On course, no crate spoils on the road, and each arrives with just the freshness that was
-  // forecast.
-  claim every crate in result {
-    if crate.whereabouts is :delivery(trip) { not (old self).is_on_course(trip) }
-  }
-
-  claim @has_kept_promises(old self)
-
-  // In the same way, its crates set off with life to spare for the wait, and an hour keeps that so.
-  claim every trip: Trip {
-    if trip.left_at == @stock.hour
-        or ((old self).is_on_course(trip) and (old self).can_wait(trip)) {
-      @can_wait(trip)
-    }
-  }
-
-  // And then none spoils until it has had its first chance of a customer.
-  claim every crate in result { (old self).gave_a_chance(crate) }
 
   finished = @finish_hour()
   @start_hour()
@@ -42,87 +26,24 @@ pub fn Trade.pass_hour(edit self) -> List<Crate> {
 fn Trade.finish_hour(edit self) -> List<Crate> {
   claim @stock.hour == old @stock.hour + 1 and @has_same_works(old self)
   claim @stock.has_lost_just(result, old @stock)
-  claim every trip: Trip {
-    if (old self).is_on_course(trip) { @is_on_course(trip) }
-  }
-
-  claim every crate in result {
-    if crate.whereabouts is :delivery(trip) { not (old self).is_on_course(trip) }
-  }
-
-  claim every trip: Trip {
-    if (old self).can_wait(trip) and (old self).is_on_course(trip) { @can_wait(trip) }
-  }
-
-  claim every crate in result { (old self).gave_a_chance(crate) }
-  claim @has_kept_promises(old self)
+  claim @has_kept_course(old self, result) and @has_kept_waits(old self, result)
   claim every truck in @trucks { truck.trip.left_at < @stock.hour }
   claim @has_told_of_shops(result) and @stock.picked == old @stock.picked
   claim @news.picked.is_empty() and @news.unpicked.is_empty()
 
   stripes = drive_and_measure(edit @trucks, @climate, @stock.hour)
   var finished = @stock.pass_hour(stripes)
+  proof all_ride_as_forecast(old self, @trucks, @stock, finished, stripes)
+  proof all_wait_as_forecast(old self, @stock, finished, stripes)
 
-  // An hour takes as much from a crate as from what its trip has still to cost.
-  prove every truck in @trucks {
-    every crate in @stock.crates + finished {
-      if crate.whereabouts == :delivery(truck.trip) and (old self).is_on_course(truck.trip) {
-        crate.promised == crate.freshness - truck.cost_ahead(@climate)
-      }
-    }
-  }
-
-  prove every crate in @stock.crates + finished {
-    crate.stripes.last()?.whereabouts == crate.whereabouts
-      and if crate.whereabouts is :delivery(trip) {
-        any truck in @trucks {
-          truck.trip == trip and truck.hours_driven == crate.hour() - trip.left_at
-        }
-      }
-  }
-
-  // Something is promised, and nothing is left to cost at the end. So a crate that's on course is
-  // unspoiled, and if its trip is over it has just what was promised.
-  prove every crate in finished {
-    if crate.whereabouts is :delivery(trip) { not (old self).is_on_course(trip) }
-  }
-
-  prove every crate in @stock.crates {
-    if crate.whereabouts is :delivery(trip)
-        and (old self).is_on_course(trip)
-        and crate.is_at_end_of_trip() {
-      crate.promised == crate.freshness
-    }
-  }
-
-  prove every crate in @stock.crates + finished { (old self).lets_wait(crate, @stock.hour) } by {
-    waits_as_forecast(old self, crate, stripes, @stock.hour)
-  }
-
-  prove every crate in finished { (old self).gave_a_chance(crate) }
   (sold, turned_away) = serve_customers(edit @stock)
   finished.append(sold)
   @news = News { turned_away }
+
   spec loaded = @stock
   @stock.unload_arrivals()
-
-  // A crate that arrives as promised has the life for its wait.
-  prove every i, crate in @stock.crates {
-    if crate.wait is some(wait)
-        and (old self).can_wait(wait.trip)
-        and (old self).is_on_course(wait.trip) {
-      outlasts(loaded.crates[i], wait, @climate, @stock.hour)
-        and outlasts(crate, wait, @climate, @stock.hour)
-    }
-  }
-
-  prove every crate in @stock.crates {
-    if crate.whereabouts.trip() is some(trip) {
-      any truck in @trucks { truck.trip == trip and not truck.has_arrived() }
-    }
-  }
-
-  prove every truck in @trucks { truck.trip.left_at < @stock.hour }
+  proof arrivals_can_wait(old self, loaded, @stock)
+  proof riders_keep_their_trucks(@trucks, loaded, @stock)
   @trucks.retain(truck => not truck.has_arrived())
   finished
 }
@@ -163,17 +84,7 @@ fn drive_and_measure(
   proved require are_on_different_trips(trucks)
     and every truck in trucks { not truck.has_arrived() }
   claim every whereabouts, stripe in result { stripe.whereabouts == whereabouts }
-  claim trucks.size == old trucks.size
-  claim every i, before in old trucks {
-    trucks[i].trip == before.trip and trucks[i].hours_driven == before.hours_driven + 1
-  }
-
-  // The crates on a truck get the band that was next in its forecast.
-  claim every i, before in old trucks {
-    result.get(before.trip.aboard()) is some(stripe)
-      and before.cost_ahead(climate) == stripe.band.rate + trucks[i].cost_ahead(climate)
-  }
-
+  claim have_driven_an_hour(trucks, old trucks, result, climate)
   claim has_yard_bands(result, climate, hour)
 
   var stripes = Map<Whereabouts, Stripe>()

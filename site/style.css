@@ -1,11 +1,76 @@
 @import "stet/look";
 @palette { color: #b0244a; gray: warm }
 
-:root { --font-size: 14px; --font-heading: Georgia, "Liberation Serif", serif; --linen: #f6eedb; }
+:root {
+  --font-size: 14px;
+  --font-heading: Georgia, "Liberation Serif", serif;
+  --linen: #f6eedb;
+  --cream: #f8f0dc;
+  --sheer-cream: #f8f0dce6;
+  --ink: #372a35;
+  --sheer-ink: #372a35e6;
+  --red: #a3183f;
+  --amber: #ffc36b;
+}
+
 html, body { margin: 0; height: 100%; background: var(--linen); }
-main { display: grid; grid-template: "masthead masthead" auto "map score" auto "map blanket" minmax(0, 1fr) "status blanket" auto "desk blanket" auto / minmax(0, 1fr) clamp(280px, 25vw, 420px); height: 100%; color: #372a35; background: var(--linen); }
+main { display: grid; grid-template: "masthead masthead" auto "map score" auto "map blanket" minmax(0, 1fr) "status blanket" auto "desk blanket" auto / minmax(0, 1fr) clamp(280px, 25vw, 420px); height: 100%; color: var(--ink); background: var(--linen); }
 canvas { position: absolute; inset: 0; width: 100%; height: 100%; touch-action: none; }
 
+/* The top row. A second line would come out of the map, so the row stays on one, and cuts its title
+   short if it must. The four queries after this make room, so that it doesn't have to. */
+.masthead { grid-area: masthead; display: flex; align-items: center; gap: 8px; padding: 6px 16px; }
+.masthead > * { flex-shrink: 0; }
+.masthead h1 { flex-shrink: 1; margin: 0; overflow: hidden; white-space: nowrap; text-overflow: ellipsis; font: italic 700 22px/1.2 var(--font-heading); color: var(--red); }
+:is(.masthead, .books) .segmented { background: #e7dbc0; }
+.tools { margin-left: auto; }
+.tools [aria-pressed="true"] { color: white; background: var(--red); }
+.undo, .start-over { gap: 5px; padding-inline: 6px; }
+.undo { margin-right: auto; }
+.clock { display: flex; align-items: center; gap: 10px; font-weight: 600; font-variant-numeric: tabular-nums; }
+
+/* Start over is the first to give way, and keeps just its icon. */
+@media (940px <= width < 1280px) {
+  .start-over span { display: none; }
+}
+
+/* Then the title and the buttons get smaller. */
+@media (width < 1200px) {
+  .masthead h1 { font-size: 18px; }
+  .tools button { gap: 4px; padding-inline: 7px; font-size: 12.5px; }
+  .undo { font-size: 12.5px; }
+}
+
+/* A touch screen's buttons are larger, so its title has to shrink sooner and further. */
+@media (pointer: coarse) and (width < 1340px) {
+  .masthead h1 { font-size: 17px; }
+}
+
+/* Last, the tools drop their icons. So they do on the smallest phone, whose screen they'd run off. */
+@media (940px <= width < 1040px) and (height >= 520px), (width < 340px) {
+  .tools svg { display: none; }
+}
+
+/* One line would run off a narrow window. But the page scrolls there, as it does in a short one, so
+   more lines take nothing from the map, and the tools get one to themselves. */
+@media (width < 940px), (height < 520px) {
+  .masthead { flex-wrap: wrap; justify-content: space-between; gap: 6px 8px; padding: 8px 10px; }
+  .masthead h1 { font-size: 17px; }
+  .tools { order: 2; width: 100%; }
+  .tools button { flex: 1; gap: 3px; padding-inline: 2px; font-size: 12px; }
+  .undo, .start-over { font-size: 12px; }
+  .clock { flex: 1; justify-content: end; gap: 6px; font-size: 11px; white-space: nowrap; }
+  .clock button { width: 28px; min-width: 0; }
+}
+
+/* The rest no longer fits on one line either. Left to wrap, it would break at a different button in
+   each window, so Undo goes under the title, beside the clock. */
+@media (width < 620px) {
+  .masthead h1 { flex-basis: calc(100% - 110px); }
+  .masthead > :is(.undo, .clock) { order: 1; }
+}
+
+/* The map, and the words that lie over it. */
 .map { grid-area: map; container-type: inline-size; position: relative; overflow: hidden; background: #213c5c; }
 main > .alert { place-self: center; }
 canvas.tool-heat_wave, canvas.tool-route { cursor: crosshair; }
@@ -17,54 +82,42 @@ canvas.tool-cold_room, canvas.tool-unpick, canvas.tool-follow { cursor: pointer;
   padding: 1px 6px;
   border-radius: 3px;
   font: italic 600 12px/1.25 var(--font-heading);
-  color: #372a35;
-  background: #f8f0dce6;
+  color: var(--ink);
+  background: var(--sheer-cream);
   box-shadow: 0 1px 2px #0005;
 }
-.name.depot { color: #f8f0dc; background: #372a35e6; }
+.name.depot { color: var(--cream); background: var(--sheer-ink); }
 
-/* A second line would come out of the map, so the title gives way first. */
-.masthead { grid-area: masthead; display: flex; align-items: center; gap: 8px; padding: 6px 16px; }
-.masthead > * { flex-shrink: 0; }
-.masthead h1 { flex-shrink: 1; margin: 0; overflow: hidden; white-space: nowrap; text-overflow: ellipsis; font: italic 700 22px/1.2 var(--font-heading); color: #a3183f; }
-:is(.masthead, .books) .segmented { background: #e7dbc0; }
-.tools { margin-left: auto; }
-.tools [aria-pressed="true"] { color: white; background: #a3183f; }
-.undo, .start-over { gap: 5px; padding-inline: 6px; }
-.undo { margin-right: auto; }
-.clock { display: flex; align-items: center; gap: 10px; font-weight: 600; font-variant-numeric: tabular-nums; }
-
-.note { padding: 0 7px; border-radius: 9px; font: 600 11px/18px var(--font-sans); color: white; background: #a3183f; }
-
-.note.traced { color: #372a35; background: white; }
-.note.flag { color: #372a35; background: #ffc36b; box-shadow: 0 1px 2px #0006; }
+.note { padding: 0 7px; border-radius: 9px; font: 600 11px/18px var(--font-sans); color: white; background: var(--red); }
+.note.traced { color: var(--ink); background: white; }
+.note.flag { color: var(--ink); background: var(--amber); box-shadow: 0 1px 2px #0006; }
 
 /* The keyboard's stand-in for the pointer, and the line that says how it's worked. */
-canvas:focus-visible { outline: 3px solid #ffc36b; outline-offset: -3px; }
+canvas:focus-visible { outline: 3px solid var(--amber); outline-offset: -3px; }
 .cross { position: absolute; width: 19px; height: 19px; translate: -50% -50%; pointer-events: none; filter: drop-shadow(0 0 1px black) drop-shadow(0 0 1px black); background: linear-gradient(white 0 0) center / 100% 3px no-repeat, linear-gradient(white 0 0) center / 3px 100% no-repeat; }
-.note.keys { display: none; position: absolute; bottom: 8px; left: 8px; margin: 0; color: #372a35; background: #ffc36b; pointer-events: none; }
+.note.keys { display: none; position: absolute; bottom: 8px; left: 8px; margin: 0; color: var(--ink); background: var(--amber); pointer-events: none; }
 canvas:focus-visible ~ .note.keys { display: block; }
 
-.status-line { grid-area: status; display: flex; flex-wrap: wrap; justify-content: space-between; gap: 0 16px; padding: 4px 16px; font-size: 13px; color: #f8f0dc; background: #1a2f49; }
+.status-line { grid-area: status; display: flex; flex-wrap: wrap; justify-content: space-between; gap: 0 16px; padding: 4px 16px; font-size: 13px; color: var(--cream); background: #1a2f49; }
 .status-line p { margin: 0; }
 .tally { color: #b4c3d4; }
 .tally b { color: white; font-variant-numeric: tabular-nums; }
 .tally .spoiled b { color: #ffab8f; }
 
 /* It takes its room from the blanket, and none from the map. */
-.score { grid-area: score; display: grid; grid-template-columns: minmax(0, 1fr) auto; align-content: center; align-items: center; gap: 0 8px; box-sizing: border-box; width: 100%; min-height: 46px; padding: 4px 12px; border-radius: 0; text-align: left; white-space: normal; color: #f8f0dc; background: #1a2f49; }
+.score { grid-area: score; display: grid; grid-template-columns: minmax(0, 1fr) auto; align-content: center; align-items: center; gap: 0 8px; box-sizing: border-box; width: 100%; min-height: 46px; padding: 4px 12px; border-radius: 0; text-align: left; white-space: normal; color: var(--cream); background: #1a2f49; }
 .score:hover { background: #27446a; }
-.score:focus-visible { outline: 3px solid #ffc36b; outline-offset: -3px; }
+.score:focus-visible { outline: 3px solid var(--amber); outline-offset: -3px; }
 .score small { font-size: 11px; line-height: 16px; color: #b4c3d4; }
-.score .opener { display: flex; align-items: center; gap: 4px; color: #ffc36b; text-decoration: underline; }
+.score .opener { display: flex; align-items: center; gap: 4px; color: var(--amber); text-decoration: underline; }
 .score strong { grid-column: span 2; font-size: 13.5px; line-height: 19px; font-variant-numeric: tabular-nums; color: white; }
 
-.blanket { grid-area: blanket; display: grid; grid-template-rows: auto auto minmax(0, 1fr) auto; color: #f8f0dc; background: #2b2230; }
+.blanket { grid-area: blanket; display: grid; grid-template-rows: auto auto minmax(0, 1fr) auto; color: var(--cream); background: #2b2230; }
 .verdict { min-height: 92px; padding: 10px 12px 0; font-size: 12.5px; line-height: 1.35; color: #d9cdd0; }
-.verdict h2 { margin: 0 0 2px; font: italic 700 16px/1.3 var(--font-heading); color: #f8f0dc; }
+.verdict h2 { margin: 0 0 2px; font: italic 700 16px/1.3 var(--font-heading); color: var(--cream); }
 .verdict h2 small { margin-left: 8px; font: 11px var(--font-sans); letter-spacing: 0; color: #b5a6ad; }
 .verdict p { margin: 0; }
-.verdict strong { color: #ffc36b; }
+.verdict strong { color: var(--amber); }
 /* These columns match the stitches in loom.stet. */
 .stages { display: grid; grid-template-columns: repeat(6, 16%); padding-left: 3%; font: italic 12px var(--font-heading); text-align: center; white-space: nowrap; }
 .knitting { position: relative; cursor: crosshair; }
@@ -75,20 +128,18 @@ canvas:focus-visible ~ .note.keys { display: block; }
 .key .swatch { height: 8px; border-radius: 4px; }
 
 .desk { grid-area: desk; display: flex; gap: 8px 24px; padding: 8px 16px 10px; font-size: 12.5px; }
-.desk h2 { margin: 0; font: italic 700 16px/1.5 var(--font-heading); }
-.desk h2 small { margin-left: 8px; font: 12.5px var(--font-sans); letter-spacing: 0; color: var(--muted-foreground); }
 
 /* Its words have no say in its size, so that the map doesn't jump. If they wrap, the bars get thinner. */
 .twins { container-type: size; flex: 1; display: flex; flex-direction: column; gap: 3px; min-width: 0; }
-.twins h2 { display: flex; flex-wrap: wrap; align-items: baseline; column-gap: 8px; }
-.twins h2 small { margin: 0; }
+.twins h2 { display: flex; flex-wrap: wrap; align-items: baseline; column-gap: 8px; margin: 0; font: italic 700 16px/1.5 var(--font-heading); }
+.twins h2 small { font: 12.5px var(--font-sans); letter-spacing: 0; color: var(--muted-foreground); }
 .record { --pin: #7b2fd0; flex: 0 1 62px; min-height: 0; display: grid; grid-template: auto minmax(0, 37px) / minmax(0, 1fr) minmax(46px, auto); align-content: end; align-items: center; }
 .record.twin { --pin: #1c1620; }
 .record p { grid-column: span 2; margin: 0 0 2px; line-height: 15px; }
 .record b { margin-right: 6px; }
 .record b::before { content: ""; display: inline-block; width: 10px; height: 10px; margin-right: 5px; border-radius: 50%; background: var(--pin); }
-.record strong { font-size: 16px; text-align: right; font-variant-numeric: tabular-nums; color: #a3183f; }
-.bar { display: flex; height: 100%; overflow: hidden; border: 2px solid #372a35; border-radius: 5px; }
+.record strong { font-size: 16px; text-align: right; font-variant-numeric: tabular-nums; color: var(--red); }
+.bar { display: flex; height: 100%; overflow: hidden; border: 2px solid var(--ink); border-radius: 5px; }
 .bar .swatch { flex: none; box-shadow: inset -1px 0 #0003; }
 .bar .life {
   flex: 1;
@@ -109,14 +160,14 @@ canvas:focus-visible ~ .note.keys { display: block; }
 .dispatches :is(th, td):last-child { padding-left: 12px; }
 
 .help { width: 660px; max-width: calc(100vw - 24px); background: var(--linen); }
-.help h2 { font: italic 700 22px var(--font-heading); color: #a3183f; outline: none; }
+.help h2 { font: italic 700 22px var(--font-heading); color: var(--red); outline: none; }
 .help p { margin: 8px 0; color: inherit; }
 .help .shortcuts { display: block; columns: 2 200px; margin: 12px 0; font-size: 12.5px; }
 
 /* Each country has one color throughout the books. */
-.books { --mine: #a3183f; --other: #2f5486; width: 1080px; max-width: calc(100vw - 16px); max-height: calc(100dvh - 16px); padding: 0 20px 20px; overscroll-behavior: contain; scroll-padding-top: 60px; font-size: 13px; color: #372a35; background: var(--linen); }
+.books { --mine: var(--red); --other: #2f5486; width: 1080px; max-width: calc(100vw - 16px); max-height: calc(100dvh - 16px); padding: 0 20px 20px; overscroll-behavior: contain; scroll-padding-top: 60px; font-size: 13px; color: var(--ink); background: var(--linen); }
 .books > header { position: sticky; top: 0; z-index: 5; display: flex; flex-wrap: nowrap; align-items: center; gap: 8px; margin: 0; padding: 8px 0; border-bottom: 2px dashed #c9b892; background: var(--linen); }
-.books h2 { flex: 1; margin: 0; font: italic 700 22px var(--font-heading); white-space: nowrap; color: #a3183f; outline: none; }
+.books h2 { flex: 1; margin: 0; font: italic 700 22px var(--font-heading); white-space: nowrap; color: var(--red); outline: none; }
 .books h3 { margin: 0 0 6px; font: italic 700 17px/1.3 var(--font-heading); }
 .books h3 small { margin-left: 8px; font: 11.5px var(--font-sans); letter-spacing: 0; color: var(--muted-foreground); }
 .books .pages { display: grid; grid-template-columns: repeat(auto-fit, minmax(min(420px, 100%), 1fr)); gap: 0 28px; }
@@ -138,10 +189,10 @@ canvas:focus-visible ~ .note.keys { display: block; }
 .patches { display: grid; grid-template-columns: repeat(auto-fill, minmax(164px, 1fr)); gap: 6px; margin-top: 10px; }
 .patch { position: relative; min-width: 0; padding: 2px 3px; border: 2px solid transparent; border-radius: 6px; font-size: 11.5px; background: #ede2c8; }
 .patch :is(th, td) { height: 19px; padding: 0 2px; border: 0; }
-.patch th:first-child { font: italic 700 12px var(--font-heading); color: #372a35; }
-.patch.differs { border: 2px dashed #a3183f; background: #fffaf0; }
+.patch th:first-child { font: italic 700 12px var(--font-heading); color: var(--ink); }
+.patch.differs { border: 2px dashed var(--red); background: #fffaf0; }
 .patch tr:has(.differs) td { font-weight: 700; background: #ffe2ae; }
-.unequal { position: absolute; top: -8px; left: -6px; z-index: 3; width: 15px; border-radius: 50%; font: 700 12px/15px var(--font-sans); text-align: center; color: white; background: #a3183f; }
+.unequal { position: absolute; top: -8px; left: -6px; z-index: 3; width: 15px; border-radius: 50%; font: 700 12px/15px var(--font-sans); text-align: center; color: white; background: var(--red); }
 
 /* The chart is patchwork. The visitor's ribbons are plain felt, and the other country's are checked. */
 .plot { display: grid; grid-template-columns: 42px minmax(0, 1fr); height: 230px; }
@@ -173,50 +224,29 @@ canvas:focus-visible ~ .note.keys { display: block; }
 .both-blankets h3 { grid-column: span 2; }
 .both-blankets figure { container-type: inline-size; margin: 0; }
 .both-blankets figcaption { margin: 0 0 2px; font-size: inherit; font-weight: 600; color: inherit; }
-.both-blankets .stages { padding-top: 3px; border-radius: 6px 6px 0 0; font-size: clamp(8px, 4.4cqw, 12px); color: #f8f0dc; background: #2b2230; }
+.both-blankets .stages { padding-top: 3px; border-radius: 6px 6px 0 0; font-size: clamp(8px, 4.4cqw, 12px); color: var(--cream); background: #2b2230; }
 .both-blankets canvas { position: static; display: block; height: auto; border-radius: 0 0 6px 6px; background: #2b2230; touch-action: auto; }
 
+/* Words don't scale with the map, so on a small one they'd hide too much of it. */
 @container (width < 640px) {
   .name { padding: 0 3px; font-size: 9px; }
   .note { padding: 0 4px; font-size: 9px; line-height: 13px; }
 }
 
+/* The twins' words would wrap so far that they left no room for the bars. */
 @container (width < 260px) {
   .record p { font-size: 11px; }
 }
 
+/* Words wrap here. These keep their height as theirs change, so that the map and the blanket don't jump. */
 @media (width < 1200px) {
-  .masthead h1 { font-size: 18px; }
-  .tools button { gap: 4px; padding-inline: 7px; font-size: 12.5px; }
-  .undo { font-size: 12.5px; }
-  /* These keep their height as their words change, so that the map and the blanket don't jump. */
   .status-line { flex-direction: column; }
   .verdict { min-height: 104px; }
 }
 
-@media (940px <= width < 1280px) {
-  .start-over span { display: none; }
-}
-
-@media (940px <= width < 1040px) and (height >= 520px) {
-  .tools svg { display: none; }
-}
-
-/* A touch screen's buttons are larger. */
-@media (pointer: coarse) and (width < 1340px) {
-  .masthead h1 { font-size: 17px; }
-}
-
-/* In a narrow or a short window, the page scrolls. */
+/* In a narrow or a short window, the panes can't stand side by side, so they're stacked and the page scrolls. */
 @media (width < 940px), (height < 520px) {
   main { height: auto; grid-template: "masthead" "map" "status" "score" "blanket" "desk" / minmax(0, 1fr); }
-  .masthead { flex-wrap: wrap; justify-content: space-between; gap: 6px 8px; padding: 8px 10px; }
-  .masthead h1 { font-size: 17px; }
-  .tools { order: 2; width: 100%; }
-  .tools button { flex: 1; gap: 3px; padding-inline: 2px; font-size: 12px; }
-  .undo, .start-over { font-size: 12px; }
-  .clock { flex: 1; justify-content: end; gap: 6px; font-size: 11px; white-space: nowrap; }
-  .clock button { width: 28px; min-width: 0; }
   .map { height: min(82vw, 85dvh); }
   .score { padding-inline: 16px; }
   .desk { flex-wrap: wrap; }
@@ -227,18 +257,9 @@ canvas:focus-visible ~ .note.keys { display: block; }
   .knitting canvas { touch-action: pan-y; }
 }
 
-/* Undo goes under the title, beside the clock. */
-@media (width < 620px) {
-  .masthead h1 { flex-basis: calc(100% - 110px); }
-  .masthead > :is(.undo, .clock) { order: 1; }
-}
-
+/* The books' heading and its clock have to share one line on a phone. */
 @media (width < 560px) {
   .books { padding-inline: 10px; font-size: 12px; }
   .books > header { gap: 4px; }
   .books h2 { font-size: min(18px, 5vw); }
-}
-
-@media (width < 340px) {
-  .tools svg { display: none; }
 }

@@ -273,6 +273,27 @@ test "whatever is held as the GPU goes has been let go when it comes back" {
   expect tab.has_text(css(".hint"), "You have 4 left.")
 }
 
+test "the README's example runs as shown, however slow its reader is" {
+  set_time_limit(15m)
+  (hours_spent, day_paused) = each((10.4, 12), (40.0, 40))
+  tab = open_world()
+  expect tab.texts(css(".verdict strong")) == ["The chill broke most at Redrow."]
+  play(tab, hours_spent)
+  expect tab.texts(css(".verdict strong")) == ["The chill broke most at Eastgate."]
+  tab.click("Cold room")
+  helpers.click_map(tab, helpers.on_name(tab, :eastgate))
+  expect tab.has_text(css(".hint"), "You have 4 left.")
+
+  helpers.reload(tab)
+  helpers.hurry_to(tab, day_paused)
+  helpers.open_books(tab)
+  (chart, days) = (tab.bounding_box(css(".chart")), tab.bounding_boxes(css(".day")))
+  strip = days[days.size - 1 - (day_paused - 11)]
+  tab.point_at(css(".chart"), strip.x + strip.width / 2.0 - chart.x, 40.0)
+  expect tab.texts(css(".reading p"))
+    == ["Day 11", "Yours: 24 sold, 3 spoiled", "Other: 24 sold, 14 spoiled"]
+}
+
 test "without a GPU, the page says what it needs" {
   expect open_tab("/").is_visible("This page needs a browser that has WebGPU.")
 }

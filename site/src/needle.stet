@@ -56,7 +56,12 @@ pub fn Needle.point_at(edit self, blanket: Blanket, row: Int, stitch: Int?) {
   @tracer = :pointer(knitted.crate, row, stripe_at(knitted, stitch))
 }
 
-pub fn Needle.put_cross(edit self, cross: Cross) { @tracer = :cross(cross, false) }
+pub fn Needle.put_cross(edit self, cross: Cross) {
+  // Each arrow holds the needle again, however long it had rested.
+  claim @tracer == :cross(cross, false)
+
+  @tracer = :cross(cross, false)
+}
 
 pub fn Needle.stop_tracing(edit self) { @tracer = none }
 

@@ -1,4 +1,5 @@
 import ./world { World }
+import ./world_helpers { shown_twins }
 
 test "twins are picked at the same farm in the same hour, and the page opens on two that differ" {
   world = World.new()
@@ -8,7 +9,7 @@ test "twins are picked at the same farm in the same hour, and the page opens on 
     expect one.id != other.id and (one.farm, one.picked_at) == (other.farm, other.picked_at)
   }
 
-  expect world.twins()[1].freshness - world.twins()[0].freshness > 50
+  expect shown_twins(world)[1].freshness - shown_twins(world)[0].freshness > 50
 }
 
 test "a pair is followed to its end, and then another is found" {
@@ -38,7 +39,7 @@ test "a crate that's been chosen is still followed after the pointer has crossed
   chosen = world.trade.stock.crates[9].id
   world.follow(chosen)
   world.point_at_blanket(4, 10)
-  expect world.twins()[0].id == world.blanket.rows[4].crate.id
+  expect shown_twins(world)[0].id == world.blanket.rows[4].crate.id
   world.stop_pointing()
-  expect world.twins()[0].id == chosen
+  expect shown_twins(world)[0].id == chosen
 }

@@ -32,6 +32,8 @@ pub spec fn Needle.is_in_step_with(self, blanket: Blanket) -> Bool {
   if @tracer is some(:pointer(crate, row, _)) { blanket.ever_knitted.get(row) == crate }
 }
 
+pub fn Needle.has_tracer(self) -> Bool { @tracer is not none }
+
 pub fn Needle.cross(self) -> Cross? {
   if @tracer is some(:cross(cross, _)) { cross } else { none }
 }

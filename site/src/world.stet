@@ -110,9 +110,6 @@ pub fn World.shown(self) -> Following {
   Following { ..@following, id: @study().map(study => study.crate.id) else @following.id }
 }
 
-// The shown crate, and then its twin.
-pub fn World.twins(self) -> List<Crate> { @shown().pair(@trade.stock, @blanket) }
-
 pub fn World.is_sold(self, crate: Crate) -> Bool {
   not crate.is_spoiled() and @trade.stock.crates.all(other => other.id != crate.id)
 }

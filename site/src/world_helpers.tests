@@ -5,6 +5,7 @@ import ./country/opening
 import ./country/routes { Route }
 import ./hand { Hand, Tool }
 import ./picture/felt { Sketch }
+import ./rules/crate { Crate }
 import ./rules/places { Place }
 import ./works { Works }
 import ./world { World }
@@ -32,6 +33,11 @@ pub fn heat_the_country(edit world: World) {
   for place in Place.all {
     for _ in 0..9 { world.blow(land.point_of(place), Vec2.zero()) }
   }
+}
+
+// The crate that the page shows, and then its twin.
+pub fn shown_twins(world: World) -> List<Crate> {
+  world.shown().pair(world.trade.stock, world.blanket)
 }
 
 // A first visit's only route to this shop, or from this farm.

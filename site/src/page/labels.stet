@@ -72,7 +72,7 @@ pub view RouteTime() {
 
 // Says what the stitch that's pointed at stands for. Otherwise it flags the blanket's worst break.
 pub view Diagnosis() {
-  if session.world.study() is some(study) {
+  if session.is_pointing and session.world.study() is some(study) {
     k = study.stripe else return
     ringed = session.ringed else return
     stripe = study.crate.stripes[k]

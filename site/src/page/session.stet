@@ -32,8 +32,14 @@ pub live compared_since = @world.comparison.since
 pub live my_books = @world.comparison.my_books
 pub live other_books = @world.comparison.other_books
 
+// The traced row depends on where the needle is. What's drawn from it asks this first, so that it
+// isn't worked out afresh on each frame while nothing points at the blanket.
+pub live is_pointing = @world.needle.has_tracer()
+
 // Where the hour that's being traced is ringed.
-pub live ringed: Vec2? = if @world.study() is some(study) and study.stripe is some(chosen) {
+pub live ringed: Vec2? = if @is_pointing
+    and @world.study() is some(study)
+    and study.stripe is some(chosen) {
   beads.strung(study.crate.stripes)[chosen]
 } else {
   none

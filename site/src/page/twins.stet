@@ -6,7 +6,10 @@ import ./swatches { Swatch }
 import ./words
 
 pub view Twins() {
-  live twins = session.world.twins()
+  // This is worked out by itself, so that the pair isn't looked up afresh whenever the needle
+  // moves.
+  live shown = session.world.shown()
+  live twins = @shown.pair(session.world.trade.stock, session.world.blanket)
 
   first = @twins.first() else return
 

@@ -2,13 +2,14 @@ import shading { vec2 }
 import test_tabs { BrowserTab, css }
 import ../country/land
 import ../world { World }
+import ../world_helpers { shown_twins }
 import ./helpers { difference, drag_through, map_canvas, map_color, open_world }
 
 with test_tabs
 
 test "the page opens on two twins, with a stripe for each hour and a bar for the life that's left" {
   set_time_limit(5m)
-  (tab, twins) = (open_world(), World.new().twins())
+  (tab, twins) = (open_world(), shown_twins(World.new()))
   expect tab.texts(css(".twins small")) == ["at Highcane, Day 6, 03:00"]
   expect tab.texts(css(".record p span")) == ["waiting at Saltmarsh", "waiting at Saltmarsh"]
   expect tab.texts(css(".record strong")) == twins.map(crate => words.percent(crate.freshness))
